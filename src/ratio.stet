@@ -1,0 +1,104 @@
+// Exact fractions of any size. Every amount and rate is one, so nothing is ever rounded.
+import big { Integer }
+
+// A fraction, which is kept in its lowest terms.
+pub type Ratio { pub readonly top: Integer, pub readonly bottom: Integer }
+  claim @bottom.value() > 0
+
+// Says that the fraction is worth exactly top / bottom.
+pub spec fn Ratio.is_worth(self, top: Int, bottom: Int) -> Bool {
+  @top.value() * bottom == top * @bottom.value()
+}
+
+pub spec fn Ratio.n(self) -> Int { @top.value() }
+pub spec fn Ratio.d(self) -> Int { @bottom.value() }
+
+pub fn whole(take number: Integer) -> Ratio {
+  claim result.n() == (old number).value() and result.d() == 1
+
+  Ratio { top: number, bottom: Integer.from_int(1) }
+}
+
+pub fn of(number: Int) -> Ratio { whole(Integer.from_int(number)) }
+
+// Returns the greatest common divisor, which is 0 only if both numbers are.
+pub fn gcd(a: Integer, b: Integer) -> Integer { a.magnitude.gcd(b.magnitude).to_integer() }
+
+// Divides by a number that is known to go in evenly.
+pub fn exact_quotient(number: Integer, divisor: Integer) -> Integer {
+  claim result.value() * divisor.value() == number.value()
+
+  division = number.div_rem_floor(divisor) else panic("the divisor isn't 0")
+  if not division.remainder.is_zero() { panic("the divisor goes in evenly") }
+  division.quotient
+}
+
+pub fn fraction(top: Integer, bottom: Integer) -> Ratio {
+  require not bottom.is_zero()
+  claim result.is_worth(top.value(), bottom.value())
+
+  if bottom.to_int() == 1 { return whole(top) }
+  common = gcd(top, bottom)
+  divisor = if bottom.sign() < 0 { common.neg() } else { common }
+  Ratio { top: exact_quotient(top, divisor), bottom: exact_quotient(bottom, divisor) }
+}
+
+pub fn Ratio.add(self, other: Ratio) -> Ratio {
+  claim result.is_worth(@n() * other.d() + other.n() * @d(), @d() * other.d())
+
+  if @is_whole() and other.is_whole() { return whole(@top.add(other.top)) }
+  fraction(@top.mul(other.bottom).add(other.top.mul(@bottom)), @bottom.mul(other.bottom))
+}
+
+pub fn Ratio.neg(self) -> Ratio {
+  claim result.n() == -@n() and result.d() == @d()
+
+  Ratio { top: @top.neg(), bottom: @bottom }
+}
+
+pub fn Ratio.sub(self, other: Ratio) -> Ratio {
+  claim result.is_worth(@n() * other.d() - other.n() * @d(), @d() * other.d())
+
+  @add(other.neg())
+}
+
+pub fn Ratio.mul(self, other: Ratio) -> Ratio {
+  claim result.is_worth(@n() * other.n(), @d() * other.d())
+
+  fraction(@top.mul(other.top), @bottom.mul(other.bottom))
+}
+
+pub fn Ratio.div(self, other: Ratio) -> Ratio {
+  require not other.is_zero()
+  claim result.is_worth(@n() * other.d(), @d() * other.n())
+
+  fraction(@top.mul(other.bottom), @bottom.mul(other.top))
+}
+
+pub fn Ratio.is_below(self, other: Ratio) -> Bool {
+  claim result == (@n() * other.d() < other.n() * @d())
+
+  @top.mul(other.bottom).compare(other.top.mul(@bottom)) < 0
+}
+
+pub fn Ratio.floor(self) -> Integer {
+  claim result.value() * @d() <= @n() < (result.value() + 1) * @d()
+
+  (@top.div_rem_floor(@bottom) else panic("the bottom is positive")).quotient
+}
+
+pub fn Ratio.abs(self) -> Ratio { Ratio { top: @top.abs(), bottom: @bottom } }
+pub fn Ratio.sign(self) -> Int { @top.sign() }
+pub fn Ratio.is_zero(self) -> Bool { @top.is_zero() }
+pub fn Ratio.is_whole(self) -> Bool { @bottom.to_int() == 1 }
+
+// Writes a mixed number, such as 16 3/4.
+pub Ratio is Shown {
+  fn text(self) -> Text {
+    if @is_whole() { return "{@top}" }
+    sign = if @sign() < 0 { "-" } else { "" }
+    units = @abs().floor()
+    part = "{@abs().sub(whole(units)).top}/{@bottom}"
+    if units.is_zero() { "{sign}{part}" } else { "{sign}{units} {part}" }
+  }
+}
