@@ -1,0 +1,56 @@
+const ducat = 0
+const zloty = 1
+const grosz = 2
+const pound = 3
+
+fn rate(start: Str, worth: [(Unit, Int)]) -> Rate {
+  Rate { start: date.parse(start), worth: worth.map(((unit, count)) => (unit, ratio.of(count))) }
+}
+
+fn polish() -> Coinage {
+  var coinage = Coinage.new()
+  for name in ["dukat", "złoty", "grosz", "pound"] { coinage.declare([name]) }
+  _ = coinage.add_rate(zloty, rate("", [(grosz, 30)]))
+  _ = coinage.add_rate(ducat, rate("1766-02-10", [(zloty, 16), (grosz, 20)]))
+  _ = coinage.add_rate(ducat, rate("1717-02-01", [(zloty, 18)]))
+  coinage
+}
+
+fn shown_rate(day: Str, from: Unit, to: Unit) -> Text {
+  found = polish().tariff(date.parse(day)).rate(from, to) else return "none"
+  "{found}"
+}
+
+test shown_rate {
+  "1717-01-31", ducat, zloty => "none"
+  "1717-02-01", ducat, zloty => "18"
+  "1766-02-09", ducat, grosz => "540"
+  "1766-02-10", ducat, zloty => "16 2/3"
+  "9999-12-31", grosz, ducat => "1/500"
+  "1766-02-10", pound, grosz => "none"
+  "", zloty, grosz           => "30"
+  "", ducat, zloty           => "none"
+}
+
+test "a name is found whatever its case, and can't be declared twice" {
+  var coinage = polish()
+  expect coinage.find("ZŁOTY") == zloty
+  expect coinage.declare(["florin", "Złoty"]) fails NameTaken { name: "Złoty" }
+}
+
+test "a coin has one rate at a time" {
+  var coinage = polish()
+  expect not coinage.add_rate(ducat, rate("1717-02-01", [(grosz, 540)]))
+}
+
+test "a rate in coins that aren't linked converts nothing" {
+  var coinage = polish()
+  expect coinage.add_rate(ducat, rate("1800-01-01", [(zloty, 1), (pound, 1)]))
+  expect coinage.tariff(date.parse("1800-01-01")).rate(ducat, zloty) is none
+}
+
+test "rates that go round in a circle are refused" {
+  var coinage = polish()
+  expect coinage.add_rate(grosz, rate("1800-01-01", [(zloty, 1)]))
+  expect coinage.tariff(date.parse("1800-01-01")) fails Circular { .. }
+}
