@@ -1,0 +1,107 @@
+// One number in the ledger, such as 12, 7 1/2 or 7½. A lone ? stands for a whole number of any
+// length, and otherwise each ? stands for one digit.
+import big { Integer, Nat }
+import system
+import ./ratio { Ratio }
+
+// A run of unreadable digits. It's a number from `low` to `high`, and each 1 of it adds `place` to
+// the figure.
+pub data Gap { place: Integer, low: Integer, high: Integer? }
+
+// `legible` is the figure's value with 0 in each gap. The gaps go from left to right.
+pub data Figure { text: Text, legible: Ratio, gaps: List<Gap> }
+
+const fraction_signs: List<(Text, Text)> = [
+  ("½", "1/2"),
+  ("⅓", "1/3"),
+  ("⅔", "2/3"),
+  ("¼", "1/4"),
+  ("¾", "3/4"),
+  ("⅙", "1/6"),
+  ("⅚", "5/6"),
+  ("⅛", "1/8"),
+  ("⅜", "3/8"),
+  ("⅝", "5/8"),
+  ("⅞", "7/8"),
+]
+
+// Says whether a word is meant as a figure or a part of one, and so can't be a coin's name.
+pub fn begins_figure(word: Str) -> Bool {
+  word.get(0) is some('0'..='9' | '?') or fraction_signs.any(((sign, _)) => word.starts_with(sign))
+}
+
+pub fn parse(text: Str) -> Figure? {
+  spelled = spell_fraction(text)
+  (digits, fraction) = match spelled.words().list() {
+    [only] if only.has('/') => ("0", try parse_fraction(only))
+    [only] => (only, ratio.of(0))
+    [first, second] => (first, try parse_fraction(second))
+    else => return none
+  }
+
+  units = try parse_digits(digits.replace("?", "0"))
+  Figure { text, legible: ratio.whole(units).add(fraction), gaps: find_gaps(digits) }
+}
+
+fn spell_fraction(text: Str) -> Text {
+  for (sign, spelling) in fraction_signs {
+    if text.strip_suffix(sign) is some(rest) { return "{rest} {spelling}" }
+  }
+
+  text
+}
+
+fn parse_digits(text: Str) -> Integer? {
+  (try Nat.parse_decimal(text, system.no_limit)).to_integer()
+}
+
+// Only a fraction below 1 is accepted, since 71/2 is most likely a slip for 7 1/2.
+fn parse_fraction(text: Str) -> Ratio? {
+  (above, below) = text.cut('/')
+  top = try parse_digits(above)
+  bottom = try parse_digits(try below)
+  if top.compare(bottom) >= 0 { return none }
+  ratio.fraction(top, bottom)
+}
+
+fn power_of_ten(exponent: Size) -> Integer { Integer.from_int(10).pow(exponent) }
+
+fn find_gaps(digits: Str) -> List<Gap> {
+  zero = Integer.from_int(0)
+  if digits == "?" {
+    return [Gap { place: power_of_ten(0), low: zero, high: none }]
+  }
+
+  var gaps = List<Gap>(), at = 0
+  while at < digits.size {
+    end = digits.skip(at, "?")
+    if end > at {
+      gaps.push(Gap {
+        place: power_of_ten(digits.size - end),
+        low: if at == 0 { power_of_ten(end - 1) } else { zero },  // A figure doesn't begin with 0.
+        high: power_of_ten(end - at).sub_int(1),
+      })
+    }
+
+    at = end + 1
+  }
+
+  gaps
+}
+
+// Returns the figure with its first gap narrowed, to keep it below `base`. If the digits that can
+// be read already put it at `base` or above, the clerk plainly didn't carry, and it's left as it
+// is.
+pub fn Figure.kept_below(self, base: Ratio) -> Figure {
+  first = @gaps.first() else return self
+  smallest = @gaps.map(gap => ratio.whole(gap.low.mul(gap.place)))
+  var room = base.sub(@legible)
+  for part in smallest { room = room.sub(part) }
+  if room.sign() <= 0 { return self }
+
+  // This is the largest whole number of steps that's strictly less than the room.
+  steps = room.div(ratio.whole(first.place)).neg().floor().neg().sub_int(1)
+  highest = first.low.add(steps)
+  if first.high is some(high) and high.compare(highest) <= 0 { return self }
+  Figure { ..self, gaps: [Gap { ..first, high: highest }] + @gaps[1..] }
+}
