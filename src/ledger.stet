@@ -1,0 +1,165 @@
+// Reads a transcription. README.md describes its lines.
+import unicode
+import ./amount { Amount, Mistake }
+import ./coinage { Coinage, Rate, Unit }
+import ./date { Date }
+import ./figure
+import ./ratio { Ratio }
+
+pub type Kind = entry | brought | total
+
+// Only a `brought` line can lack an amount. `date` is the line's own, or else the last one above
+// it.
+pub data Line { number: Int, kind: Kind, date: Date?, amount: Amount?, description: Text }
+
+// The columns go from the largest coin to the smallest.
+pub type Columns = List<Unit> where it.size > 0
+
+pub data Page { name: Text, line_number: Int, columns: Columns, lines: List<Line> = [] }
+pub data Ledger { coinage: Coinage, pages: List<Page> = [] }
+
+// A line that keeps the ledger from being audited.
+pub data BadLine { number: Int, message: Text }
+
+pub fn parse(input: [u8]) -> Ledger {
+  var reader = Reader { ledger: Ledger { coinage: Coinage.new() } }, number = 0
+  for bytes in (input.strip_prefix("\u{feff}") else input).split('\n') {
+    number += 1
+    text = bytes.utf8() else fail BadLine { number, message: "the text isn't UTF-8" }
+    reader.read_line(number, text) catch e { fail BadLine { number, message: e.message } }
+  }
+
+  reader.ledger
+}
+
+type Reader { ledger: Ledger, last_date: Date? = none }
+
+fn Reader.read_line(edit self, number: Int, text: Str) {
+  (head, description) = text.cut('|')
+  (code, comment) = head.cut('#')
+  words = unicode.words(code)
+  match words {
+    [] if description is none or comment is not none => {}
+    ["unit", ..] => declare_unit(edit @ledger.coinage, words[1..])
+    ["rate", ..] => add_rate(edit @ledger.coinage, words[1..])
+    ["page", ..] => @open_page(number, words[1..])
+    else => @add_line(number, words, if comment is none { description else "" } else { "" })
+  }
+}
+
+const keywords: List<Text> = ["unit", "rate", "page", "from", "in", "brought", "total"]
+
+fn declare_unit(edit coins: Coinage, names: [Str]) {
+  if names.is_empty() {
+    fail Mistake { message: "expected a coin's names, as in `unit zł złoty`" }
+  }
+
+  for name in names {
+    has_mark = name.has(':') or name.has('=') or name.starts_with("-")
+    if has_mark or figure.begins_figure(name) or keywords.has(name) {
+      fail Mistake { message: "`{name}` can't be a coin's name" }
+    }
+  }
+
+  coins.declare(names) catch e { fail Mistake { message: "`{e.name}` already names a coin" } }
+}
+
+fn parse_date(text: Str) -> Date {
+  date.parse(text) else fail Mistake { message: "`{text}` isn't a date such as 1766-02-10" }
+}
+
+fn add_rate(edit coins: Coinage, words: [Str]) {
+  from = words.find("from") else words.size
+  start: Date? = if from < words.size { parse_date(words[from + 1..].join(" ")) } else { none }
+  equals = words[..from].find("=")
+    else fail Mistake { message: "expected a rate such as `rate 1 duk = 18 zł from 1717-02-01`" }
+  [(unit, count)] = parse_rate_side(words[..equals], coins)
+    else fail Mistake { message: "a rate has just one coin before its `=`" }
+  worth = parse_rate_side(words[equals + 1..from], coins).map(((other, n)) => (other, n.div(count)))
+  if worth.is_empty() { fail Mistake { message: "a coin can't be worth nothing" } }
+  if not coins.add_rate(unit, Rate { start, worth }) {
+    name = coins.name(unit)
+    fail Mistake {
+      message: "`{name}` already has a rate from that date. To give another coin's worth in `{name}`, put that coin first",
+    }
+  }
+}
+
+// Leaves out any coin of which there are none.
+fn parse_rate_side(words: [Str], coins: Coinage) -> List<(Unit, Ratio)> {
+  terms = amount.parse_named(words, coins)
+  if terms.any(term => not term.figure.gaps.is_empty()) {
+    fail Mistake { message: "a rate can't have an unreadable figure" }
+  }
+
+  terms.map(term => (term.unit, term.figure.legible)).filter(((_, count)) => not count.is_zero())
+}
+
+fn Reader.open_page(edit self, number: Int, words: [Str]) {
+  at = words.find_last_where(word => word == "in") else words.size
+  if at == 0 or at == words.size - 1 {
+    fail Mistake { message: "expected a page's name and its columns, as in `page 12r in zł gr`" }
+  }
+
+  var columns = List<Unit>()
+  if at < words.size {
+    for name in words[at + 1..] {
+      unit = amount.find_unit(name, @ledger.coinage)
+      if columns.has(unit) {
+        fail Mistake { message: "the page has two columns for `{name}`" }
+      }
+
+      columns.push(unit)
+    }
+  } else {
+    previous = @ledger.pages.last()
+      else fail Mistake { message: "the first page needs its columns, as in `page 12r in zł gr`" }
+    columns = previous.columns
+  }
+
+  @ledger.pages.push(Page { name: words[..at].join(" "), line_number: number, columns })
+}
+
+fn looks_like_date(word: Str) -> Bool { figure.begins_figure(word) and word.has('-') }
+
+fn Reader.add_line(edit self, number: Int, words: [Str], description: Str) {
+  is_first_page = @ledger.pages.size == 1
+  edit page = @ledger.pages.last()
+    else fail Mistake { message: "expected a line that begins with `unit`, `rate` or `page`" }
+  var rest = words
+  if rest.first() is some(word) and looks_like_date(word) {
+    @last_date = parse_date(word)
+    rest = rest[1..]
+  }
+
+  kind: Kind = match rest {
+    ["brought", ..] => :brought
+    ["total", ..] => :total
+    else => :entry
+  }
+
+  if kind is not :entry { rest = rest[1..] }
+  if kind is :brought and not page.lines.is_empty() {
+    fail Mistake { message: "`brought` has to be the first line of its page" }
+  }
+
+  if rest.is_empty() and (kind is not :brought or is_first_page) {
+    fail Mistake {
+      message: "expected an amount. If none of it can be read, write ? for each figure",
+    }
+  }
+
+  written: Amount? = if rest.is_empty() {
+    none
+  } else {
+    amount.parse(rest, page.columns, @ledger.coinage)
+  }
+
+  page.lines.push(Line {
+    number,
+    kind,
+    date: @last_date,
+    amount: written,
+    description: unicode.trim(description),
+  })
+}

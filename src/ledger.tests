@@ -1,0 +1,76 @@
+const coins = "unit zł\nunit gr\nunit duk\nrate 1 zł = 30 gr\n"
+
+fn outline(text: Str) -> Text {
+  book = parse(coins + text) catch e { return "{e.number}: {e.message}" }
+  var parts = List<Text>()
+  for page in book.pages {
+    parts.push("[{page.name}] {page.columns}")
+    for line in page.lines {
+      day = if line.date is some(day) { "{day}" } else { "undated" }
+      written = if line.amount is some(written) { written.describe(book.coinage) } else { "blank" }
+      parts.push("{line.number} {day} {line.kind.name} {written} ({line.description})")
+    }
+  }
+
+  parts.join("\n")
+}
+
+test "pages, dates, descriptions and comments" {
+  text = """
+    page fol. 1 in zł gr  # a comment | with a bar
+    brought 1:2
+
+    1765-03-01 -2 duk | Rye, lot #3 | paid
+    # only a comment | really
+    total 3:?  # faint | perhaps 4
+    page 2
+    1766-01-01 brought
+    """
+  expect outline(text) == """
+    [fol. 1] [0, 1]
+    6 undated brought 1 zł 2 gr ()
+    8 1765-03-01 entry -2 duk (Rye, lot #3 | paid)
+    10 1765-03-01 total 3 zł ? gr ()
+    [2] [0, 1]
+    12 1766-01-01 brought blank ()
+    """
+}
+
+test "a file from a word processor is read" {
+  book = parse("\u{feff}unit zł\r\npage 1 in zł\r\n12\u{a0}zł\t| rye\r\n")
+  expect book.pages[0].lines[0].description == "rye"
+}
+
+test "a rate is kept for one coin" {
+  book = parse(coins + "rate 4 duk = 67 zł 0 gr from 1766-02-10")
+  [rate] = book.coinage.rates(2) else panic("there's one rate")
+  expect rate.start == date.parse("1766-02-10")
+  expect rate.worth.map(((unit, count)) => "{count} {book.coinage.name(unit)}") == ["16 3/4 zł"]
+}
+
+test outline {
+  "unit"                         => "5: expected a coin's names, as in `unit zł złoty`"
+  "unit 3d"                      => "5: `3d` can't be a coin's name"
+  "unit total"                   => "5: `total` can't be a coin's name"
+  "unit GR"                      => "5: `GR` already names a coin"
+  "rate 1 duk 18 zł"             => "5: expected a rate such as `rate 1 duk = 18 zł from 1717-02-01`"
+  "rate 1 duk 1 gr = 18 zł"      => "5: a rate has just one coin before its `=`"
+  "rate 0 duk = 18 zł"           => "5: a rate has just one coin before its `=`"
+  "rate 1 duk = 0 zł"            => "5: a coin can't be worth nothing"
+  "rate 1 duk = 1? zł"           => "5: a rate can't have an unreadable figure"
+  "rate 1 duk = 18 zł from 1717" => "5: `1717` isn't a date such as 1766-02-10"
+  "rate 1 zł = 20 gr"            => "5: `zł` already has a rate from that date. To give another coin's worth in `zł`, put that coin first"
+  "page"                         => "5: expected a page's name and its columns, as in `page 12r in zł gr`"
+  "page 1 in"                    => "5: expected a page's name and its columns, as in `page 12r in zł gr`"
+  "page 1"                       => "5: the first page needs its columns, as in `page 12r in zł gr`"
+  "page 1 in zł zł"              => "5: the page has two columns for `zł`"
+  "3 zł"                         => "5: expected a line that begins with `unit`, `rate` or `page`"
+  "page 1 in zł\n3\nbrought 3"   => "7: `brought` has to be the first line of its page"
+  "page 1 in zł\nbrought"        => "6: expected an amount. If none of it can be read, write ? for each figure"
+  "page 1 in zł\n| 3 zł"         => "6: expected an amount. If none of it can be read, write ? for each figure"
+  "page 1 in zł\n1765-02-30 3"   => "6: `1765-02-30` isn't a date such as 1766-02-10"
+}
+
+test "bytes that aren't UTF-8 are refused" {
+  expect parse(concat(["\nunit z", [u8(0xb3)]])) fails BadLine { number: 2, .. }
+}
