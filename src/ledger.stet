@@ -29,6 +29,8 @@ pub fn parse(input: [u8]) -> Ledger {
     reader.read_line(number, text) catch e { fail BadLine { number, message: e.message } }
   }
 
+  // A sum is carried past a blank page.
+  reader.ledger.pages.retain(page => not page.lines.is_empty())
   reader.ledger
 }
 
@@ -123,7 +125,6 @@ fn Reader.open_page(edit self, number: Int, words: [Str]) {
 fn looks_like_date(word: Str) -> Bool { figure.begins_figure(word) and word.has('-') }
 
 fn Reader.add_line(edit self, number: Int, words: [Str], description: Str) {
-  is_first_page = @ledger.pages.size == 1
   edit page = @ledger.pages.last()
     else fail Mistake { message: "expected a line that begins with `unit`, `rate` or `page`" }
   var rest = words
@@ -143,7 +144,7 @@ fn Reader.add_line(edit self, number: Int, words: [Str], description: Str) {
     fail Mistake { message: "`brought` has to be the first line of its page" }
   }
 
-  if rest.is_empty() and (kind is not :brought or is_first_page) {
+  if rest.is_empty() and kind is not :brought {
     fail Mistake {
       message: "expected an amount. If none of it can be read, write ? for each figure",
     }

@@ -66,7 +66,7 @@ test outline {
   "page 1 in zł zł"              => "5: the page has two columns for `zł`"
   "3 zł"                         => "5: expected a line that begins with `unit`, `rate` or `page`"
   "page 1 in zł\n3\nbrought 3"   => "7: `brought` has to be the first line of its page"
-  "page 1 in zł\nbrought"        => "6: expected an amount. If none of it can be read, write ? for each figure"
+  "page 1 in zł\ntotal"          => "6: expected an amount. If none of it can be read, write ? for each figure"
   "page 1 in zł\n| 3 zł"         => "6: expected an amount. If none of it can be read, write ? for each figure"
   "page 1 in zł\n1765-02-30 3"   => "6: `1765-02-30` isn't a date such as 1766-02-10"
 }

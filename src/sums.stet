@@ -1,0 +1,246 @@
+// Adds up the pages, and sets each written total and each sum brought forward against the figures
+// that it was made from.
+//
+// A check starts from the last balance as it's *written*, as the clerk did. That's why an error
+// that was carried on faithfully fails only the check where it began.
+import ./amount { Amount, Term }
+import ./coinage { Coinage, Tariff, Unit }
+import ./columns { Column }
+import ./date { Date }
+import ./figure { Figure, Gap }
+import ./ledger { BadLine, Ledger, Line, Page }
+import ./linear { Linear }
+import ./ratio { Ratio }
+
+// Some amounts, added up on a page. `value` is their worth in the page's smallest coin.
+//
+// The same amounts are also kept as a clerk would add them: `by_column` has the sum of each column
+// before any carrying, and `converted` has the worth of each amount that's in other coins.
+pub data Tally { value: Linear, by_column: List<Linear>, converted: List<Linear> = [] }
+
+// A written balance, and the figures that should make it.
+pub data Check {
+  line: Line,
+  page: Size,
+  columns: List<Column>,
+  written: Tally,
+  added: Tally,
+  // Converts from the smallest coin of the previous check's page to that of this one.
+  carry_rate: Ratio,
+}
+
+// What a page adds up to. `total` is the check of its last line, if that's a total.
+pub data PageSum {
+  name: Text,
+  columns: List<Column>,
+  sum: Linear,
+  total: Size?,
+  // Converts from the smallest coin of the previous page to that of this one.
+  carry_rate: Ratio,
+}
+
+// A figure that can't be read in full.
+pub data Blank { line: Line, page: Size, term: Term, value: Linear }
+
+// A run of pages, each of which brings forward the sum of the one before. `gaps` has an item for
+// each unknown.
+pub data Account {
+  pages: List<PageSum> = [],
+  checks: List<Check> = [],
+  blanks: List<Blank> = [],
+  gaps: List<Gap> = [],
+}
+
+// Is 0 when the check holds, and positive when too much was written.
+pub fn Check.excess(self) -> Linear { @written.value.minus(@added.value) }
+
+pub fn add_up(book: Ledger) -> List<Account> {
+  var accounts = List<Account>(), start = 0
+  for end in 1..=book.pages.size {
+    if end < book.pages.size and book.pages[end].lines[0].kind is :brought { continue }
+    var clerk = Clerk { coins: book.coinage, running: empty_tally(book.pages[start]) }
+    for at in start..end {
+      clerk.add_page(book.pages[at], if at > start { book.pages[at - 1] } else { none })
+    }
+
+    accounts.push(take clerk.account)
+    start = end
+  }
+
+  accounts
+}
+
+// How many of each coin an amount has.
+type Counts = List<(Unit, Linear)>
+
+// Goes through one account, line by line.
+type Clerk {
+  coins: read Coinage,
+  account: Account = Account {},
+  running: Tally,
+  // The previous line's coins, if it was a total.
+  last_total: Counts? = none,
+  rate_since_check: Ratio = ratio.of(1),
+  // The rates on the day that was last asked about.
+  tariff: (Date?, Tariff)? = none,
+}
+
+fn empty_tally(page: Page) -> Tally {
+  Tally { value: linear.zero(), by_column: page.columns.map(_ => linear.zero()) }
+}
+
+fn smallest_coin(page: Page) -> Unit { page.columns[page.columns.size - 1] }
+
+fn Clerk.add_page(edit self, page: Page, previous: read Page?) {
+  carry_rate = if previous is some(from) { @carry(from, page) } else { ratio.of(1) }
+  for line in page.lines {
+    is_opening = line.kind is :brought and previous is none
+    written = line.amount else {
+      if is_opening {
+        fail BadLine { number: line.number, message: "there's no earlier page to bring a sum from" }
+      }
+
+      continue
+    }
+
+    counts = @count_coins(written, line, page)
+    if line.kind is :entry or is_opening {
+      @add(counts, line, page)
+    } else {
+      @check(counts, line, page)
+    }
+
+    if line.kind is :total { @last_total = counts } else { @last_total = none }
+  }
+
+  last_line = page.lines[page.lines.size - 1]
+  total: Size? = if last_line.kind is :total { @account.checks.size - 1 } else { none }
+  @account.pages.push(PageSum {
+    name: page.name,
+    columns: @columns(page, last_line),
+    sum: if total is some(at) { @account.checks[at].added.value } else { @running.value },
+    total,
+    carry_rate,
+  })
+}
+
+// Moves the running sum to a new page, on the date of its `brought` line, and returns the rate
+// between the two pages' smallest coins.
+fn Clerk.carry(edit self, from: Page, to: Page) -> Ratio {
+  line = to.lines[0]
+  rate = @rate(smallest_coin(from), smallest_coin(to), line)
+  @rate_since_check = @rate_since_check.mul(rate)
+  if @last_total.take() is some(counts) {
+    // The total's coins are valued afresh, so that a true copy agrees even if a rate has changed.
+    @running = empty_tally(to)
+    @add(counts, line, to)
+  } else if from.columns != to.columns {
+    value = @running.value.times(rate)
+    @running = Tally { ..empty_tally(to), value, converted: [value] }
+  }
+
+  rate
+}
+
+fn Clerk.check(edit self, counts: Counts, line: Line, page: Page) {
+  added = replace(edit @running, empty_tally(page))
+  @add(counts, line, page)
+  @account.checks.push(Check {
+    line,
+    page: @account.pages.size,
+    columns: @columns(page, line),
+    written: @running,
+    added,
+    carry_rate: replace(edit @rate_since_check, ratio.of(1)),
+  })
+}
+
+fn Clerk.add(edit self, counts: Counts, line: Line, page: Page) {
+  one = ratio.of(1)
+  var value = linear.zero()
+  for (unit, count) in counts {
+    value.add_multiple(count, @rate(unit, smallest_coin(page), line))
+  }
+
+  @running.value.add_multiple(value, one)
+
+  positions = counts.filter_map(((unit, _)) => page.columns.find(unit))
+  if positions.size < counts.size {
+    @running.converted.push(value)
+  } else {
+    for at, position in positions { @running.by_column[position].add_multiple(counts[at].1, one) }
+  }
+}
+
+// Gives each run of unreadable digits in the amount an unknown.
+fn Clerk.count_coins(edit self, written: Amount, line: Line, page: Page) -> Counts {
+  var counts = Counts()
+  for term in written.terms {
+    var value = linear.of(term.figure.legible)
+    if not term.figure.gaps.is_empty() {
+      for gap in @bounded(term, written, line, page).gaps {
+        value.add_unknown(@account.gaps.size, ratio.whole(gap.place))
+        @account.gaps.push(gap)
+      }
+
+      @account.blanks.push(Blank { line, page: @account.pages.size, term, value })
+    }
+
+    counts.push((term.unit, if written.is_negative { value.times(ratio.of(-1)) } else { value }))
+  }
+
+  counts
+}
+
+// A figure is less than one coin of the nearest larger column that its amount has a figure in.
+fn Clerk.bounded(edit self, term: Term, written: Amount, line: Line, page: Page) -> Figure {
+  position = page.columns.find(term.unit) else return term.figure
+  larger = page.columns[..position].last_where(
+    unit => written.terms.any(other => other.unit == unit)
+  ) else return term.figure
+  term.figure.kept_below(@rate(larger, term.unit, line))
+}
+
+fn Clerk.columns(edit self, page: Page, line: Line) -> List<Column> {
+  var found = List<Column>()
+  for unit in page.columns {
+    column = Column {
+      unit,
+      name: @coins.name(unit),
+      weight: @rate(unit, smallest_coin(page), line),
+    }
+
+    if found.last() is some(before) and not column.weight.is_below(before.weight) {
+      fail BadLine {
+        number: page.line_number,
+        message: "columns go from the largest coin to the smallest, but `{before.name}` isn't worth more than `{column.name}`",
+      }
+    }
+
+    found.push(column)
+  }
+
+  found
+}
+
+// Returns how many of `to` make one `from`, on the line's date.
+fn Clerk.rate(edit self, from: Unit, to: Unit, line: Line) -> Ratio {
+  if @tariff is not some((day, _)) or day != line.date {
+    fresh = @coins.tariff(line.date) catch e {
+      message = "the rates for `{@coins.name(e.unit)}` go round in a circle {when(line)}"
+      fail BadLine { number: line.number, message }
+    }
+
+    @tariff = (line.date, fresh)
+  }
+
+  (_, tariff) = @tariff else panic("it was just set")
+  tariff.rate(from, to) else fail BadLine {
+    number: line.number,
+    message: "no rate links `{@coins.name(from)}` to `{@coins.name(to)}` {when(line)}",
+  }
+}
+
+fn when(line: Line) -> Text {
+  if line.date is some(day) { "on {day}" } else { "on a line that has no date" }
+}

@@ -1,0 +1,66 @@
+import ./samples
+
+// Gives each page's sum, and after it, by how much each check is over.
+fn outline(text: Str) -> Text {
+  accounts = add_up(ledger.parse(samples.polish + text)) catch e {
+    return "{e.number}: {e.message}"
+  }
+
+  accounts
+    .map(account => {
+      sums = account.pages.map(page => columns.in_full(page.sum.constant, page.columns))
+      "{sums.join(", ")} {account.checks.map(check => check.excess().constant)}"
+    })
+    .join("; ")
+}
+
+test "a page is added in its own columns" {
+  expect outline("page 1 in zł gr den\n1:25:10\n2:17:9\n-20 gr\ntotal 3:23:0")
+    == "3 zł 23 gr 1 den [-1]"
+}
+
+test "each entry is converted on its own date, and keeps its fraction" {
+  expect outline("page 1 in zł gr\n1766-02-10 1 duk\n1766-02-09 1 duk\n1 duk\n1 den")
+    == "52 zł 22 5/9 gr []"
+}
+
+test "a check starts from the last written balance" {
+  expect outline("page 1 in zł\n5\ntotal 6\n1\ntotal 7\npage 2\nbrought 9\n1\ntotal 10")
+    == "7 zł, 10 zł [1, 0, 2, 0]"
+}
+
+test "a sum is carried into other coins, past a blank page and without a total" {
+  expect outline("page 1 in gr\n95\npage 2\npage 3 in zł gr\nbrought\npage 4 in zł\nbrought 3 1/6")
+    == "95 gr, 3 zł 5 gr, 3 1/6 zł [0]"
+}
+
+test "a total is carried at the rate on the day that it's brought" {
+  first = "page 1 in duk zł\n1765-01-01 2:1\ntotal 2:1\n"
+  expect outline(first + "page 2\n1767-01-01 brought 2:1") == "2 duk 1 zł, 2 duk 1 zł [0, 0]"
+  expect outline(first + "page 2 in zł\n1767-01-01 brought") == "2 duk 1 zł, 34 1/2 zł [0]"
+  expect outline(first + "page 2 in zł\nbrought") == "2 duk 1 zł, 37 zł [0]"
+}
+
+test "a page that brings nothing forward begins a new account" {
+  expect outline("page 1 in zł\nbrought 5\n1\npage 2\n3") == "6 zł []; 3 zł []"
+}
+
+fn highest_values(entry: Str) -> List<Int?> {
+  accounts = add_up(ledger.parse(samples.polish + "page 1 in zł gr den\n1765-01-01 {entry}"))
+  accounts[0].gaps.map(gap => (try gap.high).to_int())
+}
+
+test "an unreadable figure is bounded by the larger column in its amount" {
+  expect highest_values("?:?:?") == [none, 29, 17]
+  expect highest_values("? gr ? den") == [none, 17]
+  expect highest_values("1 zł ? den") == [539]
+  expect highest_values("1 duk ? zł") == [none]
+}
+
+test outline {
+  "page 1 in zł\nbrought"                          => "11: there's no earlier page to bring a sum from"
+  "page 1 in zł\n1717-01-31 1 duk"                 => "11: no rate links `duk` to `zł` on 1717-01-31"
+  "page 1 in zł\n1 duk"                            => "11: no rate links `duk` to `zł` on a line that has no date"
+  "page 1 in gr zł\n1:1"                           => "10: columns go from the largest coin to the smallest, but `gr` isn't worth more than `zł`"
+  "rate 30 den = 1 gr\npage 1 in zł\n1700-01-01 1" => "12: the rates for `zł` go round in a circle on 1700-01-01"
+}
