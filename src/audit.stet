@@ -2,8 +2,14 @@
 import ./ratio { Ratio }
 import ./sums { Account }
 
-// A check that fails, and by how much its written balance is over.
-pub data Discrepancy { check: Size, excess: Ratio }
+pub data Discrepancy {
+  check: Size,
+  // By how much the written balance is over.
+  excess: Ratio,
+  // The next check, if it fails only because it starts from this balance. The error then went no
+  // further than this one figure, and that check isn't a discrepancy of its own.
+  mended_at: Size? = none,
+}
 
 pub data Audit {
   discrepancies: List<Discrepancy> = [],
@@ -16,11 +22,20 @@ pub fn run(account: Account) -> Audit {
   for at, check in account.checks {
     match check.excess().value() {
       none => _ = audit.unchecked.add(at)
-      some(excess) => if not excess.is_zero() {
-        audit.discrepancies.push(Discrepancy { check: at, excess })
-      }
+      some(excess) => if not excess.is_zero() { audit.add_failure(account, at, excess) }
     }
   }
 
   audit
+}
+
+fn Audit.add_failure(edit self, account: Account, at: Size, excess: Ratio) {
+  if edit @discrepancies.last() is some(previous) and previous.check + 1 == at {
+    if previous.excess.mul(account.checks[at].carry_rate).add(excess).is_zero() {
+      previous.mended_at = at
+      return
+    }
+  }
+
+  @discrepancies.push(Discrepancy { check: at, excess })
 }

@@ -33,6 +33,9 @@ test "a discrepancy exits with 1" with scenarios {
       Line 15, page 1v: the sum brought forward is 9 gr too high.
         It's written as 4 zł 21 gr, and should be 4 zł 12 gr.
 
+    Corrected balances
+      Page 1v closes at 5 zł 20 gr, which without the errors is 5 zł 11 gr.
+
     1 discrepancy.
 
     """

@@ -6,6 +6,7 @@ import ./coinage { Coinage }
 import ./columns { in_brief, in_full }
 import ./ledger { Ledger }
 import ./sums { Account, Check }
+import ./trail { Trail }
 
 // `is_sound` says that every check was made, and none failed.
 pub data Report { text: Text, is_sound: Bool }
@@ -13,7 +14,9 @@ pub data Report { text: Text, is_sound: Bool }
 pub fn write(book: Ledger) -> Report {
   var draft = Draft {}
   for account in sums.add_up(book) {
-    draft.add(Audited { coins: book.coinage, account, audit: audit.run(account) })
+    findings = audit.run(account)
+    errors = trail.follow(account, findings.discrepancies)
+    draft.add(Audited { coins: book.coinage, account, audit: findings, trail: errors })
   }
 
   Report {
@@ -28,14 +31,16 @@ type Item = List<Text>
 type Draft {
   rows: List<List<Text>> = [["Page", "Adds up to", "Written total", "Result"]],
   discrepancies: List<Item> = [],
+  corrections: List<Item> = [],
   unchecked: List<Item> = [],
 }
 
-type Audited { coins: read Coinage, account: read Account, audit: Audit }
+type Audited { coins: read Coinage, account: read Account, audit: Audit, trail: Trail }
 
 fn Draft.add(edit self, audited: Audited) {
   @rows.append(audited.page_rows())
   for found in audited.audit.discrepancies { @discrepancies.push(audited.describe(found)) }
+  if audited.correction() is some(line) { @corrections.push([line]) }
   for at in audited.audit.unchecked {
     check = audited.account.checks[at]
     @unchecked.push(["{audited.place(check)}: {subject(check)} rests on an unreadable figure."])
@@ -55,6 +60,7 @@ fn Draft.text(self) -> Text {
 
   unicode.format_table(@rows, [:left, :right, :right, :left])
     + section("Discrepancies", @discrepancies)
+    + section("Corrected balances", @corrections)
     + section("Not checked", @unchecked)
     + "\n{summary}\n"
 }
@@ -73,9 +79,13 @@ fn section(title: Str, items: [Item]) -> Text {
 
 fn Audited.page_rows(self) -> List<List<Text>> {
   results = @page_results()
+  mended = Set.of(@audit.discrepancies.filter_map(found => found.mended_at))
   List.filled_by(@account.pages.size, at => {
     page = @account.pages[at]
-    sum = if page.sum.value() is some(value) { in_full(value, page.columns) } else { "?" }
+
+    // A page that went on from the right sum is shown with that, and not with the stray figure.
+    added = if page.total is some(check) and mended.has(check) { page.closing } else { page.sum }
+    sum = if added.value() is some(value) { in_full(value, page.columns) } else { "?" }
     written = if page.total is some(check) { @as_written(@account.checks[check]) } else { "" }
     [page.name, sum, written, results[at]]
   })
@@ -111,5 +121,34 @@ fn Audited.describe(self, found: Discrepancy) -> Item {
   [
     "{@place(check)}: {subject(check)} is {in_brief(found.excess.abs(), check.columns)} too {direction}.",
     "It's written as {@as_written(check)}, and should be {in_full(check.added.value.constant, check.columns)}.",
-  ]
+  ] + @aftermath(found)
+}
+
+// Says what became of an error.
+fn Audited.aftermath(self, found: Discrepancy) -> List<Text> {
+  if found.mended_at is some(at) {
+    return [
+      "Line {@account.checks[at].line.number} goes on from the right sum, so only this figure is wrong.",
+    ]
+  }
+
+  if @trail.cancellation_after(found.check - 1) == found.check {
+    return ["This cancels what was being carried in error, so it may be the clerk's correction."]
+  }
+
+  if @trail.cancellation_after(found.check) is some(at) {
+    return ["The error is carried on as far as line {@account.checks[at].line.number}."]
+  }
+
+  last_page = @account.pages.size - 1
+  if @account.checks[found.check].page == last_page { return [] }
+  ["The error is carried on through page {@account.pages[last_page].name}."]
+}
+
+fn Audited.correction(self) -> Text? {
+  if @trail.closing_excess.is_zero() { return none }
+  page = try @account.pages.last()
+  closing = try page.closing.value()
+  corrected = in_full(closing.sub(@trail.closing_excess), page.columns)
+  "Page {page.name} closes at {in_full(closing, page.columns)}, which without the errors is {corrected}."
 }

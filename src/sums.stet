@@ -35,6 +35,8 @@ pub data PageSum {
   columns: List<Column>,
   sum: Linear,
   total: Size?,
+  // What the page hands on, which is its written total if it has one.
+  closing: Linear,
   // Converts from the smallest coin of the previous page to that of this one.
   carry_rate: Ratio,
 }
@@ -120,6 +122,7 @@ fn Clerk.add_page(edit self, page: Page, previous: read Page?) {
     columns: @columns(page, last_line),
     sum: if total is some(at) { @account.checks[at].added.value } else { @running.value },
     total,
+    closing: @running.value,
     carry_rate,
   })
 }
