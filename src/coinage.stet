@@ -140,3 +140,19 @@ pub fn Tariff.rate(self, from: Unit, to: Unit) -> Ratio? {
   if @worths[from].base != @worths[to].base { return none }
   @worths[from].count.div(@worths[to].count)
 }
+
+// Returns every rate as one number, in the first coin that it's quoted in.
+pub fn Coinage.quoted_rates(self) -> List<Ratio> {
+  @coins.flat_map(coin => coin.rates.filter_map(rate => @in_first_coin(rate)))
+}
+
+// Returns none if the rate's coins can't be converted on the day that it starts.
+fn Coinage.in_first_coin(self, rate: Rate) -> Ratio? {
+  var total = copy rate.worth[0].1
+  for (unit, count) in rate.worth[1..] {
+    tariff = @tariff(rate.start) catch Circular(_) { return none }
+    total = total.add(count.mul(try tariff.rate(unit, rate.worth[0].0)))
+  }
+
+  total
+}

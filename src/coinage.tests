@@ -54,3 +54,7 @@ test "rates that go round in a circle are refused" {
   expect coinage.add_rate(grosz, rate("1800-01-01", [(zloty, 1)]))
   expect coinage.tariff(date.parse("1800-01-01")) fails Circular { .. }
 }
+
+test "each rate is quoted as one number" {
+  expect polish().quoted_rates().map(quoted => "{quoted}") == ["16 2/3", "18", "30"]
+}

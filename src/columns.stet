@@ -27,6 +27,13 @@ pub fn split(value: Ratio, columns: [Column]) -> List<Ratio> {
   if value.sign() < 0 { counts.map(count => count.neg()) } else { counts }
 }
 
+// Returns what these counts, one for each column, are worth in the smallest coin.
+pub fn worth(counts: [Ratio], columns: [Column]) -> Ratio {
+  var total = ratio.of(0)
+  for at, column in columns { total = total.add(counts[at].mul(column.weight)) }
+  total
+}
+
 // Writes a sum with every column, as a total is written: 12 zł 0 gr 9 den.
 pub fn in_full(value: Ratio, columns: [Column]) -> Text { write(value, columns, has_zeros: true) }
 

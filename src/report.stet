@@ -2,9 +2,11 @@
 import printf
 import unicode
 import ./audit { Audit, Discrepancy }
+import ./bases { Explanation, Slip }
 import ./coinage { Coinage }
-import ./columns { in_brief, in_full }
+import ./columns { Column, in_brief, in_full }
 import ./ledger { Ledger }
+import ./ratio { Ratio }
 import ./sums { Account, Check }
 import ./trail { Trail }
 
@@ -13,10 +15,17 @@ pub data Report { text: Text, is_sound: Bool }
 
 pub fn write(book: Ledger) -> Report {
   var draft = Draft {}
+  quoted_rates = book.coinage.quoted_rates()
   for account in sums.add_up(book) {
     findings = audit.run(account)
     errors = trail.follow(account, findings.discrepancies)
-    draft.add(Audited { coins: book.coinage, account, audit: findings, trail: errors })
+    draft.add(Audited {
+      coins: book.coinage,
+      quoted_rates,
+      account,
+      audit: findings,
+      trail: errors,
+    })
   }
 
   Report {
@@ -35,7 +44,13 @@ type Draft {
   unchecked: List<Item> = [],
 }
 
-type Audited { coins: read Coinage, account: read Account, audit: Audit, trail: Trail }
+type Audited {
+  coins: read Coinage,
+  quoted_rates: [Ratio],
+  account: read Account,
+  audit: Audit,
+  trail: Trail,
+}
 
 fn Draft.add(edit self, audited: Audited) {
   @rows.append(audited.page_rows())
@@ -121,7 +136,38 @@ fn Audited.describe(self, found: Discrepancy) -> Item {
   [
     "{@place(check)}: {subject(check)} is {in_brief(found.excess.abs(), check.columns)} too {direction}.",
     "It's written as {@as_written(check)}, and should be {in_full(check.added.value.constant, check.columns)}.",
-  ] + @aftermath(found)
+  ]
+    + @explanations(check).map(one => describe_explanation(one, check.columns))
+    + @aftermath(found)
+}
+
+fn Audited.explanations(self, check: Check) -> List<Explanation> {
+  // Nothing is carried in a balance that's in other coins, or in one that's only copied.
+  if @is_copy(check) or not check.written.converted.is_empty() { return [] }
+  added = check.added.column_sums(check.columns) else return []
+  written = check.written.column_sums(check.columns) else return []
+  bases.explain(check.columns, added, written, @quoted_rates)
+}
+
+fn Audited.is_copy(self, check: Check) -> Bool {
+  if check.line.kind is not :brought { return false }
+  previous = @account.pages[check.page - 1]
+  previous.total is not none
+    and previous.columns.map(column => column.unit) == check.columns.map(column => column.unit)
+}
+
+fn describe_explanation(explanation: Explanation, page: [Column]) -> Text {
+  match explanation {
+    :carried(slips) =>
+      "Carrying {slips.map(slip => describe_slip(slip, page)).join(" and ")} would explain it."
+    :by_chance(slip) => "Carrying {describe_slip(slip, page)} would explain it, but that's an unusual base, and may be chance."
+    :rate_change_ignored =>
+      "The columns add up as they stand, so ignoring a change of rate would explain it."
+  }
+}
+
+fn describe_slip(slip: Slip, page: [Column]) -> Text {
+  "{slip.used} {page[slip.column].name} to the {page[slip.column - 1].name} (not {slip.right})"
 }
 
 // Says what became of an error.

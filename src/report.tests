@@ -69,3 +69,34 @@ test "two errors that cancel, with a sound sum between them, are both reported" 
 
     """
 }
+
+fn explanations(pages: Str) -> List<Text> {
+  audited(pages).lines().filter(line => line.contains("explain")).map(line => Text(line.trim()))
+}
+
+test "a wrong base is noted, with a foreign coin set out in the columns first" {
+  expect explanations("page 1 in zł gr\n1767-01-01 1 duk\n1:20\ntotal 19:2½")
+    == ["Carrying 20 gr to the zł (not 30) would explain it."]
+}
+
+test "carrying at a rate that's out of date is a wrong base" {
+  expect explanations("page 1 in duk zł\n1767-01-01 1:10\n0:10\ntotal 2:2")
+    == ["Carrying 18 zł to the duk (not 16 3/4) would explain it."]
+}
+
+test "a base that nobody uses is noted with a warning" {
+  expect explanations("page 1 in zł gr\n0:20\n0:20\ntotal 1:9") == [
+    "Carrying 31 gr to the zł (not 30) would explain it, but that's an unusual base, and may be chance.",
+  ]
+}
+
+test "ducats that were counted across a change of rate are noted" {
+  expect explanations("page 1 in duk zł\n1765-01-01 1:0\n1767-01-01 1:0\ntotal 2:0")
+    == ["The columns add up as they stand, so ignoring a change of rate would explain it."]
+}
+
+test "a sum brought into other columns can have a wrong base, but a copy can't" {
+  expect explanations("page 1 in gr\n95\ntotal 95\npage 2 in zł gr\nbrought 9:5")
+    == ["Carrying 10 gr to the zł (not 30) would explain it."]
+  expect explanations("page 1 in zł gr\n0:25\ntotal 0:25\npage 2\nbrought 1:5").is_empty()
+}

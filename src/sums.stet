@@ -53,6 +53,18 @@ pub data Account {
   gaps: List<Gap> = [],
 }
 
+// Returns the sum of each column before any carrying, with the amounts that are in other coins set
+// out in the columns first. Returns none if that depends on an unknown.
+pub fn Tally.column_sums(self, page: [Column]) -> List<Ratio>? {
+  var found = List<Ratio>()
+  for sum in @by_column { found.push(try sum.value()) }
+  for value in @converted {
+    for at, count in columns.split(try value.value(), page) { found[at] = found[at].add(count) }
+  }
+
+  found
+}
+
 // Is 0 when the check holds, and positive when too much was written.
 pub fn Check.excess(self) -> Linear { @written.value.minus(@added.value) }
 
