@@ -1,4 +1,5 @@
 // Decides which of an account's checks hold.
+import ./linear
 import ./ratio { Ratio }
 import ./sums { Account }
 
@@ -31,7 +32,8 @@ pub fn run(account: Account) -> Audit {
 
 fn Audit.add_failure(edit self, account: Account, at: Size, excess: Ratio) {
   if edit @discrepancies.last() is some(previous) and previous.check + 1 == at {
-    if previous.excess.mul(account.checks[at].carry_rate).add(excess).is_zero() {
+    (from, to) = (account.checks[at - 1].page, account.checks[at].page)
+    if account.carry_error(linear.of(previous.excess), from, to).value() == excess.neg() {
       previous.mended_at = at
       return
     }

@@ -100,3 +100,10 @@ test "a sum brought into other columns can have a wrong base, but a copy can't" 
     == ["Carrying 10 gr to the zł (not 30) would explain it."]
   expect explanations("page 1 in zł gr\n0:25\ntotal 0:25\npage 2\nbrought 1:5").is_empty()
 }
+
+test "an error in a ducat column follows the ducat through a change of rate" {
+  first = "page 1 in duk zł\n1765-01-01 2:1\ntotal 3:1\npage 2\n1767-01-01 "
+  expect audited(first + "brought 2:1").ends_with("only this figure is wrong.\n\n1 discrepancy.\n")
+  expect audited(first + "brought 3:1")
+    .ends_with("without the errors is 2 duk 1 zł.\n\n1 discrepancy.\n")
+}

@@ -19,15 +19,7 @@ import ./ratio { Ratio }
 pub data Tally { value: Linear, by_column: List<Linear>, converted: List<Linear> = [] }
 
 // A written balance, and the figures that should make it.
-pub data Check {
-  line: Line,
-  page: Size,
-  columns: List<Column>,
-  written: Tally,
-  added: Tally,
-  // Converts from the smallest coin of the previous check's page to that of this one.
-  carry_rate: Ratio,
-}
+pub data Check { line: Line, page: Size, columns: List<Column>, written: Tally, added: Tally }
 
 // What a page adds up to. `total` is the check of its last line, if that's a total.
 pub data PageSum {
@@ -37,8 +29,8 @@ pub data PageSum {
   total: Size?,
   // What the page hands on, which is its written total if it has one.
   closing: Linear,
-  // Converts from the smallest coin of the previous page to that of this one.
-  carry_rate: Ratio,
+  // The previous page's columns, with what each was worth on this page when the sum was brought.
+  brought_columns: List<Column>,
 }
 
 // A figure that can't be read in full.
@@ -68,6 +60,25 @@ pub fn Tally.column_sums(self, page: [Column]) -> List<Ratio>? {
 // Is 0 when the check holds, and positive when too much was written.
 pub fn Check.excess(self) -> Linear { @written.value.minus(@added.value) }
 
+// Returns what an error in one page's balance amounts to on a later page.
+pub fn Account.carry_error(self, take error: Linear, from_page: Size, to_page: Size) -> Linear {
+  for at in from_page..to_page {
+    (page, brought) = (@pages[at], @pages[at + 1].brought_columns)
+    if page.total is not none
+        and page.closing.value() is some(wrong)
+        and error.value() is some(excess) {
+      // The coins of a total may have changed in worth by the time that it's brought.
+      wrong_worth = columns.worth(columns.split(wrong, page.columns), brought)
+      right_worth = columns.worth(columns.split(wrong.sub(excess), page.columns), brought)
+      error = linear.of(wrong_worth.sub(right_worth))
+    } else {
+      error = error.times(brought[brought.size - 1].weight)
+    }
+  }
+
+  error
+}
+
 pub fn add_up(book: Ledger) -> List<Account> {
   var accounts = List<Account>(), start = 0
   for end in 1..=book.pages.size {
@@ -94,7 +105,6 @@ type Clerk {
   running: Tally,
   // The previous line's coins, if it was a total.
   last_total: Counts? = none,
-  rate_since_check: Ratio = ratio.of(1),
   // The rates on the day that was last asked about.
   tariff: (Date?, Tariff)? = none,
 }
@@ -106,7 +116,7 @@ fn empty_tally(page: Page) -> Tally {
 fn smallest_coin(page: Page) -> Unit { page.columns[page.columns.size - 1] }
 
 fn Clerk.add_page(edit self, page: Page, previous: read Page?) {
-  carry_rate = if previous is some(from) { @carry(from, page) } else { ratio.of(1) }
+  brought_columns: List<Column> = if previous is some(from) { @carry(from, page) } else { [] }
   for line in page.lines {
     is_opening = line.kind is :brought and previous is none
     written = line.amount else {
@@ -135,26 +145,27 @@ fn Clerk.add_page(edit self, page: Page, previous: read Page?) {
     sum: if total is some(at) { @account.checks[at].added.value } else { @running.value },
     total,
     closing: @running.value,
-    carry_rate,
+    brought_columns,
   })
 }
 
-// Moves the running sum to a new page, on the date of its `brought` line, and returns the rate
-// between the two pages' smallest coins.
-fn Clerk.carry(edit self, from: Page, to: Page) -> Ratio {
+// Moves the running sum to a new page, on the date of its `brought` line, and returns the old
+// page's columns as they're valued on the new one.
+fn Clerk.carry(edit self, from: Page, to: Page) -> List<Column> {
   line = to.lines[0]
-  rate = @rate(smallest_coin(from), smallest_coin(to), line)
-  @rate_since_check = @rate_since_check.mul(rate)
+  var brought = copy @account.pages[@account.pages.size - 1].columns
+  for edit column in brought { column.weight = @rate(column.unit, smallest_coin(to), line) }
+
   if @last_total.take() is some(counts) {
     // The total's coins are valued afresh, so that a true copy agrees even if a rate has changed.
     @running = empty_tally(to)
     @add(counts, line, to)
   } else if from.columns != to.columns {
-    value = @running.value.times(rate)
+    value = @running.value.times(brought[brought.size - 1].weight)
     @running = Tally { ..empty_tally(to), value, converted: [value] }
   }
 
-  rate
+  brought
 }
 
 fn Clerk.check(edit self, counts: Counts, line: Line, page: Page) {
@@ -166,7 +177,6 @@ fn Clerk.check(edit self, counts: Counts, line: Line, page: Page) {
     columns: @columns(page, line),
     written: @running,
     added,
-    carry_rate: replace(edit @rate_since_check, ratio.of(1)),
   })
 }
 

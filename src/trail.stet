@@ -1,5 +1,6 @@
 // Follows an account's errors through the later pages.
 import ./audit { Discrepancy }
+import ./linear
 import ./ratio { Ratio }
 import ./sums { Account }
 
@@ -23,10 +24,8 @@ pub fn follow(account: Account, discrepancies: [Discrepancy]) -> Trail {
   Trail { cancellations, closing_excess: convert(carried, account, page, account.pages.size - 1) }
 }
 
-fn convert(value: Ratio, account: Account, from_page: Int, to_page: Int) -> Ratio {
-  var converted = copy value
-  for at in from_page + 1..=to_page { converted = converted.mul(account.pages[at].carry_rate) }
-  converted
+fn convert(error: Ratio, account: Account, from_page: Size, to_page: Size) -> Ratio {
+  account.carry_error(linear.of(error), from_page, to_page).constant
 }
 
 // Returns the first check after this one at which the errors cancel out.
