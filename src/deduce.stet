@@ -2,8 +2,8 @@
 import big { Integer }
 import ./equation { Ranges, range_of }
 import ./interval { Interval }
-import ./linear { Linear, Unknown }
-import ./search { Budget, OutOfSteps, Values }
+import ./linear { Linear, Unknown, Values }
+import ./search { Budget, OutOfSteps }
 
 // An unknown that's in neither `settled` nor `rivals` wasn't decided within the budget.
 pub data Deduction {
@@ -24,15 +24,15 @@ fn ranges_for(sums: [Linear], limits: Ranges) -> Ranges {
   ranges
 }
 
-pub fn can_hold(sums: [Linear], limits: Ranges, take budget: Budget) -> Bool {
+pub fn can_hold(sums: [Linear], limits: Ranges, edit budget: Budget) -> Bool {
   search.find(sums, ranges_for(sums, limits), edit budget) is not none
 }
 
 // Returns none if the sums can't all hold, and fails if even that can't be told. It's quickest if
 // sums that share an unknown are next to each other.
-pub fn deduce(sums: [Linear], limits: Ranges, take budget: Budget) -> Deduction? {
+pub fn deduce(sums: [Linear], limits: Ranges, edit budget: Budget) -> Deduction? {
   ranges = try search.narrow(sums, ranges_for(sums, limits), edit budget)
-  var found = Deduction { fitting: try search.find(sums, ranges, edit budget) }
+  var found = Deduction { fitting: try search.find(sums, copy ranges, edit budget) }
   var inquiry = Inquiry { sums, ranges, spans: spans_of(sums) }
   for unknown in inquiry.spans.keys() {
     if found.rivals.has(unknown) { continue }

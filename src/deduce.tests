@@ -10,7 +10,8 @@ fn limits_to(count: Size, high: Int?) -> Ranges {
 // undecided, but it still mustn't be wrong.
 fn compare(system: System, steps: Int, is_enough: Bool) {
   solutions = system.solutions()
-  deduction = deduce(system.sums(), limits_to(4, 3), Budget { steps }) catch _ {
+  var budget = Budget { steps }
+  deduction = deduce(system.sums(), limits_to(4, 3), edit budget) catch _ {
     expect not is_enough
     return
   }
@@ -58,7 +59,7 @@ test "running out of steps never settles an unknown wrongly" (system: System, st
 }
 
 test "unknowns that can rise together without end aren't settled" {
-  found =
-    deduce([sum_of(-3, [1, -1])], limits_to(2, none), Budget { steps: 1000 }) else panic("it holds")
+  var budget = Budget { steps: 1000 }
+  found = deduce([sum_of(-3, [1, -1])], limits_to(2, none), edit budget) else panic("it holds")
   expect found.settled.is_empty() and found.rivals.size == 2
 }

@@ -15,7 +15,11 @@ pub data Equation { terms: List<Term>, total: Integer }
 // Returns the equation which says that the sum is 0.
 pub fn of(sum: Linear) -> Equation {
   var scale = copy sum.constant.bottom
-  for _, factor in sum.factors { scale = scale.mul(factor.mul(ratio.whole(scale)).bottom) }
+  for _, factor in sum.factors {
+    uncleared = ratio.exact_quotient(factor.bottom, ratio.gcd(factor.bottom, scale))
+    scale = scale.mul(uncleared)
+  }
+
   scaled = sum.times(ratio.whole(scale))
   var terms = scaled.factors.map((unknown, factor) => Term { unknown, factor: factor.top })
   terms.sort_with((a, b) => b.factor.magnitude.compare(a.factor.magnitude) < 0)

@@ -5,14 +5,18 @@ import ./ratio { Ratio }
 // The position of a run of unreadable digits, among those of its account.
 pub type Unknown = Size
 
+pub type Values = Map<Unknown, Integer>
+
 // No factor is 0.
 pub type Linear { pub readonly constant: Ratio, pub readonly factors: Map<Unknown, Ratio> = Map() }
 
 pub fn of(take constant: Ratio) -> Linear { Linear { constant } }
 pub fn zero() -> Linear { of(ratio.of(0)) }
 
+pub fn Linear.factor_of(self, unknown: Unknown) -> Ratio { @factors.get(unknown) else ratio.of(0) }
+
 pub fn Linear.add_unknown(edit self, unknown: Unknown, factor: Ratio) {
-  sum = if @factors.get(unknown) is some(had) { had.add(factor) } else { factor }
+  sum = @factor_of(unknown).add(factor)
   if sum.is_zero() { _ = @factors.swap_remove(unknown) } else { @factors[unknown] = sum }
 }
 
@@ -34,7 +38,7 @@ pub fn Linear.minus(self, other: Linear) -> Linear {
 }
 
 // Puts in the value of each unknown that has one.
-pub fn Linear.given(self, values: Map<Unknown, Integer>) -> Linear {
+pub fn Linear.given(self, values: Values) -> Linear {
   var rest = of(@constant)
   for unknown, factor in @factors {
     if values.get(unknown) is some(value) {

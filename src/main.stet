@@ -4,6 +4,7 @@
 import cli
 import io
 import system
+import ./audit
 import ./ledger
 import ./report
 
@@ -22,7 +23,10 @@ import ./report
 //
 // Exits with 0 if the book is sound, 1 if a sum is wrong or couldn't be checked, 2 if the
 // transcription can't be used, and 3 if the report couldn't be written.
-data Options { file: cli.FileOrDash? }
+data Options {
+  file: cli.FileOrDash?,
+  effort: audit.Effort = 1,  // search N times as long for the values of unreadable figures
+}
 
 Options is cli.Cli { file as "FILE" }
 
@@ -39,7 +43,7 @@ fn main() -> u8 {
   findings = {
     book = ledger.parse(input)
     if book.pages.is_empty() { return report_error(2, "there are no entries to audit") }
-    report.write(book)
+    report.write(book, options.effort)
   } catch e {
     return report_error(2, "line {e.number}: {e.message}")
   }

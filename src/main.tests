@@ -31,7 +31,7 @@ test "a discrepancy exits with 1" with scenarios {
 
     Discrepancies
       Line 15, page 1v: the sum brought forward is 9 gr too high.
-        It's written as 4 zł 21 gr, and should be 4 zł 12 gr.
+        It's written as 4 zł 21 gr, but the figures before it make 4 zł 12 gr.
 
     Corrected balances
       Page 1v closes at 5 zł 20 gr, which without the errors is 5 zł 11 gr.

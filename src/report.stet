@@ -1,30 +1,34 @@
 // Puts an audit into words.
+part report_errors
+
 import printf
 import unicode
-import ./audit { Audit, Discrepancy }
+import ./audit { Audit, Discrepancy, Effort }
 import ./bases { Explanation, Slip }
 import ./coinage { Coinage }
 import ./columns { Column, in_brief, in_full }
-import ./ledger { Ledger }
+import ./ledger { Ledger, Line }
+import ./linear { Unknown, Values }
 import ./ratio { Ratio }
-import ./sums { Account, Check }
+import ./readings { Reading, Readings }
+import ./sums { Account, Blank, Check }
 import ./trail { Trail }
 
 // `is_sound` says that every check was made, and none failed.
 pub data Report { text: Text, is_sound: Bool }
 
-pub fn write(book: Ledger) -> Report {
+pub fn write(book: Ledger, effort: Effort) -> Report {
   var draft = Draft {}
   quoted_rates = book.coinage.quoted_rates()
   for account in sums.add_up(book) {
-    findings = audit.run(account)
-    errors = trail.follow(account, findings.discrepancies)
+    findings = audit.run(account, effort)
     draft.add(Audited {
       coins: book.coinage,
       quoted_rates,
       account,
+      readings: readings.of(account, findings),
+      trail: trail.follow(account, findings.discrepancies),
       audit: findings,
-      trail: errors,
     })
   }
 
@@ -42,6 +46,8 @@ type Draft {
   discrepancies: List<Item> = [],
   corrections: List<Item> = [],
   unchecked: List<Item> = [],
+  blanks: List<Item> = [],
+  filled_count: Size = 0,
 }
 
 type Audited {
@@ -49,6 +55,7 @@ type Audited {
   quoted_rates: [Ratio],
   account: read Account,
   audit: Audit,
+  readings: Readings,
   trail: Trail,
 }
 
@@ -57,8 +64,13 @@ fn Draft.add(edit self, audited: Audited) {
   for found in audited.audit.discrepancies { @discrepancies.push(audited.describe(found)) }
   if audited.correction() is some(line) { @corrections.push([line]) }
   for at in audited.audit.unchecked {
-    check = audited.account.checks[at]
-    @unchecked.push(["{audited.place(check)}: {subject(check)} rests on an unreadable figure."])
+    heading = audited.heading(audited.account.checks[at])
+    @unchecked.push(["{heading} wasn't checked, as {too_many_readings}"])
+  }
+
+  for at, reading in audited.readings.by_blank {
+    @blanks.push(audited.describe_blank(audited.account.blanks[at], reading))
+    if reading is :filled(_, _) { @filled_count += 1 }
   }
 }
 
@@ -73,10 +85,15 @@ fn Draft.text(self) -> Text {
     summary += " {@unchecked.size.with_noun("sum")} not checked."
   }
 
+  if not @blanks.is_empty() {
+    summary += " {@filled_count.with_commas()} of {@blanks.size.with_noun("unreadable figure")} filled."
+  }
+
   unicode.format_table(@rows, [:left, :right, :right, :left])
     + section("Discrepancies", @discrepancies)
     + section("Corrected balances", @corrections)
     + section("Not checked", @unchecked)
+    + section("Unreadable figures", @blanks)
     + "\n{summary}\n"
 }
 
@@ -100,101 +117,76 @@ fn Audited.page_rows(self) -> List<List<Text>> {
 
     // A page that went on from the right sum is shown with that, and not with the stray figure.
     added = if page.total is some(check) and mended.has(check) { page.closing } else { page.sum }
-    sum = if added.value() is some(value) { in_full(value, page.columns) } else { "?" }
+    sum = if added.given(@readings.values).value() is some(value) {
+      in_full(value, page.columns)
+    } else {
+      "?"
+    }
+
     written = if page.total is some(check) { @as_written(@account.checks[check]) } else { "" }
     [page.name, sum, written, results[at]]
   })
 }
 
+// Each page gets the worst that can be said of it, so the worse results are put in last.
 fn Audited.page_results(self) -> List<Text> {
-  var results =
-    @account.pages.map(page => if page.total is none { Text("no total") } else { "agrees" })
+  var results = List<Text>.filled(@account.pages.size, "agrees")
+  for check in @account.checks {
+    if check.excess().value() is none { results[check.page] = "agrees as filled" }
+  }
+
+  for check in @account.checks {
+    if check.excess().given(@readings.values).value() is none { results[check.page] = "can agree" }
+  }
+
+  for at, page in @account.pages {
+    if page.total is none { results[at] = "no total" }
+  }
+
   for at in @audit.unchecked { results[@account.checks[at].page] = "not checked" }
   for found in reverse @audit.discrepancies {
-    check = @account.checks[found.check]
-    results[check.page] = "see line {check.line.number}"
+    for check in @account.checks[found.first..found.last + 1] {
+      results[check.page] = "see line {@line_of(found.last)}"
+    }
   }
 
   results
+}
+
+fn Audited.describe_blank(self, blank: Blank, reading: Reading) -> Item {
+  about = if blank.line.description.is_empty() { "" } else { " ({blank.line.description})" }
+  start = "{@place(blank.line, blank.page)}{about}: {@figure(blank)}"
+  match reading {
+    :filled(value, doubts) => [Text("{start} is {value} {@coins.name(blank.term.unit)}.")]
+      + doubts.map(
+        check => "That rests on line {@line_of(check)}, which a discrepancy puts in doubt."
+      )
+    :ambiguous(one, another) => ["{start} is left open, as both {one} and {another} fit."]
+    :disputed(check) => [
+      "{start} is left open, because of the discrepancy on line {@line_of(check)}.",
+    ]
+    :uncovered => ["{start} is left open, as no total includes it."]
+    :undecided => ["{start} is left open, as {too_many_readings}"]
+  }
+}
+
+const too_many_readings = "there are too many readings to try. A higher --effort may settle it."
+
+fn Audited.figure(self, blank: Blank) -> Text {
+  "`{blank.term.figure.text} {@coins.name(blank.term.unit)}`"
 }
 
 fn Audited.as_written(self, check: Check) -> Text {
   (check.line.amount else panic("only a line with an amount is checked")).describe(@coins)
 }
 
-fn Audited.place(self, check: Check) -> Text {
-  "Line {check.line.number}, page {@account.pages[check.page].name}"
+fn Audited.line_of(self, check: Size) -> Int { @account.checks[check].line.number }
+
+fn Audited.place(self, line: Line, page: Size) -> Text {
+  "Line {line.number}, page {@account.pages[page].name}"
 }
 
-fn subject(check: Check) -> Str {
-  if check.line.kind is :brought { "the sum brought forward" } else { "the total" }
-}
-
-fn Audited.describe(self, found: Discrepancy) -> Item {
-  check = @account.checks[found.check]
-  direction = if found.excess.sign() > 0 { "high" } else { "low" }
-  [
-    "{@place(check)}: {subject(check)} is {in_brief(found.excess.abs(), check.columns)} too {direction}.",
-    "It's written as {@as_written(check)}, and should be {in_full(check.added.value.constant, check.columns)}.",
-  ]
-    + @explanations(check).map(one => describe_explanation(one, check.columns))
-    + @aftermath(found)
-}
-
-fn Audited.explanations(self, check: Check) -> List<Explanation> {
-  // Nothing is carried in a balance that's in other coins, or in one that's only copied.
-  if @is_copy(check) or not check.written.converted.is_empty() { return [] }
-  added = check.added.column_sums(check.columns) else return []
-  written = check.written.column_sums(check.columns) else return []
-  bases.explain(check.columns, added, written, @quoted_rates)
-}
-
-fn Audited.is_copy(self, check: Check) -> Bool {
-  if check.line.kind is not :brought { return false }
-  previous = @account.pages[check.page - 1]
-  previous.total is not none
-    and previous.columns.map(column => column.unit) == check.columns.map(column => column.unit)
-}
-
-fn describe_explanation(explanation: Explanation, page: [Column]) -> Text {
-  match explanation {
-    :carried(slips) =>
-      "Carrying {slips.map(slip => describe_slip(slip, page)).join(" and ")} would explain it."
-    :by_chance(slip) => "Carrying {describe_slip(slip, page)} would explain it, but that's an unusual base, and may be chance."
-    :rate_change_ignored =>
-      "The columns add up as they stand, so ignoring a change of rate would explain it."
-  }
-}
-
-fn describe_slip(slip: Slip, page: [Column]) -> Text {
-  "{slip.used} {page[slip.column].name} to the {page[slip.column - 1].name} (not {slip.right})"
-}
-
-// Says what became of an error.
-fn Audited.aftermath(self, found: Discrepancy) -> List<Text> {
-  if found.mended_at is some(at) {
-    return [
-      "Line {@account.checks[at].line.number} goes on from the right sum, so only this figure is wrong.",
-    ]
-  }
-
-  if @trail.cancellation_after(found.check - 1) == found.check {
-    return ["This cancels what was being carried in error, so it may be the clerk's correction."]
-  }
-
-  if @trail.cancellation_after(found.check) is some(at) {
-    return ["The error is carried on as far as line {@account.checks[at].line.number}."]
-  }
-
-  last_page = @account.pages.size - 1
-  if @account.checks[found.check].page == last_page { return [] }
-  ["The error is carried on through page {@account.pages[last_page].name}."]
-}
-
-fn Audited.correction(self) -> Text? {
-  if @trail.closing_excess.is_zero() { return none }
-  page = try @account.pages.last()
-  closing = try page.closing.value()
-  corrected = in_full(closing.sub(@trail.closing_excess), page.columns)
-  "Page {page.name} closes at {in_full(closing, page.columns)}, which without the errors is {corrected}."
+fn Audited.heading(self, check: Check) -> Text {
+  subject = if check.line.kind is :brought { "the sum brought forward" } else { "the total" }
+  "{@place(check.line, check.page)}: {subject}"
 }

@@ -1,7 +1,7 @@
 import ./samples
 
 // Returns the report on some pages, which begin on line 10.
-fn audited(pages: Str) -> Text { write(ledger.parse(samples.polish + pages)).text }
+fn audited(pages: Str) -> Text { write(ledger.parse(samples.polish + pages), effort: 1).text }
 
 test "an error that's carried through later pages and coinages is reported once" {
   pages = """
@@ -24,7 +24,7 @@ test "an error that's carried through later pages and coinages is reported once"
 
     Discrepancies
       Line 12, page 1: the total is 1 zł too high.
-        It's written as 11 zł 25 gr, and should be 10 zł 25 gr.
+        It's written as 11 zł 25 gr, but the figures before it make 10 zł 25 gr.
         The error is carried on through page 3.
 
     Corrected balances
@@ -43,7 +43,7 @@ test "a total that's wrong alone is reported once, though two sums fail" {
 
     Discrepancies
       Line 12, page 1: the total is 3 zł too high.
-        It's written as 8 zł 0 gr, and should be 5 zł 0 gr.
+        It's written as 8 zł 0 gr, but the figures before it make 5 zł 0 gr.
         Line 16 goes on from the right sum, so only this figure is wrong.
 
     1 discrepancy.
@@ -59,10 +59,10 @@ test "two errors that cancel, with a sound sum between them, are both reported" 
 
     Discrepancies
       Line 12, page 1: the total is 1 zł too high.
-        It's written as 6 zł, and should be 5 zł.
+        It's written as 6 zł, but the figures before it make 5 zł.
         The error is carried on as far as line 16.
       Line 16, page 2: the total is 1 zł too low.
-        It's written as 7 zł, and should be 8 zł.
+        It's written as 7 zł, but the figures before it make 8 zł.
         This cancels what was being carried in error, so it may be the clerk's correction.
 
     2 discrepancies.
@@ -106,4 +106,124 @@ test "an error in a ducat column follows the ducat through a change of rate" {
   expect audited(first + "brought 2:1").ends_with("only this figure is wrong.\n\n1 discrepancy.\n")
   expect audited(first + "brought 3:1")
     .ends_with("without the errors is 2 duk 1 zł.\n\n1 discrepancy.\n")
+}
+
+// Returns the report without its table.
+fn findings(pages: Str) -> Text { audited(pages).cut_text("\n\n").1 else "" }
+
+test "a figure is filled when one value fits, and otherwise left open" {
+  pages = """
+    page 1 in zł gr
+    ?:5 | Rye
+    ?:?
+    total 4:3
+    page 2
+    brought
+    1?:0
+    total 16:?
+    1:?
+    """
+  expect audited(pages) == """
+    Page  Adds up to  Written total  Result
+    1              ?      4 zł 3 gr  can agree
+    2              ?                 no total
+
+    Unreadable figures
+      Line 11, page 1 (Rye): `? zł` is left open, as both 0 and 1 fit.
+      Line 12, page 1: `? zł` is left open, as both 2 and 3 fit.
+      Line 12, page 1: `? gr` is 28 gr.
+      Line 16, page 2: `1? zł` is 12 zł.
+      Line 17, page 2: `? gr` is 3 gr.
+      Line 18, page 2: `? gr` is left open, as no total includes it.
+
+    No discrepancies. 3 of 6 unreadable figures filled.
+
+    """
+}
+
+test "a figure is recovered from a later page, through a total that can't be read" {
+  expect audited("page 1 in zł gr\n1?:5\ntotal ?:?\npage 2 in gr\nbrought\n58\ntotal 483") == """
+    Page  Adds up to  Written total  Result
+    1     14 zł 5 gr      ? zł ? gr  agrees as filled
+    2         483 gr         483 gr  agrees as filled
+
+    Unreadable figures
+      Line 11, page 1: `1? zł` is 14 zł.
+      Line 12, page 1: `? zł` is 14 zł.
+      Line 12, page 1: `? gr` is 5 gr.
+
+    No discrepancies. 3 of 3 unreadable figures filled.
+
+    """
+}
+
+test "one total can settle two entries, if only one mix of coins makes it" {
+  expect findings("page 1 in zł gr\n1767-01-01 ? duk\n?:0\ntotal 57:7½") == """
+    Unreadable figures
+      Line 11, page 1: `? duk` is 3 duk.
+      Line 12, page 1: `? zł` is 7 zł.
+
+    No discrepancies. 2 of 2 unreadable figures filled.
+
+    """
+}
+
+test "a figure that no value fits is a discrepancy" {
+  expect findings("page 1 in zł gr\n3:?\ntotal 4:15") == """
+    Discrepancies
+      Line 12, page 1: the total agrees with no reading of the unreadable figures.
+        `? gr` on line 11 would have to be 45.
+
+    Unreadable figures
+      Line 11, page 1: `? gr` is left open, because of the discrepancy on line 12.
+
+    1 discrepancy. 0 of 1 unreadable figure filled.
+
+    """
+  expect findings("page 1 in zł gr\n-?5:0\ntotal 4:15").contains("would have to be -4 1/2.")
+}
+
+test "a figure that two sums disagree about isn't filled, and their error is reported once" {
+  pages = "page 1 in zł gr\n15:15\ntotal ?:?\npage 2\nbrought\n0:10\ntotal 16:5\npage 3\nbrought\n?:0\ntotal 20:5"
+  expect findings(pages) == """
+    Discrepancies
+      Line 16, page 2: the total is 10 gr too high.
+        It's written as 16 zł 5 gr, but the figures before it make 15 zł 25 gr.
+        Carrying 20 gr to the zł (not 30) would explain it.
+        That takes `? zł` on line 12 to be 15, as the earlier sums make it.
+        That takes `? gr` on line 12 to be 15, as the earlier sums make it.
+        The error may be in any sum from line 12 to here, as unreadable figures link them.
+        The error is carried on through page 3.
+
+    Corrected balances
+      Page 3 closes at 20 zł 5 gr, which without the errors is 19 zł 25 gr.
+
+    Unreadable figures
+      Line 12, page 1: `? zł` is left open, because of the discrepancy on line 16.
+      Line 12, page 1: `? gr` is left open, because of the discrepancy on line 16.
+      Line 19, page 3: `? zł` is 4 zł.
+        That rests on line 16, which a discrepancy puts in doubt.
+
+    1 discrepancy. 1 of 3 unreadable figures filled.
+
+    """
+}
+
+test "a stray total is reported once, though the sum brought from it can't be read" {
+  report = findings("page 1 in zł\n15\ntotal 16\npage 2\nbrought ?\n1\ntotal 16")
+  expect report.contains("Line 16 goes on from the right sum")
+  expect report.ends_with("1 discrepancy. 0 of 1 unreadable figure filled.\n")
+}
+
+test "a filling from a total that the next page contradicts comes with a warning" {
+  expect findings("page 1 in zł\n?\ntotal 16\npage 2\nbrought 18")
+    .contains("`? zł` is 16 zł.\n    That rests on line 12, which a discrepancy puts in doubt.")
+}
+
+test "each error in a run of half-legible totals is found" {
+  report =
+    findings("page 1 in zł gr\n1:5\ntotal ?:5\n1:5\ntotal ?:11\n1:5\ntotal ?:16\n1:5\ntotal ?:20")
+  expect report.contains("Line 14, page 1: the total agrees with no reading")
+  expect report.contains("Line 18, page 1: the total agrees with no reading")
+  expect report.ends_with("2 discrepancies. 0 of 4 unreadable figures filled.\n")
 }

@@ -2,13 +2,10 @@
 //
 // In general that's as hard as the subset-sum problem, so a search has a budget, and says so if it
 // runs out.
-import big { Integer }
 import ./equation { Equation, Ranges, range_of }
 import ./interval { Interval }
-import ./linear { Linear, Unknown }
+import ./linear { Linear, Unknown, Values }
 import ./ratio { Ratio }
-
-pub type Values = Map<Unknown, Integer>
 
 // A step is one look at one term of an equation.
 pub data Budget { steps: Int }

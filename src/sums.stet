@@ -9,7 +9,7 @@ import ./columns { Column }
 import ./date { Date }
 import ./figure { Figure, Gap }
 import ./ledger { BadLine, Ledger, Line, Page }
-import ./linear { Linear }
+import ./linear { Linear, Unknown, Values }
 import ./ratio { Ratio }
 
 // Some amounts, added up on a page. `value` is their worth in the page's smallest coin.
@@ -36,6 +36,11 @@ pub data PageSum {
 // A figure that can't be read in full.
 pub data Blank { line: Line, page: Size, term: Term, value: Linear }
 
+// Its unknowns are numbered in a row, from this one.
+pub fn Blank.first_unknown(self) -> Unknown {
+  @value.factors.keys().first() else panic("a blank has a gap")
+}
+
 // A run of pages, each of which brings forward the sum of the one before. `gaps` has an item for
 // each unknown.
 pub data Account {
@@ -46,12 +51,14 @@ pub data Account {
 }
 
 // Returns the sum of each column before any carrying, with the amounts that are in other coins set
-// out in the columns first. Returns none if that depends on an unknown.
-pub fn Tally.column_sums(self, page: [Column]) -> List<Ratio>? {
+// out in the columns first. Returns none if that depends on an unknown that has no value.
+pub fn Tally.column_sums(self, page: [Column], values: Values) -> List<Ratio>? {
   var found = List<Ratio>()
-  for sum in @by_column { found.push(try sum.value()) }
+  for sum in @by_column { found.push(try sum.given(values).value()) }
   for value in @converted {
-    for at, count in columns.split(try value.value(), page) { found[at] = found[at].add(count) }
+    for at, count in columns.split(try value.given(values).value(), page) {
+      found[at] = found[at].add(count)
+    }
   }
 
   found
@@ -59,6 +66,10 @@ pub fn Tally.column_sums(self, page: [Column]) -> List<Ratio>? {
 
 // Is 0 when the check holds, and positive when too much was written.
 pub fn Check.excess(self) -> Linear { @written.value.minus(@added.value) }
+
+pub fn Account.blank_of(self, unknown: Unknown) -> read Blank {
+  @blanks[@blanks.partition_point(blank => blank.first_unknown() <= unknown) - 1]
+}
 
 // Returns what an error in one page's balance amounts to on a later page.
 pub fn Account.carry_error(self, take error: Linear, from_page: Size, to_page: Size) -> Linear {

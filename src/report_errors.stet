@@ -1,0 +1,118 @@
+// The words for a discrepancy.
+part of report
+
+fn Audited.describe(self, found: Discrepancy) -> Item {
+  finding = if found.excess is some(excess) { @difference(found, excess) } else { @misfit(found) }
+  finding + @assumptions(found) + @aftermath(found)
+}
+
+fn Audited.difference(self, found: Discrepancy, excess: Ratio) -> Item {
+  check = @account.checks[found.last]
+  size = in_brief(excess.abs(), check.columns)
+  added = in_full(check.added.value.given(found.assumed).constant, check.columns)
+  [
+    "{@heading(check)} is {size} too {if excess.sign() > 0 { "high" } else { "low" }}.",
+    "It's written as {@as_written(check)}, but the figures before it make {added}.",
+  ] + @explanations(check, found.assumed).map(one => describe_explanation(one, check.columns))
+}
+
+fn Audited.misfit(self, found: Discrepancy) -> Item {
+  check = @account.checks[found.last]
+  var item: Item = ["{@heading(check)} agrees with no reading of the unreadable figures."]
+  excess = check.excess().given(found.assumed)
+  blanks = @blanks_in(excess.factors.keys())
+  if blanks is [blank] {
+    // The excess changes by `factor / place` for each 1 that's added to the figure.
+    (value, unknown) = (blank.value.given(found.assumed), excess.factors.keys()[0])
+    (factor, place) = (excess.factor_of(unknown), value.factor_of(unknown))
+    needed = value.constant.sub(excess.constant.mul(place).div(factor))
+    item.push("{@figure_on_line(blank)} would have to be {needed}.")
+  }
+
+  item
+}
+
+fn Audited.assumptions(self, found: Discrepancy) -> List<Text> {
+  var lines = List<Text>()
+  for blank in @blanks_in(found.assumed.keys()) {
+    value = blank.value.given(found.assumed).value() else continue
+    lines.push("That takes {@figure_on_line(blank)} to be {value}, as the earlier sums make it.")
+  }
+
+  if found.first < found.last and found.mended_at is none {
+    earliest = @line_of(found.first)
+    lines.push(
+      "The error may be in any sum from line {earliest} to here, as unreadable figures link them."
+    )
+  }
+
+  lines
+}
+
+fn Audited.blanks_in(self, unknowns: [Unknown]) -> List<read Blank> {
+  var blanks = unknowns.sorted().map(unknown => @account.blank_of(unknown))
+  blanks.dedup_by(blank => blank.first_unknown())
+  blanks
+}
+
+fn Audited.figure_on_line(self, blank: Blank) -> Text {
+  "{@figure(blank)} on line {blank.line.number}"
+}
+
+fn Audited.explanations(self, check: Check, assumed: Values) -> List<Explanation> {
+  // Nothing is carried in a balance that's in other coins, or in one that's only copied.
+  if @is_copy(check) or not check.written.converted.is_empty() { return [] }
+  added = check.added.column_sums(check.columns, assumed) else return []
+  written = check.written.column_sums(check.columns, assumed) else return []
+  bases.explain(check.columns, added, written, @quoted_rates)
+}
+
+fn Audited.is_copy(self, check: Check) -> Bool {
+  if check.line.kind is not :brought { return false }
+  previous = @account.pages[check.page - 1]
+  previous.total is not none
+    and previous.columns.map(column => column.unit) == check.columns.map(column => column.unit)
+}
+
+fn describe_explanation(explanation: Explanation, page: [Column]) -> Text {
+  match explanation {
+    :carried(slips) =>
+      "Carrying {slips.map(slip => describe_slip(slip, page)).join(" and ")} would explain it."
+    :by_chance(slip) => "Carrying {describe_slip(slip, page)} would explain it, but that's an unusual base, and may be chance."
+    :rate_change_ignored =>
+      "The columns add up as they stand, so ignoring a change of rate would explain it."
+  }
+}
+
+fn describe_slip(slip: Slip, page: [Column]) -> Text {
+  "{slip.used} {page[slip.column].name} to the {page[slip.column - 1].name} (not {slip.right})"
+}
+
+// Says what became of an error.
+fn Audited.aftermath(self, found: Discrepancy) -> List<Text> {
+  if found.mended_at is some(at) {
+    return ["Line {@line_of(at)} goes on from the right sum, so only this figure is wrong."]
+  }
+
+  if @trail.cancellation_after(found.last - 1) == found.last {
+    return ["This cancels what was being carried in error, so it may be the clerk's correction."]
+  }
+
+  if @trail.cancellation_after(found.last) is some(at) {
+    return ["The error is carried on as far as line {@line_of(at)}."]
+  }
+
+  last_page = @account.pages.size - 1
+  if @account.checks[found.last].page == last_page { return [] }
+  ["The error is carried on through page {@account.pages[last_page].name}."]
+}
+
+fn Audited.correction(self) -> Text? {
+  excess = try @trail.closing_excess
+  if excess.is_zero() { return none }
+  page = try @account.pages.last()
+  closing = try page.closing.given(@readings.values).value()
+  (written, corrected) =
+    (in_full(closing, page.columns), in_full(closing.sub(excess), page.columns))
+  "Page {page.name} closes at {written}, which without the errors is {corrected}."
+}
