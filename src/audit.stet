@@ -4,11 +4,10 @@
 // checks are solved in runs. Where a run can't hold, the fewest neighboring checks that contradict
 // each other are a discrepancy, and the rest of the run is solved without them.
 import ./deduce { Deduction }
-import ./equation { Ranges }
 import ./interval { Interval }
 import ./linear { Linear, Values }
 import ./ratio { Ratio }
-import ./search { Budget, OutOfSteps }
+import ./search { Budget, OutOfSteps, Ranges }
 import ./sums { Account }
 
 // How many times the usual number of steps a search may take.
@@ -109,9 +108,9 @@ fn Auditor.can_hold(self, excesses: [Linear]) -> Bool? {
   some(deduce.can_hold(excesses, @limits, edit budget)) catch OutOfSteps(_) { none }
 }
 
-// The usual budget is a few seconds' work, and a little more for each unknown.
+// The usual budget is a second or two of work, and a little more for each unknown.
 fn Auditor.budget(self, excesses: [Linear]) -> Budget {
-  Budget { steps: @effort * (1_000_000 + 1000 * excesses.sum(excess => excess.factors.size)) }
+  Budget { steps: @effort * (5_000_000 + 1000 * excesses.sum(excess => excess.factors.size)) }
 }
 
 // Returns none if the search runs out of steps.

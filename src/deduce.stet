@@ -1,9 +1,8 @@
 // Works out which unknowns of some sums can have only one value.
 import big { Integer }
-import ./equation { Ranges, range_of }
 import ./interval { Interval }
 import ./linear { Linear, Unknown, Values }
-import ./search { Budget, OutOfSteps }
+import ./search { Budget, OutOfSteps, Ranges }
 
 // An unknown that's in neither `settled` nor `rivals` wasn't decided within the budget.
 pub data Deduction {
@@ -32,12 +31,21 @@ pub fn can_hold(sums: [Linear], limits: Ranges, edit budget: Budget) -> Bool {
 // sums that share an unknown are next to each other.
 pub fn deduce(sums: [Linear], limits: Ranges, edit budget: Budget) -> Deduction? {
   ranges = try search.narrow(sums, ranges_for(sums, limits), edit budget)
-  var found = Deduction { fitting: try search.find(sums, copy ranges, edit budget) }
+  var found = Deduction { fitting: try search.find(sums, ranges, edit budget) }
   var inquiry = Inquiry { sums, ranges, spans: spans_of(sums) }
   for unknown in inquiry.spans.keys() {
     if found.rivals.has(unknown) { continue }
     value = value_of(found.fitting, unknown)
-    rival = inquiry.rival(unknown, found.fitting, edit budget) catch OutOfSteps(_) { continue }
+
+    // Half of the steps are held back, so that one hard unknown can't starve the rest.
+    reserve = budget.steps / 2
+    budget.steps -= reserve
+    rival = inquiry.rival(unknown, found.fitting, edit budget) catch OutOfSteps(_) {
+      budget.steps += reserve
+      continue
+    }
+
+    budget.steps += reserve
     if rival is some(changes) {
       shared = Frozen.of(changes)
       for other, _ in changes { _ = found.rivals.get_or_insert(other, shared) }
@@ -48,6 +56,10 @@ pub fn deduce(sums: [Linear], limits: Ranges, edit budget: Budget) -> Deduction?
   }
 
   found
+}
+
+fn range_of(ranges: Ranges, unknown: Unknown) -> read Interval {
+  ranges.get(unknown) else panic("every unknown has a range")
 }
 
 fn value_of(values: Values, unknown: Unknown) -> read Integer {

@@ -1,15 +1,15 @@
-// An equation in whole numbers, and what it says about the range of each of its unknowns.
+// An equation in whole numbers, and what it says about the values of each of its unknowns.
 import big { Integer }
-import ./interval { Interval }
+import ./interval
 import ./linear { Linear, Unknown }
+import ./progression { Progression }
 import ./ratio
 
-// The values that each unknown may still have.
-pub type Ranges = Map<Unknown, Interval>
+pub type Candidates = Map<Unknown, Progression>
 
 pub data Term { unknown: Unknown, factor: Integer }
 
-// The terms add up to `total`. They go from the largest factor to the smallest, like columns.
+// The terms add up to `total`.
 pub data Equation { terms: List<Term>, total: Integer }
 
 // Returns the equation which says that the sum is 0.
@@ -21,49 +21,68 @@ pub fn of(sum: Linear) -> Equation {
   }
 
   scaled = sum.times(ratio.whole(scale))
-  var terms = scaled.factors.map((unknown, factor) => Term { unknown, factor: factor.top })
-  terms.sort_with((a, b) => b.factor.magnitude.compare(a.factor.magnitude) < 0)
+  terms = scaled.factors.map((unknown, factor) => Term { unknown, factor: factor.top })
   Equation { terms, total: scaled.constant.top.neg() }
 }
 
-pub fn range_of(ranges: Ranges, unknown: Unknown) -> read Interval {
-  ranges.get(unknown) else panic("every unknown has a range")
+pub fn candidates_for(candidates: Candidates, unknown: Unknown) -> read Progression {
+  candidates.get(unknown) else panic("every unknown has its candidates")
 }
 
-// Returns the ranges that the equation makes narrower, or none if it can't hold. No solution is
-// lost.
-//
-// It works as one would by hand. The terms so far come to a multiple of their factors' common
-// divisor, such as whole złoty, so the smaller terms have to make up the odd grosze of the total.
-pub fn Equation.narrow(self, ranges: Ranges) -> List<(Unknown, Interval)>? {
-  var total = copy @total, open = List<Term>()
+// Restates the equation for each unknown's position among its candidates. That leaves out the
+// unknowns that have only one, and the rest go from the largest factor to the smallest, like
+// columns.
+fn Equation.in_positions(self, candidates: Candidates) -> Equation {
+  var total = copy @total, terms = List<Term>()
   for term in @terms {
-    range = range_of(ranges, term.unknown)
-    if range.is_single() and range.low is some(value) {
-      total = total.sub(value.mul(term.factor))
-    } else {
-      open.push(term)
+    values = candidates_for(candidates, term.unknown)
+    total = total.sub(values.low.mul(term.factor))
+    if not values.is_single() {
+      terms.push(Term { ..term, factor: term.factor.mul(values.step) })
     }
   }
 
-  if open.is_empty() {
+  terms.sort_with((a, b) => b.factor.magnitude.compare(a.factor.magnitude) < 0)
+  Equation { terms, total }
+}
+
+// Returns the unknowns that the equation leaves fewer candidates for, or none if it can't hold. No
+// solution is lost.
+//
+// It works as one would by hand. The terms so far come to a multiple of their factors' common
+// divisor, such as whole złoty, so the smaller terms have to make up the odd grosze of the total.
+pub fn Equation.narrow(self, candidates: Candidates) -> List<(Unknown, Progression)>? {
+  Equation { terms, total } = @in_positions(candidates)
+  if terms.is_empty() {
     return if total.is_zero() { some([]) } else { none }
   }
 
   // reach[at] has all that the terms from `at` on could come to.
-  spans = open.map(term => range_of(ranges, term.unknown).times(term.factor))
-  var reach = List.filled(open.size + 1, interval.only(Integer.from_int(0)))
-  for at in reverse 0..open.size { reach[at] = reach[at + 1].plus(spans[at]) }
+  spans = terms.map(term => candidates_for(candidates, term.unknown).positions().times(term.factor))
+  var reach = List.filled(terms.size + 1, interval.only(Integer.from_int(0)))
+  for at in reverse 0..terms.size { reach[at] = reach[at + 1].plus(spans[at]) }
 
-  var changes = List<(Unknown, Interval)>(), owed = interval.only(total), step = Integer.from_int(0)
-  for at, term in open {
-    step = ratio.gcd(step, term.factor)
-    owed_after = owed.minus(spans[at]).overlap(reach[at + 1]).aligned(total, step)
-    had = range_of(ranges, term.unknown)
-    range = owed.minus(owed_after).divided_by(term.factor).overlap(had)
-    if owed_after.is_empty() or range.is_empty() { return none }
-    if range != had { changes.push((term.unknown, range)) }
+  var changes = List<(Unknown, Progression)>()
+  var owed = interval.only(total)
+  var divisor = Integer.from_int(0)
+  for at, term in terms {
+    next_divisor = ratio.gcd(divisor, term.factor)
+    owed_after = owed.minus(spans[at]).overlap(reach[at + 1]).aligned(total, next_divisor)
+    had = candidates_for(candidates, term.unknown)
+    positions = owed.minus(owed_after).divided_by(term.factor).overlap(had.positions())
+    if owed_after.is_empty() or positions.is_empty() { return none }
+
+    var left = had.within(positions)
+    if 0 < at and at == terms.size - 1 and positions.low is some(first) {
+      // The last term makes up the odd part alone, so once a position does, the rest are evenly
+      // spaced.
+      does_make_up = ratio.gcd(total.sub(first.mul(term.factor)), divisor) == divisor
+      if does_make_up { left.thin(ratio.exact_quotient(divisor, next_divisor)) }
+    }
+
+    if left != had { changes.push((term.unknown, left)) }
     owed = owed_after
+    divisor = next_divisor
   }
 
   changes

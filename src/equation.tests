@@ -1,3 +1,5 @@
+import ./interval { Interval }
+
 fn between(low: Int, high: Int?) -> Interval {
   Interval { low: Integer.from_int(low), high: high.map(end => Integer.from_int(end)) }
 }
@@ -10,10 +12,23 @@ fn adding_to(total: Int, factors: [Int]) -> Equation {
 }
 
 fn narrowed(equation: Equation, limits: [Interval]) -> List<Interval>? {
-  var ranges = Ranges()
-  for at, limit in limits { ranges[at] = limit }
-  for (unknown, range) in try equation.narrow(ranges) { ranges[unknown] = range }
-  ranges.values()
+  (try narrowed_twice(equation, limits)).map(values => values.bounds())
+}
+
+// The second time starts from any spacing that the first one found.
+fn narrowed_twice(equation: Equation, limits: [Interval]) -> List<Progression>? {
+  var candidates = Candidates()
+  for at, limit in limits { candidates[at] = progression.of(limit) }
+  for _ in 0..2 {
+    for (unknown, left) in try equation.narrow(candidates) { candidates[unknown] = left }
+  }
+
+  candidates.values()
+}
+
+test "denars that have to make whole złoty are spaced a złoty apart" {
+  expect narrowed_twice(adding_to(7, [1, -540]), [between(0, none), between(0, none)])?.first()
+    == Progression { low: Integer.from_int(7), step: Integer.from_int(540), last: none }
 }
 
 test "a whole amount is settled, column by column" {
@@ -42,8 +57,9 @@ test "narrowing never loses a solution" (samples: List<Sample>) {
     adding_to(samples.sum(one => one.factor * one.value), samples.map(one => Int(one.factor)))
   limits =
     samples.map(one => between(one.value - one.below, one.above.map(above => one.value + above)))
-  ranges = narrowed(equation, limits) else panic("there is a solution")
+  left = narrowed_twice(equation, limits) else panic("there is a solution")
   for at, one in samples {
-    expect not ranges[at].overlap(between(one.value, one.value)).is_empty()
+    offset = interval.only(Integer.from_int(one.value).sub(left[at].low))
+    expect not offset.divided_by(left[at].step).overlap(left[at].positions()).is_empty()
   }
 }

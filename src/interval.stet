@@ -75,7 +75,7 @@ pub fn Interval.times(self, factor: Integer) -> Interval {
   }
 }
 
-fn divide_down(number: Integer, divisor: Integer) -> Integer {
+pub fn divide_down(number: Integer, divisor: Integer) -> Integer {
   (number.div_rem_floor(divisor) else panic("no factor is 0")).quotient
 }
 
