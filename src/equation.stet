@@ -57,33 +57,60 @@ pub fn Equation.narrow(self, candidates: Candidates) -> List<(Unknown, Progressi
     return if total.is_zero() { some([]) } else { none }
   }
 
-  // reach[at] has all that the terms from `at` on could come to.
+  // From each term on, `reach` has all that the terms could come to, and `divisors` what divides
+  // it.
+  zero = Integer.from_int(0)
   spans = terms.map(term => candidates_for(candidates, term.unknown).positions().times(term.factor))
-  var reach = List.filled(terms.size + 1, interval.only(Integer.from_int(0)))
-  for at in reverse 0..terms.size { reach[at] = reach[at + 1].plus(spans[at]) }
+  var reach = List.filled(terms.size + 1, interval.only(zero))
+  var divisors = List.filled(terms.size + 1, zero)
+  for at in reverse 0..terms.size {
+    reach[at] = reach[at + 1].plus(spans[at])
+    divisors[at] = ratio.gcd(divisors[at + 1], terms[at].factor)
+  }
 
-  var changes = List<(Unknown, Progression)>()
-  var owed = interval.only(total)
-  var divisor = Integer.from_int(0)
+  var changes = List<(Unknown, Progression)>(), owed = interval.only(total), divisor = copy zero
   for at, term in terms {
-    next_divisor = ratio.gcd(divisor, term.factor)
-    owed_after = owed.minus(spans[at]).overlap(reach[at + 1]).aligned(total, next_divisor)
+    divisor_of_others = ratio.gcd(divisor, divisors[at + 1])
+    divisor = ratio.gcd(divisor, term.factor)
+    owed_after = owed.minus(spans[at]).overlap(reach[at + 1]).aligned(total, divisor)
+    if owed_after.is_empty() { return none }
+
     had = candidates_for(candidates, term.unknown)
-    positions = owed.minus(owed_after).divided_by(term.factor).overlap(had.positions())
-    if owed_after.is_empty() or positions.is_empty() { return none }
+    (anchor, spacing) = try making_up(term.factor, total, divisor_of_others)
+    positions = owed.minus(owed_after)
+      .divided_by(term.factor)
+      .overlap(had.positions())
+      .aligned(anchor, spacing)
+    if positions.is_empty() { return none }
 
     var left = had.within(positions)
-    if 0 < at and at == terms.size - 1 and positions.low is some(first) {
-      // The last term makes up the odd part alone, so once a position does, the rest are evenly
-      // spaced.
-      does_make_up = ratio.gcd(total.sub(first.mul(term.factor)), divisor) == divisor
-      if does_make_up { left.thin(ratio.exact_quotient(divisor, next_divisor)) }
-    }
-
+    left.thin(spacing)
     if left != had { changes.push((term.unknown, left)) }
     owed = owed_after
-    divisor = next_divisor
   }
 
   changes
+}
+
+// If the other terms come to a multiple of `divisor`, one term has to make up the odd part of the
+// total alone. Returns one n for which `factor * n` does, and how far apart such numbers are.
+fn making_up(factor: Integer, total: Integer, divisor: Integer) -> (Integer, Integer)? {
+  (zero, one) = (Integer.from_int(0), Integer.from_int(1))
+  if divisor.is_zero() or ratio.gcd(factor, divisor) == divisor { return (zero, one) }
+
+  // This is Euclid's algorithm. Each `left` differs from `factor * times` by a multiple of
+  // `divisor`.
+  var left = factor.abs()
+  var times = Integer.from_int(factor.sign())
+  var next_left = copy divisor
+  var next_times = copy zero
+  while left.div_rem_floor(next_left) is some(division) {
+    left = replace(edit next_left, division.remainder)
+    times = times.sub(division.quotient.mul(next_times))
+    swap(edit times, edit next_times)
+  }
+
+  share = total.div_rem_floor(left) else panic("the factor isn't 0")
+  if not share.remainder.is_zero() { return none }
+  (times.mul(share.quotient), ratio.exact_quotient(divisor, left))
 }

@@ -111,7 +111,8 @@ data Branch { unknown: Unknown, values: Progression, position: Size, history_siz
 // Returns true when every unknown is down to one value, and false when nothing is left to try.
 //
 // An unknown whose guess has failed is guessed first from then on. Otherwise a bad guess on one
-// page would be found out afresh for every combination of guesses on the others.
+// page would be found out afresh for every combination of guesses on the others. But one whose
+// candidates never end is guessed last, since there'd be no coming back from it.
 fn Search.run(edit self, order: [Unknown], edit budget: Budget) -> Bool {
   var branches = List<Branch>()
   var position = 0
@@ -121,7 +122,9 @@ fn Search.run(edit self, order: [Unknown], edit budget: Budget) -> Bool {
     if @propagate(edit budget) {
       while position < order.size and not @is_open(order[position]) { position += 1 }
       if position == order.size { return true }
-      unknown = troublesome.last_where(other => @is_open(other)) else order[position]
+      unknown = troublesome.last_where(other => @has_a_few(other))
+        else order[position..].first_where(other => @has_a_few(other))
+        else order[position]
       for values in reverse candidates_for(@candidates, unknown).pieces() {
         branches.push(Branch { unknown, values, position, history_size: @history.size })
       }
@@ -142,13 +145,29 @@ fn Search.is_open(self, unknown: Unknown) -> Bool {
   not candidates_for(@candidates, unknown).is_single()
 }
 
+fn Search.has_a_few(self, unknown: Unknown) -> Bool {
+  candidates_for(@candidates, unknown).last is some(last) and not last.is_zero()
+}
+
+// Two equations could go on raising an unbounded unknown in turn for ever, so after this many rises
+// it's left to the guesses.
+const max_rises = 8
+
 // Narrows the candidates until no equation has more to say. Returns false if one can't hold.
 fn Search.propagate(edit self, edit budget: Budget) -> Bool {
+  var rises = Map<Unknown, Int>()
   while @pending.pop_front() is some(at) {
     @is_pending[at] = false
     budget.spend(@equations[at].terms.size + 1)
     changes = @equations[at].narrow(@candidates) else return false
-    for (unknown, values) in take changes { @set(unknown, values) }
+    for (unknown, values) in take changes {
+      if values.last is none and values.step == candidates_for(@candidates, unknown).step {
+        rises.increment(unknown)
+        if rises.get(unknown) is some(count) and count > max_rises { continue }
+      }
+
+      @set(unknown, values)
+    }
   }
 
   true

@@ -33,3 +33,18 @@ test "a search that can't finish says so" {
   factors = List.filled_by(40, at => (at + 1000).pow(5) + at.pow(9) % 999_999_937)
   expect find_within([sum_of(-factors.sum() / 2, factors)], 1) fails OutOfSteps {}
 }
+
+test "a term that has to make up the odd part alone is settled before any guess" {
+  expect find_within([sum_of(-1635, [1005] + List.filled(40, 60))], 2) is none
+}
+
+test "sums that would raise an unbounded unknown in turn for ever are seen not to hold" {
+  // The first unknown has to end in 0 or 1, and also in 5 or 6.
+  sums = [sum_of(0, [1, -10, -1]), sum_of(-5, [1, 0, 0, -10, -1]), sum_of(0, [1, 0, 0, 0, 0, -1])]
+  var budget = Budget { steps: 50_000 }, ranges = Ranges()
+  for unknown in 0..6 {
+    ranges[unknown] = up_to(if unknown is 2 | 4 { 1 } else { none })
+  }
+
+  expect find(sums, ranges, edit budget) is none
+}
