@@ -1,0 +1,40 @@
+#!/bin/sh
+# Runs the built program, $PROGRAM, on books far larger than a real one.
+set -eu
+
+# Writes a book of $1 pages, with $2 entries of 1 zł 17 gr 11 den on each. With $3 = 1, one entry on
+# each page can't be read, and the clerk gains 1 zł on page 7. With $3 = 2, the book's first entry
+# can't be read, and nor can any balance but the last.
+write_book() {
+  awk -v pages="$1" -v entries="$2" -v damage="$3" '
+    function columns(den) { return int(den / 540) ":" int(den / 18) % 30 ":" den % 18 }
+    BEGIN {
+      print "unit zł\nunit gr\nunit den\nrate 1 zł = 30 gr\nrate 1 gr = 18 den"
+      for (page = 1; page <= pages; page++) {
+        print "page " page " in zł gr den"
+        if (page > 1) print "brought " (damage == 2 ? "?:?:?" : columns(sum))
+        for (entry = 1; entry <= entries; entry++) {
+          is_lost = entry == 1 && (damage == 1 ? page != 7 : page == 1)
+          print is_lost ? "?:?:?" : "1:17:11"
+          sum += 857
+        }
+        if (damage == 1 && page == 7) sum += 540
+        print "total " (damage == 2 && page < pages ? "?:?:?" : columns(sum))
+      }
+    }'
+}
+
+expect_summary() {
+  code=0
+  "$PROGRAM" book > out || code=$?
+  [ "$code: $(tail -n 1 out)" = "$1" ] || { echo "expected '$1', but got $code: $(tail -n 1 out)"; exit 1; }
+}
+
+write_book 5000 40 1 > book
+expect_summary '1: 1 discrepancy. 14,997 of 14,997 unreadable figures filled.'
+grep -q 'page 7: the total is 1 zł too high' out
+[ "$(grep -c -e '` is 1 zł' -e '` is 17 gr' -e '` is 11 den' out)" = 14997 ]
+
+write_book 2000 5 2 > book
+expect_summary '0: No discrepancies. 11,997 of 11,997 unreadable figures filled.'
+grep -qF 'Line 7, page 1: `? gr` is 17 gr.' out
