@@ -19,3 +19,29 @@
 5. An error carried through later pages is reported once, where it began.
 6. A wrong base is only named if carrying at that base gives just what was written.
 7. A line that can't be understood stops the audit. It's never skipped.
+
+## Other rules
+- The audit stops at the first line that it can't use, and prints no report.
+- A line with no date on or above it can only use rates that never change.
+- Dates are written in full, and can't have unreadable digits. Every fourth year may have a leap day,
+  so a book can be in either calendar, but its rates have to be in the same one.
+- A fraction in a figure is less than 1, so `71/2` is refused.
+- A page with no lines is passed over, and a sum is carried past it.
+- `brought` on the book's first page is an opening balance, and isn't checked.
+- A total's coins are valued afresh on the date of the `brought` line, so a true copy always agrees.
+  A page with no total hands on its worth in its smallest coin.
+- Each written balance is checked from the last one as it's written. If two checks in a row fail, and
+  changing the balance between them would mend both, that's one discrepancy. Errors that cancel
+  further apart are two, and the second is marked as a possible correction.
+- Checks that share an unreadable balance and contradict each other are one discrepancy, reported at
+  the last of them, with the line from which the error may date.
+- No figure in a discrepancy's sums is filled. One that's filled from a balance next to a discrepancy
+  comes with a warning.
+- A figure with unreadable digits doesn't begin with 0 unless the 0 is written. If its readable
+  digits already pass its column's base, as in `4? gr`, it isn't held below the base.
+- A wrong base is looked for in each single column, in all columns at once as 10 or 100, and as two
+  neighbors' bases swapped. 10, 12, 20, 60, 100, the page's other bases and the ledger's own rates
+  count as likely. Any other whole base is named only if no likely one fits, and with a warning.
+- If a page's columns add up as they stand, and only a change of rate makes its total wrong, the
+  report says so.
+- Open figures don't change the exit code, but a sum that the search couldn't check makes it 1.

@@ -80,3 +80,13 @@ test "a reader that goes away ends the tool with 141" with scenarios {
     expect process.wait_for_exit(1m) == 141
   })
 }
+
+const example: [u8] = embed "../examples/estate.txt"
+const example_report: [u8] = embed "../examples/estate.out"
+
+test "the example in README.md" with scenarios {
+  with_tool(() => {
+    expect run_command("", input: example.utf8_lossy())
+      == CommandResult { exit_code: 1, stdout: example_report.utf8_lossy() }
+  })
+}
