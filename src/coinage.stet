@@ -79,6 +79,7 @@ fn is_newer(rate: Rate, other: Rate) -> Bool {
 
 // With no date to go by, a rate is only certain if it never changes.
 fn rate_on(rates: [Rate], day: Date?) -> Int? {
+  claim if day is some(known) { result == in_force(rates, known) }
   claim if day is none and result is not none {
     every rate in rates { rate.start is none }
   }

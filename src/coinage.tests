@@ -58,3 +58,11 @@ test "rates that go round in a circle are refused" {
 test "each rate is quoted as one number" {
   expect polish().quoted_rates().map(quoted => "{quoted}") == ["16 2/3", "18", "30"]
 }
+
+test "a rate with no start holds until the first one that has" {
+  var coinage = polish()
+  expect coinage.add_rate(ducat, rate("", [(grosz, 45)]))
+  expect coinage.tariff(date.parse("1717-01-31")).rate(ducat, grosz) == ratio.of(45)
+  expect coinage.tariff(date.parse("1717-02-01")).rate(ducat, grosz) == ratio.of(540)
+  expect coinage.tariff(none).rate(ducat, grosz) is none
+}
