@@ -12,6 +12,8 @@ table Style | header: Str | weights: [Int] {
   full      | "zł gr den" | [540, 18, 1]
   short     | "zł den"    | [540, 1]
   denars    | "den"       | [1]
+  grosze    | "zł gr"     | [540, 18]
+  zloty     | "zł"        | [540]
 }
 
 type Entry = ducats(Count, is_late: Bool) | coins(Count, Count, Count) | payment(Count)
@@ -21,11 +23,29 @@ type Leaves = List<Leaf> where 1 <= it.size <= 4
 
 type Role = entry | opening | balance
 
-// `below` is the base that keeps a figure down, if there is one.
-data Cell { value: Int, weight: Int, name: Text, below: Int? = none, mark: Text? = none }
+// A figure is `value` whole coins and a fraction that's worth `odd` denars. `below` is the base
+// that keeps it down, if there is one.
+data Cell {
+  value: Int,
+  odd: Int = 0,
+  weight: Int,
+  name: Text,
+  below: Int? = none,
+  mark: Text? = none,
+}
+
 data Row { page: Int, role: Role, prefix: Text, cells: List<Cell> }
 
-fn Row.worth(self) -> Int { @cells.sum(cell => cell.value * cell.weight) }
+fn Row.worth(self) -> Int { @cells.sum(cell => cell.value * cell.weight + cell.odd) }
+
+// Writes the digits, and after them the cell's fraction if it has one.
+fn Cell.with_fraction(self, digits: Str) -> Text {
+  if @odd == 0 { return digits }
+  common = @odd.gcd(@weight)
+  "{digits} {@odd / common}/{@weight / common}"
+}
+
+fn Cell.figure(self) -> Text { Text(@with_fraction("{@value}").trim_prefix("0 ")) }
 
 fn in_columns(denars: Int, style: Style) -> List<Cell> {
   var cells = List<Cell>(), left = denars
@@ -36,6 +56,7 @@ fn in_columns(denars: Int, style: Style) -> List<Cell> {
     left %= weight
   }
 
+  cells[cells.size - 1].odd = left
   cells
 }
 
@@ -67,7 +88,8 @@ fn keep_book(
   slip: Int = 0,
   is_carried: Bool = true,
 ) -> List<Row> {
-  var sum = 12_000, balances = 0
+  // It opens with whole coins, so that some books have no fraction.
+  var sum = 12_000 - in_columns(12_000, leaves[0].style).sum(cell => cell.odd), balances = 0
   var rows: List<Row> = [
     Row { page: 0, role: :opening, prefix: "brought ", cells: in_columns(sum, leaves[0].style) },
   ]
@@ -99,7 +121,7 @@ fn transcribe(leaves: Leaves, rows: [Row]) -> (Text, List<Int>) {
       if row.role is :entry { text.add("brought\n") }
     }
 
-    figures = row.cells.map(cell => "{cell.mark else "{cell.value}"} {cell.name}")
+    figures = row.cells.map(cell => "{cell.mark else cell.figure()} {cell.name}")
     text.add("{row.prefix}{figures.join(" ")}\n")
     lines.push(text.count("\n"))
   }
@@ -140,26 +162,55 @@ test "one slip is reported once, where it began, whether or not it's carried on"
 
 data Blot { row: u8, cell: u8, is_whole: Bool }
 
-// Marks some figures as unreadable, wholly or in their last digit, and returns where, in order.
-fn stain(edit rows: List<Row>, blots: [Blot]) -> List<(Int, Int)> {
+// Returns the fewest denars that the book's coins and its readable fractions can make.
+fn finest(leaves: Leaves, rows: [Row]) -> Int {
+  var denars = 0
+  for leaf in leaves {
+    for weight in leaf.style.weights { denars = denars.gcd(weight) }
+  }
+
+  for row in rows {
+    for cell in row.cells {
+      denars = denars.gcd(cell.weight)
+      if cell.mark != "?" { denars = denars.gcd(cell.odd) }
+    }
+  }
+
+  denars
+}
+
+fn may_hide_fraction(leaves: Leaves, row: Row, at: Int) -> Bool {
+  row.cells[at].mark == "?" and row.cells[at].weight.abs() == leaves[row.page].style.weights.last()
+}
+
+// Marks some figures as unreadable, wholly or in their last digit, and returns where, in order. A
+// fraction stays readable unless the rest of the book can make it.
+fn stain(leaves: Leaves, edit rows: List<Row>, blots: [Blot]) -> List<(Int, Int)> {
   var places = List<(Int, Int)>()
   for blot in blots {
     row = blot.row % rows.size
     at = blot.cell % rows[row].cells.size
     edit cell = rows[row].cells[at]
-    cell.mark = if blot.is_whole { "?" } else { "{cell.value / 10}?" }
+    cell.mark = if blot.is_whole { "?" } else { cell.with_fraction("{cell.value / 10}?") }
     places.push_unique((row, at))
+  }
+
+  for (row, at) in places {
+    denars = finest(leaves, rows)
+    edit cell = rows[row].cells[at]
+    if cell.odd % denars != 0 { cell.mark = cell.with_fraction("?") }
   }
 
   places.sorted()
 }
 
 // Returns what the report says of each unreadable figure: its value, or none if it's left open.
-fn fillings(text: Str) -> List<Int?> {
+fn fillings(text: Str) -> List<Text?> {
   section = text.cut_text("Unreadable figures\n").1 else ""
-  section.lines()
-    .filter(line => line.starts_with("  Line "))
-    .map(line => (try (try line.cut_text("` is ").1).words().first()).to_int())
+  section.lines().filter(line => line.starts_with("  Line ")).map(line => {
+    said = try line.cut_text("` is ").1
+    if said.starts_with("left open") { none } else { some(Text(said.cut_last(' ').0)) }
+  })
 }
 
 test "a sound book stays sound however it's stained, and is filled only with what was there" (
@@ -167,33 +218,64 @@ test "a sound book stays sound however it's stained, and is filled only with wha
   blots: List<Blot>,
 ) {
   var rows = keep_book(leaves)
-  places = stain(edit rows, blots)
+  places = stain(leaves, edit rows, blots)
   found = audited(transcribe(leaves, rows).0)
   filled = fillings(found.text)
   expect found.is_sound and filled.size == places.size
   for at, (row, cell) in places {
-    expect filled[at] is none or filled[at] == rows[row].cells[cell].value
+    expect filled[at] is none or filled[at] == rows[row].cells[cell].figure()
   }
 }
 
+// Lists all that a marked figure could be worth, in denars. A lone ? needs a base.
+fn candidates(leaves: Leaves, rows: [Row], row: Int, at: Int) -> List<Int> {
+  cell = rows[row].cells[at]
+  coin = cell.weight.abs()
+  if cell.mark == "?" {
+    base = cell.below else panic("there's no end to its readings")
+    step = if may_hide_fraction(leaves, rows[row], at) { finest(leaves, rows) } else { coin }
+    return List.filled_by(base * coin / step, n => n * step)
+  }
+
+  List
+    .filled_by(10, digit => cell.value / 10 * 10 + digit)
+    .filter(value => cell.below is not some(base) or value < base)
+    .map(value => value * coin + cell.odd)
+}
+
 // Lists each way to read the figures at `places` with which the book adds up.
-fn readings(edit rows: List<Row>, places: [(Int, Int)]) -> List<List<Int>> {
-  var found = List<List<Int>>()
+fn readings(leaves: Leaves, edit rows: List<Row>, places: [(Int, Int)]) -> List<List<Text>> {
+  var found = List<List<Text>>()
   (row, at) = places.first() else {
     if adds_up(rows) { found.push([]) }
     return found
   }
 
   original = copy rows[row].cells[at]
-  for digit in 0..10 {
-    value = original.value / 10 * 10 + digit
-    if original.below is some(base) and value >= base { continue }
-    rows[row].cells[at].value = value
-    for rest in readings(edit rows, places[1..]) { found.push([value] + rest) }
+  for denars in candidates(leaves, rows, row, at) {
+    rows[row].cells[at].value = denars / original.weight.abs()
+    rows[row].cells[at].odd = denars % original.weight.abs()
+    for rest in readings(leaves, edit rows, places[1..]) {
+      found.push([rows[row].cells[at].figure()] + rest)
+    }
   }
 
   rows[row].cells[at] = original
   found
+}
+
+fn compare_with_every_reading(leaves: Leaves, edit rows: List<Row>, blots: [Blot]) {
+  places = stain(leaves, edit rows, blots)
+  found = audited(transcribe(leaves, rows).0)
+  fitting = readings(leaves, edit rows, places)
+  expect found.is_sound == not fitting.is_empty()
+  if fitting.is_empty() { return }
+
+  filled = fillings(found.text)
+  for at, value in fitting[0] {
+    is_unique = fitting.all(one => one[at] == value)
+    expect filled[at] == if is_unique { some(value) } else { none }
+  }
 }
 
 test "with a few digits lost, the audit agrees with trying every reading" (
@@ -203,17 +285,49 @@ test "with a few digits lost, the audit agrees with trying every reading" (
   faulty: u8,
 ) {
   var rows = keep_book(leaves, faulty % 4, slip else 0)
-  places = stain(edit rows, blots.map(blot => Blot { ..blot, is_whole: false }))
-  found = audited(transcribe(leaves, rows).0)
-  fitting = readings(edit rows, places)
-  expect found.is_sound == not fitting.is_empty()
-  if fitting.is_empty() { return }
+  compare_with_every_reading(leaves, edit rows, blots.map(blot => Blot { ..blot, is_whole: false }))
+}
 
-  filled = fillings(found.text)
-  for at, value in fitting[0] {
-    is_unique = fitting.all(one => one[at] == value)
-    expect filled[at] == if is_unique { some(value) } else { none }
+test "so it does with a digit lost, and the whole of a figure that has a base" (
+  leaves: Leaves,
+  digit: Blot,
+  choice: u8,
+  slip: Slip?,
+  faulty: u8,
+) {
+  var rows = keep_book(leaves, faulty % 4, slip else 0), wholes = List<Blot>()
+  for at, row in rows {
+    for cell in 1..row.cells.size {
+      wholes.push(Blot { row: u8(at), cell: u8(cell), is_whole: true })
+    }
   }
+
+  if wholes.is_empty() { return }
+  blots = [Blot { ..digit, is_whole: false }, wholes[choice % wholes.size]]
+  compare_with_every_reading(leaves, edit rows, blots)
+}
+
+// If a blot could hide too few fractions this would be a discrepancy, and if too many, left open.
+test "two blots are filled when both have to be the most that the account can make" (
+  others: Leaves,
+  choice: u8,
+) {
+  var leaves = copy others
+  page = choice % leaves.size
+  leaf = Leaf { style: :grosze, entries: [:payment(0)], has_total: true, shows_brought: true }
+  leaves[page] = leaf
+  most = Entry.coins(0, 29, 18 - finest(leaves, keep_book(leaves)))
+  leaves[page] = Leaf { ..leaf, entries: [most, most] }
+
+  var rows = keep_book(leaves), hidden = List<Text?>()
+  for edit row in rows {
+    if row.page != page or row.role is not :entry { continue }
+    row.cells[1].mark = "?"
+    hidden.push(row.cells[1].figure())
+  }
+
+  found = audited(transcribe(leaves, rows).0)
+  expect found.is_sound and fillings(found.text) == hidden
 }
 
 // This once ran out of steps, since the ducats that had to be odd were guessed last.
