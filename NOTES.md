@@ -5,8 +5,8 @@
   partway down, should its ducats be added as coins or by worth? The spec converts amounts on the
   entry's date, so each line is valued in the page's smallest coin on its own date, and so is the
   total.
-- **Which values can an unreadable figure have?** It's taken to be a whole number, and, after a
-  larger column, less than one of that column's coin. Without that, `? zł ? gr` could never be
+- **Which values can an unreadable figure have?** After a larger column, it's taken to be less
+  than one of that column's coin. Without that, `? zł ? gr` could never be
   filled. A clerk who wrote `3 zł 45 gr` under a blot therefore gets a discrepancy and no filling.
 - **An error next to an unreadable figure.** A sum that fills a figure can't also check the page, so
   an error there may pass into the filled value. Figures are filled from the book as it's written.
@@ -14,8 +14,11 @@
 ## Rules that must always hold
 1. No fraction of a coin is ever dropped, however large or awkward the amounts.
 2. An amount is converted at the rate in force on its own date, and never at a guessed one.
-3. An unreadable figure is filled only when one value fits.
-4. A sum that can't be right is always reported, and a sound book gets no discrepancy.
+3. An unreadable figure is filled only when one value fits, counting those with a fraction that it
+   may hide. README.md says which those are.
+4. A sum that can't be right is always reported, and a sound book gets no discrepancy. Blotting a
+   figure in it never makes one, so long as the figure is below its base and the rest of the account
+   can make its fraction.
 5. An error carried through later pages is reported once, where it began.
 6. A wrong base is only named if carrying at that base gives just what was written.
 7. A line that can't be understood stops the audit. It's never skipped.
@@ -39,6 +42,12 @@
   comes with a warning.
 - A figure with unreadable digits doesn't begin with 0 unless the 0 is written. If its readable
   digits already pass its column's base, as in `4? gr`, it isn't held below the base.
+- For the fractions that a `?` may hide, a coin is used wherever an amount has a figure for it, even
+  0, at its worth on that line's date. A total's coins count again on the date that they're brought,
+  and a page's columns count on the date of its last line. A coin that's only declared or given a
+  rate doesn't count.
+- Between pages with different smallest coins, those fractions are converted, in both directions, at
+  the rate on the date of the `brought` line.
 - A wrong base is looked for in each single column, in all columns at once as 10 or 100, and as two
   neighbors' bases swapped. 10, 12, 20, 60, 100, the page's other bases and the ledger's own rates
   count as likely. Any other whole base is named only if no likely one fits, and with a warning.

@@ -1,12 +1,12 @@
-// One number in the ledger, such as 12, 7 1/2 or 7½. A lone ? stands for a whole number of any
+// One number in the ledger, such as 12, 7 1/2 or 7½. A lone ? stands for a number of any
 // length, and otherwise each ? stands for one digit.
 import big { Integer, Nat }
 import system
 import ./ratio { Ratio }
 
-// A run of unreadable digits. It's a number from `low` to `high`, and each 1 of it adds `place` to
-// the figure.
-pub data Gap { place: Integer, low: Integer, high: Integer? }
+// A run of unreadable digits. It's a whole number from `low` to `high`, and each 1 of it adds
+// `place` to the figure.
+pub data Gap { place: Ratio, low: Integer, high: Integer? }
 
 // `legible` is the figure's value with 0 in each gap. The gaps go from left to right.
 pub data Figure { text: Text, legible: Ratio, gaps: List<Gap> }
@@ -68,16 +68,14 @@ fn power_of_ten(exponent: Size) -> Integer { Integer.from_int(10).pow(exponent) 
 
 fn find_gaps(digits: Str) -> List<Gap> {
   zero = Integer.from_int(0)
-  if digits == "?" {
-    return [Gap { place: power_of_ten(0), low: zero, high: none }]
-  }
+  if digits == "?" { return [Gap { place: ratio.of(1), low: zero, high: none }] }
 
   var gaps = List<Gap>(), at = 0
   while at < digits.size {
     end = digits.skip(at, "?")
     if end > at {
       gaps.push(Gap {
-        place: power_of_ten(digits.size - end),
+        place: ratio.whole(power_of_ten(digits.size - end)),
         low: if at == 0 { power_of_ten(end - 1) } else { zero },  // A figure doesn't begin with 0.
         high: power_of_ten(end - at).sub_int(1),
       })
@@ -89,18 +87,26 @@ fn find_gaps(digits: Str) -> List<Gap> {
   gaps
 }
 
+pub fn Figure.is_lone_mark(self) -> Bool { @text == "?" }
+
+// Lets a lone ? be any multiple of `grain`. Any other figure is left as it is.
+pub fn Figure.in_steps_of(self, grain: Ratio) -> Figure {
+  if not @is_lone_mark() { return self }
+  Figure { ..self, gaps: [Gap { ..@gaps[0], place: grain }] }
+}
+
 // Returns the figure with its first gap narrowed, to keep it below `base`. If the digits that can
 // be read already put it at `base` or above, the clerk plainly didn't carry, and it's left as it
 // is.
 pub fn Figure.kept_below(self, base: Ratio) -> Figure {
   first = @gaps.first() else return self
-  smallest = @gaps.map(gap => ratio.whole(gap.low.mul(gap.place)))
+  smallest = @gaps.map(gap => ratio.whole(gap.low).mul(gap.place))
   var room = base.sub(@legible)
   for part in smallest { room = room.sub(part) }
   if room.sign() <= 0 { return self }
 
   // This is the largest whole number of steps that's strictly less than the room.
-  steps = room.div(ratio.whole(first.place)).neg().floor().neg().sub_int(1)
+  steps = room.div(first.place).neg().floor().neg().sub_int(1)
   highest = first.low.add(steps)
   if first.high is some(high) and high.compare(highest) <= 0 { return self }
   Figure { ..self, gaps: [Gap { ..first, high: highest }] + @gaps[1..] }

@@ -75,6 +75,12 @@ pub fn Ratio.div(self, other: Ratio) -> Ratio {
   fraction(@top.mul(other.bottom), @bottom.mul(other.top))
 }
 
+// Returns the least positive amount that adding and subtracting these two can make, or 0 if both
+// are 0.
+pub fn Ratio.common_measure(self, other: Ratio) -> Ratio {
+  fraction(gcd(@top.mul(other.bottom), other.top.mul(@bottom)), @bottom.mul(other.bottom))
+}
+
 pub fn Ratio.is_below(self, other: Ratio) -> Bool {
   claim result == (@n() * other.d() < other.n() * @d())
 

@@ -21,3 +21,15 @@ test "equal fractions are ==, however they were reached" (a: i8, b: Bottom, c: B
   expect first.mul(second).div(second) == first
   expect first.is_whole() == (Int(a) % Int(b) == 0)
 }
+
+test "the common measure is the largest amount that goes evenly into both" (
+  a: i8,
+  b: Bottom,
+  c: Bottom,
+  d: Bottom,
+) {
+  measure = over(a, b).common_measure(over(c, d))
+  (first, second) = (over(a, b).div(measure), over(c, d).div(measure))
+  expect measure.sign() > 0 and first.is_whole() and second.is_whole()
+  expect gcd(first.top, second.top).to_int() == 1
+}

@@ -168,6 +168,14 @@ test "one total can settle two entries, if only one mix of coins makes it" {
     """
 }
 
+test "a hidden fraction may come up to its base, but not reach it" {
+  expect findings("page 1 in zł gr\n0:?\ntotal 0:29½").contains("`? gr` is 29 1/2 gr.")
+  expect findings("page 1 in zł gr\n0:?\n0:½\ntotal 1:½").contains("would have to be 30.")
+  expect findings("page 1 in duk zł\n1767-01-01 0:?\ntotal 0:16½").contains("`? zł` is 16 1/2 zł.")
+  expect findings("page 1 in duk zł\n1767-01-01 0:?\ntotal 1:0")
+    .contains("would have to be 16 3/4.")
+}
+
 test "a figure that no value fits is a discrepancy" {
   expect findings("page 1 in zł gr\n3:?\ntotal 4:15") == """
     Discrepancies

@@ -3,6 +3,9 @@
 //
 // A check starts from the last balance as it's *written*, as the clerk did. That's why an error
 // that was carried on faithfully fails only the check where it began.
+//
+// A *grain* is the least amount that some coins and written fractions can make, in a page's
+// smallest coin. A lone ? that counts that coin can be any multiple of its account's grain.
 import ./amount { Amount, Term }
 import ./coinage { Coinage, Tariff, Unit }
 import ./columns { Column }
@@ -31,6 +34,8 @@ pub data PageSum {
   closing: Linear,
   // The previous page's columns, with what each was worth on this page when the sum was brought.
   brought_columns: List<Column>,
+  // The grain of this page alone.
+  grain: Ratio,
 }
 
 // A figure that can't be read in full.
@@ -90,20 +95,51 @@ pub fn Account.carry_error(self, take error: Linear, from_page: Size, to_page: S
   error
 }
 
+// Returns the grain of the whole account, in each page's smallest coin. It passes between two pages
+// at the rate at which the sum was brought.
+fn Account.grains(self) -> List<Ratio> {
+  rates = @pages[1..].map(page => page.brought_columns[page.brought_columns.size - 1].weight)
+  var grains = @pages.map(page => page.grain)
+  for at, rate in rates {
+    grains[at + 1] = grains[at + 1].common_measure(grains[at].mul(rate))
+  }
+
+  for at, rate in reverse rates { grains[at] = grains[at + 1].div(rate) }
+  grains
+}
+
 pub fn add_up(book: Ledger) -> List<Account> {
   var accounts = List<Account>(), start = 0
   for end in 1..=book.pages.size {
     if end < book.pages.size and book.pages[end].lines[0].kind is :brought { continue }
-    var clerk = Clerk { coins: book.coinage, running: empty_tally(book.pages[start]) }
-    for at in start..end {
-      clerk.add_page(book.pages[at], if at > start { book.pages[at - 1] } else { none })
-    }
-
-    accounts.push(take clerk.account)
+    accounts.push(add_account(book.pages[start..end], book.coinage))
     start = end
   }
 
   accounts
+}
+
+// The grain isn't known until every amount has been converted. So the pages are first added as if
+// each ? were whole, and added again if one needn't be.
+fn add_account(pages: [Page], coins: Coinage) -> Account {
+  account = add_pages(pages, coins, pages.map(_ => ratio.of(1)))
+  grains = account.grains()
+  if account.blanks.any(
+    blank => blank.term.figure.is_lone_mark() and not grains[blank.page].is_whole()
+  ) {
+    return add_pages(pages, coins, grains)
+  }
+
+  account
+}
+
+fn add_pages(pages: [Page], coins: Coinage, grains: [Ratio]) -> Account {
+  var clerk = Clerk { coins, grains, running: empty_tally(pages[0]) }
+  for at, page in pages {
+    clerk.add_page(page, if at > 0 { pages[at - 1] } else { none })
+  }
+
+  take clerk.account
 }
 
 // How many of each coin an amount has.
@@ -112,8 +148,12 @@ type Counts = List<(Unit, Linear)>
 // Goes through one account, line by line.
 type Clerk {
   coins: read Coinage,
+  // For each page, the grain in which to read a lone ?.
+  grains: [Ratio],
   account: Account = Account {},
   running: Tally,
+  // The grain of what's been seen so far on this page.
+  page_grain: Ratio = ratio.of(1),
   // The previous line's coins, if it was a total.
   last_total: Counts? = none,
   // The rates on the day that was last asked about.
@@ -150,14 +190,22 @@ fn Clerk.add_page(edit self, page: Page, previous: read Page?) {
 
   last_line = page.lines[page.lines.size - 1]
   total: Size? = if last_line.kind is :total { @account.checks.size - 1 } else { none }
+  closing_columns = @columns(page, last_line)
+  for column in closing_columns { @refine_grain(column.weight) }
   @account.pages.push(PageSum {
     name: page.name,
-    columns: @columns(page, last_line),
+    columns: closing_columns,
     sum: if total is some(at) { @account.checks[at].added.value } else { @running.value },
     total,
     closing: @running.value,
     brought_columns,
+    grain: replace(edit @page_grain, ratio.of(1)),
   })
+}
+
+// The grain starts as one coin, so a whole worth can't change it.
+fn Clerk.refine_grain(edit self, worth: Ratio) {
+  if not worth.is_whole() { @page_grain = @page_grain.common_measure(worth) }
 }
 
 // Moves the running sum to a new page, on the date of its `brought` line, and returns the old
@@ -195,7 +243,10 @@ fn Clerk.add(edit self, counts: Counts, line: Line, page: Page) {
   one = ratio.of(1)
   var value = linear.zero()
   for (unit, count) in counts {
-    value.add_multiple(count, @rate(unit, smallest_coin(page), line))
+    rate = @rate(unit, smallest_coin(page), line)
+    value.add_multiple(count, rate)
+    @refine_grain(rate)
+    if not count.constant.is_whole() { @refine_grain(count.constant.mul(rate)) }
   }
 
   @running.value.add_multiple(value, one)
@@ -214,8 +265,8 @@ fn Clerk.count_coins(edit self, written: Amount, line: Line, page: Page) -> Coun
   for term in written.terms {
     var value = linear.of(term.figure.legible)
     if not term.figure.gaps.is_empty() {
-      for gap in @bounded(term, written, line, page).gaps {
-        value.add_unknown(@account.gaps.size, ratio.whole(gap.place))
+      for gap in @in_context(term, written, line, page).gaps {
+        value.add_unknown(@account.gaps.size, gap.place)
         @account.gaps.push(gap)
       }
 
@@ -228,13 +279,21 @@ fn Clerk.count_coins(edit self, written: Amount, line: Line, page: Page) -> Coun
   counts
 }
 
-// A figure is less than one coin of the nearest larger column that its amount has a figure in.
-fn Clerk.bounded(edit self, term: Term, written: Amount, line: Line, page: Page) -> Figure {
+// Returns the figure with the values that it can have where it stands. Only the page's smallest
+// coin can have a hidden fraction, and a figure is less than one coin of the nearest larger column
+// that its amount has a figure in.
+fn Clerk.in_context(edit self, term: Term, written: Amount, line: Line, page: Page) -> Figure {
   position = page.columns.find(term.unit) else return term.figure
+  unbounded = if term.unit == smallest_coin(page) {
+    term.figure.in_steps_of(@grains[@account.pages.size])
+  } else {
+    term.figure
+  }
+
   larger = page.columns[..position].last_where(
     unit => written.terms.any(other => other.unit == unit)
-  ) else return term.figure
-  term.figure.kept_below(@rate(larger, term.unit, line))
+  ) else return unbounded
+  unbounded.kept_below(@rate(larger, term.unit, line))
 }
 
 fn Clerk.columns(edit self, page: Page, line: Line) -> List<Column> {

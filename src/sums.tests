@@ -57,6 +57,52 @@ test "an unreadable figure is bounded by the larger column in its amount" {
   expect highest_values("1 duk ? zł") == [none]
 }
 
+// Gives the step between the values of each unknown in the book.
+fn steps(pages: Str) -> Text {
+  accounts = add_up(ledger.parse(samples.polish + pages))
+  accounts.flat_map(account => account.gaps.map(gap => Text("{gap.place}"))).join(", ")
+}
+
+test "only a lone ? that counts the page's smallest coin hides a fraction" {
+  first = "page 1 in zł gr\n1767-01-01 1 duk\n"
+  expect steps(first + each("0:?", "-? gr", "1 duk ? gr", "total 1:?", "page 2\nbrought 1:?"))
+    == "1/2"
+  expect steps(first + each("?:0", "0:2?", "0:0?", "0:??", "0:?½", "? zł", "? duk", "? den")) == "1"
+}
+
+test "a written fraction counts for what it's worth in the smallest coin" {
+  first = "page 1 in zł gr\n0:?\n"
+  expect steps(first + "½ zł") == "1"
+  expect steps(first + "-¼ zł") == "1/2"
+  expect steps(first + "½ den") == "1/36"
+  expect steps(first + "0:?⅔\n0:¾") == "1/12, 1"
+}
+
+test "a coin counts for what it's worth when it's used" {
+  expect steps("page 1 in zł gr\n1765-01-01 1 duk\n1767-01-01 0:?") == "1"
+  expect steps("page 1 in zł gr\n0:?\n1767-01-01 1 duk") == "1/2"
+  expect steps("page 1 in duk zł gr\n1767-01-01 ? gr") == "1/2"
+
+  // A total's ducats are valued afresh when they're brought, but an entry's aren't.
+  (first, second) = ("page 1 in duk gr\n1765-01-01 1:0\n", "page 2 in gr\n1767-01-01 brought ?")
+  expect steps(first + "total 1:0\n" + second) == "1/2"
+  expect steps(first + second) == "1"
+}
+
+test "a fraction reaches every page of its account, and no other" {
+  expect steps("page 1 in gr\n?\npage 2\nbrought\n½\npage 3\nbrought ?\npage 4\n?") == "1/2, 1/2, 1"
+  expect steps("page 1 in gr\n?\npage 2\n½") == "1"
+  expect steps("page 1 in zł\n?\npage 2 in den\nbrought ?\npage 3 in gr\nbrought ?\n¼")
+    == "1/1080, 1/2, 1/36"
+}
+
+test "a fraction is carried through a change of rate" {
+  // The złoty is carried as 1/18 of a ducat, which is later worth 67/72 zł.
+  expect steps(
+    "page 1 in zł\n1\npage 2 in duk\n1765-01-01 brought\npage 3 in zł\n1767-01-01 brought ?"
+  ) == "1/72"
+}
+
 test outline {
   "page 1 in zł\nbrought"                          => "11: there's no earlier page to bring a sum from"
   "page 1 in zł\n1717-01-31 1 duk"                 => "11: no rate links `duk` to `zł` on 1717-01-31"
