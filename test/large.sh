@@ -38,3 +38,17 @@ grep -q 'page 7: the total is 1 zł too high' out
 write_book 2000 5 2 > book
 expect_summary '0: No discrepancies. 11,997 of 11,997 unreadable figures filled.'
 grep -qF 'Line 7, page 1: `? gr` is 17 gr.' out
+
+# Two blots on each page hide half grosze, which only the ducat on the last page can make.
+awk 'BEGIN {
+  print "unit duk\nunit zł\nunit gr\nrate 1 zł = 30 gr\nrate 1 duk = 16 3/4 zł"
+  for (page = 1; page <= 5000; page++) {
+    print "page " page " in zł gr\nbrought " int(sum / 30) ":" sum % 30 "\n0:?\n0:?"
+    for (entry = 3; entry <= 40; entry++) print "1:17"
+    sum += 59 + 38 * 47
+    print "total " int(sum / 30) ":" sum % 30
+  }
+  print "1 duk"
+}' > book
+expect_summary '0: No discrepancies. 10,000 of 10,000 unreadable figures filled.'
+[ "$(grep -cF '`? gr` is 29 1/2 gr.' out)" = 10000 ]
