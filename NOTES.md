@@ -1,15 +1,9 @@
 # Notes
 
 ## Open questions about the spec
-- **A page whose own columns change in value.** If a page has a ducat column and the ducat changes
-  partway down, should its ducats be added as coins or by worth? The spec converts amounts on the
-  entry's date, so each line is valued in the page's smallest coin on its own date, and so is the
-  total.
-- **Which values can an unreadable figure have?** After a larger column, it's taken to be less
-  than one of that column's coin. Without that, `? zł ? gr` could never be
-  filled. A clerk who wrote `3 zł 45 gr` under a blot therefore gets a discrepancy and no filling.
-- **An error next to an unreadable figure.** A sum that fills a figure can't also check the page, so
-  an error there may pass into the filled value. Figures are filled from the book as it's written.
+- **Should every digit of a figure be held below its base?** A figure stays below its base, but one
+  with readable digits is to be read as it always was, and there only the first run of `?` is held
+  down. So with 502 1/2 gr to the ducat, `?0? gr` can be anything up to 509. It's left that way.
 
 ## Rules that must always hold
 1. No fraction of a coin is ever dropped, however large or awkward the amounts.
@@ -24,6 +18,12 @@
 7. A line that can't be understood stops the audit. It's never skipped.
 
 ## Other rules
+- A page whose columns change in value is added by worth. Each line, and the total too, is valued in
+  the page's smallest coin on its own date.
+- An unreadable figure stays below its column's base, which is one coin of the nearest larger column
+  that its amount has a figure in.
+- Figures are filled from the book as it's written, so an error on a page may pass into a figure
+  that's filled from that page.
 - The audit stops at the first line that it can't use, and prints no report.
 - A line with no date on or above it can only use rates that never change.
 - Dates are written in full, and can't have unreadable digits. Every fourth year may have a leap day,
