@@ -7,24 +7,43 @@ import ./samples
 type Count = Int where 0 <= it <= 40
 type Slip = Int where -600 <= it <= 600 and it != 0
 
-// Each weight is in denars.
-table Style | header: Str | weights: [Int] {
-  full      | "zł gr den" | [540, 18, 1]
-  short     | "zł den"    | [540, 1]
-  denars    | "den"       | [1]
-  grosze    | "zł gr"     | [540, 18]
-  zloty     | "zł"        | [540]
+table Style | header: Str {
+  full      | "zł gr den"
+  short     | "zł den"
+  denars    | "den"
+  grosze    | "zł gr"
+  zloty     | "zł"
+  gold      | "duk zł"
+  mixed     | "duk zł gr"
 }
+
+// A weight is in denars. The ducat falls from 18 zł to 16 3/4 zł on the later of two days.
+table weight_of(coin: Str, is_late: Bool) -> Int {
+  "duk" | false => 9720
+  "duk" | true  => 9045
+  "zł"  | _     => 540
+  "gr"  | _     => 18
+  _     | _     => 1
+}
+
+fn day(is_late: Bool) -> Str {
+  if is_late { "1766-02-10" } else { "1766-02-09" }
+}
+
+fn Style.coins(self) -> List<Text> { @header.words().map(coin => Text(coin)) }
 
 type Entry = ducats(Count, is_late: Bool) | coins(Count, Count, Count) | payment(Count)
 type Entries = List<Entry> where 1 <= it.size <= 3
-data Leaf { style: Style, entries: Entries, has_total: Bool, shows_brought: Bool }
+
+// `is_late` gives the day on which the page begins. An entry of ducats sets the day anew.
+data Leaf { style: Style, entries: Entries, has_total: Bool, shows_brought: Bool, is_late: Bool }
+
 type Leaves = List<Leaf> where 1 <= it.size <= 4
 
-type Role = entry | opening | balance
+type Role = entry | opening | brought | total
 
-// A figure is `value` whole coins and a fraction that's worth `odd` denars. `below` is the base
-// that keeps it down, if there is one.
+// A figure is `value` whole coins and a fraction that's worth `odd` denars. `below` is the weight
+// of the larger column that keeps it down, if there is one.
 data Cell {
   value: Int,
   odd: Int = 0,
@@ -34,9 +53,14 @@ data Cell {
   mark: Text? = none,
 }
 
-data Row { page: Int, role: Role, prefix: Text, cells: List<Cell> }
+data Row { page: Int, role: Role, is_late: Bool, cells: List<Cell> }
 
+fn Row.is_balance(self) -> Bool { @role is :brought | :total }
 fn Row.worth(self) -> Int { @cells.sum(cell => cell.value * cell.weight + cell.odd) }
+
+fn worth_on(cells: [Cell], is_late: Bool) -> Int {
+  cells.sum(cell => cell.value * weight_of(cell.name, is_late) + cell.odd)
+}
 
 // Writes the digits, and after them the cell's fraction if it has one.
 fn Cell.with_fraction(self, digits: Str) -> Text {
@@ -47,12 +71,11 @@ fn Cell.with_fraction(self, digits: Str) -> Text {
 
 fn Cell.figure(self) -> Text { Text(@with_fraction("{@value}").trim_prefix("0 ")) }
 
-fn in_columns(denars: Int, style: Style) -> List<Cell> {
+fn in_columns(denars: Int, style: Style, is_late: Bool) -> List<Cell> {
   var cells = List<Cell>(), left = denars
-  for at, name in style.header.words().list() {
-    weight = style.weights[at]
-    below: Int? = if at == 0 { none } else { style.weights[at - 1] / weight }
-    cells.push(Cell { value: left / weight, weight, name, below })
+  for name in style.coins() {
+    weight = weight_of(name, is_late)
+    cells.push(Cell { value: left / weight, weight, name, below: cells.last()?.weight })
     left %= weight
   }
 
@@ -60,24 +83,11 @@ fn in_columns(denars: Int, style: Style) -> List<Cell> {
   cells
 }
 
-fn entry_row(entry: Entry, page: Int, style: Style) -> Row {
-  row = Row { page, role: :entry, prefix: "", cells: [] }
+fn entry_cells(entry: Entry, style: Style, is_late: Bool) -> List<Cell> {
   match entry {
-    :ducats(value, false) => Row {
-      ..row,
-      prefix: "1766-02-09 ",
-      cells: [Cell { value, weight: 18 * 540, name: "duk" }],
-    }
-    :ducats(value, true) => Row {
-      ..row,
-      prefix: "1766-02-10 ",
-      cells: [Cell { value, weight: 67 * 135, name: "duk" }],
-    }
-    :coins(zloty, grosze, denars) => Row {
-      ..row,
-      cells: in_columns(zloty * 540 + grosze * 18 + denars, style),
-    }
-    :payment(value) => Row { ..row, prefix: "-", cells: [Cell { value, weight: -18, name: "gr" }] }
+    :ducats(value, _) => [Cell { value, weight: weight_of("duk", is_late), name: "duk" }]
+    :coins(zloty, grosze, denars) => in_columns(zloty * 540 + grosze * 18 + denars, style, is_late)
+    :payment(value) => [Cell { value, weight: -18, name: "gr" }]
   }
 }
 
@@ -89,20 +99,34 @@ fn keep_book(
   is_carried: Bool = true,
 ) -> List<Row> {
   // It opens with whole coins, so that some books have no fraction.
-  var sum = 12_000 - in_columns(12_000, leaves[0].style).sum(cell => cell.odd), balances = 0
+  var opening = in_columns(120_000, leaves[0].style, leaves[0].is_late)
+  opening[opening.size - 1].odd = 0
   var rows: List<Row> = [
-    Row { page: 0, role: :opening, prefix: "brought ", cells: in_columns(sum, leaves[0].style) },
+    Row { page: 0, role: :opening, is_late: leaves[0].is_late, cells: opening },
   ]
+  var sum = rows[0].worth(), balances = 0
   for page, leaf in leaves {
+    if rows.last() is some(total) and total.role is :total {
+      sum = worth_on(in_columns(sum, leaves[total.page].style, total.is_late), leaf.is_late)
+    }
+
+    var is_late = leaf.is_late
     for at in -1..=leaf.entries.size {
       is_balance_written = if at < 0 { page > 0 and leaf.shows_brought } else { leaf.has_total }
       if leaf.entries.get(at) is some(entry) {
-        rows.push(entry_row(entry, page, leaf.style))
+        if entry is :ducats(_, is_dated_late) { is_late = is_dated_late }
+        rows.push(Row {
+          page,
+          role: :entry,
+          is_late,
+          cells: entry_cells(entry, leaf.style, is_late),
+        })
+
         sum += rows[rows.size - 1].worth()
       } else if is_balance_written {
         written = if balances == faulty { sum + slip } else { sum }
-        prefix = if at < 0 { "brought " } else { "total " }
-        rows.push(Row { page, role: :balance, prefix, cells: in_columns(written, leaf.style) })
+        role: Role = if at < 0 { :brought } else { :total }
+        rows.push(Row { page, role, is_late, cells: in_columns(written, leaf.style, is_late) })
         if is_carried { sum = written }
         balances += 1
       }
@@ -118,11 +142,17 @@ fn transcribe(leaves: Leaves, rows: [Row]) -> (Text, List<Int>) {
   for at, row in rows {
     if at == 0 or row.page != rows[at - 1].page {
       text.add("page {row.page} in {leaves[row.page].style.header}\n")
-      if row.role is :entry { text.add("brought\n") }
+      if row.role is :entry { text.add("{day(leaves[row.page].is_late)} brought\n") }
     }
 
     figures = row.cells.map(cell => "{cell.mark else cell.figure()} {cell.name}")
-    text.add("{row.prefix}{figures.join(" ")}\n")
+    prefix = match row.role {
+      :entry => if row.cells[0].weight < 0 { "-" } else { "" }
+      :opening | :brought => "brought "
+      :total => "total "
+    }
+
+    text.add("{day(row.is_late)} {prefix}{figures.join(" ")}\n")
     lines.push(text.count("\n"))
   }
 
@@ -131,13 +161,26 @@ fn transcribe(leaves: Leaves, rows: [Row]) -> (Text, List<Int>) {
 
 fn audited(text: Str) -> report.Report { report.write(ledger.parse(text), effort: 1) }
 
-fn adds_up(rows: [Row]) -> Bool {
+// Returns what the figures before a row make, starting from the last balance as it's written.
+fn made_before(leaves: Leaves, rows: [Row], end: Int) -> Int {
   var sum = 0
-  for row in rows {
-    if row.role is not :balance { sum += row.worth() } else if row.worth() != sum { return false }
+  for row in rows[..end] {
+    sum = match row.role {
+      :entry => sum + row.worth()
+      :opening | :brought => row.worth()
+      :total => worth_on(row.cells, leaves[row.page + 1].is_late)
+    }
   }
 
-  true
+  sum
+}
+
+fn is_wrong(leaves: Leaves, rows: [Row], at: Int) -> Bool {
+  rows[at].is_balance() and rows[at].worth() != made_before(leaves, rows, at)
+}
+
+fn adds_up(leaves: Leaves, rows: [Row]) -> Bool {
+  every at in 0..rows.size { not is_wrong(leaves, rows, at) }
 }
 
 test "one slip is reported once, where it began, whether or not it's carried on" (
@@ -148,12 +191,12 @@ test "one slip is reported once, where it began, whether or not it's carried on"
 ) {
   expect audited(transcribe(leaves, keep_book(leaves)).0).is_sound
 
-  balance_count = keep_book(leaves).count(row => row.role is :balance)
+  balance_count = keep_book(leaves).count(row => row.is_balance())
   if balance_count == 0 { return }
   rows = keep_book(leaves, choice % balance_count, slip, is_carried)
   (text, lines) = transcribe(leaves, rows)
   var at = 0
-  while adds_up(rows[..at + 1]) { at += 1 }
+  while adds_up(leaves, rows[..at + 1]) { at += 1 }
   found = audited(text)
   expect not found.is_sound and found.text.ends_with("\n1 discrepancy.\n")
   expect found.text.contains("Discrepancies\n  Line {lines[at]}, page {rows[at].page}: ")
@@ -165,11 +208,16 @@ data Blot { row: u8, cell: u8, is_whole: Bool }
 // Returns the fewest denars that the book's coins and its readable fractions can make.
 fn finest(leaves: Leaves, rows: [Row]) -> Int {
   var denars = 0
-  for leaf in leaves {
-    for weight in leaf.style.weights { denars = denars.gcd(weight) }
-  }
+  for at, row in rows {
+    if rows.get(at + 1)?.page != row.page {
+      for coin in leaves[row.page].style.coins() {
+        denars = denars.gcd(weight_of(coin, row.is_late))
+        if row.role is :total and leaves.get(row.page + 1) is some(next) {
+          denars = denars.gcd(weight_of(coin, next.is_late))
+        }
+      }
+    }
 
-  for row in rows {
     for cell in row.cells {
       denars = denars.gcd(cell.weight)
       if cell.mark != "?" { denars = denars.gcd(cell.odd) }
@@ -180,7 +228,7 @@ fn finest(leaves: Leaves, rows: [Row]) -> Int {
 }
 
 fn may_hide_fraction(leaves: Leaves, row: Row, at: Int) -> Bool {
-  row.cells[at].mark == "?" and row.cells[at].weight.abs() == leaves[row.page].style.weights.last()
+  row.cells[at].mark == "?" and row.cells[at].name == leaves[row.page].style.coins().last()
 }
 
 // Marks some figures as unreadable, wholly or in their last digit, and returns where, in order. A
@@ -234,20 +282,20 @@ fn candidates(leaves: Leaves, rows: [Row], row: Int, at: Int) -> List<Int> {
   if cell.mark == "?" {
     base = cell.below else panic("there's no end to its readings")
     step = if may_hide_fraction(leaves, rows[row], at) { finest(leaves, rows) } else { coin }
-    return List.filled_by(base * coin / step, n => n * step)
+    return List.filled_by(base.ceil_div(step), n => n * step)
   }
 
   List
     .filled_by(10, digit => cell.value / 10 * 10 + digit)
-    .filter(value => cell.below is not some(base) or value < base)
     .map(value => value * coin + cell.odd)
+    .filter(denars => cell.below is not some(base) or denars < base)
 }
 
 // Lists each way to read the figures at `places` with which the book adds up.
 fn readings(leaves: Leaves, edit rows: List<Row>, places: [(Int, Int)]) -> List<List<Text>> {
   var found = List<List<Text>>()
   (row, at) = places.first() else {
-    if adds_up(rows) { found.push([]) }
+    if adds_up(leaves, rows) { found.push([]) }
     return found
   }
 
@@ -314,7 +362,14 @@ test "two blots are filled when both have to be the most that the account can ma
 ) {
   var leaves = copy others
   page = choice % leaves.size
-  leaf = Leaf { style: :grosze, entries: [:payment(0)], has_total: true, shows_brought: true }
+  leaf = Leaf {
+    ..leaves[page],
+    style: :grosze,
+    entries: [:payment(0)],
+    has_total: true,
+    shows_brought: true,
+  }
+
   leaves[page] = leaf
   most = Entry.coins(0, 29, 18 - finest(leaves, keep_book(leaves)))
   leaves[page] = Leaf { ..leaf, entries: [most, most] }
