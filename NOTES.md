@@ -24,6 +24,8 @@
   that its amount has a figure in.
 - Figures are filled from the book as it's written, so an error on a page may pass into a figure
   that's filled from that page.
+- A figure that's in no written sum is left open, even if its digits and its base allow only one
+  value, as with `?0 den`.
 - The audit stops at the first line that it can't use, and prints no report.
 - A line with no date on or above it can only use rates that never change.
 - Dates are written in full, and can't have unreadable digits. Every fourth year may have a leap day,
@@ -36,6 +38,9 @@
 - Each written balance is checked from the last one as it's written. If two checks in a row fail, and
   changing the balance between them would mend both, that's one discrepancy. Errors that cancel
   further apart are two, and the second is marked as a possible correction.
+- If a total's coins change in worth against each other before it's brought, an error in it is valued
+  by the coins that the right total would have had. If that total is left open, no corrected balance
+  is given.
 - Checks that share an unreadable balance and contradict each other are one discrepancy, reported at
   the last of them, with the line from which the error may date.
 - No figure in a discrepancy's sums is filled. One that's filled from a balance next to a discrepancy

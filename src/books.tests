@@ -53,7 +53,7 @@ data Cell {
   mark: Text? = none,
 }
 
-data Row { page: Int, role: Role, is_late: Bool, cells: List<Cell> }
+data Row { page: Int, role: Role, is_late: Bool, cells: List<Cell>, fault: Fault? = none }
 
 fn Row.is_balance(self) -> Bool { @role is :brought | :total }
 fn Row.worth(self) -> Int { @cells.sum(cell => cell.value * cell.weight + cell.odd) }
@@ -91,13 +91,20 @@ fn entry_cells(entry: Entry, style: Style, is_late: Bool) -> List<Cell> {
   }
 }
 
-// Writes the book. The balance at position `faulty`, if there is one, is wrong by `slip`.
-fn keep_book(
-  leaves: Leaves,
-  faulty: Int = -1,
-  slip: Int = 0,
-  is_carried: Bool = true,
-) -> List<Row> {
+// A balance that's written wrong by `slip` denars, or grosze if it `is_large`. If it isn't carried,
+// the clerk goes on from the right sum.
+data Fault { slip: Slip, is_large: Bool = false, is_carried: Bool = true }
+
+fn Fault.denars(self) -> Int {
+  @slip * if @is_large { 18 } else { 1 }
+}
+
+fn one_fault(balance: Size, fault: Fault?) -> List<Fault?> {
+  List<Fault?>.filled(balance, none) + [fault]
+}
+
+// Writes the book. `faults` has an item for each of its first balances.
+fn keep_book(leaves: Leaves, faults: [Fault?] = []) -> List<Row> {
   // It opens with whole coins, so that some books have no fraction.
   var opening = in_columns(120_000, leaves[0].style, leaves[0].is_late)
   opening[opening.size - 1].odd = 0
@@ -124,10 +131,18 @@ fn keep_book(
 
         sum += rows[rows.size - 1].worth()
       } else if is_balance_written {
-        written = if balances == faulty { sum + slip } else { sum }
+        fault = if balances < faults.size { faults[balances] } else { none }
+        written = sum + (fault?.denars() else 0)
         role: Role = if at < 0 { :brought } else { :total }
-        rows.push(Row { page, role, is_late, cells: in_columns(written, leaf.style, is_late) })
-        if is_carried { sum = written }
+        rows.push(Row {
+          page,
+          role,
+          is_late,
+          cells: in_columns(written, leaf.style, is_late),
+          fault,
+        })
+
+        if fault?.is_carried == true { sum = written }
         balances += 1
       }
     }
@@ -186,24 +201,100 @@ fn adds_up(leaves: Leaves, rows: [Row]) -> Bool {
 test "one slip is reported once, where it began, whether or not it's carried on" (
   leaves: Leaves,
   choice: u8,
-  slip: Slip,
-  is_carried: Bool,
+  fault: Fault,
 ) {
   expect audited(transcribe(leaves, keep_book(leaves)).0).is_sound
 
   balance_count = keep_book(leaves).count(row => row.is_balance())
   if balance_count == 0 { return }
-  rows = keep_book(leaves, choice % balance_count, slip, is_carried)
+  rows = keep_book(leaves, one_fault(choice % balance_count, fault))
   (text, lines) = transcribe(leaves, rows)
   var at = 0
   while adds_up(leaves, rows[..at + 1]) { at += 1 }
   found = audited(text)
   expect not found.is_sound and found.text.ends_with("\n1 discrepancy.\n")
   expect found.text.contains("Discrepancies\n  Line {lines[at]}, page {rows[at].page}: ")
-  expect found.text.contains(if slip > 0 { " too high." } else { " too low." })
+  expect found.text.contains(if fault.slip > 0 { " too high." } else { " too low." })
 }
 
-data Blot { row: u8, cell: u8, is_whole: Bool }
+// Returns the lines of a section of the report, without those that are indented below them.
+fn items(text: Str, title: Str) -> List<Text> {
+  section = (text.cut_text("\n{title}\n").1 else "").cut_text("\n\n").0
+  section.lines().filter(line => not line.starts_with("   ")).map(line => Text(line.trim()))
+}
+
+fn spell(cells: [Cell]) -> Text { cells.map(cell => "{cell.figure()} {cell.name}").join(" ") }
+
+// Returns the heading that each of the clerk's faults should get.
+fn headings(leaves: Leaves, rows: [Row]) -> List<Text> {
+  lines = transcribe(leaves, rows).1
+  var found = List<Text>()
+  for at, row in rows {
+    fault = row.fault else continue
+    subject = if row.role is :total { "the total" } else { "the sum brought forward" }
+    size = in_columns(fault.denars().abs(), leaves[row.page].style, row.is_late)
+      .filter(cell => cell.figure() != "0")
+    direction = if fault.slip > 0 { "high" } else { "low" }
+    found.push("Line {lines[at]}, page {row.page}: {subject} is {spell(size)} too {direction}.")
+  }
+
+  found
+}
+
+fn closing_balance(leaves: Leaves, rows: [Row]) -> Text {
+  last = rows[rows.size - 1]
+  denars = if last.role is :total { last.worth() } else { made_before(leaves, rows, rows.size) }
+  spell(in_columns(denars, leaves[last.page].style, last.is_late))
+}
+
+// A corrected balance is the one that the clerk gets by keeping the book again with no faults.
+fn corrections(leaves: Leaves, rows: [Row]) -> List<Text> {
+  (written, right) = (closing_balance(leaves, rows), closing_balance(leaves, keep_book(leaves)))
+  if written == right { return [] }
+  ["Page {leaves.size - 1} closes at {written}, which without the errors is {right}."]
+}
+
+// Leaves out the faults that no reader could tell from others. One that follows a stray balance
+// hides that the clerk went on from the right sum, and one that undoes the last makes that look
+// stray.
+fn distinct_faults(leaves: Leaves, drawn: [Fault?]) -> List<Fault?> {
+  var faults = copy drawn
+  for at in 1..keep_book(leaves).count(row => row.is_balance()) {
+    previous = faults[at - 1] else continue
+    written = keep_book(leaves, faults).filter(row => row.is_balance())
+    without_either = keep_book(leaves, faults[..at - 1]).filter(row => row.is_balance())
+    if not previous.is_carried or written[at].cells == without_either[at].cells {
+      faults[at] = none
+    }
+  }
+
+  faults
+}
+
+test "each of several slips is reported once, and the closing balance is corrected for them all" (
+  leaves: Leaves,
+  faults: [Fault?; 7],
+) {
+  rows = keep_book(leaves, distinct_faults(leaves, faults))
+  found = audited(transcribe(leaves, rows).0)
+  expect items(found.text, "Discrepancies") == headings(leaves, rows)
+  expect items(found.text, "Corrected balances") == corrections(leaves, rows)
+}
+
+// Unless it hides the whole figure, it hides one digit, which is counted from the right.
+data Blot { row: u8, cell: u8, is_whole: Bool, digit: u8 = 0 }
+
+// Returns the digits as they're transcribed. A lone one is written after a 0, so that it can be
+// lost.
+fn Cell.digits(self) -> Text {
+  if @mark is some(mark) and mark != "?" { mark.cut(' ').0 } else { @value.zero_pad(2) }
+}
+
+fn Cell.lose_digit(edit self, choice: u8) {
+  digits = @digits()
+  at = digits.size - 1 - choice % "{@value}".size
+  @mark = @with_fraction("{digits[..at]}?{digits[at + 1..]}")
+}
 
 // Returns the fewest denars that the book's coins and its readable fractions can make.
 fn finest(leaves: Leaves, rows: [Row]) -> Int {
@@ -231,7 +322,7 @@ fn may_hide_fraction(leaves: Leaves, row: Row, at: Int) -> Bool {
   row.cells[at].mark == "?" and row.cells[at].name == leaves[row.page].style.coins().last()
 }
 
-// Marks some figures as unreadable, wholly or in their last digit, and returns where, in order. A
+// Marks some figures as unreadable, wholly or in some digits, and returns where, in order. A
 // fraction stays readable unless the rest of the book can make it.
 fn stain(leaves: Leaves, edit rows: List<Row>, blots: [Blot]) -> List<(Int, Int)> {
   var places = List<(Int, Int)>()
@@ -239,7 +330,7 @@ fn stain(leaves: Leaves, edit rows: List<Row>, blots: [Blot]) -> List<(Int, Int)
     row = blot.row % rows.size
     at = blot.cell % rows[row].cells.size
     edit cell = rows[row].cells[at]
-    cell.mark = if blot.is_whole { "?" } else { cell.with_fraction("{cell.value / 10}?") }
+    if blot.is_whole { cell.mark = "?" } else { cell.lose_digit(blot.digit) }
     places.push_unique((row, at))
   }
 
@@ -275,6 +366,31 @@ test "a sound book stays sound however it's stained, and is filled only with wha
   }
 }
 
+test "blots on later pages change neither a slip nor the corrected balance" (
+  leaves: Leaves,
+  fault: Fault,
+  blots: [Blot; 2],
+) {
+  clean = keep_book(leaves, [fault])
+
+  // A slip could pass into a blot in the sums on either side of it, so those stay clean.
+  balances = List.filled_by(clean.size, at => at).filter(at => clean[at].is_balance())
+  start = (balances.get(1) else return) + 1
+  if start == clean.size { return }
+  var rows = copy clean
+  _ = stain(leaves, edit rows, blots.map(blot => Blot {
+    ..blot,
+    row: u8(start + blot.row % (clean.size - start)),
+  }))
+
+  found = audited(transcribe(leaves, rows).0)
+  corrected = items(found.text, "Corrected balances")
+  expect items(found.text, "Discrepancies") == headings(leaves, clean)
+  if not (corrected.is_empty() and fillings(found.text).has(none)) {
+    expect corrected == corrections(leaves, clean)
+  }
+}
+
 // Lists all that a marked figure could be worth, in denars. A lone ? needs a base.
 fn candidates(leaves: Leaves, rows: [Row], row: Int, at: Int) -> List<Int> {
   cell = rows[row].cells[at]
@@ -285,8 +401,15 @@ fn candidates(leaves: Leaves, rows: [Row], row: Int, at: Int) -> List<Int> {
     return List.filled_by(base.ceil_div(step), n => n * step)
   }
 
-  List
-    .filled_by(10, digit => cell.value / 10 * 10 + digit)
+  var values: List<Int> = [0]
+  for place, digit in cell.digits().bytes {
+    choices = List
+      .filled_by(10, n => n)
+      .filter(n => if digit == '?' { n > 0 or place > 0 } else { n == digit - '0' })
+    values = values.flat_map(value => choices.map(n => value * 10 + n))
+  }
+
+  values
     .map(value => value * coin + cell.odd)
     .filter(denars => cell.below is not some(base) or denars < base)
 }
@@ -322,28 +445,44 @@ fn compare_with_every_reading(leaves: Leaves, edit rows: List<Row>, blots: [Blot
   filled = fillings(found.text)
   for at, value in fitting[0] {
     is_unique = fitting.all(one => one[at] == value)
-    expect filled[at] == if is_unique { some(value) } else { none }
+    is_in_a_sum = rows[places[at].0..].any(row => row.is_balance())
+    expect filled[at] == if is_unique and is_in_a_sum { some(value) } else { none }
   }
 }
 
 test "with a few digits lost, the audit agrees with trying every reading" (
   leaves: Leaves,
   blots: [Blot; 3],
-  slip: Slip?,
+  fault: Fault?,
   faulty: u8,
 ) {
-  var rows = keep_book(leaves, faulty % 4, slip else 0)
+  var rows = keep_book(leaves, one_fault(faulty % 4, fault))
   compare_with_every_reading(leaves, edit rows, blots.map(blot => Blot { ..blot, is_whole: false }))
+}
+
+test "so it does when they're all in one figure" (
+  leaves: Leaves,
+  blot: Blot,
+  digits: [u8; 3],
+  fault: Fault?,
+  faulty: u8,
+) {
+  var rows = keep_book(leaves, one_fault(faulty % 4, fault))
+  compare_with_every_reading(leaves, edit rows, digits.map(digit => Blot {
+    ..blot,
+    is_whole: false,
+    digit,
+  }))
 }
 
 test "so it does with a digit lost, and the whole of a figure that has a base" (
   leaves: Leaves,
   digit: Blot,
   choice: u8,
-  slip: Slip?,
+  fault: Fault?,
   faulty: u8,
 ) {
-  var rows = keep_book(leaves, faulty % 4, slip else 0), wholes = List<Blot>()
+  var rows = keep_book(leaves, one_fault(faulty % 4, fault)), wholes = List<Blot>()
   for at, row in rows {
     for cell in 1..row.cells.size {
       wholes.push(Blot { row: u8(at), cell: u8(cell), is_whole: true })

@@ -53,7 +53,7 @@ pub fn Ratio.add(self, other: Ratio) -> Ratio {
 pub fn Ratio.neg(self) -> Ratio {
   claim result.n() == -@n() and result.d() == @d()
 
-  Ratio { top: @top.neg(), bottom: @bottom }
+  Ratio { top: @top.neg(), bottom: copy @bottom }
 }
 
 pub fn Ratio.sub(self, other: Ratio) -> Ratio {

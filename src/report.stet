@@ -22,12 +22,13 @@ pub fn write(book: Ledger, effort: Effort) -> Report {
   quoted_rates = book.coinage.quoted_rates()
   for account in sums.add_up(book) {
     findings = audit.run(account, effort)
+    figures = readings.of(account, findings)
     draft.add(Audited {
       coins: book.coinage,
       quoted_rates,
       account,
-      readings: readings.of(account, findings),
-      trail: trail.follow(account, findings.discrepancies),
+      trail: trail.follow(account, findings.discrepancies, figures.values),
+      readings: figures,
       audit: findings,
     })
   }

@@ -108,6 +108,20 @@ test "an error in a ducat column follows the ducat through a change of rate" {
     .ends_with("without the errors is 2 duk 1 zł.\n\n1 discrepancy.\n")
 }
 
+const extra_ducat = "page 1 in duk zł\n1765-01-01 2:1\ntotal 3:1\npage 2\nbrought 3:1\n"
+
+test "so it does through a total that's filled, and isn't guessed through one that's open" {
+  expect audited(extra_ducat + "total 3:?\npage 3\n1767-01-01 brought 3:1")
+    .contains("without the errors is 2 duk 1 zł.")
+  expect not audited(extra_ducat + "0:?\ntotal 3:?\npage 3\n1767-01-01 brought\n0:?\ntotal 3:9")
+    .contains("Corrected")
+}
+
+test "a stray total has no part in a corrected balance" {
+  pages = "page 1 in duk zł\n1765-01-01 2:1\ntotal 2:2\npage 2\nbrought 2:2\ntotal 2:0\npage 3\n1767-01-01 brought 2:2"
+  expect audited(pages).contains("closes at 2 duk 2 zł, which without the errors is 2 duk 1 zł.")
+}
+
 // Returns the report without its table.
 fn findings(pages: Str) -> Text { audited(pages).cut_text("\n\n").1 else "" }
 
@@ -139,6 +153,10 @@ test "a figure is filled when one value fits, and otherwise left open" {
     No discrepancies. 3 of 6 unreadable figures filled.
 
     """
+}
+
+test "a figure that's in no sum is left open, even if its base allows one value" {
+  expect findings("page 1 in gr den\n1:?0").contains("is left open, as no total includes it.")
 }
 
 test "a figure is recovered from a later page, through a total that can't be read" {

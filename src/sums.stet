@@ -14,6 +14,7 @@ import ./figure { Figure, Gap }
 import ./ledger { BadLine, Ledger, Line, Page }
 import ./linear { Linear, Unknown, Values }
 import ./ratio { Ratio }
+import ./revaluation { Revaluation }
 
 // Some amounts, added up on a page. `value` is their worth in the page's smallest coin.
 //
@@ -32,11 +33,12 @@ pub data PageSum {
   total: Size?,
   // What the page hands on, which is its written total if it has one.
   closing: Linear,
-  // The previous page's columns, with what each was worth on this page when the sum was brought.
-  brought_columns: List<Column>,
   // The grain of this page alone.
   grain: Ratio,
 }
+
+// How a page's sum passes to the next. `rate` is what its smallest coin is worth there.
+pub data Handover { rate: Ratio, revaluation: Revaluation? = none }
 
 // A figure that can't be read in full.
 pub data Blank { line: Line, page: Size, term: Term, value: Linear }
@@ -46,10 +48,11 @@ pub fn Blank.first_unknown(self) -> Unknown {
   @value.factors.keys().first() else panic("a blank has a gap")
 }
 
-// A run of pages, each of which brings forward the sum of the one before. `gaps` has an item for
-// each unknown.
+// A run of pages, each of which brings forward the sum of the one before. `handovers` has an item
+// for each page but the last, and `gaps` has one for each unknown.
 pub data Account {
   pages: List<PageSum> = [],
+  handovers: List<Handover> = [],
   checks: List<Check> = [],
   blanks: List<Blank> = [],
   gaps: List<Gap> = [],
@@ -79,16 +82,12 @@ pub fn Account.blank_of(self, unknown: Unknown) -> read Blank {
 // Returns what an error in one page's balance amounts to on a later page.
 pub fn Account.carry_error(self, take error: Linear, from_page: Size, to_page: Size) -> Linear {
   for at in from_page..to_page {
-    (page, brought) = (@pages[at], @pages[at + 1].brought_columns)
-    if page.total is not none
-        and page.closing.value() is some(wrong)
+    if @handovers[at].revaluation is some(change)
+        and @pages[at].closing.value() is some(wrong)
         and error.value() is some(excess) {
-      // The coins of a total may have changed in worth by the time that it's brought.
-      wrong_worth = columns.worth(columns.split(wrong, page.columns), brought)
-      right_worth = columns.worth(columns.split(wrong.sub(excess), page.columns), brought)
-      error = linear.of(wrong_worth.sub(right_worth))
+      error = linear.of(change.carry_error(wrong, excess))
     } else {
-      error = error.times(brought[brought.size - 1].weight)
+      error = error.times(@handovers[at].rate)
     }
   }
 
@@ -98,7 +97,7 @@ pub fn Account.carry_error(self, take error: Linear, from_page: Size, to_page: S
 // Returns the grain of the whole account, in each page's smallest coin. It passes between two pages
 // at the rate at which the sum was brought.
 fn Account.grains(self) -> List<Ratio> {
-  rates = @pages[1..].map(page => page.brought_columns[page.brought_columns.size - 1].weight)
+  rates = @handovers.map(handover => handover.rate)
   var grains = @pages.map(page => page.grain)
   for at, rate in rates {
     grains[at + 1] = grains[at + 1].common_measure(grains[at].mul(rate))
@@ -167,7 +166,11 @@ fn empty_tally(page: Page) -> Tally {
 fn smallest_coin(page: Page) -> Unit { page.columns[page.columns.size - 1] }
 
 fn Clerk.add_page(edit self, page: Page, previous: read Page?) {
-  brought_columns: List<Column> = if previous is some(from) { @carry(from, page) } else { [] }
+  if previous is some(from) {
+    handover = @carry(from, page)
+    @account.handovers.push(handover)
+  }
+
   for line in page.lines {
     is_opening = line.kind is :brought and previous is none
     written = line.amount else {
@@ -198,7 +201,6 @@ fn Clerk.add_page(edit self, page: Page, previous: read Page?) {
     sum: if total is some(at) { @account.checks[at].added.value } else { @running.value },
     total,
     closing: @running.value,
-    brought_columns,
     grain: replace(edit @page_grain, ratio.of(1)),
   })
 }
@@ -208,23 +210,27 @@ fn Clerk.refine_grain(edit self, worth: Ratio) {
   if not worth.is_whole() { @page_grain = @page_grain.common_measure(worth) }
 }
 
-// Moves the running sum to a new page, on the date of its `brought` line, and returns the old
-// page's columns as they're valued on the new one.
-fn Clerk.carry(edit self, from: Page, to: Page) -> List<Column> {
+// Moves the running sum to a new page, on the date of its `brought` line.
+fn Clerk.carry(edit self, from: Page, to: Page) -> Handover {
   line = to.lines[0]
-  var brought = copy @account.pages[@account.pages.size - 1].columns
-  for edit column in brought { column.weight = @rate(column.unit, smallest_coin(to), line) }
+  before = copy @account.pages[@account.pages.size - 1].columns
+  var after = copy before
+  for edit column in after { column.weight = @rate(column.unit, smallest_coin(to), line) }
+  rate = after[after.size - 1].weight
 
   if @last_total.take() is some(counts) {
     // The total's coins are valued afresh, so that a true copy agrees even if a rate has changed.
     @running = empty_tally(to)
     @add(counts, line, to)
-  } else if from.columns != to.columns {
-    value = @running.value.times(brought[brought.size - 1].weight)
+    return Handover { rate, revaluation: revaluation.of(before, after) }
+  }
+
+  if from.columns != to.columns {
+    value = @running.value.times(rate)
     @running = Tally { ..empty_tally(to), value, converted: [value] }
   }
 
-  brought
+  Handover { rate }
 }
 
 fn Clerk.check(edit self, counts: Counts, line: Line, page: Page) {

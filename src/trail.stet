@@ -1,30 +1,52 @@
 // Follows an account's errors through the later pages.
 import ./audit { Discrepancy }
-import ./linear
+import ./linear { Values }
 import ./ratio { Ratio }
 import ./sums { Account }
 
 pub data Trail {
   // The checks, in order, whose errors cancel all that was being carried.
   cancellations: List<Size>,
-  // By how much the errors put the last page's balance over, if the size of each is known.
+  // By how much the errors put the last page's balance over, if that can be told.
   closing_excess: Ratio?,
 }
 
-pub fn follow(account: Account, discrepancies: [Discrepancy]) -> Trail {
-  var carried = linear.zero(), page = 0, cancellations = List<Size>()
+// `values` has the unknowns that are filled.
+pub fn follow(account: Account, discrepancies: [Discrepancy], values: Values) -> Trail {
+  strays = Set.of(discrepancies.filter_map(found => found.mended_at.map(_ => found.last)))
+  route = Route { account, values, strays }
+  var carried = ratio.of(0), page = 0, trail = Trail { cancellations: [], closing_excess: none }
   for found in discrepancies {
     if found.mended_at is not none { continue }
-    excess = found.excess else return Trail { cancellations, closing_excess: none }
+    excess = found.excess else return trail
     next_page = account.checks[found.last].page
-    carried = account.carry_error(carried, page, next_page)
-    carried.add_multiple(linear.of(excess), ratio.of(1))
+    brought = route.carry(carried, page, next_page) else return trail
+    carried = brought.add(excess)
     page = next_page
-    if carried.constant.is_zero() { cancellations.push(found.last) }
+    if carried.is_zero() { trail.cancellations.push(found.last) }
   }
 
-  closing = account.carry_error(carried, page, account.pages.size - 1)
-  Trail { cancellations, closing_excess: closing.constant }
+  Trail { ..trail, closing_excess: route.carry(carried, page, account.pages.size - 1) }
+}
+
+// `strays` has the checks whose balances are wrong alone, as the clerk went on from the right sum.
+type Route { account: read Account, values: read Values, strays: Set<Size> }
+
+// Returns what an error in one page's balance amounts to on a later page, or none if that depends
+// on a total that isn't known.
+fn Route.carry(self, take error: Ratio, from_page: Size, to_page: Size) -> Ratio? {
+  if error.is_zero() { return error }
+  for at in from_page..to_page {
+    (page, handover) = (@account.pages[at], @account.handovers[at])
+    if handover.revaluation is some(change) {
+      total = if page.total is some(check) and @strays.has(check) { page.sum } else { page.closing }
+      error = change.carry_error(try total.given(@values).value(), error)
+    } else {
+      error = error.mul(handover.rate)
+    }
+  }
+
+  error
 }
 
 // Returns the first check after this one at which the errors cancel out.
