@@ -7,6 +7,7 @@ import ./deduce { Deduction }
 import ./interval { Interval }
 import ./linear { Linear, Values }
 import ./ratio { Ratio }
+import ./revaluation { Conditions, Guess }
 import ./search { Budget, OutOfSteps, Ranges }
 import ./sums { Account }
 
@@ -100,12 +101,12 @@ fn shortest(most: Size, is_enough: fn(Size) -> Bool) -> Size {
 
 // Is true only if it was shown that these checks can't all hold.
 fn Auditor.contradict(self, start: Size, end: Size) -> Bool {
-  @can_hold(@excesses[start..end]) == false
+  @can_hold(@excesses[start..end], @limits) == false
 }
 
-fn Auditor.can_hold(self, excesses: [Linear]) -> Bool? {
+fn Auditor.can_hold(self, excesses: [Linear], limits: Ranges) -> Bool? {
   var budget = @budget(excesses)
-  some(deduce.can_hold(excesses, @limits, edit budget)) catch OutOfSteps(_) { none }
+  some(deduce.can_hold(excesses, limits, edit budget)) catch OutOfSteps(_) { none }
 }
 
 // The usual budget is a second or two of work, and a little more for each unknown.
@@ -146,9 +147,44 @@ fn Auditor.add_discrepancy(edit self, from: Size, first: Size, last: Size) {
 // between them is ignored.
 fn Auditor.is_same_error(self, previous: Discrepancy, first: Size, last: Size) -> Bool {
   if previous.last + 1 != first { return false }
-  (from_page, to_page) = (@account.checks[previous.last].page, @account.checks[first].page)
-  var joined = @account.carry_error(@excesses[previous.last], from_page, to_page)
-  joined.add_multiple(@excesses[first], ratio.of(1))
-  @can_hold(@excesses[previous.first..previous.last] + [joined] + @excesses[first + 1..last + 1])
-    == true
+  handovers = @account.handovers[@account.checks[previous.last].page..@account.checks[first].page]
+  for guess in Guess.all {
+    var conditions = Conditions { first: @account.gaps.size }
+    var joined = @error_reaching(first, guess, edit conditions)
+    joined.add_multiple(@excesses[first], ratio.of(1))
+    excesses = @excesses[previous.first..previous.last]
+      + conditions.sums
+      + [joined]
+      + @excesses[first + 1..last + 1]
+    if @can_hold(excesses, @limits_with(conditions, excesses)) == true { return true }
+    if handovers.all(handover => handover.revaluation is none) { break }
+  }
+
+  false
+}
+
+// Returns what the excess of the check before this one amounts to on this one's page.
+fn Auditor.error_reaching(self, check: Size, guess: Guess, edit conditions: Conditions) -> Linear {
+  var error = copy @excesses[check - 1]
+  for page in @account.checks[check - 1].page..@account.checks[check].page {
+    handover = @account.handovers[page]
+    error = if handover.revaluation is some(change) {
+      change.carry_open_error(@account.pages[page].closing, error, guess, edit conditions)
+    } else {
+      error.times(handover.rate)
+    }
+  }
+
+  error
+}
+
+fn Auditor.limits_with(self, conditions: Conditions, excesses: [Linear]) -> Ranges {
+  var limits = Ranges()
+  for excess in excesses {
+    for unknown, _ in excess.factors {
+      limits[unknown] = @limits.get(unknown) else conditions.ranges[unknown - conditions.first]
+    }
+  }
+
+  limits
 }

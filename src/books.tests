@@ -35,8 +35,18 @@ fn Style.coins(self) -> List<Text> { @header.words().map(coin => Text(coin)) }
 type Entry = ducats(Count, is_late: Bool) | coins(Count, Count, Count) | payment(Count)
 type Entries = List<Entry> where 1 <= it.size <= 3
 
-// `is_late` gives the day on which the page begins. An entry of ducats sets the day anew.
-data Leaf { style: Style, entries: Entries, has_total: Bool, shows_brought: Bool, is_late: Bool }
+// `is_late` gives the day on which the page begins. An entry of ducats sets the day anew. If
+// there's an `other_style`, the total is written in those coins and not in the page's.
+data Leaf {
+  style: Style,
+  entries: Entries,
+  has_total: Bool,
+  shows_brought: Bool,
+  is_late: Bool,
+  other_style: Style?,
+}
+
+fn Leaf.total_style(self) -> Style { @other_style else @style }
 
 type Leaves = List<Leaf> where 1 <= it.size <= 4
 
@@ -83,6 +93,20 @@ fn in_columns(denars: Int, style: Style, is_late: Bool) -> List<Cell> {
   cells
 }
 
+// Only the page's own columns keep each other down.
+fn total_cells(denars: Int, leaf: Leaf, is_late: Bool) -> List<Cell> {
+  var cells = in_columns(denars, leaf.total_style(), is_late), below: Int? = none
+  for edit cell in cells {
+    cell.below = if leaf.style.coins().has(cell.name) {
+      replace(edit below, cell.weight)
+    } else {
+      none
+    }
+  }
+
+  cells
+}
+
 fn entry_cells(entry: Entry, style: Style, is_late: Bool) -> List<Cell> {
   match entry {
     :ducats(value, _) => [Cell { value, weight: weight_of("duk", is_late), name: "duk" }]
@@ -114,7 +138,7 @@ fn keep_book(leaves: Leaves, faults: [Fault?] = []) -> List<Row> {
   var sum = rows[0].worth(), balances = 0
   for page, leaf in leaves {
     if rows.last() is some(total) and total.role is :total {
-      sum = worth_on(in_columns(sum, leaves[total.page].style, total.is_late), leaf.is_late)
+      sum = worth_on(in_columns(sum, leaves[total.page].total_style(), total.is_late), leaf.is_late)
     }
 
     var is_late = leaf.is_late
@@ -138,7 +162,11 @@ fn keep_book(leaves: Leaves, faults: [Fault?] = []) -> List<Row> {
           page,
           role,
           is_late,
-          cells: in_columns(written, leaf.style, is_late),
+          cells: if at < 0 {
+            in_columns(written, leaf.style, is_late)
+          } else {
+            total_cells(written, leaf, is_late)
+          },
           fault,
         })
 
@@ -303,23 +331,29 @@ fn finest(leaves: Leaves, rows: [Row]) -> Int {
     if rows.get(at + 1)?.page != row.page {
       for coin in leaves[row.page].style.coins() {
         denars = denars.gcd(weight_of(coin, row.is_late))
-        if row.role is :total and leaves.get(row.page + 1) is some(next) {
-          denars = denars.gcd(weight_of(coin, next.is_late))
-        }
       }
     }
 
     for cell in row.cells {
       denars = denars.gcd(cell.weight)
       if cell.mark != "?" { denars = denars.gcd(cell.odd) }
+      if row.role is :total and leaves.get(row.page + 1) is some(next) {
+        denars = denars.gcd(weight_of(cell.name, next.is_late))
+      }
     }
   }
 
   denars
 }
 
-fn may_hide_fraction(leaves: Leaves, row: Row, at: Int) -> Bool {
-  row.cells[at].mark == "?" and row.cells[at].name == leaves[row.page].style.coins().last()
+// Returns how many denars apart the readings of a lone ? are.
+fn step_of(leaves: Leaves, rows: [Row], row: Int, at: Int) -> Int {
+  cell = rows[row].cells[at]
+  if cell.name == leaves[rows[row].page].style.coins().last() {
+    finest(leaves, rows)
+  } else {
+    cell.weight.abs()
+  }
 }
 
 // Marks some figures as unreadable, wholly or in some digits, and returns where, in order. A
@@ -335,9 +369,10 @@ fn stain(leaves: Leaves, edit rows: List<Row>, blots: [Blot]) -> List<(Int, Int)
   }
 
   for (row, at) in places {
-    denars = finest(leaves, rows)
+    if rows[row].cells[at].mark != "?" { continue }
+    step = step_of(leaves, rows, row, at)
     edit cell = rows[row].cells[at]
-    if cell.odd % denars != 0 { cell.mark = cell.with_fraction("?") }
+    if cell.odd % step != 0 { cell.mark = cell.with_fraction("?") }
   }
 
   places.sorted()
@@ -364,6 +399,17 @@ test "a sound book stays sound however it's stained, and is filled only with wha
   for at, (row, cell) in places {
     expect filled[at] is none or filled[at] == rows[row].cells[cell].figure()
   }
+}
+
+test "a slip is never reported twice, however the book is stained" (
+  leaves: Leaves,
+  faulty: u8,
+  fault: Fault,
+  blots: [Blot; 4],
+) {
+  var rows = keep_book(leaves, one_fault(faulty % 4, fault))
+  _ = stain(leaves, edit rows, blots)
+  expect items(audited(transcribe(leaves, rows).0).text, "Discrepancies").size <= 1
 }
 
 test "blots on later pages change neither a slip nor the corrected balance" (
@@ -395,10 +441,10 @@ test "blots on later pages change neither a slip nor the corrected balance" (
 fn candidates(leaves: Leaves, rows: [Row], row: Int, at: Int) -> List<Int> {
   cell = rows[row].cells[at]
   coin = cell.weight.abs()
-  if cell.mark == "?" {
+  if cell.mark is some(mark) and mark.cut(' ').0 == "?" {
     base = cell.below else panic("there's no end to its readings")
-    step = if may_hide_fraction(leaves, rows[row], at) { finest(leaves, rows) } else { coin }
-    return List.filled_by(base.ceil_div(step), n => n * step)
+    (odd, step) = if mark == "?" { (0, step_of(leaves, rows, row, at)) } else { (cell.odd, coin) }
+    return List.filled_by((base - odd).ceil_div(step), n => odd + n * step)
   }
 
   var values: List<Int> = [0]
@@ -485,6 +531,7 @@ test "so it does with a digit lost, and the whole of a figure that has a base" (
   var rows = keep_book(leaves, one_fault(faulty % 4, fault)), wholes = List<Blot>()
   for at, row in rows {
     for cell in 1..row.cells.size {
+      if row.cells[cell].below is none { continue }
       wholes.push(Blot { row: u8(at), cell: u8(cell), is_whole: true })
     }
   }
@@ -504,6 +551,7 @@ test "two blots are filled when both have to be the most that the account can ma
   leaf = Leaf {
     ..leaves[page],
     style: :grosze,
+    other_style: none,
     entries: [:payment(0)],
     has_total: true,
     shows_brought: true,

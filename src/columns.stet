@@ -23,7 +23,7 @@ pub fn split(value: Ratio, columns: [Column]) -> List<Ratio> {
     left = rest
   }
 
-  counts.push(left)
+  counts.push(left.div(columns[columns.size - 1].weight))
   if value.sign() < 0 { counts.map(count => count.neg()) } else { counts }
 }
 

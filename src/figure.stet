@@ -105,9 +105,7 @@ pub fn Figure.kept_below(self, base: Ratio) -> Figure {
   for part in smallest { room = room.sub(part) }
   if room.sign() <= 0 { return self }
 
-  // This is the largest whole number of steps that's strictly less than the room.
-  steps = room.div(first.place).neg().floor().neg().sub_int(1)
-  highest = first.low.add(steps)
+  highest = first.low.add(room.div(first.place).whole_below())
   if first.high is some(high) and high.compare(highest) <= 0 { return self }
   Figure { ..self, gaps: [Gap { ..first, high: highest }] + @gaps[1..] }
 }

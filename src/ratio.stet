@@ -93,6 +93,13 @@ pub fn Ratio.floor(self) -> Integer {
   (@top.div_rem_floor(@bottom) else panic("the bottom is positive")).quotient
 }
 
+// Returns the largest whole number that's strictly less.
+pub fn Ratio.whole_below(self) -> Integer {
+  claim result.value() * @d() < @n() <= (result.value() + 1) * @d()
+
+  @neg().floor().neg().sub_int(1)
+}
+
 pub fn Ratio.abs(self) -> Ratio { Ratio { top: @top.abs(), bottom: @bottom } }
 pub fn Ratio.sign(self) -> Int { @top.sign() }
 pub fn Ratio.is_zero(self) -> Bool { @top.is_zero() }

@@ -122,6 +122,32 @@ test "a stray total has no part in a corrected balance" {
   expect audited(pages).contains("closes at 2 duk 2 zł, which without the errors is 2 duk 1 zł.")
 }
 
+// Says what's found in an entry and its total, with a sum that's brought after the ducat has
+// fallen.
+fn across_a_fall(coins: Str, entry: Str, total: Str, brought: Str) -> Text {
+  text = audited(
+    "page 1 in {coins}\n1765-01-01 {entry}\ntotal {total}\npage 2\n1767-01-01 brought {brought}"
+  )
+  if text.contains("2 discrepancies") { return "two errors" }
+  if text.contains("only this figure is wrong") { return "stray" }
+  (text.cut_text("without the errors is ").1 else text).cut('.').0
+}
+
+test across_a_fall {
+  "duk zł", "35 zł", "?½ zł", "35 zł"    => "stray"
+  "duk zł gr", "?:1:5", "3:1:6", "3:1:5" => "stray"
+  "zł", "2 duk", "3 duk", "2 duk"        => "stray"
+  "zł", "2 duk", "3 duk", "3 duk"        => "33 1/2 zł"
+  "duk zł", "35 zł", "40 zł", "35 zł"    => "stray"
+  "duk zł", "1:10", "10 zł", "1:10"      => "stray"
+  "duk zł", "2:1", "3:?", "2:1"          => "stray"
+  "duk zł", "2:0?", "3:1", "2:1"         => "stray"
+  "duk zł", "-2:0?", "-3:1", "-2:1"      => "stray"
+  "duk zł", "2:?", "5:1", "2:17"         => "stray"
+  "duk zł", "2:?", "5:1", "1:15"         => "two errors"
+  "duk zł", "2:0?", "5:1", "2:1¼"        => "two errors"
+}
+
 // Returns the report without its table.
 fn findings(pages: Str) -> Text { audited(pages).cut_text("\n\n").1 else "" }
 

@@ -14,7 +14,7 @@ import ./figure { Figure, Gap }
 import ./ledger { BadLine, Ledger, Line, Page }
 import ./linear { Linear, Unknown, Values }
 import ./ratio { Ratio }
-import ./revaluation { Revaluation }
+import ./revaluation { Coin, Revaluation }
 
 // Some amounts, added up on a page. `value` is their worth in the page's smallest coin.
 //
@@ -77,21 +77,6 @@ pub fn Check.excess(self) -> Linear { @written.value.minus(@added.value) }
 
 pub fn Account.blank_of(self, unknown: Unknown) -> read Blank {
   @blanks[@blanks.partition_point(blank => blank.first_unknown() <= unknown) - 1]
-}
-
-// Returns what an error in one page's balance amounts to on a later page.
-pub fn Account.carry_error(self, take error: Linear, from_page: Size, to_page: Size) -> Linear {
-  for at in from_page..to_page {
-    if @handovers[at].revaluation is some(change)
-        and @pages[at].closing.value() is some(wrong)
-        and error.value() is some(excess) {
-      error = linear.of(change.carry_error(wrong, excess))
-    } else {
-      error = error.times(@handovers[at].rate)
-    }
-  }
-
-  error
 }
 
 // Returns the grain of the whole account, in each page's smallest coin. It passes between two pages
@@ -213,16 +198,27 @@ fn Clerk.refine_grain(edit self, worth: Ratio) {
 // Moves the running sum to a new page, on the date of its `brought` line.
 fn Clerk.carry(edit self, from: Page, to: Page) -> Handover {
   line = to.lines[0]
-  before = copy @account.pages[@account.pages.size - 1].columns
-  var after = copy before
-  for edit column in after { column.weight = @rate(column.unit, smallest_coin(to), line) }
-  rate = after[after.size - 1].weight
+  closing_columns = copy @account.pages[@account.pages.size - 1].columns
+  var coins = List<Coin>()
+  for before in take closing_columns {
+    coins.push(Coin { after: @column(before.unit, to, line), before, is_written: false })
+  }
 
+  rate = copy coins[coins.size - 1].after.weight
   if @last_total.take() is some(counts) {
     // The total's coins are valued afresh, so that a true copy agrees even if a rate has changed.
     @running = empty_tally(to)
     @add(counts, line, to)
-    return Handover { rate, revaluation: revaluation.of(before, after) }
+    for (unit, _) in counts {
+      if from.columns.find(unit) is some(at) {
+        coins[at].is_written = true
+      } else {
+        before = @column(unit, from, from.lines[from.lines.size - 1])
+        coins.push(Coin { before, after: @column(unit, to, line), is_written: true })
+      }
+    }
+
+    return Handover { rate, revaluation: revaluation.of(coins, @running.value) }
   }
 
   if from.columns != to.columns {
@@ -302,15 +298,14 @@ fn Clerk.in_context(edit self, term: Term, written: Amount, line: Line, page: Pa
   unbounded.kept_below(@rate(larger, term.unit, line))
 }
 
+fn Clerk.column(edit self, unit: Unit, page: Page, line: Line) -> Column {
+  Column { unit, name: @coins.name(unit), weight: @rate(unit, smallest_coin(page), line) }
+}
+
 fn Clerk.columns(edit self, page: Page, line: Line) -> List<Column> {
   var found = List<Column>()
   for unit in page.columns {
-    column = Column {
-      unit,
-      name: @coins.name(unit),
-      weight: @rate(unit, smallest_coin(page), line),
-    }
-
+    column = @column(unit, page, line)
     if found.last() is some(before) and not column.weight.is_below(before.weight) {
       fail BadLine {
         number: page.line_number,
