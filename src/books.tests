@@ -309,6 +309,68 @@ test "each of several slips is reported once, and the closing balance is correct
   expect items(found.text, "Corrected balances") == corrections(leaves, rows)
 }
 
+// Returns the sum of each of a page's columns, with any amount in other coins set out in them
+// first.
+fn column_sums(rows: [Row], style: Style, is_late: Bool) -> List<Cell> {
+  var sums = in_columns(0, style, is_late)
+  for row in rows {
+    is_in_columns = row.cells.all(cell => style.coins().has(cell.name))
+    cells = if is_in_columns { row.cells } else { in_columns(row.worth().abs(), style, is_late) }
+    for cell in cells {
+      edit sum = sums.first_where(column => column.name == cell.name) else panic("it's a column")
+      sum.value += cell.value * row.worth().sign()
+      sum.odd += cell.odd * row.worth().sign()
+    }
+  }
+
+  sums
+}
+
+// Carries as a clerk would who thinks that `base` of one column make a coin of the next.
+fn carry_at(sums: [Cell], column: Int, base: Int) -> List<Cell> {
+  var believed = copy sums
+  for edit cell in believed[..column] {
+    cell.weight = cell.weight * base * sums[column].weight / sums[column - 1].weight
+  }
+
+  var total = copy sums, left = believed.sum(cell => cell.value * cell.weight + cell.odd)
+  for at, cell in believed {
+    total[at].value = left / cell.weight
+    left %= cell.weight
+  }
+
+  total[total.size - 1].odd = left
+  total
+}
+
+test "a total that's carried at a wrong base is reported with that base" (
+  others: Leaves,
+  choice: u8,
+  base_choice: u8,
+) {
+  var leaves = copy others
+  page = leaves.size - 1
+  leaves[page] = Leaf { ..leaves[page], has_total: true, shows_brought: true, other_style: none }
+  (style, base) = (leaves[page].style, [10, 12, 20, 60, 100][base_choice % 5])
+  coins = style.coins()
+  if coins.size == 1 { return }
+  column = 1 + choice % (coins.size - 1)
+
+  var rows = keep_book(leaves)
+  last = rows.size - 1
+  sums = column_sums(rows[..last].filter(row => row.page == page), style, rows[last].is_late)
+  rows[last].cells = carry_at(sums, column, base)
+  found = audited(transcribe(leaves, rows).0)
+  expect found.is_sound == adds_up(leaves, rows)
+  if found.is_sound { return }
+  expect items(found.text, "Discrepancies").size == 1
+  if worth_on(sums, rows[last].is_late) == rows[last].worth() {
+    expect found.text.contains("ignoring a change of rate would explain it")
+  } else {
+    expect found.text.contains("Carrying {base} {coins[column]} to the {coins[column - 1]} (not ")
+  }
+}
+
 // Unless it hides the whole figure, it hides one digit, which is counted from the right.
 data Blot { row: u8, cell: u8, is_whole: Bool, digit: u8 = 0 }
 
