@@ -1,5 +1,6 @@
 // Exact fractions of any size. Every amount and rate is one, so nothing is ever rounded.
 import big { Integer }
+import ./exact { Fraction }
 
 // A fraction, which is kept in its lowest terms.
 pub type Ratio { pub readonly top: Integer, pub readonly bottom: Integer }
@@ -13,13 +14,35 @@ pub spec fn Ratio.is_worth(self, top: Int, bottom: Int) -> Bool {
 pub spec fn Ratio.n(self) -> Int { @top.value() }
 pub spec fn Ratio.d(self) -> Int { @bottom.value() }
 
+pub spec fn Ratio.value(self) -> Fraction {
+  opaque
+
+  claim result.is_worth(@n(), @d())
+
+  exact.over(@n(), @d())
+}
+
+pub proof fn has_value(ratio: Ratio, value: Fraction, top: Int, bottom: Int) {
+  require bottom != 0, ratio.is_worth(top, bottom), value.is_worth(top, bottom)
+  claim ratio.value() == value
+
+  exact.equal_by_worth(ratio.value(), value, top, bottom)
+}
+
 pub fn whole(take number: Integer) -> Ratio {
   claim result.n() == (old number).value() and result.d() == 1
+  claim result.value() == exact.whole((old number).value()) by {
+    has_value(result, exact.whole(result.n()), result.n(), 1)
+  }
 
   Ratio { top: number, bottom: Integer.from_int(1) }
 }
 
-pub fn of(number: Int) -> Ratio { whole(Integer.from_int(number)) }
+pub fn of(number: Int) -> Ratio {
+  claim result.value() == exact.whole(number)
+
+  whole(Integer.from_int(number))
+}
 
 // Returns the greatest common divisor, which is 0 only if both numbers are.
 pub fn gcd(a: Integer, b: Integer) -> Integer { a.magnitude.gcd(b.magnitude).to_integer() }
@@ -45,6 +68,15 @@ pub fn fraction(top: Integer, bottom: Integer) -> Ratio {
 
 pub fn Ratio.add(self, other: Ratio) -> Ratio {
   claim result.is_worth(@n() * other.d() + other.n() * @d(), @d() * other.d())
+  claim result.value() == @value().plus(other.value()) by {
+    exact.worth_of_sum(@value(), @n(), @d(), other.value(), other.n(), other.d())
+    has_value(
+      result,
+      @value().plus(other.value()),
+      @n() * other.d() + other.n() * @d(),
+      @d() * other.d(),
+    )
+  }
 
   if @is_whole() and other.is_whole() { return whole(@top.add(other.top)) }
   fraction(@top.mul(other.bottom).add(other.top.mul(@bottom)), @bottom.mul(other.bottom))
@@ -52,18 +84,27 @@ pub fn Ratio.add(self, other: Ratio) -> Ratio {
 
 pub fn Ratio.neg(self) -> Ratio {
   claim result.n() == -@n() and result.d() == @d()
+  claim result.value() == @value().negated() by {
+    exact.worth_of_product(@value(), @n(), @d(), exact.whole(-1), -1, 1)
+    has_value(result, @value().negated(), -@n(), @d())
+  }
 
   Ratio { top: @top.neg(), bottom: copy @bottom }
 }
 
 pub fn Ratio.sub(self, other: Ratio) -> Ratio {
   claim result.is_worth(@n() * other.d() - other.n() * @d(), @d() * other.d())
+  claim result.value() == @value().minus(other.value())
 
   @add(other.neg())
 }
 
 pub fn Ratio.mul(self, other: Ratio) -> Ratio {
   claim result.is_worth(@n() * other.n(), @d() * other.d())
+  claim result.value() == @value().times(other.value()) by {
+    exact.worth_of_product(@value(), @n(), @d(), other.value(), other.n(), other.d())
+    has_value(result, @value().times(other.value()), @n() * other.n(), @d() * other.d())
+  }
 
   fraction(@top.mul(other.top), @bottom.mul(other.bottom))
 }
@@ -71,6 +112,22 @@ pub fn Ratio.mul(self, other: Ratio) -> Ratio {
 pub fn Ratio.div(self, other: Ratio) -> Ratio {
   require not other.is_zero()
   claim result.is_worth(@n() * other.d(), @d() * other.n())
+  claim result.value().times(other.value()) == @value() by {
+    exact.worth_of_product(
+      result.value(),
+      result.n(),
+      result.d(),
+      other.value(),
+      other.n(),
+      other.d(),
+    )
+    has_value(
+      self,
+      result.value().times(other.value()),
+      result.n() * other.n(),
+      result.d() * other.d(),
+    )
+  }
 
   fraction(@top.mul(other.bottom), @bottom.mul(other.top))
 }
@@ -102,7 +159,16 @@ pub fn Ratio.whole_below(self) -> Integer {
 
 pub fn Ratio.abs(self) -> Ratio { Ratio { top: @top.abs(), bottom: @bottom } }
 pub fn Ratio.sign(self) -> Int { @top.sign() }
-pub fn Ratio.is_zero(self) -> Bool { @top.is_zero() }
+
+pub fn Ratio.is_zero(self) -> Bool {
+  claim result == (@n() == 0)
+  claim result == (@value() == exact.whole(0)) by {
+    if @n() == 0 { has_value(self, exact.whole(0), 0, 1) }
+  }
+
+  @top.is_zero()
+}
+
 pub fn Ratio.is_whole(self) -> Bool { @bottom.to_int() == 1 }
 
 // Writes a mixed number, such as 16 3/4.
