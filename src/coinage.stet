@@ -1,6 +1,9 @@
 // The coins, and what each is worth on a given date.
+part proofs/coinage
+
 import unicode
 import ./date { Date }
+import ./exact { Fraction }
 import ./ratio { Ratio }
 
 // A coin's position in the order in which the coins were declared.
@@ -97,19 +100,68 @@ pub type Tariff { worths: List<Worth> }
 // The rates that lead from this coin go round in a circle.
 pub data Circular { unit: Unit }
 
+// What these coins come to in `base`, or none if one of them has no known worth in that.
+spec fn exact_worth(coins: [(Unit, Ratio)], base: Unit, worths: [Worth?]) -> Fraction? {
+  (unit, count) = coins.last() else return exact.whole(0)
+  worth = try known(worths, unit)
+  if worth.base != base { return none }
+  (try exact_worth(coins[..coins.size - 1], base, worths)).plus(
+    count.value().times(worth.count.value())
+  )
+}
+
+spec fn known(worths: [Worth?], unit: Unit) -> Worth? {
+  if unit < worths.size { worths[unit] } else { none }
+}
+
+spec fn are_unlinked(a: Unit, b: Unit, worths: [Worth?]) -> Bool {
+  known(worths, a) is some(one) and known(worths, b) is some(other) and one.base != other.base
+}
+
+// Says that a coin is worth just what its rate says. It's its own base only if it has no rate, or
+// if the coins of its rate aren't linked.
+spec fn obeys(unit: Unit, worth: Worth, rate: Rate?, worths: [Worth?]) -> Bool {
+  opaque
+  is_base = worth.base == unit and worth.count.value() == exact.whole(1)
+  used = rate else return is_base
+  coins = used.worth
+  exact_worth(coins, worth.base, worths) == some(worth.count.value())
+    or (is_base and any at in 0..coins.size { are_unlinked(coins[0].0, coins[at].0, worths) })
+}
+
+spec fn chosen(coin: Coin, position: Int?) -> Rate? {
+  at = try position
+  if 0 <= at < coin.rates.size { coin.rates[at] } else { none }
+}
+
+spec fn Tariff.all_known(self) -> [Worth?] { @worths.map(worth => some(worth)) }
+
 pub fn Coinage.tariff(self, day: Date?) -> Tariff {
+  // However long the chain of rates, each coin is worth exactly what its rate in force says.
+  claim if succeeds {
+    result.worths.size == @coins.size and every unit, coin in @coins {
+      obeys(unit, result.worths[unit], chosen(coin, rate_on(coin.rates, day)), result.all_known())
+    }
+  }
+
   in_effect = @coins.map(coin => rate_on(coin.rates, day))
   var worths = List<Worth?>.filled(@coins.size, none)
   loop {
+    invariant all_obey(@coins, in_effect, worths)
+
     var has_grown = false
     for unit in reverse 0..@coins.size {
+      invariant all_obey(@coins, in_effect, worths)
+
       if worths[unit] is not none { continue }
+      spec before = worths
       worths[unit] = if in_effect[unit] is some(at) {
         worth_by_rate(unit, @rates(unit)[at], worths)
       } else {
         unlinked(unit)
       }
 
+      proof one_more_obeys(@coins, in_effect, before, worths, unit)
       if worths[unit] is not none { has_grown = true }
     }
 
@@ -117,7 +169,9 @@ pub fn Coinage.tariff(self, day: Date?) -> Tariff {
     if not has_grown { fail Circular { unit: stuck } }
   }
 
-  Tariff { worths: worths.filter_map(worth => worth) }
+  found = Tariff { worths: worths.map(worth => worth else panic("no coin is stuck")) }
+  prove found.all_known() == worths
+  found
 }
 
 fn unlinked(unit: Unit) -> Worth { Worth { base: unit, count: ratio.of(1) } }
@@ -125,9 +179,13 @@ fn unlinked(unit: Unit) -> Worth { Worth { base: unit, count: ratio.of(1) } }
 // Returns none until the worth of each coin in the rate is known. A rate whose own coins aren't
 // linked to each other gives no worth in any of them.
 fn worth_by_rate(unit: Unit, rate: Rate, worths: [Worth?]) -> Worth? {
+  claim if result is some(worth) { obeys(unit, worth, rate, worths) }
+
   base = (try worths[rate.worth[0].0]).base
   var total = ratio.of(0)
-  for (other, count) in rate.worth {
+  for at, (other, count) in rate.worth {
+    invariant exact_worth(rate.worth[..at], base, worths) == some(total.value())
+
     worth = try worths[other]
     if worth.base != base { return unlinked(unit) }
     total = total.add(count.mul(worth.count))
@@ -138,8 +196,28 @@ fn worth_by_rate(unit: Unit, rate: Rate, worths: [Worth?]) -> Worth? {
 
 // Returns how many of `to` make one `from`, or none if no rates link them.
 pub fn Tariff.rate(self, from: Unit, to: Unit) -> Ratio? {
+  claim (result is none) == (@worths[from].base != @worths[to].base)
+  claim if result is some(rate) {
+    rate.value().times(@worths[to].count.value()) == @worths[from].count.value()
+  }
+
   if @worths[from].base != @worths[to].base { return none }
   @worths[from].count.div(@worths[to].count)
+}
+
+// Gives rates by date. It keeps the last day's tariff, since the next line usually has the same.
+pub type Exchange { coins: read Coinage, latest: (Date?, Tariff)? = none }
+  claim if @latest is some((day, tariff)) { @coins.tariff(day) == tariff }
+
+pub fn Exchange.new(coins: Coinage) -> Exchange { Exchange { coins } }
+
+pub fn Exchange.rate(edit self, from: Unit, to: Unit, day: Date?) -> Ratio? {
+  // Another day's rate is never used.
+  claim if succeeds { result == @coins.tariff(day).rate(from, to) }
+
+  if @latest is not some((kept, _)) or kept != day { @latest = (day, @coins.tariff(day)) }
+  (_, tariff) = @latest else panic("it was just set")
+  tariff.rate(from, to)
 }
 
 // Returns every rate as one number, in the first coin that it's quoted in.

@@ -1,12 +1,26 @@
 // A page's money columns on one day, and how a sum is set out in them.
 import ./coinage { Unit }
+import ./exact { Fraction }
 import ./ratio { Ratio }
 
 // `weight` is what one of the coin is worth in the page's smallest coin.
 pub data Column { unit: Unit, name: Text, weight: Ratio }
 
+// What these counts are worth, from the first column on.
+pub spec fn exact_worth(counts: [Ratio], columns: [Column]) -> Fraction {
+  count = counts.last() else return exact.whole(0)
+  column = columns.get(counts.size - 1) else return exact.whole(0)
+  exact_worth(counts[..counts.size - 1], columns).plus(count.value().times(column.weight.value()))
+}
+
 // Takes as many whole coins as there are in `value`, and returns their number and what's left.
 fn take_coins(value: Ratio, weight: Ratio) -> (Ratio, Ratio) {
+  claim result.0.d() == 1
+  claim result.0.value().times(weight.value()).plus(result.1.value()) == value.value() by {
+    exact.minus_undoes_plus(value.value(), result.0.value().times(weight.value()))
+    exact.plus_commutes(result.0.value().times(weight.value()), result.1.value())
+  }
+
   count = ratio.whole(value.div(weight).floor())
   (count, value.sub(count.mul(weight)))
 }
@@ -16,21 +30,63 @@ fn take_coins(value: Ratio, weight: Ratio) -> (Ratio, Ratio) {
 pub fn split(value: Ratio, columns: [Column]) -> List<Ratio> {
   require not columns.is_empty()
 
+  // Setting a sum out in columns drops nothing.
+  claim result.size == columns.size and exact_worth(result, columns) == value.value()
+  claim every at in 0..columns.size - 1 { result[at].d() == 1 }
+
   var counts = List<Ratio>(), left = value.abs()
-  for column in columns[..columns.size - 1] {
-    (count, rest) = take_coins(left, column.weight)
+  spec size = left.value()
+  proof exact.identities(size)
+  for at in 0..columns.size - 1 {
+    invariant counts.size == at and exact_worth(counts, columns).plus(left.value()) == size
+    invariant every count in counts { count.d() == 1 }
+
+    (count, rest) = take_coins(left, columns[at].weight)
+    proof exact.plus_associates(
+      exact_worth(counts, columns),
+      count.value().times(columns[at].weight.value()),
+      rest.value(),
+    )
     counts.push(count)
     left = rest
   }
 
   counts.push(left.div(columns[columns.size - 1].weight))
-  if value.sign() < 0 { counts.map(count => count.neg()) } else { counts }
+  prove exact_worth(counts, columns) == size
+  if value.sign() >= 0 { return counts }
+  negated = counts.map(count => count.neg())
+  proof worth_is_negated(counts, negated, columns)
+  proof exact.negated_twice(value.value())
+  negated
+}
+
+proof fn worth_is_negated(counts: [Ratio], negated: [Ratio], columns: [Column]) {
+  require negated.size == counts.size <= columns.size
+  require every at in 0..counts.size { negated[at].value() == counts[at].value().negated() }
+  claim exact_worth(negated, columns) == exact_worth(counts, columns).negated()
+
+  last = counts.size - 1
+  exact.wholes(0, -1)
+  if last >= 0 {
+    (count, weight) = (counts[last].value(), columns[last].weight.value())
+    worth_is_negated(counts[..last], negated[..last], columns)
+    exact.distributes(exact_worth(counts[..last], columns), count.times(weight), exact.whole(-1))
+    exact.times_swaps(count, weight, exact.whole(-1))
+  }
 }
 
 // Returns what these counts, one for each column, are worth in the smallest coin.
 pub fn worth(counts: [Ratio], columns: [Column]) -> Ratio {
+  require counts.size == columns.size
+  claim result.value() == exact_worth(counts, columns)
+
   var total = ratio.of(0)
-  for at, column in columns { total = total.add(counts[at].mul(column.weight)) }
+  for at, column in columns {
+    invariant total.value() == exact_worth(counts[..at], columns)
+
+    total = total.add(counts[at].mul(column.weight))
+  }
+
   total
 }
 

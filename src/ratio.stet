@@ -157,7 +157,10 @@ pub fn Ratio.whole_below(self) -> Integer {
   @neg().floor().neg().sub_int(1)
 }
 
-pub fn Ratio.abs(self) -> Ratio { Ratio { top: @top.abs(), bottom: @bottom } }
+pub fn Ratio.abs(self) -> Ratio {
+  if @sign() < 0 { @neg() } else { self }
+}
+
 pub fn Ratio.sign(self) -> Int { @top.sign() }
 
 pub fn Ratio.is_zero(self) -> Bool {

@@ -7,9 +7,8 @@
 // A *grain* is the least amount that some coins and written fractions can make, in a page's
 // smallest coin. A lone ? that counts that coin can be any multiple of its account's grain.
 import ./amount { Amount, Term }
-import ./coinage { Coinage, Tariff, Unit }
+import ./coinage { Coinage, Exchange, Unit }
 import ./columns { Column }
-import ./date { Date }
 import ./figure { Figure, Gap }
 import ./ledger { BadLine, Ledger, Line, Page }
 import ./linear { Linear, Unknown, Values }
@@ -118,7 +117,7 @@ fn add_account(pages: [Page], coins: Coinage) -> Account {
 }
 
 fn add_pages(pages: [Page], coins: Coinage, grains: [Ratio]) -> Account {
-  var clerk = Clerk { coins, grains, running: empty_tally(pages[0]) }
+  var clerk = Clerk { coins, exchange: Exchange(coins), grains, running: empty_tally(pages[0]) }
   for at, page in pages {
     clerk.add_page(page, if at > 0 { pages[at - 1] } else { none })
   }
@@ -132,6 +131,7 @@ type Counts = List<(Unit, Linear)>
 // Goes through one account, line by line.
 type Clerk {
   coins: read Coinage,
+  exchange: Exchange,
   // For each page, the grain in which to read a lone ?.
   grains: [Ratio],
   account: Account = Account {},
@@ -140,8 +140,6 @@ type Clerk {
   page_grain: Ratio = ratio.of(1),
   // The previous line's coins, if it was a total.
   last_total: Counts? = none,
-  // The rates on the day that was last asked about.
-  tariff: (Date?, Tariff)? = none,
 }
 
 fn empty_tally(page: Page) -> Tally {
@@ -321,17 +319,12 @@ fn Clerk.columns(edit self, page: Page, line: Line) -> List<Column> {
 
 // Returns how many of `to` make one `from`, on the line's date.
 fn Clerk.rate(edit self, from: Unit, to: Unit, line: Line) -> Ratio {
-  if @tariff is not some((day, _)) or day != line.date {
-    fresh = @coins.tariff(line.date) catch e {
-      message = "the rates for `{@coins.name(e.unit)}` go round in a circle {when(line)}"
-      fail BadLine { number: line.number, message }
-    }
-
-    @tariff = (line.date, fresh)
+  found = @exchange.rate(from, to, line.date) catch e {
+    message = "the rates for `{@coins.name(e.unit)}` go round in a circle {when(line)}"
+    fail BadLine { number: line.number, message }
   }
 
-  (_, tariff) = @tariff else panic("it was just set")
-  tariff.rate(from, to) else fail BadLine {
+  found else fail BadLine {
     number: line.number,
     message: "no rate links `{@coins.name(from)}` to `{@coins.name(to)}` {when(line)}",
   }

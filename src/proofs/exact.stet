@@ -166,3 +166,11 @@ pub proof fn times_swaps(a: Fraction, b: Fraction, c: Fraction) {
   times_associates(a, c, b)
   times_commutes(b, c)
 }
+
+pub proof fn negated_twice(a: Fraction) {
+  claim a.negated().negated() == a
+
+  times_associates(a, whole(-1), whole(-1))
+  wholes(-1, -1)
+  identities(a)
+}
