@@ -1,5 +1,6 @@
 // An equation in whole numbers, and what it says about the values of each of its unknowns.
 import big { Integer }
+import ./divisors { gcd }
 import ./interval
 import ./linear { Linear, Unknown }
 import ./progression { Progression }
@@ -16,7 +17,7 @@ pub data Equation { terms: List<Term>, total: Integer }
 pub fn of(sum: Linear) -> Equation {
   var scale = copy sum.constant.bottom
   for _, factor in sum.factors {
-    uncleared = ratio.exact_quotient(factor.bottom, ratio.gcd(factor.bottom, scale))
+    uncleared = ratio.exact_quotient(factor.bottom, gcd(factor.bottom, scale))
     scale = scale.mul(uncleared)
   }
 
@@ -57,21 +58,21 @@ pub fn Equation.narrow(self, candidates: Candidates) -> List<(Unknown, Progressi
     return if total.is_zero() { some([]) } else { none }
   }
 
-  // From each term on, `reach` has all that the terms could come to, and `divisors` what divides
-  // it.
+  // From each term on, `reach` has all that the terms could come to, and `divisor_from` what
+  // divides it.
   zero = Integer.from_int(0)
   spans = terms.map(term => candidates_for(candidates, term.unknown).positions().times(term.factor))
   var reach = List.filled(terms.size + 1, interval.only(zero))
-  var divisors = List.filled(terms.size + 1, zero)
+  var divisor_from = List.filled(terms.size + 1, zero)
   for at in reverse 0..terms.size {
     reach[at] = reach[at + 1].plus(spans[at])
-    divisors[at] = ratio.gcd(divisors[at + 1], terms[at].factor)
+    divisor_from[at] = gcd(divisor_from[at + 1], terms[at].factor)
   }
 
   var changes = List<(Unknown, Progression)>(), owed = interval.only(total), divisor = copy zero
   for at, term in terms {
-    divisor_of_others = ratio.gcd(divisor, divisors[at + 1])
-    divisor = ratio.gcd(divisor, term.factor)
+    divisor_of_others = gcd(divisor, divisor_from[at + 1])
+    divisor = gcd(divisor, term.factor)
     owed_after = owed.minus(spans[at]).overlap(reach[at + 1]).aligned(total, divisor)
     if owed_after.is_empty() { return none }
 
@@ -96,7 +97,7 @@ pub fn Equation.narrow(self, candidates: Candidates) -> List<(Unknown, Progressi
 // total alone. Returns one n for which `factor * n` does, and how far apart such numbers are.
 fn making_up(factor: Integer, total: Integer, divisor: Integer) -> (Integer, Integer)? {
   (zero, one) = (Integer.from_int(0), Integer.from_int(1))
-  if divisor.is_zero() or ratio.gcd(factor, divisor) == divisor { return (zero, one) }
+  if divisor.is_zero() or gcd(factor, divisor) == divisor { return (zero, one) }
 
   // This is Euclid's algorithm. Each `left` differs from `factor * times` by a multiple of
   // `divisor`.

@@ -5,6 +5,9 @@ part proofs/exact
 pub spec type Fraction { pub readonly top: Int, pub readonly bottom: Int }
   claim @bottom > 0 and least_bottom(@top, @bottom, 1) == @bottom
 
+// `every n: Int` stops at 64 bits, but `every n: Whole` has no limit.
+pub spec data Whole { value: Int }
+
 pub spec fn divides(divisor: Int, number: Int) -> Bool {
   opaque
   number == quotient(number, divisor) * divisor

@@ -2,6 +2,7 @@
 // length, and otherwise each ? stands for one digit.
 import big { Integer, Nat }
 import system
+import ./exact { Fraction, Whole }
 import ./ratio { Ratio }
 
 // A run of unreadable digits. It's a whole number from `low` to `high`, and each 1 of it adds
@@ -95,17 +96,65 @@ pub fn Figure.in_steps_of(self, grain: Ratio) -> Figure {
   Figure { ..self, gaps: [Gap { ..@gaps[0], place: grain }] }
 }
 
+spec fn Gap.allows(self, steps: Int) -> Bool {
+  @high is not some(high) or @low.value() + steps <= high.value()
+}
+
+// The figure's value with its lowest digits in each of these gaps.
+spec fn exact_lowest(legible: Ratio, gaps: [Gap]) -> Fraction {
+  gap = gaps.last() else return legible.value()
+  exact_lowest(legible, gaps[..gaps.size - 1])
+    .plus(gap.place.value().times(exact.whole(gap.low.value())))
+}
+
+fn Figure.lowest(self) -> Ratio {
+  claim result.value() == exact_lowest(@legible, @gaps)
+
+  var value = copy @legible
+  for at, gap in @gaps {
+    invariant value.value() == exact_lowest(@legible, @gaps[..at])
+
+    value = value.add(gap.place.mul(ratio.whole(gap.low)))
+  }
+
+  value
+}
+
 // Returns the figure with its first gap narrowed, to keep it below `base`. If the digits that can
 // be read already put it at `base` or above, the clerk plainly didn't carry, and it's left as it
 // is.
 pub fn Figure.kept_below(self, base: Ratio) -> Figure {
-  first = @gaps.first() else return self
-  smallest = @gaps.map(gap => ratio.whole(gap.low).mul(gap.place))
-  var room = base.sub(@legible)
-  for part in smallest { room = room.sub(part) }
-  if room.sign() <= 0 { return self }
+  spec least = exact_lowest(@legible, @gaps)
+  spec is_held = not @gaps.is_empty() and least.is_below(base.value())
+  claim if not is_held { result == self }
+  claim result.legible == @legible and result.gaps.size == @gaps.size
+  claim if is_held {
+    result.gaps[0].place == @gaps[0].place
+      and result.gaps[0].low == @gaps[0].low
+      and result.gaps[1..] == @gaps[1..]
+  }
 
-  highest = first.low.add(room.div(first.place).whole_below())
+  // The first gap keeps just those of its values with which the figure can be below the base.
+  claim every steps: Whole {
+    if is_held {
+      reading = least.plus(@gaps[0].place.value().times(exact.whole(steps.value)))
+      result.gaps[0].allows(steps.value)
+        == (@gaps[0].allows(steps.value) and reading.is_below(base.value()))
+    }
+  } by {
+    if is_held {
+      exact.below_difference(
+        least,
+        @gaps[0].place.value().times(exact.whole(steps.value)),
+        base.value(),
+      )
+    }
+  }
+
+  first = @gaps.first() else return self
+  lowest = @lowest()
+  if not lowest.is_below(base) { return self }
+  highest = first.low.add(base.sub(lowest).steps_below(first.place))
   if first.high is some(high) and high.compare(highest) <= 0 { return self }
   Figure { ..self, gaps: [Gap { ..first, high: highest }] + @gaps[1..] }
 }

@@ -1,6 +1,7 @@
 // Exact fractions of any size. Every amount and rate is one, so nothing is ever rounded.
 import big { Integer }
-import ./exact { Fraction }
+import ./divisors
+import ./exact { Fraction, Whole }
 
 // A fraction, which is kept in its lowest terms.
 pub type Ratio { pub readonly top: Integer, pub readonly bottom: Integer }
@@ -44,9 +45,6 @@ pub fn of(number: Int) -> Ratio {
   whole(Integer.from_int(number))
 }
 
-// Returns the greatest common divisor, which is 0 only if both numbers are.
-pub fn gcd(a: Integer, b: Integer) -> Integer { a.magnitude.gcd(b.magnitude).to_integer() }
-
 // Divides by a number that is known to go in evenly.
 pub fn exact_quotient(number: Integer, divisor: Integer) -> Integer {
   claim result.value() * divisor.value() == number.value()
@@ -61,7 +59,7 @@ pub fn fraction(top: Integer, bottom: Integer) -> Ratio {
   claim result.is_worth(top.value(), bottom.value())
 
   if bottom.to_int() == 1 { return whole(top) }
-  common = gcd(top, bottom)
+  common = top.magnitude.gcd(bottom.magnitude).to_integer()
   divisor = if bottom.sign() < 0 { common.neg() } else { common }
   Ratio { top: exact_quotient(top, divisor), bottom: exact_quotient(bottom, divisor) }
 }
@@ -132,14 +130,48 @@ pub fn Ratio.div(self, other: Ratio) -> Ratio {
   fraction(@top.mul(other.bottom), @bottom.mul(other.top))
 }
 
+// Says that the other is a whole multiple of this.
+pub spec fn Ratio.measures(self, other: Ratio) -> Bool {
+  exact.divides(@n() * other.d(), other.n() * @d())
+}
+
+// Says that this is m of the first amount plus n of the second.
+pub spec fn Ratio.is_sum_of(self, m: Whole, a: Ratio, n: Whole, b: Ratio) -> Bool {
+  opaque
+  @is_worth(m.value * a.n() * b.d() + n.value * b.n() * a.d(), a.d() * b.d())
+}
+
+proof fn goes_evenly(measure: Ratio, common: Int, a: Ratio, b: Ratio) {
+  require measure.is_worth(common, a.d() * b.d()), exact.divides(common, a.n() * b.d())
+  claim measure.measures(a)
+
+  exact.is_multiple(a.n() * measure.d(), exact.quotient(a.n() * b.d(), common), measure.n() * a.d())
+}
+
 // Returns the least positive amount that adding and subtracting these two can make, or 0 if both
 // are 0.
 pub fn Ratio.common_measure(self, other: Ratio) -> Ratio {
-  fraction(gcd(@top.mul(other.bottom), other.top.mul(@bottom)), @bottom.mul(other.bottom))
+  claim result.n() >= 0 and result.measures(self) and result.measures(other)
+  claim any m: Whole, n: Whole { result.is_sum_of(m, self, n, other) }
+
+  common = divisors.by_euclid(@top.mul(other.bottom), other.top.mul(@bottom))
+  measure = fraction(common, @bottom.mul(other.bottom))
+  proof goes_evenly(measure, common.value(), self, other)
+  proof goes_evenly(measure, common.value(), other, self)
+  prove every m: Whole, n: Whole {
+    if divisors.is_sum_of(common.value(), m, @n() * other.d(), n, other.n() * @d()) {
+      measure.is_sum_of(m, self, n, other)
+    }
+  }
+
+  measure
 }
 
 pub fn Ratio.is_below(self, other: Ratio) -> Bool {
   claim result == (@n() * other.d() < other.n() * @d())
+  claim result == @value().is_below(other.value()) by {
+    exact.order_by_worth(@value(), @n(), @d(), other.value(), other.n(), other.d())
+  }
 
   @top.mul(other.bottom).compare(other.top.mul(@bottom)) < 0
 }
@@ -150,11 +182,27 @@ pub fn Ratio.floor(self) -> Integer {
   (@top.div_rem_floor(@bottom) else panic("the bottom is positive")).quotient
 }
 
-// Returns the largest whole number that's strictly less.
-pub fn Ratio.whole_below(self) -> Integer {
-  claim result.value() * @d() < @n() <= (result.value() + 1) * @d()
+// Returns the most steps of this size that stay strictly below the amount.
+pub fn Ratio.steps_below(self, step: Ratio) -> Integer {
+  require step.sign() > 0
+  claim every n: Whole {
+    step.value().times(exact.whole(n.value)).is_below(@value()) == (n.value <= result.value())
+  } by {
+    exact.worth_of_product(step.value(), step.n(), step.d(), exact.whole(n.value), n.value, 1)
+    exact.order_by_worth(
+      step.value().times(exact.whole(n.value)),
+      step.n() * n.value,
+      step.d(),
+      @value(),
+      @n(),
+      @d(),
+    )
+    scaling_keeps_order(n.value, result.value() + 1, step.n() * @d())
+    scaling_keeps_order(result.value(), n.value, step.n() * @d())
+  }
 
-  @neg().floor().neg().sub_int(1)
+  room = @top.mul(step.bottom).sub_int(1)
+  (room.div_rem_floor(step.top.mul(@bottom)) else panic("the step is positive")).quotient
 }
 
 pub fn Ratio.abs(self) -> Ratio {

@@ -31,5 +31,5 @@ test "the common measure is the largest amount that goes evenly into both" (
   measure = over(a, b).common_measure(over(c, d))
   (first, second) = (over(a, b).div(measure), over(c, d).div(measure))
   expect measure.sign() > 0 and first.is_whole() and second.is_whole()
-  expect gcd(first.top, second.top).to_int() == 1
+  expect first.top.magnitude.gcd(second.top.magnitude).to_u64() == 1
 }

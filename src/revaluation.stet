@@ -97,7 +97,7 @@ pub fn Revaluation.carry_open_error(
 fn Conditions.keep_below(edit self, sum: Linear, limit: Ratio) -> Linear {
   var grain = copy sum.constant, bounded = linear.zero()
   for _, factor in sum.factors { grain = grain.common_measure(factor) }
-  bounded.add_unknown(@add_unknown(limit.div(grain).whole_below()), grain)
+  bounded.add_unknown(@add_unknown(limit.steps_below(grain)), grain)
   @sums.push(sum.minus(bounded))
   bounded
 }

@@ -5,6 +5,20 @@ pub proof fn is_multiple(number: Int, times: Int, divisor: Int) {
   claim divides(divisor, number)
 }
 
+pub proof fn divides_sum(divisor: Int, a: Int, times: Int, b: Int) {
+  require divides(divisor, a), divides(divisor, b)
+  claim divides(divisor, a * times + b)
+
+  is_multiple(a * times + b, quotient(a, divisor) * times + quotient(b, divisor), divisor)
+}
+
+pub proof fn divides_multiple(divisor: Int, a: Int, b: Int) {
+  require divides(divisor, a), divides(a, b)
+  claim divides(divisor, b)
+
+  is_multiple(b, quotient(a, divisor) * quotient(b, a), divisor)
+}
+
 proof fn least_bottom_is_least(top: Int, bottom: Int, tried: Int) {
   require 0 < tried <= bottom
 
@@ -173,4 +187,41 @@ pub proof fn negated_twice(a: Fraction) {
   times_associates(a, whole(-1), whole(-1))
   wholes(-1, -1)
   identities(a)
+}
+
+pub proof fn order_by_worth(a: Fraction, p: Int, q: Int, b: Fraction, r: Int, s: Int) {
+  require q > 0, s > 0, a.is_worth(p, q), b.is_worth(r, s)
+  claim a.is_below(b) == (p * s < r * q)
+
+  prove (b.top * a.bottom - a.top * b.bottom) * (q * s) == (r * q - p * s) * (a.bottom * b.bottom)
+
+  same_sign(b.top * a.bottom - a.top * b.bottom, q * s, r * q - p * s, a.bottom * b.bottom)
+}
+
+proof fn same_sign(a: Int, m: Int, b: Int, n: Int) {
+  require m > 0, n > 0, a * m == b * n
+  claim (a > 0) == (b > 0)
+}
+
+pub proof fn plus_keeps_order(a: Fraction, b: Fraction, c: Fraction) {
+  claim a.plus(c).is_below(b.plus(c)) == a.is_below(b)
+
+  (ac, bc) = (a.top * c.bottom + c.top * a.bottom, b.top * c.bottom + c.top * b.bottom)
+  worth_of_sum(a, a.top, a.bottom, c, c.top, c.bottom)
+  worth_of_sum(b, b.top, b.bottom, c, c.top, c.bottom)
+  order_by_worth(a.plus(c), ac, a.bottom * c.bottom, b.plus(c), bc, b.bottom * c.bottom)
+  same_sign(
+    b.top * a.bottom - a.top * b.bottom,
+    c.bottom * c.bottom,
+    bc * (a.bottom * c.bottom) - ac * (b.bottom * c.bottom),
+    1,
+  )
+}
+
+pub proof fn below_difference(a: Fraction, b: Fraction, limit: Fraction) {
+  claim a.plus(b).is_below(limit) == b.is_below(limit.minus(a))
+
+  plus_keeps_order(b, limit.minus(a), a)
+  minus_undoes_plus(limit, a)
+  plus_commutes(a, b)
 }
