@@ -1,6 +1,7 @@
 // Ranges of whole numbers. Each operation claims that it loses no number that belongs in its
 // result, since a lost one could make an unreadable figure look settled when it isn't.
 import big { Integer }
+import ./exact { Whole, divides }
 
 // Both ends are included, and an end that's none is open.
 pub data Interval { low: Integer?, high: Integer? }
@@ -13,7 +14,7 @@ pub fn only(value: Integer) -> Interval { Interval { low: value, high: value } }
 
 pub fn Interval.is_empty(self) -> Bool {
   claim if result {
-    every x: Integer { not @holds(x.value()) }
+    every x: Whole { not @holds(x.value) }
   }
 
   @low is some(low) and @high is some(high) and high.compare(low) < 0
@@ -22,8 +23,8 @@ pub fn Interval.is_empty(self) -> Bool {
 // Says whether there's just one number in the range.
 pub fn Interval.is_single(self) -> Bool {
   claim if result {
-    every x: Integer, y: Integer {
-      if @holds(x.value()) and @holds(y.value()) { x.value() == y.value() }
+    every x: Whole, y: Whole {
+      if @holds(x.value) and @holds(y.value) { x.value == y.value }
     }
   }
 
@@ -31,8 +32,8 @@ pub fn Interval.is_single(self) -> Bool {
 }
 
 pub fn Interval.overlap(self, other: Interval) -> Interval {
-  claim every x: Integer {
-    result.holds(x.value()) == (@holds(x.value()) and other.holds(x.value()))
+  claim every x: Whole {
+    result.holds(x.value) == (@holds(x.value) and other.holds(x.value))
   }
 
   keeps_low = other.low is not some(low) or (@low is some(own) and own.compare(low) >= 0)
@@ -47,24 +48,24 @@ fn add_ends(a: Integer?, b: Integer?) -> Integer? { (try a).add(try b) }
 fn subtract_ends(a: Integer?, b: Integer?) -> Integer? { (try a).sub(try b) }
 
 pub fn Interval.plus(self, other: Interval) -> Interval {
-  claim every x: Integer, y: Integer {
-    if @holds(x.value()) and other.holds(y.value()) { result.holds(x.value() + y.value()) }
+  claim every x: Whole, y: Whole {
+    if @holds(x.value) and other.holds(y.value) { result.holds(x.value + y.value) }
   }
 
   Interval { low: add_ends(@low, other.low), high: add_ends(@high, other.high) }
 }
 
 pub fn Interval.minus(self, other: Interval) -> Interval {
-  claim every x: Integer, y: Integer {
-    if @holds(x.value()) and other.holds(y.value()) { result.holds(x.value() - y.value()) }
+  claim every x: Whole, y: Whole {
+    if @holds(x.value) and other.holds(y.value) { result.holds(x.value - y.value) }
   }
 
   Interval { low: subtract_ends(@low, other.high), high: subtract_ends(@high, other.low) }
 }
 
 pub fn Interval.times(self, factor: Integer) -> Interval {
-  claim every x: Integer {
-    if @holds(x.value()) { result.holds(x.value() * factor.value()) }
+  claim every x: Whole {
+    if @holds(x.value) { result.holds(x.value * factor.value()) }
   }
 
   (from_low, from_high) = (@low.map(end => end.mul(factor)), @high.map(end => end.mul(factor)))
@@ -85,8 +86,8 @@ fn divide_up(number: Integer, divisor: Integer) -> Integer {
 
 // Returns the numbers that land in this range when they're multiplied by `factor`.
 pub fn Interval.divided_by(self, factor: Integer) -> Interval {
-  claim every x: Integer {
-    if @holds(x.value() * factor.value()) { result.holds(x.value()) }
+  claim every x: Whole {
+    if @holds(x.value * factor.value()) { result.holds(x.value) }
   }
 
   (for_low, for_high) = if factor.sign() < 0 { (@high, @low) } else { (@low, @high) }
@@ -98,11 +99,28 @@ pub fn Interval.divided_by(self, factor: Integer) -> Interval {
 
 // Draws each end in to the nearest number that differs from `anchor` by a multiple of `step`.
 pub fn Interval.aligned(self, anchor: Integer, step: Integer) -> Interval {
-  claim every n: Integer {
-    if @holds(anchor.value() + n.value() * step.value()) {
-      result.holds(anchor.value() + n.value() * step.value())
-    }
+  claim every x: Whole {
+    if @holds(x.value) and divides(step.value(), x.value - anchor.value()) { result.holds(x.value) }
   }
 
-  @minus(only(anchor)).divided_by(step).times(step).plus(only(anchor))
+  claim if result.low is some(low) { divides(step.value(), low.value() - anchor.value()) }
+
+  offsets = @minus(only(anchor))
+  counts = offsets.divided_by(step)
+  multiples = counts.times(step)
+  prove every x: Whole {
+    if @holds(x.value) and divides(step.value(), x.value - anchor.value()) {
+      multiples.holds(x.value - anchor.value())
+    }
+  } by {
+    n = Whole { value: exact.quotient(x.value - anchor.value(), step.value()) }
+    prove offsets.holds(n.value * step.value())
+    prove counts.holds(n.value)
+  }
+
+  proof if counts.low is some(n) {
+    exact.is_multiple(n.value() * step.value(), n.value(), step.value())
+  }
+
+  multiples.plus(only(anchor))
 }

@@ -176,6 +176,21 @@ pub fn Ratio.is_below(self, other: Ratio) -> Bool {
   @top.mul(other.bottom).compare(other.top.mul(@bottom)) < 0
 }
 
+// Multiplies by a number that the bottom is known to go into.
+pub fn Ratio.cleared_by(self, scale: Integer) -> Integer {
+  claim exact.whole(result.value()) == @value().times(exact.whole(scale.value())) by {
+    exact.worth_of_product(@value(), @n(), @d(), exact.whole(scale.value()), scale.value(), 1)
+    exact.equal_by_worth(
+      exact.whole(result.value()),
+      @value().times(exact.whole(scale.value())),
+      @n() * scale.value(),
+      @d(),
+    )
+  }
+
+  exact_quotient(@top.mul(scale), @bottom)
+}
+
 pub fn Ratio.floor(self) -> Integer {
   claim result.value() * @d() <= @n() < (result.value() + 1) * @d()
 
