@@ -12,6 +12,13 @@ pub spec fn Interval.holds(self, x: Int) -> Bool {
 
 pub fn only(value: Integer) -> Interval { Interval { low: value, high: value } }
 
+pub fn Interval.has(self, number: Integer) -> Bool {
+  claim result == @holds(number.value())
+
+  (@low is not some(low) or low.compare(number) <= 0)
+    and (@high is not some(high) or number.compare(high) <= 0)
+}
+
 pub fn Interval.is_empty(self) -> Bool {
   claim if result {
     every x: Whole { not @holds(x.value) }

@@ -2,11 +2,15 @@
 //
 // In general that's as hard as the subset-sum problem, so a search has a budget, and says so if it
 // runs out.
-import ./equation { Candidates, Equation, candidates_for }
+part proofs/search
+
+import ./equation { Candidates, Equation, admits, candidates_for }
+import ./exact
 import ./interval { Interval }
-import ./linear { Linear, Unknown, Values }
+import ./linear { Linear, Unknown, Values, value_in }
 import ./progression { Progression }
 import ./ratio { Ratio }
+import ./trial { Trial }
 
 // The range of each unknown. None is empty, and each has a low end.
 pub type Ranges = Map<Unknown, Interval>
@@ -21,28 +25,84 @@ pub fn Budget.spend(edit self, steps: Size) {
   @steps -= steps
 }
 
+pub spec fn solves(values: Values, sums: [Linear]) -> Bool {
+  every sum in sums { sum.at(values) == exact.whole(0) }
+}
+
+pub spec fn is_within(values: Values, ranges: Ranges) -> Bool {
+  every unknown, range in ranges { range.holds(value_in(values, unknown)) }
+}
+
+pub spec fn fits(values: Values, sums: [Linear], ranges: Ranges) -> Bool {
+  solves(values, sums) and is_within(values, ranges)
+}
+
 // Returns a value for each unknown of the sums, or none if there are no such values.
 pub fn find(sums: [Linear], ranges: Ranges, edit budget: Budget) -> Values? {
-  claim if succeeds and result is some(values) { all_hold(sums, values) }
+  claim if succeeds and result is some(values) {
+    all_hold(sums, values) and fits(values, sums, ranges)
+  }
+
+  // Both a discrepancy and a filling rest on this.
+  claim if succeeds and result is none {
+    every values: Values { not fits(values, sums, ranges) }
+  }
 
   var search = start(sums, ranges)
-  if not search.run(guessing_order(sums, search.candidates), edit budget) { return none }
+  if not search.run(guessing_order(sums, search.trial.candidates), edit budget) { return none }
   var values = Values()
-  for unknown, left in search.candidates { values[unknown] = left.low }
+  for unknown, left in search.trial.candidates { values[unknown] = left.low }
   if not all_hold(sums, values) { panic("the search ends with every sum at 0") }
+  if not all_within(ranges, values) { panic("the search stays within the ranges") }
   values
 }
 
 fn all_hold(sums: [Linear], values: Values) -> Bool {
+  claim if result { solves(values, sums) }
+
   sums.all(sum => sum.given(values).value() is some(left) and left.is_zero())
+}
+
+fn all_within(ranges: Ranges, values: Values) -> Bool {
+  claim if result { is_within(values, ranges) }
+
+  ranges.all((unknown, range) => values.get(unknown) is some(value) and range.has(value))
 }
 
 // Narrows the ranges as far as can be done without a guess. Returns none if the sums can't hold.
 pub fn narrow(sums: [Linear], ranges: Ranges, edit budget: Budget) -> Ranges? {
+  claim every values: Values {
+    if succeeds {
+      fits(values, sums, ranges) == (result is some(narrowed) and fits(values, sums, narrowed))
+    }
+  }
+
   var search = start(sums, ranges)
   if not search.propagate(edit budget) { return none }
+  drawn_in(ranges, search.trial.candidates)
+}
+
+fn drawn_in(ranges: Ranges, candidates: Candidates) -> Ranges {
+  claim every values: Values {
+    if is_within(values, result) { is_within(values, ranges) }
+  }
+
+  claim every values: Values {
+    if is_within(values, ranges) and admits(candidates, values) { is_within(values, result) }
+  }
+
   var narrowed = Ranges()
-  for unknown, left in search.candidates { narrowed[unknown] = left.bounds() }
+  for unknown, range in ranges {
+    invariant every other, had in ranges {
+      _rest.has(other)
+        or (narrowed.get(other) is some(left) and is_drawn_in(left, had, candidates, other))
+    }
+
+    invariant every other, _ in narrowed { ranges.has(other) }
+
+    narrowed[unknown] = range.overlap(candidates_for(candidates, unknown).bounds())
+  }
+
   narrowed
 }
 
@@ -50,42 +110,75 @@ type Search {
   equations: List<Equation>,
   // The equations that each unknown is in.
   uses_of: Map<Unknown, List<Size>>,
-  candidates: Candidates,
+  trial: Trial,
   // The equations that may have more to say, since one of their unknowns has lost candidates.
-  pending: Deque<Size> = Deque(),
+  pending: Deque<Size>,
   is_pending: List<Bool>,
-  // What each unknown's candidates were before they were narrowed.
-  history: List<(Unknown, Progression)> = [],
 }
 
 fn start(sums: [Linear], ranges: Ranges) -> Search {
+  claim every values: Values {
+    if fits(values, sums, ranges) { result.may_find(values) }
+  }
+
+  equations = equations_for(sums)
+  var uses_of = Map<Unknown, List<Size>>(), pending = Deque<Size>()
+  for at, each_equation in equations {
+    for term in each_equation.terms { uses_of.get_or_insert(term.unknown, []).push(at) }
+    pending.push_back(at)
+  }
+
+  is_pending = List.filled(equations.size, true)
+  Search { equations, uses_of, trial: Trial(candidates_in(ranges)), pending, is_pending }
+}
+
+fn equations_for(sums: [Linear]) -> List<Equation> {
+  claim every values: Values {
+    if solves(values, sums) { satisfies(values, result) }
+  }
+
   var equations = sums.map(sum => equation.of(sum))
   if sums.size > 1 { equations.push(equation.of(end_to_end(sums))) }
-  var search = Search {
-    equations,
-    uses_of: Map(),
-    candidates: Map(),
-    is_pending: List.filled(equations.size, true),
+  equations
+}
+
+fn candidates_in(ranges: Ranges) -> Candidates {
+  claim every values: Values {
+    if is_within(values, ranges) { admits(result, values) }
   }
 
-  for unknown, range in ranges { search.candidates[unknown] = progression.of(range) }
-  for at, each_equation in equations {
-    for term in each_equation.terms { search.uses_of.get_or_insert(term.unknown, []).push(at) }
-    search.pending.push_back(at)
+  var candidates = Candidates()
+  for unknown, range in ranges {
+    invariant every values: Values {
+      if is_within(values, ranges) { admits(candidates, values) }
+    }
+
+    candidates[unknown] = progression.of(range)
   }
 
-  search
+  candidates
 }
 
 // Adds the sums so that the unreadable balances between them cancel. That follows from the sums,
 // and lets a guess on the first page be judged at once by a total many pages on.
 fn end_to_end(sums: [Linear]) -> Linear {
+  claim every values: Values {
+    if solves(values, sums) { result.at(values) == exact.whole(0) }
+  }
+
   var combined = linear.zero()
   for sum in sums {
+    invariant every values: Values {
+      if solves(values, sums) { combined.at(values) == exact.whole(0) }
+    }
+
     multiples = sum.factors.filter_map(
       (unknown, factor) => (try combined.factors.get(unknown)).div(factor).neg()
     )
-    combined.add_multiple(sum, multiples.first() else ratio.of(1))
+    multiple = multiples.first() else ratio.of(1)
+    combined.add_multiple(sum, multiple)
+    proof exact.identities(multiple.value())
+    proof exact.wholes(0, 0)
   }
 
   combined
@@ -114,39 +207,102 @@ data Branch { unknown: Unknown, values: Progression, position: Size, history_siz
 // page would be found out afresh for every combination of guesses on the others. But one whose
 // candidates never end is guessed last, since there'd be no coming back from it.
 fn Search.run(edit self, order: [Unknown], edit budget: Budget) -> Bool {
+  claim every values: Values {
+    if succeeds and (old self).may_find(values) { result }
+  }
+
   var branches = List<Branch>()
   var position = 0
   var troublesome = List<Unknown>()
   var guessed: Unknown? = none
   loop {
-    if @propagate(edit budget) {
-      while position < order.size and not @is_open(order[position]) { position += 1 }
+    invariant @equations == old @equations and are_in_order(branches, @trial)
+
+    // A solution is always among the candidates, or in a branch that's still to be tried.
+    invariant every values: Values {
+      if (old self).may_find(values) { @trial.admits(values) or is_saved(values, branches, @trial) }
+    }
+
+    spec before = @trial
+    can_hold = @propagate(edit budget)
+    proof branches_stay(branches, before, @trial)
+    if can_hold {
+      position = @first_open(order, position)
       if position == order.size { return true }
-      unknown = troublesome.last_where(other => @has_a_few(other))
-        else order[position..].first_where(other => @has_a_few(other))
-        else order[position]
-      for values in reverse candidates_for(@candidates, unknown).pieces() {
-        branches.push(Branch { unknown, values, position, history_size: @history.size })
-      }
+      add_branches(edit branches, @trial, @next_guess(troublesome, order[position..]), position)
     } else if guessed is some(unknown) {
       troublesome.retain(other => other != unknown)
       troublesome.push(unknown)
     }
 
-    branch = branches.pop() else return false
-    @undo(branch.history_size)
-    @set(branch.unknown, branch.values)
+    branch = @take_branch(edit branches) else return false
     position = branch.position
     guessed = branch.unknown
   }
 }
 
+fn Search.first_open(self, order: [Unknown], from: Size) -> Size {
+  from + (order[from..].find_where(unknown => @is_open(unknown)) else return order.size)
+}
+
+fn Search.next_guess(self, troublesome: [Unknown], rest: [Unknown]) -> Unknown {
+  troublesome.last_where(other => @has_a_few(other))
+    else rest.first_where(other => @has_a_few(other))
+    else rest[0]
+}
+
+fn add_branches(edit branches: List<Branch>, now: Trial, unknown: Unknown, position: Size) {
+  claim if are_in_order(old branches, now) { are_in_order(branches, now) }
+  claim every values: Values {
+    if now.admits(values) or is_saved(values, old branches, now) { is_saved(values, branches, now) }
+  }
+
+  pieces = candidates_for(now.candidates, unknown).pieces()
+  for at, piece in reverse pieces {
+    invariant if are_in_order(old branches, now) { are_in_order(branches, now) }
+    invariant every values: Values {
+      if is_saved(values, old branches, now) { is_saved(values, branches, now) }
+    }
+
+    invariant every values: Values {
+      every done in at..pieces.size {
+        if now.admits(values) and pieces[done].has(value_in(values, unknown)) {
+          is_saved(values, branches, now)
+        }
+      }
+    }
+
+    branch = Branch { unknown, values: piece, position, history_size: now.history.size }
+    proof one_more_branch(branches, branch, now)
+    branches.push(branch)
+  }
+}
+
+// Drops the present candidates, and goes on to those of the latest branch.
+fn Search.take_branch(edit self, edit branches: List<Branch>) -> Branch? {
+  proved require are_in_order(branches, @trial)
+  claim @equations == old @equations and are_in_order(branches, @trial)
+  claim every values: Values {
+    if is_saved(values, old branches, old @trial) {
+      result is not none and (@trial.admits(values) or is_saved(values, branches, @trial))
+    }
+  }
+
+  branch = try branches.pop()
+  @trial.undo(branch.history_size)
+  spec undone = @trial
+  proof one_less_branch(old branches, old @trial, undone)
+  @set(branch.unknown, branch.values)
+  proof branches_stay(branches, undone, @trial)
+  branch
+}
+
 fn Search.is_open(self, unknown: Unknown) -> Bool {
-  not candidates_for(@candidates, unknown).is_single()
+  not candidates_for(@trial.candidates, unknown).is_single()
 }
 
 fn Search.has_a_few(self, unknown: Unknown) -> Bool {
-  candidates_for(@candidates, unknown).last is some(last) and not last.is_zero()
+  candidates_for(@trial.candidates, unknown).last is some(last) and not last.is_zero()
 }
 
 // Two equations could go on raising an unbounded unknown in turn for ever, so after this many rises
@@ -155,34 +311,49 @@ const max_rises = 8
 
 // Narrows the candidates until no equation has more to say. Returns false if one can't hold.
 fn Search.propagate(edit self, edit budget: Budget) -> Bool {
+  claim @equations == old @equations and @trial.follows(old @trial)
+  claim every values: Values {
+    if succeeds and (old self).may_find(values) { result and @trial.admits(values) }
+  }
+
   var rises = Map<Unknown, Int>()
   while @pending.pop_front() is some(at) {
+    invariant @equations == old @equations and @trial.follows(old @trial)
+    invariant every values: Values {
+      if (old self).may_find(values) { @trial.admits(values) }
+    }
+
     @is_pending[at] = false
     budget.spend(@equations[at].terms.size + 1)
-    changes = @equations[at].narrow(@candidates) else return false
-    for (unknown, values) in take changes {
-      if values.last is none and values.step == candidates_for(@candidates, unknown).step {
+    changes = @equations[at].narrow(@trial.candidates) else return false
+    for (unknown, left) in take changes {
+      invariant @equations == old @equations and @trial.follows(old @trial)
+      invariant every values: Values {
+        if (old self).may_find(values) { @trial.admits(values) }
+      }
+
+      if left.last is none and left.step == candidates_for(@trial.candidates, unknown).step {
         rises.increment(unknown)
         if rises.get(unknown) is some(count) and count > max_rises { continue }
       }
 
-      @set(unknown, values)
+      @set(unknown, left)
     }
   }
 
   true
 }
 
-fn Search.set(edit self, unknown: Unknown, take values: Progression) {
-  @history.push((unknown, candidates_for(@candidates, unknown)))
-  @candidates[unknown] = values
+fn Search.set(edit self, unknown: Unknown, take left: Progression) {
+  claim @equations == old @equations and @trial.follows(old @trial)
+  claim every values: Values {
+    if (old @trial).admits(values) and (old left).has(value_in(values, unknown)) {
+      @trial.admits(values)
+    }
+  }
+
+  @trial.set(unknown, left)
   for at in @uses_of.get(unknown) else panic("every unknown is in an equation") {
     if not replace(edit @is_pending[at], true) { @pending.push_back(at) }
-  }
-}
-
-fn Search.undo(edit self, history_size: Size) {
-  while @history.size > history_size and @history.pop() is some((unknown, values)) {
-    @candidates[unknown] = values
   }
 }
