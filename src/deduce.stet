@@ -1,8 +1,8 @@
 // Works out which unknowns of some sums can have only one value.
 import big { Integer }
 import ./interval { Interval }
-import ./linear { Linear, Unknown, Values }
-import ./search { Budget, OutOfSteps, Ranges }
+import ./linear { Linear, Unknown, Values, agrees, value_in }
+import ./search { Budget, OutOfSteps, Ranges, fits, is_within, solves }
 
 // An unknown that's in neither `settled` nor `rivals` wasn't decided within the budget.
 pub data Deduction {
@@ -15,6 +15,11 @@ pub data Deduction {
 }
 
 fn ranges_for(sums: [Linear], limits: Ranges) -> Ranges {
+  claim every unknown, range in result { limits.get(unknown) == range }
+  claim every values: Values {
+    if is_within(values, limits) { is_within(values, result) }
+  }
+
   var ranges = Ranges()
   for sum in sums {
     for unknown, _ in sum.factors { ranges[unknown] = range_of(limits, unknown) }
@@ -24,16 +29,43 @@ fn ranges_for(sums: [Linear], limits: Ranges) -> Ranges {
 }
 
 pub fn can_hold(sums: [Linear], limits: Ranges, edit budget: Budget) -> Bool {
+  claim if succeeds and not result {
+    every values: Values { not fits(values, sums, limits) }
+  }
+
   search.find(sums, ranges_for(sums, limits), edit budget) is not none
 }
 
 // Returns none if the sums can't all hold, and fails if even that can't be told. It's quickest if
 // sums that share an unknown are next to each other.
 pub fn deduce(sums: [Linear], limits: Ranges, edit budget: Budget) -> Deduction? {
+  claim if succeeds and result is some(found) {
+    solves(found.fitting, sums)
+      and agrees(found.fitting, found.settled)
+      and every unknown, value in found.fitting {
+        limits.get(unknown) is some(range) and range.holds(value.value())
+      }
+  }
+
+  // Whatever values fit, they give each settled unknown the value that was found.
+  claim every values: Values {
+    if succeeds and fits(values, sums, limits) {
+      result is some(found) and agrees(values, found.settled)
+    }
+  }
+
   ranges = try search.narrow(sums, ranges_for(sums, limits), edit budget)
   var found = Deduction { fitting: try search.find(sums, ranges, edit budget) }
+  spec (fitting, narrowed) = (found.fitting, ranges)
   var inquiry = Inquiry { sums, ranges, spans: spans_of(sums) }
   for unknown in inquiry.spans.keys() {
+    invariant identical(found.fitting, fitting) and identical(inquiry.sums, sums)
+    invariant every values: Values {
+      if fits(values, sums, narrowed) {
+        is_within(values, inquiry.ranges) and agrees(values, found.settled)
+      }
+    }
+
     if found.rivals.has(unknown) { continue }
     value = value_of(found.fitting, unknown)
 
@@ -51,7 +83,7 @@ pub fn deduce(sums: [Linear], limits: Ranges, edit budget: Budget) -> Deduction?
       for other, _ in changes { _ = found.rivals.get_or_insert(other, shared) }
     } else {
       found.settled[unknown] = value
-      inquiry.ranges[unknown] = interval.only(value)
+      restrict(edit inquiry.ranges, unknown, interval.only(value))
     }
   }
 
@@ -90,6 +122,12 @@ fn Inquiry.span(self, unknown: Unknown) -> Span {
 //
 // The answer usually lies in the nearest sums, so it looks at those first, and then at ever more.
 fn Inquiry.rival(self, unknown: Unknown, fitting: Values, edit budget: Budget) -> Values? {
+  claim if succeeds and result is none and is_within(fitting, @ranges) {
+    every values: Values {
+      if fits(values, @sums, @ranges) { value_in(values, unknown) == value_in(fitting, unknown) }
+    }
+  }
+
   if range_of(@ranges, unknown).is_single() { return none }
   var near = @span(unknown)
   loop {
@@ -126,19 +164,47 @@ fn differing(
   fitting: Values,
   edit budget: Budget,
 ) -> Values? {
-  value = value_of(fitting, unknown)
-  for side in [
-    Interval { low: none, high: value.sub_int(1) },
-    Interval { low: value.add_int(1), high: none },
-  ] {
-    range = range_of(ranges, unknown).overlap(side)
-    if range.is_empty() { continue }
-    var trial = copy ranges
-    trial[unknown] = range
-    var values = search.find(sums, trial, edit budget) else continue
-    values.retain((other, found) => found != value_of(fitting, other))
-    return values
+  claim if succeeds and result is none {
+    every values: Values {
+      if fits(values, sums, ranges) { value_in(values, unknown) == value_in(fitting, unknown) }
+    }
   }
 
-  none
+  value = value_of(fitting, unknown)
+  below = Interval { low: none, high: value.sub_int(1) }
+  above = Interval { low: value.add_int(1), high: none }
+  var values = try (find_within(below, sums, ranges, unknown, edit budget)
+    else find_within(above, sums, ranges, unknown, edit budget))
+  values.retain((other, found) => found != value_of(fitting, other))
+  values
+}
+
+fn find_within(
+  side: Interval,
+  sums: [Linear],
+  ranges: Ranges,
+  unknown: Unknown,
+  edit budget: Budget,
+) -> Values? {
+  claim if succeeds and result is none {
+    every values: Values {
+      not (fits(values, sums, ranges) and side.holds(value_in(values, unknown)))
+    }
+  }
+
+  range = range_of(ranges, unknown).overlap(side)
+  if range.is_empty() { return none }
+  var narrowed = copy ranges
+  restrict(edit narrowed, unknown, range)
+  search.find(sums, narrowed, edit budget)
+}
+
+fn restrict(edit ranges: Ranges, unknown: Unknown, take range: Interval) {
+  claim every values: Values {
+    if is_within(values, old ranges) and (old range).holds(value_in(values, unknown)) {
+      is_within(values, ranges)
+    }
+  }
+
+  ranges[unknown] = range
 }

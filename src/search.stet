@@ -40,7 +40,9 @@ pub spec fn fits(values: Values, sums: [Linear], ranges: Ranges) -> Bool {
 // Returns a value for each unknown of the sums, or none if there are no such values.
 pub fn find(sums: [Linear], ranges: Ranges, edit budget: Budget) -> Values? {
   claim if succeeds and result is some(values) {
-    all_hold(sums, values) and fits(values, sums, ranges)
+    all_hold(sums, values)
+      and fits(values, sums, ranges)
+      and every unknown, _ in values { ranges.has(unknown) }
   }
 
   // Both a discrepancy and a filling rest on this.
@@ -50,10 +52,17 @@ pub fn find(sums: [Linear], ranges: Ranges, edit budget: Budget) -> Values? {
 
   var search = start(sums, ranges)
   if not search.run(guessing_order(sums, search.trial.candidates), edit budget) { return none }
-  var values = Values()
-  for unknown, left in search.trial.candidates { values[unknown] = left.low }
+  values = lowest(search.trial.candidates, ranges)
   if not all_hold(sums, values) { panic("the search ends with every sum at 0") }
   if not all_within(ranges, values) { panic("the search stays within the ranges") }
+  values
+}
+
+fn lowest(candidates: Candidates, ranges: Ranges) -> Values {
+  claim every unknown, _ in result { ranges.has(unknown) }
+
+  var values = Values()
+  for unknown, _ in ranges { values[unknown] = candidates_for(candidates, unknown).low }
   values
 }
 
@@ -71,6 +80,10 @@ fn all_within(ranges: Ranges, values: Values) -> Bool {
 
 // Narrows the ranges as far as can be done without a guess. Returns none if the sums can't hold.
 pub fn narrow(sums: [Linear], ranges: Ranges, edit budget: Budget) -> Ranges? {
+  claim if succeeds and result is some(narrowed) {
+    every unknown, _ in narrowed { ranges.has(unknown) }
+  }
+
   claim every values: Values {
     if succeeds {
       fits(values, sums, ranges) == (result is some(narrowed) and fits(values, sums, narrowed))
@@ -83,6 +96,7 @@ pub fn narrow(sums: [Linear], ranges: Ranges, edit budget: Budget) -> Ranges? {
 }
 
 fn drawn_in(ranges: Ranges, candidates: Candidates) -> Ranges {
+  claim every unknown, _ in result { ranges.has(unknown) }
   claim every values: Values {
     if is_within(values, result) { is_within(values, ranges) }
   }
