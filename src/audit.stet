@@ -3,9 +3,12 @@
 // An unreadable balance ties the check that ends in it to the one that starts from it, so the
 // checks are solved in runs. Where a run can't hold, the fewest neighboring checks that contradict
 // each other are a discrepancy, and the rest of the run is solved without them.
+part proofs/audit
+
 import ./deduce { Deduction }
+import ./exact
 import ./interval { Interval }
-import ./linear { Linear, Values }
+import ./linear { Linear, Values, agrees }
 import ./ratio { Ratio }
 import ./revaluation { Conditions, Guess }
 import ./search { Budget, OutOfSteps, Ranges }
@@ -41,43 +44,124 @@ pub data Audit {
 
 pub fn Discrepancy.end(self) -> Size { (@mended_at else @last) + 1 }
 
-pub fn run(account: Account, effort: Effort) -> Audit {
-  var auditor = Auditor { account, effort, excesses: account.checks.map(check => check.excess()) }
-  for unknown, gap in account.gaps {
-    auditor.limits[unknown] = Interval { low: gap.low, high: gap.high }
+// Says that no reading of the unreadable figures makes these checks all hold.
+spec fn is_impossible(account: Account, start: Int, end: Int) -> Bool {
+  opaque
+  every values: Values {
+    not (account.allows(values) and account.holds(start, end, values))
   }
+}
 
-  var start = 0
+// Says that an unreadable balance ties each of these checks to the next.
+spec fn are_tied(account: Account, first: Int, last: Int) -> Bool {
+  every at, check in account.checks {
+    if first <= at < last { not check.written.value.factors.is_empty() }
+  }
+}
+
+// A discrepancy is real and has the size that it says. If it's mended, the later failure is real
+// too. It reaches back past no balance that can be read.
+spec fn Discrepancy.is_true_of(self, account: Account) -> Bool {
+  @first <= @last < account.checks.size
+    and is_impossible(account, @first, @last + 1)
+    and are_tied(account, @first, @last)
+    and (every values: Values {
+      if @excess is some(size) and agrees(values, @assumed) {
+        account.checks[@last].excess_at(values) == size.value()
+      }
+    })
+    and if @mended_at is some(at) {
+      @last < at and is_impossible(account, @last + 1, at + 1) and are_tied(account, @last + 1, at)
+    }
+}
+
+// Some reading makes the checks hold, and every such reading has the settled values.
+pub spec fn Solved.is_true_of(self, account: Account) -> Bool {
+  opaque
+  fitting = @deduction.fitting
+  account.holds(@start, @end, fitting)
+    and (every unknown, value in fitting {
+      account.gaps.get(unknown) is some(gap) and gap.holds(value.value())
+    })
+    and every values: Values {
+      if account.allows(values) and account.holds(@start, @end, values) {
+        agrees(values, @deduction.settled)
+      }
+    }
+}
+
+pub spec fn Audit.is_true_of(self, account: Account) -> Bool {
+  (every found in @discrepancies { found.is_true_of(account) })
+    and every solved in @solved { solved.is_true_of(account) }
+}
+
+// How many of the audit's findings a check is in.
+spec fn Audit.mentions(self, check: Int) -> Int {
+  @solved.count(solved => solved.start <= check < solved.end)
+    + @discrepancies.count(found => found.first <= check <= (found.mended_at else found.last))
+    + @unchecked.count(other => other == check)
+}
+
+pub fn run(account: Account, effort: Effort) -> Audit {
+  claim result.is_true_of(account)
+
+  // No check is passed over, and none is reported twice.
+  claim every check in 0..account.checks.size { result.mentions(check) == 1 }
+
+  auditor = Auditor(account, effort)
+  var audit = Audit {}, start = 0
   for at, check in account.checks {
+    invariant start <= at and (at < account.checks.size or start == at)
+    invariant are_tied(account, start, at) and audit.is_done_up_to(start, account)
+
     if check.written.value.value() is none and at + 1 < account.checks.size { continue }
-    auditor.resolve(start, at + 1)
+    auditor.resolve(edit audit, start, at + 1)
     start = at + 1
   }
 
-  take auditor.audit
+  audit
 }
 
-type Auditor {
-  account: read Account,
-  effort: Effort,
-  excesses: List<Linear>,
-  limits: Ranges = Map(),
-  audit: Audit = Audit {},
+type Auditor { account: read Account, effort: Effort, excesses: List<Linear>, limits: Ranges }
+  claim are_excesses_of(@excesses, @account) and are_limits_of(@limits, @account)
+
+fn Auditor.new(account: Account, effort: Effort) -> Auditor {
+  claim identical(result.account, account)
+
+  var limits = Ranges()
+  for unknown, gap in account.gaps {
+    invariant are_limits_of(limits, account)
+
+    limits[unknown] = Interval { low: gap.low, high: gap.high }
+  }
+
+  Auditor { account, effort, excesses: account.checks.map(check => check.excess()), limits }
 }
 
-fn Auditor.resolve(edit self, start: Size, end: Size) {
+fn Auditor.resolve(self, edit audit: Audit, start: Size, end: Size) {
+  proved require start <= end <= @account.checks.size, are_tied(@account, start, end - 1)
+  proved require audit.is_done_up_to(start, @account)
+  claim audit.is_done_up_to(end, @account)
+
   var from = start
   while from < end {
-    last = @first_failure(from, end) else return @solve(from, end)
-    first = last - shortest(last - from, count => @contradict(last - count, last + 1))
-    @resolve(from, first)
-    @add_discrepancy(from, first, last)
+    invariant start <= from <= end and audit.is_done_up_to(from, @account)
+
+    last = @first_failure(from, end) else return @solve(edit audit, from, end)
+    first = @latest_start(from, last)
+    @resolve(edit audit, from, first)
+    @add_discrepancy(edit audit, from, first, last)
     from = last + 1
   }
 }
 
 // Returns the first check that can't hold along with those from `start` up to it.
 fn Auditor.first_failure(self, start: Size, end: Size) -> Size? {
+  require start < end
+  claim if result is some(last) {
+    start <= last < end and is_impossible(@account, start, last + 1)
+  }
+
   var size = 1
   while not @contradict(start, start + size) {
     if start + size == end { return none }
@@ -87,9 +171,19 @@ fn Auditor.first_failure(self, start: Size, end: Size) -> Size? {
   start + shortest(size - 1, count => @contradict(start, start + count + 1))
 }
 
+// Returns the latest check from which those up to `last` can't all hold.
+fn Auditor.latest_start(self, from: Size, last: Size) -> Size {
+  proved require from <= last, is_impossible(@account, from, last + 1)
+  claim from <= result <= last and is_impossible(@account, result, last + 1)
+
+  last - shortest(last - from, count => @contradict(last - count, last + 1))
+}
+
 // Returns the least count that's enough, given that `most` is. It works up from 0, since the answer
 // is usually small and a large count is slow to try.
 fn shortest(most: Size, is_enough: fn(Size) -> Bool) -> Size {
+  claim result <= most and (result == most or is_enough(result))
+
   var low = 0, high = most
   while low < high {
     count = min(2 * low, (low + high) / 2)
@@ -101,10 +195,17 @@ fn shortest(most: Size, is_enough: fn(Size) -> Bool) -> Size {
 
 // Is true only if it was shown that these checks can't all hold.
 fn Auditor.contradict(self, start: Size, end: Size) -> Bool {
+  claim if result { is_impossible(@account, start, end) }
+
+  proof states_the_account(self, start, end)
   @can_hold(@excesses[start..end], @limits) == false
 }
 
 fn Auditor.can_hold(self, excesses: [Linear], limits: Ranges) -> Bool? {
+  claim if result == false {
+    every values: Values { not search.fits(values, excesses, limits) }
+  }
+
   var budget = @budget(excesses)
   some(deduce.can_hold(excesses, limits, edit budget)) catch OutOfSteps(_) { none }
 }
@@ -121,31 +222,54 @@ fn Auditor.deduction(self, start: Size, end: Size) -> Deduction? {
   deduce.deduce(excesses, @limits, edit budget) catch OutOfSteps(_) { none }
 }
 
-fn Auditor.solve(edit self, start: Size, end: Size) {
+fn Auditor.solve(self, edit audit: Audit, start: Size, end: Size) {
+  proved require start <= end, audit.is_done_up_to(start, @account)
+  claim audit.is_done_up_to(end, @account)
+
   if @deduction(start, end) is some(deduction) {
-    @audit.solved.push(Solved { start, end, deduction })
+    solved = Solved { start, end, deduction }
+    prove solved.is_true_of(@account) by { states_the_account(self, start, end) }
+    audit.solved.push(solved)
   } else {
-    for at in start..end { @audit.unchecked.push(at) }
+    for at in start..end {
+      invariant audit.is_done_up_to(at, @account)
+
+      audit.unchecked.push(at)
+    }
   }
 }
 
 // `from` is where the checks begin that may have something to say about the last one.
-fn Auditor.add_discrepancy(edit self, from: Size, first: Size, last: Size) {
-  if @audit.discrepancies.last() is some(previous) and @is_same_error(previous, first, last) {
-    @audit.discrepancies[@audit.discrepancies.size - 1].mended_at = last
+fn Auditor.add_discrepancy(self, edit audit: Audit, from: Size, first: Size, last: Size) {
+  proved require first <= last < @account.checks.size, audit.is_done_up_to(first, @account)
+  proved require is_impossible(@account, first, last + 1), are_tied(@account, first, last)
+  claim audit.is_done_up_to(last + 1, @account)
+
+  if audit.discrepancies.last() is some(previous) and @is_same_error(previous, first, last) {
+    prove audit.mentions(first) == 0
+    prove previous.mended_at is none
+    audit.discrepancies[audit.discrepancies.size - 1].mended_at = last
     return
   }
 
+  assumed = @assumptions(from, last)
+  excess = @excesses[last].given(assumed).value()
+  audit.discrepancies.push(Discrepancy { first, last, assumed, excess })
+}
+
+// Returns the unknowns of the last check that the earlier ones settle.
+fn Auditor.assumptions(self, from: Size, last: Size) -> Values {
   var assumed = Values()
   if from < last and @deduction(from, last) is some(earlier) { assumed = earlier.settled }
   assumed.retain((unknown, _) => @excesses[last].factors.has(unknown))
-  excess = @excesses[last].given(assumed).value()
-  @audit.discrepancies.push(Discrepancy { first, last, assumed, excess })
+  assumed
 }
 
 // Says whether these checks come straight after the discrepancy, and both can hold once the balance
 // between them is ignored.
 fn Auditor.is_same_error(self, previous: Discrepancy, first: Size, last: Size) -> Bool {
+  claim if result { previous.last + 1 == first }
+
   if previous.last + 1 != first { return false }
   handovers = @account.handovers[@account.checks[previous.last].page..@account.checks[first].page]
   for guess in Guess.all {

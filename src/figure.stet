@@ -96,9 +96,11 @@ pub fn Figure.in_steps_of(self, grain: Ratio) -> Figure {
   Figure { ..self, gaps: [Gap { ..@gaps[0], place: grain }] }
 }
 
-spec fn Gap.allows(self, steps: Int) -> Bool {
-  @high is not some(high) or @low.value() + steps <= high.value()
+pub spec fn Gap.holds(self, x: Int) -> Bool {
+  @low.value() <= x and (@high is not some(high) or x <= high.value())
 }
+
+spec fn Gap.allows(self, steps: Int) -> Bool { @holds(@low.value() + steps) }
 
 // The figure's value with its lowest digits in each of these gaps.
 spec fn exact_lowest(legible: Ratio, gaps: [Gap]) -> Fraction {

@@ -9,9 +9,10 @@
 import ./amount { Amount, Term }
 import ./coinage { Coinage, Exchange, Unit }
 import ./columns { Column }
+import ./exact { Fraction }
 import ./figure { Figure, Gap }
 import ./ledger { BadLine, Ledger, Line, Page }
-import ./linear { Linear, Unknown, Values }
+import ./linear { Linear, Unknown, Values, value_in }
 import ./ratio { Ratio }
 import ./revaluation { Coin, Revaluation }
 
@@ -72,7 +73,39 @@ pub fn Tally.column_sums(self, page: [Column], values: Values) -> List<Ratio>? {
 }
 
 // Is 0 when the check holds, and positive when too much was written.
-pub fn Check.excess(self) -> Linear { @written.value.minus(@added.value) }
+pub fn Check.excess(self) -> Linear {
+  claim every values: Values { result.at(values) == @excess_at(values) }
+
+  @written.value.minus(@added.value)
+}
+
+pub spec fn Check.excess_at(self, values: Values) -> Fraction {
+  opaque
+
+  claim (result == exact.whole(0)) == @holds(values) by {
+    exact.minus_undoes_plus(@written.value.at(values), @added.value.at(values))
+    exact.minus_undoes_plus(exact.whole(0), @added.value.at(values))
+    exact.identities(@added.value.at(values))
+  }
+
+  @written.value.at(values).minus(@added.value.at(values))
+}
+
+pub spec fn Check.holds(self, values: Values) -> Bool {
+  @written.value.at(values) == @added.value.at(values)
+}
+
+// Says that the checks from `start` up to `end` all hold.
+pub spec fn Account.holds(self, start: Int, end: Int, values: Values) -> Bool {
+  every at, check in @checks {
+    if start <= at < end { check.holds(values) }
+  }
+}
+
+// Says that each unknown has a value that its blot could hide.
+pub spec fn Account.allows(self, values: Values) -> Bool {
+  every unknown, gap in @gaps { gap.holds(value_in(values, unknown)) }
+}
 
 pub fn Account.blank_of(self, unknown: Unknown) -> read Blank {
   @blanks[@blanks.partition_point(blank => blank.first_unknown() <= unknown) - 1]
