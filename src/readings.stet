@@ -1,6 +1,6 @@
 // What an audit says about each unreadable figure.
 import ./audit { Audit, Solved }
-import ./linear { Unknown, Values }
+import ./linear { Unknown, Values, agrees }
 import ./ratio { Ratio }
 import ./sums { Account, Blank }
 
@@ -20,17 +20,47 @@ pub type Reading =
 // that are filled.
 pub data Readings { by_blank: List<Reading> = [], values: Values = Map() }
 
+// Says that the values could be under the blots, and make every check hold that can. Those in a
+// discrepancy, and those that the search gave up on, needn't.
+spec fn fit(values: Values, account: Account, findings: Audit) -> Bool {
+  account.allows(values)
+    and every solved in findings.solved { account.holds(solved.start, solved.end, values) }
+}
+
+spec fn Reading.is_true_of(self, blank: Blank, values: Values) -> Bool {
+  if self is :filled(value, _) { blank.value.at(values) == value.value() }
+}
+
 pub fn of(account: Account, findings: Audit) -> Readings {
+  proved require findings.is_true_of(account)
+
+  // A figure is filled only when one value fits.
+  claim result.by_blank.size == account.blanks.size
+  claim every values: Values {
+    every at, reading in result.by_blank {
+      if fit(values, account, findings) { reading.is_true_of(account.blanks[at], values) }
+    }
+  }
+
   sources = find_sources(account, findings)
   var readings = Readings {}
-  for blank in account.blanks {
-    // All the digits of a figure are in the same checks.
-    match sources.get(blank.first_unknown()) {
-      some(:solved(at)) => readings.add_solved(blank, findings.solved[at], findings)
-      some(:disputed(check)) => readings.by_blank.push(:disputed(check))
-      some(:unchecked) => readings.by_blank.push(:undecided)
-      none => readings.by_blank.push(:uncovered)
+  for done, blank in account.blanks {
+    invariant readings.by_blank.size == done
+    invariant every values: Values {
+      every at, reading in readings.by_blank {
+        if fit(values, account, findings) { reading.is_true_of(account.blanks[at], values) }
+      }
     }
+
+    // All the digits of a figure are in the same checks.
+    reading: Reading = match sources.get(blank.first_unknown()) {
+      some(:solved(at)) => read_solved(blank, findings.solved[at], findings, edit readings.values)
+      some(:disputed(check)) => :disputed(check)
+      some(:unchecked) => :undecided
+      none => :uncovered
+    }
+
+    readings.by_blank.push(reading)
   }
 
   readings
@@ -60,29 +90,30 @@ fn find_sources(account: Account, findings: Audit) -> Map<Unknown, Source> {
   sources
 }
 
-fn Readings.add_solved(edit self, blank: Blank, solved: Solved, findings: Audit) {
+// If the figure is filled, its unknowns are added to `filled`.
+fn read_solved(blank: Blank, solved: Solved, findings: Audit, edit filled: Values) -> Reading {
+  claim every values: Values {
+    if agrees(values, solved.deduction.settled) { result.is_true_of(blank, values) }
+  }
+
   deduction = solved.deduction
   unknowns = blank.value.factors.keys()
   if blank.value.given(deduction.settled).value() is some(value) {
     for unknown in unknowns {
-      @values[unknown] = deduction.settled.get(unknown) else panic("it's settled")
+      filled[unknown] = deduction.settled.get(unknown) else panic("it's settled")
     }
 
-    @by_blank.push(:filled(value, doubts(solved, findings)))
-    return
+    return :filled(value, doubts(solved, findings))
   }
 
   for unknown in unknowns {
     changes = deduction.rivals.get(unknown) else continue
     usual = blank.value.given(deduction.fitting).constant
     other = blank.value.given(changes).given(deduction.fitting).constant
-    @by_blank.push(
-      if usual.is_below(other) { :ambiguous(usual, other) } else { :ambiguous(other, usual) }
-    )
-    return
+    return if usual.is_below(other) { :ambiguous(usual, other) } else { :ambiguous(other, usual) }
   }
 
-  @by_blank.push(:undecided)
+  :undecided
 }
 
 // Returns the balances at the ends of the solved checks that a discrepancy is also made from.
