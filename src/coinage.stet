@@ -97,6 +97,11 @@ data Worth { base: Unit, count: Ratio }
 // What every coin is worth on one day.
 pub type Tariff { worths: List<Worth> }
 
+// What one of a coin is worth, in its base.
+pub spec fn Tariff.worth(self, unit: Unit) -> Fraction {
+  if @worths.get(unit) is some(worth) { worth.count.value() } else { exact.whole(0) }
+}
+
 // The rates that lead from this coin go round in a circle.
 pub data Circular { unit: Unit }
 
@@ -197,21 +202,21 @@ fn worth_by_rate(unit: Unit, rate: Rate, worths: [Worth?]) -> Worth? {
 // Returns how many of `to` make one `from`, or none if no rates link them.
 pub fn Tariff.rate(self, from: Unit, to: Unit) -> Ratio? {
   claim (result is none) == (@worths[from].base != @worths[to].base)
-  claim if result is some(rate) {
-    rate.value().times(@worths[to].count.value()) == @worths[from].count.value()
-  }
+  claim if result is some(rate) { rate.value().times(@worth(to)) == @worth(from) }
 
   if @worths[from].base != @worths[to].base { return none }
   @worths[from].count.div(@worths[to].count)
 }
 
 // Gives rates by date. It keeps the last day's tariff, since the next line usually has the same.
-pub type Exchange { coins: read Coinage, latest: (Date?, Tariff)? = none }
+pub type Exchange { pub readonly coins: read Coinage, latest: (Date?, Tariff)? = none }
   claim if @latest is some((day, tariff)) { @coins.tariff(day) == tariff }
 
 pub fn Exchange.new(coins: Coinage) -> Exchange { Exchange { coins } }
 
 pub fn Exchange.rate(edit self, from: Unit, to: Unit, day: Date?) -> Ratio? {
+  claim identical(@coins, (old self).coins)
+
   // Another day's rate is never used.
   claim if succeeds { result == @coins.tariff(day).rate(from, to) }
 

@@ -6,8 +6,10 @@
 //
 // A *grain* is the least amount that some coins and written fractions can make, in a page's
 // smallest coin. A lone ? that counts that coin can be any multiple of its account's grain.
+part proofs/sums
+
 import ./amount { Amount, Term }
-import ./coinage { Coinage, Exchange, Unit }
+import ./coinage { Coinage, Exchange, Tariff, Unit }
 import ./columns { Column }
 import ./exact { Fraction }
 import ./figure { Figure, Gap }
@@ -150,7 +152,7 @@ fn add_account(pages: [Page], coins: Coinage) -> Account {
 }
 
 fn add_pages(pages: [Page], coins: Coinage, grains: [Ratio]) -> Account {
-  var clerk = Clerk { coins, exchange: Exchange(coins), grains, running: empty_tally(pages[0]) }
+  var clerk = Clerk { exchange: Exchange(coins), grains, running: empty_tally(pages[0]) }
   for at, page in pages {
     clerk.add_page(page, if at > 0 { pages[at - 1] } else { none })
   }
@@ -163,7 +165,6 @@ type Counts = List<(Unit, Linear)>
 
 // Goes through one account, line by line.
 type Clerk {
-  coins: read Coinage,
   exchange: Exchange,
   // For each page, the grain in which to read a lone ?.
   grains: [Ratio],
@@ -260,9 +261,40 @@ fn Clerk.carry(edit self, from: Page, to: Page) -> Handover {
   Handover { rate }
 }
 
+// What these coins are worth by a tariff.
+spec fn exact_worth(counts: [(Unit, Linear)], tariff: Tariff, values: Values) -> Fraction {
+  (unit, count) = counts.last() else return exact.whole(0)
+  exact_worth(counts[..counts.size - 1], tariff, values)
+    .plus(count.at(values).times(tariff.worth(unit)))
+}
+
+// Says that a sum in one coin is worth just as much as these coins, whatever the blots hide.
+spec fn is_worth(sum: Linear, unit: Unit, counts: [(Unit, Linear)], tariff: Tariff) -> Bool {
+  every values: Values {
+    sum.at(values).times(tariff.worth(unit)) == exact_worth(counts, tariff, values)
+  }
+}
+
 fn Clerk.check(edit self, counts: Counts, line: Line, page: Page) {
+  // The balance is set against the running sum, which then starts afresh from what's written. So no
+  // earlier error can reach the next check.
+  claim if succeeds and (old self).exchange.coins.tariff(line.date) returns tariff {
+    is_worth(@running.value, smallest_coin(page), counts, tariff)
+  }
+
+  claim if succeeds {
+    @account.checks.last() is some(made)
+      and identical(made.added, (old self).running)
+      and identical(made.written, @running)
+  }
+
   added = replace(edit @running, empty_tally(page))
-  @add(counts, line, page)
+  value = @convert(counts, line, page)
+  prove every values: Values { exact.whole(0).plus(value.at(values)) == value.at(values) } by {
+    exact.identities(value.at(values))
+  }
+
+  @running.add(value, counts, page)
   @account.checks.push(Check {
     line,
     page: @account.pages.size,
@@ -272,23 +304,74 @@ fn Clerk.check(edit self, counts: Counts, line: Line, page: Page) {
   })
 }
 
-fn Clerk.add(edit self, counts: Counts, line: Line, page: Page) {
-  one = ratio.of(1)
+// Returns what the coins are worth in the page's smallest.
+fn Clerk.convert(edit self, counts: Counts, line: Line, page: Page) -> Linear {
+  // An amount is converted exactly, at the rates of its own line's date.
+  claim if succeeds and (old self).exchange.coins.tariff(line.date) returns tariff {
+    is_worth(result, smallest_coin(page), counts, tariff)
+  }
+
+  smallest = smallest_coin(page)
   var value = linear.zero()
-  for (unit, count) in counts {
-    rate = @rate(unit, smallest_coin(page), line)
+  proof if @exchange.coins.tariff(line.date) returns tariff {
+    exact.identities(tariff.worth(smallest))
+  }
+
+  for at, (unit, count) in counts {
+    invariant identical(@exchange.coins, (old self).exchange.coins)
+    invariant if @exchange.coins.tariff(line.date) returns tariff {
+      is_worth(value, smallest, counts[..at], tariff)
+    }
+
+    rate = @rate(unit, smallest, line)
+    spec before = value
     value.add_multiple(count, rate)
+    proof if @exchange.coins.tariff(line.date) returns tariff {
+      one_more_coin(before, value, smallest, counts[..at + 1], rate, tariff)
+    }
+
     @refine_grain(rate)
     if not count.constant.is_whole() { @refine_grain(count.constant.mul(rate)) }
   }
 
-  @running.value.add_multiple(value, one)
+  value
+}
+
+fn Clerk.add(edit self, counts: Counts, line: Line, page: Page) {
+  claim every values: Values {
+    if succeeds and (old self).exchange.coins.tariff(line.date) returns tariff {
+      coin = tariff.worth(smallest_coin(page))
+      @running.value.at(values).times(coin)
+        == (old self).running.value.at(values).times(coin).plus(exact_worth(counts, tariff, values))
+    }
+  }
+
+  value = @convert(counts, line, page)
+  spec added = value
+  @running.add(value, counts, page)
+  prove every values: Values, coin: Fraction {
+    @running.value.at(values).times(coin)
+      == (old self).running.value.at(values).times(coin).plus(added.at(values).times(coin))
+  } by {
+    exact.distributes((old self).running.value.at(values), added.at(values), coin)
+  }
+}
+
+fn Tally.add(edit self, take value: Linear, counts: Counts, page: Page) {
+  claim every values: Values {
+    @value.at(values) == (old self).value.at(values).plus((old value).at(values))
+  } by {
+    exact.identities((old value).at(values))
+  }
+
+  one = ratio.of(1)
+  @value.add_multiple(value, one)
 
   positions = counts.filter_map(((unit, _)) => page.columns.find(unit))
   if positions.size < counts.size {
-    @running.converted.push(value)
+    @converted.push(value)
   } else {
-    for at, position in positions { @running.by_column[position].add_multiple(counts[at].1, one) }
+    for at, position in positions { @by_column[position].add_multiple(counts[at].1, one) }
   }
 }
 
@@ -329,8 +412,10 @@ fn Clerk.in_context(edit self, term: Term, written: Amount, line: Line, page: Pa
   unbounded.kept_below(@rate(larger, term.unit, line))
 }
 
+fn Clerk.name(self, unit: Unit) -> Text { @exchange.coins.name(unit) }
+
 fn Clerk.column(edit self, unit: Unit, page: Page, line: Line) -> Column {
-  Column { unit, name: @coins.name(unit), weight: @rate(unit, smallest_coin(page), line) }
+  Column { unit, name: @name(unit), weight: @rate(unit, smallest_coin(page), line) }
 }
 
 fn Clerk.columns(edit self, page: Page, line: Line) -> List<Column> {
@@ -352,14 +437,19 @@ fn Clerk.columns(edit self, page: Page, line: Line) -> List<Column> {
 
 // Returns how many of `to` make one `from`, on the line's date.
 fn Clerk.rate(edit self, from: Unit, to: Unit, line: Line) -> Ratio {
+  claim identical(@exchange.coins, (old self).exchange.coins)
+  claim if succeeds and @exchange.coins.tariff(line.date) returns tariff {
+    result.value().times(tariff.worth(to)) == tariff.worth(from)
+  }
+
   found = @exchange.rate(from, to, line.date) catch e {
-    message = "the rates for `{@coins.name(e.unit)}` go round in a circle {when(line)}"
+    message = "the rates for `{@name(e.unit)}` go round in a circle {when(line)}"
     fail BadLine { number: line.number, message }
   }
 
   found else fail BadLine {
     number: line.number,
-    message: "no rate links `{@coins.name(from)}` to `{@coins.name(to)}` {when(line)}",
+    message: "no rate links `{@name(from)}` to `{@name(to)}` {when(line)}",
   }
 }
 
