@@ -522,11 +522,16 @@ fn candidates(leaves: Leaves, rows: [Row], row: Int, at: Int) -> List<Int> {
     .filter(denars => cell.below is not some(base) or denars < base)
 }
 
-// Lists each way to read the figures at `places` with which the book adds up.
-fn readings(leaves: Leaves, edit rows: List<Row>, places: [(Int, Int)]) -> List<List<Text>> {
+// Lists each way to read the figures at `places` with which the rows before `end` add up.
+fn readings(
+  leaves: Leaves,
+  edit rows: List<Row>,
+  places: [(Int, Int)],
+  end: Int,
+) -> List<List<Text>> {
   var found = List<List<Text>>()
   (row, at) = places.first() else {
-    if adds_up(leaves, rows) { found.push([]) }
+    if adds_up(leaves, rows[..end]) { found.push([]) }
     return found
   }
 
@@ -534,7 +539,7 @@ fn readings(leaves: Leaves, edit rows: List<Row>, places: [(Int, Int)]) -> List<
   for denars in candidates(leaves, rows, row, at) {
     rows[row].cells[at].value = denars / original.weight.abs()
     rows[row].cells[at].odd = denars % original.weight.abs()
-    for rest in readings(leaves, edit rows, places[1..]) {
+    for rest in readings(leaves, edit rows, places[1..], end) {
       found.push([rows[row].cells[at].figure()] + rest)
     }
   }
@@ -543,18 +548,42 @@ fn readings(leaves: Leaves, edit rows: List<Row>, places: [(Int, Int)]) -> List<
   found
 }
 
+// The first discrepancy has to be on the first line that no reading gets past.
+fn expect_first_misfit(leaves: Leaves, take rows: List<Row>, places: [(Int, Int)], text: Str) {
+  heading = items(text, "Discrepancies")[0]
+  at = transcribe(leaves, rows).1.find_where(line => heading.starts_with("Line {line},"))
+    else panic("it's on a row")
+  expect not readings(leaves, edit rows, places, at).is_empty()
+  expect readings(leaves, edit rows, places, at + 1).is_empty()
+}
+
+// Returns the two values that are said to fit an open figure.
+fn rivals(item: Str) -> (Text, Text) {
+  (one, another) = (item.cut_text("as both ").1 else "").trim_suffix(" fit.").cut_text(" and ")
+  (one, another else "")
+}
+
 fn compare_with_every_reading(leaves: Leaves, edit rows: List<Row>, blots: [Blot]) {
   places = stain(leaves, edit rows, blots)
   found = audited(transcribe(leaves, rows).0)
-  fitting = readings(leaves, edit rows, places)
+  fitting = readings(leaves, edit rows, places, rows.size)
   expect found.is_sound == not fitting.is_empty()
-  if fitting.is_empty() { return }
+  if fitting.is_empty() {
+    expect_first_misfit(leaves, rows, places, found.text)
+    return
+  }
 
   filled = fillings(found.text)
   for at, value in fitting[0] {
     is_unique = fitting.all(one => one[at] == value)
     is_in_a_sum = rows[places[at].0..].any(row => row.is_balance())
     expect filled[at] == if is_unique and is_in_a_sum { some(value) } else { none }
+    if is_in_a_sum and not is_unique {
+      (one, another) = rivals(items(found.text, "Unreadable figures")[at])
+      expect one != another
+        and fitting.any(reading => reading[at] == one)
+        and fitting.any(reading => reading[at] == another)
+    }
   }
 }
 
@@ -632,6 +661,23 @@ test "two blots are filled when both have to be the most that the account can ma
 
   found = audited(transcribe(leaves, rows).0)
   expect found.is_sound and fillings(found.text) == hidden
+}
+
+test "a stray word on any line stops the audit there" (
+  leaves: Leaves,
+  choice: u8,
+  place: u8,
+  word: u8,
+) {
+  (text, numbers) = transcribe(leaves, keep_book(leaves))
+  number = numbers[choice % numbers.size]
+  var lines = text.lines().map(line => line.words().map(one => Text(one)))
+  edit words = lines[number - 1]
+  words.insert(place % (words.size + 1), ["rye", "7,5", "1766-02", "talar", "="][word % 5])
+  expect audited(lines.map(line => line.join(" ")).join("\n")) fails ledger.BadLine {
+    number: found,
+    ..,
+  } and found == number
 }
 
 // This once ran out of steps, since the ducats that had to be odd were guessed last.
