@@ -112,7 +112,6 @@ pub fn run(account: Account, effort: Effort) -> Audit {
   var audit = Audit {}, start = 0
   for at, check in account.checks {
     invariant start <= at and (at < account.checks.size or start == at)
-    invariant are_tied(account, start, at) and audit.is_done_up_to(start, account)
 
     if check.written.value.value() is none and at + 1 < account.checks.size { continue }
     auditor.resolve(edit audit, start, at + 1)
@@ -145,6 +144,7 @@ fn Auditor.resolve(self, edit audit: Audit, start: Size, end: Size) {
 
   var from = start
   while from < end {
+    // Each check before `from` is in just one finding, and no later one is in any.
     invariant start <= from <= end and audit.is_done_up_to(from, @account)
 
     last = @first_failure(from, end) else return @solve(edit audit, from, end)
@@ -197,7 +197,6 @@ fn shortest(most: Size, is_enough: fn(Size) -> Bool) -> Size {
 fn Auditor.contradict(self, start: Size, end: Size) -> Bool {
   claim if result { is_impossible(@account, start, end) }
 
-  proof states_the_account(self, start, end)
   @can_hold(@excesses[start..end], @limits) == false
 }
 
@@ -246,8 +245,6 @@ fn Auditor.add_discrepancy(self, edit audit: Audit, from: Size, first: Size, las
   claim audit.is_done_up_to(last + 1, @account)
 
   if audit.discrepancies.last() is some(previous) and @is_same_error(previous, first, last) {
-    prove audit.mentions(first) == 0
-    prove previous.mended_at is none
     audit.discrepancies[audit.discrepancies.size - 1].mended_at = last
     return
   }

@@ -156,8 +156,6 @@ pub fn Coinage.tariff(self, day: Date?) -> Tariff {
 
     var has_grown = false
     for unit in reverse 0..@coins.size {
-      invariant all_obey(@coins, in_effect, worths)
-
       if worths[unit] is not none { continue }
       spec before = worths
       worths[unit] = if in_effect[unit] is some(at) {

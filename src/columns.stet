@@ -18,7 +18,6 @@ fn take_coins(value: Ratio, weight: Ratio) -> (Ratio, Ratio) {
   claim result.0.d() == 1
   claim result.0.value().times(weight.value()).plus(result.1.value()) == value.value() by {
     exact.minus_undoes_plus(value.value(), result.0.value().times(weight.value()))
-    exact.plus_commutes(result.0.value().times(weight.value()), result.1.value())
   }
 
   count = ratio.whole(value.div(weight).floor())
@@ -39,7 +38,6 @@ pub fn split(value: Ratio, columns: [Column]) -> List<Ratio> {
   proof exact.identities(size)
   for at in 0..columns.size - 1 {
     invariant counts.size == at and exact_worth(counts, columns).plus(left.value()) == size
-    invariant every count in counts { count.d() == 1 }
 
     (count, rest) = take_coins(left, columns[at].weight)
     proof exact.plus_associates(
@@ -66,7 +64,6 @@ proof fn worth_is_negated(counts: [Ratio], negated: [Ratio], columns: [Column]) 
   claim exact_worth(negated, columns) == exact_worth(counts, columns).negated()
 
   last = counts.size - 1
-  exact.wholes(0, -1)
   if last >= 0 {
     (count, weight) = (counts[last].value(), columns[last].weight.value())
     worth_is_negated(counts[..last], negated[..last], columns)

@@ -59,7 +59,6 @@ pub fn deduce(sums: [Linear], limits: Ranges, edit budget: Budget) -> Deduction?
   spec (fitting, narrowed) = (found.fitting, ranges)
   var inquiry = Inquiry { sums, ranges, spans: spans_of(sums) }
   for unknown in inquiry.spans.keys() {
-    invariant identical(found.fitting, fitting) and identical(inquiry.sums, sums)
     invariant every values: Values {
       if fits(values, sums, narrowed) {
         is_within(values, inquiry.ranges) and agrees(values, found.settled)

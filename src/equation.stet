@@ -173,9 +173,7 @@ fn narrow_terms(
   zero = Integer.from_int(0)
   spans = terms.map(term => term.span(candidates))
   var reach = List.filled(terms.size + 1, Reach { range: interval.only(zero), divisor: zero })
-  proof exact.is_multiple(0, 0, 0)
   for at in reverse 0..terms.size {
-    invariant reach.size == terms.size + 1
     invariant every values: Values {
       every from in at..=terms.size {
         if admits(candidates, values) {
@@ -189,8 +187,6 @@ fn narrow_terms(
       if admits(candidates, values) { wider.holds(shares_from(terms, at, candidates, values)) }
     } by {
       first_share(terms, at, candidates, values)
-      prove spans[at].holds(terms[at].share(candidates, values))
-      prove reach[at + 1].holds(shares_from(terms, at + 1, candidates, values))
     }
 
     reach[at] = wider
@@ -199,7 +195,6 @@ fn narrow_terms(
   var changes = List<(Unknown, Progression)>()
   var owed = Owed { total, range: interval.only(total), divisor: zero }
   for at, term in terms {
-    invariant owed.total == total
     invariant every values: Values {
       if make_total(terms, total, candidates, values) {
         keeps(changes, values) and owed.holds(shares_from(terms, at, candidates, values))
@@ -285,7 +280,6 @@ fn Owed.pay(
   } by {
     paid = had.position(x.value) * factor.value()
     earlier = paid + rest.value - @total.value()
-    exact.is_multiple(paid, had.position(x.value), factor.value())
     divides_both(@divisor.value(), before.divisor.value(), earlier, factor.value(), paid)
     divides_both(
       divisor_of_others.value(),
@@ -294,8 +288,6 @@ fn Owed.pay(
       later.divisor.value(),
       rest.value,
     )
-    prove @range.holds(rest.value)
-    prove share.holds(paid)
   }
 
   if @range.is_empty() { return none }

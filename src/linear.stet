@@ -153,8 +153,8 @@ pub fn Linear.given(self, known: Values) -> Linear {
   spec var done = 0
   proof exact.identities(@constant.value())
   for unknown, factor in @factors {
-    invariant done + _rest.size() == @factors.size
-    invariant every values: Values {
+    // What has been built so far is worth the terms that are done.
+    invariant done + _rest.size() == @factors.size and every values: Values {
       if agrees(values, known) { rest.at(values) == @up_to(done, values) }
     }
 

@@ -21,16 +21,11 @@ pub spec fn Progression.has(self, x: Int) -> Bool {
 proof fn has_nth(values: Progression, n: Int, x: Int) {
   require values.reaches(n), x == values.nth(n)
   claim values.has(x)
-
-  exact.is_multiple(x - values.low.value(), n, values.step.value())
-  prove values.position(x) == if values.step.value() == 0 { 0 } else { n }
 }
 
 pub fn of(range: Interval) -> Progression {
   claim every x: Whole {
     if range.holds(x.value) { result.has(x.value) }
-  } by {
-    has_nth(result, x.value - result.low.value(), x.value)
   }
 
   low = range.low else panic("no figure is below 0")

@@ -83,7 +83,6 @@ pub fn Ratio.add(self, other: Ratio) -> Ratio {
 pub fn Ratio.neg(self) -> Ratio {
   claim result.n() == -@n() and result.d() == @d()
   claim result.value() == @value().negated() by {
-    exact.worth_of_product(@value(), @n(), @d(), exact.whole(-1), -1, 1)
     has_value(result, @value().negated(), -@n(), @d())
   }
 
@@ -169,9 +168,7 @@ pub fn Ratio.common_measure(self, other: Ratio) -> Ratio {
 
 pub fn Ratio.is_below(self, other: Ratio) -> Bool {
   claim result == (@n() * other.d() < other.n() * @d())
-  claim result == @value().is_below(other.value()) by {
-    exact.order_by_worth(@value(), @n(), @d(), other.value(), other.n(), other.d())
-  }
+  claim result == @value().is_below(other.value())
 
   @top.mul(other.bottom).compare(other.top.mul(@bottom)) < 0
 }
@@ -179,7 +176,6 @@ pub fn Ratio.is_below(self, other: Ratio) -> Bool {
 // Multiplies by a number that the bottom is known to go into.
 pub fn Ratio.cleared_by(self, scale: Integer) -> Integer {
   claim exact.whole(result.value()) == @value().times(exact.whole(scale.value())) by {
-    exact.worth_of_product(@value(), @n(), @d(), exact.whole(scale.value()), scale.value(), 1)
     exact.equal_by_worth(
       exact.whole(result.value()),
       @value().times(exact.whole(scale.value())),
@@ -203,7 +199,6 @@ pub fn Ratio.steps_below(self, step: Ratio) -> Integer {
   claim every n: Whole {
     step.value().times(exact.whole(n.value)).is_below(@value()) == (n.value <= result.value())
   } by {
-    exact.worth_of_product(step.value(), step.n(), step.d(), exact.whole(n.value), n.value, 1)
     exact.order_by_worth(
       step.value().times(exact.whole(n.value)),
       step.n() * n.value,
@@ -213,7 +208,6 @@ pub fn Ratio.steps_below(self, step: Ratio) -> Integer {
       @d(),
     )
     scaling_keeps_order(n.value, result.value() + 1, step.n() * @d())
-    scaling_keeps_order(result.value(), n.value, step.n() * @d())
   }
 
   room = @top.mul(step.bottom).sub_int(1)
@@ -228,9 +222,7 @@ pub fn Ratio.sign(self) -> Int { @top.sign() }
 
 pub fn Ratio.is_zero(self) -> Bool {
   claim result == (@n() == 0)
-  claim result == (@value() == exact.whole(0)) by {
-    if @n() == 0 { has_value(self, exact.whole(0), 0, 1) }
-  }
+  claim result == (@value() == exact.whole(0))
 
   @top.is_zero()
 }

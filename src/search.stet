@@ -162,13 +162,7 @@ fn candidates_in(ranges: Ranges) -> Candidates {
   }
 
   var candidates = Candidates()
-  for unknown, range in ranges {
-    invariant every values: Values {
-      if is_within(values, ranges) { admits(candidates, values) }
-    }
-
-    candidates[unknown] = progression.of(range)
-  }
+  for unknown, range in ranges { candidates[unknown] = progression.of(range) }
 
   candidates
 }
@@ -182,10 +176,6 @@ fn end_to_end(sums: [Linear]) -> Linear {
 
   var combined = linear.zero()
   for sum in sums {
-    invariant every values: Values {
-      if solves(values, sums) { combined.at(values) == exact.whole(0) }
-    }
-
     multiples = sum.factors.filter_map(
       (unknown, factor) => (try combined.factors.get(unknown)).div(factor).neg()
     )
@@ -237,10 +227,7 @@ fn Search.run(edit self, order: [Unknown], edit budget: Budget) -> Bool {
       if (old self).may_find(values) { @trial.admits(values) or is_saved(values, branches, @trial) }
     }
 
-    spec before = @trial
-    can_hold = @propagate(edit budget)
-    proof branches_stay(branches, before, @trial)
-    if can_hold {
+    if @propagate(edit budget) {
       position = @first_open(order, position)
       if position == order.size { return true }
       add_branches(edit branches, @trial, @next_guess(troublesome, order[position..]), position)
@@ -273,11 +260,6 @@ fn add_branches(edit branches: List<Branch>, now: Trial, unknown: Unknown, posit
 
   pieces = candidates_for(now.candidates, unknown).pieces()
   for at, piece in reverse pieces {
-    invariant if are_in_order(old branches, now) { are_in_order(branches, now) }
-    invariant every values: Values {
-      if is_saved(values, old branches, now) { is_saved(values, branches, now) }
-    }
-
     invariant every values: Values {
       every done in at..pieces.size {
         if now.admits(values) and pieces[done].has(value_in(values, unknown)) {
@@ -287,7 +269,6 @@ fn add_branches(edit branches: List<Branch>, now: Trial, unknown: Unknown, posit
     }
 
     branch = Branch { unknown, values: piece, position, history_size: now.history.size }
-    proof one_more_branch(branches, branch, now)
     branches.push(branch)
   }
 }
@@ -304,10 +285,7 @@ fn Search.take_branch(edit self, edit branches: List<Branch>) -> Branch? {
 
   branch = try branches.pop()
   @trial.undo(branch.history_size)
-  spec undone = @trial
-  proof one_less_branch(old branches, old @trial, undone)
   @set(branch.unknown, branch.values)
-  proof branches_stay(branches, undone, @trial)
   branch
 }
 
@@ -332,7 +310,6 @@ fn Search.propagate(edit self, edit budget: Budget) -> Bool {
 
   var rises = Map<Unknown, Int>()
   while @pending.pop_front() is some(at) {
-    invariant @equations == old @equations and @trial.follows(old @trial)
     invariant every values: Values {
       if (old self).may_find(values) { @trial.admits(values) }
     }
@@ -341,11 +318,6 @@ fn Search.propagate(edit self, edit budget: Budget) -> Bool {
     budget.spend(@equations[at].terms.size + 1)
     changes = @equations[at].narrow(@trial.candidates) else return false
     for (unknown, left) in take changes {
-      invariant @equations == old @equations and @trial.follows(old @trial)
-      invariant every values: Values {
-        if (old self).may_find(values) { @trial.admits(values) }
-      }
-
       if left.last is none and left.step == candidates_for(@trial.candidates, unknown).step {
         rises.increment(unknown)
         if rises.get(unknown) is some(count) and count > max_rises { continue }

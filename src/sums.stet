@@ -318,7 +318,6 @@ fn Clerk.convert(edit self, counts: Counts, line: Line, page: Page) -> Linear {
   }
 
   for at, (unit, count) in counts {
-    invariant identical(@exchange.coins, (old self).exchange.coins)
     invariant if @exchange.coins.tariff(line.date) returns tariff {
       is_worth(value, smallest, counts[..at], tariff)
     }

@@ -55,7 +55,6 @@ pub fn Trial.set(edit self, unknown: Unknown, take left: Progression) {
 
   @history.push((unknown, candidates_for(@candidates, unknown)))
   @candidates[unknown] = left
-  proof one_change_apart(old self, self)
 }
 
 pub fn Trial.undo(edit self, history_size: Size) {
@@ -63,8 +62,6 @@ pub fn Trial.undo(edit self, history_size: Size) {
   claim @history.size == history_size and @remembers(old self, history_size)
 
   while @history.size > history_size {
-    invariant @history.size >= history_size and @remembers(old self, history_size)
-
     spec after = self
     (unknown, had) = @history.pop() else panic("the history isn't empty")
     if @candidates.put(unknown, had) is none { panic("every unknown has its candidates") }

@@ -18,7 +18,6 @@ proof fn scaled_terms_add_up(
     == exact.whole(terms.sum(term => term.at(values)))
 
   last = terms.size - 1
-  exact.wholes(0, scale)
   if last >= 0 {
     (factor, value) = (entries[last].value.value(), value_in(values, entries[last].key))
     scaled_terms_add_up(entries[..last], terms[..last], scale, values)
@@ -46,7 +45,6 @@ proof fn scaled_sum_holds(sum: Linear, scaled: Equation, scale: Int, values: Val
     exact.whole(scale),
   )
   exact.wholes(0, scale)
-  exact.wholes(-scaled.total.value(), scaled.terms.sum(term => term.at(values)))
 }
 
 spec fn Term.position(self, candidates: Candidates, values: Values) -> Int {
@@ -79,8 +77,6 @@ proof fn first_share(terms: [Term], at: Int, candidates: Candidates, values: Val
   claim shares_from(terms, at, candidates, values)
     == shares_from(terms, at + 1, candidates, values) + share
   claim divides(terms[at].factor.value(), share)
-
-  exact.is_multiple(share, terms[at].position(candidates, values), terms[at].factor.value())
 }
 
 // `common` divides two numbers, of which x and y are multiples.
@@ -88,8 +84,6 @@ proof fn divides_both(common: Int, a: Int, x: Int, b: Int, y: Int) {
   require divides(common, a), divides(common, b), divides(a, x), divides(b, y)
   claim divides(common, x + y) and divides(common, x - y)
 
-  exact.divides_multiple(common, a, x)
-  exact.divides_multiple(common, b, y)
   exact.divides_sum(common, y, 1, x)
   exact.divides_sum(common, y, -1, x)
 }

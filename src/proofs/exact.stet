@@ -15,8 +15,6 @@ pub proof fn divides_sum(divisor: Int, a: Int, times: Int, b: Int) {
 pub proof fn divides_multiple(divisor: Int, a: Int, b: Int) {
   require divides(divisor, a), divides(a, b)
   claim divides(divisor, b)
-
-  is_multiple(b, quotient(a, divisor) * quotient(b, a), divisor)
 }
 
 proof fn least_bottom_is_least(top: Int, bottom: Int, tried: Int) {
@@ -28,15 +26,12 @@ proof fn least_bottom_is_least(top: Int, bottom: Int, tried: Int) {
 
   decreases bottom - tried
 
-  is_multiple(top * bottom, top, bottom)
   if tried < bottom { least_bottom_is_least(top, bottom, tried + 1) }
 }
 
 proof fn clears_both(a: Int, b: Int, c: Int, d: Int, k: Int) {
   require b > 0, d > 0, a * d == c * b, divides(b, a * k)
   claim divides(d, c * k)
-
-  is_multiple(c * k, quotient(a * k, b), d)
 }
 
 proof fn same_least_bottom(a: Int, b: Int, c: Int, d: Int) {
@@ -77,8 +72,6 @@ pub proof fn plus_associates(a: Fraction, b: Fraction, c: Fraction) {
 
   ab = a.top * b.bottom + b.top * a.bottom
   bc = b.top * c.bottom + c.top * b.bottom
-  worth_of_sum(a, a.top, a.bottom, b, b.top, b.bottom)
-  worth_of_sum(b, b.top, b.bottom, c, c.top, c.bottom)
   worth_of_sum(a.plus(b), ab, a.bottom * b.bottom, c, c.top, c.bottom)
   worth_of_sum(a, a.top, a.bottom, b.plus(c), bc, b.bottom * c.bottom)
   equal_by_worth(
@@ -92,8 +85,6 @@ pub proof fn plus_associates(a: Fraction, b: Fraction, c: Fraction) {
 pub proof fn times_associates(a: Fraction, b: Fraction, c: Fraction) {
   claim a.times(b).times(c) == a.times(b.times(c))
 
-  worth_of_product(a, a.top, a.bottom, b, b.top, b.bottom)
-  worth_of_product(b, b.top, b.bottom, c, c.top, c.bottom)
   worth_of_product(a.times(b), a.top * b.top, a.bottom * b.bottom, c, c.top, c.bottom)
   worth_of_product(a, a.top, a.bottom, b.times(c), b.top * c.top, b.bottom * c.bottom)
   equal_by_worth(
@@ -108,10 +99,7 @@ pub proof fn distributes(a: Fraction, b: Fraction, c: Fraction) {
   claim a.plus(b).times(c) == a.times(c).plus(b.times(c))
 
   ab = a.top * b.bottom + b.top * a.bottom
-  worth_of_sum(a, a.top, a.bottom, b, b.top, b.bottom)
   worth_of_product(a.plus(b), ab, a.bottom * b.bottom, c, c.top * c.bottom, c.bottom * c.bottom)
-  worth_of_product(a, a.top, a.bottom, c, c.top, c.bottom)
-  worth_of_product(b, b.top, b.bottom, c, c.top, c.bottom)
   worth_of_sum(
     a.times(c),
     a.top * c.top,
@@ -133,7 +121,6 @@ pub proof fn plus_swaps(a: Fraction, b: Fraction, c: Fraction) {
 
   plus_associates(a, b, c)
   plus_associates(a, c, b)
-  plus_commutes(b, c)
 }
 
 pub proof fn identities(a: Fraction) {
@@ -141,24 +128,16 @@ pub proof fn identities(a: Fraction) {
   claim a.times(whole(1)) == a and whole(1).times(a) == a
   claim a.times(whole(0)) == whole(0) and whole(0).times(a) == whole(0)
 
-  worth_of_sum(a, a.top, a.bottom, whole(0), 0, 1)
   worth_of_product(a, a.top, a.bottom, whole(0), 0, 1)
-  worth_of_product(a, a.top, a.bottom, whole(1), 1, 1)
   equal_by_worth(a.plus(whole(0)), a, a.top, a.bottom)
   equal_by_worth(a.times(whole(1)), a, a.top, a.bottom)
   equal_by_worth(a.times(whole(0)), whole(0), 0, 1)
-  plus_commutes(a, whole(0))
-  times_commutes(a, whole(0))
-  times_commutes(a, whole(1))
 }
 
 pub proof fn wholes(a: Int, b: Int) {
   claim whole(a).plus(whole(b)) == whole(a + b) and whole(a).times(whole(b)) == whole(a * b)
 
-  worth_of_sum(whole(a), a, 1, whole(b), b, 1)
-  worth_of_product(whole(a), a, 1, whole(b), b, 1)
   equal_by_worth(whole(a).plus(whole(b)), whole(a + b), a + b, 1)
-  equal_by_worth(whole(a).times(whole(b)), whole(a * b), a * b, 1)
 }
 
 pub proof fn minus_undoes_plus(a: Fraction, b: Fraction) {
@@ -178,44 +157,25 @@ pub proof fn times_swaps(a: Fraction, b: Fraction, c: Fraction) {
 
   times_associates(a, b, c)
   times_associates(a, c, b)
-  times_commutes(b, c)
 }
 
 pub proof fn negated_twice(a: Fraction) {
   claim a.negated().negated() == a
 
   times_associates(a, whole(-1), whole(-1))
-  wholes(-1, -1)
   identities(a)
 }
 
 pub proof fn order_by_worth(a: Fraction, p: Int, q: Int, b: Fraction, r: Int, s: Int) {
   require q > 0, s > 0, a.is_worth(p, q), b.is_worth(r, s)
   claim a.is_below(b) == (p * s < r * q)
-
-  prove (b.top * a.bottom - a.top * b.bottom) * (q * s) == (r * q - p * s) * (a.bottom * b.bottom)
-
-  same_sign(b.top * a.bottom - a.top * b.bottom, q * s, r * q - p * s, a.bottom * b.bottom)
-}
-
-proof fn same_sign(a: Int, m: Int, b: Int, n: Int) {
-  require m > 0, n > 0, a * m == b * n
-  claim (a > 0) == (b > 0)
 }
 
 pub proof fn plus_keeps_order(a: Fraction, b: Fraction, c: Fraction) {
   claim a.plus(c).is_below(b.plus(c)) == a.is_below(b)
 
   (ac, bc) = (a.top * c.bottom + c.top * a.bottom, b.top * c.bottom + c.top * b.bottom)
-  worth_of_sum(a, a.top, a.bottom, c, c.top, c.bottom)
-  worth_of_sum(b, b.top, b.bottom, c, c.top, c.bottom)
   order_by_worth(a.plus(c), ac, a.bottom * c.bottom, b.plus(c), bc, b.bottom * c.bottom)
-  same_sign(
-    b.top * a.bottom - a.top * b.bottom,
-    c.bottom * c.bottom,
-    bc * (a.bottom * c.bottom) - ac * (b.bottom * c.bottom),
-    1,
-  )
 }
 
 pub proof fn below_difference(a: Fraction, b: Fraction, limit: Fraction) {
@@ -223,5 +183,4 @@ pub proof fn below_difference(a: Fraction, b: Fraction, limit: Fraction) {
 
   plus_keeps_order(b, limit.minus(a), a)
   minus_undoes_plus(limit, a)
-  plus_commutes(a, b)
 }

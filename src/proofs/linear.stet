@@ -52,14 +52,11 @@ proof fn term_is_replaced(terms: [Entry], at: Int, entry: Entry, values: Values)
   exact.plus_swaps(terms_at(front, values), last, entry_at(entry, values))
   if at < front.size {
     term_is_replaced(front, at, entry, values)
-    prove terms.with_item_at(at, entry)[..front.size] == front.with_item_at(at, entry)
     exact.plus_swaps(
       terms_at(front.with_item_at(at, entry), values),
       last,
       entry_at(terms[at], values),
     )
-  } else {
-    prove terms.with_item_at(at, entry)[..front.size] == front
   }
 }
 

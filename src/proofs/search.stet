@@ -39,38 +39,3 @@ spec fn are_in_order(branches: [Branch], now: Trial) -> Bool {
       and every earlier in 0..at { branches[earlier].history_size <= branch.history_size }
   }
 }
-
-proof fn branches_stay(branches: [Branch], before: Trial, after: Trial) {
-  require are_in_order(branches, before), after.follows(before)
-  claim are_in_order(branches, after)
-  claim every values: Values {
-    if is_saved(values, branches, before) { is_saved(values, branches, after) }
-  }
-}
-
-proof fn one_more_branch(branches: [Branch], branch: Branch, now: Trial) {
-  require branch.history_size == now.history.size
-  claim every values: Values {
-    if is_saved(values, branches, now)
-        or (now.admits(values) and branch.values.has(value_in(values, branch.unknown))) {
-      is_saved(values, branches + [branch], now)
-    }
-  }
-}
-
-proof fn one_less_branch(branches: [Branch], before: Trial, after: Trial) {
-  require branches.size > 0, are_in_order(branches, before)
-
-  spec rest = branches[..branches.size - 1]
-  spec taken = branches[branches.size - 1]
-
-  require after.history.size == taken.history_size, after.remembers(before, taken.history_size)
-
-  claim are_in_order(rest, after)
-  claim every values: Values {
-    if is_saved(values, branches, before) {
-      is_saved(values, rest, after)
-        or (after.admits(values) and taken.values.has(value_in(values, taken.unknown)))
-    }
-  }
-}
