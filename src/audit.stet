@@ -267,6 +267,9 @@ fn Auditor.assumptions(self, from: Size, last: Size) -> Values {
 fn Auditor.is_same_error(self, previous: Discrepancy, first: Size, last: Size) -> Bool {
   claim if result { previous.last + 1 == first }
 
+  // A search that gave up never makes two errors into one.
+  claim if result { deduce.can_hold returned true }
+
   if previous.last + 1 != first { return false }
   handovers = @account.handovers[@account.checks[previous.last].page..@account.checks[first].page]
   for guess in Guess.all {

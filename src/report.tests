@@ -146,6 +146,8 @@ test across_a_fall {
   "duk zł", "2:?", "5:1", "2:17"         => "stray"
   "duk zł", "2:?", "5:1", "1:15"         => "two errors"
   "duk zł", "2:0?", "5:1", "2:1¼"        => "two errors"
+  "duk zł", "2:?", "5:1", "2:17¾"        => "stray"
+  "duk zł", "-35 zł", "-40 zł", "-35 zł" => "stray"
 }
 
 // Returns the report without its table.
@@ -278,4 +280,32 @@ test "each error in a run of half-legible totals is found" {
   expect report.contains("Line 14, page 1: the total agrees with no reading")
   expect report.contains("Line 18, page 1: the total agrees with no reading")
   expect report.ends_with("2 discrepancies. 0 of 4 unreadable figures filled.\n")
+}
+
+test "two failures are one error only if all the sums that blots tie to them can then hold" {
+  start = "page 1 in zł\n5\n" + each("total ?\ntotal 9\n", "total 9\ntotal ?\n")
+  expect findings(start + "1\ntotal 6").contains("1 discrepancy.")
+  expect findings(start + "1\ntotal 20").contains("2 discrepancies.")
+}
+
+test "a discrepancy takes in no earlier sum that it doesn't need" {
+  report = findings("page 1 in zł gr\n1:?\ntotal ?:5\n1:5\ntotal ?:11")
+  expect report.contains("`? gr` is 5 gr.") and not report.contains("may be in any sum")
+}
+
+test "a stray total leaves open a figure after it, and puts none in doubt that's further back" {
+  expect findings("page 1 in zł\n15\ntotal 16\n0?\ntotal 15")
+    .contains("because of the discrepancy on line 12.")
+  expect findings("page 1 in zł\n?\ntotal 5\n1\ntotal 9\n1\ntotal 7")
+    .contains("is 5 zł.\n\n1 discrepancy.")
+}
+
+test "no balance is corrected while an error's size is unknown" {
+  report = findings("page 1 in zł gr\n3:?\ntotal 4:15\ntotal 4:15\n1:0\ntotal 6:15")
+  expect report.contains("2 discrepancies.") and not report.contains("Corrected")
+}
+
+test "an open total before the first error doesn't stop a correction" {
+  pages = "page 1 in duk zł\n1765-01-01 2:?\ntotal 2:?\npage 2\n1767-01-01 brought\n0:?\ntotal 2:9\ntotal 2:10"
+  expect findings(pages).contains("without the errors is 2 duk 9 zł.")
 }

@@ -29,6 +29,10 @@ test "a check starts from the last written balance" {
     == "7 zł, 10 zł [1, 0, 2, 0]"
 }
 
+test "the entries after a running total are carried too" {
+  expect outline("page 1 in zł\n5\ntotal 5\n1\npage 2\nbrought 6") == "6 zł, 6 zł [0, 0]"
+}
+
 test "a sum is carried into other coins, past a blank page and without a total" {
   expect outline("page 1 in gr\n95\npage 2\npage 3 in zł gr\nbrought\npage 4 in zł\nbrought 3 1/6")
     == "95 gr, 3 zł 5 gr, 3 1/6 zł [0]"
