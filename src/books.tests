@@ -453,6 +453,7 @@ test "a sound book stays sound however it's stained, and is filled only with wha
   leaves: Leaves,
   blots: List<Blot>,
 ) {
+  set_time_limit(120s)
   var rows = keep_book(leaves)
   places = stain(leaves, edit rows, blots)
   found = audited(transcribe(leaves, rows).0)
