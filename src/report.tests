@@ -222,6 +222,12 @@ test "a hidden fraction may come up to its base, but not reach it" {
     .contains("would have to be 16 3/4.")
 }
 
+test "a blot may hide a copied figure that a fall in the rate has left above its base" {
+  first = "page 1 in duk zł\n1765-01-01 2:17\ntotal 2:17\npage 2\n1767-01-01 brought "
+  expect findings(first + each("2:?", "2:1?")).contains("` is 17 zł.\n\nNo discrepancies.")
+  expect findings(first + "?:?").contains("`? duk` is left open, as both 2 and 3 fit.")
+}
+
 test "a figure that no value fits is a discrepancy" {
   expect findings("page 1 in zł gr\n3:?\ntotal 4:15") == """
     Discrepancies
