@@ -1,0 +1,104 @@
+// Audits a sum that's brought to a new page after its coins have changed in worth. As in
+// books.tests, the model works in plain Ints.
+import ./ledger
+import ./report
+
+type Base = Int where 2 <= it <= 30
+type Grosze = Int where 1 <= it <= 3000
+
+// How many złoty make a ducat, and how many grosze a złoty.
+data Rates { ducat: Base, zloty: Base }
+
+fn Rates.weight(self, coin: Str) -> Int {
+  match coin {
+    "duk" => @ducat * @zloty
+    "zł" => @zloty
+    else => 1
+  }
+}
+
+// The coins that a total is written in.
+table Habit | header: Str {
+  full      | "duk zł gr"
+  no_ducats | "zł gr"
+  no_zloty  | "duk gr"
+}
+
+// A coin, and how many there are of it.
+type Figures = List<(Text, Int)>
+
+fn Rates.set_out(self, grosze: Int, habit: Habit) -> Figures {
+  var figures = Figures(), left = grosze
+  for coin in habit.header.words() {
+    figures.push((coin, left / @weight(coin)))
+    left %= @weight(coin)
+  }
+
+  figures
+}
+
+fn spell(figures: Figures) -> Text { figures.map(((coin, count)) => "{count} {coin}").join(" ") }
+
+// Two pages, with the rates on each. In a book of debts, every amount is negative.
+data Turn { before: Rates, after: Rates, is_debt: Bool }
+
+// The first page has one entry, and `lines` follow it.
+fn Turn.audited(self, entry: Int, lines: Str) -> report.Report {
+  text = """
+    unit duk
+    unit zł
+    unit gr
+    rate 1 duk = {@before.ducat} zł
+    rate 1 zł = {@before.zloty} gr
+    rate 1 duk = {@after.ducat} zł from 1767-01-01
+    rate 1 zł = {@after.zloty} gr from 1767-01-01
+    page 1 in duk zł gr
+    1765-01-01 {@sign()}{entry} gr
+    {lines}
+    """
+  report.write(ledger.parse(text), effort: 1)
+}
+
+fn Turn.sign(self) -> Str {
+  if @is_debt { "-" } else { "" }
+}
+
+fn Turn.total(self, amount: Str) -> Text { "total {@sign()}{amount}\n" }
+fn Turn.brought(self, amount: Str) -> Text { "page 2\n1767-01-01 brought {@sign()}{amount}\n" }
+
+type Blot = clean | whole | last_digit
+
+// Writes the figures with their blots, and adds the count under each blot to `hidden`.
+fn stained(figures: Figures, blots: [Blot], edit hidden: List<Int>) -> Text {
+  var terms = List<Text>()
+  for at, (coin, count) in figures {
+    if blots[at] is not :clean { hidden.push(count) }
+    terms.push(match blots[at] {
+      :clean => "{count} {coin}"
+      :whole => "? {coin}"
+      :last_digit => "{count / 10}? {coin}"
+    })
+  }
+
+  terms.join(" ")
+}
+
+test "a sum that's copied or carried afresh stays sound under blots, and is filled only as it was" (
+  turn: Turn,
+  sum: Grosze,
+  habit: Habit,
+  is_copy: Bool,
+  blots: [Blot; 6],
+) {
+  total = turn.before.set_out(sum, habit)
+  worth = total.sum(((coin, count)) => count * turn.after.weight(coin))
+  brought = if is_copy { total } else { turn.after.set_out(worth, :full) }
+
+  var hidden = List<Int>()
+  total_line = turn.total(stained(total, blots[..3], edit hidden))
+  found = turn.audited(sum, total_line + turn.brought(stained(brought, blots[3..], edit hidden)))
+  expect found.is_sound
+  for at, line in found.text.lines().filter(line => line.starts_with("  Line ")) {
+    expect line.contains("is left open, as both") or line.contains("` is {hidden[at]} ")
+  }
+}
