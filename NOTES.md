@@ -22,6 +22,8 @@
   the page's smallest coin on its own date.
 - An unreadable figure stays below its column's base, which is one coin of the nearest larger column
   that its amount has a figure in.
+- A `brought` may be a copy of the total before it. So if a base has fallen between them, and the
+  total's figure is unreadable or lies between the two bases, the brought one has the earlier base.
 - Figures are filled from the book as it's written, so an error on a page may pass into a figure
   that's filled from that page.
 - A figure that's in no written sum is left open, even if its digits and its base allow only one

@@ -500,12 +500,26 @@ test "blots on later pages change neither a slip nor the corrected balance" (
   }
 }
 
+// Returns the weight that keeps a figure down. Złoty that may be a copy of a total's are kept below
+// the ducat as it was there, before its fall.
+fn limit_of(leaves: Leaves, rows: [Row], row: Int, at: Int) -> Int? {
+  cell = rows[row].cells[at]
+  if rows[row].role is not :brought or cell.below != weight_of("duk", true) { return cell.below }
+  total = rows[row - 1]
+  if total.role is not :total { return cell.below }
+  copied = total.cells.first_where(other => other.name == "zł") else return cell.below
+  has_ducats = total.cells[0].name == "duk" or leaves[total.page].style.coins().has("duk")
+  earlier = weight_of("duk", total.is_late)
+  is_between = weight_of("duk", true) <= copied.value * copied.weight + copied.odd < earlier
+  if has_ducats and (is_between or copied.mark is not none) { earlier } else { cell.below }
+}
+
 // Lists all that a marked figure could be worth, in denars. A lone ? needs a base.
 fn candidates(leaves: Leaves, rows: [Row], row: Int, at: Int) -> List<Int> {
   cell = rows[row].cells[at]
-  coin = cell.weight.abs()
+  (coin, limit) = (cell.weight.abs(), limit_of(leaves, rows, row, at))
   if cell.mark is some(mark) and mark.cut(' ').0 == "?" {
-    base = cell.below else panic("there's no end to its readings")
+    base = limit else panic("there's no end to its readings")
     (odd, step) = if mark == "?" { (0, step_of(leaves, rows, row, at)) } else { (cell.odd, coin) }
     return List.filled_by((base - odd).ceil_div(step), n => odd + n * step)
   }
@@ -520,7 +534,7 @@ fn candidates(leaves: Leaves, rows: [Row], row: Int, at: Int) -> List<Int> {
 
   values
     .map(value => value * coin + cell.odd)
-    .filter(denars => cell.below is not some(base) or denars < base)
+    .filter(denars => limit is not some(base) or denars < base)
 }
 
 // Lists each way to read the figures at `places` with which the rows before `end` add up.

@@ -177,9 +177,7 @@ fn Audited.figure(self, blank: Blank) -> Text {
   "`{blank.term.figure.text} {@coins.name(blank.term.unit)}`"
 }
 
-fn Audited.as_written(self, check: Check) -> Text {
-  (check.line.amount else panic("only a line with an amount is checked")).describe(@coins)
-}
+fn Audited.as_written(self, check: Check) -> Text { check.amount().describe(@coins) }
 
 fn Audited.line_of(self, check: Size) -> Int { @account.checks[check].line.number }
 

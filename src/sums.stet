@@ -74,6 +74,10 @@ pub fn Tally.column_sums(self, page: [Column], values: Values) -> List<Ratio>? {
   found
 }
 
+pub fn Check.amount(self) -> read Amount {
+  @line.amount else panic("only a line with an amount is checked")
+}
+
 // Is 0 when the check holds, and positive when too much was written.
 pub fn Check.excess(self) -> Linear {
   claim every values: Values { result.at(values) == @excess_at(values) }
@@ -408,7 +412,24 @@ fn Clerk.in_context(edit self, term: Term, written: Amount, line: Line, page: Pa
   larger = page.columns[..position].last_where(
     unit => written.terms.any(other => other.unit == unit)
   ) else return unbounded
-  unbounded.kept_below(@rate(larger, term.unit, line))
+  base = @rate(larger, term.unit, line)
+  unbounded.kept_below(@base_before_fall(larger, term.unit, base, line) else base)
+}
+
+// A sum that's brought may be a copy of the total before it. Returns the base that a coin had in
+// that total, if it has since fallen to `base`, and may have left the total's figure above it.
+fn Clerk.base_before_fall(edit self, larger: Unit, unit: Unit, base: Ratio, line: Line) -> Ratio? {
+  if line.kind is not :brought { return none }
+  total = copy @account.checks[try (try @account.pages.last()).total]
+  terms = total.amount().terms
+  copied = (try terms.first_where(term => term.unit == unit)).figure
+  if not (terms.any(term => term.unit == larger) or total.columns.any(one => one.unit == larger)) {
+    return none
+  }
+
+  earlier = @rate(larger, unit, total.line)
+  is_between = not copied.legible.is_below(base) and copied.legible.is_below(earlier)
+  if base.is_below(earlier) and (is_between or not copied.gaps.is_empty()) { earlier } else { none }
 }
 
 fn Clerk.name(self, unit: Unit) -> Text { @exchange.coins.name(unit) }

@@ -61,6 +61,25 @@ test "an unreadable figure is bounded by the larger column in its amount" {
   expect highest_values("1 duk ? zł") == [none]
 }
 
+// Gives the most that a blot in the złoty can hide, where a total is brought after the ducat's
+// fall.
+fn highest_brought(coins: Str, total: Str) -> Int? {
+  pages = "page 1 in {coins}\n1765-01-01 total {total}\npage 2 in duk zł\n1767-01-01 brought 2:1?"
+  gaps = add_up(ledger.parse(samples.polish + pages))[0].gaps
+  10 + try (try gaps[gaps.size - 1].high).to_int()
+}
+
+test highest_brought {
+  "duk zł", "2:17"    => 17
+  "duk zł", "2:?"     => 17
+  "duk zł", "17 zł"   => 17
+  "zł", "2 duk 17 zł" => 17
+  "duk zł", "2:16"    => 16
+  "duk zł", "2:18"    => 16
+  "duk zł", "2 duk"   => 16
+  "zł", "?"           => 16
+}
+
 // Gives the step between the values of each unknown in the book.
 fn steps(pages: Str) -> Text {
   accounts = add_up(ledger.parse(samples.polish + pages))
