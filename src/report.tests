@@ -148,6 +148,10 @@ test across_a_fall {
   "duk zł", "2:0?", "5:1", "2:1¼"        => "two errors"
   "duk zł", "2:?", "5:1", "2:17¾"        => "stray"
   "duk zł", "-35 zł", "-40 zł", "-35 zł" => "stray"
+  "duk zł", "1:39", "2:19", "2:19"       => "3 duk 3 zł"
+  "duk zł", "2:1", "2:19", "2:1"         => "stray"
+  "zł", "2 duk", "2½ duk", "2½ duk"      => "33 1/2 zł"
+  "duk zł", "0:39", "0:40", "0:40"       => "2 duk 5 1/2 zł"
 }
 
 // Returns the report without its table.
