@@ -27,6 +27,10 @@ table Habit | header: Str {
 // A coin, and how many there are of it.
 type Figures = List<(Text, Int)>
 
+fn Rates.worth(self, figures: Figures) -> Int {
+  figures.sum(((coin, count)) => count * @weight(coin))
+}
+
 fn Rates.set_out(self, grosze: Int, habit: Habit) -> Figures {
   var figures = Figures(), left = grosze
   for coin in habit.header.words() {
@@ -91,8 +95,7 @@ test "a sum that's copied or carried afresh stays sound under blots, and is fill
   blots: [Blot; 6],
 ) {
   total = turn.before.set_out(sum, habit)
-  worth = total.sum(((coin, count)) => count * turn.after.weight(coin))
-  brought = if is_copy { total } else { turn.after.set_out(worth, :full) }
+  brought = if is_copy { total } else { turn.after.set_out(turn.after.worth(total), :full) }
 
   var hidden = List<Int>()
   total_line = turn.total(stained(total, blots[..3], edit hidden))
@@ -101,4 +104,48 @@ test "a sum that's copied or carried afresh stays sound under blots, and is fill
   for at, line in found.text.lines().filter(line => line.starts_with("  Line ")) {
     expect line.contains("is left open, as both") or line.contains("` is {hidden[at]} ")
   }
+}
+
+type Count = Int where 1 <= it <= 60
+
+// A total with any figures at all, whether or not they're below their bases.
+data Scrawl { habit: Habit, counts: [Count; 3] }
+
+fn Scrawl.figures(self) -> Figures {
+  coins = @habit.header.words().list()
+  List.filled_by(coins.size, at => (Text(coins[at]), Int(@counts[at])))
+}
+
+// A total only shows that the clerk does without a coin if he could have used it there.
+fn Scrawl.habit_shown(self, rates: Rates) -> Habit {
+  is_shown = match @habit {
+    :full => true
+    :no_ducats => rates.worth(@figures()) >= rates.weight("duk")
+    :no_zloty => @counts[1] >= rates.weight("zł")
+  }
+
+  if is_shown { @habit } else { :full }
+}
+
+fn corrected_balance(found: report.Report) -> Text? {
+  (try found.text.cut_text("without the errors is ").1).cut('.').0
+}
+
+// Returns the correction for a second page that brings one amount, where it should have another.
+fn Turn.correction(self, brought: Figures, right: Figures) -> Text? {
+  if @after.worth(brought) == @after.worth(right) { return none }
+  "{@sign()}{spell(@after.set_out(@after.worth(right), :full))}"
+}
+
+test "whatever a wrong total's figures are, the corrected balance is what the right one brings" (
+  turn: Turn,
+  sum: Grosze,
+  scrawl: Scrawl,
+) {
+  wrong = scrawl.figures()
+  if turn.before.worth(wrong) == sum { return }
+  right = turn.before.set_out(sum, scrawl.habit_shown(turn.before))
+  found = turn.audited(sum, turn.total(spell(wrong)) + turn.brought(spell(wrong)))
+  expect found.text.ends_with("\n1 discrepancy.\n")
+  expect corrected_balance(found) == turn.correction(wrong, right)
 }
