@@ -41,9 +41,9 @@
   changing the balance between them would mend both, that's one discrepancy. Errors that cancel
   further apart are two, and the second is marked as a possible correction.
 - If a total's coins change in worth against each other before it's brought, an error in it is valued
-  by the coins that the right total would have had. Those are the total's own coins and its page's
-  columns, but for a larger column that it could have filled and didn't. If the total is left open, no
-  corrected balance is given.
+  by the coins that the right total would have had, fully carried. Those are the total's own coins
+  and its page's columns, but for any that it could have filled and left at nothing. If the total is
+  left open, no corrected balance is given.
 - Checks that share an unreadable balance and contradict each other are one discrepancy, reported at
   the last of them, with the line from which the error may date.
 - No figure in a discrepancy's sums is filled. One that's filled from a balance next to a discrepancy

@@ -293,7 +293,7 @@ fn Auditor.error_reaching(self, check: Size, guess: Guess, edit conditions: Cond
   for page in @account.checks[check - 1].page..@account.checks[check].page {
     handover = @account.handovers[page]
     error = if handover.revaluation is some(change) {
-      change.carry_open_error(@account.pages[page].closing, error, guess, edit conditions)
+      change.carry_open_error(error, guess, edit conditions)
     } else {
       error.times(handover.rate)
     }

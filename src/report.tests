@@ -117,6 +117,11 @@ test "so it does through a total that's filled, and isn't guessed through one th
     .contains("Corrected")
 }
 
+test "an error that a change of rate has wiped out doesn't come back at the next" {
+  first = "page 1 in duk zł\n1765-01-01 1:17\ntotal 2:¼\npage 2\n1767-01-01 brought\n"
+  expect not audited(first + "total 1:17\npage 3\n1765-01-01 brought").contains("Corrected")
+}
+
 test "a stray total has no part in a corrected balance" {
   pages = "page 1 in duk zł\n1765-01-01 2:1\ntotal 2:2\npage 2\nbrought 2:2\ntotal 2:0\npage 3\n1767-01-01 brought 2:2"
   expect audited(pages).contains("closes at 2 duk 2 zł, which without the errors is 2 duk 1 zł.")

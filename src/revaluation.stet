@@ -3,42 +3,78 @@
 import big { Integer }
 import ./columns { Column }
 import ./interval { Interval }
-import ./linear { Linear, Unknown }
+import ./linear { Linear, Unknown, Values }
 import ./ratio { Ratio }
 
-// A coin as it's valued at a total, and where that's brought. It's either written in the total, or
-// just one of the page's columns.
-pub data Coin { before: Column, after: Column, is_written: Bool }
+// A coin as it's valued at a total, and where that's brought. It has a `count` if it's written in
+// the total, and otherwise it's just one of the page's columns.
+pub data Coin { before: Column, after: Column, count: Linear? = none }
 
-// The coins go from the largest down. `brought` is what the total as it's written comes to.
-pub type Revaluation { coins: List<Coin>, brought: Linear }
+// A total, with its coins from the largest down.
+pub type Revaluation { coins: List<Coin> }
 
 // Returns none if the coins have kept their proportions, so that any sum is carried at one rate.
-pub fn of(take coins: List<Coin>, brought: Linear) -> Revaluation? {
+pub fn of(take coins: List<Coin>) -> Revaluation? {
   changes = coins.map(coin => coin.after.weight.div(coin.before.weight))
   if changes.all(change => change == changes[0]) { return none }
   coins.sort_with((a, b) => b.before.weight.is_below(a.before.weight))
-  Revaluation { coins, brought }
+  Revaluation { coins }
 }
 
-fn Revaluation.first_written(self) -> Size {
-  @coins.find_where(coin => coin.is_written) else panic("a total has a coin")
+fn worth(coins: [Coin], weight: fn(Coin) -> Ratio) -> Linear {
+  var sum = linear.zero()
+  for coin in coins {
+    if coin.count is some(count) { sum.add_multiple(count, weight(coin)) }
+  }
+
+  sum
 }
 
-// Returns the coins that the clerk was counting in. They leave out any larger column that the total
-// could have filled, and didn't.
-fn Revaluation.coins_for(self, total: Ratio) -> List<Coin> {
-  first = @first_written()
-  @coins[..first].filter(coin => total.abs().is_below(coin.before.weight)) + @coins[first..]
+fn Revaluation.total(self) -> Linear { worth(@coins, coin => coin.before.weight) }
+fn Revaluation.brought(self) -> Linear { worth(@coins, coin => coin.after.weight) }
+
+// Puts in the value of each unknown that has one.
+pub fn Revaluation.given(self, known: Values) -> Revaluation {
+  Revaluation {
+    coins: @coins.map(coin => Coin { ..coin, count: coin.count.map(count => count.given(known)) }),
+  }
 }
 
-// Returns by how much the sum brought is over, if its total is over by `error`.
-pub fn Revaluation.carry_error(self, total: Ratio, error: Ratio) -> Ratio {
-  coins = @coins_for(total)
-  (before, after) = (coins.map(coin => coin.before), coins.map(coin => coin.after))
-  wrong = columns.worth(columns.split(total, before), after)
-  right = columns.worth(columns.split(total.sub(error), before), after)
-  wrong.sub(right)
+// Says that the total has none of this coin, though its smaller ones would have made one.
+fn Revaluation.does_without(self, at: Size) -> Bool {
+  coin = @coins[at]
+  if coin.count is some(count) and count != linear.zero() { return false }
+  smaller = worth(@coins[at + 1..], other => other.before.weight)
+  not smaller.constant.abs().is_below(coin.before.weight)
+}
+
+// Returns the positions of the coins that the clerk was counting in. If he's `sparing`, he used no
+// column that the total leaves out, even where it was too small to show that.
+fn Revaluation.counted(self, is_sparing: Bool) -> List<Size> {
+  last_written =
+    @coins.find_last_where(coin => coin.count is not none) else panic("a total has a coin")
+  List.filled_by(@coins.size, at => Size(at)).filter(at => {
+    is_spared = is_sparing and at < last_written and @coins[at].count is none
+    not (is_spared or @does_without(at))
+  })
+}
+
+// Returns the total as the clerk would have written it for another sum.
+pub fn Revaluation.rewritten(self, sum: Ratio, is_sparing: Bool = false) -> Revaluation {
+  counted = @counted(is_sparing)
+  var coins = @coins.map(coin => Coin { ..coin, count: none })
+  for at, count in columns.split(sum, counted.map(position => @coins[position].before)) {
+    coins[counted[at]].count = linear.of(count)
+  }
+
+  Revaluation { coins }
+}
+
+// Returns by how much the sum brought is over, if the total is over by `error`. Returns none if a
+// figure of the total isn't known.
+pub fn Revaluation.carry_error(self, error: Ratio) -> Ratio? {
+  right = (try @total().value()).sub(error)
+  @brought().minus(@rewritten(right).brought()).value()
 }
 
 // Some more unknowns, which are numbered from `first`, and sums that they have to bring to 0.
@@ -62,22 +98,16 @@ pub table Guess | sign: Int | is_large: Bool {
 // coin.
 pub fn Revaluation.carry_open_error(
   self,
-  total: Linear,
   error: Linear,
   guess: Guess,
   edit conditions: Conditions,
 ) -> Linear {
-  if total.value() is some(known) and error.value() is some(excess) {
-    return linear.of(@carry_error(known, excess))
+  if error.value() is some(excess) and @carry_error(excess) is some(known) {
+    return linear.of(known)
   }
 
-  sign = ratio.of(guess.sign)
-  coins: List<Coin> = if guess.is_large and total.value() is none {
-    copy @coins[@first_written()..]
-  } else {
-    @coins_for(total.constant)
-  }
-
+  (sign, total) = (ratio.of(guess.sign), @total())
+  coins = @counted(guess.is_large and total.value() is none).map(at => copy @coins[at])
   var left = total.minus(error).times(sign), right = linear.zero()
   for coin in coins[..coins.size - 1] {
     count = conditions.add_unknown(high: none)
@@ -88,7 +118,7 @@ pub fn Revaluation.carry_open_error(
 
   smallest = coins[coins.size - 1]
   right.add_multiple(left, smallest.after.weight.div(smallest.before.weight))
-  @brought.minus(right.times(sign))
+  @brought().minus(right.times(sign))
 }
 
 // Requires a sum that has an unknown to be at least 0, and less than `limit`. Returns it as a

@@ -237,7 +237,7 @@ fn Clerk.carry(edit self, from: Page, to: Page) -> Handover {
   closing_columns = copy @account.pages[@account.pages.size - 1].columns
   var coins = List<Coin>()
   for before in take closing_columns {
-    coins.push(Coin { after: @column(before.unit, to, line), before, is_written: false })
+    coins.push(Coin { after: @column(before.unit, to, line), before })
   }
 
   rate = copy coins[coins.size - 1].after.weight
@@ -245,16 +245,16 @@ fn Clerk.carry(edit self, from: Page, to: Page) -> Handover {
     // The total's coins are valued afresh, so that a true copy agrees even if a rate has changed.
     @running = empty_tally(to)
     @add(counts, line, to)
-    for (unit, _) in counts {
+    for (unit, count) in counts {
       if from.columns.find(unit) is some(at) {
-        coins[at].is_written = true
+        coins[at].count = count
       } else {
         before = @column(unit, from, from.lines[from.lines.size - 1])
-        coins.push(Coin { before, after: @column(unit, to, line), is_written: true })
+        coins.push(Coin { before, after: @column(unit, to, line), count })
       }
     }
 
-    return Handover { rate, revaluation: revaluation.of(coins, @running.value) }
+    return Handover { rate, revaluation: revaluation.of(coins) }
   }
 
   if from.columns != to.columns {

@@ -35,12 +35,17 @@ type Route { account: read Account, values: read Values, strays: Set<Size> }
 // Returns what an error in one page's balance amounts to on a later page, or none if that depends
 // on a total that isn't known.
 fn Route.carry(self, take error: Ratio, from_page: Size, to_page: Size) -> Ratio? {
-  if error.is_zero() { return error }
   for at in from_page..to_page {
+    if error.is_zero() { break }
     (page, handover) = (@account.pages[at], @account.handovers[at])
     if handover.revaluation is some(change) {
-      total = if page.total is some(check) and @strays.has(check) { page.sum } else { page.closing }
-      error = change.carry_error(try total.given(@values).value(), error)
+      total = if page.total is some(check) and @strays.has(check) {
+        change.rewritten(try page.sum.given(@values).value(), is_sparing: true)
+      } else {
+        change.given(@values)
+      }
+
+      error = try total.carry_error(error)
     } else {
       error = error.mul(handover.rate)
     }
