@@ -157,6 +157,10 @@ test across_a_fall {
   "duk zł", "2:1", "2:19", "2:1"         => "stray"
   "zł", "2 duk", "2½ duk", "2½ duk"      => "33 1/2 zł"
   "duk zł", "0:39", "0:40", "0:40"       => "2 duk 5 1/2 zł"
+  "duk zł", "35 zł", "15 zł", "35 zł"    => "stray"
+  "duk zł", "1:20", "1:26", "1:20"       => "stray"
+  "duk zł", "1:2?", "1:16", "1:26"       => "stray"
+  "zł", "2½ duk", "2 duk", "2½ duk"      => "stray"
 }
 
 // Returns the report without its table.
