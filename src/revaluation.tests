@@ -149,3 +149,40 @@ test "whatever a wrong total's figures are, the corrected balance is what the ri
   expect found.text.ends_with("\n1 discrepancy.\n")
   expect corrected_balance(found) == turn.correction(wrong, right)
 }
+
+// One figure of a total is transcribed as `count`.
+data Misreading { figure: u8, count: Misread }
+type Misread = Int where 0 <= it <= 99
+
+fn Misreading.of(self, total: Figures) -> Figures {
+  var figures = copy total
+  figures[@figure % total.size].1 = @count
+  figures
+}
+
+test "one misread figure in a total is one discrepancy, and the sum brought is right" (
+  turn: Turn,
+  scrawl: Scrawl,
+  misreading: Misreading,
+  is_copy: Bool,
+  blots: [Blot; 3],
+) {
+  right = scrawl.figures()
+  wrong = misreading.of(right)
+  if wrong == right { return }
+
+  // Only a fully carried figure is sure to be found under a blot.
+  var hidden = List<Int>()
+  brought = if is_copy {
+    spell(right)
+  } else {
+    stained(turn.after.set_out(turn.after.worth(right), :full), blots, edit hidden)
+  }
+
+  found = turn.audited(turn.before.worth(right), turn.total(spell(wrong)) + turn.brought(brought))
+  expect found.text.contains("Discrepancies\n  Line 10, page 1: ")
+  expect found.text.contains("\n1 discrepancy.")
+  if hidden.is_empty() {
+    expect found.text.contains("only this figure is wrong.\n\n1 discrepancy")
+  }
+}
