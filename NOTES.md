@@ -44,6 +44,8 @@
   by the coins that the right total would have had, fully carried. Those are the total's own coins
   and its page's columns, but for any that it could have filled and left at nothing. If the total is
   left open, no corrected balance is given.
+- Such a total is a stray figure if the clerk went on from the right sum in those coins, or in just
+  the total's own, or from the total with one of its figures changed.
 - Checks that share an unreadable balance and contradict each other are one discrepancy, reported at
   the last of them, with the line from which the error may date.
 - No figure in a discrepancy's sums is filled. One that's filled from a balance next to a discrepancy

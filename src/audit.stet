@@ -12,7 +12,7 @@ import ./linear { Linear, Values, agrees }
 import ./ratio { Ratio }
 import ./revaluation { Conditions, Guess }
 import ./search { Budget, OutOfSteps, Ranges }
-import ./sums { Account }
+import ./sums { Account, Handover }
 
 // How many times the usual number of steps a search may take.
 pub type Effort = Int where 1 <= it <= 1_000_000
@@ -271,8 +271,7 @@ fn Auditor.is_same_error(self, previous: Discrepancy, first: Size, last: Size) -
   claim if result { deduce.can_hold returned true }
 
   if previous.last + 1 != first { return false }
-  handovers = @account.handovers[@account.checks[previous.last].page..@account.checks[first].page]
-  for guess in Guess.all {
+  for guess in @guesses(previous.last) {
     var conditions = Conditions { first: @account.gaps.size }
     var joined = @error_reaching(first, guess, edit conditions)
     joined.add_multiple(@excesses[first], ratio.of(1))
@@ -281,17 +280,29 @@ fn Auditor.is_same_error(self, previous: Discrepancy, first: Size, last: Size) -
       + [joined]
       + @excesses[first + 1..last + 1]
     if @can_hold(excesses, @limits_with(conditions, excesses)) == true { return true }
-    if handovers.all(handover => handover.revaluation is none) { break }
   }
 
   false
 }
 
+// Returns the handovers between a check and the next. Only the first can follow a total.
+fn Auditor.handovers_after(self, check: Size) -> [Handover] {
+  @account.handovers[@account.checks[check].page..@account.checks[check + 1].page]
+}
+
+// Returns the ways to put a check's balance right. If its coins aren't revalued, any one will do.
+fn Auditor.guesses(self, check: Size) -> List<Guess> {
+  if @handovers_after(check).first() is some(handover) and handover.revaluation is some(change) {
+    return change.guesses()
+  }
+
+  [:carried(1, false)]
+}
+
 // Returns what the excess of the check before this one amounts to on this one's page.
 fn Auditor.error_reaching(self, check: Size, guess: Guess, edit conditions: Conditions) -> Linear {
   var error = copy @excesses[check - 1]
-  for page in @account.checks[check - 1].page..@account.checks[check].page {
-    handover = @account.handovers[page]
+  for handover in @handovers_after(check - 1) {
     error = if handover.revaluation is some(change) {
       change.carry_open_error(error, guess, edit conditions)
     } else {

@@ -282,6 +282,15 @@ fn corrections(leaves: Leaves, rows: [Row]) -> List<Text> {
   ["Page {leaves.size - 1} closes at {written}, which without the errors is {right}."]
 }
 
+// Says that one figure of a total could be changed to take its slip away, and the next one with it.
+fn one_figure_mends(leaves: Leaves, total: Row, slip: Int, next_slip: Int) -> Bool {
+  total.role is :total and total.cells.any(cell => {
+    brought_weight = weight_of(cell.name, leaves[total.page + 1].is_late)
+    cell.value * cell.weight + cell.odd >= slip
+      and slip * brought_weight + next_slip * cell.weight == 0
+  })
+}
+
 // Leaves out the faults that no reader could tell from others. One that follows a stray balance
 // hides that the clerk went on from the right sum, and one that undoes the last makes that look
 // stray.
@@ -291,9 +300,9 @@ fn distinct_faults(leaves: Leaves, drawn: [Fault?]) -> List<Fault?> {
     previous = faults[at - 1] else continue
     written = keep_book(leaves, faults).filter(row => row.is_balance())
     without_either = keep_book(leaves, faults[..at - 1]).filter(row => row.is_balance())
-    if not previous.is_carried or written[at].cells == without_either[at].cells {
-      faults[at] = none
-    }
+    is_undone = written[at].cells == without_either[at].cells
+      or one_figure_mends(leaves, written[at - 1], previous.denars(), faults[at]?.denars() else 0)
+    if not previous.is_carried or is_undone { faults[at] = none }
   }
 
   faults

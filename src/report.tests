@@ -160,7 +160,9 @@ test across_a_fall {
   "duk zł", "35 zł", "15 zł", "35 zł"    => "stray"
   "duk zł", "1:20", "1:26", "1:20"       => "stray"
   "duk zł", "1:2?", "1:16", "1:26"       => "stray"
+  "duk zł", "3:1", "1:17", "1:37"        => "stray"
   "zł", "2½ duk", "2 duk", "2½ duk"      => "stray"
+  "zł", "-2½ duk", "-0 duk", "-2½ duk"   => "stray"
 }
 
 // Returns the report without its table.

@@ -11,14 +11,14 @@ import ./ratio { Ratio }
 pub data Coin { before: Column, after: Column, count: Linear? = none }
 
 // A total, with its coins from the largest down.
-pub type Revaluation { coins: List<Coin> }
+pub type Revaluation { coins: List<Coin>, is_negative: Bool }
 
 // Returns none if the coins have kept their proportions, so that any sum is carried at one rate.
-pub fn of(take coins: List<Coin>) -> Revaluation? {
+pub fn of(take coins: List<Coin>, is_negative: Bool) -> Revaluation? {
   changes = coins.map(coin => coin.after.weight.div(coin.before.weight))
   if changes.all(change => change == changes[0]) { return none }
   coins.sort_with((a, b) => b.before.weight.is_below(a.before.weight))
-  Revaluation { coins }
+  Revaluation { coins, is_negative }
 }
 
 fn worth(coins: [Coin], weight: fn(Coin) -> Ratio) -> Linear {
@@ -36,6 +36,7 @@ fn Revaluation.brought(self) -> Linear { worth(@coins, coin => coin.after.weight
 // Puts in the value of each unknown that has one.
 pub fn Revaluation.given(self, known: Values) -> Revaluation {
   Revaluation {
+    is_negative: @is_negative,
     coins: @coins.map(coin => Coin { ..coin, count: coin.count.map(count => count.given(known)) }),
   }
 }
@@ -67,7 +68,7 @@ pub fn Revaluation.rewritten(self, sum: Ratio, is_sparing: Bool = false) -> Reva
     coins[counted[at]].count = linear.of(count)
   }
 
-  Revaluation { coins }
+  Revaluation { coins, is_negative: sum.sign() < 0 }
 }
 
 // Returns by how much the sum brought is over, if the total is over by `error`. Returns none if a
@@ -85,49 +86,74 @@ fn Conditions.add_unknown(edit self, take high: Integer?) -> Unknown {
   @first + @ranges.size - 1
 }
 
-// What blots may hide about the right total: its sign, and whether it was large enough to fill the
-// columns that the written one leaves out.
-pub table Guess | sign: Int | is_large: Bool {
-  credit        | 1         | false
-  debt          | -1        | false
-  large_credit  | 1         | true
-  large_debt    | -1        | true
+// How a total that's wrong alone might have been written rightly.
+pub type Guess =
+  // It was fully carried. Blots may hide its sign.
+  | carried(sign: Int, is_sparing: Bool)
+  // It was just as it stands, but for the figure of the coin at this position.
+  | misread(Size)
+
+// The likeliest come first.
+pub fn Revaluation.guesses(self) -> List<Guess> {
+  var found = List<Guess>()
+  for is_sparing in [false, true] {
+    for sign in [1, -1] { found.push(:carried(sign, is_sparing)) }
+  }
+
+  for at, coin in @coins {
+    if coin.count is not none { found.push(:misread(at)) }
+  }
+
+  found
 }
 
-// Does the same where figures are unreadable. The right total then has an unknown count of each
-// coin.
+// Returns by how much the sum brought is over on this guess, if the total is over by `error`. Any
+// of the figures may be unreadable.
 pub fn Revaluation.carry_open_error(
   self,
   error: Linear,
   guess: Guess,
   edit conditions: Conditions,
 ) -> Linear {
-  if error.value() is some(excess) and @carry_error(excess) is some(known) {
-    return linear.of(known)
+  match guess {
+    :carried(sign, is_sparing) => {
+      coins = @counted(is_sparing).map(at => copy @coins[at])
+      size = @total().minus(error).times(ratio.of(sign))
+      @brought().minus(conditions.bring_carried(size, coins).times(ratio.of(sign)))
+    }
+    :misread(at) => {
+      coin = @coins[at]
+      count = coin.count else panic("only a written figure is misread")
+      right = count.times(coin.before.weight).minus(error)
+      _ = conditions.keep_within(right.times(ratio.of(if @is_negative { -1 } else { 1 })), none)
+      error.times(coin.after.weight.div(coin.before.weight))
+    }
   }
+}
 
-  (sign, total) = (ratio.of(guess.sign), @total())
-  coins = @counted(guess.is_large and total.value() is none).map(at => copy @coins[at])
-  var left = total.minus(error).times(sign), right = linear.zero()
+// Returns what a sum brings once it's fully carried into these coins, with an unknown count of
+// each.
+fn Conditions.bring_carried(edit self, sum: Linear, coins: [Coin]) -> Linear {
+  var left = copy sum, brought = linear.zero()
   for coin in coins[..coins.size - 1] {
-    count = conditions.add_unknown(high: none)
+    count = @add_unknown(high: none)
     left.add_unknown(count, coin.before.weight.neg())
-    right.add_unknown(count, coin.after.weight)
-    left = conditions.keep_below(left, coin.before.weight)
+    brought.add_unknown(count, coin.after.weight)
+    left = @keep_within(left, coin.before.weight)
   }
 
   smallest = coins[coins.size - 1]
-  right.add_multiple(left, smallest.after.weight.div(smallest.before.weight))
-  @brought().minus(right.times(sign))
+  brought.add_multiple(left, smallest.after.weight.div(smallest.before.weight))
+  brought
 }
 
-// Requires a sum that has an unknown to be at least 0, and less than `limit`. Returns it as a
-// multiple of one new unknown, since the search can stall on two sums that share several unbounded
-// ones.
-fn Conditions.keep_below(edit self, sum: Linear, limit: Ratio) -> Linear {
-  var grain = copy sum.constant, bounded = linear.zero()
+// Requires a sum to be at least 0, and less than `limit` if there is one, in which case it has to
+// have an unknown. Returns it as a multiple of one new unknown, since the search can stall on two
+// sums that share several unbounded ones.
+fn Conditions.keep_within(edit self, sum: Linear, limit: Ratio?) -> Linear {
+  var grain = sum.constant.abs(), bounded = linear.zero()
   for _, factor in sum.factors { grain = grain.common_measure(factor) }
-  bounded.add_unknown(@add_unknown(limit.steps_below(grain)), grain)
+  bounded.add_unknown(@add_unknown(limit.map(end => end.steps_below(grain))), grain)
   @sums.push(sum.minus(bounded))
   bounded
 }

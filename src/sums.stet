@@ -245,16 +245,17 @@ fn Clerk.carry(edit self, from: Page, to: Page) -> Handover {
     // The total's coins are valued afresh, so that a true copy agrees even if a rate has changed.
     @running = empty_tally(to)
     @add(counts, line, to)
+    total = copy @account.checks[@account.checks.size - 1]
     for (unit, count) in counts {
       if from.columns.find(unit) is some(at) {
         coins[at].count = count
       } else {
-        before = @column(unit, from, from.lines[from.lines.size - 1])
+        before = @column(unit, from, total.line)
         coins.push(Coin { before, after: @column(unit, to, line), count })
       }
     }
 
-    return Handover { rate, revaluation: revaluation.of(coins) }
+    return Handover { rate, revaluation: revaluation.of(coins, total.amount().is_negative) }
   }
 
   if from.columns != to.columns {
