@@ -127,6 +127,11 @@ test "a stray total has no part in a corrected balance" {
   expect audited(pages).contains("closes at 2 duk 2 zł, which without the errors is 2 duk 1 zł.")
 }
 
+test "an earlier error follows the coins that were brought, and not those of a stray total" {
+  first = "page 1 in duk zł\n1765-01-01 16 zł\ntotal 1:17\ntotal 10 zł\npage 2\n1767-01-01 brought "
+  expect audited(first + each("1:17", "35 zł")).contains("without the errors is 0 duk 16 zł.")
+}
+
 // Says what's found in an entry and its total, with a sum that's brought after the ducat has
 // fallen.
 fn across_a_fall(coins: Str, entry: Str, total: Str, brought: Str) -> Text {
