@@ -186,3 +186,20 @@ test "one misread figure in a total is one discrepancy, and the sum brought is r
     expect found.text.contains("only this figure is wrong.\n\n1 discrepancy")
   }
 }
+
+test "a misread total changes no correction for an earlier error" (
+  turn: Turn,
+  sum: Grosze,
+  scrawl: Scrawl,
+  misreading: Misreading,
+) {
+  (wrong, stray) = (scrawl.figures(), misreading.of(scrawl.figures()))
+  if stray == wrong or turn.before.worth(wrong) == sum or turn.before.worth(stray) == sum { return }
+  totals = turn.total(spell(wrong)) + turn.total(spell(stray))
+  found = turn.audited(sum, totals + turn.brought(spell(wrong)))
+  expect found.text.ends_with("\n2 discrepancies.\n")
+
+  // It may be withheld, as two ways to mend the total can bring the same sum in other coins.
+  right = turn.before.set_out(sum, scrawl.habit_shown(turn.before))
+  if corrected_balance(found) is some(given) { expect given == turn.correction(wrong, right) }
+}
