@@ -45,7 +45,8 @@
   and its page's columns, but for any that it could have filled and left at nothing. If the total is
   left open, no corrected balance is given.
 - Such a total is a stray figure if the clerk went on from the right sum in those coins, or in just
-  the total's own, or from the total with one of its figures changed.
+  the total's own, or from the total with one of its figures changed. If several of those fit, and
+  an earlier error would come to different amounts in them, no corrected balance is given.
 - Checks that share an unreadable balance and contradict each other are one discrepancy, reported at
   the last of them, with the line from which the error may date.
 - No figure in a discrepancy's sums is filled. One that's filled from a balance next to a discrepancy

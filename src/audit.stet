@@ -28,6 +28,8 @@ pub data Discrepancy {
   // A later check that fails only because it starts from this balance. The error then went no
   // further than this one figure, and that check isn't a discrepancy of its own.
   mended_at: Size? = none,
+  // The ways to put this balance right with which that check holds.
+  mendings: List<Guess> = [],
 }
 
 // The checks from `start` up to `end` can all hold.
@@ -244,9 +246,13 @@ fn Auditor.add_discrepancy(self, edit audit: Audit, from: Size, first: Size, las
   proved require is_impossible(@account, first, last + 1), are_tied(@account, first, last)
   claim audit.is_done_up_to(last + 1, @account)
 
-  if audit.discrepancies.last() is some(previous) and @is_same_error(previous, first, last) {
-    audit.discrepancies[audit.discrepancies.size - 1].mended_at = last
-    return
+  if audit.discrepancies.last() is some(previous) and previous.last + 1 == first {
+    mendings = @guesses(previous.last).filter(guess => @mends(guess, previous, last))
+    if not mendings.is_empty() {
+      audit.discrepancies[audit.discrepancies.size - 1].mended_at = last
+      audit.discrepancies[audit.discrepancies.size - 1].mendings = mendings
+      return
+    }
   }
 
   assumed = @assumptions(from, last)
@@ -262,27 +268,21 @@ fn Auditor.assumptions(self, from: Size, last: Size) -> Values {
   assumed
 }
 
-// Says whether these checks come straight after the discrepancy, and both can hold once the balance
-// between them is ignored.
-fn Auditor.is_same_error(self, previous: Discrepancy, first: Size, last: Size) -> Bool {
-  claim if result { previous.last + 1 == first }
-
+// Says whether the discrepancy's checks, and those after it up to `last`, can all hold once the
+// balance between them is put right in this way.
+fn Auditor.mends(self, guess: Guess, previous: Discrepancy, last: Size) -> Bool {
   // A search that gave up never makes two errors into one.
   claim if result { deduce.can_hold returned true }
 
-  if previous.last + 1 != first { return false }
-  for guess in @guesses(previous.last) {
-    var conditions = Conditions { first: @account.gaps.size }
-    var joined = @error_reaching(first, guess, edit conditions)
-    joined.add_multiple(@excesses[first], ratio.of(1))
-    excesses = @excesses[previous.first..previous.last]
-      + conditions.sums
-      + [joined]
-      + @excesses[first + 1..last + 1]
-    if @can_hold(excesses, @limits_with(conditions, excesses)) == true { return true }
-  }
-
-  false
+  first = previous.last + 1
+  var conditions = Conditions { first: @account.gaps.size }
+  var joined = @error_reaching(first, guess, edit conditions)
+  joined.add_multiple(@excesses[first], ratio.of(1))
+  excesses = @excesses[previous.first..previous.last]
+    + conditions.sums
+    + [joined]
+    + @excesses[first + 1..last + 1]
+  @can_hold(excesses, @limits_with(conditions, excesses)) == true
 }
 
 // Returns the handovers between a check and the next. Only the first can follow a total.

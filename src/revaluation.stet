@@ -61,7 +61,7 @@ fn Revaluation.counted(self, is_sparing: Bool) -> List<Size> {
 }
 
 // Returns the total as the clerk would have written it for another sum.
-pub fn Revaluation.rewritten(self, sum: Ratio, is_sparing: Bool = false) -> Revaluation {
+fn Revaluation.rewritten(self, sum: Ratio, is_sparing: Bool) -> Revaluation {
   counted = @counted(is_sparing)
   var coins = @coins.map(coin => Coin { ..coin, count: none })
   for at, count in columns.split(sum, counted.map(position => @coins[position].before)) {
@@ -75,7 +75,7 @@ pub fn Revaluation.rewritten(self, sum: Ratio, is_sparing: Bool = false) -> Reva
 // figure of the total isn't known.
 pub fn Revaluation.carry_error(self, error: Ratio) -> Ratio? {
   right = (try @total().value()).sub(error)
-  @brought().minus(@rewritten(right).brought()).value()
+  @brought().minus(@rewritten(right, is_sparing: false).brought()).value()
 }
 
 // Some more unknowns, which are numbered from `first`, and sums that they have to bring to 0.
@@ -93,7 +93,6 @@ pub type Guess =
   // It was just as it stands, but for the figure of the coin at this position.
   | misread(Size)
 
-// The likeliest come first.
 pub fn Revaluation.guesses(self) -> List<Guess> {
   var found = List<Guess>()
   for is_sparing in [false, true] {
@@ -105,6 +104,20 @@ pub fn Revaluation.guesses(self) -> List<Guess> {
   }
 
   found
+}
+
+// Returns the total as it would have been on this guess, if the right sum is this.
+pub fn Revaluation.put_right(self, guess: Guess, sum: Ratio) -> Revaluation {
+  match guess {
+    :carried(_, is_sparing) => @rewritten(sum, is_sparing)
+    :misread(at) => {
+      var coins = copy @coins
+      coins[at].count = none
+      lacking = linear.of(sum).minus(worth(coins, coin => coin.before.weight))
+      coins[at].count = lacking.times(ratio.of(1).div(coins[at].before.weight))
+      Revaluation { ..self, coins }
+    }
+  }
 }
 
 // Returns by how much the sum brought is over on this guess, if the total is over by `error`. Any

@@ -2,7 +2,8 @@
 import ./audit { Discrepancy }
 import ./linear { Values }
 import ./ratio { Ratio }
-import ./sums { Account }
+import ./revaluation { Guess, Revaluation }
+import ./sums { Account, PageSum }
 
 pub data Trail {
   // The checks, in order, whose errors cancel all that was being carried.
@@ -13,7 +14,9 @@ pub data Trail {
 
 // `values` has the unknowns that are filled.
 pub fn follow(account: Account, discrepancies: [Discrepancy], values: Values) -> Trail {
-  strays = Set.of(discrepancies.filter_map(found => found.mended_at.map(_ => found.last)))
+  strays = Map.of_pairs(
+    discrepancies.filter_map(found => found.mended_at.map(_ => (found.last, found.mendings)))
+  )
   route = Route { account, values, strays }
   var carried = ratio.of(0), page = 0, trail = Trail { cancellations: [], closing_excess: none }
   for found in discrepancies {
@@ -29,29 +32,32 @@ pub fn follow(account: Account, discrepancies: [Discrepancy], values: Values) ->
   Trail { ..trail, closing_excess: route.carry(carried, page, account.pages.size - 1) }
 }
 
-// `strays` has the checks whose balances are wrong alone, as the clerk went on from the right sum.
-type Route { account: read Account, values: read Values, strays: Set<Size> }
+// `strays` has the checks whose balances are wrong alone, as the clerk went on from the right sum,
+// and the ways in which he may have written that.
+type Route { account: read Account, values: read Values, strays: Map<Size, List<Guess>> }
 
 // Returns what an error in one page's balance amounts to on a later page, or none if that depends
 // on a total that isn't known.
 fn Route.carry(self, take error: Ratio, from_page: Size, to_page: Size) -> Ratio? {
   for at in from_page..to_page {
     if error.is_zero() { break }
-    (page, handover) = (@account.pages[at], @account.handovers[at])
-    if handover.revaluation is some(change) {
-      total = if page.total is some(check) and @strays.has(check) {
-        change.rewritten(try page.sum.given(@values).value(), is_sparing: true)
-      } else {
-        change.given(@values)
-      }
-
-      error = try total.carry_error(error)
+    handover = @account.handovers[at]
+    error = if handover.revaluation is some(change) {
+      try @revalue(error, @account.pages[at], change.given(@values))
     } else {
-      error = error.mul(handover.rate)
+      error.mul(handover.rate)
     }
   }
 
   error
+}
+
+fn Route.revalue(self, error: Ratio, page: PageSum, change: Revaluation) -> Ratio? {
+  total = page.total else panic("only a total is revalued")
+  guesses = @strays.get(total) else return change.carry_error(error)
+  sum = try page.sum.given(@values).value()
+  errors = guesses.map(guess => change.put_right(guess, sum).carry_error(error))
+  if errors.all(other => other == errors[0]) { errors[0] } else { none }
 }
 
 // Returns the first check after this one at which the errors cancel out.
