@@ -101,6 +101,23 @@ test "a sum brought into other columns can have a wrong base, but a copy can't" 
   expect explanations("page 1 in zł gr\n0:25\ntotal 0:25\npage 2\nbrought 1:5").is_empty()
 }
 
+test "a wrong base is noted in a sum that's brought from figures that nobody had carried" {
+  pages = each(
+    "page 1 in gr\n25\n25\npage 2 in zł gr\nbrought 2:10",
+    "page 1 in zł gr\n0:25\n0:25\npage 2 in zł gr den\nbrought 2:10:0",
+    "page 1 in zł gr\n0:25\n0:25\ntotal 50 gr\npage 2\nbrought 2:10",
+  )
+  expect explanations(pages) == ["Carrying 20 gr to the zł (not 30) would explain it."]
+}
+
+test "a wrong base is noted in a total that has more coins than its page, or fewer" {
+  pages = each(
+    "page 1 in gr\n25\n25\ntotal 2 zł 10 gr",
+    "page 1 in duk zł gr\n1765-01-01 1:2:25\n0:0:25\ntotal 22 zł 10 gr",
+  )
+  expect explanations(pages) == ["Carrying 20 gr to the zł (not 30) would explain it."]
+}
+
 test "an error in a ducat column follows the ducat through a change of rate" {
   first = "page 1 in duk zł\n1765-01-01 2:1\ntotal 3:1\npage 2\n1767-01-01 "
   expect audited(first + "brought 2:1").ends_with("only this figure is wrong.\n\n1 discrepancy.\n")
