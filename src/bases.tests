@@ -1,3 +1,7 @@
+import ./ledger
+import ./report
+import ./samples
+
 // Złoty, grosze and denars.
 fn polish() -> List<Column> {
   [540, 18, 1].map(weight => Column { unit: 0, name: "", weight: ratio.of(weight) })
@@ -61,4 +65,66 @@ test "a slip in one column is always explained, and each explanation works on pa
     :carried(slips) = one else panic("the base is a known one")
     expect on_paper(added, base_used(slips, 1, 30), base_used(slips, 2, 18)) == written
   }
+}
+
+// The rest audits whole books. In each, a page's columns or an amount's coins are a run of these.
+table Coin | text: Str | base: Int {
+  ducat    | "duk"     | 0
+  zloty    | "zł"      | 18
+  grosz    | "gr"      | 30
+  denar    | "den"     | 18
+}
+
+fn header(coins: [Coin]) -> Text { coins.map(coin => Text(coin.text)).join(" ") }
+
+fn named(coins: [Coin], counts: [Int]) -> Text {
+  coins.map(coin => "{counts[Int(coin)]} {coin.text}").join(" ")
+}
+
+// Carries from the right as far as the first of the coins, at `base` for the one that's `wrong`.
+fn carried(sums: [Int], coins: [Coin], wrong: Coin, base: Int) -> List<Int> {
+  var counts = copy sums
+  for coin in reverse coins[1..] {
+    used = if coin == wrong { base } else { coin.base }
+    counts[Int(coin) - 1] += counts[Int(coin)] / used
+    counts[Int(coin)] %= used
+  }
+
+  counts
+}
+
+fn denars(counts: [Int]) -> Int { counts[0] * 9720 + worth(counts[1..]) }
+
+// Where the columns are first carried.
+type Place = total | brought | brought_after_bare_sums
+
+type Figure = Int where 0 <= it <= 17
+
+test "a wrong base is noted wherever the columns are first carried, and in whichever coins" (
+  entries: [[Figure; 4]; 5],
+  place: Place,
+  choices: [u8; 5],
+) {
+  end = 2 + choices[0] % 3
+  (page_start, start) = (choices[1] % end, choices[2] % (end - 1))
+  (page, coins) = (Coin.all[page_start..end], Coin.all[start..end])
+  entry_coins = Coin.all[max(page_start, start)..end]
+  (wrong, base) = (coins[1 + choices[3] % (coins.size - 1)], [10, 12, 20, 60, 100][choices[4] % 5])
+
+  var text = samples.polish + "page 1 in {header(page)}\n", sums = List.filled(4, 0)
+  for entry in entries {
+    text.add("1765-01-01 {named(entry_coins, entry.map(figure => Int(figure)))}\n")
+    for coin in entry_coins { sums[Int(coin)] += entry[Int(coin)] }
+  }
+
+  written = carried(sums, coins, wrong, base)
+  if place is :brought_after_bare_sums {
+    if carried(sums, coins, wrong, wrong.base) == sums { return }  // There's nothing to carry.
+    text.add("total {named(entry_coins, sums)}\n")
+  }
+
+  text.add(if place is :total { "total " } else { "page 2 in {header(coins)}\nbrought " })
+  found = report.write(ledger.parse(text + named(coins, written)), effort: 1)
+  expect found.is_sound == (denars(written) == denars(sums))
+  expect found.is_sound or found.text.contains("{base} {wrong.text} to the ")
 }
