@@ -13,7 +13,7 @@ fn Audited.difference(self, found: Discrepancy, excess: Ratio) -> Item {
   [
     "{@heading(check)} is {size} too {if excess.sign() > 0 { "high" } else { "low" }}.",
     "It's written as {@as_written(check)}, but the figures before it make {added}.",
-  ] + @explanations(check, found.assumed).map(one => describe_explanation(one, check.columns))
+  ] + @explanations(check, found.assumed)
 }
 
 fn Audited.misfit(self, found: Discrepancy) -> Item {
@@ -59,12 +59,33 @@ fn Audited.figure_on_line(self, blank: Blank) -> Text {
   "{@figure(blank)} on line {blank.line.number}"
 }
 
-fn Audited.explanations(self, check: Check, assumed: Values) -> List<Explanation> {
-  // Nothing is carried in a balance that's in other coins, or in one that's only copied.
-  if @is_copy(check) or not check.written.converted.is_empty() { return [] }
-  added = check.added.column_sums(check.columns, assumed) else return []
-  written = check.written.column_sums(check.columns, assumed) else return []
-  bases.explain(check.columns, added, written, @quoted_rates)
+// A balance may have been carried in its page's columns, or in its own coins. A likely base in
+// either comes before one that may be chance.
+fn Audited.explanations(self, check: Check, assumed: Values) -> List<Text> {
+  var unlikely = List<Text>()
+  for layout in [check.columns[..], check.own_columns[..]] {
+    found = @explanations_in(layout, check, assumed)
+    lines = found.map(one => describe_explanation(one, layout))
+    if found.any(one => one is not :by_chance(_)) { return lines }
+    if unlikely.is_empty() { unlikely = lines }
+  }
+
+  unlikely
+}
+
+fn Audited.explanations_in(
+  self,
+  layout: [Column],
+  check: Check,
+  assumed: Values,
+) -> List<Explanation> {
+  added = check.column_sums(layout, assumed) else return []
+  written = check.figures(layout) else return []
+
+  // Nothing is carried in copying a total that's already set out in the same columns.
+  is_set_out = added == columns.split(columns.worth(added, layout), layout)
+  if is_set_out and @is_copy(check) { return [] }
+  bases.explain(layout, added, written, @quoted_rates)
 }
 
 fn Audited.is_copy(self, check: Check) -> Bool {

@@ -24,8 +24,16 @@ import ./revaluation { Coin, Revaluation }
 // before any carrying, and `converted` has the worth of each amount that's in other coins.
 pub data Tally { value: Linear, by_column: List<Linear>, converted: List<Linear> = [] }
 
-// A written balance, and the figures that should make it.
-pub data Check { line: Line, page: Size, columns: List<Column>, written: Tally, added: Tally }
+// A written balance, and the figures that should make it. `own_columns` has the balance's coins,
+// and those of the page's `columns` that are smaller than its largest.
+pub data Check {
+  line: Line,
+  page: Size,
+  columns: List<Column>,
+  own_columns: List<Column>,
+  written: Tally,
+  added: Tally,
+}
 
 // What a page adds up to. `total` is the check of its last line, if that's a total.
 pub data PageSum {
@@ -60,15 +68,35 @@ pub data Account {
   gaps: List<Gap> = [],
 }
 
-// Returns the sum of each column before any carrying, with the amounts that are in other coins set
-// out in the columns first. Returns none if that depends on an unknown that has no value.
-pub fn Tally.column_sums(self, page: [Column], values: Values) -> List<Ratio>? {
-  var found = List<Ratio>()
-  for sum in @by_column { found.push(try sum.given(values).value()) }
-  for value in @converted {
-    for at, count in columns.split(try value.given(values).value(), page) {
+// Returns what was added in each of these columns before any carrying, with the amounts that are in
+// other coins set out in them first. Returns none if that depends on an unknown that has no value.
+pub fn Check.column_sums(self, layout: [Column], values: Values) -> List<Ratio>? {
+  var found = layout.map(_ => ratio.of(0)), others = copy @added.converted
+  for at, sum in @added.by_column {
+    if layout.find(@columns[at]) is some(position) {
+      found[position] = try sum.given(values).value()
+    } else {
+      others.push(sum.times(@columns[at].weight))
+    }
+  }
+
+  for value in others {
+    for at, count in columns.split(try value.given(values).value(), layout) {
       found[at] = found[at].add(count)
     }
+  }
+
+  found
+}
+
+// Returns the balance's figure for each of these columns, or none if it has one in another coin, or
+// one that can't be read.
+pub fn Check.figures(self, layout: [Column]) -> List<Ratio>? {
+  var found = layout.map(_ => ratio.of(0))
+  for term in @amount().terms {
+    if not term.figure.gaps.is_empty() { return none }
+    at = try layout.find_where(column => column.unit == term.unit)
+    found[at] = if @amount().is_negative { term.figure.legible.neg() } else { term.figure.legible }
   }
 
   found
@@ -258,12 +286,22 @@ fn Clerk.carry(edit self, from: Page, to: Page) -> Handover {
     return Handover { rate, revaluation: revaluation.of(coins, total.amount().is_negative) }
   }
 
-  if from.columns != to.columns {
-    value = @running.value.times(rate)
-    @running = Tally { ..empty_tally(to), value, converted: [value] }
+  if from.columns != to.columns { @running = @running.moved(coins, rate, to) }
+  Handover { rate }
+}
+
+// Returns the tally on a page with other columns. Those that both pages have are still uncarried.
+fn Tally.moved(self, coins: [Coin], rate: Ratio, to: Page) -> Tally {
+  var tally = Tally { ..empty_tally(to), value: @value.times(rate) }
+  var rest = copy tally.value
+  for at, coin in coins {
+    position = to.columns.find(coin.after.unit) else continue
+    tally.by_column[position] = @by_column[at]
+    rest.add_multiple(@by_column[at], coin.after.weight.neg())
   }
 
-  Handover { rate }
+  tally.converted.push(rest)
+  tally
 }
 
 // What these coins are worth by a tariff.
@@ -304,6 +342,7 @@ fn Clerk.check(edit self, counts: Counts, line: Line, page: Page) {
     line,
     page: @account.pages.size,
     columns: @columns(page, line),
+    own_columns: @own_columns(counts, page, line),
     written: @running,
     added,
   })
@@ -454,6 +493,16 @@ fn Clerk.columns(edit self, page: Page, line: Line) -> List<Column> {
   }
 
   found
+}
+
+fn Clerk.own_columns(edit self, counts: Counts, page: Page, line: Line) -> List<Column> {
+  var units = counts.map(((unit, _)) => unit), found = List<Column>()
+  for unit in page.columns { units.push_unique(unit) }
+  for unit in units { found.push(@column(unit, page, line)) }
+  found.sort_with((a, b) => b.weight.is_below(a.weight))
+  largest = found.find_where(column => counts.any(((unit, _)) => unit == column.unit))
+    else panic("a balance has a coin")
+  found.split_off(largest)
 }
 
 // Returns how many of `to` make one `from`, on the line's date.
