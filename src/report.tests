@@ -84,6 +84,15 @@ test "carrying at a rate that's out of date is a wrong base" {
     == ["Carrying 18 zł to the duk (not 16 3/4) would explain it."]
 }
 
+test "so it is however the ledger gives that rate" {
+  expect explanations("page 1 in duk gr\n1767-01-01 0:300\n0:300\ntotal 1:60")
+    == ["Carrying 540 gr to the duk (not 502 1/2) would explain it."]
+  expect explanations("page 1 in duk gr\n1765-01-01 0:300\n0:300\ntotal 1:97½")
+    == ["Carrying 502 1/2 gr to the duk (not 540) would explain it."]
+  expect explanations("unit ggr\nrate 24 ggr = 1 duk\npage 1 in zł gr\n0:25\n0:25\ntotal 2:2")
+    == ["Carrying 24 gr to the zł (not 30) would explain it."]
+}
+
 test "a base that nobody uses is noted with a warning" {
   expect explanations("page 1 in zł gr\n0:20\n0:20\ntotal 1:9") == [
     "Carrying 31 gr to the zł (not 30) would explain it, but that's an unusual base, and may be chance.",
