@@ -128,3 +128,42 @@ test "a wrong base is noted wherever the columns are first carried, and in which
   expect found.is_sound == (denars(written) == denars(sums))
   expect found.is_sound or found.text.contains("{base} {wrong.text} to the ")
 }
+
+// The ways to say what a ducat is worth.
+type Quote = in_grosze | in_zloty | in_both | grosze_first
+
+fn Quote.rate(self, half_grosze: Int) -> Text {
+  match self {
+    :in_grosze => "rate 2 duk = {half_grosze} gr"
+    :in_zloty => "rate 60 duk = {half_grosze} zł"
+    :in_both => "rate 2 duk = {half_grosze / 30} zł {half_grosze % 30} gr"
+    :grosze_first => "rate {half_grosze} gr = 2 duk"
+  }
+}
+
+type HalfGrosze = Int where 61 <= it <= 1200
+
+test "the ducat's rate at another date is a likely base, however it's quoted" (
+  quote: Quote,
+  used: HalfGrosze,
+  right: HalfGrosze,
+  is_used_first: Bool,
+) {
+  (early, late) = if is_used_first { (used, right) } else { (right, used) }
+  text = """
+    unit duk
+    unit zł
+    unit gr
+    rate 1 zł = 30 gr
+    {quote.rate(early)}
+    {quote.rate(late)} from 1766-01-01
+    page 1 in duk gr
+    {if is_used_first { "1767-01-01" } else { "1765-01-01" }} 0:{used + 7}
+    total 2:7
+    """
+  found = report.write(ledger.parse(text), effort: 1)
+  expect found.is_sound == (used == right)
+  base = if used % 2 == 0 { "{used / 2}" } else { "{used / 2} 1/2" }
+  expect found.is_sound or found.text.contains("Carrying {base} gr to the duk")
+  expect not found.text.contains("may be chance")
+}
