@@ -61,7 +61,8 @@
   the rate on the date of the `brought` line.
 - A wrong base is looked for in each single column, in all columns at once as 10 or 100, and as two
   neighbors' bases swapped. 10, 12, 20, 60, 100, the page's other bases and the ledger's own rates
-  count as likely. Any other whole base is named only if no likely one fits, and with a warning.
+  count as likely, as does what neighboring columns are worth in each other at any date. Any other
+  whole base is named only if no likely one fits, and with a warning.
 - The columns are the page's, or else begin at the balance's own largest coin. A `brought` that only
   copies a total, with nothing left to carry, has no wrong base.
 - If a page's columns add up as they stand, and only a change of rate makes its total wrong, the

@@ -223,9 +223,26 @@ pub fn Exchange.rate(edit self, from: Unit, to: Unit, day: Date?) -> Ratio? {
   tariff.rate(from, to)
 }
 
-// Returns every rate as one number, in the first coin that it's quoted in.
+// Returns every rate as one number, which is how many of the smaller coin make the larger. A rate
+// in several coins is taken in the first of them.
 pub fn Coinage.quoted_rates(self) -> List<Ratio> {
-  @coins.flat_map(coin => coin.rates.filter_map(rate => @in_first_coin(rate)))
+  one = ratio.of(1)
+  @coins
+    .flat_map(coin => coin.rates.filter_map(rate => @in_first_coin(rate)))
+    .map(count => if count.is_below(one) { one.div(count) } else { copy count })
+}
+
+// Returns how many of the second coin in each pair make the first, at every time that they're
+// linked.
+pub fn Coinage.rates_ever(self, pairs: Set<(Unit, Unit)>) -> List<Ratio> {
+  var found = List<Ratio>()
+  starts = @coins.flat_map(coin => coin.rates.map(rate => rate.start else date.earliest))
+  for day in starts {
+    tariff = @tariff(day) catch Circular(_) { continue }
+    found.append(pairs.filter_map(((from, to)) => tariff.rate(from, to)))
+  }
+
+  found
 }
 
 // Returns none if the rate's coins can't be converted on the day that it starts.

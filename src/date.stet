@@ -5,6 +5,8 @@ pub type Date { pub readonly number: Int }
 
 pub Date is Equal
 
+pub const earliest = Date { number: 101 }
+
 pub Date is Shown {
   fn text(self) -> Text {
     "{(@number / 10_000).zero_pad(4)}-{(@number / 100 % 100).zero_pad(2)}-{(@number % 100).zero_pad(2)}"

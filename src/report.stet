@@ -5,7 +5,7 @@ import printf
 import unicode
 import ./audit { Audit, Discrepancy, Effort }
 import ./bases { Explanation, Slip }
-import ./coinage { Coinage }
+import ./coinage { Coinage, Unit }
 import ./columns { Column, in_brief, in_full }
 import ./ledger { Ledger, Line }
 import ./linear { Unknown, Values }
@@ -19,13 +19,14 @@ pub data Report { text: Text, is_sound: Bool }
 
 pub fn write(book: Ledger, effort: Effort) -> Report {
   var draft = Draft {}
-  quoted_rates = book.coinage.quoted_rates()
-  for account in sums.add_up(book) {
+  accounts = sums.add_up(book)
+  own_rates = book.coinage.quoted_rates() + book.coinage.rates_ever(neighboring_coins(accounts))
+  for account in accounts {
     findings = audit.run(account, effort)
     figures = readings.of(account, findings)
     draft.add(Audited {
       coins: book.coinage,
-      quoted_rates,
+      own_rates,
       account,
       trail: trail.follow(account, findings.discrepancies, figures.values),
       readings: figures,
@@ -37,6 +38,20 @@ pub fn write(book: Ledger, effort: Effort) -> Report {
     text: draft.text(),
     is_sound: draft.discrepancies.is_empty() and draft.unchecked.is_empty(),
   }
+}
+
+// Returns each pair of coins that a balance may have been carried between.
+fn neighboring_coins(accounts: [Account]) -> Set<(Unit, Unit)> {
+  var pairs = Set<(Unit, Unit)>()
+  for account in accounts {
+    for check in account.checks {
+      for layout in check.layouts() {
+        for at in 1..layout.size { pairs.add((layout[at - 1].unit, layout[at].unit)) }
+      }
+    }
+  }
+
+  pairs
 }
 
 // A heading line, and the lines that are indented below it.
@@ -53,7 +68,7 @@ type Draft {
 
 type Audited {
   coins: read Coinage,
-  quoted_rates: [Ratio],
+  own_rates: [Ratio],
   account: read Account,
   audit: Audit,
   readings: Readings,

@@ -59,11 +59,10 @@ fn Audited.figure_on_line(self, blank: Blank) -> Text {
   "{@figure(blank)} on line {blank.line.number}"
 }
 
-// A balance may have been carried in its page's columns, or in its own coins. A likely base in
-// either comes before one that may be chance.
+// A likely base in any layout comes before one that may be chance.
 fn Audited.explanations(self, check: Check, assumed: Values) -> List<Text> {
   var unlikely = List<Text>()
-  for layout in [check.columns[..], check.own_columns[..]] {
+  for layout in check.layouts() {
     found = @explanations_in(layout, check, assumed)
     lines = found.map(one => describe_explanation(one, layout))
     if found.any(one => one is not :by_chance(_)) { return lines }
@@ -85,7 +84,7 @@ fn Audited.explanations_in(
   // Nothing is carried in copying a total that's already set out in the same columns.
   is_set_out = added == columns.split(columns.worth(added, layout), layout)
   if is_set_out and @is_copy(check) { return [] }
-  bases.explain(layout, added, written, @quoted_rates)
+  bases.explain(layout, added, written, @own_rates)
 }
 
 fn Audited.is_copy(self, check: Check) -> Bool {

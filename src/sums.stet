@@ -68,6 +68,9 @@ pub data Account {
   gaps: List<Gap> = [],
 }
 
+// The balance may have been carried in its page's columns, or in its own.
+pub fn Check.layouts(self) -> [[Column]; 2] { [@columns[..], @own_columns[..]] }
+
 // Returns what was added in each of these columns before any carrying, with the amounts that are in
 // other coins set out in them first. Returns none if that depends on an unknown that has no value.
 pub fn Check.column_sums(self, layout: [Column], values: Values) -> List<Ratio>? {
