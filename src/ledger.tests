@@ -41,6 +41,11 @@ test "a file from a word processor is read" {
   expect book.pages[0].lines[0].description == "rye"
 }
 
+test "an entry isn't lost in the description before it, after another kind of line break" {
+  break_mark = each("\r", "\u{b}", "\u{2028}")
+  expect outline("page 1 in zł\n1 | Rye{break_mark}2 | Wool").starts_with("6: there's a line break")
+}
+
 test "a rate is kept for one coin" {
   book = parse(coins + "rate 4 duk = 67 zł 0 gr from 1766-02-10")
   [rate] = book.coinage.rates(2) else panic("there's one rate")
