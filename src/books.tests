@@ -704,6 +704,39 @@ test "a stray word on any line stops the audit there" (
   } and found == number
 }
 
+// These are all the characters that Unicode says must end a line.
+const line_breaks: List<Text> = [
+  "\n",
+  "\r",
+  "\r\n",
+  "\u{b}",
+  "\u{c}",
+  "\u{85}",
+  "\u{2028}",
+  "\u{2029}",
+]
+
+test "however a line ends, the next is either audited or refused" (
+  leaves: Leaves,
+  choice: u8,
+  ending: u8,
+  remark: u8,
+) {
+  text = transcribe(leaves, keep_book(leaves)).0
+  lines = text.lines()
+  number = 1 + choice % lines.size
+  odd_line = lines[number - 1] + ["", " # faint", " | rye"][remark % 3]
+  (before, after) =
+    (lines[..number - 1].map(line => line + "\n").join(""), lines[number..].join("\n"))
+  if lines[number - 1].is_empty() { return }
+  found = audited(before + odd_line + line_breaks[ending % line_breaks.size] + after) catch e {
+    expect e.number == number and line_breaks[ending % line_breaks.size] is not "\n" | "\r\n"
+    return
+  }
+
+  expect found == audited(text)
+}
+
 // This once ran out of steps, since the ducats that had to be odd were guessed last.
 const odd_ducats = """
   page 0 in zł gr den
