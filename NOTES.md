@@ -29,6 +29,7 @@
 - A figure that's in no written sum is left open, even if its digits and its base allow only one
   value, as with `?0 den`.
 - The audit stops at the first line that it can't use, and prints no report.
+- A line ends with LF or CR LF. Any other line break within one, such as a lone CR, is refused.
 - A line with no date on or above it can only use rates that never change.
 - Dates are written in full, and can't have unreadable digits. Every fourth year may have a leap day,
   so a book can be in either calendar, but its rates have to be in the same one.

@@ -36,7 +36,16 @@ pub fn parse(input: [u8]) -> Ledger {
 
 type Reader { ledger: Ledger, last_date: Date? = none }
 
+fn is_line_break(mark: Char) -> Bool {
+  mark is '\r' | '\u{b}' | '\u{c}' | '\u{85}' | '\u{2028}' | '\u{2029}'
+}
+
 fn Reader.read_line(edit self, number: Int, text: Str) {
+  // What looks like the next line would be taken for more of a description or a comment.
+  if unicode.trim(text).chars.any(mark => is_line_break(mark)) {
+    fail Mistake { message: "there's a line break here that isn't a plain newline" }
+  }
+
   (head, description) = text.cut('|')
   (code, comment) = head.cut('#')
   words = unicode.words(code)
