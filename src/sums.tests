@@ -49,6 +49,16 @@ test "a page that brings nothing forward begins a new account" {
   expect outline("page 1 in zł\nbrought 5\n1\npage 2\n3") == "6 zł []; 3 zł []"
 }
 
+// Returns how many times the pages keep an unknown, which is what their memory grows with.
+fn unknowns_kept(pages: Str) -> Int {
+  accounts = add_up(ledger.parse(samples.polish + pages))
+  accounts.sum(account => account.pages.sum(page => page.closing.factors.size))
+}
+
+test "pages with no total don't each keep all the blots before them" {
+  expect unknowns_kept("page 1 in zł gr\n1:?\n" + "page 2\nbrought\n1:?\n".repeat(99)) <= 100
+}
+
 fn highest_values(entry: Str) -> List<Int?> {
   accounts = add_up(ledger.parse(samples.polish + "page 1 in zł gr den\n1765-01-01 {entry}"))
   accounts[0].gaps.map(gap => (try gap.high).to_int())
