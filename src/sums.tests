@@ -59,6 +59,24 @@ test "pages with no total don't each keep all the blots before them" {
   expect unknowns_kept("page 1 in zł gr\n1:?\n" + "page 2\nbrought\n1:?\n".repeat(99)) <= 100
 }
 
+// The balances that a page has, and its columns.
+data Layout { shows_brought: Bool, has_running_total: Bool, has_total: Bool, has_denars: Bool }
+
+test "however the pages are laid out, what they keep grows only with the number of blots" (
+  layouts: List<Layout>,
+) {
+  var text = "page 0 in zł gr\n? gr\n"
+  for layout in layouts {
+    text.add(if layout.has_denars { "page 1 in zł gr den\n" } else { "page 1 in zł gr\n" })
+    text.add(if layout.shows_brought { "brought ? gr\n? gr\n" } else { "brought\n? gr\n" })
+    if layout.has_running_total { text.add("total ? gr\n? gr\n") }
+    if layout.has_total { text.add("total ? gr\n") }
+  }
+
+  // A total is also what the next page begins with.
+  expect unknowns_kept(text) <= text.count("?") + text.count("total")
+}
+
 fn highest_values(entry: Str) -> List<Int?> {
   accounts = add_up(ledger.parse(samples.polish + "page 1 in zł gr den\n1765-01-01 {entry}"))
   accounts[0].gaps.map(gap => (try gap.high).to_int())
