@@ -126,19 +126,19 @@ fn section(title: Str, items: [Item]) -> Text {
 }
 
 fn Audited.page_rows(self) -> List<List<Text>> {
-  results = @page_results()
+  (results, closings) = (@page_results(), @account.closings(@readings.values))
   mended = Set.of(@audit.discrepancies.filter_map(found => found.mended_at))
   List.filled_by(@account.pages.size, at => {
     page = @account.pages[at]
 
     // A page that went on from the right sum is shown with that, and not with the stray figure.
-    added = if page.total is some(check) and mended.has(check) { page.closing } else { page.sum }
-    sum = if added.given(@readings.values).value() is some(value) {
-      in_full(value, page.columns)
+    added = if page.total is some(check) and not mended.has(check) {
+      @account.checks[check].added.value.given(@readings.values).value()
     } else {
-      "?"
+      closings[at]
     }
 
+    sum = if added is some(value) { in_full(value, page.columns) } else { "?" }
     written = if page.total is some(check) { @as_written(@account.checks[check]) } else { "" }
     [page.name, sum, written, results[at]]
   })

@@ -249,6 +249,14 @@ test "a figure is recovered from a later page, through a total that can't be rea
     """
 }
 
+test "a page with no total adds up to what's filled on the pages before it" {
+  pages =
+    "page 1 in zł\n1?\npage 2 in gr\nbrought\n5\npage 3 in zł gr\nbrought\n0:?\npage 4\nbrought\n"
+  expect audited(pages + "total 14:12").lines()[1..4].map(row => row.words().list().join(" "))
+    == ["1 14 zł no total", "2 425 gr no total", "3 14 zł 12 gr no total"]
+  expect audited(pages).lines()[1..5].all(row => row.contains("?"))
+}
+
 test "one total can settle two entries, if only one mix of coins makes it" {
   expect findings("page 1 in zł gr\n1767-01-01 ? duk\n?:0\ntotal 57:7½") == """
     Unreadable figures

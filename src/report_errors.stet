@@ -131,7 +131,7 @@ fn Audited.correction(self) -> Text? {
   excess = try @trail.closing_excess
   if excess.is_zero() { return none }
   page = try @account.pages.last()
-  closing = try page.closing.given(@readings.values).value()
+  closing = try @account.closings(@readings.values)[@account.pages.size - 1]
   (written, corrected) =
     (in_full(closing, page.columns), in_full(closing.sub(excess), page.columns))
   "Page {page.name} closes at {written}, which without the errors is {corrected}."

@@ -35,14 +35,16 @@ pub data Check {
   added: Tally,
 }
 
-// What a page adds up to. `total` is the check of its last line, if that's a total.
+// How a page ends. `total` is the check of its last line, if that's a total.
 pub data PageSum {
   name: Text,
   columns: List<Column>,
-  sum: Linear,
   total: Size?,
   // What the page hands on, which is its written total if it has one.
   closing: Linear,
+  // Says that `closing` has only this page's entries, and comes on top of the last page's.
+  // Otherwise each of a run of pages with no written balance would keep all the blots before it.
+  is_on_top: Bool,
   // The grain of this page alone.
   grain: Ratio,
 }
@@ -148,6 +150,25 @@ pub fn Account.blank_of(self, unknown: Unknown) -> read Blank {
   @blanks[@blanks.partition_point(blank => blank.first_unknown() <= unknown) - 1]
 }
 
+// Returns what each page hands on, or none where that depends on an unknown that has no value.
+pub fn Account.closings(self, values: Values) -> List<Ratio?> {
+  var found = List<Ratio?>()
+  for at, page in @pages {
+    var closing = page.closing.given(values).value()
+    if page.is_on_top {
+      closing = on_top(closing, found[at - 1], @handovers[at - 1].rate)
+    }
+
+    found.push(closing)
+  }
+
+  found
+}
+
+fn on_top(gain: Ratio?, earlier: Ratio?, rate: Ratio) -> Ratio? {
+  (try earlier).mul(rate).add(try gain)
+}
+
 // Returns the grain of the whole account, in each page's smallest coin. It passes between two pages
 // at the rate at which the sum was brought.
 fn Account.grains(self) -> List<Ratio> {
@@ -223,6 +244,7 @@ fn Clerk.add_page(edit self, page: Page, previous: read Page?) {
     @account.handovers.push(handover)
   }
 
+  (brought, first_unknown) = (copy @running.value.constant, @account.gaps.size)
   for line in page.lines {
     is_opening = line.kind is :brought and previous is none
     written = line.amount else {
@@ -247,14 +269,27 @@ fn Clerk.add_page(edit self, page: Page, previous: read Page?) {
   total: Size? = if last_line.kind is :total { @account.checks.size - 1 } else { none }
   closing_columns = @columns(page, last_line)
   for column in closing_columns { @refine_grain(column.weight) }
+  is_on_top = @account.pages.last() is some(before)
+    and before.total is none
+    and @account.checks.last()?.page != @account.pages.size
   @account.pages.push(PageSum {
     name: page.name,
     columns: closing_columns,
-    sum: if total is some(at) { @account.checks[at].added.value } else { @running.value },
     total,
-    closing: @running.value,
+    closing: if is_on_top { @gain_since(brought, first_unknown) } else { @running.value },
+    is_on_top,
     grain: replace(edit @page_grain, ratio.of(1)),
   })
+}
+
+// Returns what's been added to the running sum since it had this constant, and fewer unknowns.
+fn Clerk.gain_since(self, constant: Ratio, first_unknown: Unknown) -> Linear {
+  var gain = linear.of(@running.value.constant.sub(constant))
+  for unknown in first_unknown..@account.gaps.size {
+    gain.add_unknown(unknown, @running.value.factor_of(unknown))
+  }
+
+  gain
 }
 
 // The grain starts as one coin, so a whole worth can't change it.

@@ -8,7 +8,18 @@ fn outline(text: Str) -> Text {
 
   accounts
     .map(account => {
-      sums = account.pages.map(page => columns.in_full(page.sum.constant, page.columns))
+      closings = account.closings(Values())
+      sums = List.filled_by(closings.size, at => {
+        page = account.pages[at]
+        sum = if page.total is some(check) {
+          account.checks[check].added.value.value()
+        } else {
+          closings[at]
+        }
+
+        columns.in_full(sum else panic("these pages have no blots"), page.columns)
+      })
+
       "{sums.join(", ")} {account.checks.map(check => check.excess().constant)}"
     })
     .join("; ")

@@ -55,7 +55,7 @@ fn Route.carry(self, take error: Ratio, from_page: Size, to_page: Size) -> Ratio
 fn Route.revalue(self, error: Ratio, page: PageSum, change: Revaluation) -> Ratio? {
   total = page.total else panic("only a total is revalued")
   guesses = @strays.get(total) else return change.carry_error(error)
-  sum = try page.sum.given(@values).value()
+  sum = try @account.checks[total].added.value.given(@values).value()
   errors = guesses.map(guess => change.put_right(guess, sum).carry_error(error))
   if errors.all(other => other == errors[0]) { errors[0] } else { none }
 }
