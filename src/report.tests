@@ -119,6 +119,11 @@ test "a wrong base is noted in a sum that's brought from figures that nobody had
   expect explanations(pages) == ["Carrying 20 gr to the zł (not 30) would explain it."]
 }
 
+test "a sum that's brought into other columns without being written is set out rightly in them" {
+  expect explanations("page 1 in gr\n95\npage 2 in zł gr\nbrought\n0:25\ntotal 4:10")
+    == ["Carrying 20 gr to the zł (not 30) would explain it."]
+}
+
 test "a wrong base is noted in a total that has more coins than its page, or fewer" {
   pages = each(
     "page 1 in gr\n25\n25\ntotal 2 zł 10 gr",

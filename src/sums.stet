@@ -328,14 +328,17 @@ fn Clerk.carry(edit self, from: Page, to: Page) -> Handover {
   Handover { rate }
 }
 
-// Returns the tally on a page with other columns. Those that both pages have are still uncarried.
+// Returns the tally on a page with other columns. If the sum brought is written, that's where it's
+// first carried, so the columns that both pages have are kept as they stand.
 fn Tally.moved(self, coins: [Coin], rate: Ratio, to: Page) -> Tally {
   var tally = Tally { ..empty_tally(to), value: @value.times(rate) }
   var rest = copy tally.value
-  for at, coin in coins {
-    position = to.columns.find(coin.after.unit) else continue
-    tally.by_column[position] = @by_column[at]
-    rest.add_multiple(@by_column[at], coin.after.weight.neg())
+  if to.lines[0].amount is not none {
+    for at, coin in coins {
+      position = to.columns.find(coin.after.unit) else continue
+      tally.by_column[position] = @by_column[at]
+      rest.add_multiple(@by_column[at], coin.after.weight.neg())
+    }
   }
 
   tally.converted.push(rest)
