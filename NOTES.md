@@ -3,7 +3,14 @@
 ## Open questions about the spec
 - **Should every digit of a figure be held below its base?** A figure stays below its base, but one
   with readable digits is to be read as it always was, and there only the first run of `?` is held
-  down. So with 502 1/2 gr to the ducat, `?0? gr` can be anything up to 509. It's left that way.
+  down. So with 502 1/2 gr to the ducat, `?0? gr` can be anything up to 509, and may be filled as 506
+  where `? gr` would be a discrepancy. It's left that way.
+- **Should a wrong base be noted in a sum that has an open figure?** `1?:25` and `3:17` with a total
+  of `17:2` is a discrepancy, and carrying at 20 would explain it if the blot hid 12. A base is only
+  looked for once the error's size is known, since a blot lets more bases fit by chance.
+- **Should a page's name be allowed to end in coins?** `page 2 duk zł`, which lacks its `in`, is a
+  page of that name with the last page's columns. It could be refused, along with a real name such
+  as `page Rents, zł`.
 
 ## Rules that must always hold
 1. No fraction of a coin is ever dropped, however large or awkward the amounts.

@@ -211,7 +211,7 @@ fn Auditor.can_hold(self, excesses: [Linear], limits: Ranges) -> Bool? {
   some(deduce.can_hold(excesses, limits, edit budget)) catch OutOfSteps(_) { none }
 }
 
-// The usual budget is a second or two of work, and a little more for each unknown.
+// The usual budget is a few seconds of work, and a little more for each unknown.
 fn Auditor.budget(self, excesses: [Linear]) -> Budget {
   Budget { steps: @effort * (5_000_000 + 1000 * excesses.sum(excess => excess.factors.size)) }
 }
