@@ -232,3 +232,62 @@ test "a figure with a readable digit hides no fraction" with scenarios {
     """
   expect_report("page 1 in zł gr\n1 duk\ntotal 16:2?\n", 1, expected)
 }
+
+const named_coins = """
+  unit duk dukat
+  unit zł złoty
+  unit gr
+  rate 1 zł = 30 gr
+  rate 1 duk = 16 3/4 zł
+
+  """
+
+test "a page line that lacks its `in` is refused" with scenarios {
+  second = each(
+    "page 2 duk zł\n1:10\n1:?\ntotal 3:5¼\n",
+    "page 2 w Dukat ZŁOTY  # no columns\nbrought 0:10\ntotal 0:10\n",
+  )
+  expected = refusal(
+    "line 9: this page's name ends in a coin, so give its columns after `in`, as in `page 12r in zł gr`"
+  )
+  with_tool(() => {
+    expect run_command("", input: named_coins + "page 1 in zł gr\n10:0\ntotal 10:0\n" + second)
+      == expected
+  })
+}
+
+test "a page may still have a coin in its name" with scenarios {
+  pages = """
+    page 1 in duk zł
+    1:10
+    1:?
+    total 3:5¼
+    page Rents, zł in zł gr
+    1:10
+    1:25
+    total 3:5
+    page gr
+    1:0
+    total 1:0
+    page duk rents
+    0:20
+    0:20
+    total 1:10
+    """
+  expected = """
+    Page           Adds up to  Written total  Result
+    1          3 duk 5 1/4 zł    3 duk 5¼ zł  agrees as filled
+    Rents, zł       3 zł 5 gr      3 zł 5 gr  agrees
+    gr              1 zł 0 gr      1 zł 0 gr  agrees
+    duk rents      1 zł 10 gr     1 zł 10 gr  agrees
+
+    Unreadable figures
+      Line 8, page 1: `? zł` is 12 zł.
+
+    No discrepancies. 1 of 1 unreadable figure filled.
+
+    """
+  with_tool(() => {
+    expect run_command("", input: named_coins + pages) == CommandResult { stdout: expected }
+  })
+}
