@@ -79,3 +79,53 @@ test outline {
 test "bytes that aren't UTF-8 are refused" {
   expect parse(concat(["\nunit z", [u8(0xb3)]])) fails BadLine { number: 2, .. }
 }
+
+// A word on a page line, and the coin that it names there. `talar` is only declared further down.
+table Word | text: Str | unit: Unit? {
+  folio    | "2"       | none
+  rents    | "Rents,"  | none
+  later    | "talar"   | none
+  zloty    | "zł"      | 0
+  capitals | "ZŁ"      | 0
+  grosze   | "gr"      | 1
+  ducat    | "duk"     | 2
+  denar    | "den"     | 3
+  alias    | "Denar"   | 3
+}
+
+type Words = List<Word> where 1 <= it.size <= 3
+
+fn spell(words: [Word]) -> Text { words.map(word => word.text).join(" ") }
+
+// Reads a page line as line 7, after a page in złoty and grosze. Gives its page's name and columns.
+fn second_page(words: Str, remark: u8) -> Text {
+  ending = ["", "  # in zł", " | rents in gr"][remark % 3]
+  text = "unit den denar\npage 1 in zł gr\npage {words}{ending}\nunit talar\n1 gr"
+  book = parse(coins + text) catch e { return "{e.number}: {e.message.cut(',').0}" }
+  "[{book.pages[0].name}] {book.pages[0].columns}"
+}
+
+const lacks_in = "7: this page's name ends in a coin"
+
+test "a page that's given columns gets them, or is refused if its `in` is forgotten" (
+  name: Words,
+  drawn: Words,
+  remark: u8,
+) {
+  var columns = List<Word>()
+  for word in drawn {
+    if word.unit is not none and columns.all(other => other.unit != word.unit) {
+      columns.push(word)
+    }
+  }
+
+  if columns.is_empty() { return }
+  expect second_page("{spell(name)} in {spell(columns)}", remark)
+    == "[{spell(name)}] {columns.filter_map(word => word.unit)}"
+  expect second_page("{spell(name)} {spell(columns)}", remark) == lacks_in
+}
+
+test "any other name keeps the columns of the page before" (name: Words, remark: u8) {
+  if name.size > 1 and name[name.size - 1].unit is not none { return }
+  expect second_page(spell(name), remark) == "[{spell(name)}] [0, 1]"
+}
