@@ -8,9 +8,6 @@
 - **Should a wrong base be noted in a sum that has an open figure?** `1?:25` and `3:17` with a total
   of `17:2` is a discrepancy, and carrying at 20 would explain it if the blot hid 12. A base is only
   looked for once the error's size is known, since a blot lets more bases fit by chance.
-- **Should a page's name be allowed to end in coins?** `page 2 duk zł`, which lacks its `in`, is a
-  page of that name with the last page's columns. It could be refused, along with a real name such
-  as `page Rents, zł`.
 
 ## Rules that must always hold
 1. No fraction of a coin is ever dropped, however large or awkward the amounts.
@@ -23,6 +20,8 @@
 5. An error carried through later pages is reported once, where it began.
 6. A wrong base is only named if carrying at that base gives just what was written.
 7. A line that can't be understood stops the audit. It's never skipped.
+8. A page that's given a name and columns is never audited in other columns, even if its `in` is
+   forgotten.
 
 ## Other rules
 - A page whose columns change in value is added by worth. Each line, and the total too, is valued in
@@ -41,6 +40,8 @@
 - Dates are written in full, and can't have unreadable digits. Every fourth year may have a leap day,
   so a book can be in either calendar, but its rates have to be in the same one.
 - A fraction in a figure is less than 1, so `71/2` is refused.
+- A page's columns are the words after the last `in` on its line, so a name may have an `in` too. A
+  coin that's only declared further down isn't a column, and counts as any other word of a name.
 - A page with no lines is passed over, and a sum is carried past it.
 - `brought` on the book's first page is an opening balance, and isn't checked.
 - A total's coins are valued afresh on the date of the `brought` line, so a true copy always agrees.

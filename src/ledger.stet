@@ -122,6 +122,11 @@ fn Reader.open_page(edit self, number: Int, words: [Str]) {
 
       columns.push(unit)
     }
+  } else if words.size > 1 and @ledger.coinage.find(words[words.size - 1]) is not none {
+    // These may be columns that have lost their `in`.
+    fail Mistake {
+      message: "this page's name ends in a coin, so give its columns after `in`, as in `page 12r in zł gr`",
+    }
   } else {
     previous = @ledger.pages.last()
       else fail Mistake { message: "the first page needs its columns, as in `page 12r in zł gr`" }

@@ -68,6 +68,7 @@ test outline {
   "page"                         => "5: expected a page's name and its columns, as in `page 12r in zł gr`"
   "page 1 in"                    => "5: expected a page's name and its columns, as in `page 12r in zł gr`"
   "page 1"                       => "5: the first page needs its columns, as in `page 12r in zł gr`"
+  "page 1 zł gr"                 => "5: this page's name ends in a coin, so give its columns after `in`, as in `page 12r in zł gr`"
   "page 1 in zł zł"              => "5: the page has two columns for `zł`"
   "3 zł"                         => "5: expected a line that begins with `unit`, `rate` or `page`"
   "page 1 in zł\n3\nbrought 3"   => "7: `brought` has to be the first line of its page"
