@@ -291,3 +291,74 @@ test "a page may still have a coin in its name" with scenarios {
     expect run_command("", input: named_coins + pages) == CommandResult { stdout: expected }
   })
 }
+
+// The ducat is 502 1/2 gr, and the first entry is on line 7.
+fn expect_in_grosze(lines: Str, exit_code: u8, stdout: Str) {
+  with_tool(() => {
+    expect run_command("", input: named_coins + "page 1 in duk gr\n" + lines)
+      == CommandResult { exit_code, stdout }
+  })
+}
+
+test "a figure with two runs of ? isn't filled above its base" with scenarios {
+  expected = """
+    Page      Adds up to  Written total  Result
+    1     1 duk 2 1/2 gr   0 duk ?0? gr  see line 9
+
+    Discrepancies
+      Line 9, page 1: the total agrees with no reading of the unreadable figures.
+        `?0? gr` on line 9 would have to be 505.
+
+    Unreadable figures
+      Line 9, page 1: `?0? gr` is left open, because of the discrepancy on line 9.
+
+    1 discrepancy. 0 of 1 unreadable figure filled.
+
+    """
+  expect_in_grosze("0:300\n0:205\ntotal 0:?0?\n", 1, expected)
+}
+
+test "nor does a value above its base keep it open" with scenarios {
+  expected = """
+    Page      Adds up to  Written total  Result
+    1     1 duk 8 1/2 gr    1 duk 8½ gr  agrees as filled
+
+    Unreadable figures
+      Line 7, page 1: `?0? gr` is 502 gr.
+      Line 8, page 1: `0? gr` is 9 gr.
+
+    No discrepancies. 2 of 2 unreadable figures filled.
+
+    """
+  expect_in_grosze("0:?0?\n0:0?\ntotal 1:8½\n", 0, expected)
+}
+
+test "its last digit is only held down where its first is at its highest" with scenarios {
+  expected = """
+    Page    Adds up to  Written total  Result
+    1     0 duk 502 gr   0 duk ?0? gr  agrees as filled
+    2     0 duk 409 gr   0 duk ?0? gr  agrees as filled
+
+    Unreadable figures
+      Line 9, page 1: `?0? gr` is 502 gr.
+      Line 13, page 2: `?0? gr` is 409 gr.
+
+    No discrepancies. 2 of 2 unreadable figures filled.
+
+    """
+  expect_in_grosze("0:300\n0:202\ntotal 0:?0?\npage 2\n0:300\n0:109\ntotal 0:?0?\n", 0, expected)
+}
+
+test "it isn't held down if its lowest reading is already above its base" with scenarios {
+  expected = """
+    Page    Adds up to  Written total  Result
+    1     2 duk 100 gr  0 duk 1?0? gr  agrees as filled
+
+    Unreadable figures
+      Line 10, page 1: `1?0? gr` is 1105 gr.
+
+    No discrepancies. 1 of 1 unreadable figure filled.
+
+    """
+  expect_in_grosze("0:500\n0:500\n0:105\ntotal 0:1?0?\n", 0, expected)
+}
