@@ -374,3 +374,15 @@ test "an open total before the first error doesn't stop a correction" {
   pages = "page 1 in duk zł\n1765-01-01 2:?\ntotal 2:?\npage 2\n1767-01-01 brought\n0:?\ntotal 2:9\ntotal 2:10"
   expect findings(pages).contains("without the errors is 2 duk 9 zł.")
 }
+
+test "a value above its base doesn't make two errors into one" {
+  start = "page 1 in duk gr\n1767-01-01 0:?0?\ntotal 0:50\n"
+  expect findings(start + "total 502 gr").contains("1 discrepancy.")
+  expect findings(start + "total 503 gr").contains("2 discrepancies.")
+}
+
+test "a copied figure with two runs of ? is held below its total's base" {
+  first = "page 1 in duk gr\n1765-01-01 0:505\ntotal 0:505\npage 2\n1767-01-01 brought 0:?0?"
+  expect findings(first).contains("`?0? gr` is 505 gr.")
+  expect findings(first.replace("1765", "1767")).contains("would have to be 505.")
+}
