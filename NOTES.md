@@ -1,10 +1,6 @@
 # Notes
 
 ## Open questions about the spec
-- **Should every digit of a figure be held below its base?** A figure stays below its base, but one
-  with readable digits is to be read as it always was, and there only the first run of `?` is held
-  down. So with 502 1/2 gr to the ducat, `?0? gr` can be anything up to 509, and may be filled as 506
-  where `? gr` would be a discrepancy. It's left that way.
 - **Should a wrong base be noted in a sum that has an open figure?** `1?:25` and `3:17` with a total
   of `17:2` is a discrepancy, and carrying at 20 would explain it if the blot hid 12. A base is only
   looked for once the error's size is known, since a blot lets more bases fit by chance.
@@ -22,6 +18,7 @@
 7. A line that can't be understood stops the audit. It's never skipped.
 8. A page that's given a name and columns is never audited in other columns, even if its `in` is
    forgotten.
+9. A value that a figure's base rules out never counts as fitting, whichever of its digits are lost.
 
 ## Other rules
 - A page whose columns change in value is added by worth. Each line, and the total too, is valued in
@@ -60,8 +57,8 @@
   the last of them, with the line from which the error may date.
 - No figure in a discrepancy's sums is filled. One that's filled from a balance next to a discrepancy
   comes with a warning.
-- A figure with unreadable digits doesn't begin with 0 unless the 0 is written. If its readable
-  digits already pass its column's base, as in `4? gr`, it isn't held below the base.
+- A figure with unreadable digits doesn't begin with 0 unless the 0 is written. If its lowest
+  reading is already at its column's base or above, as in `4? gr`, it isn't held below the base.
 - For the fractions that a `?` may hide, a coin is used wherever an amount has a figure for it, even
   0, at its worth on that line's date. A total's coins count again on the date that they're brought,
   and a page's columns count on the date of its last line. A coin that's only declared or given a

@@ -5,6 +5,7 @@
 // each other are a discrepancy, and the rest of the run is solved without them.
 part proofs/audit
 
+import ./ceiling { are_above }
 import ./deduce { Deduction }
 import ./exact
 import ./interval { Interval }
@@ -77,11 +78,13 @@ spec fn Discrepancy.is_true_of(self, account: Account) -> Bool {
     }
 }
 
-// Some reading makes the checks hold, and every such reading has the settled values.
+// Some reading makes the checks hold with its figures below their bases, and every such reading has
+// the settled values.
 pub spec fn Solved.is_true_of(self, account: Account) -> Bool {
   opaque
   fitting = @deduction.fitting
   account.holds(@start, @end, fitting)
+    and are_above(account.ceilings, fitting)
     and (every unknown, value in fitting {
       account.gaps.get(unknown) is some(gap) and gap.holds(value.value())
     })
@@ -204,11 +207,13 @@ fn Auditor.contradict(self, start: Size, end: Size) -> Bool {
 
 fn Auditor.can_hold(self, excesses: [Linear], limits: Ranges) -> Bool? {
   claim if result == false {
-    every values: Values { not search.fits(values, excesses, limits) }
+    every values: Values { not search.fits(values, excesses, limits, @account.ceilings) }
   }
 
   var budget = @budget(excesses)
-  some(deduce.can_hold(excesses, limits, edit budget)) catch OutOfSteps(_) { none }
+  some(deduce.can_hold(excesses, limits, @account.ceilings, edit budget)) catch OutOfSteps(_) {
+    none
+  }
 }
 
 // The usual budget is a few seconds of work, and a little more for each unknown.
@@ -220,7 +225,7 @@ fn Auditor.budget(self, excesses: [Linear]) -> Budget {
 fn Auditor.deduction(self, start: Size, end: Size) -> Deduction? {
   excesses = @excesses[start..end]
   var budget = @budget(excesses)
-  deduce.deduce(excesses, @limits, edit budget) catch OutOfSteps(_) { none }
+  deduce.deduce(excesses, @limits, @account.ceilings, edit budget) catch OutOfSteps(_) { none }
 }
 
 fn Auditor.solve(self, edit audit: Audit, start: Size, end: Size) {

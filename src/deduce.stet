@@ -1,5 +1,6 @@
 // Works out which unknowns of some sums can have only one value.
 import big { Integer }
+import ./ceiling { Ceilings, are_above }
 import ./interval { Interval }
 import ./linear { Linear, Unknown, Values, agrees, value_in }
 import ./search { Budget, OutOfSteps, Ranges, fits, is_within, solves }
@@ -28,19 +29,25 @@ fn ranges_for(sums: [Linear], limits: Ranges) -> Ranges {
   ranges
 }
 
-pub fn can_hold(sums: [Linear], limits: Ranges, edit budget: Budget) -> Bool {
+pub fn can_hold(sums: [Linear], limits: Ranges, ceilings: Ceilings, edit budget: Budget) -> Bool {
   claim if succeeds and not result {
-    every values: Values { not fits(values, sums, limits) }
+    every values: Values { not fits(values, sums, limits, ceilings) }
   }
 
-  search.find(sums, ranges_for(sums, limits), edit budget) is not none
+  search.find(sums, ranges_for(sums, limits), ceilings, edit budget) is not none
 }
 
 // Returns none if the sums can't all hold, and fails if even that can't be told. It's quickest if
 // sums that share an unknown are next to each other.
-pub fn deduce(sums: [Linear], limits: Ranges, edit budget: Budget) -> Deduction? {
+pub fn deduce(
+  sums: [Linear],
+  limits: Ranges,
+  ceilings: Ceilings,
+  edit budget: Budget,
+) -> Deduction? {
   claim if succeeds and result is some(found) {
     solves(found.fitting, sums)
+      and are_above(ceilings, found.fitting)
       and agrees(found.fitting, found.settled)
       and every unknown, value in found.fitting {
         limits.get(unknown) is some(range) and range.holds(value.value())
@@ -49,18 +56,18 @@ pub fn deduce(sums: [Linear], limits: Ranges, edit budget: Budget) -> Deduction?
 
   // Whatever values fit, they give each settled unknown the value that was found.
   claim every values: Values {
-    if succeeds and fits(values, sums, limits) {
+    if succeeds and fits(values, sums, limits, ceilings) {
       result is some(found) and agrees(values, found.settled)
     }
   }
 
-  ranges = try search.narrow(sums, ranges_for(sums, limits), edit budget)
-  var found = Deduction { fitting: try search.find(sums, ranges, edit budget) }
+  ranges = try search.narrow(sums, ranges_for(sums, limits), ceilings, edit budget)
+  var found = Deduction { fitting: try search.find(sums, ranges, ceilings, edit budget) }
   spec (fitting, narrowed) = (found.fitting, ranges)
-  var inquiry = Inquiry { sums, ranges, spans: spans_of(sums) }
+  var inquiry = Inquiry { sums, ranges, ceilings, spans: spans_of(sums) }
   for unknown in inquiry.spans.keys() {
     invariant every values: Values {
-      if fits(values, sums, narrowed) {
+      if fits(values, sums, narrowed, ceilings) {
         is_within(values, inquiry.ranges) and agrees(values, found.settled)
       }
     }
@@ -111,7 +118,7 @@ fn spans_of(sums: [Linear]) -> Map<Unknown, Span> {
   spans
 }
 
-type Inquiry { sums: [Linear], ranges: Ranges, spans: Map<Unknown, Span> }
+type Inquiry { sums: [Linear], ranges: Ranges, ceilings: read Ceilings, spans: Map<Unknown, Span> }
 
 fn Inquiry.span(self, unknown: Unknown) -> Span {
   @spans.get(unknown) else panic("every unknown is in a sum")
@@ -123,7 +130,9 @@ fn Inquiry.span(self, unknown: Unknown) -> Span {
 fn Inquiry.rival(self, unknown: Unknown, fitting: Values, edit budget: Budget) -> Values? {
   claim if succeeds and result is none and is_within(fitting, @ranges) {
     every values: Values {
-      if fits(values, @sums, @ranges) { value_in(values, unknown) == value_in(fitting, unknown) }
+      if fits(values, @sums, @ranges, @ceilings) {
+        value_in(values, unknown) == value_in(fitting, unknown)
+      }
     }
   }
 
@@ -134,7 +143,7 @@ fn Inquiry.rival(self, unknown: Unknown, fitting: Values, edit budget: Budget) -
     var ranges = ranges_for(sums, @ranges)
 
     // If these sums allow no other value even with the rest ignored, then nothing does.
-    changes = try differing(sums, ranges, unknown, fitting, edit budget)
+    changes = try differing(sums, ranges, @ceilings, unknown, fitting, edit budget)
     if changes.all((other, _) => @is_within(other, near)) { return changes }
 
     // Those changes would upset a sum further off, so try again with its unknowns held still.
@@ -142,7 +151,10 @@ fn Inquiry.rival(self, unknown: Unknown, fitting: Values, edit budget: Budget) -
       if not @is_within(other, near) { ranges[other] = interval.only(value_of(fitting, other)) }
     }
 
-    if differing(sums, ranges, unknown, fitting, edit budget) is some(local) { return local }
+    if differing(sums, ranges, @ceilings, unknown, fitting, edit budget) is some(local) {
+      return local
+    }
+
     near = Span {
       start: max(near.start - sums.size, 0),
       end: min(near.end + sums.size, @sums.size),
@@ -159,21 +171,24 @@ fn Inquiry.is_within(self, unknown: Unknown, near: Span) -> Bool {
 fn differing(
   sums: [Linear],
   ranges: Ranges,
+  ceilings: Ceilings,
   unknown: Unknown,
   fitting: Values,
   edit budget: Budget,
 ) -> Values? {
   claim if succeeds and result is none {
     every values: Values {
-      if fits(values, sums, ranges) { value_in(values, unknown) == value_in(fitting, unknown) }
+      if fits(values, sums, ranges, ceilings) {
+        value_in(values, unknown) == value_in(fitting, unknown)
+      }
     }
   }
 
   value = value_of(fitting, unknown)
   below = Interval { low: none, high: value.sub_int(1) }
   above = Interval { low: value.add_int(1), high: none }
-  var values = try (find_within(below, sums, ranges, unknown, edit budget)
-    else find_within(above, sums, ranges, unknown, edit budget))
+  var values = try (find_within(below, sums, ranges, ceilings, unknown, edit budget)
+    else find_within(above, sums, ranges, ceilings, unknown, edit budget))
   values.retain((other, found) => found != value_of(fitting, other))
   values
 }
@@ -182,12 +197,13 @@ fn find_within(
   side: Interval,
   sums: [Linear],
   ranges: Ranges,
+  ceilings: Ceilings,
   unknown: Unknown,
   edit budget: Budget,
 ) -> Values? {
   claim if succeeds and result is none {
     every values: Values {
-      not (fits(values, sums, ranges) and side.holds(value_in(values, unknown)))
+      not (fits(values, sums, ranges, ceilings) and side.holds(value_in(values, unknown)))
     }
   }
 
@@ -195,7 +211,7 @@ fn find_within(
   if range.is_empty() { return none }
   var narrowed = copy ranges
   restrict(edit narrowed, unknown, range)
-  search.find(sums, narrowed, edit budget)
+  search.find(sums, narrowed, ceilings, edit budget)
 }
 
 fn restrict(edit ranges: Ranges, unknown: Unknown, take range: Interval) {

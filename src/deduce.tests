@@ -11,7 +11,7 @@ fn limits_to(count: Size, high: Int?) -> Ranges {
 fn compare(system: System, steps: Int, is_enough: Bool) {
   solutions = system.solutions()
   var budget = Budget { steps }
-  deduction = deduce(system.sums(), limits_to(4, 3), edit budget) catch _ {
+  deduction = deduce(system.sums(), limits_to(4, 3), Ceilings(), edit budget) catch _ {
     expect not is_enough
     return
   }
@@ -60,6 +60,7 @@ test "running out of steps never settles an unknown wrongly" (system: System, st
 
 test "unknowns that can rise together without end aren't settled" {
   var budget = Budget { steps: 1000 }
-  found = deduce([sum_of(-3, [1, -1])], limits_to(2, none), edit budget) else panic("it holds")
+  found = deduce([sum_of(-3, [1, -1])], limits_to(2, none), Ceilings(), edit budget)
+    else panic("it holds")
   expect found.settled.is_empty() and found.rivals.size == 2
 }

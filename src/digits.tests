@@ -1,5 +1,5 @@
-// Audits one sum of two figures that have lost any of their digits, under any base, and compares
-// the report with trying every reading. It counts in half grosze, and shares nothing with the
+// Audits one sum of figures that have lost any of their digits, under any base, and compares the
+// report with their readings. It counts in half grosze, and shares nothing with the
 // program.
 import ./ledger
 import ./report
@@ -86,6 +86,15 @@ table Role | lines: Str                | sign: Int {
   total    | "A\nN\ntotal B"           | -1
 }
 
+fn audited(base: Base, lines: Str) -> report.Report {
+  text = "unit duk\nunit gr\nrate 1 duk = {spell(base.halves())} gr\npage 1 in duk gr\n{lines}"
+  report.write(ledger.parse(text), effort: 1)
+}
+
+fn said_of_figures(found: report.Report) -> List<Str> {
+  (found.text.cut_text("Unreadable figures\n").1 else "").lines()
+}
+
 // Checks what the report says of a figure, given each value that it has in a fitting reading.
 fn expect_said(item: Str, fitting: [Int]) {
   said = item.cut_text("` is ").1 else panic("it's about a figure")
@@ -113,12 +122,39 @@ test "a value fits just if the whole figure is below its base, whichever digits 
     .replace("A", "0:{first.text(base)}")
     .replace("B", "0:{second.text(base)}")
     .replace("N", "{spell(if role is :brought | :total { -sum } else { sum })} gr")
-  text = "unit duk\nunit gr\nrate 1 duk = {spell(base.halves())} gr\npage 1 in duk gr\n{lines}"
-  found = report.write(ledger.parse(text), effort: 1)
+  found = audited(base, lines)
   expect found.is_sound == not fitting.is_empty()
   if fitting.is_empty() { return }
 
-  items = (found.text.cut_text("Unreadable figures\n").1 else "").lines()
+  items = said_of_figures(found)
   expect_said(items[0], fitting)
   expect_said(items[1], fitting.map(value => role.sign * (sum - value)))
+}
+
+type Stains = List<Stain> where 1 <= it.size <= 12
+
+// With many such figures in a sum, the search also reasons about each as a whole.
+test "figures are filled if their total needs each at its highest, and can't make any more" (
+  base: Base,
+  stains: Stains,
+  excess: Digit,
+) {
+  highest = stains.map(stain => stain.readings(base).max() else panic("it has a reading"))
+  entries = stains.map(stain => "0:{stain.text(base)}\n").join("")
+  found = audited(base, "{entries}total {spell(highest.sum())} gr")
+  for at, value in highest { expect_said(said_of_figures(found)[at], [value]) }
+  expect not audited(base, "{entries}total {spell(highest.sum() + 2 * (1 + excess))} gr").is_sound
+}
+
+test "a sum of many such figures, with any of their values, gets no discrepancy" (
+  base: Base,
+  stains: [Stain; 9],
+) {
+  values = stains.map(stain => {
+    choices = stain.readings(base).reversed()
+    choices[stain.choice % choices.size]
+  })
+
+  entries = stains.map(stain => "0:{stain.text(base)}\n").join("")
+  expect audited(base, "{entries}total {spell(values.sum())} gr").is_sound
 }

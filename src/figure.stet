@@ -67,9 +67,13 @@ fn parse_fraction(text: Str) -> Ratio? {
 
 fn power_of_ten(exponent: Size) -> Integer { Integer.from_int(10).pow(exponent) }
 
+pub fn any_whole() -> Gap {
+  Gap { place: ratio.of(1), low: Integer.from_int(0), high: none }
+}
+
 fn find_gaps(digits: Str) -> List<Gap> {
   zero = Integer.from_int(0)
-  if digits == "?" { return [Gap { place: ratio.of(1), low: zero, high: none }] }
+  if digits == "?" { return [any_whole()] }
 
   var gaps = List<Gap>(), at = 0
   while at < digits.size {
@@ -122,9 +126,9 @@ fn Figure.lowest(self) -> Ratio {
   value
 }
 
-// Returns the figure with its first gap narrowed, to keep it below `base`. If the digits that can
-// be read already put it at `base` or above, the clerk plainly didn't carry, and it's left as it
-// is.
+// Returns the figure with its first gap narrowed, to keep it below `base`. With later gaps it may
+// still straddle that. If the digits that can be read already put it at `base` or above, the clerk
+// plainly didn't carry, and it's left as it is.
 pub fn Figure.kept_below(self, base: Ratio) -> Figure {
   spec least = exact_lowest(@legible, @gaps)
   spec is_held = not @gaps.is_empty() and least.is_below(base.value())
@@ -159,4 +163,15 @@ pub fn Figure.kept_below(self, base: Ratio) -> Figure {
   highest = first.low.add(base.sub(lowest).steps_below(first.place))
   if first.high is some(high) and high.compare(highest) <= 0 { return self }
   Figure { ..self, gaps: [Gap { ..first, high: highest }] + @gaps[1..] }
+}
+
+// Says that the figure's gaps allow both values below `base` and values that aren't.
+pub fn Figure.straddles(self, base: Ratio) -> Bool {
+  var highest = copy @legible
+  for gap in @gaps {
+    high = gap.high else return @lowest().is_below(base)
+    highest = highest.add(gap.place.mul(ratio.whole(high)))
+  }
+
+  not highest.is_below(base) and @lowest().is_below(base)
 }

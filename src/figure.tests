@@ -47,3 +47,22 @@ test read_below {
   "45", 30, 1   => "45"
   "?4?", 240, 1 => "40 + 100 x 1..1 + 1 x 0..9"
 }
+
+fn needs_a_ceiling(text: Str, top: Int, bottom: Int) -> Bool {
+  base = ratio.of(top).div(ratio.of(bottom))
+  (parse(text) else panic("it's a figure")).kept_below(base).straddles(base)
+}
+
+test needs_a_ceiling {
+  "?0?", 1005, 2  => true
+  "?0?", 509, 1   => true
+  "?0?", 510, 1   => false
+  "?0?½", 1019, 2 => true
+  "?0?", 500, 1   => false
+  "?0?", 101, 1   => true
+  "?0?", 100, 1   => false
+  "1?0?", 1005, 2 => false
+  "50?", 1005, 2  => false
+  "?", 1005, 2    => false
+  "?¾", 1, 2      => false
+}

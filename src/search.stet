@@ -4,6 +4,8 @@
 // runs out.
 part proofs/search
 
+import big { Integer }
+import ./ceiling { Ceilings, all_above, are_above, leave_room }
 import ./equation { Candidates, Equation, admits, candidates_for }
 import ./exact
 import ./interval { Interval }
@@ -33,28 +35,31 @@ pub spec fn is_within(values: Values, ranges: Ranges) -> Bool {
   every unknown, range in ranges { range.holds(value_in(values, unknown)) }
 }
 
-pub spec fn fits(values: Values, sums: [Linear], ranges: Ranges) -> Bool {
-  solves(values, sums) and is_within(values, ranges)
+pub spec fn fits(values: Values, sums: [Linear], ranges: Ranges, ceilings: Ceilings) -> Bool {
+  solves(values, sums) and is_within(values, ranges) and leave_room(ceilings, values)
 }
 
 // Returns a value for each unknown of the sums, or none if there are no such values.
-pub fn find(sums: [Linear], ranges: Ranges, edit budget: Budget) -> Values? {
+pub fn find(sums: [Linear], ranges: Ranges, ceilings: Ceilings, edit budget: Budget) -> Values? {
   claim if succeeds and result is some(values) {
     all_hold(sums, values)
-      and fits(values, sums, ranges)
+      and solves(values, sums)
+      and is_within(values, ranges)
+      and are_above(ceilings, values)
       and every unknown, _ in values { ranges.has(unknown) }
   }
 
   // Both a discrepancy and a filling rest on this.
   claim if succeeds and result is none {
-    every values: Values { not fits(values, sums, ranges) }
+    every values: Values { not fits(values, sums, ranges, ceilings) }
   }
 
-  var search = start(sums, ranges)
+  var search = start(sums, ranges, ceilings)
   if not search.run(guessing_order(sums, search.trial.candidates), edit budget) { return none }
   values = lowest(search.trial.candidates, ranges)
   if not all_hold(sums, values) { panic("the search ends with every sum at 0") }
   if not all_within(ranges, values) { panic("the search stays within the ranges") }
+  if not all_above(ceilings, values) { panic("the search keeps each figure below its base") }
   values
 }
 
@@ -79,18 +84,19 @@ fn all_within(ranges: Ranges, values: Values) -> Bool {
 }
 
 // Narrows the ranges as far as can be done without a guess. Returns none if the sums can't hold.
-pub fn narrow(sums: [Linear], ranges: Ranges, edit budget: Budget) -> Ranges? {
+pub fn narrow(sums: [Linear], ranges: Ranges, ceilings: Ceilings, edit budget: Budget) -> Ranges? {
   claim if succeeds and result is some(narrowed) {
     every unknown, _ in narrowed { ranges.has(unknown) }
   }
 
   claim every values: Values {
     if succeeds {
-      fits(values, sums, ranges) == (result is some(narrowed) and fits(values, sums, narrowed))
+      fits(values, sums, ranges, ceilings)
+        == (result is some(narrowed) and fits(values, sums, narrowed, ceilings))
     }
   }
 
-  var search = start(sums, ranges)
+  var search = start(sums, ranges, ceilings)
   if not search.propagate(edit budget) { return none }
   drawn_in(ranges, search.trial.candidates)
 }
@@ -128,14 +134,29 @@ type Search {
   // The equations that may have more to say, since one of their unknowns has lost candidates.
   pending: Deque<Size>,
   is_pending: List<Bool>,
+  // The rooms that are in just one equation, so that nothing is gained by narrowing them.
+  spare: Set<Unknown>,
 }
 
-fn start(sums: [Linear], ranges: Ranges) -> Search {
+fn start(sums: [Linear], ranges: Ranges, ceilings: Ceilings) -> Search {
   claim every values: Values {
-    if fits(values, sums, ranges) { result.may_find(values) }
+    if fits(values, sums, ranges, ceilings) { result.may_find(values) }
   }
 
-  equations = equations_for(sums)
+  var equations = equations_for(sums), candidates = candidates_in(ranges), spare = Set<Unknown>()
+  held = ranges.keys().filter(unknown => ceilings.has(unknown))
+  for first in held {
+    equations.push(equation.of(ceilings[first].sum))
+    candidates[ceilings[first].room] =
+      progression.of(Interval { low: Integer.from_int(0), high: none })
+  }
+
+  if held.size >= many_ceilings {
+    equations.push(equation.of(in_rooms(end_to_end(sums), held, ceilings)))
+  } else {
+    for first in held { spare.add(ceilings[first].room) }
+  }
+
   var uses_of = Map<Unknown, List<Size>>(), pending = Deque<Size>()
   for at, each_equation in equations {
     for term in each_equation.terms { uses_of.get_or_insert(term.unknown, []).push(at) }
@@ -143,7 +164,7 @@ fn start(sums: [Linear], ranges: Ranges) -> Search {
   }
 
   is_pending = List.filled(equations.size, true)
-  Search { equations, uses_of, trial: Trial(candidates_in(ranges)), pending, is_pending }
+  Search { equations, uses_of, trial: Trial(candidates), pending, is_pending, spare }
 }
 
 fn equations_for(sums: [Linear]) -> List<Equation> {
@@ -186,6 +207,29 @@ fn end_to_end(sums: [Linear]) -> Linear {
   }
 
   combined
+}
+
+// A total may need most of its figures to be near their bases. With fewer figures than this, that's
+// quicker to find out digit by digit than from their rooms.
+const many_ceilings = 8
+
+// Restates a sum with each figure's room in place of its digits. `held` has their first unknowns.
+fn in_rooms(sum: Linear, held: [Unknown], ceilings: Ceilings) -> Linear {
+  claim every values: Values {
+    if sum.at(values) == exact.whole(0) and leave_room(ceilings, values) {
+      result.at(values) == exact.whole(0)
+    }
+  }
+
+  var restated = copy sum
+  for first in held {
+    multiple = sum.factor_of(first).div(ceilings[first].sum.factor_of(first)).neg()
+    restated.add_multiple(ceilings[first].sum, multiple)
+    proof exact.identities(multiple.value())
+    proof exact.wholes(0, 0)
+  }
+
+  restated
 }
 
 // The smallest coins come first, as in adding by hand, and the unbounded figures come last.
@@ -318,6 +362,7 @@ fn Search.propagate(edit self, edit budget: Budget) -> Bool {
     budget.spend(@equations[at].terms.size + 1)
     changes = @equations[at].narrow(@trial.candidates) else return false
     for (unknown, left) in take changes {
+      if @spare.has(unknown) { continue }
       if left.last is none and left.step == candidates_for(@trial.candidates, unknown).step {
         rises.increment(unknown)
         if rises.get(unknown) is some(count) and count > max_rises { continue }

@@ -6,7 +6,7 @@ fn find_within(sums: [Linear], high: Int?) -> Values? {
     for unknown, _ in sum.factors { ranges[unknown] = up_to(high) }
   }
 
-  find(sums, ranges, edit budget)
+  find(sums, ranges, Ceilings(), edit budget)
 }
 
 test "the search finds values just when trying them all does" (system: System) {
@@ -46,5 +46,5 @@ test "sums that would raise an unbounded unknown in turn for ever are seen not t
     ranges[unknown] = up_to(if unknown is 2 | 4 { 1 } else { none })
   }
 
-  expect find(sums, ranges, edit budget) is none
+  expect find(sums, ranges, Ceilings(), edit budget) is none
 }

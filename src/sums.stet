@@ -9,10 +9,11 @@
 part proofs/sums
 
 import ./amount { Amount, Term }
+import ./ceiling { Ceiling, Ceilings, leave_room }
 import ./coinage { Coinage, Exchange, Tariff, Unit }
 import ./columns { Column }
 import ./exact { Fraction }
-import ./figure { Figure, Gap }
+import ./figure { Gap }
 import ./ledger { BadLine, Ledger, Line, Page }
 import ./linear { Linear, Unknown, Values, value_in }
 import ./ratio { Ratio }
@@ -61,13 +62,14 @@ pub fn Blank.first_unknown(self) -> Unknown {
 }
 
 // A run of pages, each of which brings forward the sum of the one before. `handovers` has an item
-// for each page but the last, and `gaps` has one for each unknown.
+// for each page but the last, and `gaps` has one for each unknown, even a ceiling's room.
 pub data Account {
   pages: List<PageSum> = [],
   handovers: List<Handover> = [],
   checks: List<Check> = [],
   blanks: List<Blank> = [],
   gaps: List<Gap> = [],
+  ceilings: Ceilings = Map(),
 }
 
 // The balance may have been carried in its page's columns, or in its own.
@@ -141,9 +143,10 @@ pub spec fn Account.holds(self, start: Int, end: Int, values: Values) -> Bool {
   }
 }
 
-// Says that each unknown has a value that its blot could hide.
+// Says that each unknown has a value that its blot could hide, with the rest of its figure.
 pub spec fn Account.allows(self, values: Values) -> Bool {
-  every unknown, gap in @gaps { gap.holds(value_in(values, unknown)) }
+  leave_room(@ceilings, values)
+    and every unknown, gap in @gaps { gap.holds(value_in(values, unknown)) }
 }
 
 pub fn Account.blank_of(self, unknown: Unknown) -> read Blank {
@@ -459,18 +462,13 @@ fn Tally.add(edit self, take value: Linear, counts: Counts, page: Page) {
   }
 }
 
-// Gives each run of unreadable digits in the amount an unknown.
 fn Clerk.count_coins(edit self, written: Amount, line: Line, page: Page) -> Counts {
   var counts = Counts()
   for term in written.terms {
-    var value = linear.of(term.figure.legible)
-    if not term.figure.gaps.is_empty() {
-      for gap in @in_context(term, written, line, page).gaps {
-        value.add_unknown(@account.gaps.size, gap.place)
-        @account.gaps.push(gap)
-      }
-
-      @account.blanks.push(Blank { line, page: @account.pages.size, term, value })
+    value = if term.figure.gaps.is_empty() {
+      linear.of(term.figure.legible)
+    } else {
+      @add_blank(term, written, line, page)
     }
 
     counts.push((term.unit, if written.is_negative { value.times(ratio.of(-1)) } else { value }))
@@ -479,22 +477,42 @@ fn Clerk.count_coins(edit self, written: Amount, line: Line, page: Page) -> Coun
   counts
 }
 
-// Returns the figure with the values that it can have where it stands. Only the page's smallest
-// coin can have a hidden fraction, and a figure is less than one coin of the nearest larger column
-// that its amount has a figure in.
-fn Clerk.in_context(edit self, term: Term, written: Amount, line: Line, page: Page) -> Figure {
-  position = page.columns.find(term.unit) else return term.figure
+// Gives each run of unreadable digits an unknown, with the values that it can have where it stands,
+// and returns the figure's value. Only the page's smallest coin can have a hidden fraction.
+fn Clerk.add_blank(edit self, term: Term, written: Amount, line: Line, page: Page) -> Linear {
+  base = @base_of(term, written, line, page)
   unbounded = if term.unit == smallest_coin(page) {
     term.figure.in_steps_of(@grains[@account.pages.size])
   } else {
     term.figure
   }
 
-  larger = page.columns[..position].last_where(
-    unit => written.terms.any(other => other.unit == unit)
-  ) else return unbounded
+  blotted = if base is some(limit) { unbounded.kept_below(limit) } else { unbounded }
+  first = @account.gaps.size
+  var value = linear.of(blotted.legible)
+  for gap in blotted.gaps { value.add_unknown(@add_gap(gap), gap.place) }
+  if base is some(limit) and blotted.straddles(limit) {
+    room = @add_gap(figure.any_whole())
+    @account.ceilings[first] = Ceiling(value, limit, room)
+  }
+
+  @account.blanks.push(Blank { line, page: @account.pages.size, term, value })
+  value
+}
+
+fn Clerk.add_gap(edit self, take gap: Gap) -> Unknown {
+  @account.gaps.push(gap)
+  @account.gaps.size - 1
+}
+
+// An unreadable figure is less than one coin of the nearest larger column that its amount has a
+// figure in.
+fn Clerk.base_of(edit self, term: Term, written: Amount, line: Line, page: Page) -> Ratio? {
+  position = try page.columns.find(term.unit)
+  larger =
+    try page.columns[..position].last_where(unit => written.terms.any(other => other.unit == unit))
   base = @rate(larger, term.unit, line)
-  unbounded.kept_below(@base_before_fall(larger, term.unit, base, line) else base)
+  @base_before_fall(larger, term.unit, base, line) else base
 }
 
 // A sum that's brought may be a copy of the total before it. Returns the base that a coin had in

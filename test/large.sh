@@ -52,3 +52,15 @@ awk 'BEGIN {
 }' > book
 expect_summary '0: No discrepancies. 10,000 of 10,000 unreadable figures filled.'
 [ "$(grep -cF '`? gr` is 29 1/2 gr.' out)" = 10000 ]
+
+# Each page has 40 figures that its total leaves no choice but to be as high as they may be.
+awk 'BEGIN {
+  print "unit duk\nunit gr\nrate 2 duk = 1005 gr"
+  for (page = 1; page <= 200; page++) {
+    print "page " page " in duk gr"
+    for (entry = 1; entry <= 40; entry++) print "0:?0?"
+    print "total " (40 * 502 + (page == 7)) " gr"
+  }
+}' > book
+expect_summary '1: 1 discrepancy. 7,960 of 8,000 unreadable figures filled.'
+[ "$(grep -cF '`?0? gr` is 502 gr.' out)" = 7960 ]
