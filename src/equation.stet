@@ -58,6 +58,19 @@ pub fn candidates_for(candidates: Candidates, unknown: Unknown) -> read Progress
   candidates.get(unknown) else panic("every unknown has its candidates")
 }
 
+// Says that the terms other than `room`'s can't come to more than the total. Their factors
+// have to be positive.
+pub fn Equation.has_room(self, room: Unknown, candidates: Candidates) -> Bool {
+  var most = Integer.from_int(0)
+  for term in @terms {
+    if term.unknown == room { continue }
+    left = candidates_for(candidates, term.unknown)
+    most = most.add(left.low.add(left.step.mul(left.last else return false)).mul(term.factor))
+  }
+
+  most.compare(@total) <= 0
+}
+
 // Returns what the term comes to at its unknown's first candidate, and what each later one adds.
 fn Term.in_positions(self, candidates: Candidates) -> (Integer, Term?) {
   claim every values: Values {
@@ -291,6 +304,9 @@ fn Owed.pay(
   }
 
   if @range.is_empty() { return none }
+
+  // Most often the other terms can make up the rest, whatever this one is.
+  if divisor_of_others.to_int() == 1 and share.covers(span) { return had }
   narrow_term(had, factor, share, @total, divisor_of_others)
 }
 

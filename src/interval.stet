@@ -19,6 +19,11 @@ pub fn Interval.has(self, number: Integer) -> Bool {
     and (@high is not some(high) or number.compare(high) <= 0)
 }
 
+// Says that the other range has two ends, and lies within this one.
+pub fn Interval.covers(self, other: Interval) -> Bool {
+  other.low is some(low) and other.high is some(high) and @has(low) and @has(high)
+}
+
 pub fn Interval.is_empty(self) -> Bool {
   claim if result {
     every x: Whole { not @holds(x.value) }
@@ -112,6 +117,7 @@ pub fn Interval.aligned(self, anchor: Integer, step: Integer) -> Interval {
 
   claim if result.low is some(low) { divides(step.value(), low.value() - anchor.value()) }
 
+  if step.to_int() == 1 { return self }
   offsets = @minus(only(anchor))
   counts = offsets.divided_by(step)
   multiples = counts.times(step)

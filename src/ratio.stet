@@ -49,6 +49,7 @@ pub fn of(number: Int) -> Ratio {
 pub fn exact_quotient(number: Integer, divisor: Integer) -> Integer {
   claim result.value() * divisor.value() == number.value()
 
+  if divisor.to_int() == 1 { return number }
   division = number.div_rem_floor(divisor) else panic("the divisor isn't 0")
   if not division.remainder.is_zero() { panic("the divisor goes in evenly") }
   division.quotient

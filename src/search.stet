@@ -134,8 +134,8 @@ type Search {
   // The equations that may have more to say, since one of their unknowns has lost candidates.
   pending: Deque<Size>,
   is_pending: List<Bool>,
-  // The rooms that are in just one equation, so that nothing is gained by narrowing them.
-  spare: Set<Unknown>,
+  // The equations of ceilings whose room is in no other, and those rooms.
+  spare_rooms: Map<Size, Unknown>,
 }
 
 fn start(sums: [Linear], ranges: Ranges, ceilings: Ceilings) -> Search {
@@ -143,9 +143,11 @@ fn start(sums: [Linear], ranges: Ranges, ceilings: Ceilings) -> Search {
     if fits(values, sums, ranges, ceilings) { result.may_find(values) }
   }
 
-  var equations = equations_for(sums), candidates = candidates_in(ranges), spare = Set<Unknown>()
+  var equations = equations_for(sums), candidates = candidates_in(ranges)
+  var spare_rooms = Map<Size, Unknown>()
   held = ranges.keys().filter(unknown => ceilings.has(unknown))
   for first in held {
+    if held.size < many_ceilings { spare_rooms[equations.size] = ceilings[first].room }
     equations.push(equation.of(ceilings[first].sum))
     candidates[ceilings[first].room] =
       progression.of(Interval { low: Integer.from_int(0), high: none })
@@ -153,8 +155,6 @@ fn start(sums: [Linear], ranges: Ranges, ceilings: Ceilings) -> Search {
 
   if held.size >= many_ceilings {
     equations.push(equation.of(in_rooms(end_to_end(sums), held, ceilings)))
-  } else {
-    for first in held { spare.add(ceilings[first].room) }
   }
 
   var uses_of = Map<Unknown, List<Size>>(), pending = Deque<Size>()
@@ -164,7 +164,7 @@ fn start(sums: [Linear], ranges: Ranges, ceilings: Ceilings) -> Search {
   }
 
   is_pending = List.filled(equations.size, true)
-  Search { equations, uses_of, trial: Trial(candidates), pending, is_pending, spare }
+  Search { equations, uses_of, trial: Trial(candidates), pending, is_pending, spare_rooms }
 }
 
 fn equations_for(sums: [Linear]) -> List<Equation> {
@@ -359,10 +359,14 @@ fn Search.propagate(edit self, edit budget: Budget) -> Bool {
     }
 
     @is_pending[at] = false
+
+    // Nothing is gained by narrowing a spare room, or by a ceiling that's out of reach.
+    spare_room = @spare_rooms.get(at)
+    if spare_room is some(room) and @equations[at].has_room(room, @trial.candidates) { continue }
     budget.spend(@equations[at].terms.size + 1)
     changes = @equations[at].narrow(@trial.candidates) else return false
     for (unknown, left) in take changes {
-      if @spare.has(unknown) { continue }
+      if unknown == spare_room { continue }
       if left.last is none and left.step == candidates_for(@trial.candidates, unknown).step {
         rises.increment(unknown)
         if rises.get(unknown) is some(count) and count > max_rises { continue }
