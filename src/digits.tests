@@ -131,7 +131,7 @@ test "a value fits just if the whole figure is below its base, whichever digits 
   expect_said(items[1], fitting.map(value => role.sign * (sum - value)))
 }
 
-type Stains = List<Stain> where 1 <= it.size <= 12
+type Stains = List<Stain> where 1 <= it.size <= 24
 
 // With many such figures in a sum, the search also reasons about each as a whole.
 test "figures are filled if their total needs each at its highest, and can't make any more" (
@@ -148,7 +148,7 @@ test "figures are filled if their total needs each at its highest, and can't mak
 
 test "a sum of many such figures, with any of their values, gets no discrepancy" (
   base: Base,
-  stains: [Stain; 9],
+  stains: [Stain; 14],
 ) {
   values = stains.map(stain => {
     choices = stain.readings(base).reversed()

@@ -211,7 +211,7 @@ fn end_to_end(sums: [Linear]) -> Linear {
 
 // A total may need most of its figures to be near their bases. With fewer figures than this, that's
 // quicker to find out digit by digit than from their rooms.
-const many_ceilings = 8
+const many_ceilings = 12
 
 // Restates a sum with each figure's room in place of its digits. `held` has their first unknowns.
 fn in_rooms(sum: Linear, held: [Unknown], ceilings: Ceilings) -> Linear {
