@@ -1,9 +1,7 @@
 # Notes
 
 ## Open questions about the spec
-- **Should a wrong base be noted in a sum that has an open figure?** `1?:25` and `3:17` with a total
-  of `17:2` is a discrepancy, and carrying at 20 would explain it if the blot hid 12. A base is only
-  looked for once the error's size is known, since a blot lets more bases fit by chance.
+None.
 
 ## Rules that must always hold
 1. No fraction of a coin is ever dropped, however large or awkward the amounts.
@@ -65,6 +63,8 @@
   rate doesn't count.
 - Between pages with different smallest coins, those fractions are converted, in both directions, at
   the rate on the date of the `brought` line.
+- A wrong base is only looked for once the error's size is known. So none is noted for `1?:25` and
+  `3:17` with a total of `17:2`, though carrying at 20 would explain it if the blot hid 12.
 - A wrong base is looked for in each single column, in all columns at once as 10 or 100, and as two
   neighbors' bases swapped. 10, 12, 20, 60, 100, the page's other bases and the ledger's own rates
   count as likely, as does what neighboring columns are worth in each other at any date. Any other
@@ -73,4 +73,7 @@
   copies a total, with nothing left to carry, has no wrong base.
 - If a page's columns add up as they stand, and only a change of rate makes its total wrong, the
   report says so.
+- A fraction that nothing else in the account makes is never tried under a blot, and nor is a figure
+  that wasn't carried, unless its readable digits show that. Either may mislead, as README.md says.
+- The search gives up after a number of steps that `--effort` sets, and says so.
 - Open figures don't change the exit code, but a sum that the search couldn't check makes it 1.
