@@ -55,7 +55,6 @@ proof fn fills_up(figure: Fraction, least: Fraction, most: Int, left: Int) {
   claim figure == least.plus(exact.whole(most - left))
 
   exact.plus_swaps(figure.minus(highest), exact.whole(left), highest)
-  exact.minus_undoes_plus(figure, highest)
   exact.identities(highest)
   exact.wholes(most - left, left)
   exact.plus_associates(least, exact.whole(most - left), exact.whole(left))

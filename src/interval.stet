@@ -127,7 +127,6 @@ pub fn Interval.aligned(self, anchor: Integer, step: Integer) -> Interval {
     }
   } by {
     n = Whole { value: exact.quotient(x.value - anchor.value(), step.value()) }
-    prove offsets.holds(n.value * step.value())
     prove counts.holds(n.value)
   }
 

@@ -151,7 +151,6 @@ pub fn Linear.given(self, known: Values) -> Linear {
 
   var rest = of(@constant)
   spec var done = 0
-  proof exact.identities(@constant.value())
   for unknown, factor in @factors {
     // What has been built so far is worth the terms that are done.
     invariant done + _rest.size() == @factors.size and every values: Values {

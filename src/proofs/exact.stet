@@ -130,24 +130,19 @@ pub proof fn identities(a: Fraction) {
 
   worth_of_product(a, a.top, a.bottom, whole(0), 0, 1)
   equal_by_worth(a.plus(whole(0)), a, a.top, a.bottom)
-  equal_by_worth(a.times(whole(1)), a, a.top, a.bottom)
   equal_by_worth(a.times(whole(0)), whole(0), 0, 1)
 }
 
 pub proof fn wholes(a: Int, b: Int) {
   claim whole(a).plus(whole(b)) == whole(a + b) and whole(a).times(whole(b)) == whole(a * b)
-
-  equal_by_worth(whole(a).plus(whole(b)), whole(a + b), a + b, 1)
 }
 
 pub proof fn minus_undoes_plus(a: Fraction, b: Fraction) {
   claim a.plus(b).minus(b) == a and a.minus(b).plus(b) == a
 
-  wholes(1, -1)
   distributes(whole(1), whole(-1), b)
   identities(a)
   identities(b)
-  times_commutes(whole(-1), b)
   plus_associates(a, b, b.negated())
   plus_swaps(a, b, b.negated())
 }
