@@ -1,30 +1,40 @@
 # Notes
 
 ## Open questions about the spec
-None.
+1. Errors on separate pages that cancel in a summary are never called a correction. Does that cover
+   a summary's *own* total, when it undoes an error that a gathered page carried into it? It's taken
+   not to: that total goes on from the error, so it's marked as a possible correction, as it would
+   be after a `brought`.
+2. If two copies in one sum are both wrong, and its total is right, neither mends it alone. So all
+   three are reported, and the total is marked as a possible correction. Should they be two strays?
 
 ## Rules that must always hold
 1. No fraction of a coin is ever dropped, however large or awkward the amounts.
 2. An amount is converted at the rate in force on its own date, and never at a guessed one.
 3. An unreadable figure is filled only when one value fits, counting those with a fraction that it
-   may hide. README.md says which those are.
+   may hide, on whichever pages the sums that decide it stand. README.md says which those fractions
+   are.
 4. A sum that can't be right is always reported, and a sound book gets no discrepancy. Blotting a
    figure in it never makes one, so long as the figure is below its base and the rest of the account
    can make its fraction.
-5. An error carried through later pages is reported once, where it began.
+5. An error carried through later pages, or any number of summaries, is reported once, where it
+   began.
 6. A wrong base is only named if carrying at that base gives just what was written.
 7. A line that can't be understood stops the audit. It's never skipped.
 8. A page that's given a name and columns is never audited in other columns, even if its `in` is
    forgotten.
 9. A value that a figure's base rules out never counts as fitting, whichever of its digits are lost.
+10. Each gathered page counts just once in the final balance, with its sign, and so does each error
+    in it. So a corrected balance is what the clerk would have had without the errors.
 
 ## Other rules
 - A page whose columns change in value is added by worth. Each line, and the total too, is valued in
   the page's smallest coin on its own date.
 - An unreadable figure stays below its column's base, which is one coin of the nearest larger column
   that its amount has a figure in.
-- A `brought` may be a copy of the total before it. So if a base has fallen between them, and the
-  total's figure is unreadable or lies between the two bases, the brought one has the earlier base.
+- A sum that's brought or gathered may be a copy of its page's total. So if a base has fallen between
+  them, and the total's figure is unreadable or lies between the two bases, the copied one has the
+  earlier base.
 - Figures are filled from the book as it's written, so an error on a page may pass into a figure
   that's filled from that page.
 - A figure that's in no written sum is left open, even if its digits and its base allow only one
@@ -39,11 +49,19 @@ None.
   coin that's only declared further down isn't a column, and counts as any other word of a name.
 - A page with no lines is passed over, and a sum is carried past it.
 - `brought` on the book's first page is an opening balance, and isn't checked.
-- A total's coins are valued afresh on the date of the `brought` line, so a true copy always agrees.
-  A page with no total hands on its worth in its smallest coin.
-- Each written balance is checked from the last one as it's written. If two checks in a row fail, and
-  changing the balance between them would mend both, that's one discrepancy. Errors that cancel
-  further apart are two, and the second is marked as a possible correction.
+- On a `plus` or `less` line, the copy is what follows the last `=` that stands as a word, unless all
+  the words after `page` are an earlier page's name. Case matters in a page's name.
+- A total's coins are valued afresh on the date of the `brought`, `plus` or `less` line, so a true
+  copy always agrees. A page with no total hands on its worth in its smallest coin.
+- A wrong copy, and what its page closes at, are given in the summary's columns.
+- Each written balance is checked from those that it goes on from, as they're written. If a check
+  fails, and so does the one that goes on from it, and changing the balance between them would mend
+  both, that's one discrepancy. If several figures in one sum could each be that stray, none is
+  picked, and every failure is reported.
+- Errors that cancel further apart are two. The second is marked as a possible correction only if its
+  sum goes on from the first. So errors that merely meet in a summary never are.
+- An error is carried on through the last page that it reaches, and only a page whose sum goes no
+  further gets a corrected balance.
 - If a total's coins change in worth against each other before it's brought, an error in it is valued
   by the coins that the right total would have had, fully carried. Those are the total's own coins
   and its page's columns, but for any that it could have filled and left at nothing. If the total is
@@ -52,25 +70,26 @@ None.
   the total's own, or from the total with one of its figures changed. If several of those fit, and
   an earlier error would come to different amounts in them, no corrected balance is given.
 - Checks that share an unreadable balance and contradict each other are one discrepancy, reported at
-  the last of them, with the line from which the error may date.
+  the last of them, with the line from which the error may date. A gathered page that isn't needed
+  for the contradiction is left out of it, as far as the search's steps allow.
 - No figure in a discrepancy's sums is filled. One that's filled from a balance next to a discrepancy
   comes with a warning.
 - A figure with unreadable digits doesn't begin with 0 unless the 0 is written. If its lowest
   reading is already at its column's base or above, as in `4? gr`, it isn't held below the base.
 - For the fractions that a `?` may hide, a coin is used wherever an amount has a figure for it, even
-  0, at its worth on that line's date. A total's coins count again on the date that they're brought,
-  and a page's columns count on the date of its last line. A coin that's only declared or given a
-  rate doesn't count.
+  0, at its worth on that line's date. A total's coins count again on the date that they're brought
+  or gathered, and a page's columns count on the date of its last line. A coin that's only declared
+  or given a rate doesn't count.
 - Between pages with different smallest coins, those fractions are converted, in both directions, at
-  the rate on the date of the `brought` line.
+  the rate on the date of the line that joins them.
 - A wrong base is only looked for once the error's size is known. So none is noted for `1?:25` and
   `3:17` with a total of `17:2`, though carrying at 20 would explain it if the blot hid 12.
 - A wrong base is looked for in each single column, in all columns at once as 10 or 100, and as two
   neighbors' bases swapped. 10, 12, 20, 60, 100, the page's other bases and the ledger's own rates
   count as likely, as does what neighboring columns are worth in each other at any date. Any other
   whole base is named only if no likely one fits, and with a warning.
-- The columns are the page's, or else begin at the balance's own largest coin. A `brought` that only
-  copies a total, with nothing left to carry, has no wrong base.
+- The columns are the page's, or else begin at the balance's own largest coin. A `brought`, `plus` or
+  `less` that only copies a total, with nothing left to carry, has no wrong base.
 - If a page's columns add up as they stand, and only a change of rate makes its total wrong, the
   report says so.
 - A fraction that nothing else in the account makes is never tried under a blot, and nor is a figure
