@@ -13,7 +13,7 @@ import ./linear { Linear, Values, agrees }
 import ./ratio { Ratio }
 import ./revaluation { Conditions, Guess }
 import ./search { Budget, OutOfSteps, Ranges }
-import ./sums { Account, Handover }
+import ./sums { Account }
 
 // How many times the usual number of steps a search may take.
 pub type Effort = Int where 1 <= it <= 1_000_000
@@ -290,14 +290,10 @@ fn Auditor.mends(self, guess: Guess, previous: Discrepancy, last: Size) -> Bool 
   @can_hold(excesses, @limits_with(conditions, excesses)) == true
 }
 
-// Returns the handovers between a check and the next. Only the first can follow a total.
-fn Auditor.handovers_after(self, check: Size) -> [Handover] {
-  @account.handovers[@account.checks[check].page..@account.checks[check + 1].page]
-}
-
 // Returns the ways to put a check's balance right. If its coins aren't revalued, any one will do.
 fn Auditor.guesses(self, check: Size) -> List<Guess> {
-  if @handovers_after(check).first() is some(handover) and handover.revaluation is some(change) {
+  if @account.handovers_after(check).first() is some(handover)
+      and handover.revaluation is some(change) {
     return change.guesses()
   }
 
@@ -307,7 +303,7 @@ fn Auditor.guesses(self, check: Size) -> List<Guess> {
 // Returns what the excess of the check before this one amounts to on this one's page.
 fn Auditor.error_reaching(self, check: Size, guess: Guess, edit conditions: Conditions) -> Linear {
   var error = copy @excesses[check - 1]
-  for handover in @handovers_after(check - 1) {
+  for handover in @account.handovers_after(check - 1) {
     error = if handover.revaluation is some(change) {
       change.carry_open_error(error, guess, edit conditions)
     } else {

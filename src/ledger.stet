@@ -9,8 +9,15 @@ import ./ratio { Ratio }
 pub type Kind = entry | brought | total
 
 // Only a `brought` line can lack an amount. `date` is the line's own, or else the last one above
-// it.
-pub data Line { number: Int, kind: Kind, date: Date?, amount: Amount?, description: Text }
+// it. `source` is the position of the page whose sum the line takes.
+pub data Line {
+  number: Int,
+  kind: Kind,
+  date: Date?,
+  amount: Amount?,
+  description: Text,
+  source: Size?,
+}
 
 // The columns go from the largest coin to the smallest.
 pub type Columns = List<Unit> where it.size > 0
@@ -29,8 +36,7 @@ pub fn parse(input: [u8]) -> Ledger {
     reader.read_line(number, text) catch e { fail BadLine { number, message: e.message } }
   }
 
-  // A sum is carried past a blank page.
-  reader.ledger.pages.retain(page => not page.lines.is_empty())
+  reader.close_page()
   reader.ledger
 }
 
@@ -133,12 +139,20 @@ fn Reader.open_page(edit self, number: Int, words: [Str]) {
     columns = previous.columns
   }
 
+  @close_page()
   @ledger.pages.push(Page { name: words[..at].join(" "), line_number: number, columns })
+}
+
+// A blank page is dropped, so that a sum is carried past it.
+fn Reader.close_page(edit self) {
+  page = @ledger.pages.last() else return
+  if page.lines.is_empty() { _ = @ledger.pages.pop() }
 }
 
 fn looks_like_date(word: Str) -> Bool { figure.begins_figure(word) and word.has('-') }
 
 fn Reader.add_line(edit self, number: Int, words: [Str], description: Str) {
+  previous = Size.of(@ledger.pages.size - 2)
   edit page = @ledger.pages.last()
     else fail Mistake { message: "expected a line that begins with `unit`, `rate` or `page`" }
   var rest = words
@@ -176,5 +190,6 @@ fn Reader.add_line(edit self, number: Int, words: [Str], description: Str) {
     date: @last_date,
     amount: written,
     description: unicode.trim(description),
+    source: if kind is :brought { previous } else { none },
   })
 }

@@ -88,10 +88,9 @@ fn Audited.explanations_in(
 }
 
 fn Audited.is_copy(self, check: Check) -> Bool {
-  if check.line.kind is not :brought { return false }
-  previous = @account.pages[check.page - 1]
-  previous.total is not none
-    and previous.columns.map(column => column.unit) == check.columns.map(column => column.unit)
+  source = @account.pages[check.copy_of else return false]
+  source.total is not none
+    and source.columns.map(column => column.unit) == check.columns.map(column => column.unit)
 }
 
 fn describe_explanation(explanation: Explanation, page: [Column]) -> Text {
@@ -114,11 +113,11 @@ fn Audited.aftermath(self, found: Discrepancy) -> List<Text> {
     return ["Line {@line_of(at)} goes on from the right sum, so only this figure is wrong."]
   }
 
-  if @trail.cancellation_after(found.last - 1) == found.last {
+  if @trail.cancellations[found.last] == found.last {
     return ["This cancels what was being carried in error, so it may be the clerk's correction."]
   }
 
-  if @trail.cancellation_after(found.last) is some(at) {
+  if @trail.cancellations[found.last] is some(at) {
     return ["The error is carried on as far as line {@line_of(at)}."]
   }
 

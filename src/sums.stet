@@ -23,7 +23,13 @@ import ./revaluation { Coin, Revaluation }
 //
 // The same amounts are also kept as a clerk would add them: `by_column` has the sum of each column
 // before any carrying, and `converted` has the worth of each amount that's in other coins.
-pub data Tally { value: Linear, by_column: List<Linear>, converted: List<Linear> = [] }
+pub data Tally {
+  value: Linear,
+  by_column: List<Linear>,
+  converted: List<Linear> = [],
+  // The checks whose written balances are among the amounts.
+  sources: List<Size> = [],
+}
 
 // A written balance, and the figures that should make it. `own_columns` has the balance's coins,
 // and those of the page's `columns` that are smaller than its largest.
@@ -34,6 +40,10 @@ pub data Check {
   own_columns: List<Column>,
   written: Tally,
   added: Tally,
+  // The page whose closing sum this balance is a copy of, unless it's a total.
+  copy_of: Size? = none,
+  // The check that goes on from this balance.
+  next: Size? = none,
 }
 
 // How a page ends. `total` is the check of its last line, if that's a total.
@@ -43,15 +53,26 @@ pub data PageSum {
   total: Size?,
   // What the page hands on, which is its written total if it has one.
   closing: Linear,
-  // Says that `closing` has only this page's entries, and comes on top of the last page's.
-  // Otherwise each of a run of pages with no written balance would keep all the blots before it.
-  is_on_top: Bool,
+  // The handovers whose sums come on top of `closing`, as nobody wrote them down. Otherwise each of
+  // a run of pages with no written balance would keep all the blots before it.
+  on_top: List<Size>,
   // The grain of this page alone.
   grain: Ratio,
+  // The handover that takes this page's sum.
+  handover: Size? = none,
 }
 
-// How a page's sum passes to the next. `rate` is what its smallest coin is worth there.
-pub data Handover { rate: Ratio, revaluation: Revaluation? = none }
+// How one page's sum passes to a later one.
+pub data Handover {
+  from: Size,
+  to: Size,
+  line_number: Int,
+  // What the first page's smallest coin is worth on the other.
+  rate: Ratio,
+  // What its total is worth there, if it has one.
+  total: Linear? = none,
+  revaluation: Revaluation? = none,
+}
 
 // A figure that can't be read in full.
 pub data Blank { line: Line, page: Size, term: Term, value: Linear }
@@ -61,8 +82,8 @@ pub fn Blank.first_unknown(self) -> Unknown {
   @value.factors.keys().first() else panic("a blank has a gap")
 }
 
-// A run of pages, each of which brings forward the sum of the one before. `handovers` has an item
-// for each page but the last, and `gaps` has one for each unknown, even a ceiling's room.
+// Some pages whose sums all pass, in the end, into the last of them. Everything is in the book's
+// order. `gaps` has an item for each unknown, even a ceiling's room.
 pub data Account {
   pages: List<PageSum> = [],
   handovers: List<Handover> = [],
@@ -156,10 +177,11 @@ pub fn Account.blank_of(self, unknown: Unknown) -> read Blank {
 // Returns what each page hands on, or none where that depends on an unknown that has no value.
 pub fn Account.closings(self, values: Values) -> List<Ratio?> {
   var found = List<Ratio?>()
-  for at, page in @pages {
+  for page in @pages {
     var closing = page.closing.given(values).value()
-    if page.is_on_top {
-      closing = on_top(closing, found[at - 1], @handovers[at - 1].rate)
+    for at in page.on_top {
+      handover = @handovers[at]
+      closing = handover.added_to(closing, found[handover.from], values)
     }
 
     found.push(closing)
@@ -168,71 +190,105 @@ pub fn Account.closings(self, values: Values) -> List<Ratio?> {
   found
 }
 
-fn on_top(gain: Ratio?, earlier: Ratio?, rate: Ratio) -> Ratio? {
-  (try earlier).mul(rate).add(try gain)
+fn Handover.added_to(self, sum: Ratio?, closing: Ratio?, values: Values) -> Ratio? {
+  worth = if @total is some(total) {
+    try total.given(values).value()
+  } else {
+    (try closing).mul(@rate)
+  }
+
+  (try sum).add(worth)
+}
+
+// Returns the handovers between a check and the next. Only the first can follow a total.
+pub fn Account.handovers_after(self, check: Size) -> List<read Handover> {
+  var found = List<read Handover>(), page = @checks[check].page
+  next = @checks[check].next else return found
+  while page != @checks[next].page {
+    handover = @handovers[@pages[page].handover else panic("its sum reaches the next check")]
+    page = handover.to
+    found.push(handover)
+  }
+
+  found
 }
 
 // Returns the grain of the whole account, in each page's smallest coin. It passes between two pages
-// at the rate at which the sum was brought.
+// at the rate at which the sum was handed over.
 fn Account.grains(self) -> List<Ratio> {
-  rates = @handovers.map(handover => handover.rate)
   var grains = @pages.map(page => page.grain)
-  for at, rate in rates {
-    grains[at + 1] = grains[at + 1].common_measure(grains[at].mul(rate))
+  for handover in @handovers {
+    passed = grains[handover.from].mul(handover.rate)
+    grains[handover.to] = grains[handover.to].common_measure(passed)
   }
 
-  for at, rate in reverse rates { grains[at] = grains[at + 1].div(rate) }
+  for handover in reverse @handovers {
+    grains[handover.from] = grains[handover.to].div(handover.rate)
+  }
+
   grains
 }
 
 pub fn add_up(book: Ledger) -> List<Account> {
-  var accounts = List<Account>(), start = 0
-  for end in 1..=book.pages.size {
-    if end < book.pages.size and book.pages[end].lines[0].kind is :brought { continue }
-    accounts.push(add_account(book.pages[start..end], book.coinage))
-    start = end
+  var accounts = List<Account>()
+  for members in group_pages(book.pages) { accounts.push(add_account(book, members)) }
+  accounts
+}
+
+// Returns the positions of each account's pages.
+fn group_pages(pages: [Page]) -> List<List<Size>> {
+  var last_reached = List.filled_by(pages.size, at => Size(at))
+  for at, page in reverse pages {
+    for line in page.lines {
+      if line.source is some(source) { last_reached[source] = last_reached[at] }
+    }
   }
 
-  accounts
+  var groups = Map<Size, List<Size>>()
+  for at, last in last_reached { groups.get_or_insert(last, []).push(at) }
+  groups.values()
 }
 
 // The grain isn't known until every amount has been converted. So the pages are first added as if
 // each ? were whole, and added again if one needn't be.
-fn add_account(pages: [Page], coins: Coinage) -> Account {
-  account = add_pages(pages, coins, pages.map(_ => ratio.of(1)))
+fn add_account(book: Ledger, members: [Size]) -> Account {
+  account = add_pages(book, members, members.map(_ => ratio.of(1)))
   grains = account.grains()
   if account.blanks.any(
     blank => blank.term.figure.is_lone_mark() and not grains[blank.page].is_whole()
   ) {
-    return add_pages(pages, coins, grains)
+    return add_pages(book, members, grains)
   }
 
   account
 }
 
-fn add_pages(pages: [Page], coins: Coinage, grains: [Ratio]) -> Account {
-  var clerk = Clerk { exchange: Exchange(coins), grains, running: empty_tally(pages[0]) }
-  for at, page in pages {
-    clerk.add_page(page, if at > 0 { pages[at - 1] } else { none })
-  }
-
+fn add_pages(book: Ledger, members: [Size], grains: [Ratio]) -> Account {
+  running = empty_tally(book.pages[members[0]])
+  var clerk = Clerk { exchange: Exchange(book.coinage), book, members, grains, running }
+  for at in members { clerk.add_page(book.pages[at]) }
   take clerk.account
 }
 
 // How many of each coin an amount has.
 type Counts = List<(Unit, Linear)>
 
-// Goes through one account, line by line.
+// A page's running sum after its last line, and that line's coins if it's a total.
+data Ending { tally: Tally, total: Counts? }
+
+// Goes through one account, line by line. `members` has the positions of its pages in the book.
 type Clerk {
   exchange: Exchange,
+  book: read Ledger,
+  members: [Size],
   // For each page, the grain in which to read a lone ?.
   grains: [Ratio],
   account: Account = Account {},
   running: Tally,
   // The grain of what's been seen so far on this page.
   page_grain: Ratio = ratio.of(1),
-  // The previous line's coins, if it was a total.
-  last_total: Counts? = none,
+  // Each finished page's, until its sum is taken.
+  endings: List<Ending?> = [],
 }
 
 fn empty_tally(page: Page) -> Tally {
@@ -241,51 +297,63 @@ fn empty_tally(page: Page) -> Tally {
 
 fn smallest_coin(page: Page) -> Unit { page.columns[page.columns.size - 1] }
 
-fn Clerk.add_page(edit self, page: Page, previous: read Page?) {
-  if previous is some(from) {
-    handover = @carry(from, page)
-    @account.handovers.push(handover)
-  }
+fn Clerk.add_page(edit self, page: Page) {
+  @running = empty_tally(page)
+  first_unknown = @account.gaps.size
+  var total_coins: Counts? = none
 
-  (brought, first_unknown) = (copy @running.value.constant, @account.gaps.size)
+  // The handovers that nobody wrote down since the last total, and the constant that they added.
+  var on_top = List<Size>(), unwritten = ratio.of(0)
   for line in page.lines {
-    is_opening = line.kind is :brought and previous is none
-    written = line.amount else {
-      if is_opening {
-        fail BadLine { number: line.number, message: "there's no earlier page to bring a sum from" }
+    total_coins = none
+    if @source_of(line) is some(source) {
+      before = copy @running.value.constant
+      @take_sum(source, line, page)
+      if line.amount is none {
+        on_top.push(@account.handovers.size - 1)
+        unwritten = unwritten.add(@running.value.constant.sub(before))
       }
 
       continue
     }
 
-    counts = @count_coins(written, line, page)
-    if line.kind is :entry or is_opening {
-      @add(counts, line, page)
-    } else {
-      @check(counts, line, page)
+    written = line.amount else fail BadLine {
+      number: line.number,
+      message: "there's no earlier page to bring a sum from",
     }
 
-    if line.kind is :total { @last_total = counts } else { @last_total = none }
+    counts = @count_coins(written, line, page)
+    if line.kind is :total {
+      @check(counts, line, page)
+      total_coins = counts
+      on_top.clear()
+      unwritten = ratio.of(0)
+    } else {
+      @add(counts, line, page)
+    }
   }
 
-  last_line = page.lines[page.lines.size - 1]
-  total: Size? = if last_line.kind is :total { @account.checks.size - 1 } else { none }
-  closing_columns = @columns(page, last_line)
+  closing_columns = @columns(page, page.lines[page.lines.size - 1])
   for column in closing_columns { @refine_grain(column.weight) }
-  is_on_top = @account.pages.last() is some(before)
-    and before.total is none
-    and @account.checks.last()?.page != @account.pages.size
   @account.pages.push(PageSum {
     name: page.name,
     columns: closing_columns,
-    total,
-    closing: if is_on_top { @gain_since(brought, first_unknown) } else { @running.value },
-    is_on_top,
+    total: if total_coins is none { none } else { @account.checks.size - 1 },
+    closing: if on_top.is_empty() { @running.value } else { @gain_since(unwritten, first_unknown) },
+    on_top,
     grain: replace(edit @page_grain, ratio.of(1)),
   })
+
+  @endings.push(Ending { tally: replace(edit @running, empty_tally(page)), total: total_coins })
 }
 
-// Returns what's been added to the running sum since it had this constant, and fewer unknowns.
+// Returns the position in the account of the page whose sum the line takes.
+fn Clerk.source_of(self, line: Line) -> Size? {
+  source = try line.source
+  @members.partition_point(member => member < source)
+}
+
+// Returns the running sum without this constant, and with only the unknowns from this one on.
 fn Clerk.gain_since(self, constant: Ratio, first_unknown: Unknown) -> Linear {
   var gain = linear.of(@running.value.constant.sub(constant))
   for unknown in first_unknown..@account.gaps.size {
@@ -300,43 +368,58 @@ fn Clerk.refine_grain(edit self, worth: Ratio) {
   if not worth.is_whole() { @page_grain = @page_grain.common_measure(worth) }
 }
 
-// Moves the running sum to a new page, on the date of its `brought` line.
-fn Clerk.carry(edit self, from: Page, to: Page) -> Handover {
-  line = to.lines[0]
-  closing_columns = copy @account.pages[@account.pages.size - 1].columns
+// Goes on from an earlier page's sum, or from the line's copy of it if there is one.
+fn Clerk.take_sum(edit self, source: Size, line: Line, page: Page) {
+  handover = @carry(source, line, page)
+  @account.pages[source].handover = @account.handovers.size
+  @account.handovers.push(handover)
+  if line.amount is some(written) {
+    counts = @count_coins(written, line, page)
+    @check(counts, line, page)
+  }
+}
+
+// Makes an earlier page's sum the running one, on the date of the line that takes it.
+fn Clerk.carry(edit self, source: Size, line: Line, to: Page) -> Handover {
+  from = @book.pages[@members[source]]
+  Ending { tally, total: total_coins } =
+    @endings[source].take() else panic("a page's sum is only taken once")
+  closing_columns = copy @account.pages[source].columns
   var coins = List<Coin>()
   for before in take closing_columns {
     coins.push(Coin { after: @column(before.unit, to, line), before })
   }
 
   rate = copy coins[coins.size - 1].after.weight
-  if @last_total.take() is some(counts) {
+  handover = Handover { from: source, to: @account.pages.size, line_number: line.number, rate }
+  if total_coins is some(counts) {
     // The total's coins are valued afresh, so that a true copy agrees even if a rate has changed.
-    @running = empty_tally(to)
+    @running = Tally { ..empty_tally(to), sources: tally.sources }
     @add(counts, line, to)
-    total = copy @account.checks[@account.checks.size - 1]
+    total = from.lines[from.lines.size - 1]
     for (unit, count) in counts {
       if from.columns.find(unit) is some(at) {
         coins[at].count = count
       } else {
-        before = @column(unit, from, total.line)
+        before = @column(unit, from, total)
         coins.push(Coin { before, after: @column(unit, to, line), count })
       }
     }
 
-    return Handover { rate, revaluation: revaluation.of(coins, total.amount().is_negative) }
+    change = revaluation.of(coins, total.amount?.is_negative == true)
+    return Handover { ..handover, total: @running.value, revaluation: change }
   }
 
-  if from.columns != to.columns { @running = @running.moved(coins, rate, to) }
-  Handover { rate }
+  @running = if from.columns == to.columns { tally } else { tally.moved(coins, rate, line, to) }
+  handover
 }
 
-// Returns the tally on a page with other columns. If the sum brought is written, that's where it's
+// Returns the tally on a page with other columns. If the line has a copy of it, that's where it's
 // first carried, so the columns that both pages have are kept as they stand.
-fn Tally.moved(self, coins: [Coin], rate: Ratio, to: Page) -> Tally {
-  var tally = Tally { ..empty_tally(to), value: @value.times(rate) }
+fn Tally.moved(self, coins: [Coin], rate: Ratio, line: Line, to: Page) -> Tally {
+  var tally = Tally { ..empty_tally(to), value: @value.times(rate), sources: @sources }
   var rest = copy tally.value
-  if to.lines[0].amount is not none {
+  if line.amount is not none {
     for at, coin in coins {
       position = to.columns.find(coin.after.unit) else continue
       tally.by_column[position] = @by_column[at]
@@ -382,6 +465,8 @@ fn Clerk.check(edit self, counts: Counts, line: Line, page: Page) {
   }
 
   @running.add(value, counts, page)
+  @running.sources.push(@account.checks.size)
+  for source in added.sources { @account.checks[source].next = @account.checks.size }
   @account.checks.push(Check {
     line,
     page: @account.pages.size,
@@ -389,6 +474,7 @@ fn Clerk.check(edit self, counts: Counts, line: Line, page: Page) {
     own_columns: @own_columns(counts, page, line),
     written: @running,
     added,
+    copy_of: @source_of(line),
   })
 }
 
@@ -515,11 +601,10 @@ fn Clerk.base_of(edit self, term: Term, written: Amount, line: Line, page: Page)
   @base_before_fall(larger, term.unit, base, line) else base
 }
 
-// A sum that's brought may be a copy of the total before it. Returns the base that a coin had in
+// A sum that's taken from a page may be a copy of its total. Returns the base that a coin had in
 // that total, if it has since fallen to `base`, and may have left the total's figure above it.
 fn Clerk.base_before_fall(edit self, larger: Unit, unit: Unit, base: Ratio, line: Line) -> Ratio? {
-  if line.kind is not :brought { return none }
-  total = copy @account.checks[try (try @account.pages.last()).total]
+  total = copy @account.checks[try @account.pages[try @source_of(line)].total]
   terms = total.amount().terms
   copied = (try terms.first_where(term => term.unit == unit)).figure
   if not (terms.any(term => term.unit == larger) or total.columns.any(one => one.unit == larger)) {

@@ -60,6 +60,14 @@ test "a page that brings nothing forward begins a new account" {
   expect outline("page 1 in zł\nbrought 5\n1\npage 2\n3") == "6 zł []; 3 zł []"
 }
 
+test "each check knows those that it goes on from, and the one that goes on from it" {
+  pages = "page 1 in zł\n5\ntotal 5\npage 2 in gr\nbrought\npage 3\nbrought 150\n1\ntotal 151"
+  checks = add_up(ledger.parse(samples.polish + pages))[0].checks
+  expect checks.map(check => check.added.sources) == [[], [0], [1]]
+  expect checks.map(check => check.next) == [1, 2, none]
+  expect checks.map(check => check.copy_of) == [none, 1, none]
+}
+
 // Returns how many times the pages keep an unknown, which is what their memory grows with.
 fn unknowns_kept(pages: Str) -> Int {
   accounts = add_up(ledger.parse(samples.polish + pages))

@@ -3,11 +3,12 @@ import ./audit { Discrepancy }
 import ./linear { Values }
 import ./ratio { Ratio }
 import ./revaluation { Guess, Revaluation }
-import ./sums { Account, PageSum }
+import ./sums { Account, Handover, PageSum }
 
 pub data Trail {
-  // The checks, in order, whose errors cancel all that was being carried.
-  cancellations: List<Size>,
+  // For each check, the first one on the way from it, itself included, whose error cancels all that
+  // was being carried into it.
+  cancellations: List<Size?>,
   // By how much the errors put the last page's balance over, if that can be told.
   closing_excess: Ratio?,
 }
@@ -17,39 +18,64 @@ pub fn follow(account: Account, discrepancies: [Discrepancy], values: Values) ->
   strays = Map.of_pairs(
     discrepancies.filter_map(found => found.mended_at.map(_ => (found.last, found.mendings)))
   )
-  route = Route { account, values, strays }
-  var carried = ratio.of(0), page = 0, trail = Trail { cancellations: [], closing_excess: none }
+  carried = List<Ratio?>.filled(account.pages.size, ratio.of(0))
+  var route = Route { account, values, strays, carried }
+  var cancellations = List<Size?>.filled(account.checks.size, none)
   for found in discrepancies {
     if found.mended_at is not none { continue }
-    excess = found.excess else return trail
-    next_page = account.checks[found.last].page
-    brought = route.carry(carried, page, next_page) else return trail
-    carried = brought.add(excess)
-    page = next_page
-    if carried.is_zero() { trail.cancellations.push(found.last) }
+    check = account.checks[found.last]
+    route.go_to(check.line.number)
+
+    // A copy is made from its own page's sum, and not from the running one.
+    before = if check.copy_of is none { route.carried[check.page] } else { route.arrived }
+    if plus(before, found.excess) == ratio.of(0) { cancellations[found.last] = found.last }
+    route.carried[check.page] = plus(route.carried[check.page], found.excess)
   }
 
-  Trail { ..trail, closing_excess: route.carry(carried, page, account.pages.size - 1) }
-}
-
-// `strays` has the checks whose balances are wrong alone, as the clerk went on from the right sum,
-// and the ways in which he may have written that.
-type Route { account: read Account, values: read Values, strays: Map<Size, List<Guess>> }
-
-// Returns what an error in one page's balance amounts to on a later page, or none if that depends
-// on a total that isn't known.
-fn Route.carry(self, take error: Ratio, from_page: Size, to_page: Size) -> Ratio? {
-  for at in from_page..to_page {
-    if error.is_zero() { break }
-    handover = @account.handovers[at]
-    error = if handover.revaluation is some(change) {
-      try @revalue(error, @account.pages[at], change.given(@values))
-    } else {
-      error.mul(handover.rate)
+  for at, check in reverse account.checks {
+    if cancellations[at] is none and check.next is some(next) {
+      cancellations[at] = cancellations[next]
     }
   }
 
-  error
+  route.go_to(Int.max_value())
+  Trail { cancellations, closing_excess: route.carried[account.pages.size - 1] }
+}
+
+fn plus(one: Ratio?, other: Ratio?) -> Ratio? { (try one).add(try other) }
+
+// Goes down the book. An error is none if its size can't be told.
+type Route {
+  account: read Account,
+  values: read Values,
+  // The checks whose balances are wrong alone, as the clerk went on from the right sum, and the
+  // ways in which he may have written that.
+  strays: Map<Size, List<Guess>>,
+  // The error in each page's running sum.
+  carried: List<Ratio?>,
+  // How many handovers have been passed, and the error that came with the last.
+  passed: Size = 0,
+  arrived: Ratio? = none,
+}
+
+// Hands on the errors in the sums that are taken on this line, or above it.
+fn Route.go_to(edit self, line_number: Int) {
+  while @account.handovers.get(@passed) is some(handover) and handover.line_number <= line_number {
+    @arrived = @carry(handover)
+    @carried[handover.to] = plus(@carried[handover.to], @arrived)
+    @passed += 1
+  }
+}
+
+// Returns what the error in a page's closing sum amounts to on the page that takes it, or none if
+// that depends on a total that isn't known.
+fn Route.carry(self, handover: Handover) -> Ratio? {
+  error = try @carried[handover.from]
+  if not error.is_zero() and handover.revaluation is some(change) {
+    return @revalue(error, @account.pages[handover.from], change.given(@values))
+  }
+
+  error.mul(handover.rate)
 }
 
 fn Route.revalue(self, error: Ratio, page: PageSum, change: Revaluation) -> Ratio? {
@@ -58,9 +84,4 @@ fn Route.revalue(self, error: Ratio, page: PageSum, change: Revaluation) -> Rati
   sum = try @account.checks[total].added.value.given(@values).value()
   errors = guesses.map(guess => change.put_right(guess, sum).carry_error(error))
   if errors.all(other => other == errors[0]) { errors[0] } else { none }
-}
-
-// Returns the first check after this one at which the errors cancel out.
-pub fn Trail.cancellation_after(self, check: Int) -> Size? {
-  @cancellations.get(@cancellations.partition_point(other => other <= check))
 }
