@@ -12,70 +12,80 @@ import ./interval { Interval }
 import ./linear { Linear, Values, agrees }
 import ./ratio { Ratio }
 import ./revaluation { Conditions, Guess }
+import ./runs
 import ./search { Budget, OutOfSteps, Ranges }
 import ./sums { Account }
 
 // How many times the usual number of steps a search may take.
 pub type Effort = Int where 1 <= it <= 1_000_000
 
-// The checks from `first` to `last` can't all hold.
+// A run of checks that can't all hold.
 pub data Discrepancy {
-  first: Size,
+  checks: List<Size>,
+  // The last of them, where it's reported.
   last: Size,
   // What the checks before the last one make of its unknowns.
   assumed: Values,
   // By how much the last one's balance is then over, unless that's still unknown.
   excess: Ratio?,
-  // A later check that fails only because it starts from this balance. The error then went no
-  // further than this one figure, and that check isn't a discrepancy of its own.
-  mended_at: Size? = none,
-  // The ways to put this balance right with which that check holds.
+  // Later checks that fail only because they start from this balance. The error then went no
+  // further than this one figure, and they aren't a discrepancy of their own.
+  mended_by: List<Size> = [],
+  // The ways to put this balance right with which those checks hold.
   mendings: List<Guess> = [],
 }
 
-// The checks from `start` up to `end` can all hold.
-pub data Solved { start: Size, end: Size, deduction: Deduction }
+// A run of checks that can all hold.
+pub data Solved { checks: List<Size>, deduction: Deduction }
 
-// Each check is in just one of these three, which are in order. A discrepancy reaches as far as
-// the check that mends it.
+// Each check is in just one of these three.
 pub data Audit {
   solved: List<Solved> = [],
+  // These are in the order of their last checks.
   discrepancies: List<Discrepancy> = [],
   // The checks for which the search ran out of steps.
   unchecked: List<Size> = [],
 }
 
-pub fn Discrepancy.end(self) -> Size { (@mended_at else @last) + 1 }
+// Returns the check that showed that the clerk went on from the right sum, if he did.
+pub fn Discrepancy.mended_at(self) -> Size? { @mended_by.last() }
+
+// Returns the position of the discrepancy that's reported at this check.
+pub fn Audit.find_discrepancy(self, check: Size) -> Size? {
+  at = @discrepancies.partition_point(found => found.last < check)
+  if @discrepancies.get(at)?.last == check { at } else { none }
+}
 
 // Says that no reading of the unreadable figures makes these checks all hold.
-spec fn is_impossible(account: Account, start: Int, end: Int) -> Bool {
+spec fn is_impossible(account: Account, checks: [Size]) -> Bool {
   opaque
   every values: Values {
-    not (account.allows(values) and account.holds(start, end, values))
+    not (account.allows(values) and account.holds(checks, values))
   }
 }
 
-// Says that an unreadable balance ties each of these checks to the next.
-spec fn are_tied(account: Account, first: Int, last: Int) -> Bool {
-  every at, check in account.checks {
-    if first <= at < last { not check.written.value.factors.is_empty() }
+// Says that each of these checks, but for the last, has a balance that can't be read in full.
+spec fn are_tied(account: Account, checks: [Size]) -> Bool {
+  every at, check in checks {
+    account.checks.get(check) is some(tied)
+      and (at == checks.size - 1 or not tied.written.value.factors.is_empty())
   }
 }
 
 // A discrepancy is real and has the size that it says. If it's mended, the later failure is real
 // too. It reaches back past no balance that can be read.
 spec fn Discrepancy.is_true_of(self, account: Account) -> Bool {
-  @first <= @last < account.checks.size
-    and is_impossible(account, @first, @last + 1)
-    and are_tied(account, @first, @last)
+  @checks.last() == @last
+    and @last < account.checks.size
+    and is_impossible(account, @checks)
+    and are_tied(account, @checks)
     and (every values: Values {
       if @excess is some(size) and agrees(values, @assumed) {
         account.checks[@last].excess_at(values) == size.value()
       }
     })
-    and if @mended_at is some(at) {
-      @last < at and is_impossible(account, @last + 1, at + 1) and are_tied(account, @last + 1, at)
-    }
+    and (@mended_by.is_empty() or is_impossible(account, @mended_by))
+    and are_tied(account, @mended_by)
 }
 
 // Some reading makes the checks hold with its figures below their bases, and every such reading has
@@ -83,13 +93,13 @@ spec fn Discrepancy.is_true_of(self, account: Account) -> Bool {
 pub spec fn Solved.is_true_of(self, account: Account) -> Bool {
   opaque
   fitting = @deduction.fitting
-  account.holds(@start, @end, fitting)
+  account.holds(@checks, fitting)
     and are_above(account.ceilings, fitting)
     and (every unknown, value in fitting {
       account.gaps.get(unknown) is some(gap) and gap.holds(value.value())
     })
     and every values: Values {
-      if account.allows(values) and account.holds(@start, @end, values) {
+      if account.allows(values) and account.holds(@checks, values) {
         agrees(values, @deduction.settled)
       }
     }
@@ -102,10 +112,12 @@ pub spec fn Audit.is_true_of(self, account: Account) -> Bool {
 
 // How many of the audit's findings a check is in.
 spec fn Audit.mentions(self, check: Int) -> Int {
-  @solved.count(solved => solved.start <= check < solved.end)
-    + @discrepancies.count(found => found.first <= check <= (found.mended_at else found.last))
-    + @unchecked.count(other => other == check)
+  @solved.sum(solved => times_in(solved.checks, check))
+    + @discrepancies.sum(found => times_in(found.checks, check) + times_in(found.mended_by, check))
+    + times_in(@unchecked, check)
 }
+
+spec fn times_in(checks: [Size], check: Int) -> Int { checks.count(other => other == check) }
 
 pub fn run(account: Account, effort: Effort) -> Audit {
   claim result.is_true_of(account)
@@ -114,13 +126,20 @@ pub fn run(account: Account, effort: Effort) -> Audit {
   claim every check in 0..account.checks.size { result.mentions(check) == 1 }
 
   auditor = Auditor(account, effort)
-  var audit = Audit {}, start = 0
-  for at, check in account.checks {
-    invariant start <= at and (at < account.checks.size or start == at)
+  var audit = Audit {}
 
-    if check.written.value.value() is none and at + 1 < account.checks.size { continue }
-    auditor.resolve(edit audit, start, at + 1)
-    start = at + 1
+  // For each check, the runs that are tied to it.
+  var waiting = List.filled(account.checks.size, List<Size>())
+  for at, check in account.checks {
+    var checks = replace(edit waiting[at], [])
+    checks.push(at)
+    if check.next is some(next) and not check.written.value.factors.is_empty() {
+      // Only the longest branch is left to be sifted along with the sums that go on from it.
+      if waiting[next].size < checks.size { swap(edit waiting[next], edit checks) }
+      waiting[next].extend(auditor.sift(edit audit, checks))
+    } else {
+      auditor.resolve(edit audit, checks)
+    }
   }
 
   audit
@@ -142,46 +161,54 @@ fn Auditor.new(account: Account, effort: Effort) -> Auditor {
   Auditor { account, effort, excesses: account.checks.map(check => check.excess()), limits }
 }
 
-fn Auditor.resolve(self, edit audit: Audit, start: Size, end: Size) {
-  proved require start <= end <= @account.checks.size, are_tied(@account, start, end - 1)
-  proved require audit.is_done_up_to(start, @account)
-  claim audit.is_done_up_to(end, @account)
-
-  var from = start
-  while from < end {
-    // Each check before `from` is in just one finding, and no later one is in any.
-    invariant start <= from <= end and audit.is_done_up_to(from, @account)
-
-    last = @first_failure(from, end) else return @solve(edit audit, from, end)
-    first = @latest_start(from, last)
-    @resolve(edit audit, from, first)
-    @add_discrepancy(edit audit, from, first, last)
-    from = last + 1
-  }
+fn Auditor.resolve(self, edit audit: Audit, checks: [Size]) {
+  rest = @sift(edit audit, checks)
+  if not rest.is_empty() { @solve(edit audit, rest) }
 }
 
-// Returns the first check that can't hold along with those from `start` up to it.
-fn Auditor.first_failure(self, start: Size, end: Size) -> Size? {
-  require start < end
-  claim if result is some(last) {
-    start <= last < end and is_impossible(@account, start, last + 1)
+// Deals with the checks as far as the last discrepancy among them, and returns the rest. All but
+// the first of the branches that meet in a sum should have been sifted already.
+fn Auditor.sift(self, edit audit: Audit, checks: [Size]) -> [Size] {
+  var from = 0
+  while from < checks.size {
+    size = @first_failure(checks[from..]) else break
+    failed = checks[from..from + size]
+    first = @latest_start(failed)
+    for spared in runs.apart(@account, failed[..first]) { @resolve(edit audit, spared) }
+    @add_discrepancy(edit audit, failed, failed[first..])
+    from += size
+  }
+
+  checks[from..]
+}
+
+// Returns how many checks it takes, from the first on, before they can't all hold.
+fn Auditor.first_failure(self, checks: [Size]) -> Size? {
+  require not checks.is_empty()
+  claim if result is some(size) {
+    1 <= size <= checks.size and is_impossible(@account, checks[..size])
   }
 
   var size = 1
-  while not @contradict(start, start + size) {
-    if start + size == end { return none }
-    size = min(size * 2, end - start)
+  while not @contradict(@first_run(checks[..size])) {
+    if size == checks.size { return none }
+    size = min(size * 2, checks.size)
   }
 
-  start + shortest(size - 1, count => @contradict(start, start + count + 1))
+  last = shortest(size - 1, count => @contradict(@first_run(checks[..count + 1])))
+  @first_run(checks[..last + 1]).size
 }
 
-// Returns the latest check from which those up to `last` can't all hold.
-fn Auditor.latest_start(self, from: Size, last: Size) -> Size {
-  proved require from <= last, is_impossible(@account, from, last + 1)
-  claim from <= result <= last and is_impossible(@account, result, last + 1)
+// Leaves out any sifted branches that come before the sum in which they meet the first.
+fn Auditor.first_run(self, checks: [Size]) -> [Size] { checks[..runs.first_size(@account, checks)] }
 
-  last - shortest(last - from, count => @contradict(last - count, last + 1))
+// Returns the latest position from which the checks can't all hold.
+fn Auditor.latest_start(self, checks: [Size]) -> Size {
+  proved require not checks.is_empty(), is_impossible(@account, checks)
+  claim result < checks.size and is_impossible(@account, checks[result..])
+
+  last = checks.size - 1
+  last - shortest(last, count => @contradict(checks[last - count..]))
 }
 
 // Returns the least count that's enough, given that `most` is. It works up from 0, since the answer
@@ -199,10 +226,14 @@ fn shortest(most: Size, is_enough: fn(Size) -> Bool) -> Size {
 }
 
 // Is true only if it was shown that these checks can't all hold.
-fn Auditor.contradict(self, start: Size, end: Size) -> Bool {
-  claim if result { is_impossible(@account, start, end) }
+fn Auditor.contradict(self, checks: [Size]) -> Bool {
+  claim if result { is_impossible(@account, checks) }
 
-  @can_hold(@excesses[start..end], @limits) == false
+  @can_hold(@sums_of(checks), @limits) == false
+}
+
+fn Auditor.sums_of(self, checks: [Size]) -> List<Linear> {
+  checks.map(check => copy @excesses[check])
 }
 
 fn Auditor.can_hold(self, excesses: [Linear], limits: Ranges) -> Bool? {
@@ -222,71 +253,77 @@ fn Auditor.budget(self, excesses: [Linear]) -> Budget {
 }
 
 // Returns none if the search runs out of steps.
-fn Auditor.deduction(self, start: Size, end: Size) -> Deduction? {
-  excesses = @excesses[start..end]
+fn Auditor.deduction(self, checks: [Size]) -> Deduction? {
+  excesses = @sums_of(checks)
   var budget = @budget(excesses)
   deduce.deduce(excesses, @limits, @account.ceilings, edit budget) catch OutOfSteps(_) { none }
 }
 
-fn Auditor.solve(self, edit audit: Audit, start: Size, end: Size) {
-  proved require start <= end, audit.is_done_up_to(start, @account)
-  claim audit.is_done_up_to(end, @account)
-
-  if @deduction(start, end) is some(deduction) {
-    solved = Solved { start, end, deduction }
-    prove solved.is_true_of(@account) by { states_the_account(self, start, end) }
-    audit.solved.push(solved)
+fn Auditor.solve(self, edit audit: Audit, checks: [Size]) {
+  if @deduction(checks) is some(deduction) {
+    audit.solved.push(Solved { checks, deduction })
   } else {
-    for at in start..end {
-      invariant audit.is_done_up_to(at, @account)
-
-      audit.unchecked.push(at)
-    }
+    audit.unchecked.extend(checks)
   }
 }
 
-// `from` is where the checks begin that may have something to say about the last one.
-fn Auditor.add_discrepancy(self, edit audit: Audit, from: Size, first: Size, last: Size) {
-  proved require first <= last < @account.checks.size, audit.is_done_up_to(first, @account)
-  proved require is_impossible(@account, first, last + 1), are_tied(@account, first, last)
-  claim audit.is_done_up_to(last + 1, @account)
-
-  if audit.discrepancies.last() is some(previous) and previous.last + 1 == first {
-    mendings = @guesses(previous.last).filter(guess => @mends(guess, previous, last))
-    if not mendings.is_empty() {
-      audit.discrepancies[audit.discrepancies.size - 1].mended_at = last
-      audit.discrepancies[audit.discrepancies.size - 1].mendings = mendings
-      return
-    }
+// `failed` has all the checks that may have something to say about the last one, and `checks` has
+// those of them that it takes to contradict each other.
+fn Auditor.add_discrepancy(self, edit audit: Audit, failed: [Size], checks: [Size]) {
+  if @find_stray(audit, failed, checks) is some((at, mendings)) {
+    audit.discrepancies[at].mended_by = checks
+    audit.discrepancies[at].mendings = mendings
+    return
   }
 
-  assumed = @assumptions(from, last)
+  last = checks[checks.size - 1]
+  assumed = @assumptions(failed[..failed.size - 1], last)
   excess = @excesses[last].given(assumed).value()
-  audit.discrepancies.push(Discrepancy { first, last, assumed, excess })
+  at = audit.discrepancies.partition_point(found => found.last < last)
+  audit.discrepancies.insert(at, Discrepancy { checks, last, assumed, excess })
 }
 
 // Returns the unknowns of the last check that the earlier ones settle.
-fn Auditor.assumptions(self, from: Size, last: Size) -> Values {
+fn Auditor.assumptions(self, earlier: [Size], last: Size) -> Values {
   var assumed = Values()
-  if from < last and @deduction(from, last) is some(earlier) { assumed = earlier.settled }
-  assumed.retain((unknown, _) => @excesses[last].factors.has(unknown))
+  for branch in runs.apart(@account, earlier) {
+    deduction = @deduction(branch) else continue
+    for unknown, value in deduction.settled {
+      if @excesses[last].factors.has(unknown) { assumed[unknown] = value }
+    }
+  }
+
   assumed
 }
 
-// Says whether the discrepancy's checks, and those after it up to `last`, can all hold once the
+// Looks among the wrong balances that these checks start from for the one that made them fail.
+// Returns the position of its discrepancy, and the ways to put it right.
+fn Auditor.find_stray(self, audit: Audit, failed: [Size], checks: [Size]) -> (Size, List<Guess>)? {
+  for check in checks {
+    for source in @account.checks[check].added.sources {
+      at = audit.find_discrepancy(source) else continue
+      mendings = @guesses(source).filter(guess => @mends(guess, audit.discrepancies[at], failed))
+      if not mendings.is_empty() { return (at, mendings) }
+    }
+  }
+
+  none
+}
+
+// Says whether the discrepancy's checks, and a run that goes on from them, can all hold once the
 // balance between them is put right in this way.
-fn Auditor.mends(self, guess: Guess, previous: Discrepancy, last: Size) -> Bool {
+fn Auditor.mends(self, guess: Guess, previous: Discrepancy, later: [Size]) -> Bool {
   // A search that gave up never makes two errors into one.
   claim if result { deduce.can_hold returned true }
 
-  first = previous.last + 1
   var conditions = Conditions { first: @account.gaps.size }
-  var joined = @error_reaching(first, guess, edit conditions)
-  joined.add_multiple(@excesses[first], ratio.of(1))
-  excesses = @excesses[previous.first..previous.last]
-    + conditions.sums
-    + [joined]
-    + @excesses[first + 1..last + 1]
+  var joined = @error_reaching(previous.last, guess, edit conditions)
+  var sums_after = @sums_of(later)
+  next = later.find_where(check => @account.checks[previous.last].next == check)
+    else panic("the run goes on from the balance")
+  joined.add_multiple(sums_after[next], ratio.of(1))
+  sums_after[next] = joined
+  excesses = @sums_of(previous.checks[..previous.checks.size - 1]) + conditions.sums + sums_after
   @can_hold(excesses, @limits_with(conditions, excesses)) == true
 }
 
@@ -300,10 +337,10 @@ fn Auditor.guesses(self, check: Size) -> List<Guess> {
   [:carried(1, false)]
 }
 
-// Returns what the excess of the check before this one amounts to on this one's page.
+// Returns what a check's excess amounts to in the check that goes on from it.
 fn Auditor.error_reaching(self, check: Size, guess: Guess, edit conditions: Conditions) -> Linear {
-  var error = copy @excesses[check - 1]
-  for handover in @account.handovers_after(check - 1) {
+  var error = copy @excesses[check]
+  for handover in @account.handovers_after(check) {
     error = if handover.revaluation is some(change) {
       change.carry_open_error(error, guess, edit conditions)
     } else {

@@ -24,7 +24,7 @@ pub data Readings { by_blank: List<Reading> = [], values: Values = Map() }
 // discrepancy, and those that the search gave up on, needn't.
 spec fn fit(values: Values, account: Account, findings: Audit) -> Bool {
   account.allows(values)
-    and every solved in findings.solved { account.holds(solved.start, solved.end, values) }
+    and every solved in findings.solved { account.holds(solved.checks, values) }
 }
 
 spec fn Reading.is_true_of(self, blank: Blank, values: Values) -> Bool {
@@ -43,6 +43,7 @@ pub fn of(account: Account, findings: Audit) -> Readings {
   }
 
   sources = find_sources(account, findings)
+  doubts = find_doubts(account, findings)
   var readings = Readings {}
   for done, blank in account.blanks {
     invariant readings.by_blank.size == done
@@ -54,7 +55,7 @@ pub fn of(account: Account, findings: Audit) -> Readings {
 
     // All the digits of a figure are in the same checks.
     reading: Reading = match sources.get(blank.first_unknown()) {
-      some(:solved(at)) => read_solved(blank, findings.solved[at], findings, edit readings.values)
+      some(:solved(at)) => read_solved(blank, findings.solved[at], doubts[at], edit readings.values)
       some(:disputed(check)) => :disputed(check)
       some(:unchecked) => :undecided
       none => :uncovered
@@ -82,8 +83,10 @@ fn find_sources(account: Account, findings: Audit) -> Map<Unknown, Source> {
   }
 
   for found in findings.discrepancies {
-    for check in account.checks[found.first..found.end()] {
-      for unknown in check.excess().factors.keys() { sources[unknown] = :disputed(found.last) }
+    for check in found.checks + found.mended_by {
+      for unknown in account.checks[check].excess().factors.keys() {
+        sources[unknown] = :disputed(found.last)
+      }
     }
   }
 
@@ -91,7 +94,7 @@ fn find_sources(account: Account, findings: Audit) -> Map<Unknown, Source> {
 }
 
 // If the figure is filled, its unknowns are added to `filled`.
-fn read_solved(blank: Blank, solved: Solved, findings: Audit, edit filled: Values) -> Reading {
+fn read_solved(blank: Blank, solved: Solved, doubts: [Size], edit filled: Values) -> Reading {
   claim every values: Values {
     if agrees(values, solved.deduction.settled) { result.is_true_of(blank, values) }
   }
@@ -103,7 +106,7 @@ fn read_solved(blank: Blank, solved: Solved, findings: Audit, edit filled: Value
       filled[unknown] = deduction.settled.get(unknown) else panic("it's settled")
     }
 
-    return :filled(value, doubts(solved, findings))
+    return :filled(value, doubts)
   }
 
   for unknown in unknowns {
@@ -116,20 +119,22 @@ fn read_solved(blank: Blank, solved: Solved, findings: Audit, edit filled: Value
   :undecided
 }
 
-// Returns the balances at the ends of the solved checks that a discrepancy is also made from.
-fn doubts(solved: Solved, findings: Audit) -> List<Size> {
-  var checks = List<Size>()
-  next = findings.discrepancies.partition_point(found => found.first < solved.start)
-  if findings.discrepancies.get(next - 1) is some(found) and found.last + 1 == solved.start {
-    checks.push(found.last)
-  }
-
+// Returns, for each solved run, the balances at its ends that a discrepancy is also made from.
+fn find_doubts(account: Account, findings: Audit) -> List<List<Size>> {
   // If a discrepancy is mended, its own balance is known to be the wrong one.
-  if findings.discrepancies.get(next) is some(found)
-      and found.first == solved.end
-      and found.mended_at is none {
-    checks.push(solved.end - 1)
-  }
+  unmended = findings.discrepancies.filter(found => found.mended_by.is_empty())
+  disputed = Set.of(unmended.flat_map(found => copy found.checks))
+  findings.solved.map(solved => {
+    var doubts = List<Size>()
+    for at in solved.checks {
+      check = account.checks[at]
+      for source in check.added.sources {
+        if findings.find_discrepancy(source) is not none { doubts.push(source) }
+      }
 
-  checks
+      if check.next is some(next) and disputed.has(next) { doubts.push(at) }
+    }
+
+    doubts.sorted()
+  })
 }

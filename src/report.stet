@@ -127,7 +127,7 @@ fn section(title: Str, items: [Item]) -> Text {
 
 fn Audited.page_rows(self) -> List<List<Text>> {
   (results, closings) = (@page_results(), @account.closings(@readings.values))
-  mended = Set.of(@audit.discrepancies.filter_map(found => found.mended_at))
+  mended = Set.of(@audit.discrepancies.filter_map(found => found.mended_at()))
   List.filled_by(@account.pages.size, at => {
     page = @account.pages[at]
 
@@ -161,8 +161,8 @@ fn Audited.page_results(self) -> List<Text> {
 
   for at in @audit.unchecked { results[@account.checks[at].page] = "not checked" }
   for found in reverse @audit.discrepancies {
-    for check in @account.checks[found.first..found.last + 1] {
-      results[check.page] = "see line {@line_of(found.last)}"
+    for check in found.checks {
+      results[@account.checks[check].page] = "see line {@line_of(found.last)}"
     }
   }
 

@@ -39,8 +39,8 @@ fn Audited.assumptions(self, found: Discrepancy) -> List<Text> {
     lines.push("That takes {@figure_on_line(blank)} to be {value}, as the earlier sums make it.")
   }
 
-  if found.first < found.last and found.mended_at is none {
-    earliest = @line_of(found.first)
+  if found.checks.min() is some(first) and first < found.last and found.mended_at() is none {
+    earliest = @line_of(first)
     lines.push(
       "The error may be in any sum from line {earliest} to here, as unreadable figures link them."
     )
@@ -109,7 +109,7 @@ fn describe_slip(slip: Slip, page: [Column]) -> Text {
 
 // Says what became of an error.
 fn Audited.aftermath(self, found: Discrepancy) -> List<Text> {
-  if found.mended_at is some(at) {
+  if found.mended_at() is some(at) {
     return ["Line {@line_of(at)} goes on from the right sum, so only this figure is wrong."]
   }
 

@@ -157,11 +157,9 @@ pub spec fn Check.holds(self, values: Values) -> Bool {
   @written.value.at(values) == @added.value.at(values)
 }
 
-// Says that the checks from `start` up to `end` all hold.
-pub spec fn Account.holds(self, start: Int, end: Int, values: Values) -> Bool {
-  every at, check in @checks {
-    if start <= at < end { check.holds(values) }
-  }
+// Says that the checks at these positions all hold.
+pub spec fn Account.holds(self, checks: [Size], values: Values) -> Bool {
+  every at in checks { @checks.get(at) is some(check) and check.holds(values) }
 }
 
 // Says that each unknown has a value that its blot could hide, with the rest of its figure.

@@ -16,13 +16,13 @@ pub data Trail {
 // `values` has the unknowns that are filled.
 pub fn follow(account: Account, discrepancies: [Discrepancy], values: Values) -> Trail {
   strays = Map.of_pairs(
-    discrepancies.filter_map(found => found.mended_at.map(_ => (found.last, found.mendings)))
+    discrepancies.filter_map(found => found.mended_at().map(_ => (found.last, found.mendings)))
   )
   carried = List<Ratio?>.filled(account.pages.size, ratio.of(0))
   var route = Route { account, values, strays, carried }
   var cancellations = List<Size?>.filled(account.checks.size, none)
   for found in discrepancies {
-    if found.mended_at is not none { continue }
+    if found.mended_at() is not none { continue }
     check = account.checks[found.last]
     route.go_to(check.line.number)
 

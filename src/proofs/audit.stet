@@ -11,23 +11,3 @@ spec fn are_limits_of(limits: Ranges, account: Account) -> Bool {
     account.gaps.get(unknown) is some(gap) and range.low == gap.low and range.high == gap.high
   }
 }
-
-spec fn Audit.is_done_up_to(self, end: Int, account: Account) -> Bool {
-  @is_true_of(account) and every check: Size {
-    @mentions(check) == if check < end { 1 } else { 0 }
-  }
-}
-
-// What the search is asked is what the account says.
-proof fn states_the_account(auditor: Auditor, start: Size, end: Size) {
-  claim every values: Values {
-    if auditor.account.allows(values) { search.is_within(values, auditor.limits) }
-  }
-
-  claim every values: Values {
-    if start <= end <= auditor.excesses.size {
-      search.solves(values, auditor.excesses[start..end])
-        == auditor.account.holds(start, end, values)
-    }
-  }
-}

@@ -1,0 +1,30 @@
+// A *run* is a list of checks that unreadable balances tie together. Each comes after those that it
+// goes on from. Where several branches meet in one sum, each branch's checks are next to each
+// other.
+import ./sums { Account }
+
+// Returns how many checks are in the first of some runs that stand end to end.
+pub fn first_size(account: Account, checks: [Size]) -> Size {
+  require not checks.is_empty()
+  claim 1 <= result <= checks.size
+
+  var last = 0
+  for at, check in checks {
+    if account.checks[checks[last]].next == check { last = at }
+  }
+
+  last + 1
+}
+
+// Parts some runs that stand end to end, as they do once the sum that they met in is taken away.
+pub fn apart(account: Account, checks: [Size]) -> List<List<Size>> {
+  present = Set.of(checks)
+  var found = List<List<Size>>(), run = List<Size>()
+  for at, check in checks {
+    run.push(check)
+    goes_on = account.checks[check].next is some(next) and present.has(next)
+    if at == checks.size - 1 or not goes_on { found.push(replace(edit run, [])) }
+  }
+
+  found
+}
