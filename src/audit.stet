@@ -339,13 +339,17 @@ fn Auditor.guesses(self, check: Size) -> List<Guess> {
 
 // Returns what a check's excess amounts to in the check that goes on from it.
 fn Auditor.error_reaching(self, check: Size, guess: Guess, edit conditions: Conditions) -> Linear {
-  var error = copy @excesses[check]
+  next = @account.checks[@account.checks[check].next else panic("a check goes on from it")]
+  var error = @excesses[check].times(@account.checks[check].line.sign())
   for handover in @account.handovers_after(check) {
     error = if handover.revaluation is some(change) {
       change.carry_open_error(error, guess, edit conditions)
     } else {
       error.times(handover.rate)
     }
+
+    // A copy is checked before it's added or taken away.
+    if next.copy_of != handover.from { error = error.times(handover.sign) }
   }
 
   error

@@ -6,9 +6,9 @@ import ./date { Date }
 import ./figure
 import ./ratio { Ratio }
 
-pub type Kind = entry | brought | total
+pub type Kind = entry | brought | total | plus | less
 
-// Only a `brought` line can lack an amount. `date` is the line's own, or else the last one above
+// An entry or a total always has an amount. `date` is the line's own, or else the last one above
 // it. `source` is the position of the page whose sum the line takes.
 pub data Line {
   number: Int,
@@ -17,6 +17,11 @@ pub data Line {
   amount: Amount?,
   description: Text,
   source: Size?,
+}
+
+// How the line's amount, or the sum that it takes, counts in the running sum.
+pub fn Line.sign(self) -> Ratio {
+  ratio.of(if @kind is :less { -1 } else { 1 })
 }
 
 // The columns go from the largest coin to the smallest.
@@ -40,7 +45,14 @@ pub fn parse(input: [u8]) -> Ledger {
   reader.ledger
 }
 
-type Reader { ledger: Ledger, last_date: Date? = none }
+type Reader {
+  ledger: Ledger,
+  last_date: Date? = none,
+  // The positions of the finished pages that have each name.
+  named: Map<Text, List<Size>> = Map(),
+  // The number of the line that took each page's sum, if one has.
+  taken_on: Map<Size, Int> = Map(),
+}
 
 fn is_line_break(mark: Char) -> Bool {
   mark is '\r' | '\u{b}' | '\u{c}' | '\u{85}' | '\u{2028}' | '\u{2029}'
@@ -146,14 +158,17 @@ fn Reader.open_page(edit self, number: Int, words: [Str]) {
 // A blank page is dropped, so that a sum is carried past it.
 fn Reader.close_page(edit self) {
   page = @ledger.pages.last() else return
-  if page.lines.is_empty() { _ = @ledger.pages.pop() }
+  if page.lines.is_empty() {
+    _ = @ledger.pages.pop()
+  } else {
+    @named.get_or_insert(page.name, []).push(@ledger.pages.size - 1)
+  }
 }
 
 fn looks_like_date(word: Str) -> Bool { figure.begins_figure(word) and word.has('-') }
 
 fn Reader.add_line(edit self, number: Int, words: [Str], description: Str) {
-  previous = Size.of(@ledger.pages.size - 2)
-  edit page = @ledger.pages.last()
+  at = Size.of(@ledger.pages.size - 1)
     else fail Mistake { message: "expected a line that begins with `unit`, `rate` or `page`" }
   var rest = words
   if rest.first() is some(word) and looks_like_date(word) {
@@ -164,20 +179,36 @@ fn Reader.add_line(edit self, number: Int, words: [Str], description: Str) {
   kind: Kind = match rest {
     ["brought", ..] => :brought
     ["total", ..] => :total
+    ["plus", ..] => :plus
+    ["less", ..] => :less
     else => :entry
   }
 
   if kind is not :entry { rest = rest[1..] }
-  if kind is :brought and not page.lines.is_empty() {
+  if kind is :brought and not @ledger.pages[at].lines.is_empty() {
     fail Mistake { message: "`brought` has to be the first line of its page" }
   }
 
-  if rest.is_empty() and kind is not :brought {
+  var source: Size? = if kind is :brought { Size.of(at - 1) } else { none }
+  var needs_amount = kind is not :brought
+  if kind is :plus | :less {
+    ["page", _, ..] = rest
+      else fail Mistake { message: "expected a page's name, as in `{kind.name} page 1r = 16:5`" }
+
+    end = 1 + @name_size(rest[1..])
+    source = @find_page(rest[1..end].join(" "))
+    needs_amount = end < rest.size
+    rest = rest[min(end + 1, rest.size)..]
+  }
+
+  if source is some(taken) { @use_sum(taken, number) }
+  if rest.is_empty() and needs_amount {
     fail Mistake {
       message: "expected an amount. If none of it can be read, write ? for each figure",
     }
   }
 
+  edit page = @ledger.pages[at]
   written: Amount? = if rest.is_empty() {
     none
   } else {
@@ -190,6 +221,31 @@ fn Reader.add_line(edit self, number: Int, words: [Str], description: Str) {
     date: @last_date,
     amount: written,
     description: unicode.trim(description),
-    source: if kind is :brought { previous } else { none },
+    source,
   })
+}
+
+// Returns how many of the words are a page's name. The name may have an `=` of its own.
+fn Reader.name_size(self, words: [Str]) -> Size {
+  if @named.has(words.join(" ")) { return words.size }
+  words[1..].find_last_where(word => word == "=").map(at => at + 1) else words.size
+}
+
+fn Reader.find_page(self, name: Str) -> Size {
+  pages = @named.get(name) else fail Mistake { message: "there's no earlier page named {name}" }
+  [only] = pages else fail Mistake { message: "more than one earlier page is named {name}" }
+  only
+}
+
+fn Reader.use_sum(edit self, page: Size, number: Int) {
+  // No page's sum is taken twice.
+  claim fails == (old @taken_on).has(page)
+  claim @taken_on.has(page) and every other, _ in old @taken_on { @taken_on.has(other) }
+
+  if @taken_on.get(page) is some(earlier) {
+    name = @ledger.pages[page].name
+    fail Mistake { message: "the sum of page {name} is already used on line {earlier}" }
+  }
+
+  @taken_on[page] = number
 }

@@ -77,6 +77,38 @@ test outline {
   "page 1 in zł\n1765-02-30 3"   => "6: `1765-02-30` isn't a date such as 1766-02-10"
 }
 
+// Reads some lines after two pages, which end on line 8. Describes the last of them.
+fn gathered(lines: Str) -> Text {
+  book = parse(coins + "page 1r in zł gr\n1:0\npage Wages  1765\n2:0\n" + lines) catch e {
+    return "{e.number}: {e.message}"
+  }
+
+  line = book.pages.last()?.lines.last() else panic("there's a line")
+  written = line.amount.map(one => one.describe(book.coinage)) else "blank"
+  "{line.kind.name} {line.source else -1} {written} ({line.description})"
+}
+
+test gathered {
+  "page S\nplus page 1r = 1:0 | Rye"               => "plus 0 1 zł 0 gr (Rye)"
+  "page S\n1766-01-01 less page Wages 1765"        => "less 1 blank ()"
+  "page S in gr\n5\nless page 1r = -? zł"          => "less 0 -? zł ()"
+  "page 1r\npage S\nplus page 1r"                  => "plus 0 blank ()"
+  "page 1r\n1:0\nplus page 1r"                     => "plus 0 blank ()"
+  "page a = b\n1:0\npage S\nplus page a = b"       => "plus 2 blank ()"
+  "page a = b\n1:0\npage S\nplus page a = b = 1:0" => "plus 2 1 zł 0 gr ()"
+  "unit plus less\n3 plus"                         => "entry -1 3 plus ()"
+  "plus page Wages 1765"                           => "9: there's no earlier page named Wages 1765"
+  "plus page 1R"                                   => "9: there's no earlier page named 1R"
+  "page 2r\npage S\nplus page 2r"                  => "11: there's no earlier page named 2r"
+  "page 1r\n1:0\npage S\nplus page 1r"             => "12: more than one earlier page is named 1r"
+  "plus page 1r\nless page 1r"                     => "10: the sum of page 1r is already used on line 9"
+  "page S\nbrought\nplus page Wages 1765"          => "11: the sum of page Wages 1765 is already used on line 10"
+  "page S\nplus page 1r\nbrought"                  => "11: `brought` has to be the first line of its page"
+  "less 1r"                                        => "9: expected a page's name, as in `less page 1r = 16:5`"
+  "plus page"                                      => "9: expected a page's name, as in `plus page 1r = 16:5`"
+  "plus page 1r ="                                 => "9: expected an amount. If none of it can be read, write ? for each figure"
+}
+
 test "bytes that aren't UTF-8 are refused" {
   expect parse(concat(["\nunit z", [u8(0xb3)]])) fails BadLine { number: 2, .. }
 }

@@ -19,6 +19,8 @@ import ./report
 //   brought 120:15                         the sum from the page before
 //   1765-03-04 2 duk 5 gr | Rye            an entry, with its coins named
 //   -1?:? | Wages                          a payment, by columns. ? is a figure, 1? lacks a digit
+//   plus page 11v = 16:5                   an earlier page's sum, added as the clerk copied it
+//   less page Wages                        another, taken away, of which he wrote no copy
 //   total 143:7 1/2                        the total as it's written
 //
 // Exits with 0 if the book is sound, 1 if a sum is wrong or couldn't be checked, 2 if the

@@ -57,12 +57,20 @@ fn neighboring_coins(accounts: [Account]) -> Set<(Unit, Unit)> {
 // A heading line, and the lines that are indented below it.
 type Item = List<Text>
 
+// Each has the number of the line that it's about, since an account's pages may lie between
+// another's.
+type Listing = List<(Int, List<Text>)>
+
+fn in_order(listing: Listing) -> List<List<Text>> {
+  listing.sorted_by(((line_number, _)) => line_number).map(((_, item)) => copy item)
+}
+
 type Draft {
-  rows: List<List<Text>> = [["Page", "Adds up to", "Written total", "Result"]],
-  discrepancies: List<Item> = [],
-  corrections: List<Item> = [],
-  unchecked: List<Item> = [],
-  blanks: List<Item> = [],
+  rows: Listing = [(0, ["Page", "Adds up to", "Written total", "Result"])],
+  discrepancies: Listing = [],
+  corrections: Listing = [],
+  unchecked: Listing = [],
+  blanks: Listing = [],
   filled_count: Size = 0,
 }
 
@@ -76,16 +84,24 @@ type Audited {
 }
 
 fn Draft.add(edit self, audited: Audited) {
-  @rows.append(audited.page_rows())
-  for found in audited.audit.discrepancies { @discrepancies.push(audited.describe(found)) }
-  if audited.correction() is some(line) { @corrections.push([line]) }
+  pages = audited.account.pages
+  for at, row in audited.page_rows() { @rows.push((pages[at].line_number, row)) }
+  for found in audited.audit.discrepancies {
+    @discrepancies.push((audited.line_of(found.last), audited.describe(found)))
+  }
+
+  if audited.correction() is some(line) {
+    @corrections.push((pages[pages.size - 1].line_number, [line]))
+  }
+
   for at in audited.audit.unchecked {
     heading = audited.heading(audited.account.checks[at])
-    @unchecked.push(["{heading} wasn't checked, as {too_many_readings}"])
+    @unchecked.push((audited.line_of(at), ["{heading} wasn't checked, as {too_many_readings}"]))
   }
 
   for at, reading in audited.readings.by_blank {
-    @blanks.push(audited.describe_blank(audited.account.blanks[at], reading))
+    blank = audited.account.blanks[at]
+    @blanks.push((blank.line.number, audited.describe_blank(blank, reading)))
     if reading is :filled(_, _) { @filled_count += 1 }
   }
 }
@@ -105,7 +121,7 @@ fn Draft.text(self) -> Text {
     summary += " {@filled_count.with_commas()} of {@blanks.size.with_noun("unreadable figure")} filled."
   }
 
-  unicode.format_table(@rows, [:left, :right, :right, :left])
+  unicode.format_table(in_order(@rows), [:left, :right, :right, :left])
     + section("Discrepancies", @discrepancies)
     + section("Corrected balances", @corrections)
     + section("Not checked", @unchecked)
@@ -113,10 +129,10 @@ fn Draft.text(self) -> Text {
     + "\n{summary}\n"
 }
 
-fn section(title: Str, items: [Item]) -> Text {
+fn section(title: Str, items: Listing) -> Text {
   if items.is_empty() { return "" }
   var text = "\n{title}\n"
-  for item in items {
+  for item in in_order(items) {
     for at, line in item {
       text.add("{if at == 0 { "  " } else { "    " }}{printf.replace_control_chars(line)}\n")
     }
@@ -201,6 +217,16 @@ fn Audited.place(self, line: Line, page: Size) -> Text {
 }
 
 fn Audited.heading(self, check: Check) -> Text {
-  subject = if check.line.kind is :brought { "the sum brought forward" } else { "the total" }
+  subject: Text = match @gathered_page(check) {
+    some(name) => "the sum from page {name}"
+    none if check.line.kind is :brought => "the sum brought forward"
+    none => "the total"
+  }
+
   "{@place(check.line, check.page)}: {subject}"
+}
+
+// Returns the name of the page whose sum is copied, if the check is of a `plus` or a `less`.
+fn Audited.gathered_page(self, check: Check) -> Str? {
+  if check.line.kind is :brought { none } else { @account.pages[try check.copy_of].name }
 }

@@ -10,9 +10,15 @@ fn Audited.difference(self, found: Discrepancy, excess: Ratio) -> Item {
   check = @account.checks[found.last]
   size = in_brief(excess.abs(), check.columns)
   added = in_full(check.added.value.given(found.assumed).constant, check.columns)
+  origin: Text = if @gathered_page(check) is some(name) {
+    "page {name} closes at"
+  } else {
+    "the figures before it make"
+  }
+
   [
     "{@heading(check)} is {size} too {if excess.sign() > 0 { "high" } else { "low" }}.",
-    "It's written as {@as_written(check)}, but the figures before it make {added}.",
+    "It's written as {@as_written(check)}, but {origin} {added}.",
   ] + @explanations(check, found.assumed)
 }
 

@@ -1,5 +1,5 @@
-// Adds up the pages, and sets each written total and each sum brought forward against the figures
-// that it was made from.
+// Adds up the pages, and sets each written total, and each copy of a sum that's brought forward or
+// gathered, against the figures that it was made from.
 //
 // A check starts from the last balance as it's *written*, as the clerk did. That's why an error
 // that was carried on faithfully fails only the check where it began.
@@ -49,6 +49,7 @@ pub data Check {
 // How a page ends. `total` is the check of its last line, if that's a total.
 pub data PageSum {
   name: Text,
+  line_number: Int,
   columns: List<Column>,
   total: Size?,
   // What the page hands on, which is its written total if it has one.
@@ -67,6 +68,8 @@ pub data Handover {
   from: Size,
   to: Size,
   line_number: Int,
+  // Is -1 if the sum is taken away there.
+  sign: Ratio,
   // What the first page's smallest coin is worth on the other.
   rate: Ratio,
   // What its total is worth there, if it has one.
@@ -195,7 +198,7 @@ fn Handover.added_to(self, sum: Ratio?, closing: Ratio?, values: Values) -> Rati
     (try closing).mul(@rate)
   }
 
-  (try sum).add(worth)
+  (try sum).add(worth.mul(@sign))
 }
 
 // Returns the handovers between a check and the next. Only the first can follow a total.
@@ -228,8 +231,16 @@ fn Account.grains(self) -> List<Ratio> {
 }
 
 pub fn add_up(book: Ledger) -> List<Account> {
-  var accounts = List<Account>()
-  for members in group_pages(book.pages) { accounts.push(add_account(book, members)) }
+  // An account's pages may lie between another's, so the first bad line may be in any of them.
+  var accounts = List<Account>(), bad_lines = List<BadLine>()
+  for members in group_pages(book.pages) {
+    accounts.push(add_account(book, members) catch e {
+      bad_lines.push(e)
+      continue
+    })
+  }
+
+  if bad_lines.min_by(bad => bad.number) is some(first) { fail first }
   accounts
 }
 
@@ -335,6 +346,7 @@ fn Clerk.add_page(edit self, page: Page) {
   for column in closing_columns { @refine_grain(column.weight) }
   @account.pages.push(PageSum {
     name: page.name,
+    line_number: page.line_number,
     columns: closing_columns,
     total: if total_coins is none { none } else { @account.checks.size - 1 },
     closing: if on_top.is_empty() { @running.value } else { @gain_since(unwritten, first_unknown) },
@@ -366,8 +378,10 @@ fn Clerk.refine_grain(edit self, worth: Ratio) {
   if not worth.is_whole() { @page_grain = @page_grain.common_measure(worth) }
 }
 
-// Goes on from an earlier page's sum, or from the line's copy of it if there is one.
+// Adds an earlier page's sum to the running one, or takes it away. If the line has a copy of the
+// sum, that's checked, and it's the copy that counts.
 fn Clerk.take_sum(edit self, source: Size, line: Line, page: Page) {
+  before = replace(edit @running, empty_tally(page))
   handover = @carry(source, line, page)
   @account.pages[source].handover = @account.handovers.size
   @account.handovers.push(handover)
@@ -375,7 +389,36 @@ fn Clerk.take_sum(edit self, source: Size, line: Line, page: Page) {
     counts = @count_coins(written, line, page)
     @check(counts, line, page)
   }
+
+  if line.kind is :less { @running.negate() }
+  @running.absorb(before)
 }
+
+fn Tally.negate(edit self) {
+  claim every values: Values { @value.at(values) == (old self).value.at(values).negated() }
+
+  minus_one = ratio.of(-1)
+  @value = @value.times(minus_one)
+  for edit sum in @by_column { sum = sum.times(minus_one) }
+  for edit sum in @converted { sum = sum.times(minus_one) }
+}
+
+// Adds a tally that's in the same columns.
+fn Tally.absorb(edit self, take other: Tally) {
+  claim every values: Values {
+    @value.at(values) == (old self).value.at(values).plus((old other).value.at(values))
+  }
+
+  // The smaller goes into the larger, or each line of a long summary would copy all those above it.
+  if @size() < other.size() { swap(edit self, edit other) }
+  one = ratio.of(1)
+  @value.add_multiple(other.value, one)
+  for at, sum in other.by_column { @by_column[at].add_multiple(sum, one) }
+  @converted.append(take other.converted)
+  @sources.append(take other.sources)
+}
+
+fn Tally.size(self) -> Int { @value.factors.size + @converted.size + @sources.size }
 
 // Makes an earlier page's sum the running one, on the date of the line that takes it.
 fn Clerk.carry(edit self, source: Size, line: Line, to: Page) -> Handover {
@@ -389,7 +432,14 @@ fn Clerk.carry(edit self, source: Size, line: Line, to: Page) -> Handover {
   }
 
   rate = copy coins[coins.size - 1].after.weight
-  handover = Handover { from: source, to: @account.pages.size, line_number: line.number, rate }
+  handover = Handover {
+    from: source,
+    to: @account.pages.size,
+    line_number: line.number,
+    sign: line.sign(),
+    rate,
+  }
+
   if total_coins is some(counts) {
     // The total's coins are valued afresh, so that a true copy agrees even if a rate has changed.
     @running = Tally { ..empty_tally(to), sources: tally.sources }

@@ -60,6 +60,16 @@ test "a page that brings nothing forward begins a new account" {
   expect outline("page 1 in zł\nbrought 5\n1\npage 2\n3") == "6 zł []; 3 zł []"
 }
 
+test "a summary is one account with the pages that it gathers, and not with those between" {
+  pages = "page 1 in zł\n5\npage 2\n7\npage 3 in gr\n30\ntotal 30\npage 4 in zł\n2\ntotal 2\n"
+  expect outline(pages + "plus page 1\nless page 3") == "5 zł, 30 gr, 6 zł [0, 0]; 7 zł []"
+  expect outline(pages + "less page 1 = 6\nplus page 3") == "5 zł, 30 gr, -3 zł [0, 0, 1]; 7 zł []"
+}
+
+test "the first line that can't be added is refused, whichever account it's in" {
+  expect outline("page 1 in zł\n1\npage 2\n1 duk\npage 3\nplus page 1\n1 duk").starts_with("13: ")
+}
+
 test "each check knows those that it goes on from, and the one that goes on from it" {
   pages = "page 1 in zł\n5\ntotal 5\npage 2 in gr\nbrought\npage 3\nbrought 150\n1\ntotal 151"
   checks = add_up(ledger.parse(samples.polish + pages))[0].checks
