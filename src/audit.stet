@@ -297,24 +297,33 @@ fn Auditor.assumptions(self, earlier: [Size], last: Size) -> Values {
 }
 
 // Looks among the wrong balances that these checks start from for the one that made them fail.
-// Returns the position of its discrepancy, and the ways to put it right.
+// Returns the position of its discrepancy and the ways to put it right, unless another could be it.
 fn Auditor.find_stray(self, audit: Audit, failed: [Size], checks: [Size]) -> (Size, List<Guess>)? {
+  var stray: (Size, List<Guess>)? = none
   for check in checks {
     for source in @account.checks[check].added.sources {
       at = audit.find_discrepancy(source) else continue
-      mendings = @guesses(source).filter(guess => @mends(guess, audit.discrepancies[at], failed))
-      if not mendings.is_empty() { return (at, mendings) }
+      var mendings = List<Guess>(), is_ruled_out = true
+      for guess in @guesses(source) {
+        outcome = @mends(guess, audit.discrepancies[at], failed)
+        if outcome == true { mendings.push(guess) }
+        if outcome != false { is_ruled_out = false }
+      }
+
+      if is_ruled_out { continue }
+      if mendings.is_empty() or stray is not none { return none }
+      stray = (at, mendings)
     }
   }
 
-  none
+  stray
 }
 
 // Says whether the discrepancy's checks, and a run that goes on from them, can all hold once the
-// balance between them is put right in this way.
-fn Auditor.mends(self, guess: Guess, previous: Discrepancy, later: [Size]) -> Bool {
+// balance between them is put right in this way. Returns none if the search gives up.
+fn Auditor.mends(self, guess: Guess, previous: Discrepancy, later: [Size]) -> Bool? {
   // A search that gave up never makes two errors into one.
-  claim if result { deduce.can_hold returned true }
+  claim if result == true { deduce.can_hold returned true }
 
   var conditions = Conditions { first: @account.gaps.size }
   var joined = @error_reaching(previous.last, guess, edit conditions)
@@ -324,7 +333,7 @@ fn Auditor.mends(self, guess: Guess, previous: Discrepancy, later: [Size]) -> Bo
   joined.add_multiple(sums_after[next], ratio.of(1))
   sums_after[next] = joined
   excesses = @sums_of(previous.checks[..previous.checks.size - 1]) + conditions.sums + sums_after
-  @can_hold(excesses, @limits_with(conditions, excesses)) == true
+  @can_hold(excesses, @limits_with(conditions, excesses))
 }
 
 // Returns the ways to put a check's balance right. If its coins aren't revalued, any one will do.

@@ -386,3 +386,64 @@ test "a copied figure with two runs of ? is held below its total's base" {
   expect findings(first).contains("`?0? gr` is 505 gr.")
   expect findings(first.replace("1765", "1767")).contains("would have to be 505.")
 }
+
+const two_pages = "page A in zł gr\n5:0\ntotal 5:0\npage B\n3:0\ntotal 3:0\npage S\n"
+
+test "a wrong copy is a stray figure if the total mends it, with the sign of its line" {
+  copies = two_pages + "plus page A = 5:0\nless page B = 4:0\n"
+  expect findings(copies + "total 2:0") == """
+    Discrepancies
+      Line 18, page S: the sum from page B is 1 zł too high.
+        It's written as 4 zł 0 gr, but page B closes at 3 zł 0 gr.
+        Line 19 goes on from the right sum, so only this figure is wrong.
+
+    1 discrepancy.
+
+    """
+  expect findings(copies + "total 0:0")
+    .ends_with("without the errors is 2 zł 0 gr.\n\n2 discrepancies.\n")
+}
+
+test "a stray total is found through summaries that have no copies" {
+  pages =
+    "page A in zł gr\n5:0\ntotal 6:0\npage S in gr\n200\nless page A\npage T in zł\nless page S\n"
+  expect findings(pages + "total -1⅔").ends_with("only this figure is wrong.\n\n1 discrepancy.\n")
+  expect findings(pages + "total ⅓").ends_with("2 discrepancies.\n")
+}
+
+test "if several figures in a sum could each be the stray, none is picked" {
+  report = findings(two_pages + "plus page A = 6:0\nplus page B = 4:0\ntotal 9:0")
+  expect not report.contains("right sum") and not report.contains("correction")
+  expect report.ends_with("without the errors is 8 zł 0 gr.\n\n3 discrepancies.\n")
+}
+
+test "of several wrong figures in a sum, the only one that mends it is the stray" {
+  report = findings(two_pages + "plus page A = 6:0\nless page B = 4:0\ntotal 3:0")
+  expect report.contains("page B closes at 3 zł 0 gr.\n    Line 19 goes on from the right sum")
+  expect report.ends_with("without the errors is 2 zł 0 gr.\n\n2 discrepancies.\n")
+}
+
+test "a copy that cancels another page's error isn't a correction, but one that cancels its own is" {
+  wrong = two_pages.replace("total 5:0", "total 6:0")
+  across = findings(wrong + "plus page A\nplus page B = 2:0\ntotal 8:0")
+  expect across.ends_with("2 discrepancies.\n") and not across.contains("orrect")
+
+  own = findings(wrong + "plus page A\ntotal 6:0\npage T\nplus page B = 4:0\nless page S = 5:0")
+  expect own.contains("as far as line 21.") and own.count("the clerk's correction") == 1
+  expect own.contains("Page T closes at -1 zł 0 gr, which without the errors is -2 zł 0 gr.")
+}
+
+test "a summary's total, or a copy that's first carried there, can have a wrong base" {
+  pages = "page A in zł gr\n5:5\ntotal 5:5\npage B\n0:15\n0:10\npage S\n"
+  expected: List<Text> = ["Carrying 20 gr to the zł (not 30) would explain it."]
+  expect explanations(pages + "plus page A\nplus page B\ntotal 6:10") == expected
+  expect explanations(pages + "plus page A\nless page B = 0:25\ntotal 4:0") == expected
+  expect explanations(pages + "less page B = 1:5") == expected
+  expect explanations(pages.replace("0:10", "0:10\ntotal 0:25") + "less page B = 1:5").is_empty()
+}
+
+test "a blot in a copy may hide a figure that a fall in the rate has left above its base" {
+  pages = "page A in duk zł\n1765-01-01 2:17\ntotal 2:17\npage B\n1:0\npage S\n"
+  expect findings(pages + "1767-01-01 less page A = 2:?")
+    .contains("` is 17 zł.\n\nNo discrepancies.")
+}
