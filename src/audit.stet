@@ -173,9 +173,9 @@ fn Auditor.sift(self, edit audit: Audit, checks: [Size]) -> [Size] {
   while from < checks.size {
     size = @first_failure(checks[from..]) else break
     failed = checks[from..from + size]
-    first = @latest_start(failed)
-    for spared in runs.apart(@account, failed[..first]) { @resolve(edit audit, spared) }
-    @add_discrepancy(edit audit, failed, failed[first..])
+    (spared, needed) = @narrow_down(failed)
+    for branch in runs.apart(@account, spared) { @resolve(edit audit, branch) }
+    @add_discrepancy(edit audit, failed, needed)
     from += size
   }
 
@@ -201,6 +201,50 @@ fn Auditor.first_failure(self, checks: [Size]) -> Size? {
 
 // Leaves out any sifted branches that come before the sum in which they meet the first.
 fn Auditor.first_run(self, checks: [Size]) -> [Size] { checks[..runs.first_size(@account, checks)] }
+
+// Parts a run that can't hold into the checks that it can do without, and those that it can't.
+fn Auditor.narrow_down(self, failed: [Size]) -> (List<Size>, List<Size>) {
+  if runs.has_branches(@account, failed) {
+    dropped = @prune(failed)
+    return (failed.filter(check => dropped.has(check)), without(failed, dropped))
+  }
+
+  first = @latest_start(failed)
+  (copy failed[..first], copy failed[first..])
+}
+
+fn without(checks: [Size], dropped: Set<Size>) -> List<Size> {
+  checks.filter(check => not dropped.has(check))
+}
+
+// Returns the checks that a run with branches can do without, and still not hold. It tries ever
+// smaller groups of them. That may take two searches for each check, so they share one budget.
+fn Auditor.prune(self, failed: [Size]) -> Set<Size> {
+  var budget = Budget { steps: @effort * 2_000_000 }
+  var dropped = Set<Size>(), size = failed.size - 1
+  while size > 0 {
+    earlier = without(failed[..failed.size - 1], dropped)
+    for group in earlier.chunks(size) {
+      more = dropped.union(runs.with_branches(@account, failed, group))
+      if more.size == dropped.size { continue }
+      excesses = @sums_of(without(failed, more))
+      holds = deduce.can_hold(
+        excesses,
+        @limits,
+        @account.ceilings,
+        edit budget,
+      ) catch OutOfSteps(_) {
+        return dropped
+      }
+
+      if not holds { dropped = more }
+    }
+
+    size /= 2
+  }
+
+  dropped
+}
 
 // Returns the latest position from which the checks can't all hold.
 fn Auditor.latest_start(self, checks: [Size]) -> Size {
@@ -232,8 +276,12 @@ fn Auditor.contradict(self, checks: [Size]) -> Bool {
   @can_hold(@sums_of(checks), @limits) == false
 }
 
-fn Auditor.sums_of(self, checks: [Size]) -> List<Linear> {
-  checks.map(check => copy @excesses[check])
+// The search cancels the balances between sums by adding each sum to those before it. Where
+// branches meet, that only works from the last sum back.
+fn Auditor.sums_of(self, run: [Size]) -> List<Linear> {
+  var excesses = run.map(check => copy @excesses[check])
+  if runs.has_branches(@account, run) { excesses.reverse() }
+  excesses
 }
 
 fn Auditor.can_hold(self, excesses: [Linear], limits: Ranges) -> Bool? {
@@ -327,12 +375,13 @@ fn Auditor.mends(self, guess: Guess, previous: Discrepancy, later: [Size]) -> Bo
 
   var conditions = Conditions { first: @account.gaps.size }
   var joined = @error_reaching(previous.last, guess, edit conditions)
-  var sums_after = @sums_of(later)
-  next = later.find_where(check => @account.checks[previous.last].next == check)
-    else panic("the run goes on from the balance")
-  joined.add_multiple(sums_after[next], ratio.of(1))
-  sums_after[next] = joined
-  excesses = @sums_of(previous.checks[..previous.checks.size - 1]) + conditions.sums + sums_after
+  earlier = previous.checks[..previous.checks.size - 1]
+  next = @account.checks[previous.last].next else panic("the run goes on from the balance")
+  joined.add_multiple(@excesses[next], ratio.of(1))
+  var excesses = earlier.map(check => copy @excesses[check])
+    + conditions.sums
+    + later.map(check => if check == next { copy joined } else { copy @excesses[check] })
+  if runs.has_branches(@account, previous.checks + later) { excesses.reverse() }
   @can_hold(excesses, @limits_with(conditions, excesses))
 }
 

@@ -447,3 +447,45 @@ test "a blot in a copy may hide a figure that a fall in the rate has left above 
   expect findings(pages + "1767-01-01 less page A = 2:?")
     .contains("` is 17 zł.\n\nNo discrepancies.")
 }
+
+test "a blot is filled from sums on other pages, which only meet in the summary" {
+  pages = "page A in zł gr\n?:5\ntotal ?:5\npage X\n?:0\npage B\n2:?\ntotal 2:?\npage S\n"
+  report = findings(pages + "plus page A\nless page B = ?:?\ntotal 7:1")
+  expect report.contains("Line 11, page A: `? zł` is 9 zł.")
+  expect report.contains("Line 16, page B: `? gr` is 4 gr.")
+  expect report.ends_with("No discrepancies. 6 of 7 unreadable figures filled.\n")
+}
+
+test "a discrepancy in a summary takes in no page that it doesn't need" {
+  needed = "page A in zł gr\n1:5\ntotal ?:?\n"
+  spare = "page B in zł gr\n2:?\ntotal ?:7\n"
+  report =
+    audited(each(needed + spare, spare + needed) + "page S\nplus page A\nplus page B\ntotal 3:13")
+  expect report.contains("the total is 1 gr too high.")
+  expect report.lines().any(row => row.starts_with("A ") and row.ends_with("see line 19"))
+  expect report.lines().any(row => row.starts_with("B ") and not row.contains("see line"))
+  expect report.contains("page B: `? gr` is 7 gr.\n    That rests on line")
+}
+
+test "an error on one gathered page doesn't part the others from their summary" {
+  pages =
+    "page A in zł gr\n1:?\ntotal 1:?\npage B\n2:5\ntotal ?:6\npage C\n3:0\ntotal ?:?\npage S\n"
+  report = findings(pages + "plus page A\nplus page B\nplus page C\ntotal 6:10")
+  expect report.contains("Line 11, page A: `? gr` is 4 gr.")
+  expect report.contains("Line 15, page B: the total agrees with no reading")
+  expect report.contains("\n1 discrepancy.")
+}
+
+test "a stray figure has to mend the summary along with all of its pages" {
+  pages = "page A in zł gr\n1:5\ntotal ?:5\npage B\n2:0\ntotal 2:0\npage C\n3:0\ntotal ?:0\n"
+  copies = pages + "page S\nplus page A\nplus page B = 2:1\nplus page C\n"
+  expect findings(copies + "total 6:5").contains("\n1 discrepancy.")
+  expect findings(copies + "total 7:5").contains("\n2 discrepancies.")
+}
+
+test "pages that can't agree are found out, though nothing bounds their blots" {
+  pages =
+    "page A in zł gr\n?:1\ntotal ? gr\npage B\n?:2\ntotal ? gr\npage S\nplus page A\nless page B\n"
+  expect findings(pages + "total 0:29").contains("No discrepancies. 0 of")
+  expect findings(pages + "total 0:3").contains("1 discrepancy. 0 of")
+}

@@ -28,3 +28,18 @@ pub fn apart(account: Account, checks: [Size]) -> List<List<Size>> {
 
   found
 }
+
+// Says that some sum in the run goes on from two or more of its other checks.
+pub fn has_branches(account: Account, run: [Size]) -> Bool {
+  any at in 1..run.size { account.checks[run[at - 1]].next != run[at] }
+}
+
+// Returns these checks of a run, with all the others that are only tied to its last through them.
+pub fn with_branches(account: Account, run: [Size], checks: [Size]) -> Set<Size> {
+  var found = Set.of(checks)
+  for check in reverse run {
+    if account.checks[check].next is some(next) and found.has(next) { found.add(check) }
+  }
+
+  found
+}
