@@ -220,7 +220,7 @@ fn without(checks: [Size], dropped: Set<Size>) -> List<Size> {
 // Returns the checks that a run with branches can do without, and still not hold. It tries ever
 // smaller groups of them. That may take two searches for each check, so they share one budget.
 fn Auditor.prune(self, failed: [Size]) -> Set<Size> {
-  var budget = Budget { steps: @effort * 2_000_000 }
+  var budget = Budget { steps: @effort * 2_000_000, may_stride: true }
   var dropped = Set<Size>(), size = failed.size - 1
   while size > 0 {
     earlier = without(failed[..failed.size - 1], dropped)
@@ -297,7 +297,8 @@ fn Auditor.can_hold(self, excesses: [Linear], limits: Ranges) -> Bool? {
 
 // The usual budget is a few seconds of work, and a little more for each unknown.
 fn Auditor.budget(self, excesses: [Linear]) -> Budget {
-  Budget { steps: @effort * (5_000_000 + 1000 * excesses.sum(excess => excess.factors.size)) }
+  steps = @effort * (5_000_000 + 1000 * excesses.sum(excess => excess.factors.size))
+  Budget { steps, may_stride: @account.has_summary }
 }
 
 // Returns none if the search runs out of steps.

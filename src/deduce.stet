@@ -63,6 +63,10 @@ pub fn deduce(
 
   ranges = try search.narrow(sums, ranges_for(sums, limits), ceilings, edit budget)
   var found = Deduction { fitting: try search.find(sums, ranges, ceilings, edit budget) }
+  if budget.strides_over(ranges) {
+    found.rivals = many_rivals(sums, ranges, ceilings, found.fitting, edit budget)
+  }
+
   spec (fitting, narrowed) = (found.fitting, ranges)
   var inquiry = Inquiry { sums, ranges, ceilings, spans: spans_of(sums) }
   for unknown in inquiry.spans.keys() {
@@ -94,6 +98,32 @@ pub fn deduce(
   }
 
   found
+}
+
+// Shows that many unknowns can have other values, by finding whole sets that differ from `fitting`
+// as widely as they can. It stops when a set adds little.
+fn many_rivals(
+  sums: [Linear],
+  ranges: Ranges,
+  ceilings: Ceilings,
+  fitting: Values,
+  edit budget: Budget,
+) -> Map<Unknown, Frozen<Values>> {
+  var rivals = Map<Unknown, Frozen<Values>>(), lacking = copy fitting
+  lacking.retain((unknown, _) => not range_of(ranges, unknown).is_single())
+  while not lacking.is_empty() {
+    other = search.stride(sums, ranges, ceilings, lacking, edit budget) catch OutOfSteps(_) { none }
+    var changes = take other else break
+    changes.retain((unknown, value) => value != value_of(fitting, unknown))
+    (shared, lacked) = (Frozen.of(changes), lacking.size)
+    for unknown, _ in shared {
+      if lacking.swap_remove(unknown) is not none { rivals[unknown] = shared }
+    }
+
+    if lacked - lacking.size <= lacked / 100 { break }
+  }
+
+  rivals
 }
 
 fn range_of(ranges: Ranges, unknown: Unknown) -> read Interval {
@@ -140,6 +170,12 @@ fn Inquiry.rival(self, unknown: Unknown, fitting: Values, edit budget: Budget) -
   var near = @span(unknown)
   loop {
     sums = @sums[near.start..near.end]
+    if budget.may_stride {
+      // Even setting out a summary's sums takes a while, and each of its unknowns may need that.
+      budget.spend(sums.size)
+      budget.spend(sums.sum(sum => sum.factors.size))
+    }
+
     var ranges = ranges_for(sums, @ranges)
 
     // If these sums allow no other value even with the rest ignored, then nothing does.

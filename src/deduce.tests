@@ -64,3 +64,38 @@ test "unknowns that can rise together without end aren't settled" {
     else panic("it holds")
   expect found.settled.is_empty() and found.rivals.size == 2
 }
+
+// A page whose entry and balance are both unknown, and how it counts in a summary.
+data Branch { entry: Value, weight: Weight, is_less: Bool }
+type Weight = Int where 1 <= it <= 3
+
+// Unknown 2n is page n's entry, and the next is its balance. The summary's sum comes first.
+fn summary_of(branches: [Branch]) -> List<Linear> {
+  var factors = List<Int>(), pages = List<Linear>(), total = 0
+  for at, branch in branches {
+    factor = branch.weight * if branch.is_less { -1 } else { 1 }
+    factors.extend([0, factor])
+    total += factor * branch.entry
+    pages.push(sum_of(0, List.filled(2 * at, 0) + [-1, 1]))
+  }
+
+  [sum_of(-total, factors)] + pages
+}
+
+test "strides settle a long summary just as the full search does, and each rival fits" (
+  kinds: [Branch; 3],
+  odd_one: Branch,
+) {
+  set_time_limit(120s)
+  branches = List.filled_by(33, at => if at == 20 { odd_one } else { kinds[at % 3] })
+  (sums, limits) = (summary_of(branches), limits_to(66, 3))
+  var plain = Budget { steps: 5_000_000 }, striding = Budget { steps: 5_000_000, may_stride: true }
+  expected = deduce(sums, limits, Ceilings(), edit plain) else panic("it holds")
+  found = deduce(sums, limits, Ceilings(), edit striding) else panic("it holds")
+  expect found.settled == expected.settled and found.settled.size + found.rivals.size == 66
+  for unknown, changes in found.rivals {
+    expect value_of(changes, unknown) != value_of(found.fitting, unknown)
+    expect changes.all((other, value) => limits[other].has(value))
+    expect sums.all(sum => sum.given(changes).given(found.fitting) == linear.zero())
+  }
+}

@@ -2,7 +2,7 @@
 //
 // In general that's as hard as the subset-sum problem, so a search has a budget, and says so if it
 // runs out.
-part proofs/search
+part strides, proofs/search
 
 import big { Integer }
 import ./ceiling { Ceilings, all_above, are_above, leave_room }
@@ -17,8 +17,8 @@ import ./trial { Trial }
 // The range of each unknown. None is empty, and each has a low end.
 pub type Ranges = Map<Unknown, Interval>
 
-// A step is one look at one term of an equation.
-pub data Budget { steps: Int }
+// A step is one look at one term of an equation. A search that `may_stride` tries that first.
+pub data Budget { steps: Int, may_stride: Bool = false }
 
 pub data OutOfSteps {}
 
@@ -39,14 +39,17 @@ pub spec fn fits(values: Values, sums: [Linear], ranges: Ranges, ceilings: Ceili
   solves(values, sums) and is_within(values, ranges) and leave_room(ceilings, values)
 }
 
+pub spec fn is_answer(values: Values, sums: [Linear], ranges: Ranges, ceilings: Ceilings) -> Bool {
+  solves(values, sums)
+    and is_within(values, ranges)
+    and are_above(ceilings, values)
+    and every unknown, _ in values { ranges.has(unknown) }
+}
+
 // Returns a value for each unknown of the sums, or none if there are no such values.
 pub fn find(sums: [Linear], ranges: Ranges, ceilings: Ceilings, edit budget: Budget) -> Values? {
   claim if succeeds and result is some(values) {
-    all_hold(sums, values)
-      and solves(values, sums)
-      and is_within(values, ranges)
-      and are_above(ceilings, values)
-      and every unknown, _ in values { ranges.has(unknown) }
+    all_hold(sums, values) and is_answer(values, sums, ranges, ceilings)
   }
 
   // Both a discrepancy and a filling rest on this.
@@ -54,9 +57,21 @@ pub fn find(sums: [Linear], ranges: Ranges, ceilings: Ceilings, edit budget: Bud
     every values: Values { not fits(values, sums, ranges, ceilings) }
   }
 
+  if budget.strides_over(ranges)
+      and stride(sums, ranges, ceilings, Values(), edit budget) is some(values) {
+    return values
+  }
+
   var search = start(sums, ranges, ceilings)
   if not search.run(guessing_order(sums, search.trial.candidates), edit budget) { return none }
-  values = lowest(search.trial.candidates, ranges)
+  answer(search.trial.candidates, sums, ranges, ceilings)
+}
+
+// Returns the one value that's left for each unknown.
+fn answer(candidates: Candidates, sums: [Linear], ranges: Ranges, ceilings: Ceilings) -> Values {
+  claim all_hold(sums, result) and is_answer(result, sums, ranges, ceilings)
+
+  values = lowest(candidates, ranges)
   if not all_hold(sums, values) { panic("the search ends with every sum at 0") }
   if not all_within(ranges, values) { panic("the search stays within the ranges") }
   if not all_above(ceilings, values) { panic("the search keeps each figure below its base") }
@@ -134,6 +149,8 @@ type Search {
   // The equations that may have more to say, since one of their unknowns has lost candidates.
   pending: Deque<Size>,
   is_pending: List<Bool>,
+  // During a stride, the long equations wait here instead.
+  put_off: List<Size>? = none,
   // The equations of ceilings whose room is in no other, and those rooms.
   spare_rooms: Map<Size, Unknown>,
 }
@@ -389,6 +406,11 @@ fn Search.set(edit self, unknown: Unknown, take left: Progression) {
 
   @trial.set(unknown, left)
   for at in @uses_of.get(unknown) else panic("every unknown is in an equation") {
-    if not replace(edit @is_pending[at], true) { @pending.push_back(at) }
+    if replace(edit @is_pending[at], true) { continue }
+    if edit @put_off is some(later) and @equations[at].terms.size > many_terms {
+      later.push(at)
+    } else {
+      @pending.push_back(at)
+    }
   }
 }

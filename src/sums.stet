@@ -94,6 +94,8 @@ pub data Account {
   blanks: List<Blank> = [],
   gaps: List<Gap> = [],
   ceilings: Ceilings = Map(),
+  // Says that one of its pages has a `plus` or a `less`.
+  has_summary: Bool = false,
 }
 
 // The balance may have been carried in its page's columns, or in its own.
@@ -390,6 +392,7 @@ fn Clerk.take_sum(edit self, source: Size, line: Line, page: Page) {
     @check(counts, line, page)
   }
 
+  if line.kind is :plus | :less { @account.has_summary = true }
   if line.kind is :less { @running.negate() }
   @running.absorb(before)
 }
