@@ -12,7 +12,7 @@ import ./interval { Interval }
 import ./linear { Linear, Values, agrees }
 import ./ratio { Ratio }
 import ./revaluation { Conditions, Guess }
-import ./runs
+import ./runs { times_among, times_in }
 import ./search { Budget, OutOfSteps, Ranges }
 import ./sums { Account }
 
@@ -64,19 +64,23 @@ spec fn is_impossible(account: Account, checks: [Size]) -> Bool {
   }
 }
 
-// Says that each of these checks, but for the last, has a balance that can't be read in full.
-spec fn are_tied(account: Account, checks: [Size]) -> Bool {
-  every at, check in checks {
-    account.checks.get(check) is some(tied)
-      and (at == checks.size - 1 or not tied.written.value.factors.is_empty())
+// Says that none of these checks has a balance that can be read in full.
+spec fn are_blotted(account: Account, checks: [Size]) -> Bool {
+  every at in checks {
+    account.checks.get(at) is some(check) and not check.written.value.factors.is_empty()
   }
+}
+
+// Says that each of these checks but the last has an unreadable balance to tie it to another.
+spec fn are_tied(account: Account, checks: [Size]) -> Bool {
+  last = checks.last() else return true
+  last < account.checks.size and are_blotted(account, checks[..checks.size - 1])
 }
 
 // A discrepancy is real and has the size that it says. If it's mended, the later failure is real
 // too. It reaches back past no balance that can be read.
 spec fn Discrepancy.is_true_of(self, account: Account) -> Bool {
   @checks.last() == @last
-    and @last < account.checks.size
     and is_impossible(account, @checks)
     and are_tied(account, @checks)
     and (every values: Values {
@@ -117,8 +121,6 @@ spec fn Audit.mentions(self, check: Int) -> Int {
     + times_in(@unchecked, check)
 }
 
-spec fn times_in(checks: [Size], check: Int) -> Int { checks.count(other => other == check) }
-
 pub fn run(account: Account, effort: Effort) -> Audit {
   claim result.is_true_of(account)
 
@@ -131,17 +133,27 @@ pub fn run(account: Account, effort: Effort) -> Audit {
   // For each check, the runs that are tied to it.
   var waiting = List.filled(account.checks.size, List<Size>())
   for at, check in account.checks {
+    invariant waiting.size == account.checks.size and audit.is_true_of(account)
+    invariant every checks in waiting { are_blotted(account, checks) }
+    invariant every done in 0..at { waiting[done].is_empty() }
+
+    // Each earlier check is in just one finding, or else it's waiting.
+    invariant every other: Size {
+      audit.mentions(other) + times_among(waiting, other) == if other < at { 1 } else { 0 }
+    }
+
     var checks = replace(edit waiting[at], [])
     checks.push(at)
     if check.next is some(next) and not check.written.value.factors.is_empty() {
-      // Only the longest branch is left to be sifted along with the sums that go on from it.
-      if waiting[next].size < checks.size { swap(edit waiting[next], edit checks) }
-      waiting[next].extend(auditor.sift(edit audit, checks))
+      if next <= at { panic("a sum only goes forward") }
+      branches = replace(edit waiting[next], [])
+      waiting[next] = auditor.join(edit audit, branches, checks)
     } else {
       auditor.resolve(edit audit, checks)
     }
   }
 
+  proof none_are_left(waiting)
   audit
 }
 
@@ -161,25 +173,78 @@ fn Auditor.new(account: Account, effort: Effort) -> Auditor {
   Auditor { account, effort, excesses: account.checks.map(check => check.excess()), limits }
 }
 
-fn Auditor.resolve(self, edit audit: Audit, checks: [Size]) {
-  rest = @sift(edit audit, checks)
-  if not rest.is_empty() { @solve(edit audit, rest) }
-}
-
-// Deals with the checks as far as the last discrepancy among them, and returns the rest. All but
-// the first of the branches that meet in a sum should have been sifted already.
-fn Auditor.sift(self, edit audit: Audit, checks: [Size]) -> [Size] {
-  var from = 0
-  while from < checks.size {
-    size = @first_failure(checks[from..]) else break
-    failed = checks[from..from + size]
-    (spared, needed) = @narrow_down(failed)
-    for branch in runs.apart(@account, spared) { @resolve(edit audit, branch) }
-    @add_discrepancy(edit audit, failed, needed)
-    from += size
+// Puts together two lots of checks that are tied to the same sum. Only the longer is left to be
+// sifted along with that sum, so that no check is sifted many times.
+fn Auditor.join(
+  self,
+  edit audit: Audit,
+  take longer: List<Size>,
+  take shorter: List<Size>,
+) -> List<Size> {
+  proved require audit.is_true_of(@account),
+    are_blotted(@account, longer),
+    are_blotted(@account, shorter)
+  claim audit.is_true_of(@account) and are_blotted(@account, result)
+  claim every check: Size {
+    audit.mentions(check) + times_in(result, check)
+      == (old audit).mentions(check) + times_in(old longer, check) + times_in(old shorter, check)
   }
 
-  checks[from..]
+  if longer.size < shorter.size { swap(edit longer, edit shorter) }
+  done = @sift(edit audit, shorter)
+  proof counts_part(shorter, done)
+  longer.extend(shorter[done..])
+  longer
+}
+
+fn Auditor.resolve(self, edit audit: Audit, checks: [Size]) {
+  proved require audit.is_true_of(@account), are_tied(@account, checks)
+  claim audit.is_true_of(@account) and audit.adds(old audit, checks)
+
+  done = @sift(edit audit, checks)
+  proof counts_part(checks, done)
+  if done < checks.size { @solve(edit audit, checks[done..]) }
+}
+
+// Deals with the checks as far as the last discrepancy among them, and returns how many that is.
+// All but the first of the branches that meet in a sum should have been sifted already.
+fn Auditor.sift(self, edit audit: Audit, checks: [Size]) -> Size {
+  proved require audit.is_true_of(@account), are_tied(@account, checks)
+  claim result <= checks.size
+    and audit.is_true_of(@account)
+    and audit.adds(old audit, checks[..result])
+
+  var done = 0
+  while done < checks.size {
+    invariant 0 <= done <= checks.size and audit.is_true_of(@account)
+    invariant audit.adds(old audit, checks[..done])
+
+    size = @first_failure(checks[done..]) else break
+    prove checks[done..][..size] == checks[done..done + size]
+    @settle_failure(edit audit, checks[done..done + size])
+    proof counts_part(checks[..done + size], done)
+    done += size
+  }
+
+  done
+}
+
+fn Auditor.settle_failure(self, edit audit: Audit, failed: [Size]) {
+  proved require audit.is_true_of(@account), not failed.is_empty()
+  proved require are_tied(@account, failed), is_impossible(@account, failed)
+  claim audit.is_true_of(@account) and audit.adds(old audit, failed)
+
+  parts = @narrow_down(failed)
+  branches = runs.apart(@account, parts.spared)
+  for at, branch in branches {
+    invariant audit.is_true_of(@account) and every check: Size {
+      audit.mentions(check) == (old audit).mentions(check) + times_among(branches[..at], check)
+    }
+
+    @resolve(edit audit, branch)
+  }
+
+  @add_discrepancy(edit audit, failed, parts.needed)
 }
 
 // Returns how many checks it takes, from the first on, before they can't all hold.
@@ -202,48 +267,65 @@ fn Auditor.first_failure(self, checks: [Size]) -> Size? {
 // Leaves out any sifted branches that come before the sum in which they meet the first.
 fn Auditor.first_run(self, checks: [Size]) -> [Size] { checks[..runs.first_size(@account, checks)] }
 
-// Parts a run that can't hold into the checks that it can do without, and those that it can't.
-fn Auditor.narrow_down(self, failed: [Size]) -> (List<Size>, List<Size>) {
-  if runs.has_branches(@account, failed) {
-    dropped = @prune(failed)
-    return (failed.filter(check => dropped.has(check)), without(failed, dropped))
-  }
+// A run that can't hold, parted into the checks that it takes to contradict each other, and the
+// rest.
+data Parts { needed: List<Size>, spared: List<Size> }
 
+fn Auditor.narrow_down(self, failed: [Size]) -> Parts {
+  proved require not failed.is_empty(), are_tied(@account, failed), is_impossible(@account, failed)
+  claim result.are_of(failed, @account) and is_impossible(@account, result.needed)
+
+  if runs.has_branches(@account, failed) { return @prune(failed) }
   first = @latest_start(failed)
-  (copy failed[..first], copy failed[first..])
+  proof counts_part(failed, first)
+  Parts { needed: failed[first..], spared: failed[..first] }
 }
 
-fn without(checks: [Size], dropped: Set<Size>) -> List<Size> {
-  checks.filter(check => not dropped.has(check))
-}
+// Tries doing without ever smaller groups of a run's checks. That may take two searches for each
+// check, so they share one budget.
+fn Auditor.prune(self, failed: [Size]) -> Parts {
+  proved require not failed.is_empty(), are_tied(@account, failed), is_impossible(@account, failed)
+  claim result.are_of(failed, @account) and is_impossible(@account, result.needed)
 
-// Returns the checks that a run with branches can do without, and still not hold. It tries ever
-// smaller groups of them. That may take two searches for each check, so they share one budget.
-fn Auditor.prune(self, failed: [Size]) -> Set<Size> {
   var budget = Budget { steps: @effort * 2_000_000, may_stride: true }
-  var dropped = Set<Size>(), size = failed.size - 1
+  var parts = Parts { needed: failed, spared: [] }, size = failed.size - 1
   while size > 0 {
-    earlier = without(failed[..failed.size - 1], dropped)
-    for group in earlier.chunks(size) {
-      more = dropped.union(runs.with_branches(@account, failed, group))
-      if more.size == dropped.size { continue }
-      excesses = @sums_of(without(failed, more))
-      holds = deduce.can_hold(
-        excesses,
-        @limits,
-        @account.ceilings,
-        edit budget,
-      ) catch OutOfSteps(_) {
-        return dropped
-      }
+    invariant parts.are_of(failed, @account) and is_impossible(@account, parts.needed)
 
-      if not holds { dropped = more }
+    earlier = copy parts.needed[..parts.needed.size - 1]
+    for group in earlier.chunks(size) {
+      invariant parts.are_of(failed, @account) and is_impossible(@account, parts.needed)
+
+      fewer =
+        @without(failed, runs.with_branches(@account, failed, group).union(Set.of(parts.spared)))
+      if fewer.needed.size == parts.needed.size { continue }
+      is_enough = @contradict_within(fewer.needed, edit budget) catch OutOfSteps(_) { return parts }
+      if is_enough { parts = fewer }
     }
 
     size /= 2
   }
 
-  dropped
+  parts
+}
+
+// The last check is always needed.
+fn Auditor.without(self, failed: [Size], spared: Set<Size>) -> Parts {
+  proved require not failed.is_empty(), are_tied(@account, failed)
+  claim result.are_of(failed, @account)
+
+  var parts = Parts { needed: [], spared: [] }
+  for at, check in failed[..failed.size - 1] {
+    invariant are_blotted(@account, parts.needed) and are_blotted(@account, parts.spared)
+    invariant every other: Size {
+      times_in(parts.needed, other) + times_in(parts.spared, other) == times_in(failed[..at], other)
+    }
+
+    if spared.has(check) { parts.spared.push(check) } else { parts.needed.push(check) }
+  }
+
+  parts.needed.push(failed[failed.size - 1])
+  parts
 }
 
 // Returns the latest position from which the checks can't all hold.
@@ -273,12 +355,23 @@ fn shortest(most: Size, is_enough: fn(Size) -> Bool) -> Size {
 fn Auditor.contradict(self, checks: [Size]) -> Bool {
   claim if result { is_impossible(@account, checks) }
 
+  proof limits_are_the_accounts(self)
   @can_hold(@sums_of(checks), @limits) == false
+}
+
+// Does the same, but out of a budget that other searches share.
+fn Auditor.contradict_within(self, checks: [Size], edit budget: Budget) -> Bool {
+  claim if succeeds and result { is_impossible(@account, checks) }
+
+  proof limits_are_the_accounts(self)
+  not deduce.can_hold(@sums_of(checks), @limits, @account.ceilings, edit budget)
 }
 
 // The search cancels the balances between sums by adding each sum to those before it. Where
 // branches meet, that only works from the last sum back.
 fn Auditor.sums_of(self, run: [Size]) -> List<Linear> {
+  claim every values: Values { search.solves(values, result) == @account.holds(run, values) }
+
   var excesses = run.map(check => copy @excesses[check])
   if runs.has_branches(@account, run) { excesses.reverse() }
   excesses
@@ -309,8 +402,13 @@ fn Auditor.deduction(self, checks: [Size]) -> Deduction? {
 }
 
 fn Auditor.solve(self, edit audit: Audit, checks: [Size]) {
+  proved require audit.is_true_of(@account)
+  claim audit.is_true_of(@account) and audit.adds(old audit, checks)
+
   if @deduction(checks) is some(deduction) {
-    audit.solved.push(Solved { checks, deduction })
+    solved = Solved { checks, deduction }
+    prove solved.is_true_of(@account) by { limits_are_the_accounts(self) }
+    audit.solved.push(solved)
   } else {
     audit.unchecked.extend(checks)
   }
@@ -319,7 +417,12 @@ fn Auditor.solve(self, edit audit: Audit, checks: [Size]) {
 // `failed` has all the checks that may have something to say about the last one, and `checks` has
 // those of them that it takes to contradict each other.
 fn Auditor.add_discrepancy(self, edit audit: Audit, failed: [Size], checks: [Size]) {
+  proved require audit.is_true_of(@account), not checks.is_empty()
+  proved require are_tied(@account, checks), is_impossible(@account, checks)
+  claim audit.is_true_of(@account) and audit.adds(old audit, checks)
+
   if @find_stray(audit, failed, checks) is some((at, mendings)) {
+    if not audit.discrepancies[at].mended_by.is_empty() { panic("a balance goes into one check") }
     audit.discrepancies[at].mended_by = checks
     audit.discrepancies[at].mendings = mendings
     return

@@ -3,6 +3,12 @@
 // other.
 import ./sums { Account }
 
+pub spec fn times_in(checks: [Size], check: Int) -> Int { checks.count(other => other == check) }
+
+pub spec fn times_among(runs: [List<Size>], check: Int) -> Int {
+  runs.sum(run => times_in(run, check))
+}
+
 // Returns how many checks are in the first of some runs that stand end to end.
 pub fn first_size(account: Account, checks: [Size]) -> Size {
   require not checks.is_empty()
@@ -18,9 +24,25 @@ pub fn first_size(account: Account, checks: [Size]) -> Size {
 
 // Parts some runs that stand end to end, as they do once the sum that they met in is taken away.
 pub fn apart(account: Account, checks: [Size]) -> List<List<Size>> {
+  // Each check is in just one of them.
+  claim every check: Size { times_among(result, check) == times_in(checks, check) }
+  claim every run in result {
+    every check in run { checks.has(check) }
+  }
+
   present = Set.of(checks)
   var found = List<List<Size>>(), run = List<Size>()
   for at, check in checks {
+    invariant at < checks.size or run.is_empty()
+    invariant every other: Size {
+      times_among(found, other) + times_in(run, other) == times_in(checks[..at], other)
+    }
+
+    invariant every other in run { checks.has(other) }
+    invariant every done in found {
+      every other in done { checks.has(other) }
+    }
+
     run.push(check)
     goes_on = account.checks[check].next is some(next) and present.has(next)
     if at == checks.size - 1 or not goes_on { found.push(replace(edit run, [])) }

@@ -383,6 +383,20 @@ fn Clerk.refine_grain(edit self, worth: Ratio) {
 // Adds an earlier page's sum to the running one, or takes it away. If the line has a copy of the
 // sum, that's checked, and it's the copy that counts.
 fn Clerk.take_sum(edit self, source: Size, line: Line, page: Page) {
+  // The page goes on from the copy as it's written, which counts once and with the line's sign.
+  claim every values: Values {
+    if succeeds and line.amount is not none {
+      @account.checks.last() is some(made)
+        and @running.value.at(values) == (old self).running.value.at(values).plus(
+          if line.kind is :less {
+            made.written.value.at(values).negated()
+          } else {
+            made.written.value.at(values)
+          }
+        )
+    }
+  }
+
   before = replace(edit @running, empty_tally(page))
   handover = @carry(source, line, page)
   @account.pages[source].handover = @account.handovers.size
@@ -394,7 +408,8 @@ fn Clerk.take_sum(edit self, source: Size, line: Line, page: Page) {
 
   if line.kind is :plus | :less { @account.has_summary = true }
   if line.kind is :less { @running.negate() }
-  @running.absorb(before)
+  sum = replace(edit @running, before)
+  @running.absorb(sum)
 }
 
 fn Tally.negate(edit self) {
@@ -410,6 +425,10 @@ fn Tally.negate(edit self) {
 fn Tally.absorb(edit self, take other: Tally) {
   claim every values: Values {
     @value.at(values) == (old self).value.at(values).plus((old other).value.at(values))
+  } by {
+    exact.identities((old self).value.at(values))
+    exact.identities((old other).value.at(values))
+    exact.plus_commutes((old self).value.at(values), (old other).value.at(values))
   }
 
   // The smaller goes into the larger, or each line of a long summary would copy all those above it.

@@ -11,3 +11,38 @@ spec fn are_limits_of(limits: Ranges, account: Account) -> Bool {
     account.gaps.get(unknown) is some(gap) and range.low == gap.low and range.high == gap.high
   }
 }
+
+// Says that the audit has what an earlier one had, and these checks once each besides.
+spec fn Audit.adds(self, earlier: Audit, checks: [Size]) -> Bool {
+  every check: Size {
+    @mentions(check) == earlier.mentions(check) + times_in(checks, check)
+  }
+}
+
+spec fn Parts.are_of(self, failed: [Size], account: Account) -> Bool {
+  not @needed.is_empty()
+    and are_tied(account, @needed)
+    and are_blotted(account, @spared)
+    and every check: Size {
+      times_in(@needed, check) + times_in(@spared, check) == times_in(failed, check)
+    }
+}
+
+proof fn counts_part(checks: [Size], at: Size) {
+  require at <= checks.size
+  claim every check: Size {
+    times_in(checks[..at], check) + times_in(checks[at..], check) == times_in(checks, check)
+  }
+}
+
+proof fn none_are_left(waiting: [List<Size>]) {
+  require every checks in waiting { checks.is_empty() }
+  claim every check: Size { times_among(waiting, check) == 0 }
+}
+
+// The search is given the ranges that the account has.
+proof fn limits_are_the_accounts(auditor: Auditor) {
+  claim every values: Values {
+    if auditor.account.allows(values) { search.is_within(values, auditor.limits) }
+  }
+}
