@@ -133,7 +133,6 @@ pub fn run(account: Account, effort: Effort) -> Audit {
   // For each check, the runs that are tied to it.
   var waiting = List.filled(account.checks.size, List<Size>())
   for at, check in account.checks {
-    invariant waiting.size == account.checks.size and audit.is_true_of(account)
     invariant every checks in waiting { are_blotted(account, checks) }
     invariant every done in 0..at { waiting[done].is_empty() }
 
@@ -192,7 +191,6 @@ fn Auditor.join(
 
   if longer.size < shorter.size { swap(edit longer, edit shorter) }
   done = @sift(edit audit, shorter)
-  proof counts_part(shorter, done)
   longer.extend(shorter[done..])
   longer
 }
@@ -202,7 +200,6 @@ fn Auditor.resolve(self, edit audit: Audit, checks: [Size]) {
   claim audit.is_true_of(@account) and audit.adds(old audit, checks)
 
   done = @sift(edit audit, checks)
-  proof counts_part(checks, done)
   if done < checks.size { @solve(edit audit, checks[done..]) }
 }
 
@@ -216,13 +213,11 @@ fn Auditor.sift(self, edit audit: Audit, checks: [Size]) -> Size {
 
   var done = 0
   while done < checks.size {
-    invariant 0 <= done <= checks.size and audit.is_true_of(@account)
-    invariant audit.adds(old audit, checks[..done])
+    // Each check before `done` has been put in just one finding, and no later one in any.
+    invariant done <= checks.size and audit.adds(old audit, checks[..done])
 
     size = @first_failure(checks[done..]) else break
-    prove checks[done..][..size] == checks[done..done + size]
     @settle_failure(edit audit, checks[done..done + size])
-    proof counts_part(checks[..done + size], done)
     done += size
   }
 
@@ -277,7 +272,6 @@ fn Auditor.narrow_down(self, failed: [Size]) -> Parts {
 
   if runs.has_branches(@account, failed) { return @prune(failed) }
   first = @latest_start(failed)
-  proof counts_part(failed, first)
   Parts { needed: failed[first..], spared: failed[..first] }
 }
 
@@ -290,12 +284,8 @@ fn Auditor.prune(self, failed: [Size]) -> Parts {
   var budget = Budget { steps: @effort * 2_000_000, may_stride: true }
   var parts = Parts { needed: failed, spared: [] }, size = failed.size - 1
   while size > 0 {
-    invariant parts.are_of(failed, @account) and is_impossible(@account, parts.needed)
-
     earlier = copy parts.needed[..parts.needed.size - 1]
     for group in earlier.chunks(size) {
-      invariant parts.are_of(failed, @account) and is_impossible(@account, parts.needed)
-
       fewer =
         @without(failed, runs.with_branches(@account, failed, group).union(Set.of(parts.spared)))
       if fewer.needed.size == parts.needed.size { continue }
@@ -316,7 +306,6 @@ fn Auditor.without(self, failed: [Size], spared: Set<Size>) -> Parts {
 
   var parts = Parts { needed: [], spared: [] }
   for at, check in failed[..failed.size - 1] {
-    invariant are_blotted(@account, parts.needed) and are_blotted(@account, parts.spared)
     invariant every other: Size {
       times_in(parts.needed, other) + times_in(parts.spared, other) == times_in(failed[..at], other)
     }
@@ -355,7 +344,6 @@ fn shortest(most: Size, is_enough: fn(Size) -> Bool) -> Size {
 fn Auditor.contradict(self, checks: [Size]) -> Bool {
   claim if result { is_impossible(@account, checks) }
 
-  proof limits_are_the_accounts(self)
   @can_hold(@sums_of(checks), @limits) == false
 }
 
@@ -363,7 +351,6 @@ fn Auditor.contradict(self, checks: [Size]) -> Bool {
 fn Auditor.contradict_within(self, checks: [Size], edit budget: Budget) -> Bool {
   claim if succeeds and result { is_impossible(@account, checks) }
 
-  proof limits_are_the_accounts(self)
   not deduce.can_hold(@sums_of(checks), @limits, @account.ceilings, edit budget)
 }
 

@@ -38,11 +38,6 @@ pub fn apart(account: Account, checks: [Size]) -> List<List<Size>> {
       times_among(found, other) + times_in(run, other) == times_in(checks[..at], other)
     }
 
-    invariant every other in run { checks.has(other) }
-    invariant every done in found {
-      every other in done { checks.has(other) }
-    }
-
     run.push(check)
     goes_on = account.checks[check].next is some(next) and present.has(next)
     if at == checks.size - 1 or not goes_on { found.push(replace(edit run, [])) }

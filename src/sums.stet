@@ -428,7 +428,6 @@ fn Tally.absorb(edit self, take other: Tally) {
   } by {
     exact.identities((old self).value.at(values))
     exact.identities((old other).value.at(values))
-    exact.plus_commutes((old self).value.at(values), (old other).value.at(values))
   }
 
   // The smaller goes into the larger, or each line of a long summary would copy all those above it.

@@ -28,13 +28,6 @@ spec fn Parts.are_of(self, failed: [Size], account: Account) -> Bool {
     }
 }
 
-proof fn counts_part(checks: [Size], at: Size) {
-  require at <= checks.size
-  claim every check: Size {
-    times_in(checks[..at], check) + times_in(checks[at..], check) == times_in(checks, check)
-  }
-}
-
 proof fn none_are_left(waiting: [List<Size>]) {
   require every checks in waiting { checks.is_empty() }
   claim every check: Size { times_among(waiting, check) == 0 }
