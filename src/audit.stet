@@ -489,7 +489,8 @@ fn Auditor.guesses(self, check: Size) -> List<Guess> {
 // Returns what a check's excess amounts to in the check that goes on from it.
 fn Auditor.error_reaching(self, check: Size, guess: Guess, edit conditions: Conditions) -> Linear {
   next = @account.checks[@account.checks[check].next else panic("a check goes on from it")]
-  var error = @excesses[check].times(@account.checks[check].line.sign())
+  var error = copy @excesses[check]
+  if @account.checks[check].line.kind is :less { error = error.times(ratio.of(-1)) }
   for handover in @account.handovers_after(check) {
     error = if handover.revaluation is some(change) {
       change.carry_open_error(error, guess, edit conditions)
@@ -498,7 +499,7 @@ fn Auditor.error_reaching(self, check: Size, guess: Guess, edit conditions: Cond
     }
 
     // A copy is checked before it's added or taken away.
-    if next.copy_of != handover.from { error = error.times(handover.sign) }
+    if handover.is_less and next.copy_of != handover.from { error = error.times(ratio.of(-1)) }
   }
 
   error

@@ -19,11 +19,6 @@ pub data Line {
   source: Size?,
 }
 
-// How the line's amount, or the sum that it takes, counts in the running sum.
-pub fn Line.sign(self) -> Ratio {
-  ratio.of(if @kind is :less { -1 } else { 1 })
-}
-
 // The columns go from the largest coin to the smallest.
 pub type Columns = List<Unit> where it.size > 0
 

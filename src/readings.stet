@@ -122,8 +122,11 @@ fn read_solved(blank: Blank, solved: Solved, doubts: [Size], edit filled: Values
 // Returns, for each solved run, the balances at its ends that a discrepancy is also made from.
 fn find_doubts(account: Account, findings: Audit) -> List<List<Size>> {
   // If a discrepancy is mended, its own balance is known to be the wrong one.
-  unmended = findings.discrepancies.filter(found => found.mended_by.is_empty())
-  disputed = Set.of(unmended.flat_map(found => copy found.checks))
+  var disputed = Set<Size>()
+  for found in findings.discrepancies {
+    if found.mended_by.is_empty() { disputed.extend(found.checks) }
+  }
+
   findings.solved.map(solved => {
     var doubts = List<Size>()
     for at in solved.checks {

@@ -34,10 +34,8 @@ pub fn write(book: Ledger, effort: Effort) -> Report {
     })
   }
 
-  Report {
-    text: draft.text(),
-    is_sound: draft.discrepancies.is_empty() and draft.unchecked.is_empty(),
-  }
+  is_sound = draft.discrepancies.is_empty() and draft.unchecked.is_empty()
+  Report { text: draft.text(), is_sound }
 }
 
 // Returns each pair of coins that a balance may have been carried between.
@@ -61,8 +59,11 @@ type Item = List<Text>
 // another's.
 type Listing = List<(Int, List<Text>)>
 
-fn in_order(listing: Listing) -> List<List<Text>> {
-  listing.sorted_by(((line_number, _)) => line_number).map(((_, item)) => copy item)
+fn in_order(take listing: Listing) -> List<List<Text>> {
+  listing.sort_by_int(((line_number, _)) => line_number)
+  var items = List<List<Text>>()
+  for (_, item) in take listing { items.push(item) }
+  items
 }
 
 type Draft {
@@ -85,7 +86,7 @@ type Audited {
 
 fn Draft.add(edit self, audited: Audited) {
   pages = audited.account.pages
-  for at, row in audited.page_rows() { @rows.push((pages[at].line_number, row)) }
+  for at, row in take audited.page_rows() { @rows.push((pages[at].line_number, row)) }
   for found in audited.audit.discrepancies {
     @discrepancies.push((audited.line_of(found.last), audited.describe(found)))
   }
@@ -106,7 +107,7 @@ fn Draft.add(edit self, audited: Audited) {
   }
 }
 
-fn Draft.text(self) -> Text {
+fn Draft.text(take self) -> Text {
   var summary = if @discrepancies.is_empty() {
     "No discrepancies."
   } else {
@@ -121,15 +122,15 @@ fn Draft.text(self) -> Text {
     summary += " {@filled_count.with_commas()} of {@blanks.size.with_noun("unreadable figure")} filled."
   }
 
-  unicode.format_table(in_order(@rows), [:left, :right, :right, :left])
-    + section("Discrepancies", @discrepancies)
-    + section("Corrected balances", @corrections)
-    + section("Not checked", @unchecked)
-    + section("Unreadable figures", @blanks)
+  unicode.format_table(in_order(take @rows), [:left, :right, :right, :left])
+    + section("Discrepancies", take @discrepancies)
+    + section("Corrected balances", take @corrections)
+    + section("Not checked", take @unchecked)
+    + section("Unreadable figures", take @blanks)
     + "\n{summary}\n"
 }
 
-fn section(title: Str, items: Listing) -> Text {
+fn section(title: Str, take items: Listing) -> Text {
   if items.is_empty() { return "" }
   var text = "\n{title}\n"
   for item in in_order(items) {
@@ -163,14 +164,15 @@ fn Audited.page_rows(self) -> List<List<Text>> {
 // Each page gets the worst that can be said of it, so the worse results are put in last.
 fn Audited.page_results(self) -> List<Text> {
   var results = List<Text>.filled(@account.pages.size, "agrees")
+  var open = List<Size>()
   for check in @account.checks {
-    if check.excess().value() is none { results[check.page] = "agrees as filled" }
+    excess = check.excess()
+    if excess.value() is not none { continue }
+    results[check.page] = "agrees as filled"
+    if excess.given(@readings.values).value() is none { open.push(check.page) }
   }
 
-  for check in @account.checks {
-    if check.excess().given(@readings.values).value() is none { results[check.page] = "can agree" }
-  }
-
+  for page in open { results[page] = "can agree" }
   for at, page in @account.pages {
     if page.total is none { results[at] = "no total" }
   }

@@ -68,8 +68,8 @@ pub data Handover {
   from: Size,
   to: Size,
   line_number: Int,
-  // Is -1 if the sum is taken away there.
-  sign: Ratio,
+  // Says that the sum is taken away there.
+  is_less: Bool,
   // What the first page's smallest coin is worth on the other.
   rate: Ratio,
   // What its total is worth there, if it has one.
@@ -200,7 +200,7 @@ fn Handover.added_to(self, sum: Ratio?, closing: Ratio?, values: Values) -> Rati
     (try closing).mul(@rate)
   }
 
-  (try sum).add(worth.mul(@sign))
+  if @is_less { (try sum).sub(worth) } else { (try sum).add(worth) }
 }
 
 // Returns the handovers between a check and the next. Only the first can follow a total.
@@ -275,8 +275,7 @@ fn add_account(book: Ledger, members: [Size]) -> Account {
 }
 
 fn add_pages(book: Ledger, members: [Size], grains: [Ratio]) -> Account {
-  running = empty_tally(book.pages[members[0]])
-  var clerk = Clerk { exchange: Exchange(book.coinage), book, members, grains, running }
+  var clerk = Clerk { exchange: Exchange(book.coinage), book, members, grains, running: no_tally() }
   for at in members { clerk.add_page(book.pages[at]) }
   take clerk.account
 }
@@ -305,6 +304,9 @@ type Clerk {
 fn empty_tally(page: Page) -> Tally {
   Tally { value: linear.zero(), by_column: page.columns.map(_ => linear.zero()) }
 }
+
+// Stands in for the running sum until a new one is begun.
+fn no_tally() -> Tally { Tally { value: linear.zero(), by_column: [] } }
 
 fn smallest_coin(page: Page) -> Unit { page.columns[page.columns.size - 1] }
 
@@ -356,7 +358,7 @@ fn Clerk.add_page(edit self, page: Page) {
     grain: replace(edit @page_grain, ratio.of(1)),
   })
 
-  @endings.push(Ending { tally: replace(edit @running, empty_tally(page)), total: total_coins })
+  @endings.push(Ending { tally: replace(edit @running, no_tally()), total: total_coins })
 }
 
 // Returns the position in the account of the page whose sum the line takes.
@@ -385,7 +387,7 @@ fn Clerk.refine_grain(edit self, worth: Ratio) {
 fn Clerk.take_sum(edit self, source: Size, line: Line, page: Page) {
   // The page goes on from the copy as it's written, which counts once and with the line's sign.
   claim every values: Values {
-    if succeeds and line.amount is not none {
+    if succeeds and line.kind is not :brought and line.amount is not none {
       @account.checks.last() is some(made)
         and @running.value.at(values) == (old self).running.value.at(values).plus(
           if line.kind is :less {
@@ -397,7 +399,7 @@ fn Clerk.take_sum(edit self, source: Size, line: Line, page: Page) {
     }
   }
 
-  before = replace(edit @running, empty_tally(page))
+  before = replace(edit @running, no_tally())
   handover = @carry(source, line, page)
   @account.pages[source].handover = @account.handovers.size
   @account.handovers.push(handover)
@@ -406,7 +408,9 @@ fn Clerk.take_sum(edit self, source: Size, line: Line, page: Page) {
     @check(counts, line, page)
   }
 
-  if line.kind is :plus | :less { @account.has_summary = true }
+  // Nothing comes before a `brought`.
+  if line.kind is :brought { return }
+  @account.has_summary = true
   if line.kind is :less { @running.negate() }
   sum = replace(edit @running, before)
   @running.absorb(sum)
@@ -457,7 +461,7 @@ fn Clerk.carry(edit self, source: Size, line: Line, to: Page) -> Handover {
     from: source,
     to: @account.pages.size,
     line_number: line.number,
-    sign: line.sign(),
+    is_less: line.kind is :less,
     rate,
   }
 

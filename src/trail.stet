@@ -29,7 +29,7 @@ pub fn follow(account: Account, discrepancies: [Discrepancy], values: Values) ->
     // A copy is made from its own page's sum, and not from the running one.
     before = if check.copy_of is none { route.carried[check.page] } else { route.arrived }
     if plus(before, found.excess) == ratio.of(0) { cancellations[found.last] = found.last }
-    route.add(found.excess, check.line.sign(), check.page)
+    route.add(found.excess, check.line.kind is :less, check.page)
   }
 
   for at, check in reverse account.checks {
@@ -58,15 +58,15 @@ type Route {
   arrived: Ratio? = none,
 }
 
-fn Route.add(edit self, error: Ratio?, sign: Ratio, page: Size) {
-  @carried[page] = plus(@carried[page], error.map(size => size.mul(sign)))
+fn Route.add(edit self, error: Ratio?, is_less: Bool, page: Size) {
+  @carried[page] = plus(@carried[page], if is_less { error?.neg() } else { error })
 }
 
 // Hands on the errors in the sums that are taken on this line, or above it.
 fn Route.go_to(edit self, line_number: Int) {
   while @account.handovers.get(@passed) is some(handover) and handover.line_number <= line_number {
     error = @carry(handover)
-    @add(error, handover.sign, handover.to)
+    @add(error, handover.is_less, handover.to)
     @arrived = error
     @passed += 1
   }
