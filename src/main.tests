@@ -91,6 +91,16 @@ test "the example in README.md" with scenarios {
   })
 }
 
+const summary_example: [u8] = embed "../examples/summary.txt"
+const summary_report: [u8] = embed "../examples/summary.out"
+
+test "the summary in README.md" with scenarios {
+  with_tool(() => {
+    expect run_command("", input: summary_example.utf8_lossy())
+      == CommandResult { exit_code: 1, stdout: summary_report.utf8_lossy() }
+  })
+}
+
 const late_coins = """
   unit duk
   unit zł
