@@ -73,7 +73,7 @@
   the last of them, with the line from which the error may date. A gathered page that isn't needed
   for the contradiction is left out of it, as far as the search's steps allow.
 - No figure in a discrepancy's sums is filled. One that's filled from a balance next to a discrepancy
-  comes with a warning.
+  comes with a warning, and so does any that unreadable balances tie to it, even on another page.
 - A figure with unreadable digits doesn't begin with 0 unless the 0 is written. If its lowest
   reading is already at its column's base or above, as in `4? gr`, it isn't held below the base.
 - For the fractions that a `?` may hide, a coin is used wherever an amount has a figure for it, even
