@@ -1,16 +1,15 @@
 # Notes
 
 ## Open questions about the spec
-1. Errors on separate pages that cancel in a summary are never called a correction. Does that cover
-   a summary's *own* total, when it undoes an error that a gathered page carried into it? It's taken
-   not to: that total goes on from the error, so it's marked as a possible correction, as it would
-   be after a `brought`.
-2. If two copies in one sum are both wrong, and its total is right, neither mends it alone. So all
-   three are reported, and the total is marked as a possible correction. Should they be two strays?
+1. The ticket has a line with `??` in its date audited like any other. But what if it needs a rate
+   that changes within its month or year, as `1766-02-?? 1 duk` does if the ducat falls on the 10th?
+   Any one rate would be a guess, which rule 2 forbids, so the line is refused with exit 2. Should
+   the audit go on instead, and try each rate against the totals?
 
 ## Rules that must always hold
 1. No fraction of a coin is ever dropped, however large or awkward the amounts.
-2. An amount is converted at the rate in force on its own date, and never at a guessed one.
+2. An amount is converted at the rate in force on its own date, and never at a guessed one. So if the
+   date gives only a month or a year, the rate has to be the same on every day of that.
 3. An unreadable figure is filled only when one value fits, counting those with a fraction that it
    may hide, on whichever pages the sums that decide it stand. README.md says which those fractions
    are.
@@ -26,6 +25,9 @@
 9. A value that a figure's base rules out never counts as fitting, whichever of its digits are lost.
 10. Each gathered page counts just once in the final balance, with its sign, and so does each error
     in it. So a corrected balance is what the clerk would have had without the errors.
+11. A `??` in a date is never filled, listed or counted as an unreadable figure.
+12. A discrepancy takes in earlier sums only by way of unreadable balances, each leading on to the
+    next, even where they meet in a summary.
 
 ## Other rules
 - A page whose columns change in value is added by worth. Each line, and the total too, is valued in
@@ -42,8 +44,16 @@
 - The audit stops at the first line that it can't use, and prints no report.
 - A line ends with LF or CR LF. Any other line break within one, such as a lone CR, is refused.
 - A line with no date on or above it can only use rates that never change.
-- Dates are written in full, and can't have unreadable digits. Every fourth year may have a leap day,
-  so a book can be in either calendar, but its rates have to be in the same one.
+- A line's date may have `??` for its day, or for its month and day. No other digits may be missing,
+  and a rate's date is always full. A message gives a date as it's written.
+- Such a date may be any day of its month or year. The dates around it don't narrow it down.
+- A line needs the rates of the coins that it converts. A written balance and a page's last line also
+  need those of the page's columns, in which the report sets out their sums. A line that takes a
+  page's total needs those of the total's coins and of that page's columns.
+- An entry's 0 converts nothing, so its coin's rate may change within the line's month or year. A
+  blot may then hide any fraction that those rates make, and stays below the highest of its bases.
+- Every fourth year may have a leap day, so a book can be in either calendar, but its rates have to be
+  in the same one.
 - A fraction in a figure is less than 1, so `71/2` is refused.
 - A page's columns are the words after the last `in` on its line, so a name may have an `in` too. A
   coin that's only declared further down isn't a column, and counts as any other word of a name.
@@ -57,9 +67,11 @@
 - Each written balance is checked from those that it goes on from, as they're written. If a check
   fails, and so does the one that goes on from it, and changing the balance between them would mend
   both, that's one discrepancy. If several figures in one sum could each be that stray, none is
-  picked, and every failure is reported.
+  picked, and every failure is reported. Two wrong copies under a right total are three
+  discrepancies, as neither mends it alone.
 - Errors that cancel further apart are two. The second is marked as a possible correction only if its
-  sum goes on from the first. So errors that merely meet in a summary never are.
+  sum goes on from the first. So errors that merely meet in a summary never are, but a summary's own
+  total may be.
 - An error is carried on through the last page that it reaches, and only a page whose sum goes no
   further gets a corrected balance.
 - If a total's coins change in worth against each other before it's brought, an error in it is valued
