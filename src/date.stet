@@ -33,6 +33,36 @@ pub fn parse(text: Str) -> Date? {
   Date { number: year * 10_000 + month * 100 + day }
 }
 
+// The days that a line's date may stand for: one day, or all of a month or a year.
+pub type Period { pub readonly first: Date, pub readonly last: Date }
+  where first.number <= last.number
+
+pub Period is Equal
+
+pub spec fn Period.has(self, day: Date) -> Bool { @first.number <= day.number <= @last.number }
+
+pub fn Period.is_one_day(self) -> Bool { @first == @last }
+
+pub Period is Shown {
+  fn text(self) -> Text {
+    (first, last) = ("{@first}", "{@last}")
+    if first == last { return first }
+    if first[..7] == last[..7] { "{first[..7]}-??" } else { "{first[..4]}-??-??" }
+  }
+}
+
+// Reads a date of the form 1766-02-10, 1766-02-?? or 1766-??-??.
+pub fn parse_period(text: Str) -> Period? {
+  if parse(text) is some(day) { return Period { first: day, last: day } }
+  if text.strip_suffix("-??-??") is some(year) {
+    return Period { first: try parse("{year}-01-01"), last: try parse("{year}-12-31") }
+  }
+
+  first = try parse("{try text.strip_suffix("-??")}-01")
+  days = days_in_month(first.number / 10_000, first.number / 100 % 100)
+  Period { first, last: Date { number: first.number + days - 1 } }
+}
+
 test "a real date reads back as it was written" {
   text = each("1766-02-10", "1700-02-29", "0966-12-31")
   expect parse(text) is some(date) and "{date}" == text
@@ -42,4 +72,38 @@ test "anything else is refused" {
   text =
     each("1766", "1766-2-10", "1766-13-01", "1766-04-31", "1701-02-29", "1766-02-00", "17?6-02-10")
   expect parse(text) is none
+}
+
+fn days_of(text: Str) -> Text {
+  period = parse_period(text) else return "none"
+  "{period} is {period.first} to {period.last}"
+}
+
+test days_of {
+  "1766-02-10" => "1766-02-10 is 1766-02-10 to 1766-02-10"
+  "1766-01-??" => "1766-01-?? is 1766-01-01 to 1766-01-31"
+  "1766-02-??" => "1766-02-?? is 1766-02-01 to 1766-02-28"
+  "1700-02-??" => "1700-02-?? is 1700-02-01 to 1700-02-29"
+  "1766-04-??" => "1766-04-?? is 1766-04-01 to 1766-04-30"
+  "0966-??-??" => "0966-??-?? is 0966-01-01 to 0966-12-31"
+}
+
+test "no other incomplete date is a period" {
+  text = each(
+    "1766-03",
+    "1766-??",
+    "1766-??-10",
+    "1766-03-1?",
+    "1766-03-?",
+    "1766-0?-??",
+    "176?-??-??",
+    "????-??-??",
+    "1766-13-??",
+    "1766-00-??",
+    "1766-3-??",
+    "1766-03-10-??",
+    "1766-03-??-??",
+    "-??",
+  )
+  expect parse_period(text) is none
 }
