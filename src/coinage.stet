@@ -2,7 +2,7 @@
 part proofs/coinage
 
 import unicode
-import ./date { Date }
+import ./date { Date, Period, may_be }
 import ./exact { Fraction }
 import ./ratio { Ratio }
 
@@ -206,13 +206,76 @@ pub fn Tariff.rate(self, from: Unit, to: Unit) -> Ratio? {
   @worths[from].count.div(@worths[to].count)
 }
 
-// Gives rates by date. It keeps the last day's tariff, since the next line usually has the same.
-pub type Exchange { pub readonly coins: read Coinage, latest: (Date?, Tariff)? = none }
+// Returns each answer that `Tariff.rate` gives on some day of the period, once.
+fn Coinage.rates_during(self, from: Unit, to: Unit, period: Period) -> List<Ratio?> {
+  var found = List<Ratio?>()
+  for day in @turning_days(period) { found.push_unique(@tariff(day).rate(from, to)) }
+  found
+}
+
+// Returns the period's first day, and each later one of its days on which a rate begins.
+fn Coinage.turning_days(self, period: Period) -> List<Date> {
+  var days: List<Date> = [period.first]
+  for coin in @coins {
+    for rate in coin.rates {
+      if rate.start is some(start) and period.first.number < start.number <= period.last.number {
+        days.push(start)
+      }
+    }
+  }
+
+  days
+}
+
+// Gives rates by date. It keeps the last day's tariff, since the next line usually has the same,
+// and all the rates that it has found for a month or a year.
+pub type Exchange {
+  pub readonly coins: read Coinage,
+  latest: (Date?, Tariff)? = none,
+  during: Map<(Unit, Unit, Period), List<Ratio?>> = Map(),
+}
   claim if @latest is some((day, tariff)) { @coins.tariff(day) == tariff }
+  claim every (from, to, period), rates in @during {
+    @coins.rates_during(from, to, period) == rates
+  }
 
 pub fn Exchange.new(coins: Coinage) -> Exchange { Exchange { coins } }
 
-pub fn Exchange.rate(edit self, from: Unit, to: Unit, day: Date?) -> Ratio? {
+// Returns none unless the same rate links the coins on every day that the date may be.
+pub fn Exchange.rate(edit self, from: Unit, to: Unit, date: Period?) -> Ratio? {
+  claim identical(@coins, (old self).coins)
+
+  // A rate is never guessed: it's the one in force, whichever day is meant.
+  claim every day: Date? {
+    if succeeds and result is not none and may_be(date, day) {
+      result == @coins.tariff(day).rate(from, to)
+    }
+  }
+
+  if date is some(period) and not period.is_one_day() {
+    [only] = @rates(from, to, date) else return none
+    return only
+  }
+
+  @rate_on(from, to, date?.first)
+}
+
+// Returns each rate that the date allows, once, and none for any days on which no rate links the
+// coins.
+pub fn Exchange.rates(edit self, from: Unit, to: Unit, date: Period?) -> List<Ratio?> {
+  claim identical(@coins, (old self).coins)
+
+  if date is some(period) and not period.is_one_day() {
+    if @during.get((from, to, period)) is some(kept) { return kept }
+    found = @coins.rates_during(from, to, period)
+    @during[(from, to, period)] = found
+    return found
+  }
+
+  [@rate_on(from, to, date?.first)]
+}
+
+fn Exchange.rate_on(edit self, from: Unit, to: Unit, day: Date?) -> Ratio? {
   claim identical(@coins, (old self).coins)
 
   // Another day's rate is never used.

@@ -66,3 +66,29 @@ test "a rate with no start holds until the first one that has" {
   expect coinage.tariff(date.parse("1717-02-01")).rate(ducat, grosz) == ratio.of(540)
   expect coinage.tariff(none).rate(ducat, grosz) is none
 }
+
+// The ducat gets one more rate, in złoty.
+fn rates_allowed(date_text: Str, from: Unit, start: Str, worth: Int) -> Text {
+  var coinage = polish()
+  _ = coinage.add_rate(ducat, rate(start, [(zloty, worth)]))
+  var exchange = Exchange(coinage)
+  exchange.rates(from, grosz, date.parse_period(date_text))
+    .map(found => found.map(one => "{one}") else "none")
+    .join(", ")
+}
+
+test rates_allowed {
+  "1750-04-??", ducat, "1750-03-31", 20 => "600"
+  "1750-04-??", ducat, "1750-04-01", 20 => "600"
+  "1750-04-??", ducat, "1750-04-02", 20 => "540, 600"
+  "1750-04-??", ducat, "1750-04-30", 20 => "540, 600"
+  "1750-04-??", ducat, "1750-05-01", 20 => "540"
+  "1748-02-??", ducat, "1748-02-29", 20 => "540, 600"
+  "1750-??-??", ducat, "1750-12-31", 20 => "540, 600"
+  "1750-??-??", ducat, "1750-06-01", 18 => "540"
+  "1750-??-??", zloty, "1750-06-01", 20 => "30"
+  "1766-??-??", ducat, "1766-06-01", 18 => "540, 500"
+  "1717-??-??", ducat, "1750-06-01", 20 => "none, 540"
+  "1716-??-??", ducat, "1750-06-01", 20 => "none"
+  "1750-04-02", ducat, "1750-04-02", 20 => "600"
+}

@@ -41,6 +41,11 @@ pub Period is Equal
 
 pub spec fn Period.has(self, day: Date) -> Bool { @first.number <= day.number <= @last.number }
 
+// Says that something with this date may be of this day. If it has no date, it has no day either.
+pub spec fn may_be(date: Period?, day: Date?) -> Bool {
+  if date is some(period) { day is some(known) and period.has(known) } else { day is none }
+}
+
 pub fn Period.is_one_day(self) -> Bool { @first == @last }
 
 pub Period is Shown {

@@ -2,7 +2,7 @@
 import unicode
 import ./amount { Amount, Mistake }
 import ./coinage { Coinage, Rate, Unit }
-import ./date { Date }
+import ./date { Date, Period }
 import ./figure
 import ./ratio { Ratio }
 
@@ -13,7 +13,7 @@ pub type Kind = entry | brought | total | plus | less
 pub data Line {
   number: Int,
   kind: Kind,
-  date: Date?,
+  date: Period?,
   amount: Amount?,
   description: Text,
   source: Size?,
@@ -42,7 +42,7 @@ pub fn parse(input: [u8]) -> Ledger {
 
 type Reader {
   ledger: Ledger,
-  last_date: Date? = none,
+  last_date: Period? = none,
   // The positions of the finished pages that have each name.
   named: Map<Text, List<Size>> = Map(),
   // The number of the line that took each page's sum, if one has.
@@ -88,9 +88,11 @@ fn declare_unit(edit coins: Coinage, names: [Str]) {
   coins.declare(names) catch e { fail Mistake { message: "`{e.name}` already names a coin" } }
 }
 
-fn parse_date(text: Str) -> Date {
-  date.parse(text) else fail Mistake { message: "`{text}` isn't a date such as 1766-02-10" }
+fn not_a_date(text: Str) -> Mistake {
+  Mistake { message: "`{text}` isn't a date such as 1766-02-10" }
 }
+
+fn parse_date(text: Str) -> Date { date.parse(text) else fail not_a_date(text) }
 
 fn add_rate(edit coins: Coinage, words: [Str]) {
   from = words.find("from") else words.size
@@ -167,7 +169,7 @@ fn Reader.add_line(edit self, number: Int, words: [Str], description: Str) {
     else fail Mistake { message: "expected a line that begins with `unit`, `rate` or `page`" }
   var rest = words
   if rest.first() is some(word) and looks_like_date(word) {
-    @last_date = parse_date(word)
+    @last_date = date.parse_period(word) else fail not_a_date(word)
     rest = rest[1..]
   }
 

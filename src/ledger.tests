@@ -36,6 +36,25 @@ test "pages, dates, descriptions and comments" {
     """
 }
 
+test "a date may lack its day or its month too, and the lines below take it" {
+  expect outline("page 1 in zł\n1766-03-?? 1\n2\n1765-??-?? 3\n1765-01-02 4") == """
+    [1] [0]
+    6 1766-03-?? entry 1 zł ()
+    7 1766-03-?? entry 2 zł ()
+    8 1765-??-?? entry 3 zł ()
+    9 1765-01-02 entry 4 zł ()
+    """
+}
+
+test "any other incomplete date is refused, and so is any in a rate" {
+  word = each("1766-03", "1766-??-10", "1766-03-1?", "176?-??-??", "????-??-??", "1766-13-??")
+  expect outline("page 1 in zł\n{word} 3") == "6: `{word}` isn't a date such as 1766-02-10"
+
+  start = each("1766-03-??", "1766-??-??")
+  expect outline("rate 1 duk = 18 zł from {start}")
+    == "5: `{start}` isn't a date such as 1766-02-10"
+}
+
 test "a file from a word processor is read" {
   book = parse("\u{feff}unit zł\r\npage 1 in zł\r\n12\u{a0}zł\t| rye\r\n")
   expect book.pages[0].lines[0].description == "rye"

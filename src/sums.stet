@@ -12,6 +12,7 @@ import ./amount { Amount, Term }
 import ./ceiling { Ceiling, Ceilings, leave_room }
 import ./coinage { Coinage, Exchange, Tariff, Unit }
 import ./columns { Column }
+import ./date { Date, may_be }
 import ./exact { Fraction }
 import ./figure { Gap }
 import ./ledger { BadLine, Ledger, Line, Page }
@@ -521,8 +522,12 @@ spec fn is_worth(sum: Linear, unit: Unit, counts: [(Unit, Linear)], tariff: Tari
 fn Clerk.check(edit self, counts: Counts, line: Line, page: Page) {
   // The balance is set against the running sum, which then starts afresh from what's written. So no
   // earlier error can reach the next check.
-  claim if succeeds and (old self).exchange.coins.tariff(line.date) returns tariff {
-    is_worth(@running.value, smallest_coin(page), counts, tariff)
+  claim every day: Date? {
+    if succeeds
+        and may_be(line.date, day)
+        and (old self).exchange.coins.tariff(day) returns tariff {
+      is_worth(@running.value, smallest_coin(page), counts, tariff)
+    }
   }
 
   claim if succeeds {
@@ -553,27 +558,39 @@ fn Clerk.check(edit self, counts: Counts, line: Line, page: Page) {
 
 // Returns what the coins are worth in the page's smallest.
 fn Clerk.convert(edit self, counts: Counts, line: Line, page: Page) -> Linear {
-  // An amount is converted exactly, at the rates of its own line's date.
-  claim if succeeds and (old self).exchange.coins.tariff(line.date) returns tariff {
-    is_worth(result, smallest_coin(page), counts, tariff)
+  // An amount is converted exactly, at the rates of its own line's date, whichever day that means.
+  claim every day: Date? {
+    if succeeds
+        and may_be(line.date, day)
+        and (old self).exchange.coins.tariff(day) returns tariff {
+      is_worth(result, smallest_coin(page), counts, tariff)
+    }
   }
 
   smallest = smallest_coin(page)
   var value = linear.zero()
-  proof if @exchange.coins.tariff(line.date) returns tariff {
+  prove every tariff: Tariff { is_worth(value, smallest, counts[..0], tariff) } by {
     exact.identities(tariff.worth(smallest))
   }
 
   for at, (unit, count) in counts {
-    invariant if @exchange.coins.tariff(line.date) returns tariff {
-      is_worth(value, smallest, counts[..at], tariff)
+    invariant every day: Date? {
+      if may_be(line.date, day) and @exchange.coins.tariff(day) returns tariff {
+        is_worth(value, smallest, counts[..at], tariff)
+      }
     }
 
     rate = @rate(unit, smallest, line)
     spec before = value
     value.add_multiple(count, rate)
-    proof if @exchange.coins.tariff(line.date) returns tariff {
-      one_more_coin(before, value, smallest, counts[..at + 1], rate, tariff)
+    prove every day: Date? {
+      if may_be(line.date, day) and @exchange.coins.tariff(day) returns tariff {
+        is_worth(value, smallest, counts[..at + 1], tariff)
+      }
+    } by {
+      if @exchange.coins.tariff(day) returns tariff {
+        one_more_coin(before, value, smallest, counts[..at + 1], rate, tariff)
+      }
     }
 
     @refine_grain(rate)
@@ -584,8 +601,10 @@ fn Clerk.convert(edit self, counts: Counts, line: Line, page: Page) -> Linear {
 }
 
 fn Clerk.add(edit self, counts: Counts, line: Line, page: Page) {
-  claim every values: Values {
-    if succeeds and (old self).exchange.coins.tariff(line.date) returns tariff {
+  claim every values: Values, day: Date? {
+    if succeeds
+        and may_be(line.date, day)
+        and (old self).exchange.coins.tariff(day) returns tariff {
       coin = tariff.worth(smallest_coin(page))
       @running.value.at(values).times(coin)
         == (old self).running.value.at(values).times(coin).plus(exact_worth(counts, tariff, values))
@@ -725,19 +744,30 @@ fn Clerk.own_columns(edit self, counts: Counts, page: Page, line: Line) -> List<
 // Returns how many of `to` make one `from`, on the line's date.
 fn Clerk.rate(edit self, from: Unit, to: Unit, line: Line) -> Ratio {
   claim identical(@exchange.coins, (old self).exchange.coins)
-  claim if succeeds and @exchange.coins.tariff(line.date) returns tariff {
-    result.value().times(tariff.worth(to)) == tariff.worth(from)
+  claim every day: Date? {
+    if succeeds and may_be(line.date, day) and @exchange.coins.tariff(day) returns tariff {
+      result.value().times(tariff.worth(to)) == tariff.worth(from)
+    }
   }
 
-  found = @exchange.rate(from, to, line.date) catch e {
-    message = "the rates for `{@name(e.unit)}` go round in a circle {when(line)}"
-    fail BadLine { number: line.number, message }
-  }
+  found = @exchange.rate(from, to, line.date) catch e { fail @circle(e.unit, line) }
+  found else fail @no_rate(from, to, line, @rates_or_none(from, to, line))
+}
 
-  found else fail BadLine {
-    number: line.number,
-    message: "no rate links `{@name(from)}` to `{@name(to)}` {when(line)}",
-  }
+fn Clerk.rates_or_none(edit self, from: Unit, to: Unit, line: Line) -> List<Ratio?> {
+  @exchange.rates(from, to, line.date) catch e { fail @circle(e.unit, line) }
+}
+
+fn Clerk.circle(self, unit: Unit, line: Line) -> BadLine {
+  message = "the rates for `{@name(unit)}` go round in a circle {when(line)}"
+  BadLine { number: line.number, message }
+}
+
+// `allowed` has the rates that the line's date allows.
+fn Clerk.no_rate(self, from: Unit, to: Unit, line: Line, allowed: [Ratio?]) -> BadLine {
+  reason = if allowed.size > 1 { " for certain, as it depends on the day" } else { "" }
+  message = "no rate links `{@name(from)}` to `{@name(to)}` {when(line)}{reason}"
+  BadLine { number: line.number, message }
 }
 
 fn when(line: Line) -> Text {
