@@ -489,3 +489,18 @@ test "pages that can't agree are found out, though nothing bounds their blots" {
   expect findings(pages + "total 0:29").contains("No discrepancies. 0 of")
   expect findings(pages + "total 0:3").contains("1 discrepancy. 0 of")
 }
+
+test "beside no ducats, a blot may hide what any day of its month would allow" {
+  (total, said) = each(
+    ("0:17", "`? zł` is 17 zł."),
+    ("0:2¼", "`? zł` is 2 1/4 zł."),
+    ("1:0", "would have to be 18."),
+  )
+  expect audited("page 1 in duk zł\n1766-02-?? 0:?\n1766-01-01 total {total}").contains(said)
+}
+
+test "a day that would give a blot a second reading keeps it open" {
+  (date, filled) = each(("1766-02-??", 0), ("1766-02-10", 2))
+  expect audited("page 1 in duk zł\n{date} 0:1?\n1766-01-01 0:1?\ntotal 1:15")
+    .contains("{filled} of 2 unreadable figures filled")
+}

@@ -454,10 +454,15 @@ fn Clerk.carry(edit self, source: Size, line: Line, to: Page) -> Handover {
   closing_columns = copy @account.pages[source].columns
   var coins = List<Coin>()
   for before in take closing_columns {
-    coins.push(Coin { after: @column(before.unit, to, line), before })
+    if total_coins is none {
+      // Only the smallest coin is converted, so the others need just be linked.
+      _ = @rates(before.unit, smallest_coin(to), line)
+    } else {
+      coins.push(Coin { after: @column(before.unit, to, line), before })
+    }
   }
 
-  rate = copy coins[coins.size - 1].after.weight
+  rate = @rate(smallest_coin(from), smallest_coin(to), line)
   handover = Handover {
     from: source,
     to: @account.pages.size,
@@ -484,20 +489,20 @@ fn Clerk.carry(edit self, source: Size, line: Line, to: Page) -> Handover {
     return Handover { ..handover, total: @running.value, revaluation: change }
   }
 
-  @running = if from.columns == to.columns { tally } else { tally.moved(coins, rate, line, to) }
+  @running = if from.columns == to.columns { tally } else { @moved(tally, from, rate, line, to) }
   handover
 }
 
 // Returns the tally on a page with other columns. If the line has a copy of it, that's where it's
 // first carried, so the columns that both pages have are kept as they stand.
-fn Tally.moved(self, coins: [Coin], rate: Ratio, line: Line, to: Page) -> Tally {
-  var tally = Tally { ..empty_tally(to), value: @value.times(rate), sources: @sources }
+fn Clerk.moved(edit self, sum: Tally, from: Page, rate: Ratio, line: Line, to: Page) -> Tally {
+  var tally = Tally { ..empty_tally(to), value: sum.value.times(rate), sources: sum.sources }
   var rest = copy tally.value
   if line.amount is not none {
-    for at, coin in coins {
-      position = to.columns.find(coin.after.unit) else continue
-      tally.by_column[position] = @by_column[at]
-      rest.add_multiple(@by_column[at], coin.after.weight.neg())
+    for at, unit in from.columns {
+      position = to.columns.find(unit) else continue
+      tally.by_column[position] = sum.by_column[at]
+      rest.add_multiple(sum.by_column[at], @rate(unit, smallest_coin(to), line).neg())
     }
   }
 
@@ -578,6 +583,12 @@ fn Clerk.convert(edit self, counts: Counts, line: Line, page: Page) -> Linear {
       if may_be(line.date, day) and @exchange.coins.tariff(day) returns tariff {
         is_worth(value, smallest, counts[..at], tariff)
       }
+    }
+
+    // None of a coin is worth nothing, even if its rate depends on the day.
+    if line.date?.is_one_day() == false and count == linear.zero() {
+      for allowed in @rates(unit, smallest, line) { @refine_grain(allowed) }
+      continue
     }
 
     rate = @rate(unit, smallest, line)
@@ -684,12 +695,14 @@ fn Clerk.add_gap(edit self, take gap: Gap) -> Unknown {
 }
 
 // An unreadable figure is less than one coin of the nearest larger column that its amount has a
-// figure in.
+// figure in. If that depends on the day, it may be the day on which that coin is worth most.
 fn Clerk.base_of(edit self, term: Term, written: Amount, line: Line, page: Page) -> Ratio? {
   position = try page.columns.find(term.unit)
   larger =
     try page.columns[..position].last_where(unit => written.terms.any(other => other.unit == unit))
-  base = @rate(larger, term.unit, line)
+  var allowed = @rates(larger, term.unit, line)
+  allowed.sort_with((a, b) => b.is_below(a))
+  base = allowed[0]
   @base_before_fall(larger, term.unit, base, line) else base
 }
 
@@ -752,6 +765,14 @@ fn Clerk.rate(edit self, from: Unit, to: Unit, line: Line) -> Ratio {
 
   found = @exchange.rate(from, to, line.date) catch e { fail @circle(e.unit, line) }
   found else fail @no_rate(from, to, line, @rates_or_none(from, to, line))
+}
+
+// Returns each rate that the line's date allows.
+fn Clerk.rates(edit self, from: Unit, to: Unit, line: Line) -> List<Ratio> {
+  claim identical(@exchange.coins, (old self).exchange.coins)
+
+  allowed = @rates_or_none(from, to, line)
+  allowed.map(rate => rate else fail @no_rate(from, to, line, allowed))
 }
 
 fn Clerk.rates_or_none(edit self, from: Unit, to: Unit, line: Line) -> List<Ratio?> {

@@ -190,3 +190,35 @@ test outline {
   "page 1 in gr zł\n1:1"                           => "10: columns go from the largest coin to the smallest, but `gr` isn't worth more than `zł`"
   "rate 30 den = 1 gr\npage 1 in zł\n1700-01-01 1" => "12: the rates for `zł` go round in a circle on 1700-01-01"
 }
+
+fn in_doubt(line: Int, to: Str) -> Text {
+  "{line}: no rate links `duk` to `{to}` on 1766-02-?? for certain, as it depends on the day"
+}
+
+test "a line that converts no ducat may be of the month in which the ducat falls" {
+  expect outline("page 1 in zł gr\n1766-02-?? 3:5\n9 den\ntotal 3:5½") == "3 zł 5 1/2 gr [0]"
+  expect outline("page 1 in duk zł\n1766-02-?? 0:17\n1766-03-01 total 1:¼") == "1 duk 1/4 zł [0]"
+
+  taking = each("brought", "brought 20:0", "plus page 1", "plus page 1 = 20:0")
+  expect outline("page 1 in duk zł\n1765-??-?? 1:2\npage 2 in zł gr\n1766-02-?? {taking}")
+    .starts_with("1 duk 2 zł, 20 zł 0 gr [")
+}
+
+test "but not one that converts a ducat, or takes a total that has one" {
+  expect outline("page 1 in zł gr\n1766-02-?? ? duk") == in_doubt(11, "gr")
+
+  taking = each("brought", "brought 20:0", "plus page 1", "less page 1 = 20:0")
+  expect outline(
+    "page 1 in duk zł\n1765-??-?? 1:2\ntotal 1:2\npage 2 in zł gr\n1766-02-?? {taking}"
+  ) == in_doubt(14, "gr")
+}
+
+test "nor one whose sum would be set out in ducats" {
+  line = each("20 zł", "total 20 zł\n1767-01-01 1 zł")
+  expect outline("page 1 in duk zł\n1766-02-?? {line}") == in_doubt(11, "zł")
+}
+
+test "a coin that's linked on only some of a line's days is refused, even if there are none of it" {
+  expect outline("page 1 in duk zł\n1717-??-?? 0:5\n1718-01-01 0:1")
+    == "11: no rate links `duk` to `zł` on 1717-??-?? for certain, as it depends on the day"
+}
