@@ -62,6 +62,7 @@ fn in_force(rates: [Rate], day: Date) -> Int? {
     0 <= at < rates.size
       and has_begun(rates[at], day)
       and every rate in rates { not (has_begun(rate, day) and begins_after(rate, rates[at])) }
+      and every rate in rates[..at] { not has_begun(rate, day) or begins_after(rates[at], rate) }
   }
 
   var latest: Int? = none
@@ -149,7 +150,20 @@ pub fn Coinage.tariff(self, day: Date?) -> Tariff {
     }
   }
 
-  in_effect = @coins.map(coin => rate_on(coin.rates, day))
+  @tariff_by(@rates_on(day))
+}
+
+// Returns the position of each coin's rate in force.
+fn Coinage.rates_on(self, day: Date?) -> List<Int?> { @coins.map(coin => rate_on(coin.rates, day)) }
+
+fn Coinage.tariff_by(self, in_effect: [Int?]) -> Tariff {
+  proved require in_effect.size == @coins.size
+  claim if succeeds {
+    result.worths.size == @coins.size and every unit, coin in @coins {
+      obeys(unit, result.worths[unit], chosen(coin, in_effect[unit]), result.all_known())
+    }
+  }
+
   var worths = List<Worth?>.filled(@coins.size, none)
   loop {
     invariant all_obey(@coins, in_effect, worths)
@@ -206,15 +220,58 @@ pub fn Tariff.rate(self, from: Unit, to: Unit) -> Ratio? {
   @worths[from].count.div(@worths[to].count)
 }
 
+// Says that this many of `to` make one `from`, or if it's none, that no rates link them.
+pub spec fn Tariff.gives(self, rate: Ratio?, from: Unit, to: Unit) -> Bool {
+  if from >= @worths.size or to >= @worths.size { return false }
+  is_linked = @worths[from].base == @worths[to].base
+  count = rate else return not is_linked
+  is_linked and count.value().times(@worth(to)) == @worth(from)
+}
+
+// Says that the list has the day's rate between two coins.
+spec fn Coinage.is_among(self, rates: [Ratio?], from: Unit, to: Unit, day: Date) -> Bool {
+  if @tariff(day) returns tariff {
+    any rate in rates { tariff.gives(rate, from, to) }
+  }
+}
+
+spec fn Coinage.are_all_of(self, rates: [Ratio?], from: Unit, to: Unit, period: Period) -> Bool {
+  every day: Date {
+    if period.has(day) { @is_among(rates, from, to, day) }
+  }
+}
+
 // Returns each answer that `Tariff.rate` gives on some day of the period, once.
 fn Coinage.rates_during(self, from: Unit, to: Unit, period: Period) -> List<Ratio?> {
+  claim if succeeds { @are_all_of(result, from, to, period) }
+
+  days = @turning_days(period)
   var found = List<Ratio?>()
-  for day in @turning_days(period) { found.push_unique(@tariff(day).rate(from, to)) }
+  for at, day in days {
+    invariant every done in days[..at] { @is_among(found, from, to, done) }
+
+    found.push_unique(@tariff(day).rate(from, to))
+  }
+
+  prove every day: Date {
+    if period.has(day) { @is_among(found, from, to, day) }
+  } by {
+    turn = last_turn(days, period.first, day)
+    same_rates(self, turn, day)
+  }
+
   found
 }
 
 // Returns the period's first day, and each later one of its days on which a rate begins.
 fn Coinage.turning_days(self, period: Period) -> List<Date> {
+  claim result.has(period.first)
+  claim every coin in @coins {
+    every rate in coin.rates {
+      if rate.start is some(start) and period.has(start) { result.has(start) }
+    }
+  }
+
   var days: List<Date> = [period.first]
   for coin in @coins {
     for rate in coin.rates {
@@ -235,9 +292,7 @@ pub type Exchange {
   during: Map<(Unit, Unit, Period), List<Ratio?>> = Map(),
 }
   claim if @latest is some((day, tariff)) { @coins.tariff(day) == tariff }
-  claim every (from, to, period), rates in @during {
-    @coins.rates_during(from, to, period) == rates
-  }
+  claim every (from, to, period), rates in @during { @coins.are_all_of(rates, from, to, period) }
 
 pub fn Exchange.new(coins: Coinage) -> Exchange { Exchange { coins } }
 
@@ -247,14 +302,27 @@ pub fn Exchange.rate(edit self, from: Unit, to: Unit, date: Period?) -> Ratio? {
 
   // A rate is never guessed: it's the one in force, whichever day is meant.
   claim every day: Date? {
-    if succeeds and result is not none and may_be(date, day) {
-      result == @coins.tariff(day).rate(from, to)
+    if succeeds and result is not none and may_be(date, day) and @coins.tariff(day) returns tariff {
+      tariff.gives(result, from, to)
     }
+  }
+
+  // A full date, or none, gets just that day's answer.
+  claim if succeeds and date?.is_one_day() != false {
+    result == @coins.tariff(date?.first).rate(from, to)
   }
 
   if date is some(period) and not period.is_one_day() {
     [only] = @rates(from, to, date) else return none
+    prove every day: Date {
+      if period.has(day) { @coins.is_among([only], from, to, day) }
+    }
+
     return only
+  }
+
+  prove every day: Date? {
+    if may_be(date, day) { day == date?.first }
   }
 
   @rate_on(from, to, date?.first)
@@ -264,6 +332,7 @@ pub fn Exchange.rate(edit self, from: Unit, to: Unit, date: Period?) -> Ratio? {
 // coins.
 pub fn Exchange.rates(edit self, from: Unit, to: Unit, date: Period?) -> List<Ratio?> {
   claim identical(@coins, (old self).coins)
+  claim if succeeds and date is some(period) { @coins.are_all_of(result, from, to, period) }
 
   if date is some(period) and not period.is_one_day() {
     if @during.get((from, to, period)) is some(kept) { return kept }

@@ -588,6 +588,14 @@ fn Clerk.convert(edit self, counts: Counts, line: Line, page: Page) -> Linear {
     // None of a coin is worth nothing, even if its rate depends on the day.
     if line.date?.is_one_day() == false and count == linear.zero() {
       for allowed in @rates(unit, smallest, line) { @refine_grain(allowed) }
+      prove every tariff: Tariff {
+        if is_worth(value, smallest, counts[..at], tariff) {
+          is_worth(value, smallest, counts[..at + 1], tariff)
+        }
+      } by {
+        no_more_coins(value, smallest, counts[..at + 1], tariff)
+      }
+
       continue
     }
 

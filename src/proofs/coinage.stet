@@ -52,3 +52,23 @@ proof fn one_more_obeys(
     }
   }
 }
+
+// Returns the latest of these days that isn't after `day`, or else `first`.
+spec fn last_turn(days: [Date], first: Date, day: Date) -> Date {
+  require first.number <= day.number
+  claim first.number <= result.number <= day.number and (result == first or days.has(result))
+  claim every other in days { other.number <= result.number or day.number < other.number }
+
+  last = days.last() else return first
+  before = last_turn(days[..days.size - 1], first, day)
+  if before.number < last.number <= day.number { last } else { before }
+}
+
+// The same rates are in force on two days if none begins between them.
+proof fn same_rates(coinage: Coinage, one: Date, other: Date) {
+  require every coin in coinage.coins {
+    every rate in coin.rates { has_begun(rate, one) == has_begun(rate, other) }
+  }
+
+  claim coinage.rates_on(one) == coinage.rates_on(other)
+}

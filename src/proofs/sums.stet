@@ -26,3 +26,20 @@ proof fn one_more_coin(
     exact.times_associates(coin.1.at(values), rate.value(), tariff.worth(unit))
   }
 }
+
+proof fn no_more_coins(sum: Linear, unit: Unit, counts: [(Unit, Linear)], tariff: Tariff) {
+  require counts.size > 0, is_worth(sum, unit, counts[..counts.size - 1], tariff)
+
+  spec coin = counts[counts.size - 1]
+
+  require every values: Values { coin.1.at(values) == exact.whole(0) }
+
+  claim is_worth(sum, unit, counts, tariff)
+
+  prove every values: Values {
+    sum.at(values).times(tariff.worth(unit)) == exact_worth(counts, tariff, values)
+  } by {
+    exact.identities(tariff.worth(coin.0))
+    exact.identities(sum.at(values).times(tariff.worth(unit)))
+  }
+}
