@@ -12,7 +12,7 @@ import ./interval { Interval }
 import ./linear { Linear, Values, agrees }
 import ./ratio { Ratio }
 import ./revaluation { Conditions, Guess }
-import ./runs { times_among, times_in }
+import ./runs { lead_to_last, times_among, times_in }
 import ./search { Budget, OutOfSteps, Ranges }
 import ./sums { Account }
 
@@ -77,12 +77,21 @@ spec fn are_tied(account: Account, checks: [Size]) -> Bool {
   last < account.checks.size and are_blotted(account, checks[..checks.size - 1])
 }
 
+// Says that this check's balance is among the amounts that one of these adds up.
+spec fn go_on_from(account: Account, checks: [Size], source: Size) -> Bool {
+  any at in checks {
+    account.checks.get(at) is some(check) and check.added.sources.has(source)
+  }
+}
+
 // A discrepancy is real and has the size that it says. If it's mended, the later failure is real
-// too. It reaches back past no balance that can be read.
+// too, and goes on from its balance. Each takes in earlier checks only by way of unreadable
+// balances, which lead on from one to the next.
 spec fn Discrepancy.is_true_of(self, account: Account) -> Bool {
   @checks.last() == @last
     and is_impossible(account, @checks)
     and are_tied(account, @checks)
+    and lead_to_last(account, @checks)
     and (every values: Values {
       if @excess is some(size) and agrees(values, @assumed) {
         account.checks[@last].excess_at(values) == size.value()
@@ -90,6 +99,8 @@ spec fn Discrepancy.is_true_of(self, account: Account) -> Bool {
     })
     and (@mended_by.is_empty() or is_impossible(account, @mended_by))
     and are_tied(account, @mended_by)
+    and lead_to_last(account, @mended_by)
+    and (@mended_by.is_empty() or go_on_from(account, @mended_by, @last))
 }
 
 // Some reading makes the checks hold with its figures below their bases, and every such reading has
@@ -226,7 +237,8 @@ fn Auditor.sift(self, edit audit: Audit, checks: [Size]) -> Size {
 
 fn Auditor.settle_failure(self, edit audit: Audit, failed: [Size]) {
   proved require audit.is_true_of(@account), not failed.is_empty()
-  proved require are_tied(@account, failed), is_impossible(@account, failed)
+  proved require are_tied(@account, failed), lead_to_last(@account, failed)
+  proved require is_impossible(@account, failed)
   claim audit.is_true_of(@account) and audit.adds(old audit, failed)
 
   parts = @narrow_down(failed)
@@ -246,7 +258,9 @@ fn Auditor.settle_failure(self, edit audit: Audit, failed: [Size]) {
 fn Auditor.first_failure(self, checks: [Size]) -> Size? {
   require not checks.is_empty()
   claim if result is some(size) {
-    1 <= size <= checks.size and is_impossible(@account, checks[..size])
+    1 <= size <= checks.size
+      and is_impossible(@account, checks[..size])
+      and lead_to_last(@account, checks[..size])
   }
 
   var size = 1
@@ -268,6 +282,7 @@ data Parts { needed: List<Size>, spared: List<Size> }
 
 fn Auditor.narrow_down(self, failed: [Size]) -> Parts {
   proved require not failed.is_empty(), are_tied(@account, failed), is_impossible(@account, failed)
+  proved require lead_to_last(@account, failed)
   claim result.are_of(failed, @account) and is_impossible(@account, result.needed)
 
   if runs.has_branches(@account, failed) { return @prune(failed) }
@@ -279,6 +294,7 @@ fn Auditor.narrow_down(self, failed: [Size]) -> Parts {
 // check, so they share one budget.
 fn Auditor.prune(self, failed: [Size]) -> Parts {
   proved require not failed.is_empty(), are_tied(@account, failed), is_impossible(@account, failed)
+  proved require lead_to_last(@account, failed)
   claim result.are_of(failed, @account) and is_impossible(@account, result.needed)
 
   var budget = Budget { steps: @effort * 2_000_000, may_stride: true }
@@ -286,8 +302,7 @@ fn Auditor.prune(self, failed: [Size]) -> Parts {
   while size > 0 {
     earlier = copy parts.needed[..parts.needed.size - 1]
     for group in earlier.chunks(size) {
-      fewer =
-        @without(failed, runs.with_branches(@account, failed, group).union(Set.of(parts.spared)))
+      fewer = @without(failed, Set.of(group).union(Set.of(parts.spared)))
       if fewer.needed.size == parts.needed.size { continue }
       is_enough = @contradict_within(fewer.needed, edit budget) catch OutOfSteps(_) { return parts }
       if is_enough { parts = fewer }
@@ -299,21 +314,35 @@ fn Auditor.prune(self, failed: [Size]) -> Parts {
   parts
 }
 
-// The last check is always needed.
+// Spares these checks, and all the others that are only tied to the last through them. The last
+// check is always needed.
 fn Auditor.without(self, failed: [Size], spared: Set<Size>) -> Parts {
   proved require not failed.is_empty(), are_tied(@account, failed)
   claim result.are_of(failed, @account)
 
-  var parts = Parts { needed: [], spared: [] }
-  for at, check in failed[..failed.size - 1] {
+  // Both lists are made from the last check back.
+  last = failed[failed.size - 1]
+  var parts = Parts { needed: [last], spared: [] }, kept = Set.of([last])
+  for at, check in reverse failed[..failed.size - 1] {
+    invariant parts.needed.first() == last and every other in kept { parts.needed.has(other) }
+    invariant lead_to_first(@account, parts.needed)
+    invariant are_blotted(@account, parts.needed[1..]) and are_blotted(@account, parts.spared)
     invariant every other: Size {
-      times_in(parts.needed, other) + times_in(parts.spared, other) == times_in(failed[..at], other)
+      times_in(parts.needed, other) + times_in(parts.spared, other) == times_in(failed[at..], other)
     }
 
-    if spared.has(check) { parts.spared.push(check) } else { parts.needed.push(check) }
+    if not spared.has(check) and @account.checks[check].next is some(next) and kept.has(next) {
+      parts.needed.push(check)
+      kept.add(check)
+    } else {
+      parts.spared.push(check)
+    }
   }
 
-  parts.needed.push(failed[failed.size - 1])
+  spec backward = parts.needed
+  parts.needed.reverse()
+  parts.spared.reverse()
+  proof turned_round(@account, backward, parts.needed)
   parts
 }
 
@@ -405,7 +434,8 @@ fn Auditor.solve(self, edit audit: Audit, checks: [Size]) {
 // those of them that it takes to contradict each other.
 fn Auditor.add_discrepancy(self, edit audit: Audit, failed: [Size], checks: [Size]) {
   proved require audit.is_true_of(@account), not checks.is_empty()
-  proved require are_tied(@account, checks), is_impossible(@account, checks)
+  proved require are_tied(@account, checks), lead_to_last(@account, checks)
+  proved require is_impossible(@account, checks)
   claim audit.is_true_of(@account) and audit.adds(old audit, checks)
 
   if @find_stray(audit, failed, checks) is some((at, mendings)) {
@@ -438,6 +468,10 @@ fn Auditor.assumptions(self, earlier: [Size], last: Size) -> Values {
 // Looks among the wrong balances that these checks start from for the one that made them fail.
 // Returns the position of its discrepancy and the ways to put it right, unless another could be it.
 fn Auditor.find_stray(self, audit: Audit, failed: [Size], checks: [Size]) -> (Size, List<Guess>)? {
+  claim if result is some((at, _)) {
+    audit.discrepancies.get(at) is some(found) and go_on_from(@account, checks, found.last)
+  }
+
   var stray: (Size, List<Guess>)? = none
   for check in checks {
     for source in @account.checks[check].added.sources {

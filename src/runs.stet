@@ -9,17 +9,39 @@ pub spec fn times_among(runs: [List<Size>], check: Int) -> Int {
   runs.sum(run => times_in(run, check))
 }
 
+// Says that the balance of the check at this position goes into a later one of the checks.
+pub spec fn leads_on(account: Account, checks: [Size], at: Int) -> Bool {
+  any later in 0..checks.size {
+    0 <= at < later and account.checks.get(checks[at])?.next == checks[later]
+  }
+}
+
+// Says that each check leads on to another, and so in the end to the last, however many meet.
+pub spec fn lead_to_last(account: Account, checks: [Size]) -> Bool {
+  every at in 0..checks.size - 1 { leads_on(account, checks, at) }
+}
+
 // Returns how many checks are in the first of some runs that stand end to end.
 pub fn first_size(account: Account, checks: [Size]) -> Size {
   require not checks.is_empty()
-  claim 1 <= result <= checks.size
+  claim 1 <= result <= checks.size and lead_to_last(account, checks[..result])
 
-  var last = 0
-  for at, check in checks {
-    if account.checks[checks[last]].next == check { last = at }
+  // The sums that earlier balances go into, until they're reached.
+  var awaited = Set<Size?>(), size = 1
+  for at in 1..checks.size {
+    invariant size <= at and lead_to_last(account, checks[..size])
+    invariant every earlier in 0..at - 1 {
+      leads_on(account, checks[..at], earlier)
+        or awaited.has(account.checks.get(checks[earlier])?.next)
+    }
+
+    next = account.checks[checks[at - 1]].next
+    if next != checks[at] { awaited.add(next) }
+    _ = awaited.swap_remove(checks[at])
+    if awaited.is_empty() { size = at + 1 }
   }
 
-  last + 1
+  size
 }
 
 // Parts some runs that stand end to end, as they do once the sum that they met in is taken away.
@@ -49,14 +71,4 @@ pub fn apart(account: Account, checks: [Size]) -> List<List<Size>> {
 // Says that some sum in the run goes on from two or more of its other checks.
 pub fn has_branches(account: Account, run: [Size]) -> Bool {
   any at in 1..run.size { account.checks[run[at - 1]].next != run[at] }
-}
-
-// Returns these checks of a run, with all the others that are only tied to its last through them.
-pub fn with_branches(account: Account, run: [Size], checks: [Size]) -> Set<Size> {
-  var found = Set.of(checks)
-  for check in reverse run {
-    if account.checks[check].next is some(next) and found.has(next) { found.add(check) }
-  }
-
-  found
 }

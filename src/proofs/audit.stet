@@ -22,10 +22,32 @@ spec fn Audit.adds(self, earlier: Audit, checks: [Size]) -> Bool {
 spec fn Parts.are_of(self, failed: [Size], account: Account) -> Bool {
   not @needed.is_empty()
     and are_tied(account, @needed)
+    and lead_to_last(account, @needed)
     and are_blotted(account, @spared)
     and every check: Size {
       times_in(@needed, check) + times_in(@spared, check) == times_in(failed, check)
     }
+}
+
+// Says of a run that's listed backward what `lead_to_last` says of one in order.
+spec fn lead_to_first(account: Account, checks: [Size]) -> Bool {
+  every at in 1..checks.size {
+    any earlier in 0..at { account.checks.get(checks[at])?.next == checks[earlier] }
+  }
+}
+
+proof fn turned_round(account: Account, backward: [Size], run: [Size]) {
+  require lead_to_first(account, backward), run.size == backward.size
+  require every at, check in run { check == backward[run.size - 1 - at] }
+  claim lead_to_last(account, run)
+
+  prove every at in 0..run.size - 1 { runs.leads_on(account, run, at) } by {
+    back = run.size - 1 - at
+    next = account.checks.get(backward[back])?.next
+    if backward[..back].find_where(check => next == check) is some(earlier) {
+      prove next == run[run.size - 1 - earlier]
+    }
+  }
 }
 
 proof fn none_are_left(waiting: [List<Size>]) {
