@@ -174,6 +174,15 @@ pub spec fn Account.allows(self, values: Values) -> Bool {
     and every unknown, gap in @gaps { gap.holds(value_in(values, unknown)) }
 }
 
+// Says that a check's `next` is always a later one, which has its balance among its amounts.
+spec fn are_linked(checks: [Check]) -> Bool {
+  every at, check in checks {
+    if check.next is some(next) {
+      at < next < checks.size and checks[next].added.sources.has(at)
+    }
+  }
+}
+
 pub fn Account.blank_of(self, unknown: Unknown) -> read Blank {
   @blanks[@blanks.partition_point(blank => blank.first_unknown() <= unknown) - 1]
 }
@@ -234,6 +243,10 @@ fn Account.grains(self) -> List<Ratio> {
 }
 
 pub fn add_up(book: Ledger) -> List<Account> {
+  claim if succeeds {
+    every account in result { are_linked(account.checks) }
+  }
+
   // An account's pages may lie between another's, so the first bad line may be in any of them.
   var accounts = List<Account>(), bad_lines = List<BadLine>()
   for members in group_pages(book.pages) {
@@ -301,6 +314,7 @@ type Clerk {
   // Each finished page's, until its sum is taken.
   endings: List<Ending?> = [],
 }
+  claim are_linked(@account.checks)
 
 fn empty_tally(page: Page) -> Tally {
   Tally { value: linear.zero(), by_column: page.columns.map(_ => linear.zero()) }
@@ -549,15 +563,17 @@ fn Clerk.check(edit self, counts: Counts, line: Line, page: Page) {
 
   @running.add(value, counts, page)
   @running.sources.push(@account.checks.size)
+  (layout, own_layout) = (@columns(page, line), @own_columns(counts, page, line))
+  copy_of = @source_of(line)
   for source in added.sources { @account.checks[source].next = @account.checks.size }
   @account.checks.push(Check {
     line,
     page: @account.pages.size,
-    columns: @columns(page, line),
-    own_columns: @own_columns(counts, page, line),
+    columns: layout,
+    own_columns: own_layout,
     written: @running,
     added,
-    copy_of: @source_of(line),
+    copy_of,
   })
 }
 
