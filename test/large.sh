@@ -64,3 +64,23 @@ awk 'BEGIN {
 }' > book
 expect_summary '1: 1 discrepancy. 7,960 of 8,000 unreadable figures filled.'
 [ "$(grep -cF '`?0? gr` is 502 gr.' out)" = 7960 ]
+
+# The ducat is quoted afresh each month, and the lines go back and forth between years, months and
+# days. Only an entry that has its month has a ducat.
+awk 'BEGIN {
+  print "unit duk\nunit zł\nunit gr\nrate 1 zł = 30 gr"
+  for (year = 1750; year < 1770; year++) {
+    for (month = 1; month <= 12; month++) printf "rate 1 duk = %d zł from %d-%02d-01\n", 10 + month, year, month
+  }
+  for (page = 1; page <= 5000; page++) {
+    year = 1750 + page % 20
+    print "page " page " in zł gr\n" year "-??-?? brought " sum + 0 ":0"
+    for (entry = 1; entry <= 20; entry++) {
+      month = entry % 12 + 1
+      printf "%d-%02d-%s 1 duk\n%d-??-?? 2:0\n", year, month, (entry % 2 ? "??" : "15"), year
+      sum += 10 + month + 2
+    }
+    print "total " sum ":0"
+  }
+}' > book
+expect_summary '0: No discrepancies.'
