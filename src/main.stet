@@ -18,6 +18,7 @@ import ./report
 //   page 12r in zł gr                      a page, and its columns
 //   brought 120:15                         the sum from the page before
 //   1765-03-04 2 duk 5 gr | Rye            an entry, with its coins named
+//   1765-03-?? 2 duk                       one with only its month. 1765-??-?? gives only the year
 //   -1?:? | Wages                          a payment, by columns. ? is a figure, 1? lacks a digit
 //   plus page 11v = 16:5                   an earlier page's sum, added as the clerk copied it
 //   less page Wages                        another, taken away, of which he wrote no copy
