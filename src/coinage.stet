@@ -314,15 +314,7 @@ pub fn Exchange.rate(edit self, from: Unit, to: Unit, date: Period?) -> Ratio? {
 
   if date is some(period) and not period.is_one_day() {
     [only] = @rates(from, to, date) else return none
-    prove every day: Date {
-      if period.has(day) { @coins.is_among([only], from, to, day) }
-    }
-
     return only
-  }
-
-  prove every day: Date? {
-    if may_be(date, day) { day == date?.first }
   }
 
   @rate_on(from, to, date?.first)

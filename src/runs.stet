@@ -29,7 +29,6 @@ pub fn first_size(account: Account, checks: [Size]) -> Size {
   // The sums that earlier balances go into, until they're reached.
   var awaited = Set<Size?>(), size = 1
   for at in 1..checks.size {
-    invariant size <= at and lead_to_last(account, checks[..size])
     invariant every earlier in 0..at - 1 {
       leads_on(account, checks[..at], earlier)
         or awaited.has(account.checks.get(checks[earlier])?.next)

@@ -595,6 +595,7 @@ fn Clerk.convert(edit self, counts: Counts, line: Line, page: Page) -> Linear {
   }
 
   for at, (unit, count) in counts {
+    // The coins so far have their right worth on every day that the line's date may be.
     invariant every day: Date? {
       if may_be(line.date, day) and @exchange.coins.tariff(day) returns tariff {
         is_worth(value, smallest, counts[..at], tariff)

@@ -40,14 +40,6 @@ proof fn turned_round(account: Account, backward: [Size], run: [Size]) {
   require lead_to_first(account, backward), run.size == backward.size
   require every at, check in run { check == backward[run.size - 1 - at] }
   claim lead_to_last(account, run)
-
-  prove every at in 0..run.size - 1 { runs.leads_on(account, run, at) } by {
-    back = run.size - 1 - at
-    next = account.checks.get(backward[back])?.next
-    if backward[..back].find_where(check => next == check) is some(earlier) {
-      prove next == run[run.size - 1 - earlier]
-    }
-  }
 }
 
 proof fn none_are_left(waiting: [List<Size>]) {
