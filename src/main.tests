@@ -792,3 +792,76 @@ test "a rate that changes within a line's month or year isn't guessed" with scen
     refusal("line 9: no rate links `duk` to `gr` on {date} for certain, as it depends on the day"),
   )
 }
+
+const ducat_coins = "unit duk\nunit zł\nunit gr\nrate 1 zł = 30 gr\nrate 1 duk = 16 3/4 zł\n"
+const zloty_coins = "unit zł\nunit gr\nrate 1 zł = 30 gr\n"
+
+fn expect_result(book: Str, result: CommandResult) {
+  with_tool(() => { expect run_command("", input: book) == result })
+}
+
+test "a page whose columns come after a `#` or a `|` is refused" with scenarios {
+  heading = each("page Folio #2 in duk zł | Rents", "page 2 | Rents in Duk ZŁ")
+  expect_result(
+    ducat_coins + "page 1 in zł gr\n1:0\n{heading}\n1:10\n1:?\ntotal 3:5¼\n",
+    refusal("line 8: give this page's columns before its `#` or `|`"),
+  )
+}
+
+test "so is a line whose copy does" with scenarios {
+  pages = """
+    page Cover in zł gr
+    1:0
+    page Folio #1
+    10:0
+    total 10:0
+    page Summa
+    plus page Folio #1 = 12:0
+    total 10:0
+    """
+  expect_result(
+    zloty_coins + pages,
+    refusal("line 10: give this line's copy before its `#` or `|`"),
+  )
+}
+
+test "so is a page whose name ends in a coin that's declared further down" with scenarios {
+  pages = "page 1 in zł gr\n10:0\npage 2 zł sz\n1:10\n1:?\ntotal 3:5\nunit sz\nrate 3 sz = 1 gr\n"
+  expect_result(
+    zloty_coins + pages,
+    refusal(
+      "line 6: this page's name ends in a coin, so give its columns after `in`, as in `page 12r in zł gr`"
+    ),
+  )
+}
+
+test "a remark may still have a coin or an `=`" with scenarios {
+  pages = """
+    page 1 in zł gr
+    1:0
+    total 1:0
+    page 2 in duk zł | Rents paid in zł
+    1:10
+    1:?
+    total 3:5¼
+    page 3 # the duk column is faded
+    0:1
+    page S in zł gr
+    plus page 1 = 1:0 | Rye = żyto
+    total 1:0
+    """
+  stdout = """
+    Page      Adds up to  Written total  Result
+    1          1 zł 0 gr      1 zł 0 gr  agrees
+    2     3 duk 5 1/4 zł    3 duk 5¼ zł  agrees as filled
+    3         0 duk 1 zł                 no total
+    S          1 zł 0 gr      1 zł 0 gr  agrees
+
+    Unreadable figures
+      Line 11, page 2: `? zł` is 12 zł.
+
+    No discrepancies. 1 of 1 unreadable figure filled.
+
+    """
+  expect_result(ducat_coins + pages, CommandResult { stdout })
+}
