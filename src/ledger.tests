@@ -125,6 +125,9 @@ test gathered {
   "page S\nplus page 1r\nbrought"                  => "11: `brought` has to be the first line of its page"
   "less 1r"                                        => "9: expected a page's name, as in `less page 1r = 16:5`"
   "plus page"                                      => "9: expected a page's name, as in `plus page 1r = 16:5`"
+  "plus page #1 = 1:0"                             => "9: give this line's copy before its `#` or `|`"
+  "plus page Folio #1 = 1:0"                       => "9: give this line's copy before its `#` or `|`"
+  "page a = b\n1:0\npage S\nplus page a = b #1 = 1:0" => "12: give this line's copy before its `#` or `|`"
   "plus page 1r ="                                 => "9: expected an amount. If none of it can be read, write ? for each figure"
 }
 
@@ -132,7 +135,8 @@ test "bytes that aren't UTF-8 are refused" {
   expect parse(concat(["\nunit z", [u8(0xb3)]])) fails BadLine { number: 2, .. }
 }
 
-// A word on a page line, and the coin that it names there. `talar` is only declared further down.
+// A word on a page line, and the column that it may name there. `talar` is a coin too, but it's
+// only declared further down.
 table Word | text: Str | unit: Unit? {
   folio    | "2"       | none
   rents    | "Rents,"  | none
@@ -145,24 +149,43 @@ table Word | text: Str | unit: Unit? {
   alias    | "Denar"   | 3
 }
 
+fn Word.is_coin(self) -> Bool { self is not :folio | :rents }
+
 type Words = List<Word> where 1 <= it.size <= 3
 
 fn spell(words: [Word]) -> Text { words.map(word => word.text).join(" ") }
 
 // Reads a page line as line 7, after a page in złoty and grosze. Gives its page's name and columns.
-fn second_page(words: Str, remark: u8) -> Text {
-  ending = ["", "  # in zł", " | rents in gr"][remark % 3]
-  text = "unit den denar\npage 1 in zł gr\npage {words}{ending}\nunit talar\n1 gr"
+fn second_page(words: Str) -> Text {
+  text = "unit den denar\npage 1 in zł gr\npage {words}\nunit tal Talar # a thaler\n1 gr"
   book = parse(coins + text) catch e { return "{e.number}: {e.message.cut(',').0}" }
   "[{book.pages[0].name}] {book.pages[0].columns}"
 }
 
 const lacks_in = "7: this page's name ends in a coin"
+const hides_columns = "7: give this page's columns before its `#` or `|`"
+
+// What begins a comment or a description.
+table Mark  | text: Str {
+  hash      | " #"
+  bar       | " | "
+  bare_hash | "#"
+  bare_bar  | "|"
+}
+
+data Part { mark: Mark, words: Words }
+type Remark = List<Part> where it.size <= 3
+
+fn spell_remark(parts: [Part]) -> Text {
+  parts.map(part => "{part.mark.text}{spell(part.words)}").join("")
+}
+
+fn ends_in_coin(words: Words) -> Bool { words[words.size - 1].is_coin() }
 
 test "a page that's given columns gets them, or is refused if its `in` is forgotten" (
   name: Words,
   drawn: Words,
-  remark: u8,
+  remark: Remark,
 ) {
   var columns = List<Word>()
   for word in drawn {
@@ -172,12 +195,64 @@ test "a page that's given columns gets them, or is refused if its `in` is forgot
   }
 
   if columns.is_empty() { return }
-  expect second_page("{spell(name)} in {spell(columns)}", remark)
+  expect second_page("{spell(name)} in {spell(columns)}{spell_remark(remark)}")
     == "[{spell(name)}] {columns.filter_map(word => word.unit)}"
-  expect second_page("{spell(name)} {spell(columns)}", remark) == lacks_in
+  expect second_page("{spell(name)} {spell(columns)}{spell_remark(remark)}") == lacks_in
 }
 
-test "any other name keeps the columns of the page before" (name: Words, remark: u8) {
-  if name.size > 1 and name[name.size - 1].unit is not none { return }
-  expect second_page(spell(name), remark) == "[{spell(name)}] [0, 1]"
+test "so it is wherever a `#` or a `|` comes before them" (
+  name: Words,
+  before: Remark,
+  columns: Part,
+  after: Remark,
+) {
+  if not ends_in_coin(columns.words) { return }
+  given = "{columns.mark.text}{each("", "2 in ")}{spell(columns.words)}"
+  expect second_page("{spell(name)}{spell_remark(before)}{given}{spell_remark(after)}")
+    == if name.size > 1 and ends_in_coin(name) { lacks_in } else { hides_columns }
+}
+
+test "a page keeps the columns of the page before just if nothing on its line ends in a coin" (
+  name: Words,
+  remark: Remark,
+) {
+  expect second_page(spell(name) + spell_remark(remark))
+    == if name.size > 1 and ends_in_coin(name) {
+      Text(lacks_in)
+    } else if remark.any(part => ends_in_coin(part.words)) {
+      Text(hides_columns)
+    } else {
+      "[{spell(name)}] [0, 1]"
+    }
+}
+
+test "a copy is read, or its line is refused, wherever a `#` or a `|` stands" (
+  before: Remark,
+  mark: Mark?,
+  after: Remark,
+) {
+  kind = each("plus", "less")
+  start = "page S\n{each("", "1766-01-01 ")}{kind} page 1r{spell_remark(before)}"
+  found = gathered("{start}{mark?.text else " "}= 1:0{spell_remark(after)}")
+  if before.is_empty() and mark is none {
+    expect found.starts_with("{kind} 0 1 zł 0 gr (")
+  } else {
+    expect found == "10: give this line's copy before its `#` or `|`"
+  }
+
+  // An `=` within a word begins no copy.
+  expect gathered("{start} | a=b").starts_with("{kind} 0 blank (")
+}
+
+test second_page {
+  "#2 in zł gr"       => "7: give this page's columns before its `#` or `|`"
+  "2 in # zł gr"      => "7: give this page's columns before its `#` or `|`"
+  "2 | in\u{a0}zł  #" => "7: give this page's columns before its `#` or `|`"
+  "2 | a thaler"      => "[2] [0, 1]"
+  "2 in talar"        => "7: no `unit` line above declares the coin `talar`"
+}
+
+test "a heading is refused before any later line, though its coin is declared after that" {
+  expect outline("page 1 in zł\npage 2 zł sz\n1:2\nunit sz").starts_with("6: this page's name ends")
+  expect outline("page 1 in zł\npage Folio 2\n1\nunit 2") == "8: `2` can't be a coin's name"
 }
