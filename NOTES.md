@@ -1,15 +1,13 @@
 # Notes
 
 ## Open questions about the spec
-1. The ticket has a line with `??` in its date audited like any other. But what if it needs a rate
-   that changes within its month or year, as `1766-02-?? 1 duk` does if the ducat falls on the 10th?
-   Any one rate would be a guess, which rule 2 forbids, so the line is refused with exit 2. Should
-   the audit go on instead, and try each rate against the totals?
+None.
 
 ## Rules that must always hold
 1. No fraction of a coin is ever dropped, however large or awkward the amounts.
 2. An amount is converted at the rate in force on its own date, and never at a guessed one. So if the
-   date gives only a month or a year, the rate has to be the same on every day of that.
+   date gives only a month or a year, the rate has to be the same on every day of that, or the line is
+   refused.
 3. An unreadable figure is filled only when one value fits, counting those with a fraction that it
    may hide, on whichever pages the sums that decide it stand. README.md says which those fractions
    are.
@@ -20,8 +18,8 @@
    began.
 6. A wrong base is only named if carrying at that base gives just what was written.
 7. A line that can't be understood stops the audit. It's never skipped.
-8. A page that's given a name and columns is never audited in other columns, even if its `in` is
-   forgotten.
+8. A page's columns, or a copy, are never lost without a word, even if the `in` is forgotten or a `#`
+   or a `|` comes before them. README.md says how far they can be told from a name or a remark.
 9. A value that a figure's base rules out never counts as fitting, whichever of its digits are lost.
 10. Each gathered page counts just once in the final balance, with its sign, and so does each error
     in it. So a corrected balance is what the clerk would have had without the errors.
@@ -56,7 +54,8 @@
   in the same one.
 - A fraction in a figure is less than 1, so `71/2` is refused.
 - A page's columns are the words after the last `in` on its line, so a name may have an `in` too. A
-  coin that's only declared further down isn't a column, and counts as any other word of a name.
+  coin has to be declared above the line to be a column.
+- If a heading's name ends in a coin and so does its remark, it's refused for its name.
 - A page with no lines is passed over, and a sum is carried past it.
 - `brought` on the book's first page is an opening balance, and isn't checked.
 - On a `plus` or `less` line, the copy is what follows the last `=` that stands as a word, unless all

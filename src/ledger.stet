@@ -29,8 +29,10 @@ pub data Ledger { coinage: Coinage, pages: List<Page> = [] }
 pub data BadLine { number: Int, message: Text }
 
 pub fn parse(input: [u8]) -> Ledger {
-  var reader = Reader { ledger: Ledger { coinage: Coinage.new() } }, number = 0
-  for bytes in (input.strip_prefix("\u{feff}") else input).split('\n') {
+  content = input.strip_prefix("\u{feff}") else input
+  var reader = Reader { ledger: Ledger { coinage: Coinage.new() }, all_coins: all_coins(content) }
+  var number = 0
+  for bytes in content.split('\n') {
     number += 1
     text = bytes.utf8() else fail BadLine { number, message: "the text isn't UTF-8" }
     reader.read_line(number, text) catch e { fail BadLine { number, message: e.message } }
@@ -40,8 +42,32 @@ pub fn parse(input: [u8]) -> Ledger {
   reader.ledger
 }
 
+// Looks ahead for the coins that the file declares. A bad line is refused when the reader gets to
+// it.
+fn all_coins(content: [u8]) -> Coinage {
+  var coins = Coinage.new()
+  for bytes in content.split('\n') {
+    if not bytes.contains("unit") { continue }
+    words = unicode.words(parts_of(bytes.utf8() else continue)[0])
+    if words is ["unit", ..] {
+      declare_unit(edit coins, words[1..]) catch Mistake(_) {}
+    }
+  }
+
+  coins
+}
+
+const remark_marks = ascii_set("#|")
+
+fn parts_of(line: Str) -> List<Str> { line.split_in(remark_marks) }
+
+// Returns the words of each part of a line that a `#` or a `|` begins.
+fn remarks(line: Str) -> List<List<Str>> { parts_of(line)[1..].map(part => unicode.words(part)) }
+
 type Reader {
   ledger: Ledger,
+  // Even those that are declared further down.
+  all_coins: Coinage,
   last_date: Period? = none,
   // The positions of the finished pages that have each name.
   named: Map<Text, List<Size>> = Map(),
@@ -66,8 +92,8 @@ fn Reader.read_line(edit self, number: Int, text: Str) {
     [] if description is none or comment is not none => {}
     ["unit", ..] => declare_unit(edit @ledger.coinage, words[1..])
     ["rate", ..] => add_rate(edit @ledger.coinage, words[1..])
-    ["page", ..] => @open_page(number, words[1..])
-    else => @add_line(number, words, if comment is none { description else "" } else { "" })
+    ["page", ..] => @open_page(number, words[1..], text)
+    else => @add_line(number, words, text, if comment is none { description else "" } else { "" })
   }
 }
 
@@ -121,8 +147,24 @@ fn parse_rate_side(words: [Str], coins: Coinage) -> List<(Unit, Ratio)> {
   terms.map(term => (term.unit, term.figure.legible)).filter(((_, count)) => not count.is_zero())
 }
 
-fn Reader.open_page(edit self, number: Int, words: [Str]) {
+fn Reader.ends_in_coin(self, words: [Str]) -> Bool {
+  words.last() is some(word) and @all_coins.find(word) is not none
+}
+
+// `words` has those after `page`, and `text` is the whole line.
+fn Reader.open_page(edit self, number: Int, words: [Str], text: Str) {
   at = words.find_last_where(word => word == "in") else words.size
+  if at == words.size and words.size > 1 and @ends_in_coin(words) {
+    // These may be columns that have lost their `in`.
+    fail Mistake {
+      message: "this page's name ends in a coin, so give its columns after `in`, as in `page 12r in zł gr`",
+    }
+  }
+
+  if at >= words.size - 1 and remarks(text).any(remark => @ends_in_coin(remark)) {
+    fail Mistake { message: "give this page's columns before its `#` or `|`" }
+  }
+
   if at == 0 or at == words.size - 1 {
     fail Mistake { message: "expected a page's name and its columns, as in `page 12r in zł gr`" }
   }
@@ -136,11 +178,6 @@ fn Reader.open_page(edit self, number: Int, words: [Str]) {
       }
 
       columns.push(unit)
-    }
-  } else if words.size > 1 and @ledger.coinage.find(words[words.size - 1]) is not none {
-    // These may be columns that have lost their `in`.
-    fail Mistake {
-      message: "this page's name ends in a coin, so give its columns after `in`, as in `page 12r in zł gr`",
     }
   } else {
     previous = @ledger.pages.last()
@@ -164,7 +201,7 @@ fn Reader.close_page(edit self) {
 
 fn looks_like_date(word: Str) -> Bool { figure.begins_figure(word) and word.has('-') }
 
-fn Reader.add_line(edit self, number: Int, words: [Str], description: Str) {
+fn Reader.add_line(edit self, number: Int, words: [Str], text: Str, description: Str) {
   at = Size.of(@ledger.pages.size - 1)
     else fail Mistake { message: "expected a line that begins with `unit`, `rate` or `page`" }
   var rest = words
@@ -189,6 +226,10 @@ fn Reader.add_line(edit self, number: Int, words: [Str], description: Str) {
   var source: Size? = if kind is :brought { Size.of(at - 1) } else { none }
   var needs_amount = kind is not :brought
   if kind is :plus | :less {
+    if remarks(text).any(remark => remark.has("=")) and not @has_copy(rest) {
+      fail Mistake { message: "give this line's copy before its `#` or `|`" }
+    }
+
     ["page", _, ..] = rest
       else fail Mistake { message: "expected a page's name, as in `{kind.name} page 1r = 16:5`" }
 
@@ -226,6 +267,11 @@ fn Reader.add_line(edit self, number: Int, words: [Str], description: Str) {
 fn Reader.name_size(self, words: [Str]) -> Size {
   if @named.has(words.join(" ")) { return words.size }
   words[1..].find_last_where(word => word == "=").map(at => at + 1) else words.size
+}
+
+// Says that these words go on after `page`, a name and an `=`.
+fn Reader.has_copy(self, words: [Str]) -> Bool {
+  words.size > 1 and 2 + @name_size(words[1..]) < words.size
 }
 
 fn Reader.find_page(self, name: Str) -> Size {
