@@ -865,3 +865,67 @@ test "a remark may still have a coin or an `=`" with scenarios {
     """
   expect_result(ducat_coins + pages, CommandResult { stdout })
 }
+
+test "a wrong sum brought isn't the right sum for a reading that an earlier sum rules out"
+    with scenarios {
+  pages = """
+    page 1 in zł gr
+    10:0
+    total 10:0
+    page 2
+    brought ?:0
+    1:0
+    total 15:5
+    page 3
+    brought 20:0
+    1:0
+    total 21:0
+    """
+  stdout = """
+    Page  Adds up to  Written total  Result
+    1     10 zł 0 gr     10 zł 0 gr  agrees
+    2              ?     15 zł 5 gr  see line 10
+    3     21 zł 0 gr     21 zł 0 gr  see line 12
+
+    Discrepancies
+      Line 10, page 2: the total is 4 zł 5 gr too high.
+        It's written as 15 zł 5 gr, but the figures before it make 11 zł 0 gr.
+        That takes `? zł` on line 8 to be 10, as the earlier sums make it.
+        The error is carried on through page 3.
+      Line 12, page 3: the sum brought forward is 4 zł 25 gr too high.
+        It's written as 20 zł 0 gr, but the figures before it make 15 zł 5 gr.
+
+    Corrected balances
+      Page 3 closes at 21 zł 0 gr, which without the errors is 12 zł 0 gr.
+
+    Unreadable figures
+      Line 8, page 2: `? zł` is left open, because of the discrepancy on line 10.
+
+    2 discrepancies. 0 of 1 unreadable figure filled.
+
+    """
+  expect_result(zloty_coins + pages, CommandResult { exit_code: 1, stdout })
+}
+
+test "nor is a blotted one that its own page rules out" with scenarios {
+  pages = "page 1 in zł gr\n11:0\ntotal 11:5\npage 2\nbrought 1?:0\n1:0\ntotal 20:0\n"
+  stdout = """
+    Page  Adds up to  Written total  Result
+    1     11 zł 0 gr     11 zł 5 gr  see line 6
+    2              ?     20 zł 0 gr  see line 8
+
+    Discrepancies
+      Line 6, page 1: the total is 5 gr too high.
+        It's written as 11 zł 5 gr, but the figures before it make 11 zł 0 gr.
+        The error is carried on through page 2.
+      Line 8, page 2: the sum brought forward agrees with no reading of the unreadable figures.
+        `1? zł` on line 8 would have to be 11 1/6.
+
+    Unreadable figures
+      Line 8, page 2: `1? zł` is left open, because of the discrepancy on line 8.
+
+    2 discrepancies. 0 of 1 unreadable figure filled.
+
+    """
+  expect_result(zloty_coins + pages, CommandResult { exit_code: 1, stdout })
+}

@@ -504,3 +504,72 @@ test "a day that would give a blot a second reading keeps it open" {
   expect audited("page 1 in duk zł\n{date} 0:1?\n1766-01-01 0:1?\ntotal 1:15")
     .contains("{filled} of 2 unreadable figures filled")
 }
+
+// Gives the line of each discrepancy, with a * if it's the only wrong figure, and any corrected
+// balance.
+fn verdicts(pages: Str) -> Text {
+  var words = List<Text>()
+  for line in findings(pages).cut_text("Unreadable figures").0.lines() {
+    if line.strip_prefix("  Line ") is some(rest) {
+      words.push(
+        if line.contains("wasn't checked") { "{rest.cut(',').0}?" } else { rest.cut(',').0 }
+      )
+    }
+
+    if line.contains("only this figure is wrong") { words[words.size - 1].add("*") }
+    if line.cut_text("without the errors is ").1 is some(sum) { words.push("to {sum}") }
+  }
+
+  words.join(" ")
+}
+
+test "a copy is only the right sum for a reading that the sums before it allow" {
+  (second, third) = each(("brought", "brought"), ("plus page 1 =", "plus page 2 ="))
+  start =
+    "page 1 in zł gr\n10:0\ntotal 10:0\npage 2\n{second} ?:0\n1:0\ntotal 15:5\npage 3\n{third} "
+  expect verdicts(start + "20:0\n1:0\ntotal 22:0") == "16 18 20 to 12 zł 0 gr."
+  expect verdicts(start + "11:0\n1:0\ntotal 12:0") == "16*"
+
+  // The wrong copy may then be a stray figure itself.
+  expect verdicts(start + "20:0\n1:0\ntotal 16:5") == "16 18* to 12 zł 0 gr."
+}
+
+const blotted_copy = "page 1 in zł gr\n11:0\ntotal 11:5\npage 2\nbrought 1?:0\n1:0\n"
+
+fn after_blotted_copy(lines: Str) -> Text {
+  found = verdicts(blotted_copy + lines)
+  if found != verdicts(blotted_copy.replace("brought", "plus page 1 =") + lines) { return "differ" }
+  found
+}
+
+test after_blotted_copy {
+  "total 12:0"                                        => "12*"
+  "total 20:0\npage 3\nbrought 20:0\n1:0\ntotal 22:0" => "12 14 20"
+  "total 1?:0\npage 3\nbrought 1?:0\ntotal 12:0"      => "12*"
+  "total 1?:0\npage 3\nbrought 1?:0\ntotal 13:0"      => "12 14"
+  "total 30:0"                                        => "12* 16"
+  "total 1?:0\npage 3\nbrought 25:0"                  => "12* 18"
+  "total 2?:0\npage 3\nbrought 25:0"                  => "12 14 18"
+  "total 30:0\npage 3\nbrought 12:0"                  => "12* 16*"
+  "total 30:0\npage 3\nbrought 15:0"                  => "12* 16 18"
+}
+
+test "two blotted copies are only both the right sums if their total allows both" {
+  pages = "page A in zł gr\n11:0\ntotal 11:5\npage B\n12:0\ntotal 12:5\npage S\n"
+  copies = pages + "plus page A = 1?:0\nplus page B = 1?:0\n"
+  expect verdicts(copies + "total 23:0") == "12* 15*"
+  expect verdicts(copies + "total 24:0") == "12* 15 18"
+}
+
+test "a wrong figure that an earlier sum rules out as the stray doesn't keep another from being it" {
+  pages = "page A in zł gr\n1:0\ntotal ?:0\ntotal 1:5\npage B\n2:0\ntotal 3:5\npage S\n"
+  expect verdicts(pages + "plus page A\nplus page B\ntotal 3:5") == "13 16* to 3 zł 0 gr."
+}
+
+test "a revalued total may be put right in whichever way the later sums allow" {
+  // After the fall, 53 zł is brought as 1590 gr, and 2 duk 17 zł as 1515 gr.
+  first = "page A in duk zł\n1765-01-01 53 zł\ntotal 0:15\npage B in gr\n10\ntotal 25\n"
+  copies = "page S in gr\n1767-01-01 plus page A = ? gr\ntotal 1??? gr\nplus page B = 1?\ntotal "
+  expect verdicts(first + copies + each("1600", "1525")) == "12* 15*"
+  expect verdicts(first + copies + "1527") == "12* 15 19"
+}
