@@ -371,11 +371,15 @@ test "a slip is never reported twice, however many stained summaries it passes t
     <= 1
 }
 
-// Lists each way to read the last digits at `places` with which the book adds up.
-fn readings(edit rows: List<Row>, places: [(Size, Size)]) -> List<List<Text>> {
+// Lists each way to read the last digits at `places` with which the book is as it should be.
+fn readings(
+  edit rows: List<Row>,
+  places: [(Size, Size)],
+  fits: fn([Row]) -> Bool,
+) -> List<List<Text>> {
   var found = List<List<Text>>()
   (row, at) = places.first() else {
-    if adds_up(rows) { found.push([]) }
+    if fits(rows) { found.push([]) }
     return found
   }
 
@@ -387,7 +391,7 @@ fn readings(edit rows: List<Row>, places: [(Size, Size)]) -> List<List<Text>> {
     (figure, worth) = (cell.figure(), cell.value * coin + cell.odd)
     if at > 0 and worth >= weight_of(written.cells[at - 1].name, is_late: true) { break }
     rows[row].written = written
-    for rest in readings(edit rows, places[1..]) { found.push([figure] + rest) }
+    for rest in readings(edit rows, places[1..], fits) { found.push([figure] + rest) }
   }
 
   rows[row] = original
@@ -408,7 +412,7 @@ test "with a few digits lost, a summary's audit agrees with trying every reading
   _ = keep_book(sheets, edit rows)
   places = stain(edit rows, blots.map(blot => Blot { ..blot, is_whole: false }))
   found = audited(sheets, rows)
-  fitting = readings(edit rows, places)
+  fitting = readings(edit rows, places, adds_up)
   expect found.is_sound == not fitting.is_empty()
   filled = fillings(found)
   for at, value in fitting.first() else return {
@@ -416,5 +420,83 @@ test "with a few digits lost, a summary's audit agrees with trying every reading
     is_in_a_sum = rows[row].is_balance() or next_balance(rows, row) is not none
     is_unique = fitting.all(one => one[at] == value)
     expect filled[at] == if is_unique and is_in_a_sum { some(value) } else { none }
+  }
+}
+
+// What happens to a balance: a slip in grosze or złoty, which may be stray, and a lost digit.
+data Damage { slip: u8, is_stray: Bool, blot: u8? }
+
+// Damages some balances that each go on from the last, or else stand one below the other. Returns
+// where the first three blots are, which are few enough to try every reading.
+fn damage(
+  sheets: Sheets,
+  edit rows: List<Row>,
+  start: u8,
+  is_chain: Bool,
+  damages: [Damage],
+) -> List<(Size, Size)> {
+  balances = List.filled_by(rows.size, at => Size(at)).filter(at => rows[at].is_balance())
+  var blots = List<Blot>(), place = balances.get(start % max(balances.size - 2, 1))
+  for done in damages {
+    at = place else break
+    rows[at].slip = [0, 0, 2, 60, -60, 120][done.slip % 6]
+    rows[at].is_stray = done.is_stray
+    if done.blot is some(cell) { blots.push(Blot { row: u8(at), cell, is_whole: false }) }
+    place = if is_chain {
+      next_balance(rows, at)
+    } else {
+      balances.first_where(other => other > at)
+    }
+  }
+
+  _ = keep_book(sheets, edit rows)
+  stain(edit rows, blots.first_items(3))
+}
+
+// Returns the rows that have a discrepancy, and whether each is called the only wrong figure.
+fn accused(rows: [Row], found: report.Report) -> List<(Size, Bool)> {
+  var named = List<(Size, Bool)>()
+  for line in section(found, "Discrepancies") {
+    for at in 0..rows.size {
+      if line.starts_with("Line {line_of(rows, at)},") { named.push((at, false)) }
+    }
+
+    if line.ends_with("only this figure is wrong.") { named[named.size - 1].1 = true }
+  }
+
+  named
+}
+
+// Says that some reading makes every other sum hold, with the stray figures put right.
+fn can_be_so(sheets: Sheets, rows: [Row], places: [(Size, Size)], wrong: [(Size, Bool)]) -> Bool {
+  var trial = copy rows
+  not readings(edit trial, places, read_rows => {
+    var holds = true
+    _ = add_up(read_rows, (at, sum) => {
+      row = read_rows[at]
+      if wrong.has((at, true)) { return set_out(sum, sheets[row.page].style, row.is_late) }
+      if as_written(row).worth(row.is_late) != sum and not wrong.has((at, false)) { holds = false }
+      as_written(row)
+    })
+
+    holds
+  }).is_empty()
+}
+
+test "one reading of the blots bears out all that's said of which figures are wrong" (
+  sheets: Sheets,
+  start: u8,
+  damages: [Damage; 5],
+) {
+  set_time_limit(120s)
+  var rows = lay_out(sheets)
+  for edit row in rows { row.is_late = true }
+  places = damage(sheets, edit rows, start, each(true, false), damages)
+  wrong = accused(rows, audited(sheets, rows))
+  expect can_be_so(sheets, rows, places, wrong)
+
+  // Nor is a figure that's wrong alone taken for two errors.
+  if wrong is [(first, false), (_, false)] {
+    expect not can_be_so(sheets, rows, places, [(first, true)])
   }
 }
