@@ -26,6 +26,9 @@ None.
 11. A `??` in a date is never filled, listed or counted as an unreadable figure.
 12. A discrepancy takes in earlier sums only by way of unreadable balances, each leading on to the
     next, even where they meet in a summary.
+13. "Only this figure is wrong" never rests on a reading of a blot that another sum rules out. One
+    reading has to bear out every stray figure, and every sum but those at which a discrepancy is
+    reported.
 
 ## Other rules
 - A page whose columns change in value is added by worth. Each line, and the total too, is valued in
@@ -68,6 +71,9 @@ None.
   both, that's one discrepancy. If several figures in one sum could each be that stray, none is
   picked, and every failure is reported. Two wrong copies under a right total are three
   discrepancies, as neither mends it alone.
+- A sum that has a discrepancy of its own rules out no reading for a stray figure. If two stray
+  figures need readings that can't both hold, the earlier is kept, and both failures of the later one
+  are reported.
 - Errors that cancel further apart are two. The second is marked as a possible correction only if its
   sum goes on from the first. So errors that merely meet in a summary never are, but a summary's own
   total may be.

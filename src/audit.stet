@@ -2,8 +2,9 @@
 //
 // An unreadable balance ties the check that ends in it to the one that starts from it, so the
 // checks are solved in runs. Where a run can't hold, the fewest neighboring checks that contradict
-// each other are a discrepancy, and the rest of the run is solved without them.
-part proofs/audit
+// each other are a discrepancy, and the rest of the run is solved without them. Last, a
+// discrepancy may be put down to an earlier one, whose balance the clerk didn't go on from.
+part strays, proofs/audit
 
 import ./ceiling { are_above }
 import ./deduce { Deduction }
@@ -24,10 +25,12 @@ pub data Discrepancy {
   checks: List<Size>,
   // The last of them, where it's reported.
   last: Size,
+  // All the checks that may have something to say about the last one, even if they aren't needed.
+  run: List<Size>,
   // What the checks before the last one make of its unknowns.
-  assumed: Values,
+  assumed: Values = Map(),
   // By how much the last one's balance is then over, unless that's still unknown.
-  excess: Ratio?,
+  excess: Ratio? = none,
   // Later checks that fail only because they start from this balance. The error then went no
   // further than this one figure, and they aren't a discrepancy of their own.
   mended_by: List<Size> = [],
@@ -125,10 +128,14 @@ pub spec fn Audit.is_true_of(self, account: Account) -> Bool {
     and every solved in @solved { solved.is_true_of(account) }
 }
 
+spec fn mentions_in(discrepancies: [Discrepancy], check: Int) -> Int {
+  discrepancies.sum(found => times_in(found.checks, check) + times_in(found.mended_by, check))
+}
+
 // How many of the audit's findings a check is in.
 spec fn Audit.mentions(self, check: Int) -> Int {
   @solved.sum(solved => times_in(solved.checks, check))
-    + @discrepancies.sum(found => times_in(found.checks, check) + times_in(found.mended_by, check))
+    + mentions_in(@discrepancies, check)
     + times_in(@unchecked, check)
 }
 
@@ -154,7 +161,7 @@ pub fn run(account: Account, effort: Effort) -> Audit {
 
     var checks = replace(edit waiting[at], [])
     checks.push(at)
-    if check.next is some(next) and not check.written.value.factors.is_empty() {
+    if check.next is some(next) and check.is_blotted() {
       if next <= at { panic("a sum only goes forward") }
       branches = replace(edit waiting[next], [])
       waiting[next] = auditor.join(edit audit, branches, checks)
@@ -164,7 +171,7 @@ pub fn run(account: Account, effort: Effort) -> Audit {
   }
 
   proof none_are_left(waiting)
-  audit
+  auditor.conclude(audit)
 }
 
 type Auditor { account: read Account, effort: Effort, excesses: List<Linear>, limits: Ranges }
@@ -243,15 +250,17 @@ fn Auditor.settle_failure(self, edit audit: Audit, failed: [Size]) {
 
   parts = @narrow_down(failed)
   branches = runs.apart(@account, parts.spared)
-  for at, branch in branches {
+  for done, branch in branches {
     invariant audit.is_true_of(@account) and every check: Size {
-      audit.mentions(check) == (old audit).mentions(check) + times_among(branches[..at], check)
+      audit.mentions(check) == (old audit).mentions(check) + times_among(branches[..done], check)
     }
 
     @resolve(edit audit, branch)
   }
 
-  @add_discrepancy(edit audit, failed, parts.needed)
+  last = parts.needed[parts.needed.size - 1]
+  at = audit.discrepancies.partition_point(found => found.last < last)
+  audit.discrepancies.insert(at, Discrepancy { checks: parts.needed, last, run: failed })
 }
 
 // Returns how many checks it takes, from the first on, before they can't all hold.
@@ -430,26 +439,50 @@ fn Auditor.solve(self, edit audit: Audit, checks: [Size]) {
   }
 }
 
-// `failed` has all the checks that may have something to say about the last one, and `checks` has
-// those of them that it takes to contradict each other.
-fn Auditor.add_discrepancy(self, edit audit: Audit, failed: [Size], checks: [Size]) {
-  proved require audit.is_true_of(@account), not checks.is_empty()
-  proved require are_tied(@account, checks), lead_to_last(@account, checks)
-  proved require is_impossible(@account, checks)
-  claim audit.is_true_of(@account) and audit.adds(old audit, checks)
+// Puts each failure down to its stray figure if it has one, and otherwise works out its size.
+fn Auditor.conclude(self, take audit: Audit) -> Audit {
+  proved require audit.is_true_of(@account)
+  claim result.is_true_of(@account)
+  claim every check: Size { result.mentions(check) == (old audit).mentions(check) }
 
-  if @find_stray(audit, failed, checks) is some((at, mendings)) {
-    if not audit.discrepancies[at].mended_by.is_empty() { panic("a balance goes into one check") }
-    audit.discrepancies[at].mended_by = checks
-    audit.discrepancies[at].mendings = mendings
-    return
+  strays = @find_strays(audit)
+  failures = replace(edit audit.discrepancies, [])
+  for done, failure in failures {
+    invariant audit.is_true_of(@account) and every check: Size {
+      audit.mentions(check) + mentions_in(failures[done..], check) == (old audit).mentions(check)
+    }
+
+    if not failure.mended_by.is_empty() { panic("nothing has been mended yet") }
+    if @suspects(audit, failure).first_where(at => strays.has(audit.discrepancies[at].last))
+        is some(at) {
+      edit stray = audit.discrepancies[at]
+      if not stray.mended_by.is_empty() { panic("a balance goes into one check") }
+      stray.mended_by = failure.checks
+      stray.mendings = strays[stray.last]
+    } else {
+      assumed = @assumptions(failure.run[..failure.run.size - 1], failure.last)
+      excess = @excesses[failure.last].given(assumed).value()
+      audit.discrepancies.push(Discrepancy { ..failure, assumed, excess })
+    }
   }
 
-  last = checks[checks.size - 1]
-  assumed = @assumptions(failed[..failed.size - 1], last)
-  excess = @excesses[last].given(assumed).value()
-  at = audit.discrepancies.partition_point(found => found.last < last)
-  audit.discrepancies.insert(at, Discrepancy { checks, last, assumed, excess })
+  audit
+}
+
+// Returns the positions of the discrepancies whose balances a failure's checks start from.
+fn Auditor.suspects(self, audit: Audit, failure: Discrepancy) -> List<Size> {
+  claim every at in result {
+    audit.discrepancies.get(at) is some(found) and go_on_from(@account, failure.checks, found.last)
+  }
+
+  var found = List<Size>()
+  for check in failure.checks {
+    for source in @account.checks[check].added.sources {
+      if audit.find_discrepancy(source) is some(at) { found.push(at) }
+    }
+  }
+
+  found
 }
 
 // Returns the unknowns of the last check that the earlier ones settle.
@@ -463,89 +496,4 @@ fn Auditor.assumptions(self, earlier: [Size], last: Size) -> Values {
   }
 
   assumed
-}
-
-// Looks among the wrong balances that these checks start from for the one that made them fail.
-// Returns the position of its discrepancy and the ways to put it right, unless another could be it.
-fn Auditor.find_stray(self, audit: Audit, failed: [Size], checks: [Size]) -> (Size, List<Guess>)? {
-  claim if result is some((at, _)) {
-    audit.discrepancies.get(at) is some(found) and go_on_from(@account, checks, found.last)
-  }
-
-  var stray: (Size, List<Guess>)? = none
-  for check in checks {
-    for source in @account.checks[check].added.sources {
-      at = audit.find_discrepancy(source) else continue
-      var mendings = List<Guess>(), is_ruled_out = true
-      for guess in @guesses(source) {
-        outcome = @mends(guess, audit.discrepancies[at], failed)
-        if outcome == true { mendings.push(guess) }
-        if outcome != false { is_ruled_out = false }
-      }
-
-      if is_ruled_out { continue }
-      if mendings.is_empty() or stray is not none { return none }
-      stray = (at, mendings)
-    }
-  }
-
-  stray
-}
-
-// Says whether the discrepancy's checks, and a run that goes on from them, can all hold once the
-// balance between them is put right in this way. Returns none if the search gives up.
-fn Auditor.mends(self, guess: Guess, previous: Discrepancy, later: [Size]) -> Bool? {
-  // A search that gave up never makes two errors into one.
-  claim if result == true { deduce.can_hold returned true }
-
-  var conditions = Conditions { first: @account.gaps.size }
-  var joined = @error_reaching(previous.last, guess, edit conditions)
-  earlier = previous.checks[..previous.checks.size - 1]
-  next = @account.checks[previous.last].next else panic("the run goes on from the balance")
-  joined.add_multiple(@excesses[next], ratio.of(1))
-  var excesses = earlier.map(check => copy @excesses[check])
-    + conditions.sums
-    + later.map(check => if check == next { copy joined } else { copy @excesses[check] })
-  if runs.has_branches(@account, previous.checks + later) { excesses.reverse() }
-  @can_hold(excesses, @limits_with(conditions, excesses))
-}
-
-// Returns the ways to put a check's balance right. If its coins aren't revalued, any one will do.
-fn Auditor.guesses(self, check: Size) -> List<Guess> {
-  if @account.handovers_after(check).first() is some(handover)
-      and handover.revaluation is some(change) {
-    return change.guesses()
-  }
-
-  [:carried(1, false)]
-}
-
-// Returns what a check's excess amounts to in the check that goes on from it.
-fn Auditor.error_reaching(self, check: Size, guess: Guess, edit conditions: Conditions) -> Linear {
-  next = @account.checks[@account.checks[check].next else panic("a check goes on from it")]
-  var error = copy @excesses[check]
-  if @account.checks[check].line.kind is :less { error = error.times(ratio.of(-1)) }
-  for handover in @account.handovers_after(check) {
-    error = if handover.revaluation is some(change) {
-      change.carry_open_error(error, guess, edit conditions)
-    } else {
-      error.times(handover.rate)
-    }
-
-    // A copy is checked before it's added or taken away.
-    if handover.is_less and next.copy_of != handover.from { error = error.times(ratio.of(-1)) }
-  }
-
-  error
-}
-
-fn Auditor.limits_with(self, conditions: Conditions, excesses: [Linear]) -> Ranges {
-  var limits = Ranges()
-  for excess in excesses {
-    for unknown, _ in excess.factors {
-      limits[unknown] = @limits.get(unknown) else conditions.ranges[unknown - conditions.first]
-    }
-  }
-
-  limits
 }

@@ -136,6 +136,9 @@ pub fn Check.figures(self, layout: [Column]) -> List<Ratio>? {
   found
 }
 
+// Says that the balance can't be read in full.
+pub fn Check.is_blotted(self) -> Bool { not @written.value.factors.is_empty() }
+
 pub fn Check.amount(self) -> read Amount {
   @line.amount else panic("only a line with an amount is checked")
 }

@@ -1,0 +1,265 @@
+// A *stray* figure is a wrong balance that the clerk didn't go on from. It makes a later check fail
+// too, and putting it right mends both.
+//
+// The two failures alone may be mended by a reading that other sums rule out. So one reading has to
+// bear out all the strays, along with every sum that blots tie to them and that's taken to hold.
+// That's each check but the last of a discrepancy. Where two strays can't both be, the earlier
+// wins.
+part of audit
+
+// What a check's balance is taken to be.
+type Standing = right | wrong | stray
+
+// `audit` has every failure as a discrepancy of its own.
+type Inquest {
+  auditor: read Auditor,
+  audit: read Audit,
+  standings: List<Standing>,
+  // For each wrong balance that's been tried, the ways to put it right that mend the next failure.
+  mendings: Map<Size, List<Guess>> = Map(),
+}
+
+// A stray and the failure that it's said to have made, as positions among the discrepancies.
+data Lead { stray: Size, failure: Size }
+
+// Returns the checks whose balances are stray figures, and the ways to put each right.
+fn Auditor.find_strays(self, audit: Audit) -> Map<Size, List<Guess>> {
+  if audit.discrepancies.size < 2 { return Map() }
+  standings = List.filled(@account.checks.size, Standing.right)
+  var inquest = Inquest { auditor: self, audit, standings }
+  for found in audit.discrepancies { inquest.standings[found.last] = :wrong }
+  for failures in inquest.clusters() { inquest.judge_all(failures) }
+  var strays = take inquest.mendings
+  strays.retain((check, _) => inquest.standings[check] is :stray)
+  strays
+}
+
+// Parts the failures that go on from a wrong balance into lots that have no bearing on each other.
+fn Inquest.clusters(self) -> List<List<Size>> {
+  var last_reached = List.filled_by(@standings.size, at => Size(at))
+  for at, check in reverse @auditor.account.checks {
+    if (@standings[at] is :wrong or check.is_blotted()) and check.next is some(next) {
+      last_reached[at] = last_reached[next]
+    }
+  }
+
+  var clusters = Map<Size, List<Size>>()
+  for at, failure in @audit.discrepancies {
+    if @auditor.suspects(@audit, failure).is_empty() { continue }
+    clusters.get_or_insert(last_reached[failure.last], []).push(at)
+  }
+
+  clusters.values()
+}
+
+// Thousands of strays may be tied to one summary, which is too long to search for each. So it tries
+// as many at once as it can, and by halves where that fails.
+fn Inquest.judge_all(edit self, failures: [Size]) {
+  if failures is [failure] { return @judge(failure) }
+  if @judge_together(failures) { return }
+  @judge_all(failures[..failures.size / 2])
+  @judge_all(failures[failures.size / 2..])
+}
+
+// Puts a failure down to a stray, if just one figure can be it.
+fn Inquest.judge(edit self, failure: Size) {
+  var found: Lead? = none
+  for stray in @auditor.suspects(@audit, @audit.discrepancies[failure]) {
+    lead = Lead { stray, failure }
+    if not @is_possible(lead) { continue }
+    @accept(lead)
+    outcome = @bears_out([lead])
+    @withdraw(lead)
+    if outcome == false { continue }
+    if outcome is none or found is not none { return }
+    found = lead
+  }
+
+  if found is some(lead) { @accept(lead) }
+}
+
+// Judges all of these failures if one search will do for them, and otherwise none.
+fn Inquest.judge_together(edit self, failures: [Size]) -> Bool {
+  var leads = List<Lead>()
+  is_plain = failures.all(failure => {
+    for stray in @auditor.suspects(@audit, @audit.discrepancies[failure]) {
+      lead = Lead { stray, failure }
+      if not @is_possible(lead) { continue }
+      if leads.last()?.failure == failure { return false }
+      @accept(lead)
+      leads.push(lead)
+    }
+
+    true
+  })
+
+  if is_plain and @bears_out(leads) == true { return true }
+  for lead in leads { @withdraw(lead) }
+  false
+}
+
+fn Inquest.last_of(self, discrepancy: Size) -> Size { @audit.discrepancies[discrepancy].last }
+
+fn Inquest.accept(edit self, lead: Lead) {
+  @standings[@last_of(lead.stray)] = :stray
+  @standings[@last_of(lead.failure)] = :right
+}
+
+fn Inquest.withdraw(edit self, lead: Lead) {
+  @standings[@last_of(lead.stray)] = :wrong
+  @standings[@last_of(lead.failure)] = :wrong
+}
+
+// Returns the checks of the stray's discrepancy, and the run that goes on from them.
+fn Inquest.checks_of(self, lead: Lead) -> List<Size> {
+  @audit.discrepancies[lead.stray].checks + @audit.discrepancies[lead.failure].run
+}
+
+// Says that the lead's own checks don't rule it out.
+fn Inquest.is_possible(edit self, lead: Lead) -> Bool {
+  stray = @last_of(lead.stray)
+  if @standings[stray] is :right { return false }
+  if not @mendings.has(stray) {
+    checks = @checks_of(lead)
+    @mendings[stray] =
+      @auditor.guesses(stray).filter(guess => @auditor.mends(checks, stray, guess) == true)
+  }
+
+  not @mendings[stray].is_empty()
+}
+
+// Says whether one reading bears out these leads, which have been accepted, and all that's tied to
+// them. Returns none if the search gives up.
+fn Inquest.bears_out(self, leads: [Lead]) -> Bool? {
+  checks = @tied_to(leads.map(lead => @last_of(lead.stray)))
+  if leads is [lead] and checks.size == @checks_of(lead).size { return true }
+
+  // A revalued total may be put right in several ways. A batch only tries the first of each.
+  strays = checks.filter(check => @standings[check] is :stray)
+  var choices = List.filled(strays.size, 0)
+  var budget = @auditor.budget(checks.map(check => copy @auditor.excesses[check]))
+  loop {
+    ways = Map.of_pairs(
+      List.filled_by(strays.size, at => (strays[at], @mendings[strays[at]][choices[at]]))
+    )
+    if @auditor.mends_within(checks, ways, edit budget) catch OutOfSteps(_) { return none } {
+      return true
+    }
+
+    if leads.size > 1 { return none }
+    if not advance(edit choices, at => @mendings[strays[at]].size) { return false }
+  }
+}
+
+// Goes on to the next combination of choices, and returns false if there's none.
+fn advance(edit choices: [Int], count: fn(Size) -> Size) -> Bool {
+  for at in reverse 0..choices.size {
+    choices[at] = (choices[at] + 1) % count(at)
+    if choices[at] > 0 { return true }
+  }
+
+  false
+}
+
+// Returns, in order, these checks and all that blots or strays tie to them, short of a wrong one.
+fn Inquest.tied_to(self, take pending: List<Size>) -> List<Size> {
+  var found = Set.of(pending)
+  while pending.pop() is some(at) {
+    check = @auditor.account.checks[at]
+    var neighbors = check.added.sources.filter(source => @ties(source))
+    if @ties(at) and check.next is some(next) { neighbors.push(next) }
+    for other in neighbors {
+      if @standings[other] is :wrong or found.has(other) { continue }
+      found.add(other)
+      pending.push(other)
+    }
+  }
+
+  found.keys().sorted()
+}
+
+// Says that this check's balance ties it to the next.
+fn Inquest.ties(self, check: Size) -> Bool {
+  @standings[check] is :stray or @auditor.account.checks[check].is_blotted()
+}
+
+// Says whether these checks can all hold once the stray's balance is put right in this way. Returns
+// none if the search gives up.
+fn Auditor.mends(self, checks: [Size], stray: Size, guess: Guess) -> Bool? {
+  // A search that gave up never makes two errors into one.
+  claim if result == true { deduce.can_hold returned true }
+
+  (sums, limits) = @mended_sums(checks, Map.of_pairs([(stray, guess)]))
+  @can_hold(sums, limits)
+}
+
+// Does the same for several strays, out of a budget that other searches share.
+fn Auditor.mends_within(self, checks: [Size], ways: Map<Size, Guess>, edit budget: Budget) -> Bool {
+  (sums, limits) = @mended_sums(checks, ways)
+  budget.spend(sums.size)
+  budget.spend(limits.size)
+  deduce.can_hold(sums, limits, @account.ceilings, edit budget)
+}
+
+// Returns the sums that have to come to 0 once these balances are put right, and the ranges of
+// their unknowns. Each check has to come after those that it goes on from.
+fn Auditor.mended_sums(self, checks: [Size], ways: Map<Size, Guess>) -> (List<Linear>, Ranges) {
+  var conditions = Conditions { first: @account.gaps.size }, errors = Map<Size, Linear>()
+  for check in checks {
+    if ways.get(check) is some(guess) {
+      next = @account.checks[check].next else panic("a check goes on from it")
+      error = @error_reaching(check, guess, edit conditions)
+      errors.get_or_insert(next, linear.zero()).add_multiple(error, ratio.of(1))
+    } else if errors.swap_remove(check) is some(error) {
+      var joined = copy error
+      joined.add_multiple(@excesses[check], ratio.of(1))
+      conditions.sums.push(joined)
+    } else {
+      conditions.sums.push(@excesses[check])
+    }
+  }
+
+  if runs.has_branches(@account, checks) { conditions.sums.reverse() }
+  limits = @limits_with(conditions)
+  (conditions.sums, limits)
+}
+
+// Returns the ways to put a check's balance right. If its coins aren't revalued, any one will do.
+fn Auditor.guesses(self, check: Size) -> List<Guess> {
+  if @account.handovers_after(check).first() is some(handover)
+      and handover.revaluation is some(change) {
+    return change.guesses()
+  }
+
+  [:carried(1, false)]
+}
+
+// Returns what a check's excess amounts to in the check that goes on from it.
+fn Auditor.error_reaching(self, check: Size, guess: Guess, edit conditions: Conditions) -> Linear {
+  next = @account.checks[@account.checks[check].next else panic("a check goes on from it")]
+  var error = copy @excesses[check]
+  if @account.checks[check].line.kind is :less { error = error.times(ratio.of(-1)) }
+  for handover in @account.handovers_after(check) {
+    error = if handover.revaluation is some(change) {
+      change.carry_open_error(error, guess, edit conditions)
+    } else {
+      error.times(handover.rate)
+    }
+
+    // A copy is checked before it's added or taken away.
+    if handover.is_less and next.copy_of != handover.from { error = error.times(ratio.of(-1)) }
+  }
+
+  error
+}
+
+fn Auditor.limits_with(self, conditions: Conditions) -> Ranges {
+  var limits = Ranges()
+  for sum in conditions.sums {
+    for unknown, _ in sum.factors {
+      limits[unknown] = @limits.get(unknown) else conditions.ranges[unknown - conditions.first]
+    }
+  }
+
+  limits
+}
