@@ -15,8 +15,12 @@ type Inquest {
   auditor: read Auditor,
   audit: read Audit,
   standings: List<Standing>,
+  // The discrepancy that each check is in.
+  failure_of: Map<Size, Size> = Map(),
   // For each wrong balance that's been tried, the ways to put it right that mend the next failure.
   mendings: Map<Size, List<Guess>> = Map(),
+  // What the sums are known to leave of some unknowns' ranges. It only saves searches.
+  narrowed: Ranges = Map(),
 }
 
 // A stray and the failure that it's said to have made, as positions among the discrepancies.
@@ -27,8 +31,16 @@ fn Auditor.find_strays(self, audit: Audit) -> Map<Size, List<Guess>> {
   if audit.discrepancies.size < 2 { return Map() }
   standings = List.filled(@account.checks.size, Standing.right)
   var inquest = Inquest { auditor: self, audit, standings }
-  for found in audit.discrepancies { inquest.standings[found.last] = :wrong }
-  for failures in inquest.clusters() { inquest.judge_all(failures) }
+  for at, found in audit.discrepancies {
+    inquest.standings[found.last] = :wrong
+    for check in found.checks { inquest.failure_of[check] = at }
+  }
+
+  for failures in inquest.clusters() {
+    inquest.narrowed.clear()
+    inquest.judge_all(failures)
+  }
+
   var strays = take inquest.mendings
   strays.retain((check, _) => inquest.standings[check] is :stray)
   strays
@@ -70,7 +82,11 @@ fn Inquest.judge(edit self, failure: Size) {
     @accept(lead)
     outcome = @bears_out([lead])
     @withdraw(lead)
-    if outcome == false { continue }
+    if outcome == false {
+      @narrow_around(lead)
+      continue
+    }
+
     if outcome is none or found is not none { return }
     found = lead
   }
@@ -115,17 +131,45 @@ fn Inquest.checks_of(self, lead: Lead) -> List<Size> {
   @audit.discrepancies[lead.stray].checks + @audit.discrepancies[lead.failure].run
 }
 
-// Says that the lead's own checks don't rule it out.
+// Says that nothing short of a search of all that's tied to the lead rules it out.
 fn Inquest.is_possible(edit self, lead: Lead) -> Bool {
-  stray = @last_of(lead.stray)
+  (stray, checks) = (@last_of(lead.stray), @checks_of(lead))
   if @standings[stray] is :right { return false }
   if not @mendings.has(stray) {
-    checks = @checks_of(lead)
     @mendings[stray] =
-      @auditor.guesses(stray).filter(guess => @auditor.mends(checks, stray, guess) == true)
+      @auditor.guesses(stray).filter(guess => @auditor.mends(checks, stray, guess, Map()) == true)
   }
 
-  not @mendings[stray].is_empty()
+  @mendings[stray].any(
+    guess => @narrowed.is_empty() or @auditor.mends(checks, stray, guess, @narrowed) != false
+  )
+}
+
+// A sum that has ruled out one lead may well rule out thousands more. So this notes what's left of
+// the ranges by the sums around the lead.
+fn Inquest.narrow_around(edit self, lead: Lead) {
+  checks = @tied_to([@last_of(lead.failure)]).filter(check => @is_final(check, lead.failure))
+  ways = Map.of(
+    checks.filter(check => @standings[check] is :stray),
+    stray => (stray, @mendings[stray][0]),
+  )
+  (sums, limits) = @auditor.mended_sums(checks, ways, @narrowed)
+  var budget = @auditor.budget(sums)
+  ranges = search.narrow(sums, limits, @auditor.account.ceilings, edit budget) catch OutOfSteps(_) {
+    return
+  }
+
+  for unknown, range in ranges else return {
+    if @auditor.limits.has(unknown) { @narrowed[unknown] = range }
+  }
+}
+
+// Says that a check's sum has just one form, which no verdict from this failure on can change.
+fn Inquest.is_final(self, check: Size, failure: Size) -> Bool {
+  if @failure_of.get(check) is some(own) and own >= failure { return false }
+  (@auditor.account.checks[check].added.sources + [check]).all(
+    other => @standings[other] is not :stray or @mendings[other].size == 1
+  )
 }
 
 // Says whether one reading bears out these leads, which have been accepted, and all that's tied to
@@ -185,17 +229,17 @@ fn Inquest.ties(self, check: Size) -> Bool {
 
 // Says whether these checks can all hold once the stray's balance is put right in this way. Returns
 // none if the search gives up.
-fn Auditor.mends(self, checks: [Size], stray: Size, guess: Guess) -> Bool? {
+fn Auditor.mends(self, checks: [Size], stray: Size, guess: Guess, narrowed: Ranges) -> Bool? {
   // A search that gave up never makes two errors into one.
   claim if result == true { deduce.can_hold returned true }
 
-  (sums, limits) = @mended_sums(checks, Map.of_pairs([(stray, guess)]))
+  (sums, limits) = @mended_sums(checks, Map.of_pairs([(stray, guess)]), narrowed)
   @can_hold(sums, limits)
 }
 
 // Does the same for several strays, out of a budget that other searches share.
 fn Auditor.mends_within(self, checks: [Size], ways: Map<Size, Guess>, edit budget: Budget) -> Bool {
-  (sums, limits) = @mended_sums(checks, ways)
+  (sums, limits) = @mended_sums(checks, ways, Map())
   budget.spend(sums.size)
   budget.spend(limits.size)
   deduce.can_hold(sums, limits, @account.ceilings, edit budget)
@@ -203,7 +247,12 @@ fn Auditor.mends_within(self, checks: [Size], ways: Map<Size, Guess>, edit budge
 
 // Returns the sums that have to come to 0 once these balances are put right, and the ranges of
 // their unknowns. Each check has to come after those that it goes on from.
-fn Auditor.mended_sums(self, checks: [Size], ways: Map<Size, Guess>) -> (List<Linear>, Ranges) {
+fn Auditor.mended_sums(
+  self,
+  checks: [Size],
+  ways: Map<Size, Guess>,
+  narrowed: Ranges,
+) -> (List<Linear>, Ranges) {
   var conditions = Conditions { first: @account.gaps.size }, errors = Map<Size, Linear>()
   for check in checks {
     if ways.get(check) is some(guess) {
@@ -220,7 +269,7 @@ fn Auditor.mended_sums(self, checks: [Size], ways: Map<Size, Guess>) -> (List<Li
   }
 
   if runs.has_branches(@account, checks) { conditions.sums.reverse() }
-  limits = @limits_with(conditions)
+  limits = @limits_with(conditions, narrowed)
   (conditions.sums, limits)
 }
 
@@ -253,11 +302,13 @@ fn Auditor.error_reaching(self, check: Size, guess: Guess, edit conditions: Cond
   error
 }
 
-fn Auditor.limits_with(self, conditions: Conditions) -> Ranges {
+fn Auditor.limits_with(self, conditions: Conditions, narrowed: Ranges) -> Ranges {
   var limits = Ranges()
   for sum in conditions.sums {
     for unknown, _ in sum.factors {
-      limits[unknown] = @limits.get(unknown) else conditions.ranges[unknown - conditions.first]
+      limits[unknown] = narrowed.get(unknown)
+        else @limits.get(unknown)
+        else conditions.ranges[unknown - conditions.first]
     }
   }
 
