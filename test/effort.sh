@@ -27,3 +27,51 @@ awk 'BEGIN {
 grep -q 'too many readings' out
 "$PROGRAM" book --effort 100 > out
 [ "$(grep -c 'is left open, as both' out)" = 200 ]
+
+# Only the 700 is wrong, but it takes a long search to show that the total goes on from 100.
+cat > book <<'BOOK'
+unit duk
+unit zł
+unit gr
+rate 1 zł = 30 gr
+rate 1 duk = 16 3/4 zł
+page 1 in duk zł gr
+100:0:0
+total 100:0:0
+page 2
+brought 700:0:0
+58:0?:0?
+40:0?:2
+?9:8:9
+58:1:8
+0?:0?:?7
+3?:0?:19
+54:0?:13
+50:0?:1?
+3?:1?:2
+12:1?:?1
+total 491:12:12½
+page 3
+brought 491:12:12½
+total 491:12:12½
+BOOK
+cat > expected <<'REPORT'
+Discrepancies
+  Line 10, page 2: the sum brought forward is 600 duk too high.
+    It's written as 700 duk 0 zł 0 gr, but the figures before it make 100 duk 0 zł 0 gr.
+
+Not checked
+  Line 21, page 2: the total wasn't checked, as there are too many readings to try. A higher --effort may settle it.
+
+Unreadable figures
+REPORT
+code=0
+"$PROGRAM" book > out || code=$?
+[ "$code" = 1 ]
+sed -n '/^Discrepancies/,/^Unreadable/p' out | diff expected -
+grep -qxF '1 discrepancy. 1 sum not checked. 0 of 16 unreadable figures filled.' out
+code=0
+"$PROGRAM" book --effort 100 > out || code=$?
+[ "$code" = 1 ]
+grep -qF 'Line 21 goes on from the right sum, so only this figure is wrong.' out
+grep -qxF '1 discrepancy. 0 of 16 unreadable figures filled.' out
