@@ -20,6 +20,19 @@ import ./sums { Account }
 // How many times the usual number of steps a search may take.
 pub type Effort = Int where 1 <= it <= 1_000_000
 
+// A search may take `steps`, and `per_unknown` more for each unknown of each sum. Those that prune
+// a run have just `for_pruning` between them.
+pub data Allowance { steps: Size, per_unknown: Size, for_pruning: Size }
+
+// The usual allowance is a few seconds of work.
+pub fn Allowance.new(effort: Effort) -> Allowance {
+  Allowance {
+    steps: effort * 5_000_000,
+    per_unknown: effort * 1000,
+    for_pruning: effort * 2_000_000,
+  }
+}
+
 // A run of checks that can't all hold.
 pub data Discrepancy {
   checks: List<Size>,
@@ -139,13 +152,13 @@ spec fn Audit.mentions(self, check: Int) -> Int {
     + times_in(@unchecked, check)
 }
 
-pub fn run(account: Account, effort: Effort) -> Audit {
+pub fn run(account: Account, allowance: Allowance) -> Audit {
   claim result.is_true_of(account)
 
   // No check is passed over, and none is reported twice.
   claim every check in 0..account.checks.size { result.mentions(check) == 1 }
 
-  auditor = Auditor(account, effort)
+  auditor = Auditor(account, allowance)
   var audit = Audit {}
 
   // For each check, the runs that are tied to it.
@@ -174,10 +187,10 @@ pub fn run(account: Account, effort: Effort) -> Audit {
   auditor.conclude(audit)
 }
 
-type Auditor { account: read Account, effort: Effort, excesses: List<Linear>, limits: Ranges }
+type Auditor { account: read Account, allowance: Allowance, excesses: List<Linear>, limits: Ranges }
   claim are_excesses_of(@excesses, @account) and are_limits_of(@limits, @account)
 
-fn Auditor.new(account: Account, effort: Effort) -> Auditor {
+fn Auditor.new(account: Account, allowance: Allowance) -> Auditor {
   claim identical(result.account, account)
 
   var limits = Ranges()
@@ -187,7 +200,7 @@ fn Auditor.new(account: Account, effort: Effort) -> Auditor {
     limits[unknown] = Interval { low: gap.low, high: gap.high }
   }
 
-  Auditor { account, effort, excesses: account.checks.map(check => check.excess()), limits }
+  Auditor { account, allowance, excesses: account.checks.map(check => check.excess()), limits }
 }
 
 // Puts together two lots of checks that are tied to the same sum. Only the longer is left to be
@@ -306,7 +319,7 @@ fn Auditor.prune(self, failed: [Size]) -> Parts {
   proved require lead_to_last(@account, failed)
   claim result.are_of(failed, @account) and is_impossible(@account, result.needed)
 
-  var budget = Budget { steps: @effort * 2_000_000, may_stride: true }
+  var budget = Budget { steps: @allowance.for_pruning, may_stride: true }
   var parts = Parts { needed: failed, spared: [] }, size = failed.size - 1
   while size > 0 {
     earlier = copy parts.needed[..parts.needed.size - 1]
@@ -413,9 +426,8 @@ fn Auditor.can_hold(self, excesses: [Linear], limits: Ranges) -> Bool? {
   }
 }
 
-// The usual budget is a few seconds of work, and a little more for each unknown.
 fn Auditor.budget(self, excesses: [Linear]) -> Budget {
-  steps = @effort * (5_000_000 + 1000 * excesses.sum(excess => excess.factors.size))
+  steps = @allowance.steps + @allowance.per_unknown * excesses.sum(excess => excess.factors.size)
   Budget { steps, may_stride: @account.has_summary }
 }
 

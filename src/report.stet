@@ -3,7 +3,7 @@ part report_errors
 
 import printf
 import unicode
-import ./audit { Audit, Discrepancy, Effort }
+import ./audit { Allowance, Audit, Discrepancy, Effort }
 import ./bases { Explanation, Slip }
 import ./coinage { Coinage, Unit }
 import ./columns { Column, in_brief, in_full }
@@ -17,12 +17,14 @@ import ./trail { Trail }
 // `is_sound` says that every check was made, and none failed.
 pub data Report { text: Text, is_sound: Bool }
 
-pub fn write(book: Ledger, effort: Effort) -> Report {
+pub fn write(book: Ledger, effort: Effort) -> Report { write_within(book, Allowance(effort)) }
+
+pub fn write_within(book: Ledger, allowance: Allowance) -> Report {
   var draft = Draft {}
   accounts = sums.add_up(book)
   own_rates = book.coinage.quoted_rates() + book.coinage.rates_ever(neighboring_coins(accounts))
   for account in accounts {
-    findings = audit.run(account, effort)
+    findings = audit.run(account, allowance)
     figures = readings.of(account, findings)
     draft.add(Audited {
       coins: book.coinage,

@@ -1,5 +1,6 @@
 // Audits books of summaries that a model clerk wrote. As in books.tests, the model works in plain
 // Ints, from the ticket's words, and shares nothing with the program.
+import ./audit { Allowance }
 import ./ledger
 import ./report
 import ./samples
@@ -211,7 +212,7 @@ fn last_reached(rows: [Row], page: Size) -> Size {
 
 fn line_of(rows: [Row], at: Size) -> Int { 11 + rows[at].page + at }
 
-fn audited(sheets: Sheets, rows: [Row]) -> report.Report {
+fn audited(sheets: Sheets, rows: [Row], allowance: Allowance = Allowance(1)) -> report.Report {
   var text = Text(samples.polish)
   for at, row in rows {
     if rows.get(at - 1)?.page != row.page {
@@ -227,7 +228,7 @@ fn audited(sheets: Sheets, rows: [Row]) -> report.Report {
     text.add(" {row.written?.spell() else ""}\n")
   }
 
-  report.write(ledger.parse(text), effort: 1)
+  report.write_within(ledger.parse(text), allowance)
 }
 
 fn section(found: report.Report, title: Str) -> List<Text> {
@@ -498,5 +499,53 @@ test "one reading of the blots bears out all that's said of which figures are wr
   // Nor is a figure that's wrong alone taken for two errors.
   if wrong is [(first, false), (_, false)] {
     expect not can_be_so(sheets, rows, places, [(first, true)])
+  }
+}
+
+// Too few steps for some of a small book's searches.
+fn scant_allowances() -> List<Allowance> {
+  [0, 3, 6, 10, 15, 20, 30, 45, 70, 100, 150, 250].flat_map(steps => [
+    Allowance { steps, per_unknown: 0, for_pruning: 1_000_000 },
+    Allowance { ..Allowance(1), for_pruning: steps },
+  ])
+}
+
+test "a report that's any different for lack of steps says so" (
+  sheets: Sheets,
+  start: u8,
+  is_chain: Bool,
+  damages: [Damage; 5],
+  blots: [Blot; 4],
+) {
+  set_time_limit(120s)
+  var rows = lay_out(sheets)
+  _ = damage(sheets, edit rows, start, is_chain, damages)
+  _ = stain(edit rows, blots)
+  full = audited(sheets, rows)
+  for allowance in scant_allowances() {
+    found = audited(sheets, rows, allowance)
+    expect found == full or found.text.contains("A higher --effort may settle it.")
+  }
+}
+
+test "with too few steps, a stray figure is neither reported twice nor said to be carried on" (
+  sheets: Sheets,
+  row: u8,
+  blots: [Blot; 8],
+) {
+  set_time_limit(120s)
+  var rows = lay_out(sheets)
+  plant(edit rows, [Fault { row, is_low: false, is_stray: true }])
+  _ = keep_book(sheets, edit rows)
+  _ = stain(edit rows, blots)
+  full = accused(rows, audited(sheets, rows))
+  for allowance in scant_allowances() {
+    found = audited(sheets, rows, allowance)
+    wrong = accused(rows, found)
+    expect wrong.size <= 1
+    if wrong is [(at, is_stray)] and full.has((at, true)) {
+      expect is_stray or found.text.contains("not checked.")
+      expect not found.text.contains("carried on") and not found.text.contains("Corrected")
+    }
   }
 }
