@@ -29,6 +29,7 @@ None.
 13. "Only this figure is wrong" never rests on a reading of a blot that another sum rules out. One
     reading has to bear out every stray figure, and every sum but those at which a discrepancy is
     reported.
+14. A search that gives up always says so, if more steps could change the report.
 
 ## Other rules
 - A page whose columns change in value is added by worth. Each line, and the total too, is valued in
@@ -88,7 +89,7 @@ None.
   an earlier error would come to different amounts in them, no corrected balance is given.
 - Checks that share an unreadable balance and contradict each other are one discrepancy, reported at
   the last of them, with the line from which the error may date. A gathered page that isn't needed
-  for the contradiction is left out of it, as far as the search's steps allow.
+  for the contradiction is left out of it.
 - No figure in a discrepancy's sums is filled. One that's filled from a balance next to a discrepancy
   comes with a warning, and so does any that unreadable balances tie to it, even on another page.
 - A figure with unreadable digits doesn't begin with 0 unless the 0 is written. If its lowest
@@ -111,5 +112,11 @@ None.
   report says so.
 - A fraction that nothing else in the account makes is never tried under a blot, and nor is a figure
   that wasn't carried, unless its readable digits show that. Either may mislead, as README.md says.
-- The search gives up after a number of steps that `--effort` sets, and says so.
+- The search gives up after a number of steps that `--effort` sets. If it was narrowing down or sizing
+  a discrepancy, that discrepancy says so.
+- If the search can't tell whether a sum goes on from a wrong figure or from the right sum, that sum is
+  not checked. So is a later one if that would decide whether it's a discrepancy. The figure's error
+  isn't said to be carried on or to cancel, nor is another whose course depends on it, and the account
+  gets no corrected balance. A filling keeps any warning that either answer would give it.
+- A sum that isn't checked is otherwise taken as it's written. So a wrong copy of it is a discrepancy.
 - Open figures don't change the exit code, but a sum that the search couldn't check makes it 1.

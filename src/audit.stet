@@ -47,20 +47,24 @@ pub data Discrepancy {
   // Later checks that fail only because they start from this balance. The error then went no
   // further than this one figure, and they aren't a discrepancy of their own.
   mended_by: List<Size> = [],
-  // The ways to put this balance right with which those checks hold.
+  // The ways to put this balance right with which those checks may hold.
   mendings: List<Guess> = [],
+  // Says that a search gave up which might have told more about it.
+  is_cut_short: Bool,
 }
 
 // A run of checks that can all hold.
 pub data Solved { checks: List<Size>, deduction: Deduction }
 
-// Each check is in just one of these three.
+// Each check is in just one of the first three.
 pub data Audit {
   solved: List<Solved> = [],
   // These are in the order of their last checks.
   discrepancies: List<Discrepancy> = [],
   // The checks for which the search ran out of steps.
   unchecked: List<Size> = [],
+  // Those of them that fail as they're written, but perhaps only because of a stray figure.
+  unsettled: Set<Size> = Set(),
 }
 
 // Returns the check that showed that the clerk went on from the right sum, if he did.
@@ -248,14 +252,14 @@ fn Auditor.sift(self, edit audit: Audit, checks: [Size]) -> Size {
     invariant done <= checks.size and audit.adds(old audit, checks[..done])
 
     size = @first_failure(checks[done..]) else break
-    @settle_failure(edit audit, checks[done..done + size])
-    done += size
+    @settle_failure(edit audit, checks[done..done + size.count], size.is_cut_short)
+    done += size.count
   }
 
   done
 }
 
-fn Auditor.settle_failure(self, edit audit: Audit, failed: [Size]) {
+fn Auditor.settle_failure(self, edit audit: Audit, failed: [Size], is_cut_short: Bool) {
   proved require audit.is_true_of(@account), not failed.is_empty()
   proved require are_tied(@account, failed), lead_to_last(@account, failed)
   proved require is_impossible(@account, failed)
@@ -273,34 +277,39 @@ fn Auditor.settle_failure(self, edit audit: Audit, failed: [Size]) {
 
   last = parts.needed[parts.needed.size - 1]
   at = audit.discrepancies.partition_point(found => found.last < last)
-  audit.discrepancies.insert(at, Discrepancy { checks: parts.needed, last, run: failed })
+  audit.discrepancies.insert(at, Discrepancy {
+    checks: parts.needed,
+    last,
+    run: failed,
+    is_cut_short: is_cut_short or parts.is_cut_short,
+  })
 }
 
 // Returns how many checks it takes, from the first on, before they can't all hold.
-fn Auditor.first_failure(self, checks: [Size]) -> Size? {
+fn Auditor.first_failure(self, checks: [Size]) -> Least? {
   require not checks.is_empty()
   claim if result is some(size) {
-    1 <= size <= checks.size
-      and is_impossible(@account, checks[..size])
-      and lead_to_last(@account, checks[..size])
+    1 <= size.count <= checks.size
+      and is_impossible(@account, checks[..size.count])
+      and lead_to_last(@account, checks[..size.count])
   }
 
   var size = 1
-  while not @contradict(@first_run(checks[..size])) {
+  while @contradict(@first_run(checks[..size])) != true {
     if size == checks.size { return none }
     size = min(size * 2, checks.size)
   }
 
   last = shortest(size - 1, count => @contradict(@first_run(checks[..count + 1])))
-  @first_run(checks[..last + 1]).size
+  Least { ..last, count: @first_run(checks[..last.count + 1]).size }
 }
 
 // Leaves out any sifted branches that come before the sum in which they meet the first.
 fn Auditor.first_run(self, checks: [Size]) -> [Size] { checks[..runs.first_size(@account, checks)] }
 
 // A run that can't hold, parted into the checks that it takes to contradict each other, and the
-// rest.
-data Parts { needed: List<Size>, spared: List<Size> }
+// rest. If it `is_cut_short`, a longer search might have spared more.
+data Parts { needed: List<Size>, spared: List<Size>, is_cut_short: Bool = false }
 
 fn Auditor.narrow_down(self, failed: [Size]) -> Parts {
   proved require not failed.is_empty(), are_tied(@account, failed), is_impossible(@account, failed)
@@ -309,7 +318,11 @@ fn Auditor.narrow_down(self, failed: [Size]) -> Parts {
 
   if runs.has_branches(@account, failed) { return @prune(failed) }
   first = @latest_start(failed)
-  Parts { needed: failed[first..], spared: failed[..first] }
+  Parts {
+    needed: failed[first.count..],
+    spared: failed[..first.count],
+    is_cut_short: first.is_cut_short,
+  }
 }
 
 // Tries doing without ever smaller groups of a run's checks. That may take two searches for each
@@ -321,12 +334,16 @@ fn Auditor.prune(self, failed: [Size]) -> Parts {
 
   var budget = Budget { steps: @allowance.for_pruning, may_stride: true }
   var parts = Parts { needed: failed, spared: [] }, size = failed.size - 1
+  if @needs_each(failed) catch OutOfSteps(_) { false } { return parts }
   while size > 0 {
     earlier = copy parts.needed[..parts.needed.size - 1]
     for group in earlier.chunks(size) {
       fewer = @without(failed, Set.of(group).union(Set.of(parts.spared)))
       if fewer.needed.size == parts.needed.size { continue }
-      is_enough = @contradict_within(fewer.needed, edit budget) catch OutOfSteps(_) { return parts }
+      is_enough = @contradict_within(fewer.needed, edit budget) catch OutOfSteps(_) {
+        return Parts { ..parts, is_cut_short: true }
+      }
+
       if is_enough { parts = fewer }
     }
 
@@ -334,6 +351,41 @@ fn Auditor.prune(self, failed: [Size]) -> Parts {
   }
 
   parts
+}
+
+// Is true only if the run can hold without the first check of any one branch, so that none can be
+// spared. That's usual, and too slow to show by searching a long summary for each. So it holds the
+// other branches to one reading, and only searches the balances from that check to the last.
+fn Auditor.needs_each(self, run: [Size]) -> Bool {
+  (earlier, last) = (run[..run.size - 1], run[run.size - 1])
+  sums = @sums_of(earlier)
+  var budget = @budget(sums)
+  reading = deduce.reading(sums, @limits, @account.ceilings, edit budget) else return false
+  remainders = Map.of(run, check => (check, @excesses[check].given(reading)))
+  reached = Set.of(earlier.map(check => @account.checks[check].next))
+  for first in earlier {
+    if reached.has(first) { continue }
+    var path = List<Linear>(), from = first
+    while from != last {
+      to = @account.checks[from].next else panic("each check leads on to the last")
+      var sum = copy remainders[to]
+      for unknown in [from, to].flat_map(
+        check => @account.checks[check].written.value.factors.keys()
+      ) {
+        value = reading.get(unknown) else continue
+        factor = @excesses[to].factor_of(unknown)
+        sum.add_unknown(unknown, factor)
+        sum.add_multiple(linear.of(ratio.whole(value)), factor.neg())
+      }
+
+      path.push(sum)
+      from = to
+    }
+
+    if not deduce.can_hold(path, @limits, @account.ceilings, edit budget) { return false }
+  }
+
+  true
 }
 
 // Spares these checks, and all the others that are only tied to the last through them. The last
@@ -368,34 +420,44 @@ fn Auditor.without(self, failed: [Size], spared: Set<Size>) -> Parts {
   parts
 }
 
-// Returns the latest position from which the checks can't all hold.
-fn Auditor.latest_start(self, checks: [Size]) -> Size {
+// Returns how many checks can be left off the start, so that the rest still can't all hold.
+fn Auditor.latest_start(self, checks: [Size]) -> Least {
   proved require not checks.is_empty(), is_impossible(@account, checks)
-  claim result < checks.size and is_impossible(@account, checks[result..])
+  claim result.count < checks.size and is_impossible(@account, checks[result.count..])
 
   last = checks.size - 1
-  last - shortest(last, count => @contradict(checks[last - count..]))
+  earlier = shortest(last, count => @contradict(checks[last - count..]))
+  Least { ..earlier, count: last - earlier.count }
 }
 
-// Returns the least count that's enough, given that `most` is. It works up from 0, since the answer
-// is usually small and a large count is slow to try.
-fn shortest(most: Size, is_enough: fn(Size) -> Bool) -> Size {
-  claim result <= most and (result == most or is_enough(result))
+// If it `is_cut_short`, the search gave up on the next count that it could have been.
+data Least { count: Size, is_cut_short: Bool }
 
-  var low = 0, high = most
+// Returns the least count that's known to be enough, given that `most` is. It works up from 0,
+// since the answer is usually small and a large count is slow to try.
+fn shortest(most: Size, is_enough: fn(Size) -> Bool?) -> Least {
+  claim result.count <= most and (result.count == most or is_enough(result.count) == true)
+
+  var low = 0, high = most, is_cut_short = false
   while low < high {
     count = min(2 * low, (low + high) / 2)
-    if is_enough(count) { high = count } else { low = count + 1 }
+    outcome = is_enough(count)
+    if outcome == true {
+      high = count
+    } else {
+      low = count + 1
+      is_cut_short = outcome is none
+    }
   }
 
-  high
+  Least { count: high, is_cut_short }
 }
 
-// Is true only if it was shown that these checks can't all hold.
-fn Auditor.contradict(self, checks: [Size]) -> Bool {
-  claim if result { is_impossible(@account, checks) }
+// Says whether these checks contradict each other. Returns none if the search gives up.
+fn Auditor.contradict(self, checks: [Size]) -> Bool? {
+  claim if result == true { is_impossible(@account, checks) }
 
-  @can_hold(@sums_of(checks), @limits) == false
+  not try @can_hold(@sums_of(checks), @limits)
 }
 
 // Does the same, but out of a budget that other searches share.
@@ -451,13 +513,15 @@ fn Auditor.solve(self, edit audit: Audit, checks: [Size]) {
   }
 }
 
-// Puts each failure down to its stray figure if it has one, and otherwise works out its size.
+// Puts each failure down to its stray figure if it has one, and leaves it unchecked if that can't
+// be told. Otherwise it works out its size.
 fn Auditor.conclude(self, take audit: Audit) -> Audit {
   proved require audit.is_true_of(@account)
   claim result.is_true_of(@account)
   claim every check: Size { result.mentions(check) == (old audit).mentions(check) }
 
-  strays = @find_strays(audit)
+  if audit.discrepancies.is_empty() { return audit }
+  Verdicts { standings, strays } = @find_strays(audit)
   failures = replace(edit audit.discrepancies, [])
   for done, failure in failures {
     invariant audit.is_true_of(@account) and every check: Size {
@@ -465,16 +529,24 @@ fn Auditor.conclude(self, take audit: Audit) -> Audit {
     }
 
     if not failure.mended_by.is_empty() { panic("nothing has been mended yet") }
-    if @suspects(audit, failure).first_where(at => strays.has(audit.discrepancies[at].last))
+    if standings[failure.last] is :unknown {
+      audit.unchecked.extend(failure.checks)
+      audit.unsettled.extend(failure.checks)
+    } else if @suspects(audit, failure).first_where(at => strays.has(audit.discrepancies[at].last))
         is some(at) {
       edit stray = audit.discrepancies[at]
       if not stray.mended_by.is_empty() { panic("a balance goes into one check") }
+      mendings = strays[stray.last]
       stray.mended_by = failure.checks
-      stray.mendings = strays[stray.last]
+      stray.mendings = mendings.map(mending => mending.guess)
+      if failure.is_cut_short or mendings.any(mending => not mending.is_shown) {
+        stray.is_cut_short = true
+      }
     } else {
-      assumed = @assumptions(failure.run[..failure.run.size - 1], failure.last)
+      (assumed, is_all) = @assumptions(failure.run[..failure.run.size - 1], failure.last)
       excess = @excesses[failure.last].given(assumed).value()
-      audit.discrepancies.push(Discrepancy { ..failure, assumed, excess })
+      is_cut_short = failure.is_cut_short or not is_all
+      audit.discrepancies.push(Discrepancy { ..failure, assumed, excess, is_cut_short })
     }
   }
 
@@ -497,15 +569,25 @@ fn Auditor.suspects(self, audit: Audit, failure: Discrepancy) -> List<Size> {
   found
 }
 
-// Returns the unknowns of the last check that the earlier ones settle.
-fn Auditor.assumptions(self, earlier: [Size], last: Size) -> Values {
-  var assumed = Values()
+// Returns the unknowns of the last check that the earlier ones settle, and whether the search could
+// tell that of them all.
+fn Auditor.assumptions(self, earlier: [Size], last: Size) -> (Values, Bool) {
+  var assumed = Values(), is_all = true
   for branch in runs.apart(@account, earlier) {
-    deduction = @deduction(branch) else continue
-    for unknown, value in deduction.settled {
-      if @excesses[last].factors.has(unknown) { assumed[unknown] = value }
+    deduction = @deduction(branch) else {
+      is_all = false
+      continue
+    }
+
+    for unknown, _ in deduction.fitting {
+      if not @excesses[last].factors.has(unknown) { continue }
+      if deduction.settled.get(unknown) is some(value) {
+        assumed[unknown] = value
+      } else if not deduction.rivals.has(unknown) {
+        is_all = false
+      }
     }
   }
 
-  assumed
+  (assumed, is_all)
 }

@@ -34,7 +34,16 @@ pub fn can_hold(sums: [Linear], limits: Ranges, ceilings: Ceilings, edit budget:
     every values: Values { not fits(values, sums, limits, ceilings) }
   }
 
-  search.find(sums, ranges_for(sums, limits), ceilings, edit budget) is not none
+  reading(sums, limits, ceilings, edit budget) is not none
+}
+
+// Returns one set of values with which the sums hold, if there is one.
+pub fn reading(sums: [Linear], limits: Ranges, ceilings: Ceilings, edit budget: Budget) -> Values? {
+  claim if succeeds and result is none {
+    every values: Values { not fits(values, sums, limits, ceilings) }
+  }
+
+  search.find(sums, ranges_for(sums, limits), ceilings, edit budget)
 }
 
 // Returns none if the sums can't all hold, and fails if even that can't be told. It's quickest if

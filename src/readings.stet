@@ -121,8 +121,9 @@ fn read_solved(blank: Blank, solved: Solved, doubts: [Size], edit filled: Values
 
 // Returns, for each solved run, the balances at its ends that a discrepancy is also made from.
 fn find_doubts(account: Account, findings: Audit) -> List<List<Size>> {
-  // If a discrepancy is mended, its own balance is known to be the wrong one.
-  var disputed = Set<Size>()
+  // If a discrepancy is mended, its own balance is known to be the wrong one. An unsettled check
+  // may be a discrepancy.
+  var disputed = copy findings.unsettled
   for found in findings.discrepancies {
     if found.mended_by.is_empty() { disputed.extend(found.checks) }
   }
@@ -132,7 +133,9 @@ fn find_doubts(account: Account, findings: Audit) -> List<List<Size>> {
     for at in solved.checks {
       check = account.checks[at]
       for source in check.added.sources {
-        if findings.find_discrepancy(source) is not none { doubts.push(source) }
+        if findings.find_discrepancy(source) is not none or findings.unsettled.has(source) {
+          doubts.push(source)
+        }
       }
 
       if check.next is some(next) and disputed.has(next) { doubts.push(at) }

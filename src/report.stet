@@ -30,7 +30,7 @@ pub fn write_within(book: Ledger, allowance: Allowance) -> Report {
       coins: book.coinage,
       own_rates,
       account,
-      trail: trail.follow(account, findings.discrepancies, figures.values),
+      trail: trail.follow(account, findings, figures.values),
       readings: figures,
       audit: findings,
     })
@@ -151,7 +151,9 @@ fn Audited.page_rows(self) -> List<List<Text>> {
     page = @account.pages[at]
 
     // A page that went on from the right sum is shown with that, and not with the stray figure.
-    added = if page.total is some(check) and not mended.has(check) {
+    added = if page.total is some(check) and @audit.unsettled.has(check) {
+      none
+    } else if page.total is some(check) and not mended.has(check) {
       @account.checks[check].added.value.given(@readings.values).value()
     } else {
       closings[at]

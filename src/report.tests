@@ -573,3 +573,66 @@ test "a revalued total may be put right in whichever way the later sums allow" {
   expect verdicts(first + copies + each("1600", "1525")) == "12* 15*"
   expect verdicts(first + copies + "1527") == "12* 15 19"
 }
+
+// Allows too few steps to find a reading of three blots, though enough to see that a sum is far
+// out.
+fn hurried(pages: Str) -> Text {
+  allowance = Allowance { steps: 8, per_unknown: 0, for_pruning: 0 }
+  write_within(ledger.parse(samples.polish + pages), allowance).text
+}
+
+// Its total goes on from 100 zł, and not from the 700 zł that's brought.
+const misread_brought = "page 2\nbrought 700:0\n1?:0\n2?:0\n3?:0\ntotal 170:0\n"
+
+test "nothing rests on whether a sum that isn't checked goes on from the right one" {
+  pages =
+    "page 1 in zł gr\n99:0\ntotal 100:0\n" + misread_brought + "page 3\nbrought\n?:0\ntotal 175:0"
+  expect verdicts(pages) == "12 14* to 174 zł 0 gr."
+  expect hurried(pages) == """
+    Page   Adds up to  Written total  Result
+    1      99 zł 0 gr    100 zł 0 gr  see line 12
+    2               ?    170 zł 0 gr  see line 14
+    3     175 zł 0 gr    175 zł 0 gr  agrees as filled
+
+    Discrepancies
+      Line 12, page 1: the total is 1 zł too high.
+        It's written as 100 zł 0 gr, but the figures before it make 99 zł 0 gr.
+        The error is carried on through page 3.
+      Line 14, page 2: the sum brought forward is 600 zł too high.
+        It's written as 700 zł 0 gr, but the figures before it make 100 zł 0 gr.
+
+    Not checked
+      Line 18, page 2: the total wasn't checked, as there are too many readings to try. A higher --effort may settle it.
+
+    Unreadable figures
+      Line 15, page 2: `1? zł` is left open, as there are too many readings to try. A higher --effort may settle it.
+      Line 16, page 2: `2? zł` is left open, as there are too many readings to try. A higher --effort may settle it.
+      Line 17, page 2: `3? zł` is left open, as there are too many readings to try. A higher --effort may settle it.
+      Line 21, page 3: `? zł` is 5 zł.
+        That rests on line 18, which a discrepancy puts in doubt.
+
+    2 discrepancies. 1 sum not checked. 1 of 4 unreadable figures filled.
+
+    """
+}
+
+test "nor is an error said to be carried on, if on one answer a later one would cancel it" {
+  pages = "page 1 in zł gr\n99:0\ntotal 100:0\n"
+    + misread_brought
+    + "page 3\nbrought 169:0\npage 4\nbrought"
+  expect findings(pages).contains("as far as line 20") and findings(pages).contains("correction")
+  expect not hurried(pages).contains("carried")
+    and hurried(pages).contains("3 discrepancies. 1 sum not")
+}
+
+test "a later sum isn't checked if the unchecked one may be a stray figure that explains it" {
+  pages = "page 1 in zł gr\n100:0\ntotal 100:0\n" + misread_brought + "page 3\nbrought 770:0"
+  expect hurried(pages).contains("1 discrepancy. 2 sums not checked.")
+}
+
+test "a blotted copy isn't called the right sum while a sum that may rule that out is unchecked" {
+  pages = blotted_copy + "1?:0\n2?:0\n3?:0\ntotal 85:0"
+  expect verdicts(pages) == "12*"
+  expect hurried(pages).contains("1 discrepancy. 2 sums not checked.")
+  expect not hurried(pages).contains("right sum") and not hurried(pages).contains("carried")
+}

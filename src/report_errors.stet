@@ -3,7 +3,12 @@ part of report
 
 fn Audited.describe(self, found: Discrepancy) -> Item {
   finding = if found.excess is some(excess) { @difference(found, excess) } else { @misfit(found) }
-  finding + @assumptions(found) + @aftermath(found)
+  var item = finding + @assumptions(found) + @aftermath(found)
+  if found.is_cut_short {
+    item.push("The search for more about it gave up, as {too_many_readings}")
+  }
+
+  item
 }
 
 fn Audited.difference(self, found: Discrepancy, excess: Ratio) -> Item {
@@ -119,6 +124,7 @@ fn Audited.aftermath(self, found: Discrepancy) -> List<Text> {
     return ["Line {@line_of(at)} goes on from the right sum, so only this figure is wrong."]
   }
 
+  if @trail.unsure.has(found.last) { return [] }
   if @trail.cancellations[found.last] == found.last {
     return ["This cancels what was being carried in error, so it may be the clerk's correction."]
   }

@@ -3,12 +3,17 @@
 //
 // The two failures alone may be mended by a reading that other sums rule out. So one reading has to
 // bear out all the strays, along with every sum that blots tie to them and that's taken to hold.
-// That's each check but the last of a discrepancy. Where two strays can't both be, the earlier
-// wins.
+// That's each check but the last of a discrepancy. Of two strays that clash, the earlier is kept.
 part of audit
 
-// What a check's balance is taken to be.
-type Standing = right | wrong | stray
+// What a check's balance is taken to be. It's `unknown` if a search that would tell gave up.
+type Standing = right | wrong | stray | unknown
+
+// A way to put a balance right that mends the next failure, or else one that the search gave up on.
+data Mending { guess: Guess, is_shown: Bool }
+
+// `strays` has the mendings of each check whose balance is a stray figure.
+data Verdicts { standings: List<Standing>, strays: Map<Size, List<Mending>> }
 
 // `audit` has every failure as a discrepancy of its own.
 type Inquest {
@@ -17,8 +22,8 @@ type Inquest {
   standings: List<Standing>,
   // The discrepancy that each check is in.
   failure_of: Map<Size, Size> = Map(),
-  // For each wrong balance that's been tried, the ways to put it right that mend the next failure.
-  mendings: Map<Size, List<Guess>> = Map(),
+  // Those of each wrong balance that's been tried, with the shown ones first.
+  mendings: Map<Size, List<Mending>> = Map(),
   // What the sums are known to leave of some unknowns' ranges. It only saves searches.
   narrowed: Ranges = Map(),
 }
@@ -26,11 +31,10 @@ type Inquest {
 // A stray and the failure that it's said to have made, as positions among the discrepancies.
 data Lead { stray: Size, failure: Size }
 
-// Returns the checks whose balances are stray figures, and the ways to put each right.
-fn Auditor.find_strays(self, audit: Audit) -> Map<Size, List<Guess>> {
-  if audit.discrepancies.size < 2 { return Map() }
+fn Auditor.find_strays(self, audit: Audit) -> Verdicts {
   standings = List.filled(@account.checks.size, Standing.right)
   var inquest = Inquest { auditor: self, audit, standings }
+  for check in audit.unchecked { inquest.standings[check] = :unknown }
   for at, found in audit.discrepancies {
     inquest.standings[found.last] = :wrong
     for check in found.checks { inquest.failure_of[check] = at }
@@ -43,7 +47,7 @@ fn Auditor.find_strays(self, audit: Audit) -> Map<Size, List<Guess>> {
 
   var strays = take inquest.mendings
   strays.retain((check, _) => inquest.standings[check] is :stray)
-  strays
+  Verdicts { standings: inquest.standings, strays }
 }
 
 // Parts the failures that go on from a wrong balance into lots that have no bearing on each other.
@@ -79,14 +83,19 @@ fn Inquest.judge(edit self, failure: Size) {
   for stray in @auditor.suspects(@audit, @audit.discrepancies[failure]) {
     lead = Lead { stray, failure }
     if not @is_possible(lead) { continue }
-    @accept(lead)
-    outcome = @bears_out([lead])
-    @withdraw(lead)
+    var outcome: Bool? = none
+    if @is_shown(lead) {
+      @accept(lead)
+      outcome = @bears_out([lead])
+      @withdraw(lead)
+    }
+
     if outcome == false {
       @narrow_around(lead)
       continue
     }
 
+    if outcome is none { @standings[@last_of(failure)] = :unknown }
     if outcome is none or found is not none { return }
     found = lead
   }
@@ -101,7 +110,7 @@ fn Inquest.judge_together(edit self, failures: [Size]) -> Bool {
     for stray in @auditor.suspects(@audit, @audit.discrepancies[failure]) {
       lead = Lead { stray, failure }
       if not @is_possible(lead) { continue }
-      if leads.last()?.failure == failure { return false }
+      if leads.last()?.failure == failure or not @is_shown(lead) { return false }
       @accept(lead)
       leads.push(lead)
     }
@@ -126,32 +135,41 @@ fn Inquest.withdraw(edit self, lead: Lead) {
   @standings[@last_of(lead.failure)] = :wrong
 }
 
-// Returns the checks of the stray's discrepancy, and the run that goes on from them.
+// Returns the checks of the stray's discrepancy, and the run that goes on from them. That may have
+// spared some which weren't then found to hold.
 fn Inquest.checks_of(self, lead: Lead) -> List<Size> {
-  @audit.discrepancies[lead.stray].checks + @audit.discrepancies[lead.failure].run
+  @audit.discrepancies[lead.stray].checks + @audit.discrepancies[lead.failure].run.filter(
+    check => @standings[check] is not :unknown
+      and (@failure_of.get(check) else lead.failure) == lead.failure
+  )
 }
 
 // Says that nothing short of a search of all that's tied to the lead rules it out.
 fn Inquest.is_possible(edit self, lead: Lead) -> Bool {
-  (stray, checks) = (@last_of(lead.stray), @checks_of(lead))
+  stray = @last_of(lead.stray)
   if @standings[stray] is :right { return false }
-  if not @mendings.has(stray) {
-    @mendings[stray] =
-      @auditor.guesses(stray).filter(guess => @auditor.mends(checks, stray, guess, Map()) == true)
-  }
-
+  checks = @checks_of(lead)
+  if not @mendings.has(stray) { @mendings[stray] = @auditor.mendings(checks, stray) }
   @mendings[stray].any(
-    guess => @narrowed.is_empty() or @auditor.mends(checks, stray, guess, @narrowed) != false
+    mending => @narrowed.is_empty()
+      or @auditor.mends(checks, stray, mending.guess, @narrowed) != false
   )
+}
+
+// Says that a possible lead's own checks were shown to hold, and that its stray is surely wrong.
+fn Inquest.is_shown(self, lead: Lead) -> Bool {
+  stray = @last_of(lead.stray)
+  @standings[stray] is :wrong and @mendings[stray][0].is_shown
 }
 
 // A sum that has ruled out one lead may well rule out thousands more. So this notes what's left of
 // the ranges by the sums around the lead.
 fn Inquest.narrow_around(edit self, lead: Lead) {
-  checks = @tied_to([@last_of(lead.failure)]).filter(check => @is_final(check, lead.failure))
+  var checks = @tied_to([@last_of(lead.failure)]) else return
+  checks.retain(check => @is_final(check, lead.failure))
   ways = Map.of(
     checks.filter(check => @standings[check] is :stray),
-    stray => (stray, @mendings[stray][0]),
+    stray => (stray, @mendings[stray][0].guess),
   )
   (sums, limits) = @auditor.mended_sums(checks, ways, @narrowed)
   var budget = @auditor.budget(sums)
@@ -173,10 +191,10 @@ fn Inquest.is_final(self, check: Size, failure: Size) -> Bool {
 }
 
 // Says whether one reading bears out these leads, which have been accepted, and all that's tied to
-// them. Returns none if the search gives up.
+// them. Returns none if that can't be told.
 fn Inquest.bears_out(self, leads: [Lead]) -> Bool? {
-  checks = @tied_to(leads.map(lead => @last_of(lead.stray)))
-  if leads is [lead] and checks.size == @checks_of(lead).size { return true }
+  checks = try @tied_to(leads.map(lead => @last_of(lead.stray)))
+  if leads is [lead] and Set.of(@checks_of(lead)).has_all(Set.of(checks)) { return true }
 
   // A revalued total may be put right in several ways. A batch only tries the first of each.
   strays = checks.filter(check => @standings[check] is :stray)
@@ -184,7 +202,7 @@ fn Inquest.bears_out(self, leads: [Lead]) -> Bool? {
   var budget = @auditor.budget(checks.map(check => copy @auditor.excesses[check]))
   loop {
     ways = Map.of_pairs(
-      List.filled_by(strays.size, at => (strays[at], @mendings[strays[at]][choices[at]]))
+      List.filled_by(strays.size, at => (strays[at], @mendings[strays[at]][choices[at]].guess))
     )
     if @auditor.mends_within(checks, ways, edit budget) catch OutOfSteps(_) { return none } {
       return true
@@ -206,13 +224,15 @@ fn advance(edit choices: [Int], count: fn(Size) -> Size) -> Bool {
 }
 
 // Returns, in order, these checks and all that blots or strays tie to them, short of a wrong one.
-fn Inquest.tied_to(self, take pending: List<Size>) -> List<Size> {
+// Returns none if it isn't known whether one of those holds.
+fn Inquest.tied_to(self, take pending: List<Size>) -> List<Size>? {
   var found = Set.of(pending)
   while pending.pop() is some(at) {
     check = @auditor.account.checks[at]
     var neighbors = check.added.sources.filter(source => @ties(source))
     if @ties(at) and check.next is some(next) { neighbors.push(next) }
     for other in neighbors {
+      if @standings[other] is :unknown { return none }
       if @standings[other] is :wrong or found.has(other) { continue }
       found.add(other)
       pending.push(other)
@@ -227,11 +247,22 @@ fn Inquest.ties(self, check: Size) -> Bool {
   @standings[check] is :stray or @auditor.account.checks[check].is_blotted()
 }
 
+fn Auditor.mendings(self, checks: [Size], stray: Size) -> List<Mending> {
+  var found = List<Mending>()
+  for guess in @guesses(stray) {
+    outcome = @mends(checks, stray, guess, Map())
+    if outcome != false { found.push(Mending { guess, is_shown: outcome == true }) }
+  }
+
+  found.sorted_by(mending => not mending.is_shown)
+}
+
 // Says whether these checks can all hold once the stray's balance is put right in this way. Returns
 // none if the search gives up.
 fn Auditor.mends(self, checks: [Size], stray: Size, guess: Guess, narrowed: Ranges) -> Bool? {
-  // A search that gave up never makes two errors into one.
+  // A search that gave up never makes two errors into one, or one into two.
   claim if result == true { deduce.can_hold returned true }
+  claim if result == false { deduce.can_hold returned false }
 
   (sums, limits) = @mended_sums(checks, Map.of_pairs([(stray, guess)]), narrowed)
   @can_hold(sums, limits)

@@ -1,5 +1,5 @@
 // Follows an account's errors through the later pages.
-import ./audit { Discrepancy }
+import ./audit { Audit }
 import ./linear { Values }
 import ./ratio { Ratio }
 import ./revaluation { Guess, Revaluation }
@@ -11,25 +11,60 @@ pub data Trail {
   cancellations: List<Size?>,
   // By how much the errors put the last page's balance over, if that can be told.
   closing_excess: Ratio?,
+  // The checks from which it depends on an unchecked sum how far an error goes.
+  unsure: Set<Size> = Set(),
 }
 
+// What's supposed of a wrong balance that goes into a sum which couldn't be checked.
+type Supposal = nothing | stray | carried
+
 // `values` has the unknowns that are filled.
-pub fn follow(account: Account, discrepancies: [Discrepancy], values: Values) -> Trail {
+pub fn follow(account: Account, findings: Audit, values: Values) -> Trail {
+  unchecked = Set.of(findings.unchecked)
+  var suspects = Set<Size>()
+  for found in findings.discrepancies {
+    if account.checks[found.last].next is some(next) and unchecked.has(next) {
+      suspects.add(found.last)
+    }
+  }
+
+  var trail = follow_if(:nothing, suspects, account, findings, values)
+  if suspects.is_empty() { return trail }
+  for supposal in [Supposal.stray, :carried] {
+    for at, end in follow_if(supposal, suspects, account, findings, values).cancellations {
+      if end != trail.cancellations[at] or suspects.has(at) { trail.unsure.add(at) }
+    }
+  }
+
+  trail
+}
+
+fn follow_if(
+  supposal: Supposal,
+  suspects: Set<Size>,
+  account: Account,
+  findings: Audit,
+  values: Values,
+) -> Trail {
   strays = Map.of_pairs(
-    discrepancies.filter_map(found => found.mended_at().map(_ => (found.last, found.mendings)))
+    findings.discrepancies.filter_map(
+      found => found.mended_at().map(_ => (found.last, found.mendings))
+    )
   )
   carried = List<Ratio?>.filled(account.pages.size, ratio.of(0))
   var route = Route { account, values, strays, carried }
   var cancellations = List<Size?>.filled(account.checks.size, none)
-  for found in discrepancies {
-    if found.mended_at() is not none { continue }
+  for found in findings.discrepancies {
+    is_suspect = suspects.has(found.last)
+    if found.mended_at() is not none or (is_suspect and supposal is :stray) { continue }
+    excess = if is_suspect and supposal is :nothing { none } else { found.excess }
     check = account.checks[found.last]
     route.go_to(check.line.number)
 
     // A copy is made from its own page's sum, and not from the running one.
     before = if check.copy_of is none { route.carried[check.page] } else { route.arrived }
-    if plus(before, found.excess) == ratio.of(0) { cancellations[found.last] = found.last }
-    route.add(found.excess, check.line.kind is :less, check.page)
+    if plus(before, excess) == ratio.of(0) { cancellations[found.last] = found.last }
+    route.add(excess, check.line.kind is :less, check.page)
   }
 
   for at, check in reverse account.checks {
