@@ -129,6 +129,44 @@ test "a wrong base is noted wherever the columns are first carried, and in which
   expect found.is_sound or found.text.contains("{base} {wrong.text} to the ")
 }
 
+type Count = Int where 0 <= it <= 70
+
+// The pages share some coins. Either may have larger ones that the other lacks, or a smaller one.
+test "a copy is put down to a base just if the total left something to carry in its columns" (
+  drawn: [Count; 4],
+  choices: [u8; 6],
+) {
+  end = 2 + choices[0] % 3
+  start = choices[1] % (end - 1)
+  (coins, from) = (Coin.all[start..end], Coin.all[choices[2] % end..max(end, choices[3] % 5)])
+  (wrong, base) = (coins[1 + choices[4] % (coins.size - 1)], [10, 12, 20, 60, 100][choices[5] % 5])
+  can_overflow = each(false, true)
+  sums = Coin.all.map(coin => {
+    count = if from.has(coin) and coins.has(coin) { drawn[Int(coin)] } else { 0 }
+    if can_overflow or not coins[1..].has(coin) { count } else { count % coin.base }
+  })
+
+  written = carried(sums, coins, wrong, base)
+  found = report.write(
+    ledger.parse(
+      samples.polish + """
+        page 1 in {header(from)}
+        1765-01-01 {named(from, sums)}
+        total {named(from, sums)}
+        page 2 in {header(coins)}
+        {each("brought", "less page 1 =")} {named(coins, written)}
+        """
+    ),
+    effort: 1,
+  )
+  expect found.is_sound == (denars(written) == denars(sums))
+  if carried(sums, coins, wrong, wrong.base) == sums {
+    expect not found.text.contains("explain")
+  } else {
+    expect found.is_sound or found.text.contains("{base} {wrong.text} to the ")
+  }
+}
+
 // The ways to say what a ducat is worth.
 type Quote = in_grosze | in_zloty | in_both | grosze_first
 

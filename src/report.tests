@@ -110,6 +110,27 @@ test "a sum brought into other columns can have a wrong base, but a copy can't" 
   expect explanations("page 1 in zł gr\n0:25\ntotal 0:25\npage 2\nbrought 1:5").is_empty()
 }
 
+// Gives the bases that are named for a total that's brought to a page with other columns.
+fn bases_for_copy(from: Str, total: Str, to: Str, brought: Str) -> Text {
+  explanations(
+    "page 1 in {from}\n1767-01-01 {total}\ntotal {total}\npage 2 in {to}\nbrought {brought}"
+  )
+    .map(line => Text(line.trim_prefix("Carrying ").cut_text(" to the").0))
+    .join(", ")
+}
+
+test bases_for_copy {
+  "zł gr", "10:25", "zł gr den", "11:5:0"     => ""
+  "zł gr", "-10:25", "duk zł gr", "-0:11:5"   => ""
+  "zł gr", "10:25", "gr", "11 zł 5 gr"        => ""
+  "zł gr den", "10:25:9", "zł gr", "11:5½"    => ""
+  "duk zł", "1:10", "zł gr", "27:2½"          => ""
+  "duk zł", "0:10¾", "zł gr", "11:2½"         => ""
+  "gr den", "45:9", "zł gr", "2:5½"           => "20 gr"
+  "gr den", "-45:9", "zł gr", "-2:5½"         => "20 gr"
+  "zł gr den", "20:0:0", "duk zł gr", "1:2:0" => "18 zł"
+}
+
 test "a wrong base is noted in a sum that's brought from figures that nobody had carried" {
   pages = each(
     "page 1 in gr\n25\n25\npage 2 in zł gr\nbrought 2:10",
