@@ -107,7 +107,10 @@ None.
   count as likely, as does what neighboring columns are worth in each other at any date. Any other
   whole base is named only if no likely one fits, and with a warning.
 - The columns are the page's, or else begin at the balance's own largest coin. A `brought`, `plus` or
-  `less` that only copies a total, with nothing left to carry, has no wrong base.
+  `less` that only copies a total, with nothing left to carry, has no wrong base, whatever columns
+  the two pages have. There's something to carry if a figure of the total reaches its base in the new
+  columns, or has a fraction that belongs in a smaller one. Converting a coin that has no column there
+  doesn't count.
 - If a page's columns add up as they stand, and only a change of rate makes its total wrong, the
   report says so.
 - A fraction that nothing else in the account makes is never tried under a blot, and nor is a figure

@@ -87,6 +87,13 @@ pub fn worth(counts: [Ratio], columns: [Column]) -> Ratio {
   total
 }
 
+// Says that one of these counts makes a coin of the column before it.
+pub fn need_carrying(counts: [Ratio], columns: [Column]) -> Bool {
+  any at in 1..columns.size {
+    not counts[at].abs().mul(columns[at].weight).is_below(columns[at - 1].weight)
+  }
+}
+
 // Writes a sum with every column, as a total is written: 12 zł 0 gr 9 den.
 pub fn in_full(value: Ratio, columns: [Column]) -> Text { write(value, columns, has_zeros: true) }
 

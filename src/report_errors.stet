@@ -89,19 +89,21 @@ fn Audited.explanations_in(
   check: Check,
   assumed: Values,
 ) -> List<Explanation> {
-  added = check.column_sums(layout, assumed) else return []
+  var added = check.column_sums(layout, assumed) else return []
   written = check.figures(layout) else return []
+  if @account.copied_figures(check, layout, assumed) is some(figures) {
+    worth = columns.worth(added, layout)
+    if columns.need_carrying(figures, layout) {
+      // It's the total's figures that are carried, along with any of its coins that have no column.
+      others = columns.split(worth.sub(columns.worth(figures, layout)), layout)
+      added = List.filled_by(layout.size, at => figures[at].add(others[at]))
+    } else if added == columns.split(worth, layout) {
+      // Nothing is carried in copying a total that's already set out.
+      return []
+    }
+  }
 
-  // Nothing is carried in copying a total that's already set out in the same columns.
-  is_set_out = added == columns.split(columns.worth(added, layout), layout)
-  if is_set_out and @is_copy(check) { return [] }
   bases.explain(layout, added, written, @own_rates)
-}
-
-fn Audited.is_copy(self, check: Check) -> Bool {
-  source = @account.pages[check.copy_of else return false]
-  source.total is not none
-    and source.columns.map(column => column.unit) == check.columns.map(column => column.unit)
 }
 
 fn describe_explanation(explanation: Explanation, page: [Column]) -> Text {

@@ -75,6 +75,8 @@ pub data Handover {
   rate: Ratio,
   // What its total is worth there, if it has one.
   total: Linear? = none,
+  // How many of each coin that total has.
+  counts: List<(Unit, Linear)> = [],
   revaluation: Revaluation? = none,
 }
 
@@ -184,6 +186,25 @@ spec fn are_linked(checks: [Check]) -> Bool {
       at < next < checks.size and checks[next].added.sources.has(at)
     }
   }
+}
+
+// If the balance is a copy of a total, returns that total's figure for each of these columns.
+// Returns none if one depends on an unknown that has no value.
+pub fn Account.copied_figures(
+  self,
+  check: Check,
+  layout: [Column],
+  values: Values,
+) -> List<Ratio>? {
+  source = @pages[try check.copy_of]
+  if source.total is none { return none }
+  var found = layout.map(_ => ratio.of(0))
+  for (unit, count) in @handovers[source.handover else panic("its sum is copied")].counts {
+    at = layout.find_where(column => column.unit == unit) else continue
+    found[at] = try count.given(values).value()
+  }
+
+  found
 }
 
 pub fn Account.blank_of(self, unknown: Unknown) -> read Blank {
@@ -503,7 +524,7 @@ fn Clerk.carry(edit self, source: Size, line: Line, to: Page) -> Handover {
     }
 
     change = revaluation.of(coins, total.amount?.is_negative == true)
-    return Handover { ..handover, total: @running.value, revaluation: change }
+    return Handover { ..handover, total: @running.value, counts, revaluation: change }
   }
 
   @running = if from.columns == to.columns { tally } else { @moved(tally, from, rate, line, to) }
