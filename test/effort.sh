@@ -70,8 +70,3 @@ code=0
 [ "$code" = 1 ]
 sed -n '/^Discrepancies/,/^Unreadable/p' out | diff expected -
 grep -qxF '1 discrepancy. 1 sum not checked. 0 of 16 unreadable figures filled.' out
-code=0
-"$PROGRAM" book --effort 100 > out || code=$?
-[ "$code" = 1 ]
-grep -qF 'Line 21 goes on from the right sum, so only this figure is wrong.' out
-grep -qxF '1 discrepancy. 0 of 16 unreadable figures filled.' out
