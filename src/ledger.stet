@@ -45,10 +45,12 @@ pub fn parse(input: [u8]) -> Ledger {
 // Looks ahead for the coins that the file declares. A bad line is refused when the reader gets to
 // it.
 fn all_coins(content: [u8]) -> Coinage {
-  var coins = Coinage.new()
-  for bytes in content.split('\n') {
-    if not bytes.contains("unit") { continue }
-    words = unicode.words(parts_of(bytes.utf8() else continue)[0])
+  var coins = Coinage.new(), rest = content
+  while rest.find_bytes("unit") is some(at) {
+    start = rest[..at].find_last('\n').map(end => end + 1) else 0
+    line = rest[start..].cut('\n').0
+    rest = rest[start + line.size..]
+    words = unicode.words(parts_of(line.utf8() else continue)[0])
     if words is ["unit", ..] {
       declare_unit(edit coins, words[1..]) catch Mistake(_) {}
     }

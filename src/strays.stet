@@ -71,10 +71,19 @@ fn Inquest.clusters(self) -> List<List<Size>> {
 // Thousands of strays may be tied to one summary, which is too long to search for each. So it tries
 // as many at once as it can, and by halves where that fails.
 fn Inquest.judge_all(edit self, failures: [Size]) {
+  if failures.size == 1 or not @judge_together(failures) { @judge_by_halves(failures) }
+}
+
+fn Inquest.judge_by_halves(edit self, failures: [Size]) {
   if failures is [failure] { return @judge(failure) }
-  if @judge_together(failures) { return }
-  @judge_all(failures[..failures.size / 2])
-  @judge_all(failures[failures.size / 2..])
+  (earlier, later) = (failures[..failures.size / 2], failures[failures.size / 2..])
+  if earlier.size > 1 and @judge_together(earlier) {
+    // The trouble has to be in the later half, so that isn't tried as a whole.
+    @judge_by_halves(later)
+  } else {
+    @judge_by_halves(earlier)
+    @judge_all(later)
+  }
 }
 
 // Puts a failure down to a stray, if just one figure can be it.
