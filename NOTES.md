@@ -110,7 +110,7 @@ None.
   `less` that only copies a total, with nothing left to carry, has no wrong base, whatever columns
   the two pages have. There's something to carry if a figure of the total reaches its base in the new
   columns, or has a fraction that belongs in a smaller one. Converting a coin that has no column there
-  doesn't count.
+  doesn't count, and if the total has such a coin, only a likely base is named for carrying its figures.
 - If a page's columns add up as they stand, and only a change of rate makes its total wrong, the
   report says so.
 - A fraction that nothing else in the account makes is never tried under a blot, and nor is a figure

@@ -128,6 +128,7 @@ test bases_for_copy {
   "duk zł", "0:10¾", "zł gr", "11:2½"         => ""
   "gr den", "45:9", "zł gr", "2:5½"           => "20 gr"
   "gr den", "-45:9", "zł gr", "-2:5½"         => "20 gr"
+  "duk gr", "2:306", "zł gr", "44:2"          => ""
   "zł gr den", "20:0:0", "duk zł gr", "1:2:0" => "18 zł"
 }
 
@@ -656,4 +657,27 @@ test "a blotted copy isn't called the right sum while a sum that may rule that o
   expect verdicts(pages) == "12*"
   expect hurried(pages).contains("1 discrepancy. 2 sums not checked.")
   expect not hurried(pages).contains("right sum") and not hurried(pages).contains("carried")
+}
+
+test "a discrepancy says so if the search gave up on which pages it needs" {
+  pages = "page A in zł gr\n1:5\ntotal ?:?\npage B\n2:?\ntotal ?:7\npage S\nplus page A\nplus page B\ntotal 3:13"
+  book = ledger.parse(samples.polish + pages)
+  expect not audited(pages).contains("gave up")
+  expect write_within(book, Allowance { ..Allowance(1), for_pruning: 0 }).text.contains(
+    "link them.\n    The search for more about it gave up, as there are too many readings to try."
+  )
+}
+
+test "of many blotted copies, as many are the right sums as their total allows" {
+  over = each(0..=48)
+  var pages = "", copies = "page S\n"
+  for page in 0..6 {
+    pages.add("page {page} in zł gr\n11:0\ntotal 11:5\n")
+    copies.add("plus page {page} = 1?:0\n")
+  }
+
+  // A copy that isn't the right sum can be up to 8 zł above it.
+  found = findings(pages + copies + "total {66 + over}:0")
+  expect found.count("only this figure is wrong") == 6 - over.ceil_div(8)
+  expect found.contains("\n{6 + over.ceil_div(8)} discrepancies.")
 }

@@ -89,20 +89,21 @@ fn Audited.explanations_in(
   check: Check,
   assumed: Values,
 ) -> List<Explanation> {
-  var added = check.column_sums(layout, assumed) else return []
+  added = check.column_sums(layout, assumed) else return []
   written = check.figures(layout) else return []
-  if @account.copied_figures(check, layout, assumed) is some(figures) {
-    worth = columns.worth(added, layout)
-    if columns.need_carrying(figures, layout) {
-      // It's the total's figures that are carried, along with any of its coins that have no column.
-      others = columns.split(worth.sub(columns.worth(figures, layout)), layout)
-      added = List.filled_by(layout.size, at => figures[at].add(others[at]))
-    } else if added == columns.split(worth, layout) {
-      // Nothing is carried in copying a total that's already set out.
-      return []
-    }
+  figures = @account.copied_figures(check, layout, assumed)
+    else return bases.explain(layout, added, written, @own_rates)
+  worth = columns.worth(added, layout)
+  if figures != added and columns.need_carrying(figures, layout) {
+    // The total has a coin with no column, so `added` is carried already. The clerk had its
+    // figures.
+    others = columns.split(worth.sub(columns.worth(figures, layout)), layout)
+    uncarried = List.filled_by(layout.size, at => figures[at].add(others[at]))
+    return bases.explain(layout, uncarried, written, @own_rates).filter(one => one is :carried(_))
   }
 
+  // Nothing is carried in copying a total that's already set out.
+  if added == columns.split(worth, layout) { return [] }
   bases.explain(layout, added, written, @own_rates)
 }
 
