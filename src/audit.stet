@@ -187,7 +187,6 @@ pub fn run(account: Account, allowance: Allowance) -> Audit {
     }
   }
 
-  proof none_are_left(waiting)
   auditor.conclude(audit)
 }
 

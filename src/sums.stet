@@ -581,9 +581,7 @@ fn Clerk.check(edit self, counts: Counts, line: Line, page: Page) {
 
   added = replace(edit @running, empty_tally(page))
   value = @convert(counts, line, page)
-  prove every values: Values { exact.whole(0).plus(value.at(values)) == value.at(values) } by {
-    exact.identities(value.at(values))
-  }
+  prove every values: Values { exact.whole(0).plus(value.at(values)) == value.at(values) }
 
   @running.add(value, counts, page)
   @running.sources.push(@account.checks.size)

@@ -42,11 +42,6 @@ proof fn turned_round(account: Account, backward: [Size], run: [Size]) {
   claim lead_to_last(account, run)
 }
 
-proof fn none_are_left(waiting: [List<Size>]) {
-  require every checks in waiting { checks.is_empty() }
-  claim every check: Size { times_among(waiting, check) == 0 }
-}
-
 // The search is given the ranges that the account has.
 proof fn limits_are_the_accounts(auditor: Auditor) {
   claim every values: Values {

@@ -128,7 +128,6 @@ pub proof fn identities(a: Fraction) {
   claim a.times(whole(1)) == a and whole(1).times(a) == a
   claim a.times(whole(0)) == whole(0) and whole(0).times(a) == whole(0)
 
-  worth_of_product(a, a.top, a.bottom, whole(0), 0, 1)
   equal_by_worth(a.plus(whole(0)), a, a.top, a.bottom)
   equal_by_worth(a.times(whole(0)), whole(0), 0, 1)
 }
