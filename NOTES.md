@@ -1,7 +1,12 @@
 # Notes
 
 ## Open questions about the spec
-None.
+1. Does a sum that no reading fits rule out the reading that a stray figure needs? After `11:0` and
+   `total 11:5`, take `brought 1?:0`, `1:0` and `total 30:0`. The last total is wrong whatever the blot
+   hides, so the `brought` still passes as the right sum, and there are two discrepancies, not three.
+2. If a stained page's total isn't checked and its copy differs from it, should the copy be not checked
+   too? It might be the right sum. But one of the two is surely wrong, so by rule 4 it's still a
+   discrepancy, with a corrected balance that takes the total as it's written.
 
 ## Rules that must always hold
 1. No fraction of a coin is ever dropped, however large or awkward the amounts.
