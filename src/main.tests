@@ -16,6 +16,11 @@ fn with_tool(scene: fn()) {
   scenarios.run(main, autostart: false, files: [("book", sound_book)], scene)
 }
 
+// Gives the command a book on its standard input.
+fn expect_result(book: Str, result: CommandResult) {
+  with_tool(() => { expect run_command("", input: book) == result })
+}
+
 test "a sound book exits with 0, from a file or from standard input" with scenarios {
   with_tool(() => {
     expect run_command("book") == CommandResult { stdout: sound_report }
@@ -39,9 +44,9 @@ test "a discrepancy exits with 1" with scenarios {
     1 discrepancy.
 
     """
-  with_tool(() => {
-    expect run_command("", input: sound_book + "page 1v\nbrought 4:21\n0:29")
-      == CommandResult { exit_code: 1, stdout: expected }
+  expect_result(sound_book + "page 1v\nbrought 4:21\n0:29", CommandResult {
+    exit_code: 1,
+    stdout: expected,
   })
 }
 
@@ -85,9 +90,9 @@ const example: [u8] = embed "../examples/estate.txt"
 const example_report: [u8] = embed "../examples/estate.out"
 
 test "the example in README.md" with scenarios {
-  with_tool(() => {
-    expect run_command("", input: example.utf8_lossy())
-      == CommandResult { exit_code: 1, stdout: example_report.utf8_lossy() }
+  expect_result(example.utf8_lossy(), CommandResult {
+    exit_code: 1,
+    stdout: example_report.utf8_lossy(),
   })
 }
 
@@ -95,101 +100,85 @@ const summary_example: [u8] = embed "../examples/summary.txt"
 const summary_report: [u8] = embed "../examples/summary.out"
 
 test "the summary in README.md" with scenarios {
-  with_tool(() => {
-    expect run_command("", input: summary_example.utf8_lossy())
-      == CommandResult { exit_code: 1, stdout: summary_report.utf8_lossy() }
-  })
-}
-
-const late_coins = """
-  unit duk
-  unit zł
-  unit gr
-  unit sz
-  rate 1 zł = 30 gr
-  rate 3 sz = 1 gr
-  rate 1 duk = 16 3/4 zł
-
-  """
-
-fn expect_report(pages: Str, exit_code: u8, stdout: Str) {
-  with_tool(() => {
-    expect run_command("", input: late_coins + pages) == CommandResult { exit_code, stdout }
+  expect_result(summary_example.utf8_lossy(), CommandResult {
+    exit_code: 1,
+    stdout: summary_report.utf8_lossy(),
   })
 }
 
 test "a blotted total hides the half grosz that a ducat makes" with scenarios {
-  expected = """
+  pages = "page 1 in zł gr\n1 duk\n2:0\ntotal ?:?\npage 2\nbrought 18:22½\n1:0\ntotal 19:22½\n"
+  stdout = """
     Page       Adds up to  Written total  Result
     1     18 zł 22 1/2 gr      ? zł ? gr  agrees as filled
     2     19 zł 22 1/2 gr   19 zł 22½ gr  agrees as filled
 
     Unreadable figures
-      Line 11, page 1: `? zł` is 18 zł.
-      Line 11, page 1: `? gr` is 22 1/2 gr.
+      Line 13, page 1: `? zł` is 18 zł.
+      Line 13, page 1: `? gr` is 22 1/2 gr.
 
     No discrepancies. 2 of 2 unreadable figures filled.
 
     """
-  expect_report(
-    "page 1 in zł gr\n1 duk\n2:0\ntotal ?:?\npage 2\nbrought 18:22½\n1:0\ntotal 19:22½\n",
-    0,
-    expected,
-  )
+  expect_result(samples.steady + pages, CommandResult { stdout })
 }
 
 test "a reading with a half grosz keeps the figures open" with scenarios {
-  expected = """
+  pages = "page 1 in zł gr\n0? duk\ntotal ?3:?\n"
+  stdout = """
     Page  Adds up to  Written total  Result
     1              ?     ?3 zł ? gr  can agree
 
     Unreadable figures
-      Line 9, page 1: `0? duk` is left open, as both 2 and 5 fit.
-      Line 10, page 1: `?3 zł` is left open, as both 33 and 83 fit.
-      Line 10, page 1: `? gr` is left open, as both 15 and 22 1/2 fit.
+      Line 11, page 1: `0? duk` is left open, as both 2 and 5 fit.
+      Line 12, page 1: `?3 zł` is left open, as both 33 and 83 fit.
+      Line 12, page 1: `? gr` is left open, as both 15 and 22 1/2 fit.
 
     No discrepancies. 0 of 3 unreadable figures filled.
 
     """
-  expect_report("page 1 in zł gr\n0? duk\ntotal ?3:?\n", 0, expected)
+  expect_result(samples.steady + pages, CommandResult { stdout })
 }
 
 test "a blotted entry hides the half grosz that its total shows" with scenarios {
-  expected = """
+  pages = "page 1 in zł gr\n3:? | Wax\n2:10\ntotal 5:17½\n"
+  stdout = """
     Page      Adds up to  Written total  Result
     1     5 zł 17 1/2 gr    5 zł 17½ gr  agrees as filled
 
     Unreadable figures
-      Line 9, page 1 (Wax): `? gr` is 7 1/2 gr.
+      Line 11, page 1 (Wax): `? gr` is 7 1/2 gr.
 
     No discrepancies. 1 of 1 unreadable figure filled.
 
     """
-  expect_report("page 1 in zł gr\n3:? | Wax\n2:10\ntotal 5:17½\n", 0, expected)
+  expect_result(samples.steady + pages, CommandResult { stdout })
 }
 
 test "halves and thirds make sixths" with scenarios {
-  expected = """
+  pages = "page 1 in zł gr\n1 duk\n1 sz\ntotal 16:?\n"
+  stdout = """
     Page       Adds up to  Written total  Result
     1     16 zł 22 5/6 gr     16 zł ? gr  agrees as filled
 
     Unreadable figures
-      Line 11, page 1: `? gr` is 22 5/6 gr.
+      Line 13, page 1: `? gr` is 22 5/6 gr.
 
     No discrepancies. 1 of 1 unreadable figure filled.
 
     """
-  expect_report("page 1 in zł gr\n1 duk\n1 sz\ntotal 16:?\n", 0, expected)
+  expect_result(samples.steady + pages, CommandResult { stdout })
 }
 
 test "an error is reported once, though a blot hides the half grosz that's brought" with scenarios {
-  expected = """
+  pages = "page 1 in zł gr\n1 duk\ntotal 17:22½\npage 2\nbrought 17:?\n1:0\ntotal 18:22½\n"
+  stdout = """
     Page       Adds up to  Written total  Result
-    1     16 zł 22 1/2 gr   17 zł 22½ gr  see line 10
+    1     16 zł 22 1/2 gr   17 zł 22½ gr  see line 12
     2     18 zł 22 1/2 gr   18 zł 22½ gr  agrees as filled
 
     Discrepancies
-      Line 10, page 1: the total is 1 zł too high.
+      Line 12, page 1: the total is 1 zł too high.
         It's written as 17 zł 22½ gr, but the figures before it make 16 zł 22 1/2 gr.
         The error is carried on through page 2.
 
@@ -197,60 +186,49 @@ test "an error is reported once, though a blot hides the half grosz that's broug
       Page 2 closes at 18 zł 22 1/2 gr, which without the errors is 17 zł 22 1/2 gr.
 
     Unreadable figures
-      Line 12, page 2: `? gr` is 22 1/2 gr.
-        That rests on line 10, which a discrepancy puts in doubt.
+      Line 14, page 2: `? gr` is 22 1/2 gr.
+        That rests on line 12, which a discrepancy puts in doubt.
 
     1 discrepancy. 1 of 1 unreadable figure filled.
 
     """
-  expect_report(
-    "page 1 in zł gr\n1 duk\ntotal 17:22½\npage 2\nbrought 17:?\n1:0\ntotal 18:22½\n",
-    1,
-    expected,
-  )
+  expect_result(samples.steady + pages, CommandResult { exit_code: 1, stdout })
 }
 
 test "a blot is whole in an account that makes no fraction" with scenarios {
-  expected = """
+  pages = "page 1 in zł gr\n0:?\n0:?\ntotal 1:28\n"
+  stdout = """
     Page  Adds up to  Written total  Result
     1     1 zł 28 gr     1 zł 28 gr  agrees as filled
 
     Unreadable figures
-      Line 9, page 1: `? gr` is 29 gr.
-      Line 10, page 1: `? gr` is 29 gr.
+      Line 11, page 1: `? gr` is 29 gr.
+      Line 12, page 1: `? gr` is 29 gr.
 
     No discrepancies. 2 of 2 unreadable figures filled.
 
     """
-  expect_report("page 1 in zł gr\n0:?\n0:?\ntotal 1:28\n", 0, expected)
+  expect_result(samples.steady + pages, CommandResult { stdout })
 }
 
 test "a figure with a readable digit hides no fraction" with scenarios {
-  expected = """
+  pages = "page 1 in zł gr\n1 duk\ntotal 16:2?\n"
+  stdout = """
     Page       Adds up to  Written total  Result
-    1     16 zł 22 1/2 gr    16 zł 2? gr  see line 10
+    1     16 zł 22 1/2 gr    16 zł 2? gr  see line 12
 
     Discrepancies
-      Line 10, page 1: the total agrees with no reading of the unreadable figures.
-        `2? gr` on line 10 would have to be 22 1/2.
+      Line 12, page 1: the total agrees with no reading of the unreadable figures.
+        `2? gr` on line 12 would have to be 22 1/2.
 
     Unreadable figures
-      Line 10, page 1: `2? gr` is left open, because of the discrepancy on line 10.
+      Line 12, page 1: `2? gr` is left open, because of the discrepancy on line 12.
 
     1 discrepancy. 0 of 1 unreadable figure filled.
 
     """
-  expect_report("page 1 in zł gr\n1 duk\ntotal 16:2?\n", 1, expected)
+  expect_result(samples.steady + pages, CommandResult { exit_code: 1, stdout })
 }
-
-const named_coins = """
-  unit duk dukat
-  unit zł złoty
-  unit gr
-  rate 1 zł = 30 gr
-  rate 1 duk = 16 3/4 zł
-
-  """
 
 test "a page line that lacks its `in` is refused" with scenarios {
   second = each(
@@ -258,12 +236,9 @@ test "a page line that lacks its `in` is refused" with scenarios {
     "page 2 w Dukat ZŁOTY  # no columns\nbrought 0:10\ntotal 0:10\n",
   )
   expected = refusal(
-    "line 9: this page's name ends in a coin, so give its columns after `in`, as in `page 12r in zł gr`"
+    "line 13: this page's name ends in a coin, so give its columns after `in`, as in `page 12r in zł gr`"
   )
-  with_tool(() => {
-    expect run_command("", input: named_coins + "page 1 in zł gr\n10:0\ntotal 10:0\n" + second)
-      == expected
-  })
+  expect_result(samples.steady + "page 1 in zł gr\n10:0\ntotal 10:0\n" + second, expected)
 }
 
 test "a page may still have a coin in its name" with scenarios {
@@ -284,7 +259,7 @@ test "a page may still have a coin in its name" with scenarios {
     0:20
     total 1:10
     """
-  expected = """
+  stdout = """
     Page           Adds up to  Written total  Result
     1          3 duk 5 1/4 zł    3 duk 5¼ zł  agrees as filled
     Rents, zł       3 zł 5 gr      3 zł 5 gr  agrees
@@ -292,102 +267,79 @@ test "a page may still have a coin in its name" with scenarios {
     duk rents      1 zł 10 gr     1 zł 10 gr  agrees
 
     Unreadable figures
-      Line 8, page 1: `? zł` is 12 zł.
+      Line 12, page 1: `? zł` is 12 zł.
 
     No discrepancies. 1 of 1 unreadable figure filled.
 
     """
-  with_tool(() => {
-    expect run_command("", input: named_coins + pages) == CommandResult { stdout: expected }
-  })
-}
-
-// The ducat is 502 1/2 gr, and the first entry is on line 7.
-fn expect_in_grosze(lines: Str, exit_code: u8, stdout: Str) {
-  with_tool(() => {
-    expect run_command("", input: named_coins + "page 1 in duk gr\n" + lines)
-      == CommandResult { exit_code, stdout }
-  })
+  expect_result(samples.steady + pages, CommandResult { stdout })
 }
 
 test "a figure with two runs of ? isn't filled above its base" with scenarios {
-  expected = """
+  pages = "page 1 in duk gr\n0:300\n0:205\ntotal 0:?0?\n"
+  stdout = """
     Page      Adds up to  Written total  Result
-    1     1 duk 2 1/2 gr   0 duk ?0? gr  see line 9
+    1     1 duk 2 1/2 gr   0 duk ?0? gr  see line 13
 
     Discrepancies
-      Line 9, page 1: the total agrees with no reading of the unreadable figures.
-        `?0? gr` on line 9 would have to be 505.
+      Line 13, page 1: the total agrees with no reading of the unreadable figures.
+        `?0? gr` on line 13 would have to be 505.
 
     Unreadable figures
-      Line 9, page 1: `?0? gr` is left open, because of the discrepancy on line 9.
+      Line 13, page 1: `?0? gr` is left open, because of the discrepancy on line 13.
 
     1 discrepancy. 0 of 1 unreadable figure filled.
 
     """
-  expect_in_grosze("0:300\n0:205\ntotal 0:?0?\n", 1, expected)
+  expect_result(samples.steady + pages, CommandResult { exit_code: 1, stdout })
 }
 
 test "nor does a value above its base keep it open" with scenarios {
-  expected = """
+  pages = "page 1 in duk gr\n0:?0?\n0:0?\ntotal 1:8½\n"
+  stdout = """
     Page      Adds up to  Written total  Result
     1     1 duk 8 1/2 gr    1 duk 8½ gr  agrees as filled
 
     Unreadable figures
-      Line 7, page 1: `?0? gr` is 502 gr.
-      Line 8, page 1: `0? gr` is 9 gr.
+      Line 11, page 1: `?0? gr` is 502 gr.
+      Line 12, page 1: `0? gr` is 9 gr.
 
     No discrepancies. 2 of 2 unreadable figures filled.
 
     """
-  expect_in_grosze("0:?0?\n0:0?\ntotal 1:8½\n", 0, expected)
+  expect_result(samples.steady + pages, CommandResult { stdout })
 }
 
 test "its last digit is only held down where its first is at its highest" with scenarios {
-  expected = """
+  pages = "page 1 in duk gr\n0:300\n0:202\ntotal 0:?0?\npage 2\n0:300\n0:109\ntotal 0:?0?\n"
+  stdout = """
     Page    Adds up to  Written total  Result
     1     0 duk 502 gr   0 duk ?0? gr  agrees as filled
     2     0 duk 409 gr   0 duk ?0? gr  agrees as filled
 
     Unreadable figures
-      Line 9, page 1: `?0? gr` is 502 gr.
-      Line 13, page 2: `?0? gr` is 409 gr.
+      Line 13, page 1: `?0? gr` is 502 gr.
+      Line 17, page 2: `?0? gr` is 409 gr.
 
     No discrepancies. 2 of 2 unreadable figures filled.
 
     """
-  expect_in_grosze("0:300\n0:202\ntotal 0:?0?\npage 2\n0:300\n0:109\ntotal 0:?0?\n", 0, expected)
+  expect_result(samples.steady + pages, CommandResult { stdout })
 }
 
 test "it isn't held down if its lowest reading is already above its base" with scenarios {
-  expected = """
+  pages = "page 1 in duk gr\n0:500\n0:500\n0:105\ntotal 0:1?0?\n"
+  stdout = """
     Page    Adds up to  Written total  Result
     1     2 duk 100 gr  0 duk 1?0? gr  agrees as filled
 
     Unreadable figures
-      Line 10, page 1: `1?0? gr` is 1105 gr.
+      Line 14, page 1: `1?0? gr` is 1105 gr.
 
     No discrepancies. 1 of 1 unreadable figure filled.
 
     """
-  expect_in_grosze("0:500\n0:500\n0:105\ntotal 0:1?0?\n", 0, expected)
-}
-
-// These take up lines 1 to 6.
-const summary_coins = """
-  unit duk
-  unit zł
-  unit gr
-  rate 1 zł = 30 gr
-  rate 1 duk = 18 zł
-  rate 1 duk = 16 3/4 zł from 1766-02-10
-
-  """
-
-fn expect_summary(pages: Str, expected: CommandResult) {
-  with_tool(() => {
-    expect run_command("", input: summary_coins + pages) == expected
-  })
+  expect_result(samples.steady + pages, CommandResult { stdout })
 }
 
 test "a summary adds and takes away its pages' sums, with a copy or without" with scenarios {
@@ -425,7 +377,7 @@ test "a summary adds and takes away its pages' sums, with a copy or without" wit
     No discrepancies.
 
     """
-  expect_summary(pages, CommandResult { stdout })
+  expect_result(samples.polish + pages, CommandResult { stdout })
 }
 
 test "a wrong copy is reported, and each error is followed to the final balance" with scenarios {
@@ -450,16 +402,16 @@ test "a wrong copy is reported, and each error is followed to the final balance"
   stdout = """
     Page   Adds up to  Written total  Result
     1r     16 zł 5 gr     16 zł 5 gr  agrees
-    2r     5 zł 25 gr      6 zł 5 gr  see line 14
-    Summa  12 zł 0 gr     12 zł 0 gr  see line 16
+    2r     5 zł 25 gr      6 zł 5 gr  see line 17
+    Summa  12 zł 0 gr     12 zł 0 gr  see line 19
     3r     13 zł 0 gr     13 zł 0 gr  agrees
 
     Discrepancies
-      Line 14, page 2r: the total is 10 gr too high.
+      Line 17, page 2r: the total is 10 gr too high.
         It's written as 6 zł 5 gr, but the figures before it make 5 zł 25 gr.
         Carrying 20 gr to the zł (not 30) would explain it.
         The error is carried on through page 3r.
-      Line 16, page Summa: the sum from page 1r is 2 zł too high.
+      Line 19, page Summa: the sum from page 1r is 2 zł too high.
         It's written as 18 zł 5 gr, but page 1r closes at 16 zł 5 gr.
         The error is carried on through page 3r.
 
@@ -469,7 +421,7 @@ test "a wrong copy is reported, and each error is followed to the final balance"
     2 discrepancies.
 
     """
-  expect_summary(pages, CommandResult { exit_code: 1, stdout })
+  expect_result(samples.polish + pages, CommandResult { exit_code: 1, stdout })
 }
 
 test "a total or a copy that the clerk didn't go on from is a stray figure" with scenarios {
@@ -489,22 +441,22 @@ test "a total or a copy that the clerk didn't go on from is a stray figure" with
     """
   stdout = """
     Page    Adds up to  Written total  Result
-    1r     16 zł 20 gr    19 zł 20 gr  see line 10
+    1r     16 zł 20 gr    19 zł 20 gr  see line 13
     1v       6 zł 5 gr      6 zł 5 gr  agrees
-    Summa  22 zł 25 gr    22 zł 25 gr  see line 16
+    Summa  22 zł 25 gr    22 zł 25 gr  see line 19
 
     Discrepancies
-      Line 10, page 1r: the total is 3 zł too high.
+      Line 13, page 1r: the total is 3 zł too high.
         It's written as 19 zł 20 gr, but the figures before it make 16 zł 20 gr.
-        Line 17 goes on from the right sum, so only this figure is wrong.
-      Line 16, page Summa: the sum from page 1v is 10 gr too high.
+        Line 20 goes on from the right sum, so only this figure is wrong.
+      Line 19, page Summa: the sum from page 1v is 10 gr too high.
         It's written as 6 zł 15 gr, but page 1v closes at 6 zł 5 gr.
-        Line 18 goes on from the right sum, so only this figure is wrong.
+        Line 21 goes on from the right sum, so only this figure is wrong.
 
     2 discrepancies.
 
     """
-  expect_summary(pages, CommandResult { exit_code: 1, stdout })
+  expect_result(samples.polish + pages, CommandResult { exit_code: 1, stdout })
 }
 
 test "errors on separate pages that cancel in a summary are each reported, in the book's order"
@@ -528,18 +480,18 @@ test "errors on separate pages that cancel in a summary are each reported, in th
     """
   stdout = """
     Page   Adds up to  Written total  Result
-    1r     16 zł 0 gr     18 zł 0 gr  see line 10
-    Mill    4 zł 0 gr      5 zł 0 gr  see line 13
-    1v      8 zł 0 gr      6 zł 0 gr  see line 17
+    1r     16 zł 0 gr     18 zł 0 gr  see line 13
+    Mill    4 zł 0 gr      5 zł 0 gr  see line 16
+    1v      8 zł 0 gr      6 zł 0 gr  see line 20
     Summa  24 zł 0 gr     24 zł 0 gr  agrees
 
     Discrepancies
-      Line 10, page 1r: the total is 2 zł too high.
+      Line 13, page 1r: the total is 2 zł too high.
         It's written as 18 zł 0 gr, but the figures before it make 16 zł 0 gr.
         The error is carried on through page Summa.
-      Line 13, page Mill: the total is 1 zł too high.
+      Line 16, page Mill: the total is 1 zł too high.
         It's written as 5 zł 0 gr, but the figures before it make 4 zł 0 gr.
-      Line 17, page 1v: the total is 2 zł too low.
+      Line 20, page 1v: the total is 2 zł too low.
         It's written as 6 zł 0 gr, but the figures before it make 8 zł 0 gr.
         The error is carried on through page Summa.
 
@@ -549,7 +501,7 @@ test "errors on separate pages that cancel in a summary are each reported, in th
     3 discrepancies.
 
     """
-  expect_summary(pages, CommandResult { exit_code: 1, stdout })
+  expect_result(samples.polish + pages, CommandResult { exit_code: 1, stdout })
 }
 
 test "a summary fills its pages' blots, with any fraction that one of them makes" with scenarios {
@@ -574,16 +526,16 @@ test "a summary fills its pages' blots, with any fraction that one of them makes
     Summa       13 zł 0 gr     13 zł 0 gr  agrees as filled
 
     Unreadable figures
-      Line 13, page 2r (Wax): `? gr` is 12 1/2 gr.
-      Line 14, page 2r: `? zł` is 5 zł.
-      Line 14, page 2r: `? gr` is 22 1/2 gr.
-      Line 17, page Summa: `? zł` is 5 zł.
-      Line 17, page Summa: `? gr` is 22 1/2 gr.
+      Line 16, page 2r (Wax): `? gr` is 12 1/2 gr.
+      Line 17, page 2r: `? zł` is 5 zł.
+      Line 17, page 2r: `? gr` is 22 1/2 gr.
+      Line 20, page Summa: `? zł` is 5 zł.
+      Line 20, page Summa: `? gr` is 22 1/2 gr.
 
     No discrepancies. 5 of 5 unreadable figures filled.
 
     """
-  expect_summary(pages, CommandResult { stdout })
+  expect_result(samples.polish + pages, CommandResult { stdout })
 }
 
 test "a page's sum is valued on the date of the line that gathers it" with scenarios {
@@ -601,12 +553,12 @@ test "a page's sum is valued on the date of the line that gathers it" with scena
     """
   stdout = """
     Page    Adds up to  Written total  Result
-    1r     3 duk 13 zł    4 duk 13 zł  see line 10
+    1r     3 duk 13 zł    4 duk 13 zł  see line 13
     1v      18 zł 0 gr                 no total
     Summa   98 zł 0 gr     98 zł 0 gr  agrees
 
     Discrepancies
-      Line 10, page 1r: the total is 1 duk too high.
+      Line 13, page 1r: the total is 1 duk too high.
         It's written as 4 duk 13 zł, but the figures before it make 3 duk 13 zł.
         The error is carried on through page Summa.
 
@@ -616,7 +568,7 @@ test "a page's sum is valued on the date of the line that gathers it" with scena
     1 discrepancy.
 
     """
-  expect_summary(pages, CommandResult { exit_code: 1, stdout })
+  expect_result(samples.polish + pages, CommandResult { exit_code: 1, stdout })
 }
 
 test "a sum that's already been taken is refused" with scenarios {
@@ -633,7 +585,10 @@ test "a sum that's already been taken is refused" with scenarios {
     plus page 1r = 10:0
     total 21:0
     """
-  expect_summary(pages, refusal("line 16: the sum of page 1r is already used on line 11"))
+  expect_result(
+    samples.polish + pages,
+    refusal("line 19: the sum of page 1r is already used on line 14"),
+  )
 }
 
 test "a page that isn't above the line is refused" with scenarios {
@@ -649,24 +604,7 @@ test "a page that isn't above the line is refused" with scenarios {
     1:0
     total 1:0
     """
-  expect_summary(pages, refusal("line 12: there's no earlier page named 3r"))
-}
-
-// These take up lines 1 to 6.
-const dated_coins = """
-  unit duk
-  unit zł
-  unit gr
-  rate 1 zł = 30 gr
-  rate 1 duk = 18 zł from 1717-02-01
-  rate 1 duk = 16 3/4 zł from 1766-02-10
-
-  """
-
-fn expect_dated(pages: Str, expected: CommandResult) {
-  with_tool(() => {
-    expect run_command("", input: dated_coins + pages) == expected
-  })
+  expect_result(samples.polish + pages, refusal("line 15: there's no earlier page named 3r"))
 }
 
 test "a month's entries are converted at that month's rate" with scenarios {
@@ -685,7 +623,7 @@ test "a month's entries are converted at that month's rate" with scenarios {
     No discrepancies.
 
     """
-  expect_dated(pages, CommandResult { stdout })
+  expect_result(samples.polish + pages, CommandResult { stdout })
 }
 
 test "a page that has only a year is audited like any other" with scenarios {
@@ -703,11 +641,11 @@ test "a page that has only a year is audited like any other" with scenarios {
     """
   stdout = """
     Page   Adds up to  Written total  Result
-    1r    43 zł 25 gr     44 zł 5 gr  see line 11
+    1r    43 zł 25 gr     44 zł 5 gr  see line 14
     1v     76 zł 0 gr     76 zł 0 gr  agrees
 
     Discrepancies
-      Line 11, page 1r: the total is 10 gr too high.
+      Line 14, page 1r: the total is 10 gr too high.
         It's written as 44 zł 5 gr, but the figures before it make 43 zł 25 gr.
         Carrying 20 gr to the zł (not 30) would explain it.
         The error is carried on through page 1v.
@@ -718,7 +656,7 @@ test "a page that has only a year is audited like any other" with scenarios {
     1 discrepancy.
 
     """
-  expect_dated(pages, CommandResult { exit_code: 1, stdout })
+  expect_result(samples.polish + pages, CommandResult { exit_code: 1, stdout })
 }
 
 test "a `??` in a date isn't an unreadable figure" with scenarios {
@@ -733,12 +671,12 @@ test "a `??` in a date isn't an unreadable figure" with scenarios {
     1r    19 zł 0 gr     19 zł 0 gr  agrees as filled
 
     Unreadable figures
-      Line 9, page 1r (Wax): `? gr` is 7 1/2 gr.
+      Line 12, page 1r (Wax): `? gr` is 7 1/2 gr.
 
     No discrepancies. 1 of 1 unreadable figure filled.
 
     """
-  expect_dated(pages, CommandResult { stdout })
+  expect_result(samples.polish + pages, CommandResult { stdout })
 }
 
 test "a summary's lines may have only a month" with scenarios {
@@ -763,48 +701,42 @@ test "a summary's lines may have only a month" with scenarios {
     No discrepancies.
 
     """
-  expect_dated(pages, CommandResult { stdout })
+  expect_result(samples.polish + pages, CommandResult { stdout })
 }
 
 test "a refusal gives an incomplete date as it's written" with scenarios {
-  expect_dated(
-    "page 1r in zł gr\n1716-05-?? 3:0\n1 duk\ntotal 21:0\n",
-    refusal("line 9: no rate links `duk` to `gr` on 1716-05-??"),
+  expect_result(
+    samples.polish + "page 1r in zł gr\n1716-05-?? 3:0\n1 duk\ntotal 21:0\n",
+    refusal("line 12: no rate links `duk` to `gr` on 1716-05-??"),
   )
-  expect_dated(
-    "page 1r in zł gr\n1765-03-?? 3:0\n1765-??-10 1:0\ntotal 4:0\n",
-    refusal("line 9: `1765-??-10` isn't a date such as 1766-02-10"),
+  expect_result(
+    samples.polish + "page 1r in zł gr\n1765-03-?? 3:0\n1765-??-10 1:0\ntotal 4:0\n",
+    refusal("line 12: `1765-??-10` isn't a date such as 1766-02-10"),
   )
-  expect_dated(
-    "page 1r in zł gr\n1765-12-?? 3:0\n1765-13-?? 1:0\ntotal 4:0\n",
-    refusal("line 9: `1765-13-??` isn't a date such as 1766-02-10"),
+  expect_result(
+    samples.polish + "page 1r in zł gr\n1765-12-?? 3:0\n1765-13-?? 1:0\ntotal 4:0\n",
+    refusal("line 12: `1765-13-??` isn't a date such as 1766-02-10"),
   )
-  expect_dated(
-    "rate 1 duk = 18 zł from 1775-04-??\npage 1r in zł gr\n1765-12-01 3:0\ntotal 3:0\n",
-    refusal("line 7: `1775-04-??` isn't a date such as 1766-02-10"),
+  expect_result(
+    samples.polish
+      + "rate 1 duk = 18 zł from 1775-04-??\npage 1r in zł gr\n1765-12-01 3:0\ntotal 3:0\n",
+    refusal("line 10: `1775-04-??` isn't a date such as 1766-02-10"),
   )
 }
 
 test "a rate that changes within a line's month or year isn't guessed" with scenarios {
   date = each("1766-02-??", "1766-??-??", "1717-??-??")
-  expect_dated(
-    "page 1r in zł gr\n{date} 3:0\n1 duk\ntotal 21:0\n",
-    refusal("line 9: no rate links `duk` to `gr` on {date} for certain, as it depends on the day"),
+  expect_result(
+    samples.polish + "page 1r in zł gr\n{date} 3:0\n1 duk\ntotal 21:0\n",
+    refusal("line 12: no rate links `duk` to `gr` on {date} for certain, as it depends on the day"),
   )
-}
-
-const ducat_coins = "unit duk\nunit zł\nunit gr\nrate 1 zł = 30 gr\nrate 1 duk = 16 3/4 zł\n"
-const zloty_coins = "unit zł\nunit gr\nrate 1 zł = 30 gr\n"
-
-fn expect_result(book: Str, result: CommandResult) {
-  with_tool(() => { expect run_command("", input: book) == result })
 }
 
 test "a page whose columns come after a `#` or a `|` is refused" with scenarios {
   heading = each("page Folio #2 in duk zł | Rents", "page 2 | Rents in Duk ZŁ")
   expect_result(
-    ducat_coins + "page 1 in zł gr\n1:0\n{heading}\n1:10\n1:?\ntotal 3:5¼\n",
-    refusal("line 8: give this page's columns before its `#` or `|`"),
+    samples.steady + "page 1 in zł gr\n1:0\n{heading}\n1:10\n1:?\ntotal 3:5¼\n",
+    refusal("line 12: give this page's columns before its `#` or `|`"),
   )
 }
 
@@ -820,17 +752,18 @@ test "so is a line whose copy does" with scenarios {
     total 10:0
     """
   expect_result(
-    zloty_coins + pages,
-    refusal("line 10: give this line's copy before its `#` or `|`"),
+    samples.steady + pages,
+    refusal("line 16: give this line's copy before its `#` or `|`"),
   )
 }
 
 test "so is a page whose name ends in a coin that's declared further down" with scenarios {
-  pages = "page 1 in zł gr\n10:0\npage 2 zł sz\n1:10\n1:?\ntotal 3:5\nunit sz\nrate 3 sz = 1 gr\n"
+  pages =
+    "page 1 in zł gr\n10:0\npage 2 zł den\n1:10\n1:?\ntotal 3:5\nunit den\nrate 18 den = 1 gr\n"
   expect_result(
-    zloty_coins + pages,
+    samples.steady + pages,
     refusal(
-      "line 6: this page's name ends in a coin, so give its columns after `in`, as in `page 12r in zł gr`"
+      "line 12: this page's name ends in a coin, so give its columns after `in`, as in `page 12r in zł gr`"
     ),
   )
 }
@@ -858,12 +791,12 @@ test "a remark may still have a coin or an `=`" with scenarios {
     S          1 zł 0 gr      1 zł 0 gr  agrees
 
     Unreadable figures
-      Line 11, page 2: `? zł` is 12 zł.
+      Line 15, page 2: `? zł` is 12 zł.
 
     No discrepancies. 1 of 1 unreadable figure filled.
 
     """
-  expect_result(ducat_coins + pages, CommandResult { stdout })
+  expect_result(samples.steady + pages, CommandResult { stdout })
 }
 
 test "a wrong sum brought isn't the right sum for a reading that an earlier sum rules out"
@@ -884,60 +817,54 @@ test "a wrong sum brought isn't the right sum for a reading that an earlier sum 
   stdout = """
     Page  Adds up to  Written total  Result
     1     10 zł 0 gr     10 zł 0 gr  agrees
-    2              ?     15 zł 5 gr  see line 10
-    3     21 zł 0 gr     21 zł 0 gr  see line 12
+    2              ?     15 zł 5 gr  see line 16
+    3     21 zł 0 gr     21 zł 0 gr  see line 18
 
     Discrepancies
-      Line 10, page 2: the total is 4 zł 5 gr too high.
+      Line 16, page 2: the total is 4 zł 5 gr too high.
         It's written as 15 zł 5 gr, but the figures before it make 11 zł 0 gr.
-        That takes `? zł` on line 8 to be 10, as the earlier sums make it.
+        That takes `? zł` on line 14 to be 10, as the earlier sums make it.
         The error is carried on through page 3.
-      Line 12, page 3: the sum brought forward is 4 zł 25 gr too high.
+      Line 18, page 3: the sum brought forward is 4 zł 25 gr too high.
         It's written as 20 zł 0 gr, but the figures before it make 15 zł 5 gr.
 
     Corrected balances
       Page 3 closes at 21 zł 0 gr, which without the errors is 12 zł 0 gr.
 
     Unreadable figures
-      Line 8, page 2: `? zł` is left open, because of the discrepancy on line 10.
+      Line 14, page 2: `? zł` is left open, because of the discrepancy on line 16.
 
     2 discrepancies. 0 of 1 unreadable figure filled.
 
     """
-  expect_result(zloty_coins + pages, CommandResult { exit_code: 1, stdout })
+  expect_result(samples.steady + pages, CommandResult { exit_code: 1, stdout })
 }
 
 test "nor is a blotted one that its own page rules out" with scenarios {
   pages = "page 1 in zł gr\n11:0\ntotal 11:5\npage 2\nbrought 1?:0\n1:0\ntotal 20:0\n"
   stdout = """
     Page  Adds up to  Written total  Result
-    1     11 zł 0 gr     11 zł 5 gr  see line 6
-    2              ?     20 zł 0 gr  see line 8
+    1     11 zł 0 gr     11 zł 5 gr  see line 12
+    2              ?     20 zł 0 gr  see line 14
 
     Discrepancies
-      Line 6, page 1: the total is 5 gr too high.
+      Line 12, page 1: the total is 5 gr too high.
         It's written as 11 zł 5 gr, but the figures before it make 11 zł 0 gr.
         The error is carried on through page 2.
-      Line 8, page 2: the sum brought forward agrees with no reading of the unreadable figures.
-        `1? zł` on line 8 would have to be 11 1/6.
+      Line 14, page 2: the sum brought forward agrees with no reading of the unreadable figures.
+        `1? zł` on line 14 would have to be 11 1/6.
 
     Unreadable figures
-      Line 8, page 2: `1? zł` is left open, because of the discrepancy on line 8.
+      Line 14, page 2: `1? zł` is left open, because of the discrepancy on line 14.
 
     2 discrepancies. 0 of 1 unreadable figure filled.
 
     """
-  expect_result(zloty_coins + pages, CommandResult { exit_code: 1, stdout })
+  expect_result(samples.steady + pages, CommandResult { exit_code: 1, stdout })
 }
 
 test "a miscopy isn't blamed on a base, unless its new columns need a carry" with scenarios {
-  book = """
-    unit duk
-    unit zł
-    unit gr
-    rate 1 zł = 30 gr
-    rate 1 duk = 18 zł
-    rate 1 duk = 16 3/4 zł from 1766-02-10
+  pages = """
     page 1 in zł gr
     1766-03-01 10:25
     total 10:25
@@ -954,14 +881,14 @@ test "a miscopy isn't blamed on a base, unless its new columns need a carry" wit
   stdout = """
     Page        Adds up to     Written total  Result
     1          10 zł 25 gr       10 zł 25 gr  agrees
-    2     0 duk 11 zł 5 gr  0 duk 11 zł 5 gr  see line 11
+    2     0 duk 11 zł 5 gr  0 duk 11 zł 5 gr  see line 14
     3           20 zł 0 gr        20 zł 0 gr  agrees
-    4      1 duk 2 zł 0 gr   1 duk 2 zł 0 gr  see line 17
+    4      1 duk 2 zł 0 gr   1 duk 2 zł 0 gr  see line 20
 
     Discrepancies
-      Line 11, page 2: the sum brought forward is 10 gr too high.
+      Line 14, page 2: the sum brought forward is 10 gr too high.
         It's written as 0 duk 11 zł 5 gr, but the figures before it make 0 duk 10 zł 25 gr.
-      Line 17, page 4: the sum brought forward is 1 zł 7 1/2 gr too low.
+      Line 20, page 4: the sum brought forward is 1 zł 7 1/2 gr too low.
         It's written as 1 duk 2 zł 0 gr, but the figures before it make 1 duk 3 zł 7 1/2 gr.
         Carrying 18 zł to the duk (not 16 3/4) would explain it.
 
@@ -972,5 +899,5 @@ test "a miscopy isn't blamed on a base, unless its new columns need a carry" wit
     2 discrepancies.
 
     """
-  expect_result(book, CommandResult { exit_code: 1, stdout })
+  expect_result(samples.polish + pages, CommandResult { exit_code: 1, stdout })
 }
