@@ -1,6 +1,6 @@
 // These tests run the real main on a simulated machine. Those here are about the command itself,
 // and those in cases/ give it whole books, with a file for each subject.
-import server/scenarios { CommandResult, run_command, start_command }
+import server/scenarios { CommandResult, run_command, start_command, write_file }
 import ./samples
 
 const sound_book = samples.polish + "page 1r in zł gr\n1:25\n2:17\ntotal 4:12\n"
@@ -30,6 +30,35 @@ test "a sound book exits with 0, from a file or from standard input" with scenar
   with_tool(() => {
     expect run_command("book") == CommandResult { stdout: sound_report }
     expect run_command(each("", "-"), input: sound_book) == CommandResult { stdout: sound_report }
+  })
+}
+
+test "a file may have a byte-order mark, CR LF, and a `#` and a `|` in either order"
+    with scenarios {
+  lines = [
+    "unit zł",
+    "unit gr",
+    "rate 1 zł = 30 gr",
+    "# unit duk | only a comment",
+    "page 1 in zł gr # faded | torn",
+    "1?:5 | Rye, lot #3 | paid",
+    "2:? # faint | perhaps 4",
+    "total 16:9",
+  ]
+  stdout = """
+    Page  Adds up to  Written total  Result
+    1     16 zł 9 gr     16 zł 9 gr  agrees as filled
+
+    Unreadable figures
+      Line 6, page 1 (Rye, lot #3 | paid): `1? zł` is 14 zł.
+      Line 7, page 1: `? gr` is 4 gr.
+
+    No discrepancies. 2 of 2 unreadable figures filled.
+
+    """
+  with_tool(() => {
+    write_file("book.txt", "\u{feff}" + lines.map(line => line + "\r\n").join(""))
+    expect run_command("book.txt") == CommandResult { stdout }
   })
 }
 

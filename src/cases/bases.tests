@@ -41,3 +41,40 @@ test "a miscopy isn't blamed on a base, unless its new columns need a carry" wit
     """
   expect_result(samples.polish + pages, CommandResult { exit_code: 1, stdout })
 }
+
+test "a copy whose total has a coin with no column gets its real base, and an odd base a warning"
+    with scenarios {
+  pages = """
+    page 1 in gr den
+    45:9
+    total 45:9
+    page 2 in zł gr
+    brought 2:5½
+    page 3
+    0:20
+    0:20
+    total 1:9
+    """
+  stdout = """
+    Page     Adds up to  Written total  Result
+    1       45 gr 9 den    45 gr 9 den  agrees
+    2     2 zł 5 1/2 gr                 see line 14
+    3        1 zł 10 gr      1 zł 9 gr  see line 18
+
+    Discrepancies
+      Line 14, page 2: the sum brought forward is 20 gr too high.
+        It's written as 2 zł 5½ gr, but the figures before it make 1 zł 15 1/2 gr.
+        Carrying 20 gr to the zł (not 30) would explain it.
+      Line 18, page 3: the total is 1 gr too low.
+        It's written as 1 zł 9 gr, but the figures before it make 1 zł 10 gr.
+        Carrying 31 gr to the zł (not 30) would explain it, but that's an unusual base, and may be chance.
+
+    Corrected balances
+      Page 2 closes at 2 zł 5 1/2 gr, which without the errors is 1 zł 15 1/2 gr.
+      Page 3 closes at 1 zł 9 gr, which without the errors is 1 zł 10 gr.
+
+    2 discrepancies.
+
+    """
+  expect_result(samples.polish + pages, CommandResult { exit_code: 1, stdout })
+}

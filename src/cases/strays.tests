@@ -101,3 +101,73 @@ test "nor is a blotted one that its own page rules out" with scenarios {
     """
   expect_result(samples.steady + pages, CommandResult { exit_code: 1, stdout })
 }
+
+test "a total that no reading fits rules out no stray figure" with scenarios {
+  pages = """
+    page 1 in zł gr
+    11:0
+    total 11:5
+    page 2
+    brought 1?:0
+    1:0
+    total 30:0
+    """
+  stdout = """
+    Page  Adds up to  Written total  Result
+    1     11 zł 0 gr     11 zł 5 gr  see line 12
+    2              ?     30 zł 0 gr  see line 16
+
+    Discrepancies
+      Line 12, page 1: the total is 5 gr too high.
+        It's written as 11 zł 5 gr, but the figures before it make 11 zł 0 gr.
+        Line 14 goes on from the right sum, so only this figure is wrong.
+      Line 16, page 2: the total agrees with no reading of the unreadable figures.
+        `1? zł` on line 14 would have to be 29.
+
+    Unreadable figures
+      Line 14, page 2: `1? zł` is left open, because of the discrepancy on line 16.
+
+    2 discrepancies. 0 of 1 unreadable figure filled.
+
+    """
+  expect_result(samples.polish + pages, CommandResult { exit_code: 1, stdout })
+}
+
+test "of two stray figures that a summary can't both bear out, the earlier is kept" with scenarios {
+  pages = """
+    page A in zł gr
+    11:0
+    total 11:5
+    page B
+    12:0
+    total 12:5
+    page S
+    plus page A = 1?:0
+    plus page B = 1?:0
+    total 24:0
+    """
+  stdout = """
+    Page  Adds up to  Written total  Result
+    A     11 zł 0 gr     11 zł 5 gr  see line 12
+    B     12 zł 0 gr     12 zł 5 gr  see line 15
+    S              ?     24 zł 0 gr  see line 18
+
+    Discrepancies
+      Line 12, page A: the total is 5 gr too high.
+        It's written as 11 zł 5 gr, but the figures before it make 11 zł 0 gr.
+        Line 17 goes on from the right sum, so only this figure is wrong.
+      Line 15, page B: the total is 5 gr too high.
+        It's written as 12 zł 5 gr, but the figures before it make 12 zł 0 gr.
+        The error is carried on through page S.
+      Line 18, page S: the sum from page B agrees with no reading of the unreadable figures.
+        `1? zł` on line 18 would have to be 12 1/6.
+
+    Unreadable figures
+      Line 17, page S: `1? zł` is left open, because of the discrepancy on line 12.
+      Line 18, page S: `1? zł` is left open, because of the discrepancy on line 18.
+
+    3 discrepancies. 0 of 2 unreadable figures filled.
+
+    """
+  expect_result(samples.polish + pages, CommandResult { exit_code: 1, stdout })
+}

@@ -232,3 +232,47 @@ test "a page that isn't above the line is refused" with scenarios {
     """
   expect_result(samples.polish + pages, refusal("line 15: there's no earlier page named 3r"))
 }
+
+test "a summary's discrepancy leaves out a page that it doesn't need, and warns of its filling"
+    with scenarios {
+  pages = """
+    page A in zł gr
+    1:5
+    total ?:?
+    page B
+    2:?
+    total ?:7
+    page S
+    plus page A
+    plus page B
+    total 3:13
+    """
+  stdout = """
+    Page  Adds up to  Written total  Result
+    A      1 zł 5 gr      ? zł ? gr  see line 19
+    B      2 zł 7 gr      ? zł 7 gr  can agree
+    S              ?     3 zł 13 gr  see line 19
+
+    Discrepancies
+      Line 19, page S: the total is 1 gr too high.
+        It's written as 3 zł 13 gr, but the figures before it make 3 zł 12 gr.
+        That takes `? zł` on line 12 to be 1, as the earlier sums make it.
+        That takes `? gr` on line 12 to be 5, as the earlier sums make it.
+        That takes `? zł` on line 15 to be 2, as the earlier sums make it.
+        The error may be in any sum from line 12 to here, as unreadable figures link them.
+
+    Corrected balances
+      Page S closes at 3 zł 13 gr, which without the errors is 3 zł 12 gr.
+
+    Unreadable figures
+      Line 12, page A: `? zł` is left open, because of the discrepancy on line 19.
+      Line 12, page A: `? gr` is left open, because of the discrepancy on line 19.
+      Line 14, page B: `? gr` is 7 gr.
+        That rests on line 15, which a discrepancy puts in doubt.
+      Line 15, page B: `? zł` is left open, because of the discrepancy on line 19.
+
+    1 discrepancy. 1 of 4 unreadable figures filled.
+
+    """
+  expect_result(samples.polish + pages, CommandResult { exit_code: 1, stdout })
+}
