@@ -1,5 +1,4 @@
-import ./ledger
-import ./report
+import ./reports
 import ./samples
 
 // Złoty, grosze and denars.
@@ -124,7 +123,7 @@ test "a wrong base is noted wherever the columns are first carried, and in which
   }
 
   text.add(if place is :total { "total " } else { "page 2 in {header(coins)}\nbrought " })
-  found = report.write(ledger.parse(text + named(coins, written)), effort: 1)
+  found = reports.on(text + named(coins, written))
   expect found.is_sound == (denars(written) == denars(sums))
   expect found.is_sound or found.text.contains("{base} {wrong.text} to the ")
 }
@@ -147,17 +146,14 @@ test "a copy is put down to a base just if the total left something to carry in 
   })
 
   written = carried(sums, coins, wrong, base)
-  found = report.write(
-    ledger.parse(
-      samples.polish + """
-        page 1 in {header(from)}
-        1765-01-01 {named(from, sums)}
-        total {named(from, sums)}
-        page 2 in {header(coins)}
-        {each("brought", "less page 1 =")} {named(coins, written)}
-        """
-    ),
-    effort: 1,
+  found = reports.on(
+    samples.polish + """
+      page 1 in {header(from)}
+      1765-01-01 {named(from, sums)}
+      total {named(from, sums)}
+      page 2 in {header(coins)}
+      {each("brought", "less page 1 =")} {named(coins, written)}
+      """
   )
   expect found.is_sound == (denars(written) == denars(sums))
   if carried(sums, coins, wrong, wrong.base) == sums {
@@ -199,7 +195,7 @@ test "the ducat's rate at another date is a likely base, however it's quoted" (
     {if is_used_first { "1767-01-01" } else { "1765-01-01" }} 0:{used + 7}
     total 2:7
     """
-  found = report.write(ledger.parse(text), effort: 1)
+  found = reports.on(text)
   expect found.is_sound == (used == right)
   base = if used % 2 == 0 { "{used / 2}" } else { "{used / 2} 1/2" }
   expect found.is_sound or found.text.contains("Carrying {base} gr to the duk")

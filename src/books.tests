@@ -1,7 +1,7 @@
 // Audits whole books that a model clerk wrote. The model works in plain Ints, from the spec's
 // words, and shares nothing with the program.
 import ./ledger
-import ./report
+import ./reports { fillings, items }
 import ./samples
 
 type Count = Int where 0 <= it <= 40
@@ -202,8 +202,6 @@ fn transcribe(leaves: Leaves, rows: [Row]) -> (Text, List<Int>) {
   (text, lines)
 }
 
-fn audited(text: Str) -> report.Report { report.write(ledger.parse(text), effort: 1) }
-
 // Returns what the figures before a row make, starting from the last balance as it's written.
 fn made_before(leaves: Leaves, rows: [Row], end: Int) -> Int {
   var sum = 0
@@ -231,7 +229,7 @@ test "one slip is reported once, where it began, whether or not it's carried on"
   choice: u8,
   fault: Fault,
 ) {
-  expect audited(transcribe(leaves, keep_book(leaves)).0).is_sound
+  expect reports.on(transcribe(leaves, keep_book(leaves)).0).is_sound
 
   balance_count = keep_book(leaves).count(row => row.is_balance())
   if balance_count == 0 { return }
@@ -239,16 +237,10 @@ test "one slip is reported once, where it began, whether or not it's carried on"
   (text, lines) = transcribe(leaves, rows)
   var at = 0
   while adds_up(leaves, rows[..at + 1]) { at += 1 }
-  found = audited(text)
+  found = reports.on(text)
   expect not found.is_sound and found.text.ends_with("\n1 discrepancy.\n")
   expect found.text.contains("Discrepancies\n  Line {lines[at]}, page {rows[at].page}: ")
   expect found.text.contains(if fault.slip > 0 { " too high." } else { " too low." })
-}
-
-// Returns the lines of a section of the report, without those that are indented below them.
-fn items(text: Str, title: Str) -> List<Text> {
-  section = (text.cut_text("\n{title}\n").1 else "").cut_text("\n\n").0
-  section.lines().filter(line => not line.starts_with("   ")).map(line => Text(line.trim()))
 }
 
 fn spell(cells: [Cell]) -> Text { cells.map(cell => "{cell.figure()} {cell.name}").join(" ") }
@@ -313,7 +305,7 @@ test "each of several slips is reported once, and the closing balance is correct
   faults: [Fault?; 7],
 ) {
   rows = keep_book(leaves, distinct_faults(leaves, faults))
-  found = audited(transcribe(leaves, rows).0)
+  found = reports.on(transcribe(leaves, rows).0)
   expect items(found.text, "Discrepancies") == headings(leaves, rows)
   expect items(found.text, "Corrected balances") == corrections(leaves, rows)
 }
@@ -369,7 +361,7 @@ test "a total that's carried at a wrong base is reported with that base" (
   last = rows.size - 1
   sums = column_sums(rows[..last].filter(row => row.page == page), style, rows[last].is_late)
   rows[last].cells = carry_at(sums, column, base)
-  found = audited(transcribe(leaves, rows).0)
+  found = reports.on(transcribe(leaves, rows).0)
   expect found.is_sound == adds_up(leaves, rows)
   if found.is_sound { return }
   expect items(found.text, "Discrepancies").size == 1
@@ -449,15 +441,6 @@ fn stain(leaves: Leaves, edit rows: List<Row>, blots: [Blot]) -> List<(Int, Int)
   places.sorted()
 }
 
-// Returns what the report says of each unreadable figure: its value, or none if it's left open.
-fn fillings(text: Str) -> List<Text?> {
-  section = text.cut_text("Unreadable figures\n").1 else ""
-  section.lines().filter(line => line.starts_with("  Line ")).map(line => {
-    said = try line.cut_text("` is ").1
-    if said.starts_with("left open") { none } else { some(Text(said.cut_last(' ').0)) }
-  })
-}
-
 test "a sound book stays sound however it's stained, and is filled only with what was there" (
   leaves: Leaves,
   blots: List<Blot>,
@@ -465,7 +448,7 @@ test "a sound book stays sound however it's stained, and is filled only with wha
   set_time_limit(120s)
   var rows = keep_book(leaves)
   places = stain(leaves, edit rows, blots)
-  found = audited(transcribe(leaves, rows).0)
+  found = reports.on(transcribe(leaves, rows).0)
   filled = fillings(found.text)
   expect found.is_sound and filled.size == places.size
   for at, (row, cell) in places {
@@ -481,7 +464,7 @@ test "a slip is never reported twice, however the book is stained" (
 ) {
   var rows = keep_book(leaves, one_fault(faulty % 4, fault))
   _ = stain(leaves, edit rows, blots)
-  expect items(audited(transcribe(leaves, rows).0).text, "Discrepancies").size <= 1
+  expect items(reports.on(transcribe(leaves, rows).0).text, "Discrepancies").size <= 1
 }
 
 test "blots on later pages change neither a slip nor the corrected balance" (
@@ -501,7 +484,7 @@ test "blots on later pages change neither a slip nor the corrected balance" (
     row: u8(start + blot.row % (clean.size - start)),
   }))
 
-  found = audited(transcribe(leaves, rows).0)
+  found = reports.on(transcribe(leaves, rows).0)
   corrected = items(found.text, "Corrected balances")
   expect items(found.text, "Discrepancies") == headings(leaves, clean)
   if not (corrected.is_empty() and fillings(found.text).has(none)) {
@@ -581,15 +564,9 @@ fn expect_first_misfit(leaves: Leaves, take rows: List<Row>, places: [(Int, Int)
   expect readings(leaves, edit rows, places, at + 1).is_empty()
 }
 
-// Returns the two values that are said to fit an open figure.
-fn rivals(item: Str) -> (Text, Text) {
-  (one, another) = (item.cut_text("as both ").1 else "").trim_suffix(" fit.").cut_text(" and ")
-  (one, another else "")
-}
-
 fn compare_with_every_reading(leaves: Leaves, edit rows: List<Row>, blots: [Blot]) {
   places = stain(leaves, edit rows, blots)
-  found = audited(transcribe(leaves, rows).0)
+  found = reports.on(transcribe(leaves, rows).0)
   fitting = readings(leaves, edit rows, places, rows.size)
   expect found.is_sound == not fitting.is_empty()
   if fitting.is_empty() {
@@ -603,7 +580,8 @@ fn compare_with_every_reading(leaves: Leaves, edit rows: List<Row>, blots: [Blot
     is_in_a_sum = rows[places[at].0..].any(row => row.is_balance())
     expect filled[at] == if is_unique and is_in_a_sum { some(value) } else { none }
     if is_in_a_sum and not is_unique {
-      (one, another) = rivals(items(found.text, "Unreadable figures")[at])
+      (one, another) =
+        reports.rivals(reports.said_of_figures(found.text)[at]) else panic("two values are given")
       expect one != another
         and fitting.any(reading => reading[at] == one)
         and fitting.any(reading => reading[at] == another)
@@ -683,7 +661,7 @@ test "two blots are filled when both have to be the most that the account can ma
     hidden.push(row.cells[1].figure())
   }
 
-  found = audited(transcribe(leaves, rows).0)
+  found = reports.on(transcribe(leaves, rows).0)
   expect found.is_sound and fillings(found.text) == hidden
 }
 
@@ -698,7 +676,7 @@ test "a stray word on any line stops the audit there" (
   var lines = text.lines().map(line => line.words().map(one => Text(one)))
   edit words = lines[number - 1]
   words.insert(place % (words.size + 1), ["rye", "7,5", "1766-02", "talar", "="][word % 5])
-  expect audited(lines.map(line => line.join(" ")).join("\n")) fails ledger.BadLine {
+  expect reports.on(lines.map(line => line.join(" ")).join("\n")) fails ledger.BadLine {
     number: found,
     ..,
   } and found == number
@@ -729,12 +707,12 @@ test "however a line ends, the next is either audited or refused" (
   (before, after) =
     (lines[..number - 1].map(line => line + "\n").join(""), lines[number..].join("\n"))
   if lines[number - 1].is_empty() { return }
-  found = audited(before + odd_line + line_breaks[ending % line_breaks.size] + after) catch e {
+  found = reports.on(before + odd_line + line_breaks[ending % line_breaks.size] + after) catch e {
     expect e.number == number and line_breaks[ending % line_breaks.size] is not "\n" | "\r\n"
     return
   }
 
-  expect found == audited(text)
+  expect found == reports.on(text)
 }
 
 // This once ran out of steps, since the ducats that had to be odd were guessed last.
@@ -778,6 +756,6 @@ const endless_denars = """
   """
 
 test "a badly stained book is still checked" {
-  found = audited(samples.polish + each(odd_ducats, endless_denars))
+  found = reports.on(samples.polish + each(odd_ducats, endless_denars))
   expect found.is_sound and not found.text.contains("too many")
 }

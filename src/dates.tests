@@ -1,7 +1,6 @@
 // Audits books whose dates lack their days or months, and compares them with the same books dated
 // in full. The model compares dates as text, and shares nothing with the program.
-import ./ledger
-import ./report
+import ./reports
 
 // Days at the edges of months and years, where a rate is likeliest to be missed.
 const days: List<Text> = [
@@ -71,7 +70,7 @@ fn Coin.grosze(self, changes: [Change], day: Str) -> Int {
 type Count = Int where 0 <= it <= 3
 
 fn audited(text: Str) -> Text {
-  report.write(ledger.parse(text), effort: 1).text catch e { "refused on line {e.number}" }
+  reports.on(text).text catch e { "refused on line {e.number}" }
 }
 
 test "an entry is refused just when its worth depends on the day" (

@@ -1,8 +1,8 @@
 // Audits one sum of figures that have lost any of their digits, under any base, and compares the
 // report with their readings. It counts in half grosze, and shares nothing with the
 // program.
-import ./ledger
 import ./report
+import ./reports { said_of_figures }
 
 type Digit = Int where 0 <= it <= 9
 type Digits = List<Digit> where 2 <= it.size <= 5
@@ -88,24 +88,19 @@ table Role | lines: Str                | sign: Int {
 
 fn audited(base: Base, lines: Str) -> report.Report {
   text = "unit duk\nunit gr\nrate 1 duk = {spell(base.halves())} gr\npage 1 in duk gr\n{lines}"
-  report.write(ledger.parse(text), effort: 1)
-}
-
-fn said_of_figures(found: report.Report) -> List<Str> {
-  (found.text.cut_text("Unreadable figures\n").1 else "").lines()
+  reports.on(text)
 }
 
 // Checks what the report says of a figure, given each value that it has in a fitting reading.
-fn expect_said(item: Str, fitting: [Int]) {
-  said = item.cut_text("` is ").1 else panic("it's about a figure")
+fn expect_said(said: Str, fitting: [Int]) {
   if fitting is [only] {
     expect said == "{spell(only)} gr."
     return
   }
 
-  (one, another) = said.trim_prefix("left open, as both ").trim_suffix(" fit.").cut_text(" and ")
+  (one, another) = reports.rivals(said) else panic("two values are given")
   values = fitting.map(value => spell(value))
-  expect another is some(other) and one != other and values.has(one) and values.has(other)
+  expect one != another and values.has(one) and values.has(another)
 }
 
 test "a value fits just if the whole figure is below its base, whichever digits are lost" (
@@ -126,9 +121,9 @@ test "a value fits just if the whole figure is below its base, whichever digits 
   expect found.is_sound == not fitting.is_empty()
   if fitting.is_empty() { return }
 
-  items = said_of_figures(found)
-  expect_said(items[0], fitting)
-  expect_said(items[1], fitting.map(value => role.sign * (sum - value)))
+  said = said_of_figures(found.text)
+  expect_said(said[0], fitting)
+  expect_said(said[1], fitting.map(value => role.sign * (sum - value)))
 }
 
 type Stains = List<Stain> where 1 <= it.size <= 24
@@ -142,7 +137,7 @@ test "figures are filled if their total needs each at its highest, and can't mak
   highest = stains.map(stain => stain.readings(base).max() else panic("it has a reading"))
   entries = stains.map(stain => "0:{stain.text(base)}\n").join("")
   found = audited(base, "{entries}total {spell(highest.sum())} gr")
-  for at, value in highest { expect_said(said_of_figures(found)[at], [value]) }
+  for at, value in highest { expect_said(said_of_figures(found.text)[at], [value]) }
   expect not audited(base, "{entries}total {spell(highest.sum() + 2 * (1 + excess))} gr").is_sound
 }
 

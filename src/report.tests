@@ -1,7 +1,8 @@
+import ./reports
 import ./samples
 
 // Returns the report on some pages, which begin on line 10.
-fn audited(pages: Str) -> Text { write(ledger.parse(samples.polish + pages), effort: 1).text }
+fn audited(pages: Str) -> Text { reports.on(samples.polish + pages).text }
 
 test "an error that's carried through later pages and coinages is reported once" {
   pages = """
@@ -193,7 +194,7 @@ fn across_a_fall(coins: Str, entry: Str, total: Str, brought: Str) -> Text {
   )
   if text.contains("2 discrepancies") { return "two errors" }
   if text.contains("only this figure is wrong") { return "stray" }
-  (text.cut_text("without the errors is ").1 else text).cut('.').0
+  reports.corrected_balance(text) else text
 }
 
 test across_a_fall {

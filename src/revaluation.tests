@@ -1,7 +1,7 @@
 // Audits a sum that's brought to a new page after its coins have changed in worth. As in
 // books.tests, the model works in plain Ints.
-import ./ledger
 import ./report
+import ./reports { corrected_balance }
 
 type Base = Int where 2 <= it <= 30
 type Grosze = Int where 1 <= it <= 3000
@@ -60,7 +60,7 @@ fn Turn.audited(self, entry: Int, lines: Str) -> report.Report {
     1765-01-01 {@sign()}{entry} gr
     {lines}
     """
-  report.write(ledger.parse(text), effort: 1)
+  reports.on(text)
 }
 
 fn Turn.sign(self) -> Str {
@@ -127,10 +127,6 @@ fn Scrawl.habit_shown(self, rates: Rates) -> Habit {
   if is_shown { @habit } else { :full }
 }
 
-fn corrected_balance(found: report.Report) -> Text? {
-  (try found.text.cut_text("without the errors is ").1).cut('.').0
-}
-
 // Returns the correction for a second page that brings one amount, where it should have another.
 fn Turn.correction(self, brought: Figures, right: Figures) -> Text? {
   if @after.worth(brought) == @after.worth(right) { return none }
@@ -147,7 +143,7 @@ test "whatever a wrong total's figures are, the corrected balance is what the ri
   right = turn.before.set_out(sum, scrawl.habit_shown(turn.before))
   found = turn.audited(sum, turn.total(spell(wrong)) + turn.brought(spell(wrong)))
   expect found.text.ends_with("\n1 discrepancy.\n")
-  expect corrected_balance(found) == turn.correction(wrong, right)
+  expect corrected_balance(found.text) == turn.correction(wrong, right)
 }
 
 // One figure of a total is transcribed as `count`.
@@ -201,5 +197,5 @@ test "a misread total changes no correction for an earlier error" (
 
   // It may be withheld, as two ways to mend the total can bring the same sum in other coins.
   right = turn.before.set_out(sum, scrawl.habit_shown(turn.before))
-  if corrected_balance(found) is some(given) { expect given == turn.correction(wrong, right) }
+  if corrected_balance(found.text) is some(given) { expect given == turn.correction(wrong, right) }
 }

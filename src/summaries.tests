@@ -1,8 +1,9 @@
 // Audits books of summaries that a model clerk wrote. As in books.tests, the model works in plain
-// Ints, from the ticket's words, and shares nothing with the program.
+// Ints, from the rules in README.md and NOTES.md, and shares nothing with the program.
 import ./audit { Allowance }
 import ./ledger
 import ./report
+import ./reports { fillings, section }
 import ./samples
 
 table Style | header: Str {
@@ -231,12 +232,6 @@ fn audited(sheets: Sheets, rows: [Row], allowance: Allowance = Allowance(1)) -> 
   report.write_within(ledger.parse(text), allowance)
 }
 
-fn section(found: report.Report, title: Str) -> List<Text> {
-  (found.text.cut_text("\n{title}\n").1 else "").cut_text("\n\n").0
-    .lines()
-    .map(line => Text(line.trim()))
-}
-
 data Fault { row: u8, is_low: Bool, is_stray: Bool }
 type Faults = List<Fault> where it.size <= 6
 
@@ -300,7 +295,7 @@ test "each slip is reported once where it began, and counts once in the correcte
   plant(edit rows, faults)
   closings = keep_book(sheets, edit rows)
   found = audited(sheets, rows)
-  expect section(found, "Discrepancies")
+  expect section(found.text, "Discrepancies")
       .filter(line => not (line.starts_with("It's") or line.contains("explain")))
     == slips_reported(sheets, rows)
 
@@ -313,7 +308,7 @@ test "each slip is reported once where it began, and counts once in the correcte
     corrections.push("Page {page} closes at {written}, which without the errors is {corrected}.")
   }
 
-  expect section(found, "Corrected balances") == corrections
+  expect section(found.text, "Corrected balances") == corrections
 }
 
 // It hides a figure's whole number, or else just its last digit.
@@ -334,14 +329,6 @@ fn stain(edit rows: List<Row>, blots: [Blot]) -> List<(Size, Size)> {
   places.sorted()
 }
 
-// Returns what the report says of each unreadable figure: its value, or none if it's left open.
-fn fillings(found: report.Report) -> List<Text?> {
-  section(found, "Unreadable figures").filter(line => line.starts_with("Line ")).map(line => {
-    said = try line.cut_text("` is ").1
-    if said.starts_with("left open") { none } else { some(Text(said.cut_last(' ').0)) }
-  })
-}
-
 test "a sound summary stays sound however it's stained, and is filled only with what was there" (
   sheets: Sheets,
   blots: [Blot; 12],
@@ -351,7 +338,7 @@ test "a sound summary stays sound however it's stained, and is filled only with 
   _ = keep_book(sheets, edit rows)
   places = stain(edit rows, blots)
   found = audited(sheets, rows)
-  filled = fillings(found)
+  filled = fillings(found.text)
   expect found.is_sound and filled.size == places.size
   for at, (row, cell) in places {
     expect filled[at] is none or filled[at] == as_written(rows[row]).cells[cell].figure()
@@ -368,7 +355,8 @@ test "a slip is never reported twice, however many stained summaries it passes t
   plant(edit rows, [fault])
   _ = keep_book(sheets, edit rows)
   _ = stain(edit rows, blots)
-  expect section(audited(sheets, rows), "Discrepancies").count(line => line.contains(", page "))
+  expect section(audited(sheets, rows).text, "Discrepancies")
+      .count(line => line.contains(", page "))
     <= 1
 }
 
@@ -415,7 +403,7 @@ test "with a few digits lost, a summary's audit agrees with trying every reading
   found = audited(sheets, rows)
   fitting = readings(edit rows, places, adds_up)
   expect found.is_sound == not fitting.is_empty()
-  filled = fillings(found)
+  filled = fillings(found.text)
   for at, value in fitting.first() else return {
     row = places[at].0
     is_in_a_sum = rows[row].is_balance() or next_balance(rows, row) is not none
@@ -457,7 +445,7 @@ fn damage(
 // Returns the rows that have a discrepancy, and whether each is called the only wrong figure.
 fn accused(rows: [Row], found: report.Report) -> List<(Size, Bool)> {
   var named = List<(Size, Bool)>()
-  for line in section(found, "Discrepancies") {
+  for line in section(found.text, "Discrepancies") {
     for at in 0..rows.size {
       if line.starts_with("Line {line_of(rows, at)},") { named.push((at, false)) }
     }
