@@ -599,7 +599,7 @@ test "with a few digits lost, the audit agrees with trying every reading" (
   compare_with_every_reading(leaves, edit rows, blots.map(blot => Blot { ..blot, is_whole: false }))
 }
 
-test "so it does when they're all in one figure" (
+test "with a few digits of one figure lost, the audit agrees with trying every reading" (
   leaves: Leaves,
   blot: Blot,
   digits: [u8; 3],
@@ -614,7 +614,7 @@ test "so it does when they're all in one figure" (
   }))
 }
 
-test "so it does with a digit lost, and the whole of a figure that has a base" (
+test "with a digit and a whole figure lost, the audit agrees with trying every reading" (
   leaves: Leaves,
   digit: Blot,
   choice: u8,

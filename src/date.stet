@@ -73,7 +73,7 @@ test "a real date reads back as it was written" {
   expect parse(text) is some(date) and "{date}" == text
 }
 
-test "anything else is refused" {
+test "what isn't a real date in full is refused" {
   text =
     each("1766", "1766-2-10", "1766-13-01", "1766-04-31", "1701-02-29", "1766-02-00", "17?6-02-10")
   expect parse(text) is none
@@ -93,7 +93,7 @@ test days_of {
   "0966-??-??" => "0966-??-?? is 0966-01-01 to 0966-12-31"
 }
 
-test "no other incomplete date is a period" {
+test "a period may lack only its day, or its month and day" {
   text = each(
     "1766-03",
     "1766-??",

@@ -40,7 +40,7 @@ test "an unknown is settled just when every solution agrees on it" (system: Syst
   compare(system, 100_000, is_enough: true)
 }
 
-test "so it is when each sum shares an unknown only with the next" (
+test "in a chain of sums, an unknown is settled just when every solution agrees on it" (
   factors: [Factor; 6],
   planted: [Value; 4],
 ) {

@@ -128,7 +128,7 @@ test "a value fits just if the whole figure is below its base, whichever digits 
 
 type Stains = List<Stain> where 1 <= it.size <= 24
 
-// With many such figures in a sum, the search also reasons about each as a whole.
+// With many blotted figures in a sum, the search also reasons about each as a whole.
 test "figures are filled if their total needs each at its highest, and can't make any more" (
   base: Base,
   stains: Stains,
@@ -141,7 +141,7 @@ test "figures are filled if their total needs each at its highest, and can't mak
   expect not audited(base, "{entries}total {spell(highest.sum() + 2 * (1 + excess))} gr").is_sound
 }
 
-test "a sum of many such figures, with any of their values, gets no discrepancy" (
+test "a sum of many figures that have lost digits gets no discrepancy, whatever they hide" (
   base: Base,
   stains: [Stain; 14],
 ) {

@@ -69,7 +69,11 @@ pub fn gcd(a: Integer, b: Integer) -> Integer {
   by_euclid(a, b)
 }
 
-test "both agree with the library's" (a: Integer, b: Integer, common: Integer) {
+test "`gcd` and `by_euclid` agree with the library's gcd" (
+  a: Integer,
+  b: Integer,
+  common: Integer,
+) {
   (first, second) = (a.mul(common), b.mul(common))
   expected = first.magnitude.gcd(second.magnitude).to_integer()
   expect gcd(first, second) == expected and by_euclid(first, second) == expected

@@ -46,7 +46,7 @@ test "a date may lack its day or its month too, and the lines below take it" {
     """
 }
 
-test "any other incomplete date is refused, and so is any in a rate" {
+test "a line's date may lack only its day or its month and day, and a rate's date nothing" {
   word = each("1766-03", "1766-??-10", "1766-03-1?", "176?-??-??", "????-??-??", "1766-13-??")
   expect outline("page 1 in zł\n{word} 3") == "6: `{word}` isn't a date such as 1766-02-10"
 
@@ -200,7 +200,7 @@ test "a page that's given columns gets them, or is refused if its `in` is forgot
   expect second_page("{spell(name)} {spell(columns)}{spell_remark(remark)}") == lacks_in
 }
 
-test "so it is wherever a `#` or a `|` comes before them" (
+test "a page is refused wherever a `#` or a `|` comes before its columns" (
   name: Words,
   before: Remark,
   columns: Part,

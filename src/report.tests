@@ -85,7 +85,7 @@ test "carrying at a rate that's out of date is a wrong base" {
     == ["Carrying 18 zł to the duk (not 16 3/4) would explain it."]
 }
 
-test "so it is however the ledger gives that rate" {
+test "a rate from the ledger is a likely base, in whichever coins it's given" {
   expect explanations("page 1 in duk gr\n1767-01-01 0:300\n0:300\ntotal 1:60")
     == ["Carrying 540 gr to the duk (not 502 1/2) would explain it."]
   expect explanations("page 1 in duk gr\n1765-01-01 0:300\n0:300\ntotal 1:97½")
@@ -164,7 +164,7 @@ test "an error in a ducat column follows the ducat through a change of rate" {
 
 const extra_ducat = "page 1 in duk zł\n1765-01-01 2:1\ntotal 3:1\npage 2\nbrought 3:1\n"
 
-test "so it does through a total that's filled, and isn't guessed through one that's open" {
+test "an error in ducats is revalued through a filled total, but not through an open one" {
   expect audited(extra_ducat + "total 3:?\npage 3\n1767-01-01 brought 3:1")
     .contains("without the errors is 2 duk 1 zł.")
   expect not audited(extra_ducat + "0:?\ntotal 3:?\npage 3\n1767-01-01 brought\n0:?\ntotal 3:9")
@@ -639,7 +639,7 @@ test "nothing rests on whether a sum that isn't checked goes on from the right o
     """
 }
 
-test "nor is an error said to be carried on, if on one answer a later one would cancel it" {
+test "an error isn't said to be carried on if an unchecked sum decides whether it's canceled" {
   pages = "page 1 in zł gr\n99:0\ntotal 100:0\n"
     + misread_brought
     + "page 3\nbrought 169:0\npage 4\nbrought"

@@ -204,7 +204,7 @@ test "a line that converts no ducat may be of the month in which the ducat falls
     .starts_with("1 duk 2 zł, 20 zł 0 gr [")
 }
 
-test "but not one that converts a ducat, or takes a total that has one" {
+test "in the month of the ducat's fall, a line can't convert one or take a total that has one" {
   expect outline("page 1 in zł gr\n1766-02-?? ? duk") == in_doubt(11, "gr")
 
   taking = each("brought", "brought 20:0", "plus page 1", "less page 1 = 20:0")
@@ -213,7 +213,7 @@ test "but not one that converts a ducat, or takes a total that has one" {
   ) == in_doubt(14, "gr")
 }
 
-test "nor one whose sum would be set out in ducats" {
+test "in the month of the ducat's fall, a line's sum can't be set out in ducats" {
   line = each("20 zł", "total 20 zł\n1767-01-01 1 zł")
   expect outline("page 1 in duk zł\n1766-02-?? {line}") == in_doubt(11, "zł")
 }

@@ -22,7 +22,7 @@ test "a figure with two runs of ? isn't filled above its base" with scenarios {
   expect_result(samples.steady + pages, CommandResult { exit_code: 1, stdout })
 }
 
-test "nor does a value above its base keep it open" with scenarios {
+test "a value above its base doesn't keep a figure with two runs of ? open" with scenarios {
   pages = "page 1 in duk gr\n0:?0?\n0:0?\ntotal 1:8½\n"
   stdout = """
     Page      Adds up to  Written total  Result
@@ -38,7 +38,7 @@ test "nor does a value above its base keep it open" with scenarios {
   expect_result(samples.steady + pages, CommandResult { stdout })
 }
 
-test "its last digit is only held down where its first is at its highest" with scenarios {
+test "a figure's last digit is only held down where its first is at its highest" with scenarios {
   pages = "page 1 in duk gr\n0:300\n0:202\ntotal 0:?0?\npage 2\n0:300\n0:109\ntotal 0:?0?\n"
   stdout = """
     Page    Adds up to  Written total  Result
@@ -55,7 +55,7 @@ test "its last digit is only held down where its first is at its highest" with s
   expect_result(samples.steady + pages, CommandResult { stdout })
 }
 
-test "it isn't held down if its lowest reading is already above its base" with scenarios {
+test "a figure isn't held down if its lowest reading is already above its base" with scenarios {
   pages = "page 1 in duk gr\n0:500\n0:500\n0:105\ntotal 0:1?0?\n"
   stdout = """
     Page    Adds up to  Written total  Result

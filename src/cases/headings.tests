@@ -14,7 +14,7 @@ test "a page line that lacks its `in` is refused" with scenarios {
   expect_result(samples.steady + "page 1 in zł gr\n10:0\ntotal 10:0\n" + second, expected)
 }
 
-test "so is a page whose name ends in a coin that's declared further down" with scenarios {
+test "a page whose name ends in a coin that's declared further down is refused" with scenarios {
   pages =
     "page 1 in zł gr\n10:0\npage 2 zł den\n1:10\n1:?\ntotal 3:5\nunit den\nrate 18 den = 1 gr\n"
   expect_result(
@@ -67,7 +67,7 @@ test "a page whose columns come after a `#` or a `|` is refused" with scenarios 
   )
 }
 
-test "so is a line whose copy does" with scenarios {
+test "a line whose copy comes after a `#` is refused" with scenarios {
   pages = """
     page Cover in zł gr
     1:0

@@ -79,7 +79,7 @@ test "a wrong sum brought isn't the right sum for a reading that an earlier sum 
   expect_result(samples.steady + pages, CommandResult { exit_code: 1, stdout })
 }
 
-test "nor is a blotted one that its own page rules out" with scenarios {
+test "a blotted sum brought isn't the right sum if its own page rules that out" with scenarios {
   pages = "page 1 in zł gr\n11:0\ntotal 11:5\npage 2\nbrought 1?:0\n1:0\ntotal 20:0\n"
   stdout = """
     Page  Adds up to  Written total  Result
