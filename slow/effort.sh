@@ -2,35 +2,8 @@
 # Tests that --effort 100 settles the last book of test/effort.sh. That can take over a minute, so
 # the gate doesn't run it. Run it in an empty folder, with the built program's path in PROGRAM.
 set -eu
+. "$(dirname "$0")/../test/helpers.sh"
 
-cat > book <<'BOOK'
-unit duk
-unit zł
-unit gr
-rate 1 zł = 30 gr
-rate 1 duk = 16 3/4 zł
-page 1 in duk zł gr
-100:0:0
-total 100:0:0
-page 2
-brought 700:0:0
-58:0?:0?
-40:0?:2
-?9:8:9
-58:1:8
-0?:0?:?7
-3?:0?:19
-54:0?:13
-50:0?:1?
-3?:1?:2
-12:1?:?1
-total 491:12:12½
-page 3
-brought 491:12:12½
-total 491:12:12½
-BOOK
-code=0
-"$PROGRAM" book --effort 100 > out || code=$?
-[ "$code" = 1 ]
-grep -qF 'Line 21 goes on from the right sum, so only this figure is wrong.' out
-grep -qxF '1 discrepancy. 0 of 16 unreadable figures filled.' out
+cp "$(dirname "$0")/../test/stained.txt" book
+expect_audit 1 '1 discrepancy. 0 of 16 unreadable figures filled.' --effort 100
+expect_lines 1 'Line 21 goes on from the right sum, so only this figure is wrong.'

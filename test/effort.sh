@@ -1,6 +1,7 @@
 #!/bin/sh
 # Tests that the built program, $PROGRAM, says so when a search is too long, and that --effort helps.
 set -eu
+. "$(dirname "$0")/helpers.sh"
 
 # A count of each of 14 unrelated coins is lost, which makes a subset-sum puzzle.
 awk 'BEGIN {
@@ -12,10 +13,7 @@ awk 'BEGIN {
   for (n = 1; n <= 14; n++) print "0? c" n
   print "total 91234567890123456789"
 }' > book
-code=0
-"$PROGRAM" book > out || code=$?
-[ "$code" = 1 ]
-grep -qxF 'No discrepancies. 1 sum not checked. 0 of 14 unreadable figures filled.' out
+expect_audit 1 'No discrepancies. 1 sum not checked. 0 of 14 unreadable figures filled.'
 
 # None of these figures can be settled, but it takes a while to show that of each.
 awk 'BEGIN {
@@ -26,35 +24,11 @@ awk 'BEGIN {
 "$PROGRAM" book > out
 grep -q 'too many readings' out
 "$PROGRAM" book --effort 100 > out
-[ "$(grep -c 'is left open, as both' out)" = 200 ]
+expect_lines 200 'is left open, as both'
 
 # Only the 700 is wrong, but it takes a long search to show that the total goes on from 100.
-cat > book <<'BOOK'
-unit duk
-unit zł
-unit gr
-rate 1 zł = 30 gr
-rate 1 duk = 16 3/4 zł
-page 1 in duk zł gr
-100:0:0
-total 100:0:0
-page 2
-brought 700:0:0
-58:0?:0?
-40:0?:2
-?9:8:9
-58:1:8
-0?:0?:?7
-3?:0?:19
-54:0?:13
-50:0?:1?
-3?:1?:2
-12:1?:?1
-total 491:12:12½
-page 3
-brought 491:12:12½
-total 491:12:12½
-BOOK
+# slow/effort.sh gives it that long.
+cp "$(dirname "$0")/stained.txt" book
 cat > expected <<'REPORT'
 Discrepancies
   Line 10, page 2: the sum brought forward is 600 duk too high.
@@ -65,8 +39,5 @@ Not checked
 
 Unreadable figures
 REPORT
-code=0
-"$PROGRAM" book > out || code=$?
-[ "$code" = 1 ]
+expect_audit 1 '1 discrepancy. 1 sum not checked. 0 of 16 unreadable figures filled.'
 sed -n '/^Discrepancies/,/^Unreadable/p' out | diff expected -
-grep -qxF '1 discrepancy. 1 sum not checked. 0 of 16 unreadable figures filled.' out

@@ -1,6 +1,7 @@
 #!/bin/sh
 # Runs the built program, $PROGRAM, on books far larger than a real one.
 set -eu
+. "$(dirname "$0")/helpers.sh"
 
 # Writes a book of $1 pages, with $2 entries of 1 zł 17 gr 11 den on each. With $3 = 1, one entry on
 # each page can't be read, and the clerk gains 1 zł on page 7. With $3 = 2, the book's first entry
@@ -24,19 +25,13 @@ write_book() {
     }'
 }
 
-expect_summary() {
-  code=0
-  "$PROGRAM" book > out || code=$?
-  [ "$code: $(tail -n 1 out)" = "$1" ] || { echo "expected '$1', but got $code: $(tail -n 1 out)"; exit 1; }
-}
-
 write_book 5000 40 1 > book
-expect_summary '1: 1 discrepancy. 14,997 of 14,997 unreadable figures filled.'
+expect_audit 1 '1 discrepancy. 14,997 of 14,997 unreadable figures filled.'
 grep -q 'page 7: the total is 1 zł too high' out
 [ "$(grep -c -e '` is 1 zł' -e '` is 17 gr' -e '` is 11 den' out)" = 14997 ]
 
 write_book 2000 5 2 > book
-expect_summary '0: No discrepancies. 11,997 of 11,997 unreadable figures filled.'
+expect_audit 0 'No discrepancies. 11,997 of 11,997 unreadable figures filled.'
 grep -qF 'Line 7, page 1: `? gr` is 17 gr.' out
 
 # Two blots on each page hide half grosze, which only the ducat on the last page can make.
@@ -50,8 +45,8 @@ awk 'BEGIN {
   }
   print "1 duk"
 }' > book
-expect_summary '0: No discrepancies. 10,000 of 10,000 unreadable figures filled.'
-[ "$(grep -cF '`? gr` is 29 1/2 gr.' out)" = 10000 ]
+expect_audit 0 'No discrepancies. 10,000 of 10,000 unreadable figures filled.'
+expect_lines 10000 '`? gr` is 29 1/2 gr.'
 
 # Each page has 40 figures that its total leaves no choice but to be as high as they may be.
 awk 'BEGIN {
@@ -62,8 +57,8 @@ awk 'BEGIN {
     print "total " (40 * 502 + (page == 7)) " gr"
   }
 }' > book
-expect_summary '1: 1 discrepancy. 7,960 of 8,000 unreadable figures filled.'
-[ "$(grep -cF '`?0? gr` is 502 gr.' out)" = 7960 ]
+expect_audit 1 '1 discrepancy. 7,960 of 8,000 unreadable figures filled.'
+expect_lines 7960 '`?0? gr` is 502 gr.'
 
 # The ducat is quoted afresh each month, and the lines go back and forth between years, months and
 # days. Only an entry that has its month has a ducat.
@@ -83,4 +78,4 @@ awk 'BEGIN {
     print "total " sum ":0"
   }
 }' > book
-expect_summary '0: No discrepancies.'
+expect_audit 0 'No discrepancies.'

@@ -1,16 +1,16 @@
 #!/bin/sh
 # Runs the built program, $PROGRAM, on books of 5,000 pages with stray totals that blots tie together.
 set -eu
+. "$(dirname "$0")/helpers.sh"
+time_limit=20
 
 coins='unit zł\nunit gr\nrate 1 zł = 30 gr'
 
-# Also checks that $2 figures are called the only wrong ones, and that the search never gave up.
-expect_report() {
-  code=0
-  timeout 20 "$PROGRAM" book > out || code=$?
-  [ "$code: $(tail -n 1 out | cut -d . -f 1)" = "1: $1" ] || { echo "expected '$1', but got $code: $(tail -n 1 out)"; exit 1; }
-  [ "$(grep -c 'only this figure is wrong' out)" = "$2" ] || { echo "expected $2 strays"; exit 1; }
-  if grep -q 'too many readings' out; then echo 'the search gave up'; exit 1; fi
+# Checks that there are $1 discrepancies, and that $2 figures are called the only wrong ones.
+expect_strays() {
+  expect_audit 1 "$1 discrepancies.*"
+  expect_lines "$2" 'only this figure is wrong'
+  expect_search_finished
 }
 
 # Each page makes 11 zł, but its total is 5 gr over, and its copy has lost a digit. The grand total
@@ -26,11 +26,11 @@ write_summary() {
 }
 
 write_summary 0
-expect_report '5,000 discrepancies' 5000
+expect_strays 5,000 5000
 write_summary 8000
-expect_report '6,000 discrepancies' 4000
+expect_strays 6,000 4000
 write_summary 40000
-expect_report '10,000 discrepancies' 0
+expect_strays 10,000 0
 
 # Every tenth total is a stray, and each other balance has lost a digit. From page $1 on, the sums
 # are 1 zł over.
@@ -49,6 +49,6 @@ write_chain() {
 }
 
 write_chain 0
-expect_report '500 discrepancies' 500
+expect_strays 500 500
 write_chain 2502
-expect_report '501 discrepancies' 499
+expect_strays 501 499

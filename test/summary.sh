@@ -1,6 +1,8 @@
 #!/bin/sh
 # Runs the built program, $PROGRAM, on summaries of 5,000 pages.
 set -eu
+. "$(dirname "$0")/helpers.sh"
+time_limit=60
 
 # Each page has 39 entries of 1 zł 17 gr, and one of 2 zł whose $1 grosze can't be read. Its total is
 # written as $2 and copied as $3, where = is the true figure and - is none. Every third page is
@@ -27,30 +29,36 @@ write_book() {
     }' > book
 }
 
-# Also checks that $3 lines of the report have the text $2, and that the search never gave up.
-expect_report() {
-  code=0
-  timeout 60 "$PROGRAM" book > out || code=$?
-  [ "$code: $(tail -n 1 out)" = "$1" ] || { echo "expected '$1', but got $code: $(tail -n 1 out)"; exit 1; }
-  [ "$(grep -cF "$2" out)" = "$3" ] || { echo "expected '$2' on $3 lines"; exit 1; }
-  if grep -q 'too many readings' out; then echo 'the search gave up'; exit 1; fi
-}
-
 # Each blot is filled from its page's total, or from the copy.
 write_book 11 = = 1 7
-expect_report '1: 1 discrepancy. 5,000 of 5,000 unreadable figures filled.' '` is 11 gr.' 5000
+expect_audit 1 '1 discrepancy. 5,000 of 5,000 unreadable figures filled.'
+expect_lines 5000 '` is 11 gr.'
+expect_search_finished
 grep -qF 'page Summa: the total is 7 gr too high.' out
+
 write_book 11 - = 1 0
-expect_report '0: No discrepancies. 5,000 of 5,000 unreadable figures filled.' '` is 11 gr.' 5000
+expect_audit 0 'No discrepancies. 5,000 of 5,000 unreadable figures filled.'
+expect_lines 5000 '` is 11 gr.'
+expect_search_finished
 
 # Only the grand total can fill them, as it leaves them no choice.
 write_book 29 '?:?' '?:?' 0 0
-expect_report '0: No discrepancies. 25,000 of 25,000 unreadable figures filled.' '` is 29 gr.' 5000
+expect_audit 0 'No discrepancies. 25,000 of 25,000 unreadable figures filled.'
+expect_lines 5000 '` is 29 gr.'
+expect_search_finished
+
 write_book 29 '?:?' '?:?' 0 1
-expect_report '1: 1 discrepancy. 0 of 25,000 unreadable figures filled.' 'agrees with no reading' 1
+expect_audit 1 '1 discrepancy. 0 of 25,000 unreadable figures filled.'
+expect_lines 1 'agrees with no reading'
+expect_search_finished
 
 # It leaves them all open.
 write_book 11 - - 1 0
-expect_report '0: No discrepancies. 0 of 5,000 unreadable figures filled.' 'open, as both' 5000
+expect_audit 0 'No discrepancies. 0 of 5,000 unreadable figures filled.'
+expect_lines 5000 'open, as both'
+expect_search_finished
+
 write_book 11 '?:?' '?:?' 1 0
-expect_report '0: No discrepancies. 0 of 25,000 unreadable figures filled.' 'open, as both' 25000
+expect_audit 0 'No discrepancies. 0 of 25,000 unreadable figures filled.'
+expect_lines 25000 'open, as both'
+expect_search_finished
