@@ -6,7 +6,7 @@
 // discrepancy may be put down to an earlier one, whose balance the clerk didn't go on from.
 part strays, proofs/audit
 
-import ./ceiling { are_above }
+import ./ceiling { are_figures_below }
 import ./deduce { Deduction }
 import ./exact
 import ./interval { Interval }
@@ -129,7 +129,7 @@ pub spec fn Solved.is_true_of(self, account: Account) -> Bool {
   opaque
   fitting = @deduction.fitting
   account.holds(@checks, fitting)
-    and are_above(account.ceilings, fitting)
+    and are_figures_below(account.ceilings, fitting)
     and (every unknown, value in fitting {
       account.gaps.get(unknown) is some(gap) and gap.holds(value.value())
     })

@@ -22,7 +22,7 @@ pub fn Ceiling.new(figure: Linear, base: Ratio, room: Unknown) -> Ceiling {
   claim identical(result.figure, figure) and result.base == base and result.room == room
   claim every values: Values {
     if result.sum.at(values) == exact.whole(0) {
-      result.is_above(values) == (value_in(values, room) >= 0)
+      result.is_figure_below(values) == (value_in(values, room) >= 0)
     }
   }
 
@@ -62,19 +62,19 @@ proof fn fills_up(figure: Fraction, least: Fraction, most: Int, left: Int) {
   exact.minus_undoes_plus(least.plus(exact.whole(most - left)), exact.whole(left))
 }
 
-spec fn Ceiling.is_above(self, values: Values) -> Bool {
+spec fn Ceiling.is_figure_below(self, values: Values) -> Bool {
   @figure.at(values).is_below(@base.value())
 }
 
 // Says that each figure that has been given a value is below its base.
-pub spec fn are_above(ceilings: Ceilings, values: Values) -> Bool {
+pub spec fn are_figures_below(ceilings: Ceilings, values: Values) -> Bool {
   every unknown, _ in values {
-    if ceilings.get(unknown) is some(ceiling) { ceiling.is_above(values) }
+    if ceilings.get(unknown) is some(ceiling) { ceiling.is_figure_below(values) }
   }
 }
 
-pub fn all_above(ceilings: Ceilings, values: Values) -> Bool {
-  claim if result { are_above(ceilings, values) }
+pub fn all_figures_below(ceilings: Ceilings, values: Values) -> Bool {
+  claim if result { are_figures_below(ceilings, values) }
 
   values.all((unknown, _) => {
     ceiling = ceilings.get(unknown) else return true

@@ -1,6 +1,6 @@
 // Works out which unknowns of some sums can have only one value.
 import big { Integer }
-import ./ceiling { Ceilings, are_above }
+import ./ceiling { Ceilings, are_figures_below }
 import ./interval { Interval }
 import ./linear { Linear, Unknown, Values, agrees, value_in }
 import ./search { Budget, OutOfSteps, Ranges, fits, is_within, solves }
@@ -56,7 +56,7 @@ pub fn deduce(
 ) -> Deduction? {
   claim if succeeds and result is some(found) {
     solves(found.fitting, sums)
-      and are_above(ceilings, found.fitting)
+      and are_figures_below(ceilings, found.fitting)
       and agrees(found.fitting, found.settled)
       and every unknown, value in found.fitting {
         limits.get(unknown) is some(range) and range.holds(value.value())

@@ -10,8 +10,8 @@ import ./columns { Column, in_brief, in_full }
 import ./ledger { Ledger, Line }
 import ./linear { Unknown, Values }
 import ./ratio { Ratio }
-import ./readings { Reading, Readings }
-import ./sums { Account, Blank, Check }
+import ./recoveries { Recoveries, Recovery }
+import ./sums { Account, Blot, Check }
 import ./trail { Trail }
 
 // `is_sound` says that every check was made, and none failed.
@@ -25,13 +25,13 @@ pub fn write_within(book: Ledger, allowance: Allowance) -> Report {
   own_rates = book.coinage.quoted_rates() + book.coinage.rates_ever(neighboring_coins(accounts))
   for account in accounts {
     findings = audit.run(account, allowance)
-    figures = readings.of(account, findings)
+    figures = recoveries.of(account, findings)
     draft.add(Audited {
       coins: book.coinage,
       own_rates,
       account,
       trail: trail.follow(account, findings, figures.values),
-      readings: figures,
+      recoveries: figures,
       audit: findings,
     })
   }
@@ -73,7 +73,7 @@ type Draft {
   discrepancies: Listing = [],
   corrections: Listing = [],
   unchecked: Listing = [],
-  blanks: Listing = [],
+  blots: Listing = [],
   filled_count: Size = 0,
 }
 
@@ -82,7 +82,7 @@ type Audited {
   own_rates: [Ratio],
   account: read Account,
   audit: Audit,
-  readings: Readings,
+  recoveries: Recoveries,
   trail: Trail,
 }
 
@@ -102,10 +102,10 @@ fn Draft.add(edit self, audited: Audited) {
     @unchecked.push((audited.line_of(at), ["{heading} wasn't checked, as {too_many_readings}"]))
   }
 
-  for at, reading in audited.readings.by_blank {
-    blank = audited.account.blanks[at]
-    @blanks.push((blank.line.number, audited.describe_blank(blank, reading)))
-    if reading is :filled(_, _) { @filled_count += 1 }
+  for at, recovery in audited.recoveries.by_blot {
+    blot = audited.account.blots[at]
+    @blots.push((blot.line.number, audited.describe_blot(blot, recovery)))
+    if recovery is :filled(_, _) { @filled_count += 1 }
   }
 }
 
@@ -120,15 +120,15 @@ fn Draft.text(take self) -> Text {
     summary += " {@unchecked.size.with_noun("sum")} not checked."
   }
 
-  if not @blanks.is_empty() {
-    summary += " {@filled_count.with_commas()} of {@blanks.size.with_noun("unreadable figure")} filled."
+  if not @blots.is_empty() {
+    summary += " {@filled_count.with_commas()} of {@blots.size.with_noun("unreadable figure")} filled."
   }
 
   unicode.format_table(in_order(take @rows), [:left, :right, :right, :left])
     + section("Discrepancies", take @discrepancies)
     + section("Corrected balances", take @corrections)
     + section("Not checked", take @unchecked)
-    + section("Unreadable figures", take @blanks)
+    + section("Unreadable figures", take @blots)
     + "\n{summary}\n"
 }
 
@@ -145,7 +145,7 @@ fn section(title: Str, take items: Listing) -> Text {
 }
 
 fn Audited.page_rows(self) -> List<List<Text>> {
-  (results, closings) = (@page_results(), @account.closings(@readings.values))
+  (results, closings) = (@page_results(), @account.closings(@recoveries.values))
   mended = Set.of(@audit.discrepancies.filter_map(found => found.mended_at()))
   List.filled_by(@account.pages.size, at => {
     page = @account.pages[at]
@@ -154,7 +154,7 @@ fn Audited.page_rows(self) -> List<List<Text>> {
     added = if page.total is some(check) and @audit.unsettled.has(check) {
       none
     } else if page.total is some(check) and not mended.has(check) {
-      @account.checks[check].added.value.given(@readings.values).value()
+      @account.checks[check].added.value.given(@recoveries.values).value()
     } else {
       closings[at]
     }
@@ -173,7 +173,7 @@ fn Audited.page_results(self) -> List<Text> {
     excess = check.excess()
     if excess.value() is not none { continue }
     results[check.page] = "agrees as filled"
-    if excess.given(@readings.values).value() is none { open.push(check.page) }
+    if excess.given(@recoveries.values).value() is none { open.push(check.page) }
   }
 
   for page in open { results[page] = "can agree" }
@@ -191,11 +191,11 @@ fn Audited.page_results(self) -> List<Text> {
   results
 }
 
-fn Audited.describe_blank(self, blank: Blank, reading: Reading) -> Item {
-  about = if blank.line.description.is_empty() { "" } else { " ({blank.line.description})" }
-  start = "{@place(blank.line, blank.page)}{about}: {@figure(blank)}"
-  match reading {
-    :filled(value, doubts) => [Text("{start} is {value} {@coins.name(blank.term.unit)}.")]
+fn Audited.describe_blot(self, blot: Blot, recovery: Recovery) -> Item {
+  about = if blot.line.description.is_empty() { "" } else { " ({blot.line.description})" }
+  start = "{@place(blot.line, blot.page)}{about}: {@figure(blot)}"
+  match recovery {
+    :filled(value, doubts) => [Text("{start} is {value} {@coins.name(blot.term.unit)}.")]
       + doubts.map(
         check => "That rests on line {@line_of(check)}, which a discrepancy puts in doubt."
       )
@@ -210,8 +210,8 @@ fn Audited.describe_blank(self, blank: Blank, reading: Reading) -> Item {
 
 const too_many_readings = "there are too many readings to try. A higher --effort may settle it."
 
-fn Audited.figure(self, blank: Blank) -> Text {
-  "`{blank.term.figure.text} {@coins.name(blank.term.unit)}`"
+fn Audited.figure(self, blot: Blot) -> Text {
+  "`{blot.term.figure.text} {@coins.name(blot.term.unit)}`"
 }
 
 fn Audited.as_written(self, check: Check) -> Text { check.amount().describe(@coins) }

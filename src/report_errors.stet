@@ -31,13 +31,13 @@ fn Audited.misfit(self, found: Discrepancy) -> Item {
   check = @account.checks[found.last]
   var item: Item = ["{@heading(check)} agrees with no reading of the unreadable figures."]
   excess = check.excess().given(found.assumed)
-  blanks = @blanks_in(excess.factors.keys())
-  if blanks is [blank] {
+  blots = @blots_in(excess.factors.keys())
+  if blots is [blot] {
     // The excess changes by `factor / place` for each 1 that's added to the figure.
-    (value, unknown) = (blank.value.given(found.assumed), excess.factors.keys()[0])
+    (value, unknown) = (blot.value.given(found.assumed), excess.factors.keys()[0])
     (factor, place) = (excess.factor_of(unknown), value.factor_of(unknown))
     needed = value.constant.sub(excess.constant.mul(place).div(factor))
-    item.push("{@figure_on_line(blank)} would have to be {needed}.")
+    item.push("{@figure_on_line(blot)} would have to be {needed}.")
   }
 
   item
@@ -45,9 +45,9 @@ fn Audited.misfit(self, found: Discrepancy) -> Item {
 
 fn Audited.assumptions(self, found: Discrepancy) -> List<Text> {
   var lines = List<Text>()
-  for blank in @blanks_in(found.assumed.keys()) {
-    value = blank.value.given(found.assumed).value() else continue
-    lines.push("That takes {@figure_on_line(blank)} to be {value}, as the earlier sums make it.")
+  for blot in @blots_in(found.assumed.keys()) {
+    value = blot.value.given(found.assumed).value() else continue
+    lines.push("That takes {@figure_on_line(blot)} to be {value}, as the earlier sums make it.")
   }
 
   if found.checks.min() is some(first) and first < found.last and found.mended_at() is none {
@@ -60,15 +60,13 @@ fn Audited.assumptions(self, found: Discrepancy) -> List<Text> {
   lines
 }
 
-fn Audited.blanks_in(self, unknowns: [Unknown]) -> List<read Blank> {
-  var blanks = unknowns.sorted().map(unknown => @account.blank_of(unknown))
-  blanks.dedup_by(blank => blank.first_unknown())
-  blanks
+fn Audited.blots_in(self, unknowns: [Unknown]) -> List<read Blot> {
+  var blots = unknowns.sorted().map(unknown => @account.blot_of(unknown))
+  blots.dedup_by(blot => blot.first_unknown())
+  blots
 }
 
-fn Audited.figure_on_line(self, blank: Blank) -> Text {
-  "{@figure(blank)} on line {blank.line.number}"
-}
+fn Audited.figure_on_line(self, blot: Blot) -> Text { "{@figure(blot)} on line {blot.line.number}" }
 
 // A likely base in any layout comes before one that may be chance.
 fn Audited.explanations(self, check: Check, assumed: Values) -> List<Text> {
@@ -145,7 +143,7 @@ fn Audited.correction(self) -> Text? {
   excess = try @trail.closing_excess
   if excess.is_zero() { return none }
   page = try @account.pages.last()
-  closing = try @account.closings(@readings.values)[@account.pages.size - 1]
+  closing = try @account.closings(@recoveries.values)[@account.pages.size - 1]
   (written, corrected) =
     (in_full(closing, page.columns), in_full(closing.sub(excess), page.columns))
   "Page {page.name} closes at {written}, which without the errors is {corrected}."

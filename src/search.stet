@@ -5,7 +5,7 @@
 part strides, proofs/search
 
 import big { Integer }
-import ./ceiling { Ceilings, all_above, are_above, leave_room }
+import ./ceiling { Ceilings, all_figures_below, are_figures_below, leave_room }
 import ./equation { Candidates, Equation, admits, candidates_for }
 import ./exact
 import ./interval { Interval }
@@ -42,7 +42,7 @@ pub spec fn fits(values: Values, sums: [Linear], ranges: Ranges, ceilings: Ceili
 pub spec fn is_answer(values: Values, sums: [Linear], ranges: Ranges, ceilings: Ceilings) -> Bool {
   solves(values, sums)
     and is_within(values, ranges)
-    and are_above(ceilings, values)
+    and are_figures_below(ceilings, values)
     and every unknown, _ in values { ranges.has(unknown) }
 }
 
@@ -74,7 +74,10 @@ fn answer(candidates: Candidates, sums: [Linear], ranges: Ranges, ceilings: Ceil
   values = lowest(candidates, ranges)
   if not all_hold(sums, values) { panic("the search ends with every sum at 0") }
   if not all_within(ranges, values) { panic("the search stays within the ranges") }
-  if not all_above(ceilings, values) { panic("the search keeps each figure below its base") }
+  if not all_figures_below(ceilings, values) {
+    panic("the search keeps each figure below its base")
+  }
+
   values
 }
 

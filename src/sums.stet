@@ -81,11 +81,11 @@ pub data Handover {
 }
 
 // A figure that can't be read in full.
-pub data Blank { line: Line, page: Size, term: Term, value: Linear }
+pub data Blot { line: Line, page: Size, term: Term, value: Linear }
 
 // Its unknowns are numbered in a row, from this one.
-pub fn Blank.first_unknown(self) -> Unknown {
-  @value.factors.keys().first() else panic("a blank has a gap")
+pub fn Blot.first_unknown(self) -> Unknown {
+  @value.factors.keys().first() else panic("a blot has a gap")
 }
 
 // Some pages whose sums all pass, in the end, into the last of them. Everything is in the book's
@@ -94,7 +94,7 @@ pub data Account {
   pages: List<PageSum> = [],
   handovers: List<Handover> = [],
   checks: List<Check> = [],
-  blanks: List<Blank> = [],
+  blots: List<Blot> = [],
   gaps: List<Gap> = [],
   ceilings: Ceilings = Map(),
   // Says that one of its pages has a `plus` or a `less`.
@@ -207,8 +207,8 @@ pub fn Account.copied_figures(
   found
 }
 
-pub fn Account.blank_of(self, unknown: Unknown) -> read Blank {
-  @blanks[@blanks.partition_point(blank => blank.first_unknown() <= unknown) - 1]
+pub fn Account.blot_of(self, unknown: Unknown) -> read Blot {
+  @blots[@blots.partition_point(blot => blot.first_unknown() <= unknown) - 1]
 }
 
 // Returns what each page hands on, or none where that depends on an unknown that has no value.
@@ -303,8 +303,8 @@ fn group_pages(pages: [Page]) -> List<List<Size>> {
 fn add_account(book: Ledger, members: [Size]) -> Account {
   account = add_pages(book, members, members.map(_ => ratio.of(1)))
   grains = account.grains()
-  if account.blanks.any(
-    blank => blank.term.figure.is_lone_mark() and not grains[blank.page].is_whole()
+  if account.blots.any(
+    blot => blot.term.figure.is_lone_mark() and not grains[blot.page].is_whole()
   ) {
     return add_pages(book, members, grains)
   }
@@ -704,7 +704,7 @@ fn Clerk.count_coins(edit self, written: Amount, line: Line, page: Page) -> Coun
     value = if term.figure.gaps.is_empty() {
       linear.of(term.figure.legible)
     } else {
-      @add_blank(term, written, line, page)
+      @add_blot(term, written, line, page)
     }
 
     counts.push((term.unit, if written.is_negative { value.times(ratio.of(-1)) } else { value }))
@@ -715,7 +715,7 @@ fn Clerk.count_coins(edit self, written: Amount, line: Line, page: Page) -> Coun
 
 // Gives each run of unreadable digits an unknown, with the values that it can have where it stands,
 // and returns the figure's value. Only the page's smallest coin can have a hidden fraction.
-fn Clerk.add_blank(edit self, term: Term, written: Amount, line: Line, page: Page) -> Linear {
+fn Clerk.add_blot(edit self, term: Term, written: Amount, line: Line, page: Page) -> Linear {
   base = @base_of(term, written, line, page)
   unbounded = if term.unit == smallest_coin(page) {
     term.figure.in_steps_of(@grains[@account.pages.size])
@@ -732,7 +732,7 @@ fn Clerk.add_blank(edit self, term: Term, written: Amount, line: Line, page: Pag
     @account.ceilings[first] = Ceiling(value, limit, room)
   }
 
-  @account.blanks.push(Blank { line, page: @account.pages.size, term, value })
+  @account.blots.push(Blot { line, page: @account.pages.size, term, value })
   value
 }
 

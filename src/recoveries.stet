@@ -2,9 +2,10 @@
 import ./audit { Audit, Solved }
 import ./linear { Unknown, Values, agrees }
 import ./ratio { Ratio }
-import ./sums { Account, Blank }
+import ./sums { Account, Blot }
 
-pub type Reading =
+// What came of trying to recover one figure.
+pub type Recovery =
   // Only this value fits. It rests on the balances of the checks in `doubts`, which may be wrong.
   | filled(value: Ratio, doubts: List<Size>)
   // Both of these fit, and maybe others.
@@ -16,9 +17,9 @@ pub type Reading =
   // The search ran out of steps.
   | undecided
 
-// `by_blank` has an item for each of the account's blanks, and `values` has the unknowns of those
+// `by_blot` has an item for each of the account's blots, and `values` has the unknowns of those
 // that are filled.
-pub data Readings { by_blank: List<Reading> = [], values: Values = Map() }
+pub data Recoveries { by_blot: List<Recovery> = [], values: Values = Map() }
 
 // Says that the values could be under the blots, and make every check hold that can. Those in a
 // discrepancy, and those that the search gave up on, needn't.
@@ -27,44 +28,44 @@ spec fn fit(values: Values, account: Account, findings: Audit) -> Bool {
     and every solved in findings.solved { account.holds(solved.checks, values) }
 }
 
-spec fn Reading.is_true_of(self, blank: Blank, values: Values) -> Bool {
-  if self is :filled(value, _) { blank.value.at(values) == value.value() }
+spec fn Recovery.is_true_of(self, blot: Blot, values: Values) -> Bool {
+  if self is :filled(value, _) { blot.value.at(values) == value.value() }
 }
 
-pub fn of(account: Account, findings: Audit) -> Readings {
+pub fn of(account: Account, findings: Audit) -> Recoveries {
   proved require findings.is_true_of(account)
 
   // A figure is filled only when one value fits.
-  claim result.by_blank.size == account.blanks.size
+  claim result.by_blot.size == account.blots.size
   claim every values: Values {
-    every at, reading in result.by_blank {
-      if fit(values, account, findings) { reading.is_true_of(account.blanks[at], values) }
+    every at, recovery in result.by_blot {
+      if fit(values, account, findings) { recovery.is_true_of(account.blots[at], values) }
     }
   }
 
   sources = find_sources(account, findings)
   doubts = find_doubts(account, findings)
-  var readings = Readings {}
-  for done, blank in account.blanks {
-    invariant readings.by_blank.size == done
+  var recoveries = Recoveries {}
+  for done, blot in account.blots {
+    invariant recoveries.by_blot.size == done
     invariant every values: Values {
-      every at, reading in readings.by_blank {
-        if fit(values, account, findings) { reading.is_true_of(account.blanks[at], values) }
+      every at, recovery in recoveries.by_blot {
+        if fit(values, account, findings) { recovery.is_true_of(account.blots[at], values) }
       }
     }
 
     // All the digits of a figure are in the same checks.
-    reading: Reading = match sources.get(blank.first_unknown()) {
-      some(:solved(at)) => read_solved(blank, findings.solved[at], doubts[at], edit readings.values)
+    recovery: Recovery = match sources.get(blot.first_unknown()) {
+      some(:solved(at)) => recover(blot, findings.solved[at], doubts[at], edit recoveries.values)
       some(:disputed(check)) => :disputed(check)
       some(:unchecked) => :undecided
       none => :uncovered
     }
 
-    readings.by_blank.push(reading)
+    recoveries.by_blot.push(recovery)
   }
 
-  readings
+  recoveries
 }
 
 // Where an unknown was dealt with.
@@ -94,14 +95,14 @@ fn find_sources(account: Account, findings: Audit) -> Map<Unknown, Source> {
 }
 
 // If the figure is filled, its unknowns are added to `filled`.
-fn read_solved(blank: Blank, solved: Solved, doubts: [Size], edit filled: Values) -> Reading {
+fn recover(blot: Blot, solved: Solved, doubts: [Size], edit filled: Values) -> Recovery {
   claim every values: Values {
-    if agrees(values, solved.deduction.settled) { result.is_true_of(blank, values) }
+    if agrees(values, solved.deduction.settled) { result.is_true_of(blot, values) }
   }
 
   deduction = solved.deduction
-  unknowns = blank.value.factors.keys()
-  if blank.value.given(deduction.settled).value() is some(value) {
+  unknowns = blot.value.factors.keys()
+  if blot.value.given(deduction.settled).value() is some(value) {
     for unknown in unknowns {
       filled[unknown] = deduction.settled.get(unknown) else panic("it's settled")
     }
@@ -111,8 +112,8 @@ fn read_solved(blank: Blank, solved: Solved, doubts: [Size], edit filled: Values
 
   for unknown in unknowns {
     changes = deduction.rivals.get(unknown) else continue
-    usual = blank.value.given(deduction.fitting).constant
-    other = blank.value.given(changes).given(deduction.fitting).constant
+    usual = blot.value.given(deduction.fitting).constant
+    other = blot.value.given(changes).given(deduction.fitting).constant
     return if usual.is_below(other) { :ambiguous(usual, other) } else { :ambiguous(other, usual) }
   }
 

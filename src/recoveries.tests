@@ -6,6 +6,6 @@ test "a balance isn't filled from one of its checks while the other is unchecked
   account = sums.add_up(ledger.parse(samples.polish + pages))[0]
   first = sums.Check { ..account.checks[0], next: none }
   first_alone = audit.run(Account { ..account, checks: [first] }, audit.Allowance(1))
-  expect of(account, first_alone).by_blank == [:filled(ratio.of(5), []), :uncovered]
-  expect of(account, Audit { ..first_alone, unchecked: [1] }).by_blank == [:undecided, :undecided]
+  expect of(account, first_alone).by_blot == [:filled(ratio.of(5), []), :uncovered]
+  expect of(account, Audit { ..first_alone, unchecked: [1] }).by_blot == [:undecided, :undecided]
 }
