@@ -12,11 +12,6 @@ pub proof fn divides_sum(divisor: Int, a: Int, times: Int, b: Int) {
   is_multiple(a * times + b, quotient(a, divisor) * times + quotient(b, divisor), divisor)
 }
 
-pub proof fn divides_multiple(divisor: Int, a: Int, b: Int) {
-  require divides(divisor, a), divides(a, b)
-  claim divides(divisor, b)
-}
-
 proof fn least_bottom_is_least(top: Int, bottom: Int, tried: Int) {
   require 0 < tried <= bottom
 
@@ -64,8 +59,6 @@ pub proof fn worth_of_product(a: Fraction, p: Int, q: Int, b: Fraction, r: Int, 
 // The laws of arithmetic follow.
 
 pub proof fn plus_commutes(a: Fraction, b: Fraction) { claim a.plus(b) == b.plus(a) }
-
-pub proof fn times_commutes(a: Fraction, b: Fraction) { claim a.times(b) == b.times(a) }
 
 pub proof fn plus_associates(a: Fraction, b: Fraction, c: Fraction) {
   claim a.plus(b).plus(c) == a.plus(b.plus(c))
