@@ -42,15 +42,12 @@ pub fn parse(input: [u8]) -> Ledger {
   reader.ledger
 }
 
-// Looks ahead for the coins that the file declares. A bad line is refused when the reader gets to
-// it.
+// A heading is refused if it ends in a coin, even one that's declared below it. So this looks ahead
+// for them all. A bad line is refused when the reader gets to it.
 fn all_coins(content: [u8]) -> Coinage {
-  var coins = Coinage.new(), rest = content
-  while rest.find_bytes("unit") is some(at) {
-    start = rest[..at].find_last('\n').map(end => end + 1) else 0
-    line = rest[start..].cut('\n').0
-    rest = rest[start + line.size..]
-    words = unicode.words(parts_of(line.utf8() else continue)[0])
+  var coins = Coinage.new()
+  for line in lines_with("unit", content) {
+    words = cut_line(line.utf8() else continue).words
     if words is ["unit", ..] {
       declare_unit(edit coins, words[1..]) catch Mistake(_) {}
     }
@@ -59,12 +56,39 @@ fn all_coins(content: [u8]) -> Coinage {
   coins
 }
 
+// Few of a book's lines declare a coin. Going straight to those saves taking every line apart
+// twice.
+fn lines_with(word: Str, content: [u8]) -> List<[u8]> {
+  var lines = List<[u8]>(), rest = content
+  while rest.find_bytes(word) is some(at) {
+    start = rest[..at].find_last('\n').map(end => end + 1) else 0
+    line = rest[start..].cut('\n').0
+    lines.push(line)
+    rest = rest[start + line.size..]
+  }
+
+  lines
+}
+
 const remark_marks = ascii_set("#|")
 
-fn parts_of(line: Str) -> List<Str> { line.split_in(remark_marks) }
+// All of a line from its first `#` or `|` on.
+data Remark { text: Str }
 
-// Returns the words of each part of a line that a `#` or a `|` begins.
-fn remarks(line: Str) -> List<List<Str>> { parts_of(line)[1..].map(part => unicode.words(part)) }
+data CutLine { words: List<Str>, remark: Remark }
+
+fn cut_line(text: Str) -> CutLine {
+  at = text.find_in(remark_marks) else text.size
+  CutLine { words: unicode.words(text[..at]), remark: Remark { text: text[at..] } }
+}
+
+// The first mark says whether the whole remark is a description or a comment.
+fn Remark.description(self) -> Str? { @text.strip_prefix("|") }
+
+// Tests the words of each part that a `#` or a `|` begins.
+fn Remark.any_part(self, is_wanted: fn([Str]) -> Bool) -> Bool {
+  @text.split_in(remark_marks)[1..].any(part => is_wanted(unicode.words(part)))
+}
 
 type Reader {
   ledger: Ledger,
@@ -87,15 +111,13 @@ fn Reader.read_line(edit self, number: Int, text: Str) {
     fail Mistake { message: "there's a line break here that isn't a plain newline" }
   }
 
-  (head, description) = text.cut('|')
-  (code, comment) = head.cut('#')
-  words = unicode.words(code)
+  CutLine { words, remark } = cut_line(text)
   match words {
-    [] if description is none or comment is not none => {}
+    [] if remark.description() is none => {}
     ["unit", ..] => declare_unit(edit @ledger.coinage, words[1..])
     ["rate", ..] => add_rate(edit @ledger.coinage, words[1..])
-    ["page", ..] => @open_page(number, words[1..], text)
-    else => @add_line(number, words, text, if comment is none { description else "" } else { "" })
+    ["page", ..] => @open_page(number, words[1..], remark)
+    else => @add_line(number, words, remark)
   }
 }
 
@@ -153,8 +175,8 @@ fn Reader.ends_in_coin(self, words: [Str]) -> Bool {
   words.last() is some(word) and @all_coins.find(word) is not none
 }
 
-// `words` has those after `page`, and `text` is the whole line.
-fn Reader.open_page(edit self, number: Int, words: [Str], text: Str) {
+// `words` has those after `page`.
+fn Reader.open_page(edit self, number: Int, words: [Str], remark: Remark) {
   at = words.find_last_where(word => word == "in") else words.size
   if at == words.size and words.size > 1 and @ends_in_coin(words) {
     // These may be columns that have lost their `in`.
@@ -163,7 +185,7 @@ fn Reader.open_page(edit self, number: Int, words: [Str], text: Str) {
     }
   }
 
-  if at >= words.size - 1 and remarks(text).any(remark => @ends_in_coin(remark)) {
+  if at >= words.size - 1 and remark.any_part(part => @ends_in_coin(part)) {
     fail Mistake { message: "give this page's columns before its `#` or `|`" }
   }
 
@@ -203,56 +225,20 @@ fn Reader.close_page(edit self) {
 
 fn looks_like_date(word: Str) -> Bool { figure.begins_figure(word) and word.has('-') }
 
-fn Reader.add_line(edit self, number: Int, words: [Str], text: Str, description: Str) {
+fn Reader.add_line(edit self, number: Int, words: [Str], remark: Remark) {
   at = Size.of(@ledger.pages.size - 1)
     else fail Mistake { message: "expected a line that begins with `unit`, `rate` or `page`" }
-  var rest = words
-  if rest.first() is some(word) and looks_like_date(word) {
-    @last_date = date.parse_period(word) else fail not_a_date(word)
-    rest = rest[1..]
-  }
-
-  kind: Kind = match rest {
-    ["brought", ..] => :brought
-    ["total", ..] => :total
-    ["plus", ..] => :plus
-    ["less", ..] => :less
-    else => :entry
-  }
-
-  if kind is not :entry { rest = rest[1..] }
-  if kind is :brought and not @ledger.pages[at].lines.is_empty() {
-    fail Mistake { message: "`brought` has to be the first line of its page" }
-  }
-
-  var source: Size? = if kind is :brought { Size.of(at - 1) } else { none }
-  var needs_amount = kind is not :brought
-  if kind is :plus | :less {
-    if remarks(text).any(remark => remark.has("=")) and not @has_copy(rest) {
-      fail Mistake { message: "give this line's copy before its `#` or `|`" }
-    }
-
-    ["page", _, ..] = rest
-      else fail Mistake { message: "expected a page's name, as in `{kind.name} page 1r = 16:5`" }
-
-    end = 1 + @name_size(rest[1..])
-    source = @find_page(rest[1..end].join(" "))
-    needs_amount = end < rest.size
-    rest = rest[min(end + 1, rest.size)..]
-  }
-
+  (kind, rest) = cut_kind(@read_date(words))
+  Operands { source, figures } = @read_operands(kind, rest, remark, at)
   if source is some(taken) { @use_sum(taken, number) }
-  if rest.is_empty() and needs_amount {
-    fail Mistake {
-      message: "expected an amount. If none of it can be read, write ? for each figure",
-    }
-  }
 
   edit page = @ledger.pages[at]
-  written: Amount? = if rest.is_empty() {
-    none
-  } else {
-    amount.parse(rest, page.columns, @ledger.coinage)
+  written: Amount? = match figures {
+    none => none
+    some([]) => fail Mistake {
+      message: "expected an amount. If none of it can be read, write ? for each figure",
+    }
+    some(given) => amount.parse(given, page.columns, @ledger.coinage)
   }
 
   page.lines.push(Line {
@@ -260,20 +246,83 @@ fn Reader.add_line(edit self, number: Int, words: [Str], text: Str, description:
     kind,
     date: @last_date,
     amount: written,
-    description: unicode.trim(description),
+    description: unicode.trim(remark.description() else ""),
     source,
   })
 }
 
-// Returns how many of the words are a page's name. The name may have an `=` of its own.
-fn Reader.name_size(self, words: [Str]) -> Size {
-  if @named.has(words.join(" ")) { return words.size }
-  words[1..].find_last_where(word => word == "=").map(at => at + 1) else words.size
+// Notes the date if the words begin with one, and returns the rest.
+fn Reader.read_date(edit self, words: [Str]) -> [Str] {
+  from words
+
+  if words.first() is some(word) and looks_like_date(word) {
+    @last_date = date.parse_period(word) else fail not_a_date(word)
+    return words[1..]
+  }
+
+  words
 }
 
-// Says that these words go on after `page`, a name and an `=`.
-fn Reader.has_copy(self, words: [Str]) -> Bool {
-  words.size > 1 and 2 + @name_size(words[1..]) < words.size
+fn cut_kind(words: [Str]) -> (Kind, [Str]) {
+  match words {
+    ["brought", ..] => (:brought, words[1..])
+    ["total", ..] => (:total, words[1..])
+    ["plus", ..] => (:plus, words[1..])
+    ["less", ..] => (:less, words[1..])
+    else => (:entry, words)
+  }
+}
+
+// What follows a line's kind: the page whose sum it takes, and the words that have to be an amount.
+data Operands { source: Size?, figures: [Str]? }
+
+fn Reader.read_operands(self, kind: Kind, words: [Str], remark: Remark, page: Size) -> Operands {
+  from words
+
+  match kind {
+    :entry | :total => Operands { source: none, figures: words }
+    :brought => @read_brought(words, page)
+    :plus | :less => @read_gathering(kind, words, remark)
+  }
+}
+
+fn Reader.read_brought(self, words: [Str], page: Size) -> Operands {
+  from words
+
+  if not @ledger.pages[page].lines.is_empty() {
+    fail Mistake { message: "`brought` has to be the first line of its page" }
+  }
+
+  Operands { source: Size.of(page - 1), figures: if words.is_empty() { none } else { words } }
+}
+
+// Reads `page NAME` or `page NAME = COPY`.
+fn Reader.read_gathering(self, kind: Kind, words: [Str], remark: Remark) -> Operands {
+  from words
+
+  (name, figures) = @cut_name(words[min(1, words.size)..])
+  if figures is not some([_, ..]) and remark.any_part(part => part.has("=")) {
+    fail Mistake { message: "give this line's copy before its `#` or `|`" }
+  }
+
+  if words is not ["page", _, ..] {
+    fail Mistake { message: "expected a page's name, as in `{kind.name} page 1r = 16:5`" }
+  }
+
+  Operands { source: @find_page(name.join(" ")), figures }
+}
+
+// Returns a page's name, and what follows its `=`. The name may have an `=` of its own.
+fn Reader.cut_name(self, words: [Str]) -> ([Str], [Str]?) {
+  from words
+
+  if words.find_last_where(word => word == "=") is some(at)
+      and at > 0
+      and not @named.has(words.join(" ")) {
+    return (words[..at], words[at + 1..])
+  }
+
+  (words, none)
 }
 
 fn Reader.find_page(self, name: Str) -> Size {

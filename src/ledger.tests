@@ -174,7 +174,7 @@ table Mark  | text: Str {
 }
 
 data Part { mark: Mark, words: Words }
-type Remark = List<Part> where it.size <= 3
+type Parts = List<Part> where it.size <= 3
 
 fn spell_remark(parts: [Part]) -> Text {
   parts.map(part => "{part.mark.text}{spell(part.words)}").join("")
@@ -185,7 +185,7 @@ fn ends_in_coin(words: Words) -> Bool { words[words.size - 1].is_coin() }
 test "a page that's given columns gets them, or is refused if its `in` is forgotten" (
   name: Words,
   drawn: Words,
-  remark: Remark,
+  remark: Parts,
 ) {
   var columns = List<Word>()
   for word in drawn {
@@ -202,9 +202,9 @@ test "a page that's given columns gets them, or is refused if its `in` is forgot
 
 test "a page is refused wherever a `#` or a `|` comes before its columns" (
   name: Words,
-  before: Remark,
+  before: Parts,
   columns: Part,
-  after: Remark,
+  after: Parts,
 ) {
   if not ends_in_coin(columns.words) { return }
   given = "{columns.mark.text}{each("", "2 in ")}{spell(columns.words)}"
@@ -214,7 +214,7 @@ test "a page is refused wherever a `#` or a `|` comes before its columns" (
 
 test "a page keeps the columns of the page before just if nothing on its line ends in a coin" (
   name: Words,
-  remark: Remark,
+  remark: Parts,
 ) {
   expect second_page(spell(name) + spell_remark(remark))
     == if name.size > 1 and ends_in_coin(name) {
@@ -227,9 +227,9 @@ test "a page keeps the columns of the page before just if nothing on its line en
 }
 
 test "a copy is read, or its line is refused, wherever a `#` or a `|` stands" (
-  before: Remark,
+  before: Parts,
   mark: Mark?,
-  after: Remark,
+  after: Parts,
 ) {
   kind = each("plus", "less")
   start = "page S\n{each("", "1766-01-01 ")}{kind} page 1r{spell_remark(before)}"
