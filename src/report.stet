@@ -5,7 +5,7 @@ import printf
 import unicode
 import ./audit { Allowance, Audit, Discrepancy, Effort }
 import ./bases { Explanation, Slip }
-import ./coinage { Coinage, Unit }
+import ./coinage { Coinage }
 import ./columns { Column, in_brief, in_full }
 import ./ledger { Ledger, Line }
 import ./linear { Unknown, Values }
@@ -22,7 +22,7 @@ pub fn write(book: Ledger, effort: Effort) -> Report { write_within(book, Allowa
 pub fn write_within(book: Ledger, allowance: Allowance) -> Report {
   var draft = Draft {}
   accounts = sums.add_up(book)
-  own_rates = book.coinage.quoted_rates() + book.coinage.rates_ever(neighboring_coins(accounts))
+  own_rates = bases.rates_in(book.coinage, accounts)
   for account in accounts {
     findings = audit.run(account, allowance)
     figures = recoveries.of(account, findings)
@@ -38,20 +38,6 @@ pub fn write_within(book: Ledger, allowance: Allowance) -> Report {
 
   is_sound = draft.discrepancies.is_empty() and draft.unchecked.is_empty()
   Report { text: draft.text(), is_sound }
-}
-
-// Returns each pair of coins that a balance may have been carried between.
-fn neighboring_coins(accounts: [Account]) -> Set<(Unit, Unit)> {
-  var pairs = Set<(Unit, Unit)>()
-  for account in accounts {
-    for check in account.checks {
-      for layout in check.layouts() {
-        for at in 1..layout.size { pairs.add((layout[at - 1].unit, layout[at].unit)) }
-      }
-    }
-  }
-
-  pairs
 }
 
 // A heading line, and the lines that are indented below it.

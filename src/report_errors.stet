@@ -33,10 +33,7 @@ fn Audited.misfit(self, found: Discrepancy) -> Item {
   excess = check.excess().given(found.assumed)
   blots = @blots_in(excess.factors.keys())
   if blots is [blot] {
-    // The excess changes by `factor / place` for each 1 that's added to the figure.
-    (value, unknown) = (blot.value.given(found.assumed), excess.factors.keys()[0])
-    (factor, place) = (excess.factor_of(unknown), value.factor_of(unknown))
-    needed = value.constant.sub(excess.constant.mul(place).div(factor))
+    needed = blot.needed_by(excess, found.assumed)
     item.push("{@figure_on_line(blot)} would have to be {needed}.")
   }
 
@@ -68,55 +65,23 @@ fn Audited.blots_in(self, unknowns: [Unknown]) -> List<read Blot> {
 
 fn Audited.figure_on_line(self, blot: Blot) -> Text { "{@figure(blot)} on line {blot.line.number}" }
 
-// A likely base in any layout comes before one that may be chance.
 fn Audited.explanations(self, check: Check, assumed: Values) -> List<Text> {
-  var unlikely = List<Text>()
-  for layout in check.layouts() {
-    found = @explanations_in(layout, check, assumed)
-    lines = found.map(one => describe_explanation(one, layout))
-    if found.any(one => one is not :by_chance(_)) { return lines }
-    if unlikely.is_empty() { unlikely = lines }
-  }
-
-  unlikely
+  found = bases.explain_check(@account, check, assumed, @own_rates) else return []
+  found.explanations.map(one => describe_explanation(one, found.layout))
 }
 
-fn Audited.explanations_in(
-  self,
-  layout: [Column],
-  check: Check,
-  assumed: Values,
-) -> List<Explanation> {
-  added = check.column_sums(layout, assumed) else return []
-  written = check.figures(layout) else return []
-  figures = @account.copied_figures(check, layout, assumed)
-    else return bases.explain(layout, added, written, @own_rates)
-  worth = columns.worth(added, layout)
-  if figures != added and columns.need_carrying(figures, layout) {
-    // The total has a coin with no column, so `added` is carried already. The clerk had its
-    // figures.
-    others = columns.split(worth.sub(columns.worth(figures, layout)), layout)
-    uncarried = List.filled_by(layout.size, at => figures[at].add(others[at]))
-    return bases.explain(layout, uncarried, written, @own_rates).filter(one => one is :carried(_))
-  }
-
-  // Nothing is carried in copying a total that's already set out.
-  if added == columns.split(worth, layout) { return [] }
-  bases.explain(layout, added, written, @own_rates)
-}
-
-fn describe_explanation(explanation: Explanation, page: [Column]) -> Text {
+fn describe_explanation(explanation: Explanation, layout: [Column]) -> Text {
   match explanation {
     :carried(slips) =>
-      "Carrying {slips.map(slip => describe_slip(slip, page)).join(" and ")} would explain it."
-    :by_chance(slip) => "Carrying {describe_slip(slip, page)} would explain it, but that's an unusual base, and may be chance."
+      "Carrying {slips.map(slip => describe_slip(slip, layout)).join(" and ")} would explain it."
+    :by_chance(slip) => "Carrying {describe_slip(slip, layout)} would explain it, but that's an unusual base, and may be chance."
     :rate_change_ignored =>
       "The columns add up as they stand, so ignoring a change of rate would explain it."
   }
 }
 
-fn describe_slip(slip: Slip, page: [Column]) -> Text {
-  "{slip.used} {page[slip.column].name} to the {page[slip.column - 1].name} (not {slip.right})"
+fn describe_slip(slip: Slip, layout: [Column]) -> Text {
+  "{slip.used} {layout[slip.column].name} to the {layout[slip.column - 1].name} (not {slip.right})"
 }
 
 // Says what became of an error.

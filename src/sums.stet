@@ -88,6 +88,15 @@ pub fn Blot.first_unknown(self) -> Unknown {
   @value.factors.keys().first() else panic("a blot has a gap")
 }
 
+// Returns what the figure would have to be for a sum to come to 0. All of the sum's unknowns
+// are the figure's, and `known` has those that were put in already.
+pub fn Blot.needed_by(self, sum: Linear, known: Values) -> Ratio {
+  // The sum changes by `factor / place` for each 1 that's added to the figure.
+  (value, unknown) = (@value.given(known), sum.factors.keys()[0])
+  (factor, place) = (sum.factor_of(unknown), value.factor_of(unknown))
+  value.constant.sub(sum.constant.mul(place).div(factor))
+}
+
 // Some pages whose sums all pass, in the end, into the last of them. Everything is in the book's
 // order. `gaps` has an item for each unknown, even a ceiling's room.
 pub data Account {
@@ -99,43 +108,6 @@ pub data Account {
   ceilings: Ceilings = Map(),
   // Says that one of its pages has a `plus` or a `less`.
   has_summary: Bool = false,
-}
-
-// The balance may have been carried in its page's columns, or in its own.
-pub fn Check.layouts(self) -> [[Column]; 2] { [@columns[..], @own_columns[..]] }
-
-// Returns what was added in each of these columns before any carrying, with the amounts that are in
-// other coins set out in them first. Returns none if that depends on an unknown that has no value.
-pub fn Check.column_sums(self, layout: [Column], values: Values) -> List<Ratio>? {
-  var found = layout.map(_ => ratio.of(0)), others = copy @added.converted
-  for at, sum in @added.by_column {
-    if layout.find(@columns[at]) is some(position) {
-      found[position] = try sum.given(values).value()
-    } else {
-      others.push(sum.times(@columns[at].weight))
-    }
-  }
-
-  for value in others {
-    for at, count in columns.split(try value.given(values).value(), layout) {
-      found[at] = found[at].add(count)
-    }
-  }
-
-  found
-}
-
-// Returns the balance's figure for each of these columns, or none if it has one in another coin, or
-// one that can't be read.
-pub fn Check.figures(self, layout: [Column]) -> List<Ratio>? {
-  var found = layout.map(_ => ratio.of(0))
-  for term in @amount().terms {
-    if not term.figure.gaps.is_empty() { return none }
-    at = try layout.find_where(column => column.unit == term.unit)
-    found[at] = if @amount().is_negative { term.figure.legible.neg() } else { term.figure.legible }
-  }
-
-  found
 }
 
 // Says that the balance can't be read in full.
@@ -186,25 +158,6 @@ spec fn are_linked(checks: [Check]) -> Bool {
       at < next < checks.size and checks[next].added.sources.has(at)
     }
   }
-}
-
-// If the balance is a copy of a total, returns that total's figure for each of these columns.
-// Returns none if one depends on an unknown that has no value.
-pub fn Account.copied_figures(
-  self,
-  check: Check,
-  layout: [Column],
-  values: Values,
-) -> List<Ratio>? {
-  source = @pages[try check.copy_of]
-  if source.total is none { return none }
-  var found = layout.map(_ => ratio.of(0))
-  for (unit, count) in @handovers[source.handover else panic("its sum is copied")].counts {
-    at = layout.find_where(column => column.unit == unit) else continue
-    found[at] = try count.given(values).value()
-  }
-
-  found
 }
 
 pub fn Account.blot_of(self, unknown: Unknown) -> read Blot {
