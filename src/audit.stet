@@ -15,7 +15,7 @@ import ./ratio { Ratio }
 import ./revaluation { Conditions, Guess }
 import ./runs { lead_to_last, times_among, times_in }
 import ./search { Budget, OutOfSteps, Ranges }
-import ./sums { Account }
+import ./accounts { Account }
 
 // How many times the usual number of steps a search may take.
 pub type Effort = Int where 1 <= it <= 1_000_000

@@ -4,7 +4,7 @@ import ./coinage { Coinage, Unit }
 import ./columns { Column }
 import ./linear { Values }
 import ./ratio { Ratio }
-import ./sums { Account, Check }
+import ./accounts { Account, Check }
 
 // The clerk carried out of `column` at `used`, and not at `right`.
 pub data Slip { column: Size, used: Ratio, right: Ratio }

@@ -2,7 +2,7 @@
 import ./audit { Audit, Solved }
 import ./linear { Unknown, Values, agrees }
 import ./ratio { Ratio }
-import ./sums { Account, Blot }
+import ./accounts { Account, Blot }
 
 // What came of trying to recover one figure.
 pub type Recovery =

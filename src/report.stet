@@ -11,7 +11,8 @@ import ./ledger { Ledger, Line }
 import ./linear { Unknown, Values }
 import ./ratio { Ratio }
 import ./recoveries { Recoveries, Recovery }
-import ./sums { Account, Blot, Check }
+import ./accounts { Account, Blot, Check }
+import ./sums
 import ./trail { Trail }
 
 // `is_sound` says that every check was made, and none failed.

@@ -1,7 +1,7 @@
 // A *run* is a list of checks that unreadable balances tie together. Each comes after those that it
 // goes on from. Where several branches meet in one sum, each branch's checks are next to each
 // other.
-import ./sums { Account }
+import ./accounts { Account }
 
 pub spec fn times_in(checks: [Size], check: Int) -> Int { checks.count(other => other == check) }
 

@@ -8,211 +8,30 @@
 // smallest coin. A lone ? that counts that coin can be any multiple of its account's grain.
 part proofs/sums
 
+import ./accounts { Account, Blot, Check, Handover, PageSum, are_linked, group_pages }
 import ./amount { Amount, Term }
-import ./ceiling { Ceiling, Ceilings, leave_room }
+import ./ceiling { Ceiling }
 import ./coinage { Coinage, Exchange, Tariff, Unit }
 import ./columns { Column }
 import ./date { Date, may_be }
 import ./exact { Fraction }
 import ./figure { Gap }
 import ./ledger { BadLine, Ledger, Line, Page }
-import ./linear { Linear, Unknown, Values, value_in }
+import ./linear { Linear, Unknown, Values }
 import ./ratio { Ratio }
-import ./revaluation { Coin, Revaluation }
-
-// Some amounts, added up on a page. `value` is their worth in the page's smallest coin.
-//
-// The same amounts are also kept as a clerk would add them: `by_column` has the sum of each column
-// before any carrying, and `converted` has the worth of each amount that's in other coins.
-pub data Tally {
-  value: Linear,
-  by_column: List<Linear>,
-  converted: List<Linear> = [],
-  // The checks whose written balances are among the amounts.
-  sources: List<Size> = [],
-}
-
-// A written balance, and the figures that should make it. `own_columns` has the balance's coins,
-// and those of the page's `columns` that are smaller than its largest.
-pub data Check {
-  line: Line,
-  page: Size,
-  columns: List<Column>,
-  own_columns: List<Column>,
-  written: Tally,
-  added: Tally,
-  // The page whose closing sum this balance is a copy of, unless it's a total.
-  copy_of: Size? = none,
-  // The check that goes on from this balance.
-  next: Size? = none,
-}
-
-// How a page ends. `total` is the check of its last line, if that's a total.
-pub data PageSum {
-  name: Text,
-  line_number: Int,
-  columns: List<Column>,
-  total: Size?,
-  // What the page hands on, which is its written total if it has one.
-  closing: Linear,
-  // The handovers whose sums come on top of `closing`, as nobody wrote them down. Otherwise each of
-  // a run of pages with no written balance would keep all the blots before it.
-  on_top: List<Size>,
-  // The grain of this page alone.
-  grain: Ratio,
-  // The handover that takes this page's sum.
-  handover: Size? = none,
-}
-
-// How one page's sum passes to a later one.
-pub data Handover {
-  from: Size,
-  to: Size,
-  line_number: Int,
-  // Says that the sum is taken away there.
-  is_less: Bool,
-  // What the first page's smallest coin is worth on the other.
-  rate: Ratio,
-  // What its total is worth there, if it has one.
-  total: Linear? = none,
-  // How many of each coin that total has.
-  counts: List<(Unit, Linear)> = [],
-  revaluation: Revaluation? = none,
-}
-
-// A figure that can't be read in full.
-pub data Blot { line: Line, page: Size, term: Term, value: Linear }
-
-// Its unknowns are numbered in a row, from this one.
-pub fn Blot.first_unknown(self) -> Unknown {
-  @value.factors.keys().first() else panic("a blot has a gap")
-}
-
-// Returns what the figure would have to be for a sum to come to 0. All of the sum's unknowns
-// are the figure's, and `known` has those that were put in already.
-pub fn Blot.needed_by(self, sum: Linear, known: Values) -> Ratio {
-  // The sum changes by `factor / place` for each 1 that's added to the figure.
-  (value, unknown) = (@value.given(known), sum.factors.keys()[0])
-  (factor, place) = (sum.factor_of(unknown), value.factor_of(unknown))
-  value.constant.sub(sum.constant.mul(place).div(factor))
-}
-
-// Some pages whose sums all pass, in the end, into the last of them. Everything is in the book's
-// order. `gaps` has an item for each unknown, even a ceiling's room.
-pub data Account {
-  pages: List<PageSum> = [],
-  handovers: List<Handover> = [],
-  checks: List<Check> = [],
-  blots: List<Blot> = [],
-  gaps: List<Gap> = [],
-  ceilings: Ceilings = Map(),
-  // Says that one of its pages has a `plus` or a `less`.
-  has_summary: Bool = false,
-}
-
-// Says that the balance can't be read in full.
-pub fn Check.is_blotted(self) -> Bool { not @written.value.factors.is_empty() }
-
-pub fn Check.amount(self) -> read Amount {
-  @line.amount else panic("only a line with an amount is checked")
-}
-
-// Is 0 when the check holds, and positive when too much was written.
-pub fn Check.excess(self) -> Linear {
-  claim every values: Values { result.at(values) == @excess_at(values) }
-
-  @written.value.minus(@added.value)
-}
-
-pub spec fn Check.excess_at(self, values: Values) -> Fraction {
-  opaque
-
-  claim (result == exact.whole(0)) == @holds(values) by {
-    exact.minus_undoes_plus(@written.value.at(values), @added.value.at(values))
-    exact.minus_undoes_plus(exact.whole(0), @added.value.at(values))
-    exact.identities(@added.value.at(values))
-  }
-
-  @written.value.at(values).minus(@added.value.at(values))
-}
-
-pub spec fn Check.holds(self, values: Values) -> Bool {
-  @written.value.at(values) == @added.value.at(values)
-}
-
-// Says that the checks at these positions all hold.
-pub spec fn Account.holds(self, checks: [Size], values: Values) -> Bool {
-  every at in checks { @checks.get(at) is some(check) and check.holds(values) }
-}
-
-// Says that each unknown has a value that its blot could hide, with the rest of its figure.
-pub spec fn Account.allows(self, values: Values) -> Bool {
-  leave_room(@ceilings, values)
-    and every unknown, gap in @gaps { gap.holds(value_in(values, unknown)) }
-}
-
-// Says that a check's `next` is always a later one, which has its balance among its amounts.
-spec fn are_linked(checks: [Check]) -> Bool {
-  every at, check in checks {
-    if check.next is some(next) {
-      at < next < checks.size and checks[next].added.sources.has(at)
-    }
-  }
-}
-
-pub fn Account.blot_of(self, unknown: Unknown) -> read Blot {
-  @blots[@blots.partition_point(blot => blot.first_unknown() <= unknown) - 1]
-}
-
-// Returns what each page hands on, or none where that depends on an unknown that has no value.
-pub fn Account.closings(self, values: Values) -> List<Ratio?> {
-  var found = List<Ratio?>()
-  for page in @pages {
-    var closing = page.closing.given(values).value()
-    for at in page.on_top {
-      handover = @handovers[at]
-      closing = handover.added_to(closing, found[handover.from], values)
-    }
-
-    found.push(closing)
-  }
-
-  found
-}
-
-fn Handover.added_to(self, sum: Ratio?, closing: Ratio?, values: Values) -> Ratio? {
-  worth = if @total is some(total) {
-    try total.given(values).value()
-  } else {
-    (try closing).mul(@rate)
-  }
-
-  if @is_less { (try sum).sub(worth) } else { (try sum).add(worth) }
-}
-
-// Returns the handovers between a check and the next. Only the first can follow a total.
-pub fn Account.handovers_after(self, check: Size) -> List<read Handover> {
-  var found = List<read Handover>(), page = @checks[check].page
-  next = @checks[check].next else return found
-  while page != @checks[next].page {
-    handover = @handovers[@pages[page].handover else panic("its sum reaches the next check")]
-    page = handover.to
-    found.push(handover)
-  }
-
-  found
-}
+import ./revaluation { Coin }
+import ./tallies { Counts, Tally }
 
 // Returns the grain of the whole account, in each page's smallest coin. It passes between two pages
 // at the rate at which the sum was handed over.
-fn Account.grains(self) -> List<Ratio> {
-  var grains = @pages.map(page => page.grain)
-  for handover in @handovers {
+fn grains_of(account: Account) -> List<Ratio> {
+  var grains = account.pages.map(page => page.grain)
+  for handover in account.handovers {
     passed = grains[handover.from].mul(handover.rate)
     grains[handover.to] = grains[handover.to].common_measure(passed)
   }
 
-  for handover in reverse @handovers {
+  for handover in reverse account.handovers {
     grains[handover.from] = grains[handover.to].div(handover.rate)
   }
 
@@ -237,25 +56,11 @@ pub fn add_up(book: Ledger) -> List<Account> {
   accounts
 }
 
-// Returns the positions of each account's pages.
-fn group_pages(pages: [Page]) -> List<List<Size>> {
-  var last_reached = List.filled_by(pages.size, at => Size(at))
-  for at, page in reverse pages {
-    for line in page.lines {
-      if line.source is some(source) { last_reached[source] = last_reached[at] }
-    }
-  }
-
-  var groups = Map<Size, List<Size>>()
-  for at, last in last_reached { groups.get_or_insert(last, []).push(at) }
-  groups.values()
-}
-
 // The grain isn't known until every amount has been converted. So the pages are first added as if
 // each ? were whole, and added again if one needn't be.
 fn add_account(book: Ledger, members: [Size]) -> Account {
   account = add_pages(book, members, members.map(_ => ratio.of(1)))
-  grains = account.grains()
+  grains = grains_of(account)
   if account.blots.any(
     blot => blot.term.figure.is_lone_mark() and not grains[blot.page].is_whole()
   ) {
@@ -270,9 +75,6 @@ fn add_pages(book: Ledger, members: [Size], grains: [Ratio]) -> Account {
   for at in members { clerk.add_page(book.pages[at]) }
   take clerk.account
 }
-
-// How many of each coin an amount has.
-type Counts = List<(Unit, Linear)>
 
 // A page's running sum after its last line, and that line's coins if it's a total.
 data Ending { tally: Tally, total: Counts? }
@@ -293,17 +95,13 @@ type Clerk {
 }
   claim are_linked(@account.checks)
 
-fn empty_tally(page: Page) -> Tally {
-  Tally { value: linear.zero(), by_column: page.columns.map(_ => linear.zero()) }
-}
-
 // Stands in for the running sum until a new one is begun.
 fn no_tally() -> Tally { Tally { value: linear.zero(), by_column: [] } }
 
 fn smallest_coin(page: Page) -> Unit { page.columns[page.columns.size - 1] }
 
 fn Clerk.add_page(edit self, page: Page) {
-  @running = empty_tally(page)
+  @running = tallies.empty(page)
   first_unknown = @account.gaps.size
   var total_coins: Counts? = none
 
@@ -408,35 +206,6 @@ fn Clerk.take_sum(edit self, source: Size, line: Line, page: Page) {
   @running.absorb(sum)
 }
 
-fn Tally.negate(edit self) {
-  claim every values: Values { @value.at(values) == (old self).value.at(values).negated() }
-
-  minus_one = ratio.of(-1)
-  @value = @value.times(minus_one)
-  for edit sum in @by_column { sum = sum.times(minus_one) }
-  for edit sum in @converted { sum = sum.times(minus_one) }
-}
-
-// Adds a tally that's in the same columns.
-fn Tally.absorb(edit self, take other: Tally) {
-  claim every values: Values {
-    @value.at(values) == (old self).value.at(values).plus((old other).value.at(values))
-  } by {
-    exact.identities((old self).value.at(values))
-    exact.identities((old other).value.at(values))
-  }
-
-  // The smaller goes into the larger, or each line of a long summary would copy all those above it.
-  if @size() < other.size() { swap(edit self, edit other) }
-  one = ratio.of(1)
-  @value.add_multiple(other.value, one)
-  for at, sum in other.by_column { @by_column[at].add_multiple(sum, one) }
-  @converted.append(take other.converted)
-  @sources.append(take other.sources)
-}
-
-fn Tally.size(self) -> Int { @value.factors.size + @converted.size + @sources.size }
-
 // Makes an earlier page's sum the running one, on the date of the line that takes it.
 fn Clerk.carry(edit self, source: Size, line: Line, to: Page) -> Handover {
   from = @book.pages[@members[source]]
@@ -464,7 +233,7 @@ fn Clerk.carry(edit self, source: Size, line: Line, to: Page) -> Handover {
 
   if total_coins is some(counts) {
     // The total's coins are valued afresh, so that a true copy agrees even if a rate has changed.
-    @running = Tally { ..empty_tally(to), sources: tally.sources }
+    @running = Tally { ..tallies.empty(to), sources: tally.sources }
     @add(counts, line, to)
     total = from.lines[from.lines.size - 1]
     for (unit, count) in counts {
@@ -487,7 +256,7 @@ fn Clerk.carry(edit self, source: Size, line: Line, to: Page) -> Handover {
 // Returns the tally on a page with other columns. If the line has a copy of it, that's where it's
 // first carried, so the columns that both pages have are kept as they stand.
 fn Clerk.moved(edit self, sum: Tally, from: Page, rate: Ratio, line: Line, to: Page) -> Tally {
-  var tally = Tally { ..empty_tally(to), value: sum.value.times(rate), sources: sum.sources }
+  var tally = Tally { ..tallies.empty(to), value: sum.value.times(rate), sources: sum.sources }
   var rest = copy tally.value
   if line.amount is not none {
     for at, unit in from.columns {
@@ -532,7 +301,7 @@ fn Clerk.check(edit self, counts: Counts, line: Line, page: Page) {
       and identical(made.written, @running)
   }
 
-  added = replace(edit @running, empty_tally(page))
+  added = replace(edit @running, tallies.empty(page))
   value = @convert(counts, line, page)
   prove every values: Values { exact.whole(0).plus(value.at(values)) == value.at(values) }
 
@@ -630,24 +399,6 @@ fn Clerk.add(edit self, counts: Counts, line: Line, page: Page) {
       == (old self).running.value.at(values).times(coin).plus(added.at(values).times(coin))
   } by {
     exact.distributes((old self).running.value.at(values), added.at(values), coin)
-  }
-}
-
-fn Tally.add(edit self, take value: Linear, counts: Counts, page: Page) {
-  claim every values: Values {
-    @value.at(values) == (old self).value.at(values).plus((old value).at(values))
-  } by {
-    exact.identities((old value).at(values))
-  }
-
-  one = ratio.of(1)
-  @value.add_multiple(value, one)
-
-  positions = counts.filter_map(((unit, _)) => page.columns.find(unit))
-  if positions.size < counts.size {
-    @converted.push(value)
-  } else {
-    for at, position in positions { @by_column[position].add_multiple(counts[at].1, one) }
   }
 }
 

@@ -3,7 +3,7 @@ import ./audit { Audit }
 import ./linear { Values }
 import ./ratio { Ratio }
 import ./revaluation { Guess, Revaluation }
-import ./sums { Account, Handover, PageSum }
+import ./accounts { Account, Handover, PageSum }
 
 pub data Trail {
   // For each check, the first one on the way from it, itself included, whose error cancels all that
