@@ -25,6 +25,8 @@ pub type Columns = List<Unit> where it.size > 0
 pub data Page { name: Text, line_number: Int, columns: Columns, lines: List<Line> = [] }
 pub data Ledger { coinage: Coinage, pages: List<Page> = [] }
 
+pub fn Page.smallest_coin(self) -> Unit { @columns[@columns.size - 1] }
+
 // A line that keeps the ledger from being audited.
 pub data BadLine { number: Int, message: Text }
 

@@ -12,12 +12,12 @@ import ./accounts { Account, Blot, Check, Handover, PageSum, are_linked, group_p
 import ./amount { Amount, Term }
 import ./ceiling { Ceiling }
 import ./coinage { Coinage, Exchange, Tariff, Unit }
-import ./columns { Column }
 import ./date { Date, may_be }
 import ./exact { Fraction }
 import ./figure { Gap }
 import ./ledger { BadLine, Ledger, Line, Page }
 import ./linear { Linear, Unknown, Values }
+import ./rates
 import ./ratio { Ratio }
 import ./revaluation { Coin }
 import ./tallies { Counts, Tally }
@@ -98,8 +98,6 @@ type Clerk {
 // Stands in for the running sum until a new one is begun.
 fn no_tally() -> Tally { Tally { value: linear.zero(), by_column: [] } }
 
-fn smallest_coin(page: Page) -> Unit { page.columns[page.columns.size - 1] }
-
 fn Clerk.add_page(edit self, page: Page) {
   @running = tallies.empty(page)
   first_unknown = @account.gaps.size
@@ -136,7 +134,7 @@ fn Clerk.add_page(edit self, page: Page) {
     }
   }
 
-  closing_columns = @columns(page, page.lines[page.lines.size - 1])
+  closing_columns = rates.page_columns(edit @exchange, page, page.lines[page.lines.size - 1])
   for column in closing_columns { @refine_grain(column.weight) }
   @account.pages.push(PageSum {
     name: page.name,
@@ -216,13 +214,13 @@ fn Clerk.carry(edit self, source: Size, line: Line, to: Page) -> Handover {
   for before in take closing_columns {
     if total_coins is none {
       // Only the smallest coin is converted, so the others need just be linked.
-      _ = @rates(before.unit, smallest_coin(to), line)
+      _ = rates.allowed(edit @exchange, before.unit, to.smallest_coin(), line)
     } else {
-      coins.push(Coin { after: @column(before.unit, to, line), before })
+      coins.push(Coin { after: rates.column_of(edit @exchange, before.unit, to, line), before })
     }
   }
 
-  rate = @rate(smallest_coin(from), smallest_coin(to), line)
+  rate = rates.between(edit @exchange, from.smallest_coin(), to.smallest_coin(), line)
   handover = Handover {
     from: source,
     to: @account.pages.size,
@@ -240,8 +238,8 @@ fn Clerk.carry(edit self, source: Size, line: Line, to: Page) -> Handover {
       if from.columns.find(unit) is some(at) {
         coins[at].count = count
       } else {
-        before = @column(unit, from, total)
-        coins.push(Coin { before, after: @column(unit, to, line), count })
+        before = rates.column_of(edit @exchange, unit, from, total)
+        coins.push(Coin { before, after: rates.column_of(edit @exchange, unit, to, line), count })
       }
     }
 
@@ -262,7 +260,10 @@ fn Clerk.moved(edit self, sum: Tally, from: Page, rate: Ratio, line: Line, to: P
     for at, unit in from.columns {
       position = to.columns.find(unit) else continue
       tally.by_column[position] = sum.by_column[at]
-      rest.add_multiple(sum.by_column[at], @rate(unit, smallest_coin(to), line).neg())
+      rest.add_multiple(
+        sum.by_column[at],
+        rates.between(edit @exchange, unit, to.smallest_coin(), line).neg(),
+      )
     }
   }
 
@@ -291,7 +292,7 @@ fn Clerk.check(edit self, counts: Counts, line: Line, page: Page) {
     if succeeds
         and may_be(line.date, day)
         and (old self).exchange.coins.tariff(day) returns tariff {
-      is_worth(@running.value, smallest_coin(page), counts, tariff)
+      is_worth(@running.value, page.smallest_coin(), counts, tariff)
     }
   }
 
@@ -307,7 +308,8 @@ fn Clerk.check(edit self, counts: Counts, line: Line, page: Page) {
 
   @running.add(value, counts, page)
   @running.sources.push(@account.checks.size)
-  (layout, own_layout) = (@columns(page, line), @own_columns(counts, page, line))
+  layout = rates.page_columns(edit @exchange, page, line)
+  own_layout = rates.own_columns(edit @exchange, counts, page, line)
   copy_of = @source_of(line)
   for source in added.sources { @account.checks[source].next = @account.checks.size }
   @account.checks.push(Check {
@@ -328,11 +330,11 @@ fn Clerk.convert(edit self, counts: Counts, line: Line, page: Page) -> Linear {
     if succeeds
         and may_be(line.date, day)
         and (old self).exchange.coins.tariff(day) returns tariff {
-      is_worth(result, smallest_coin(page), counts, tariff)
+      is_worth(result, page.smallest_coin(), counts, tariff)
     }
   }
 
-  smallest = smallest_coin(page)
+  smallest = page.smallest_coin()
   var value = linear.zero()
   prove every tariff: Tariff { is_worth(value, smallest, counts[..0], tariff) } by {
     exact.identities(tariff.worth(smallest))
@@ -348,7 +350,7 @@ fn Clerk.convert(edit self, counts: Counts, line: Line, page: Page) -> Linear {
 
     // None of a coin is worth nothing, even if its rate depends on the day.
     if line.date?.is_one_day() == false and count == linear.zero() {
-      for allowed in @rates(unit, smallest, line) { @refine_grain(allowed) }
+      for allowed in rates.allowed(edit @exchange, unit, smallest, line) { @refine_grain(allowed) }
       prove every tariff: Tariff {
         if is_worth(value, smallest, counts[..at], tariff) {
           is_worth(value, smallest, counts[..at + 1], tariff)
@@ -360,7 +362,7 @@ fn Clerk.convert(edit self, counts: Counts, line: Line, page: Page) -> Linear {
       continue
     }
 
-    rate = @rate(unit, smallest, line)
+    rate = rates.between(edit @exchange, unit, smallest, line)
     spec before = value
     value.add_multiple(count, rate)
     prove every day: Date? {
@@ -385,7 +387,7 @@ fn Clerk.add(edit self, counts: Counts, line: Line, page: Page) {
     if succeeds
         and may_be(line.date, day)
         and (old self).exchange.coins.tariff(day) returns tariff {
-      coin = tariff.worth(smallest_coin(page))
+      coin = tariff.worth(page.smallest_coin())
       @running.value.at(values).times(coin)
         == (old self).running.value.at(values).times(coin).plus(exact_worth(counts, tariff, values))
     }
@@ -421,7 +423,7 @@ fn Clerk.count_coins(edit self, written: Amount, line: Line, page: Page) -> Coun
 // and returns the figure's value. Only the page's smallest coin can have a hidden fraction.
 fn Clerk.add_blot(edit self, term: Term, written: Amount, line: Line, page: Page) -> Linear {
   base = @base_of(term, written, line, page)
-  unbounded = if term.unit == smallest_coin(page) {
+  unbounded = if term.unit == page.smallest_coin() {
     term.figure.in_steps_of(@grains[@account.pages.size])
   } else {
     term.figure
@@ -451,7 +453,7 @@ fn Clerk.base_of(edit self, term: Term, written: Amount, line: Line, page: Page)
   position = try page.columns.find(term.unit)
   larger =
     try page.columns[..position].last_where(unit => written.terms.any(other => other.unit == unit))
-  var allowed = @rates(larger, term.unit, line)
+  var allowed = rates.allowed(edit @exchange, larger, term.unit, line)
   allowed.sort_with((a, b) => b.is_below(a))
   base = allowed[0]
   @base_before_fall(larger, term.unit, base, line) else base
@@ -467,81 +469,7 @@ fn Clerk.base_before_fall(edit self, larger: Unit, unit: Unit, base: Ratio, line
     return none
   }
 
-  earlier = @rate(larger, unit, total.line)
+  earlier = rates.between(edit @exchange, larger, unit, total.line)
   is_between = not copied.legible.is_below(base) and copied.legible.is_below(earlier)
   if base.is_below(earlier) and (is_between or not copied.gaps.is_empty()) { earlier } else { none }
-}
-
-fn Clerk.name(self, unit: Unit) -> Text { @exchange.coins.name(unit) }
-
-fn Clerk.column(edit self, unit: Unit, page: Page, line: Line) -> Column {
-  Column { unit, name: @name(unit), weight: @rate(unit, smallest_coin(page), line) }
-}
-
-fn Clerk.columns(edit self, page: Page, line: Line) -> List<Column> {
-  var found = List<Column>()
-  for unit in page.columns {
-    column = @column(unit, page, line)
-    if found.last() is some(before) and not column.weight.is_below(before.weight) {
-      fail BadLine {
-        number: page.line_number,
-        message: "columns go from the largest coin to the smallest, but `{before.name}` isn't worth more than `{column.name}`",
-      }
-    }
-
-    found.push(column)
-  }
-
-  found
-}
-
-fn Clerk.own_columns(edit self, counts: Counts, page: Page, line: Line) -> List<Column> {
-  var units = counts.map(((unit, _)) => unit), found = List<Column>()
-  for unit in page.columns { units.push_unique(unit) }
-  for unit in units { found.push(@column(unit, page, line)) }
-  found.sort_with((a, b) => b.weight.is_below(a.weight))
-  largest = found.find_where(column => counts.any(((unit, _)) => unit == column.unit))
-    else panic("a balance has a coin")
-  found.split_off(largest)
-}
-
-// Returns how many of `to` make one `from`, on the line's date.
-fn Clerk.rate(edit self, from: Unit, to: Unit, line: Line) -> Ratio {
-  claim identical(@exchange.coins, (old self).exchange.coins)
-  claim every day: Date? {
-    if succeeds and may_be(line.date, day) and @exchange.coins.tariff(day) returns tariff {
-      result.value().times(tariff.worth(to)) == tariff.worth(from)
-    }
-  }
-
-  found = @exchange.rate(from, to, line.date) catch e { fail @circle(e.unit, line) }
-  found else fail @no_rate(from, to, line, @rates_or_none(from, to, line))
-}
-
-// Returns each rate that the line's date allows.
-fn Clerk.rates(edit self, from: Unit, to: Unit, line: Line) -> List<Ratio> {
-  claim identical(@exchange.coins, (old self).exchange.coins)
-
-  allowed = @rates_or_none(from, to, line)
-  allowed.map(rate => rate else fail @no_rate(from, to, line, allowed))
-}
-
-fn Clerk.rates_or_none(edit self, from: Unit, to: Unit, line: Line) -> List<Ratio?> {
-  @exchange.rates(from, to, line.date) catch e { fail @circle(e.unit, line) }
-}
-
-fn Clerk.circle(self, unit: Unit, line: Line) -> BadLine {
-  message = "the rates for `{@name(unit)}` go round in a circle {when(line)}"
-  BadLine { number: line.number, message }
-}
-
-// `allowed` has the rates that the line's date allows.
-fn Clerk.no_rate(self, from: Unit, to: Unit, line: Line, allowed: [Ratio?]) -> BadLine {
-  reason = if allowed.size > 1 { " for certain, as it depends on the day" } else { "" }
-  message = "no rate links `{@name(from)}` to `{@name(to)}` {when(line)}{reason}"
-  BadLine { number: line.number, message }
-}
-
-fn when(line: Line) -> Text {
-  if line.date is some(day) { "on {day}" } else { "on a line that has no date" }
 }

@@ -1,3 +1,4 @@
+import ./columns
 import ./samples
 
 // Gives each page's sum, and after it, by how much each check is over.
