@@ -3,10 +3,7 @@
 //
 // A check starts from the last balance as it's *written*, as the clerk did. That's why an error
 // that was carried on faithfully fails only the check where it began.
-//
-// A *grain* is the least amount that some coins and written fractions can make, in a page's
-// smallest coin. A lone ? that counts that coin can be any multiple of its account's grain.
-part proofs/sums
+part blots, handovers, proofs/sums
 
 import ./accounts { Account, Blot, Check, Handover, PageSum, are_linked, group_pages }
 import ./amount { Amount, Term }
@@ -21,22 +18,6 @@ import ./rates
 import ./ratio { Ratio }
 import ./revaluation { Coin }
 import ./tallies { Counts, Tally }
-
-// Returns the grain of the whole account, in each page's smallest coin. It passes between two pages
-// at the rate at which the sum was handed over.
-fn grains_of(account: Account) -> List<Ratio> {
-  var grains = account.pages.map(page => page.grain)
-  for handover in account.handovers {
-    passed = grains[handover.from].mul(handover.rate)
-    grains[handover.to] = grains[handover.to].common_measure(passed)
-  }
-
-  for handover in reverse account.handovers {
-    grains[handover.from] = grains[handover.to].div(handover.rate)
-  }
-
-  grains
-}
 
 pub fn add_up(book: Ledger) -> List<Account> {
   claim if succeeds {
@@ -149,12 +130,6 @@ fn Clerk.add_page(edit self, page: Page) {
   @endings.push(Ending { tally: replace(edit @running, no_tally()), total: total_coins })
 }
 
-// Returns the position in the account of the page whose sum the line takes.
-fn Clerk.source_of(self, line: Line) -> Size? {
-  source = try line.source
-  @members.partition_point(member => member < source)
-}
-
 // Returns the running sum without this constant, and with only the unknowns from this one on.
 fn Clerk.gain_since(self, constant: Ratio, first_unknown: Unknown) -> Linear {
   var gain = linear.of(@running.value.constant.sub(constant))
@@ -163,112 +138,6 @@ fn Clerk.gain_since(self, constant: Ratio, first_unknown: Unknown) -> Linear {
   }
 
   gain
-}
-
-// The grain starts as one coin, so a whole worth can't change it.
-fn Clerk.refine_grain(edit self, worth: Ratio) {
-  if not worth.is_whole() { @page_grain = @page_grain.common_measure(worth) }
-}
-
-// Adds an earlier page's sum to the running one, or takes it away. If the line has a copy of the
-// sum, that's checked, and it's the copy that counts.
-fn Clerk.take_sum(edit self, source: Size, line: Line, page: Page) {
-  // The page goes on from the copy as it's written, which counts once and with the line's sign.
-  claim every values: Values {
-    if succeeds and line.kind is not :brought and line.amount is not none {
-      @account.checks.last() is some(made)
-        and @running.value.at(values) == (old self).running.value.at(values).plus(
-          if line.kind is :less {
-            made.written.value.at(values).negated()
-          } else {
-            made.written.value.at(values)
-          }
-        )
-    }
-  }
-
-  before = replace(edit @running, no_tally())
-  handover = @carry(source, line, page)
-  @account.pages[source].handover = @account.handovers.size
-  @account.handovers.push(handover)
-  if line.amount is some(written) {
-    counts = @count_coins(written, line, page)
-    @check(counts, line, page)
-  }
-
-  // Nothing comes before a `brought`.
-  if line.kind is :brought { return }
-  @account.has_summary = true
-  if line.kind is :less { @running.negate() }
-  sum = replace(edit @running, before)
-  @running.absorb(sum)
-}
-
-// Makes an earlier page's sum the running one, on the date of the line that takes it.
-fn Clerk.carry(edit self, source: Size, line: Line, to: Page) -> Handover {
-  from = @book.pages[@members[source]]
-  Ending { tally, total: total_coins } =
-    @endings[source].take() else panic("a page's sum is only taken once")
-  closing_columns = copy @account.pages[source].columns
-  var coins = List<Coin>()
-  for before in take closing_columns {
-    if total_coins is none {
-      // Only the smallest coin is converted, so the others need just be linked.
-      _ = rates.allowed(edit @exchange, before.unit, to.smallest_coin(), line)
-    } else {
-      coins.push(Coin { after: rates.column_of(edit @exchange, before.unit, to, line), before })
-    }
-  }
-
-  rate = rates.between(edit @exchange, from.smallest_coin(), to.smallest_coin(), line)
-  handover = Handover {
-    from: source,
-    to: @account.pages.size,
-    line_number: line.number,
-    is_less: line.kind is :less,
-    rate,
-  }
-
-  if total_coins is some(counts) {
-    // The total's coins are valued afresh, so that a true copy agrees even if a rate has changed.
-    @running = Tally { ..tallies.empty(to), sources: tally.sources }
-    @add(counts, line, to)
-    total = from.lines[from.lines.size - 1]
-    for (unit, count) in counts {
-      if from.columns.find(unit) is some(at) {
-        coins[at].count = count
-      } else {
-        before = rates.column_of(edit @exchange, unit, from, total)
-        coins.push(Coin { before, after: rates.column_of(edit @exchange, unit, to, line), count })
-      }
-    }
-
-    change = revaluation.of(coins, total.amount?.is_negative == true)
-    return Handover { ..handover, total: @running.value, counts, revaluation: change }
-  }
-
-  @running = if from.columns == to.columns { tally } else { @moved(tally, from, rate, line, to) }
-  handover
-}
-
-// Returns the tally on a page with other columns. If the line has a copy of it, that's where it's
-// first carried, so the columns that both pages have are kept as they stand.
-fn Clerk.moved(edit self, sum: Tally, from: Page, rate: Ratio, line: Line, to: Page) -> Tally {
-  var tally = Tally { ..tallies.empty(to), value: sum.value.times(rate), sources: sum.sources }
-  var rest = copy tally.value
-  if line.amount is not none {
-    for at, unit in from.columns {
-      position = to.columns.find(unit) else continue
-      tally.by_column[position] = sum.by_column[at]
-      rest.add_multiple(
-        sum.by_column[at],
-        rates.between(edit @exchange, unit, to.smallest_coin(), line).neg(),
-      )
-    }
-  }
-
-  tally.converted.push(rest)
-  tally
 }
 
 // What these coins are worth by a tariff.
@@ -417,59 +286,4 @@ fn Clerk.count_coins(edit self, written: Amount, line: Line, page: Page) -> Coun
   }
 
   counts
-}
-
-// Gives each run of unreadable digits an unknown, with the values that it can have where it stands,
-// and returns the figure's value. Only the page's smallest coin can have a hidden fraction.
-fn Clerk.add_blot(edit self, term: Term, written: Amount, line: Line, page: Page) -> Linear {
-  base = @base_of(term, written, line, page)
-  unbounded = if term.unit == page.smallest_coin() {
-    term.figure.in_steps_of(@grains[@account.pages.size])
-  } else {
-    term.figure
-  }
-
-  blotted = if base is some(limit) { unbounded.kept_below(limit) } else { unbounded }
-  first = @account.gaps.size
-  var value = linear.of(blotted.legible)
-  for gap in blotted.gaps { value.add_unknown(@add_gap(gap), gap.place) }
-  if base is some(limit) and blotted.straddles(limit) {
-    room = @add_gap(figure.any_whole())
-    @account.ceilings[first] = Ceiling(value, limit, room)
-  }
-
-  @account.blots.push(Blot { line, page: @account.pages.size, term, value })
-  value
-}
-
-fn Clerk.add_gap(edit self, take gap: Gap) -> Unknown {
-  @account.gaps.push(gap)
-  @account.gaps.size - 1
-}
-
-// An unreadable figure is less than one coin of the nearest larger column that its amount has a
-// figure in. If that depends on the day, it may be the day on which that coin is worth most.
-fn Clerk.base_of(edit self, term: Term, written: Amount, line: Line, page: Page) -> Ratio? {
-  position = try page.columns.find(term.unit)
-  larger =
-    try page.columns[..position].last_where(unit => written.terms.any(other => other.unit == unit))
-  var allowed = rates.allowed(edit @exchange, larger, term.unit, line)
-  allowed.sort_with((a, b) => b.is_below(a))
-  base = allowed[0]
-  @base_before_fall(larger, term.unit, base, line) else base
-}
-
-// A sum that's taken from a page may be a copy of its total. Returns the base that a coin had in
-// that total, if it has since fallen to `base`, and may have left the total's figure above it.
-fn Clerk.base_before_fall(edit self, larger: Unit, unit: Unit, base: Ratio, line: Line) -> Ratio? {
-  total = copy @account.checks[try @account.pages[try @source_of(line)].total]
-  terms = total.amount().terms
-  copied = (try terms.first_where(term => term.unit == unit)).figure
-  if not (terms.any(term => term.unit == larger) or total.columns.any(one => one.unit == larger)) {
-    return none
-  }
-
-  earlier = rates.between(edit @exchange, larger, unit, total.line)
-  is_between = not copied.legible.is_below(base) and copied.legible.is_below(earlier)
-  if base.is_below(earlier) and (is_between or not copied.gaps.is_empty()) { earlier } else { none }
 }
