@@ -52,13 +52,18 @@ fn add_account(book: Ledger, members: [Size]) -> Account {
 }
 
 fn add_pages(book: Ledger, members: [Size], grains: [Ratio]) -> Account {
-  var clerk = Clerk { exchange: Exchange(book.coinage), book, members, grains, running: no_tally() }
+  var clerk = Clerk { exchange: Exchange(book.coinage), book, members, grains }
   for at in members { clerk.add_page(book.pages[at]) }
   take clerk.account
 }
 
-// A page's running sum after its last line, and that line's coins if it's a total.
-data Ending { tally: Tally, total: Counts? }
+// How far the adding of a page has got.
+data Progress {
+  running: Tally,
+  // The last line's coins, if it's a total.
+  total: Counts? = none,
+  unwritten: Unwritten,
+}
 
 // Goes through one account, line by line. `members` has the positions of its pages in the book.
 type Clerk {
@@ -68,76 +73,55 @@ type Clerk {
   // For each page, the grain in which to read a lone ?.
   grains: [Ratio],
   account: Account = Account {},
-  running: Tally,
   // The grain of what's been seen so far on this page.
   page_grain: Ratio = ratio.of(1),
   // Each finished page's, until its sum is taken.
-  endings: List<Ending?> = [],
+  endings: List<Progress?> = [],
 }
   claim are_linked(@account.checks)
 
-// Stands in for the running sum until a new one is begun.
-fn no_tally() -> Tally { Tally { value: linear.zero(), by_column: [] } }
-
 fn Clerk.add_page(edit self, page: Page) {
-  @running = tallies.empty(page)
-  first_unknown = @account.gaps.size
-  var total_coins: Counts? = none
-
-  // The handovers that nobody wrote down since the last total, and the constant that they added.
-  var on_top = List<Size>(), unwritten = ratio.of(0)
-  for line in page.lines {
-    total_coins = none
-    if @source_of(line) is some(source) {
-      before = copy @running.value.constant
-      @take_sum(source, line, page)
-      if line.amount is none {
-        on_top.push(@account.handovers.size - 1)
-        unwritten = unwritten.add(@running.value.constant.sub(before))
-      }
-
-      continue
-    }
-
-    written = line.amount else fail BadLine {
-      number: line.number,
-      message: "there's no earlier page to bring a sum from",
-    }
-
-    counts = @count_coins(written, line, page)
-    if line.kind is :total {
-      @check(counts, line, page)
-      total_coins = counts
-      on_top.clear()
-      unwritten = ratio.of(0)
-    } else {
-      @add(counts, line, page)
-    }
+  var progress = Progress {
+    running: tallies.empty(page),
+    unwritten: Unwritten { first_own: @account.gaps.size },
   }
 
+  for line in page.lines { @add_line(edit progress, line, page) }
+  @close_page(progress, page)
+}
+
+fn Clerk.add_line(edit self, edit progress: Progress, line: Line, page: Page) {
+  progress.total = none
+  if @source_of(line) is some(source) { return @take_sum(edit progress, source, line, page) }
+  written = line.amount else fail BadLine {
+    number: line.number,
+    message: "there's no earlier page to bring a sum from",
+  }
+
+  counts = @count_coins(written, line, page)
+  if line.kind is :total {
+    @check(edit progress.running, counts, line, page)
+    progress.total = counts
+    progress.unwritten.clear()
+  } else {
+    @add(edit progress.running, counts, line, page)
+  }
+}
+
+fn Clerk.close_page(edit self, take progress: Progress, page: Page) {
   closing_columns = rates.page_columns(edit @exchange, page, page.lines[page.lines.size - 1])
   for column in closing_columns { @refine_grain(column.weight) }
   @account.pages.push(PageSum {
     name: page.name,
     line_number: page.line_number,
     columns: closing_columns,
-    total: if total_coins is none { none } else { @account.checks.size - 1 },
-    closing: if on_top.is_empty() { @running.value } else { @gain_since(unwritten, first_unknown) },
-    on_top,
+    total: if progress.total is none { none } else { @account.checks.size - 1 },
+    closing: progress.unwritten.left_out_of(progress.running.value, @account.gaps.size),
+    on_top: progress.unwritten.handovers,
     grain: replace(edit @page_grain, ratio.of(1)),
   })
 
-  @endings.push(Ending { tally: replace(edit @running, no_tally()), total: total_coins })
-}
-
-// Returns the running sum without this constant, and with only the unknowns from this one on.
-fn Clerk.gain_since(self, constant: Ratio, first_unknown: Unknown) -> Linear {
-  var gain = linear.of(@running.value.constant.sub(constant))
-  for unknown in first_unknown..@account.gaps.size {
-    gain.add_unknown(unknown, @running.value.factor_of(unknown))
-  }
-
-  gain
+  @endings.push(progress)
 }
 
 // What these coins are worth by a tariff.
@@ -154,29 +138,29 @@ spec fn is_worth(sum: Linear, unit: Unit, counts: [(Unit, Linear)], tariff: Tari
   }
 }
 
-fn Clerk.check(edit self, counts: Counts, line: Line, page: Page) {
+fn Clerk.check(edit self, edit running: Tally, counts: Counts, line: Line, page: Page) {
   // The balance is set against the running sum, which then starts afresh from what's written. So no
   // earlier error can reach the next check.
   claim every day: Date? {
     if succeeds
         and may_be(line.date, day)
         and (old self).exchange.coins.tariff(day) returns tariff {
-      is_worth(@running.value, page.smallest_coin(), counts, tariff)
+      is_worth(running.value, page.smallest_coin(), counts, tariff)
     }
   }
 
   claim if succeeds {
     @account.checks.last() is some(made)
-      and identical(made.added, (old self).running)
-      and identical(made.written, @running)
+      and identical(made.added, old running)
+      and identical(made.written, running)
   }
 
-  added = replace(edit @running, tallies.empty(page))
+  added = replace(edit running, tallies.empty(page))
   value = @convert(counts, line, page)
   prove every values: Values { exact.whole(0).plus(value.at(values)) == value.at(values) }
 
-  @running.add(value, counts, page)
-  @running.sources.push(@account.checks.size)
+  running.add(value, counts, page)
+  running.sources.push(@account.checks.size)
   layout = rates.page_columns(edit @exchange, page, line)
   own_layout = rates.own_columns(edit @exchange, counts, page, line)
   copy_of = @source_of(line)
@@ -186,7 +170,7 @@ fn Clerk.check(edit self, counts: Counts, line: Line, page: Page) {
     page: @account.pages.size,
     columns: layout,
     own_columns: own_layout,
-    written: @running,
+    written: running,
     added,
     copy_of,
   })
@@ -251,25 +235,25 @@ fn Clerk.convert(edit self, counts: Counts, line: Line, page: Page) -> Linear {
   value
 }
 
-fn Clerk.add(edit self, counts: Counts, line: Line, page: Page) {
+fn Clerk.add(edit self, edit running: Tally, counts: Counts, line: Line, page: Page) {
   claim every values: Values, day: Date? {
     if succeeds
         and may_be(line.date, day)
         and (old self).exchange.coins.tariff(day) returns tariff {
       coin = tariff.worth(page.smallest_coin())
-      @running.value.at(values).times(coin)
-        == (old self).running.value.at(values).times(coin).plus(exact_worth(counts, tariff, values))
+      running.value.at(values).times(coin)
+        == (old running).value.at(values).times(coin).plus(exact_worth(counts, tariff, values))
     }
   }
 
   value = @convert(counts, line, page)
   spec added = value
-  @running.add(value, counts, page)
+  running.add(value, counts, page)
   prove every values: Values, coin: Fraction {
-    @running.value.at(values).times(coin)
-      == (old self).running.value.at(values).times(coin).plus(added.at(values).times(coin))
+    running.value.at(values).times(coin)
+      == (old running).value.at(values).times(coin).plus(added.at(values).times(coin))
   } by {
-    exact.distributes((old self).running.value.at(values), added.at(values), coin)
+    exact.distributes((old running).value.at(values), added.at(values), coin)
   }
 }
 
