@@ -33,6 +33,9 @@ pub fn Allowance.new(effort: Effort) -> Allowance {
   }
 }
 
+// What a search says of whether some sums can all hold. It gives up if it runs out of steps.
+type Outcome = possible | impossible | gave_up
+
 // A run of checks that can't all hold.
 pub data Discrepancy {
   checks: List<Size>,
@@ -50,7 +53,7 @@ pub data Discrepancy {
   // The ways to put this balance right with which those checks may hold.
   mendings: List<Guess> = [],
   // Says that a search gave up which might have told more about it.
-  is_cut_short: Bool,
+  gave_up: Bool,
 }
 
 // A run of checks that can all hold.
@@ -251,14 +254,14 @@ fn Auditor.sift(self, edit audit: Audit, checks: [Size]) -> Size {
     invariant done <= checks.size and audit.adds(old audit, checks[..done])
 
     size = @first_failure(checks[done..]) else break
-    @settle_failure(edit audit, checks[done..done + size.count], size.is_cut_short)
+    @settle_failure(edit audit, checks[done..done + size.count], size.gave_up)
     done += size.count
   }
 
   done
 }
 
-fn Auditor.settle_failure(self, edit audit: Audit, failed: [Size], is_cut_short: Bool) {
+fn Auditor.settle_failure(self, edit audit: Audit, failed: [Size], gave_up: Bool) {
   proved require audit.is_true_of(@account), not failed.is_empty()
   proved require are_tied(@account, failed), lead_to_last(@account, failed)
   proved require is_impossible(@account, failed)
@@ -280,7 +283,7 @@ fn Auditor.settle_failure(self, edit audit: Audit, failed: [Size], is_cut_short:
     checks: parts.needed,
     last,
     run: failed,
-    is_cut_short: is_cut_short or parts.is_cut_short,
+    gave_up: gave_up or parts.gave_up,
   })
 }
 
@@ -294,12 +297,12 @@ fn Auditor.first_failure(self, checks: [Size]) -> Least? {
   }
 
   var size = 1
-  while @contradict(@first_run(checks[..size])) != true {
+  while @try_checks(@first_run(checks[..size])) is not :impossible {
     if size == checks.size { return none }
     size = min(size * 2, checks.size)
   }
 
-  last = shortest(size - 1, count => @contradict(@first_run(checks[..count + 1])))
+  last = shortest(size - 1, count => @try_checks(@first_run(checks[..count + 1])))
   Least { ..last, count: @first_run(checks[..last.count + 1]).size }
 }
 
@@ -307,8 +310,8 @@ fn Auditor.first_failure(self, checks: [Size]) -> Least? {
 fn Auditor.first_run(self, checks: [Size]) -> [Size] { checks[..runs.first_size(@account, checks)] }
 
 // A run that can't hold, parted into the checks that it takes to contradict each other, and the
-// rest. If it `is_cut_short`, a longer search might have spared more.
-data Parts { needed: List<Size>, spared: List<Size>, is_cut_short: Bool = false }
+// rest. If the search `gave_up`, a longer one might have spared more.
+data Parts { needed: List<Size>, spared: List<Size>, gave_up: Bool = false }
 
 fn Auditor.narrow_down(self, failed: [Size]) -> Parts {
   proved require not failed.is_empty(), are_tied(@account, failed), is_impossible(@account, failed)
@@ -317,11 +320,7 @@ fn Auditor.narrow_down(self, failed: [Size]) -> Parts {
 
   if runs.has_branches(@account, failed) { return @prune(failed) }
   first = @latest_start(failed)
-  Parts {
-    needed: failed[first.count..],
-    spared: failed[..first.count],
-    is_cut_short: first.is_cut_short,
-  }
+  Parts { needed: failed[first.count..], spared: failed[..first.count], gave_up: first.gave_up }
 }
 
 // Tries doing without ever smaller groups of a run's checks. That may take two searches for each
@@ -339,11 +338,11 @@ fn Auditor.prune(self, failed: [Size]) -> Parts {
     for group in earlier.chunks(size) {
       fewer = @without(failed, Set.of(group).union(Set.of(parts.spared)))
       if fewer.needed.size == parts.needed.size { continue }
-      is_enough = @contradict_within(fewer.needed, edit budget) catch OutOfSteps(_) {
-        return Parts { ..parts, is_cut_short: true }
+      match @try_sums(@sums_of(fewer.needed), @limits, edit budget) {
+        :impossible => parts = fewer
+        :possible => {}
+        :gave_up => return Parts { ..parts, gave_up: true }
       }
-
-      if is_enough { parts = fewer }
     }
 
     size /= 2
@@ -425,45 +424,40 @@ fn Auditor.latest_start(self, checks: [Size]) -> Least {
   claim result.count < checks.size and is_impossible(@account, checks[result.count..])
 
   last = checks.size - 1
-  earlier = shortest(last, count => @contradict(checks[last - count..]))
+  earlier = shortest(last, count => @try_checks(checks[last - count..]))
   Least { ..earlier, count: last - earlier.count }
 }
 
-// If it `is_cut_short`, the search gave up on the next count that it could have been.
-data Least { count: Size, is_cut_short: Bool }
+// If the search `gave_up`, it was on the next count that this could have been.
+data Least { count: Size, gave_up: Bool }
 
-// Returns the least count that's known to be enough, given that `most` is. It works up from 0,
+// Returns the least count that's known to be impossible, given that `most` is. It works up from 0,
 // since the answer is usually small and a large count is slow to try.
-fn shortest(most: Size, is_enough: fn(Size) -> Bool?) -> Least {
-  claim result.count <= most and (result.count == most or is_enough(result.count) == true)
+fn shortest(most: Size, try_count: fn(Size) -> Outcome) -> Least {
+  claim result.count <= most and (result.count == most or try_count(result.count) == :impossible)
 
-  var low = 0, high = most, is_cut_short = false
+  var low = 0, high = most, gave_up = false
   while low < high {
     count = min(2 * low, (low + high) / 2)
-    outcome = is_enough(count)
-    if outcome == true {
+    outcome = try_count(count)
+    if outcome is :impossible {
       high = count
     } else {
       low = count + 1
-      is_cut_short = outcome is none
+      gave_up = outcome is :gave_up
     }
   }
 
-  Least { count: high, is_cut_short }
+  Least { count: high, gave_up }
 }
 
-// Says whether these checks contradict each other. Returns none if the search gives up.
-fn Auditor.contradict(self, checks: [Size]) -> Bool? {
-  claim if result == true { is_impossible(@account, checks) }
+// Searches for a reading with which these checks all hold.
+fn Auditor.try_checks(self, checks: [Size]) -> Outcome {
+  claim if result is :impossible { is_impossible(@account, checks) }
 
-  not try @can_hold(@sums_of(checks), @limits)
-}
-
-// Does the same, but out of a budget that other searches share.
-fn Auditor.contradict_within(self, checks: [Size], edit budget: Budget) -> Bool {
-  claim if succeeds and result { is_impossible(@account, checks) }
-
-  not deduce.can_hold(@sums_of(checks), @limits, @account.ceilings, edit budget)
+  sums = @sums_of(checks)
+  var budget = @budget(sums)
+  @try_sums(sums, @limits, edit budget)
 }
 
 // The search cancels the balances between sums by adding each sum to those before it. Where
@@ -476,15 +470,16 @@ fn Auditor.sums_of(self, run: [Size]) -> List<Linear> {
   excesses
 }
 
-fn Auditor.can_hold(self, excesses: [Linear], limits: Ranges) -> Bool? {
-  claim if result == false {
-    every values: Values { not search.fits(values, excesses, limits, @account.ceilings) }
+fn Auditor.try_sums(self, sums: [Linear], limits: Ranges, edit budget: Budget) -> Outcome {
+  claim if result is :impossible {
+    every values: Values { not search.fits(values, sums, limits, @account.ceilings) }
   }
 
-  var budget = @budget(excesses)
-  some(deduce.can_hold(excesses, limits, @account.ceilings, edit budget)) catch OutOfSteps(_) {
-    none
+  can_hold = deduce.can_hold(sums, limits, @account.ceilings, edit budget) catch OutOfSteps(_) {
+    return :gave_up
   }
+
+  if can_hold { :possible } else { :impossible }
 }
 
 fn Auditor.budget(self, excesses: [Linear]) -> Budget {
@@ -528,7 +523,7 @@ fn Auditor.conclude(self, take audit: Audit) -> Audit {
     }
 
     if not failure.mended_by.is_empty() { panic("nothing has been mended yet") }
-    if standings[failure.last] is :unknown {
+    if standings[failure.last] is :gave_up {
       audit.unchecked.extend(failure.checks)
       audit.unsettled.extend(failure.checks)
     } else if @suspects(audit, failure).first_where(at => strays.has(audit.discrepancies[at].last))
@@ -538,14 +533,19 @@ fn Auditor.conclude(self, take audit: Audit) -> Audit {
       mendings = strays[stray.last]
       stray.mended_by = failure.checks
       stray.mendings = mendings.map(mending => mending.guess)
-      if failure.is_cut_short or mendings.any(mending => not mending.is_shown) {
-        stray.is_cut_short = true
+      if failure.gave_up or mendings.any(mending => mending.outcome is :gave_up) {
+        stray.gave_up = true
       }
     } else {
-      (assumed, is_all) = @assumptions(failure.run[..failure.run.size - 1], failure.last)
+      Assumptions { assumed, gave_up } =
+        @assumptions(failure.run[..failure.run.size - 1], failure.last)
       excess = @excesses[failure.last].given(assumed).value()
-      is_cut_short = failure.is_cut_short or not is_all
-      audit.discrepancies.push(Discrepancy { ..failure, assumed, excess, is_cut_short })
+      audit.discrepancies.push(Discrepancy {
+        ..failure,
+        assumed,
+        excess,
+        gave_up: failure.gave_up or gave_up,
+      })
     }
   }
 
@@ -568,13 +568,14 @@ fn Auditor.suspects(self, audit: Audit, failure: Discrepancy) -> List<Size> {
   found
 }
 
-// Returns the unknowns of the last check that the earlier ones settle, and whether the search could
-// tell that of them all.
-fn Auditor.assumptions(self, earlier: [Size], last: Size) -> (Values, Bool) {
-  var assumed = Values(), is_all = true
+// The unknowns of a check that earlier ones settle. If the search `gave_up`, they may settle more.
+data Assumptions { assumed: Values, gave_up: Bool }
+
+fn Auditor.assumptions(self, earlier: [Size], last: Size) -> Assumptions {
+  var assumed = Values(), gave_up = false
   for branch in runs.apart(@account, earlier) {
     deduction = @deduction(branch) else {
-      is_all = false
+      gave_up = true
       continue
     }
 
@@ -583,10 +584,10 @@ fn Auditor.assumptions(self, earlier: [Size], last: Size) -> (Values, Bool) {
       if deduction.settled.get(unknown) is some(value) {
         assumed[unknown] = value
       } else if not deduction.rivals.has(unknown) {
-        is_all = false
+        gave_up = true
       }
     }
   }
 
-  (assumed, is_all)
+  Assumptions { assumed, gave_up }
 }

@@ -4,7 +4,7 @@ part of report
 fn Audited.describe(self, found: Discrepancy) -> Item {
   finding = if found.excess is some(excess) { @difference(found, excess) } else { @misfit(found) }
   var item = finding + @assumptions(found) + @aftermath(found)
-  if found.is_cut_short {
+  if found.gave_up {
     item.push("The search for more about it gave up, as {too_many_readings}")
   }
 

@@ -6,11 +6,11 @@
 // That's each check but the last of a discrepancy. Of two strays that clash, the earlier is kept.
 part of audit
 
-// What a check's balance is taken to be. It's `unknown` if a search that would tell gave up.
-type Standing = right | wrong | stray | unknown
+// What a check's balance is taken to be. It's `gave_up` if a search that would tell did.
+type Standing = right | wrong | stray | gave_up
 
-// A way to put a balance right that mends the next failure, or else one that the search gave up on.
-data Mending { guess: Guess, is_shown: Bool }
+// A way to put a balance right, and whether the next failure's checks can then hold.
+data Mending { guess: Guess, outcome: Outcome }
 
 // `strays` has the mendings of each check whose balance is a stray figure.
 data Verdicts { standings: List<Standing>, strays: Map<Size, List<Mending>> }
@@ -22,7 +22,8 @@ type Inquest {
   standings: List<Standing>,
   // The discrepancy that each check is in.
   failure_of: Map<Size, Size> = Map(),
-  // Those of each wrong balance that's been tried, with the shown ones first.
+  // Those of each wrong balance that's been tried. The possible ones are first, and the impossible
+  // ones are left out.
   mendings: Map<Size, List<Mending>> = Map(),
   // What the sums are known to leave of some unknowns' ranges. It only saves searches.
   narrowed: Ranges = Map(),
@@ -34,7 +35,7 @@ data Lead { stray: Size, failure: Size }
 fn Auditor.find_strays(self, audit: Audit) -> Verdicts {
   standings = List.filled(@account.checks.size, Standing.right)
   var inquest = Inquest { auditor: self, audit, standings }
-  for check in audit.unchecked { inquest.standings[check] = :unknown }
+  for check in audit.unchecked { inquest.standings[check] = :gave_up }
   for at, found in audit.discrepancies {
     inquest.standings[found.last] = :wrong
     for check in found.checks { inquest.failure_of[check] = at }
@@ -91,22 +92,23 @@ fn Inquest.judge(edit self, failure: Size) {
   var found: Lead? = none
   for stray in @auditor.suspects(@audit, @audit.discrepancies[failure]) {
     lead = Lead { stray, failure }
-    if not @is_possible(lead) { continue }
-    var outcome: Bool? = none
-    if @is_shown(lead) {
+    var outcome = @screen(lead)
+    if outcome is :impossible { continue }
+    if outcome is :possible {
       @accept(lead)
-      outcome = @bears_out([lead])
+      outcome = @try_leads([lead])
       @withdraw(lead)
     }
 
-    if outcome == false {
-      @narrow_around(lead)
-      continue
+    match outcome {
+      :impossible => @narrow_around(lead)
+      :possible if found is none => found = lead
+      :possible => return
+      :gave_up => {
+        @standings[@last_of(failure)] = :gave_up
+        return
+      }
     }
-
-    if outcome is none { @standings[@last_of(failure)] = :unknown }
-    if outcome is none or found is not none { return }
-    found = lead
   }
 
   if found is some(lead) { @accept(lead) }
@@ -118,8 +120,9 @@ fn Inquest.judge_together(edit self, failures: [Size]) -> Bool {
   is_plain = failures.all(failure => {
     for stray in @auditor.suspects(@audit, @audit.discrepancies[failure]) {
       lead = Lead { stray, failure }
-      if not @is_possible(lead) { continue }
-      if leads.last()?.failure == failure or not @is_shown(lead) { return false }
+      outcome = @screen(lead)
+      if outcome is :impossible { continue }
+      if outcome is :gave_up or leads.last()?.failure == failure { return false }
       @accept(lead)
       leads.push(lead)
     }
@@ -127,7 +130,7 @@ fn Inquest.judge_together(edit self, failures: [Size]) -> Bool {
     true
   })
 
-  if is_plain and @bears_out(leads) == true { return true }
+  if is_plain and @try_leads(leads) is :possible { return true }
   for lead in leads { @withdraw(lead) }
   false
 }
@@ -148,27 +151,25 @@ fn Inquest.withdraw(edit self, lead: Lead) {
 // spared some which weren't then found to hold.
 fn Inquest.checks_of(self, lead: Lead) -> List<Size> {
   @audit.discrepancies[lead.stray].checks + @audit.discrepancies[lead.failure].run.filter(
-    check => @standings[check] is not :unknown
+    check => @standings[check] is not :gave_up
       and (@failure_of.get(check) else lead.failure) == lead.failure
   )
 }
 
-// Says that nothing short of a search of all that's tied to the lead rules it out.
-fn Inquest.is_possible(edit self, lead: Lead) -> Bool {
+// Tries a lead on its own checks, which is much quicker than a search of all that's tied to it.
+fn Inquest.screen(edit self, lead: Lead) -> Outcome {
   stray = @last_of(lead.stray)
-  if @standings[stray] is :right { return false }
+  if @standings[stray] is :right { return :impossible }
   checks = @checks_of(lead)
   if not @mendings.has(stray) { @mendings[stray] = @auditor.mendings(checks, stray) }
-  @mendings[stray].any(
-    mending => @narrowed.is_empty()
-      or @auditor.mends(checks, stray, mending.guess, @narrowed) != false
+  is_ruled_out = @mendings[stray].all(
+    mending => not @narrowed.is_empty()
+      and @auditor.try_mending(checks, stray, mending.guess, @narrowed) is :impossible
   )
-}
+  if is_ruled_out { return :impossible }
 
-// Says that a possible lead's own checks were shown to hold, and that its stray is surely wrong.
-fn Inquest.is_shown(self, lead: Lead) -> Bool {
-  stray = @last_of(lead.stray)
-  @standings[stray] is :wrong and @mendings[stray][0].is_shown
+  // A balance can't be shown to be a stray while it isn't known to be wrong.
+  if @standings[stray] is :wrong { @mendings[stray][0].outcome } else { :gave_up }
 }
 
 // A sum that has ruled out one lead may well rule out thousands more. So this notes what's left of
@@ -199,13 +200,13 @@ fn Inquest.is_final(self, check: Size, failure: Size) -> Bool {
   )
 }
 
-// Says whether one reading bears out these leads, which have been accepted, and all that's tied to
-// them. Returns none if that can't be told.
-fn Inquest.bears_out(self, leads: [Lead]) -> Bool? {
-  checks = try @tied_to(leads.map(lead => @last_of(lead.stray)))
-  if leads is [lead] and Set.of(@checks_of(lead)).has_all(Set.of(checks)) { return true }
+// Searches for one reading that bears out these leads, which have been accepted, and all that's
+// tied to them.
+fn Inquest.try_leads(self, leads: [Lead]) -> Outcome {
+  checks = @tied_to(leads.map(lead => @last_of(lead.stray))) else return :gave_up
+  if leads is [lead] and Set.of(@checks_of(lead)).has_all(Set.of(checks)) { return :possible }
 
-  // A revalued total may be put right in several ways. A batch only tries the first of each.
+  // A revalued total may be put right in several ways. A batch gives up after the first of each.
   strays = checks.filter(check => @standings[check] is :stray)
   var choices = List.filled(strays.size, 0)
   var budget = @auditor.budget(checks.map(check => copy @auditor.excesses[check]))
@@ -213,12 +214,14 @@ fn Inquest.bears_out(self, leads: [Lead]) -> Bool? {
     ways = Map.of_pairs(
       List.filled_by(strays.size, at => (strays[at], @mendings[strays[at]][choices[at]].guess))
     )
-    if @auditor.mends_within(checks, ways, edit budget) catch OutOfSteps(_) { return none } {
-      return true
-    }
+    (sums, limits) = @auditor.mended_sums(checks, ways, Map())
 
-    if leads.size > 1 { return none }
-    if not advance(edit choices, at => @mendings[strays[at]].size) { return false }
+    // There may be very many combinations, so even setting one out is paid for.
+    budget.spend(sums.size + limits.size) catch OutOfSteps(_) { return :gave_up }
+    outcome = @auditor.try_sums(sums, limits, edit budget)
+    if outcome is not :impossible { return outcome }
+    if leads.size > 1 { return :gave_up }
+    if not advance(edit choices, at => @mendings[strays[at]].size) { return :impossible }
   }
 }
 
@@ -233,7 +236,7 @@ fn advance(edit choices: [Int], count: fn(Size) -> Size) -> Bool {
 }
 
 // Returns, in order, these checks and all that blots or strays tie to them, short of a wrong one.
-// Returns none if it isn't known whether one of those holds.
+// Returns none if the search gave up on one of those.
 fn Inquest.tied_to(self, take pending: List<Size>) -> List<Size>? {
   var found = Set.of(pending)
   while pending.pop() is some(at) {
@@ -241,7 +244,7 @@ fn Inquest.tied_to(self, take pending: List<Size>) -> List<Size>? {
     var neighbors = check.added.sources.filter(source => @ties(source))
     if @ties(at) and check.next is some(next) { neighbors.push(next) }
     for other in neighbors {
-      if @standings[other] is :unknown { return none }
+      if @standings[other] is :gave_up { return none }
       if @standings[other] is :wrong or found.has(other) { continue }
       found.add(other)
       pending.push(other)
@@ -259,30 +262,29 @@ fn Inquest.ties(self, check: Size) -> Bool {
 fn Auditor.mendings(self, checks: [Size], stray: Size) -> List<Mending> {
   var found = List<Mending>()
   for guess in @guesses(stray) {
-    outcome = @mends(checks, stray, guess, Map())
-    if outcome != false { found.push(Mending { guess, is_shown: outcome == true }) }
+    outcome = @try_mending(checks, stray, guess, Map())
+    if outcome is not :impossible { found.push(Mending { guess, outcome }) }
   }
 
-  found.sorted_by(mending => not mending.is_shown)
+  found.sorted_by(mending => mending.outcome is :gave_up)
 }
 
-// Says whether these checks can all hold once the stray's balance is put right in this way. Returns
-// none if the search gives up.
-fn Auditor.mends(self, checks: [Size], stray: Size, guess: Guess, narrowed: Ranges) -> Bool? {
+// Searches for a reading with which these checks hold once the stray's balance is put right in this
+// way.
+fn Auditor.try_mending(
+  self,
+  checks: [Size],
+  stray: Size,
+  guess: Guess,
+  narrowed: Ranges,
+) -> Outcome {
   // A search that gave up never makes two errors into one, or one into two.
-  claim if result == true { deduce.can_hold returned true }
-  claim if result == false { deduce.can_hold returned false }
+  claim if result is :possible { deduce.can_hold returned true }
+  claim if result is :impossible { deduce.can_hold returned false }
 
   (sums, limits) = @mended_sums(checks, Map.of_pairs([(stray, guess)]), narrowed)
-  @can_hold(sums, limits)
-}
-
-// Does the same for several strays, out of a budget that other searches share.
-fn Auditor.mends_within(self, checks: [Size], ways: Map<Size, Guess>, edit budget: Budget) -> Bool {
-  (sums, limits) = @mended_sums(checks, ways, Map())
-  budget.spend(sums.size)
-  budget.spend(limits.size)
-  deduce.can_hold(sums, limits, @account.ceilings, edit budget)
+  var budget = @budget(sums)
+  @try_sums(sums, limits, edit budget)
 }
 
 // Returns the sums that have to come to 0 once these balances are put right, and the ranges of
