@@ -36,17 +36,34 @@ pub fn Allowance.new(effort: Effort) -> Allowance {
 // What a search says of whether some sums can all hold. It gives up if it runs out of steps.
 type Outcome = possible | impossible | gave_up
 
-// A run of checks that can't all hold.
+// A run of checks that can't all hold. It isn't yet known whether an earlier error is to blame.
+data Failure {
+  checks: List<Size>,
+  // The last of them.
+  last: Size,
+  // All the checks that may have something to say about the last one, even if they aren't needed.
+  run: List<Size>,
+  // Says that a longer search might have left more of those out of `checks`.
+  gave_up: Bool,
+}
+
+// Where the checks stand before any failure is put down to another. Each is in just one of these.
+data Sifted {
+  solved: List<Solved> = [],
+  // These are in the order of their last checks.
+  failures: List<Failure> = [],
+  unchecked: List<Size> = [],
+}
+
+// An error in the book, with a run of checks that can't all hold because of it.
 pub data Discrepancy {
   checks: List<Size>,
   // The last of them, where it's reported.
   last: Size,
-  // All the checks that may have something to say about the last one, even if they aren't needed.
-  run: List<Size>,
   // What the checks before the last one make of its unknowns.
-  assumed: Values = Map(),
+  assumed: Values,
   // By how much the last one's balance is then over, unless that's still unknown.
-  excess: Ratio? = none,
+  excess: Ratio?,
   // Later checks that fail only because they start from this balance. The error then went no
   // further than this one figure, and they aren't a discrepancy of their own.
   mended_by: List<Size> = [],
@@ -107,6 +124,13 @@ spec fn go_on_from(account: Account, checks: [Size], source: Size) -> Bool {
   }
 }
 
+spec fn Failure.is_true_of(self, account: Account) -> Bool {
+  @checks.last() == @last
+    and is_impossible(account, @checks)
+    and are_tied(account, @checks)
+    and lead_to_last(account, @checks)
+}
+
 // A discrepancy is real and has the size that it says. If it's mended, the later failure is real
 // too, and goes on from its balance. Each takes in earlier checks only by way of unreadable
 // balances, which lead on from one to the next.
@@ -148,14 +172,10 @@ pub spec fn Audit.is_true_of(self, account: Account) -> Bool {
     and every solved in @solved { solved.is_true_of(account) }
 }
 
-spec fn mentions_in(discrepancies: [Discrepancy], check: Int) -> Int {
-  discrepancies.sum(found => times_in(found.checks, check) + times_in(found.mended_by, check))
-}
-
 // How many of the audit's findings a check is in.
 spec fn Audit.mentions(self, check: Int) -> Int {
   @solved.sum(solved => times_in(solved.checks, check))
-    + mentions_in(@discrepancies, check)
+    + @discrepancies.sum(found => times_in(found.checks, check) + times_in(found.mended_by, check))
     + times_in(@unchecked, check)
 }
 
@@ -166,31 +186,7 @@ pub fn run(account: Account, allowance: Allowance) -> Audit {
   claim every check in 0..account.checks.size { result.mentions(check) == 1 }
 
   auditor = Auditor(account, allowance)
-  var audit = Audit {}
-
-  // For each check, the runs that are tied to it.
-  var waiting = List.filled(account.checks.size, List<Size>())
-  for at, check in account.checks {
-    invariant every checks in waiting { are_blotted(account, checks) }
-    invariant every done in 0..at { waiting[done].is_empty() }
-
-    // Each earlier check is in just one finding, or else it's waiting.
-    invariant every other: Size {
-      audit.mentions(other) + times_among(waiting, other) == if other < at { 1 } else { 0 }
-    }
-
-    var checks = replace(edit waiting[at], [])
-    checks.push(at)
-    if check.next is some(next) and check.is_blotted() {
-      if next <= at { panic("a sum only goes forward") }
-      branches = replace(edit waiting[next], [])
-      waiting[next] = auditor.join(edit audit, branches, checks)
-    } else {
-      auditor.resolve(edit audit, checks)
-    }
-  }
-
-  auditor.conclude(audit)
+  auditor.conclude(auditor.sift_all())
 }
 
 type Auditor { account: read Account, allowance: Allowance, excesses: List<Linear>, limits: Ranges }
@@ -209,77 +205,108 @@ fn Auditor.new(account: Account, allowance: Allowance) -> Auditor {
   Auditor { account, allowance, excesses: account.checks.map(check => check.excess()), limits }
 }
 
+fn Auditor.sift_all(self) -> Sifted {
+  claim result.is_true_of(@account)
+  claim every check in 0..@account.checks.size { result.mentions(check) == 1 }
+
+  var sifted = Sifted {}
+
+  // For each check, the runs that are tied to it.
+  var waiting = List.filled(@account.checks.size, List<Size>())
+  for at, check in @account.checks {
+    invariant every checks in waiting { are_blotted(@account, checks) }
+    invariant every done in 0..at { waiting[done].is_empty() }
+
+    // Each earlier check is in just one finding, or else it's waiting.
+    invariant every other: Size {
+      sifted.mentions(other) + times_among(waiting, other) == if other < at { 1 } else { 0 }
+    }
+
+    var checks = replace(edit waiting[at], [])
+    checks.push(at)
+    if check.next is some(next) and check.is_blotted() {
+      if next <= at { panic("a sum only goes forward") }
+      branches = replace(edit waiting[next], [])
+      waiting[next] = @join(edit sifted, branches, checks)
+    } else {
+      @resolve(edit sifted, checks)
+    }
+  }
+
+  sifted
+}
+
 // Puts together two lots of checks that are tied to the same sum. Only the longer is left to be
 // sifted along with that sum, so that no check is sifted many times.
 fn Auditor.join(
   self,
-  edit audit: Audit,
+  edit sifted: Sifted,
   take longer: List<Size>,
   take shorter: List<Size>,
 ) -> List<Size> {
-  proved require audit.is_true_of(@account),
+  proved require sifted.is_true_of(@account),
     are_blotted(@account, longer),
     are_blotted(@account, shorter)
-  claim audit.is_true_of(@account) and are_blotted(@account, result)
+  claim sifted.is_true_of(@account) and are_blotted(@account, result)
   claim every check: Size {
-    audit.mentions(check) + times_in(result, check)
-      == (old audit).mentions(check) + times_in(old longer, check) + times_in(old shorter, check)
+    sifted.mentions(check) + times_in(result, check)
+      == (old sifted).mentions(check) + times_in(old longer, check) + times_in(old shorter, check)
   }
 
   if longer.size < shorter.size { swap(edit longer, edit shorter) }
-  done = @sift(edit audit, shorter)
+  done = @sift(edit sifted, shorter)
   longer.extend(shorter[done..])
   longer
 }
 
-fn Auditor.resolve(self, edit audit: Audit, checks: [Size]) {
-  proved require audit.is_true_of(@account), are_tied(@account, checks)
-  claim audit.is_true_of(@account) and audit.adds(old audit, checks)
+fn Auditor.resolve(self, edit sifted: Sifted, checks: [Size]) {
+  proved require sifted.is_true_of(@account), are_tied(@account, checks)
+  claim sifted.is_true_of(@account) and sifted.adds(old sifted, checks)
 
-  done = @sift(edit audit, checks)
-  if done < checks.size { @solve(edit audit, checks[done..]) }
+  done = @sift(edit sifted, checks)
+  if done < checks.size { @solve(edit sifted, checks[done..]) }
 }
 
-// Deals with the checks as far as the last discrepancy among them, and returns how many that is.
+// Deals with the checks as far as the last failure among them, and returns how many that is.
 // All but the first of the branches that meet in a sum should have been sifted already.
-fn Auditor.sift(self, edit audit: Audit, checks: [Size]) -> Size {
-  proved require audit.is_true_of(@account), are_tied(@account, checks)
+fn Auditor.sift(self, edit sifted: Sifted, checks: [Size]) -> Size {
+  proved require sifted.is_true_of(@account), are_tied(@account, checks)
   claim result <= checks.size
-    and audit.is_true_of(@account)
-    and audit.adds(old audit, checks[..result])
+    and sifted.is_true_of(@account)
+    and sifted.adds(old sifted, checks[..result])
 
   var done = 0
   while done < checks.size {
     // Each check before `done` has been put in just one finding, and no later one in any.
-    invariant done <= checks.size and audit.adds(old audit, checks[..done])
+    invariant done <= checks.size and sifted.adds(old sifted, checks[..done])
 
     size = @first_failure(checks[done..]) else break
-    @settle_failure(edit audit, checks[done..done + size.count], size.gave_up)
+    @add_failure(edit sifted, checks[done..done + size.count], size.gave_up)
     done += size.count
   }
 
   done
 }
 
-fn Auditor.settle_failure(self, edit audit: Audit, failed: [Size], gave_up: Bool) {
-  proved require audit.is_true_of(@account), not failed.is_empty()
+fn Auditor.add_failure(self, edit sifted: Sifted, failed: [Size], gave_up: Bool) {
+  proved require sifted.is_true_of(@account), not failed.is_empty()
   proved require are_tied(@account, failed), lead_to_last(@account, failed)
   proved require is_impossible(@account, failed)
-  claim audit.is_true_of(@account) and audit.adds(old audit, failed)
+  claim sifted.is_true_of(@account) and sifted.adds(old sifted, failed)
 
   parts = @narrow_down(failed)
   branches = runs.apart(@account, parts.spared)
   for done, branch in branches {
-    invariant audit.is_true_of(@account) and every check: Size {
-      audit.mentions(check) == (old audit).mentions(check) + times_among(branches[..done], check)
+    invariant sifted.is_true_of(@account) and every check: Size {
+      sifted.mentions(check) == (old sifted).mentions(check) + times_among(branches[..done], check)
     }
 
-    @resolve(edit audit, branch)
+    @resolve(edit sifted, branch)
   }
 
   last = parts.needed[parts.needed.size - 1]
-  at = audit.discrepancies.partition_point(found => found.last < last)
-  audit.discrepancies.insert(at, Discrepancy {
+  at = sifted.failures.partition_point(found => found.last < last)
+  sifted.failures.insert(at, Failure {
     checks: parts.needed,
     last,
     run: failed,
@@ -494,93 +521,87 @@ fn Auditor.deduction(self, checks: [Size]) -> Deduction? {
   deduce.deduce(excesses, @limits, @account.ceilings, edit budget) catch OutOfSteps(_) { none }
 }
 
-fn Auditor.solve(self, edit audit: Audit, checks: [Size]) {
-  proved require audit.is_true_of(@account)
-  claim audit.is_true_of(@account) and audit.adds(old audit, checks)
+fn Auditor.solve(self, edit sifted: Sifted, checks: [Size]) {
+  proved require sifted.is_true_of(@account)
+  claim sifted.is_true_of(@account) and sifted.adds(old sifted, checks)
 
   if @deduction(checks) is some(deduction) {
     solved = Solved { checks, deduction }
     prove solved.is_true_of(@account) by { limits_are_the_accounts(self) }
-    audit.solved.push(solved)
+    sifted.solved.push(solved)
   } else {
-    audit.unchecked.extend(checks)
+    sifted.unchecked.extend(checks)
   }
 }
 
 // Puts each failure down to its stray figure if it has one, and leaves it unchecked if that can't
-// be told. Otherwise it works out its size.
-fn Auditor.conclude(self, take audit: Audit) -> Audit {
-  proved require audit.is_true_of(@account)
+// be told. Otherwise it's a discrepancy of its own.
+fn Auditor.conclude(self, take sifted: Sifted) -> Audit {
+  proved require sifted.is_true_of(@account)
   claim result.is_true_of(@account)
-  claim every check: Size { result.mentions(check) == (old audit).mentions(check) }
+  claim every check: Size { result.mentions(check) == (old sifted).mentions(check) }
 
-  if audit.discrepancies.is_empty() { return audit }
-  Verdicts { standings, strays } = @find_strays(audit)
-  failures = replace(edit audit.discrepancies, [])
+  Sifted { solved, failures, unchecked } = take sifted
+  var audit = Audit { solved, unchecked }
+  if failures.is_empty() { return audit }
+  Verdicts { standings, strays } = @find_strays(failures, audit.unchecked)
   for done, failure in failures {
     invariant audit.is_true_of(@account) and every check: Size {
-      audit.mentions(check) + mentions_in(failures[done..], check) == (old audit).mentions(check)
+      audit.mentions(check) + mentions_in(failures[done..], check) == (old sifted).mentions(check)
     }
 
-    if not failure.mended_by.is_empty() { panic("nothing has been mended yet") }
     if standings[failure.last] is :gave_up {
       audit.unchecked.extend(failure.checks)
       audit.unsettled.extend(failure.checks)
-    } else if @suspects(audit, failure).first_where(at => strays.has(audit.discrepancies[at].last))
-        is some(at) {
-      edit stray = audit.discrepancies[at]
-      if not stray.mended_by.is_empty() { panic("a balance goes into one check") }
-      mendings = strays[stray.last]
-      stray.mended_by = failure.checks
-      stray.mendings = mendings.map(mending => mending.guess)
+    } else if @find_cause(audit, failure, strays) is some(at) {
+      edit cause = audit.discrepancies[at]
+      if not cause.mended_by.is_empty() { panic("a balance goes into one check") }
+      mendings = strays[cause.last]
+      cause.mended_by = failure.checks
+      cause.mendings = mendings.map(mending => mending.guess)
       if failure.gave_up or mendings.any(mending => mending.outcome is :gave_up) {
-        stray.gave_up = true
+        cause.gave_up = true
       }
     } else {
-      Assumptions { assumed, gave_up } =
-        @assumptions(failure.run[..failure.run.size - 1], failure.last)
-      excess = @excesses[failure.last].given(assumed).value()
-      audit.discrepancies.push(Discrepancy {
-        ..failure,
-        assumed,
-        excess,
-        gave_up: failure.gave_up or gave_up,
-      })
+      audit.discrepancies.push(@sized(failure))
     }
   }
 
   audit
 }
 
-// Returns the positions of the discrepancies whose balances a failure's checks start from.
-fn Auditor.suspects(self, audit: Audit, failure: Discrepancy) -> List<Size> {
-  claim every at in result {
+// Returns the position of the discrepancy whose stray figure a failure starts from, if there is
+// one.
+fn Auditor.find_cause(self, audit: Audit, failure: Failure, strays: Mendings) -> Size? {
+  claim if result is some(at) {
     audit.discrepancies.get(at) is some(found) and go_on_from(@account, failure.checks, found.last)
   }
 
-  var found = List<Size>()
   for check in failure.checks {
     for source in @account.checks[check].added.sources {
-      if audit.find_discrepancy(source) is some(at) { found.push(at) }
+      if strays.has(source) and audit.find_discrepancy(source) is some(at) { return at }
     }
   }
 
-  found
+  none
 }
 
-// The unknowns of a check that earlier ones settle. If the search `gave_up`, they may settle more.
-data Assumptions { assumed: Values, gave_up: Bool }
+// Works out how large a failure's error is, from what the earlier checks in its run settle.
+fn Auditor.sized(self, failure: Failure) -> Discrepancy {
+  proved require failure.is_true_of(@account)
+  claim result.is_true_of(@account) and result.checks == failure.checks
+  claim result.mended_by.is_empty()
 
-fn Auditor.assumptions(self, earlier: [Size], last: Size) -> Assumptions {
-  var assumed = Values(), gave_up = false
-  for branch in runs.apart(@account, earlier) {
+  sum = @excesses[failure.last]
+  var assumed = Values(), gave_up = failure.gave_up
+  for branch in runs.apart(@account, failure.run[..failure.run.size - 1]) {
     deduction = @deduction(branch) else {
       gave_up = true
       continue
     }
 
     for unknown, _ in deduction.fitting {
-      if not @excesses[last].factors.has(unknown) { continue }
+      if not sum.factors.has(unknown) { continue }
       if deduction.settled.get(unknown) is some(value) {
         assumed[unknown] = value
       } else if not deduction.rivals.has(unknown) {
@@ -589,5 +610,6 @@ fn Auditor.assumptions(self, earlier: [Size], last: Size) -> Assumptions {
     }
   }
 
-  Assumptions { assumed, gave_up }
+  excess = sum.given(assumed).value()
+  Discrepancy { checks: failure.checks, last: failure.last, assumed, excess, gave_up }
 }

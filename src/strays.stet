@@ -3,7 +3,10 @@
 //
 // The two failures alone may be mended by a reading that other sums rule out. So one reading has to
 // bear out all the strays, along with every sum that blots tie to them and that's taken to hold.
-// That's each check but the last of a discrepancy. Of two strays that clash, the earlier is kept.
+// That's each check but the last of a failure. Of two strays that clash, the earlier is kept.
+//
+// In this file, a balance and a failure both go by the position of a check. A failure's is its
+// last.
 part of audit
 
 // What a check's balance is taken to be. It's `gave_up` if a search that would tell did.
@@ -12,38 +15,40 @@ type Standing = right | wrong | stray | gave_up
 // A way to put a balance right, and whether the next failure's checks can then hold.
 data Mending { guess: Guess, outcome: Outcome }
 
-// `strays` has the mendings of each check whose balance is a stray figure.
-data Verdicts { standings: List<Standing>, strays: Map<Size, List<Mending>> }
+// The ways to put right each of some balances.
+type Mendings = Map<Size, List<Mending>>
 
-// `audit` has every failure as a discrepancy of its own.
+// `strays` has just the balances that are stray figures.
+data Verdicts { standings: List<Standing>, strays: Mendings }
+
 type Inquest {
   auditor: read Auditor,
-  audit: read Audit,
   standings: List<Standing>,
-  // The discrepancy that each check is in.
-  failure_of: Map<Size, Size> = Map(),
+  // The failure that each check is in, if any.
+  failure_of: [read Failure?],
   // Those of each wrong balance that's been tried. The possible ones are first, and the impossible
   // ones are left out.
-  mendings: Map<Size, List<Mending>> = Map(),
+  mendings: Mendings = Map(),
   // What the sums are known to leave of some unknowns' ranges. It only saves searches.
   narrowed: Ranges = Map(),
 }
 
-// A stray and the failure that it's said to have made, as positions among the discrepancies.
+// A balance that may be a stray, and the failure that it's said to have made.
 data Lead { stray: Size, failure: Size }
 
-fn Auditor.find_strays(self, audit: Audit) -> Verdicts {
-  standings = List.filled(@account.checks.size, Standing.right)
-  var inquest = Inquest { auditor: self, audit, standings }
-  for check in audit.unchecked { inquest.standings[check] = :gave_up }
-  for at, found in audit.discrepancies {
-    inquest.standings[found.last] = :wrong
-    for check in found.checks { inquest.failure_of[check] = at }
+fn Auditor.find_strays(self, failures: [Failure], unchecked: [Size]) -> Verdicts {
+  var standings = List.filled(@account.checks.size, Standing.right)
+  var failure_of = List<read Failure?>.filled(@account.checks.size, none)
+  for check in unchecked { standings[check] = :gave_up }
+  for failure in failures {
+    standings[failure.last] = :wrong
+    for check in failure.checks { failure_of[check] = failure }
   }
 
-  for failures in inquest.clusters() {
+  var inquest = Inquest { auditor: self, standings, failure_of }
+  for cluster in inquest.clusters(failures) {
     inquest.narrowed.clear()
-    inquest.judge_all(failures)
+    inquest.judge_all(cluster)
   }
 
   var strays = take inquest.mendings
@@ -52,7 +57,7 @@ fn Auditor.find_strays(self, audit: Audit) -> Verdicts {
 }
 
 // Parts the failures that go on from a wrong balance into lots that have no bearing on each other.
-fn Inquest.clusters(self) -> List<List<Size>> {
+fn Inquest.clusters(self, failures: [Failure]) -> List<List<Size>> {
   var last_reached = List.filled_by(@standings.size, at => Size(at))
   for at, check in reverse @auditor.account.checks {
     if (@standings[at] is :wrong or check.is_blotted()) and check.next is some(next) {
@@ -61,9 +66,9 @@ fn Inquest.clusters(self) -> List<List<Size>> {
   }
 
   var clusters = Map<Size, List<Size>>()
-  for at, failure in @audit.discrepancies {
-    if @auditor.suspects(@audit, failure).is_empty() { continue }
-    clusters.get_or_insert(last_reached[failure.last], []).push(at)
+  for failure in failures {
+    if @suspects(failure.last).is_empty() { continue }
+    clusters.get_or_insert(last_reached[failure.last], []).push(failure.last)
   }
 
   clusters.values()
@@ -90,7 +95,7 @@ fn Inquest.judge_by_halves(edit self, failures: [Size]) {
 // Puts a failure down to a stray, if just one figure can be it.
 fn Inquest.judge(edit self, failure: Size) {
   var found: Lead? = none
-  for stray in @auditor.suspects(@audit, @audit.discrepancies[failure]) {
+  for stray in @suspects(failure) {
     lead = Lead { stray, failure }
     var outcome = @screen(lead)
     if outcome is :impossible { continue }
@@ -105,7 +110,7 @@ fn Inquest.judge(edit self, failure: Size) {
       :possible if found is none => found = lead
       :possible => return
       :gave_up => {
-        @standings[@last_of(failure)] = :gave_up
+        @standings[failure] = :gave_up
         return
       }
     }
@@ -118,7 +123,7 @@ fn Inquest.judge(edit self, failure: Size) {
 fn Inquest.judge_together(edit self, failures: [Size]) -> Bool {
   var leads = List<Lead>()
   is_plain = failures.all(failure => {
-    for stray in @auditor.suspects(@audit, @audit.discrepancies[failure]) {
+    for stray in @suspects(failure) {
       lead = Lead { stray, failure }
       outcome = @screen(lead)
       if outcome is :impossible { continue }
@@ -135,30 +140,44 @@ fn Inquest.judge_together(edit self, failures: [Size]) -> Bool {
   false
 }
 
-fn Inquest.last_of(self, discrepancy: Size) -> Size { @audit.discrepancies[discrepancy].last }
+fn Inquest.failure_at(self, check: Size) -> read Failure {
+  @failure_of[check] else panic("this check has failed")
+}
+
+// Returns the balances that a failure's checks start from, and at which other failures end.
+fn Inquest.suspects(self, failure: Size) -> List<Size> {
+  var found = List<Size>()
+  for check in @failure_at(failure).checks {
+    for source in @auditor.account.checks[check].added.sources {
+      if @failure_of[source]?.last == source { found.push(source) }
+    }
+  }
+
+  found
+}
 
 fn Inquest.accept(edit self, lead: Lead) {
-  @standings[@last_of(lead.stray)] = :stray
-  @standings[@last_of(lead.failure)] = :right
+  @standings[lead.stray] = :stray
+  @standings[lead.failure] = :right
 }
 
 fn Inquest.withdraw(edit self, lead: Lead) {
-  @standings[@last_of(lead.stray)] = :wrong
-  @standings[@last_of(lead.failure)] = :wrong
+  @standings[lead.stray] = :wrong
+  @standings[lead.failure] = :wrong
 }
 
-// Returns the checks of the stray's discrepancy, and the run that goes on from them. That may have
+// Returns the checks of the stray's own failure, and the run that goes on from them. That may have
 // spared some which weren't then found to hold.
 fn Inquest.checks_of(self, lead: Lead) -> List<Size> {
-  @audit.discrepancies[lead.stray].checks + @audit.discrepancies[lead.failure].run.filter(
+  @failure_at(lead.stray).checks + @failure_at(lead.failure).run.filter(
     check => @standings[check] is not :gave_up
-      and (@failure_of.get(check) else lead.failure) == lead.failure
+      and (@failure_of[check]?.last else lead.failure) == lead.failure
   )
 }
 
 // Tries a lead on its own checks, which is much quicker than a search of all that's tied to it.
 fn Inquest.screen(edit self, lead: Lead) -> Outcome {
-  stray = @last_of(lead.stray)
+  stray = lead.stray
   if @standings[stray] is :right { return :impossible }
   checks = @checks_of(lead)
   if not @mendings.has(stray) { @mendings[stray] = @auditor.mendings(checks, stray) }
@@ -175,7 +194,7 @@ fn Inquest.screen(edit self, lead: Lead) -> Outcome {
 // A sum that has ruled out one lead may well rule out thousands more. So this notes what's left of
 // the ranges by the sums around the lead.
 fn Inquest.narrow_around(edit self, lead: Lead) {
-  var checks = @tied_to([@last_of(lead.failure)]) else return
+  var checks = @tied_to([lead.failure]) else return
   checks.retain(check => @is_final(check, lead.failure))
   ways = Map.of(
     checks.filter(check => @standings[check] is :stray),
@@ -194,7 +213,7 @@ fn Inquest.narrow_around(edit self, lead: Lead) {
 
 // Says that a check's sum has just one form, which no verdict from this failure on can change.
 fn Inquest.is_final(self, check: Size, failure: Size) -> Bool {
-  if @failure_of.get(check) is some(own) and own >= failure { return false }
+  if @failure_of[check] is some(own) and own.last >= failure { return false }
   (@auditor.account.checks[check].added.sources + [check]).all(
     other => @standings[other] is not :stray or @mendings[other].size == 1
   )
@@ -203,7 +222,7 @@ fn Inquest.is_final(self, check: Size, failure: Size) -> Bool {
 // Searches for one reading that bears out these leads, which have been accepted, and all that's
 // tied to them.
 fn Inquest.try_leads(self, leads: [Lead]) -> Outcome {
-  checks = @tied_to(leads.map(lead => @last_of(lead.stray))) else return :gave_up
+  checks = @tied_to(leads.map(lead => lead.stray)) else return :gave_up
   if leads is [lead] and Set.of(@checks_of(lead)).has_all(Set.of(checks)) { return :possible }
 
   // A revalued total may be put right in several ways. A batch gives up after the first of each.

@@ -12,8 +12,24 @@ spec fn are_limits_of(limits: Ranges, account: Account) -> Bool {
   }
 }
 
-// Says that the audit has what an earlier one had, and these checks once each besides.
-spec fn Audit.adds(self, earlier: Audit, checks: [Size]) -> Bool {
+spec fn Sifted.is_true_of(self, account: Account) -> Bool {
+  (every failure in @failures { failure.is_true_of(account) })
+    and every solved in @solved { solved.is_true_of(account) }
+}
+
+spec fn mentions_in(failures: [Failure], check: Int) -> Int {
+  failures.sum(failure => times_in(failure.checks, check))
+}
+
+// How many of the findings so far a check is in.
+spec fn Sifted.mentions(self, check: Int) -> Int {
+  @solved.sum(solved => times_in(solved.checks, check))
+    + mentions_in(@failures, check)
+    + times_in(@unchecked, check)
+}
+
+// Says that it has what an earlier one had, and these checks once each besides.
+spec fn Sifted.adds(self, earlier: Sifted, checks: [Size]) -> Bool {
   every check: Size {
     @mentions(check) == earlier.mentions(check) + times_in(checks, check)
   }
