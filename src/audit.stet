@@ -386,31 +386,47 @@ fn Auditor.needs_each(self, run: [Size]) -> Bool {
   sums = @sums_of(earlier)
   var budget = @budget(sums)
   reading = deduce.reading(sums, @limits, @account.ceilings, edit budget) else return false
-  remainders = Map.of(run, check => (check, @excesses[check].given(reading)))
+  held = Held { reading, sums: Map.of(run, check => (check, @excesses[check].given(reading))) }
   reached = Set.of(earlier.map(check => @account.checks[check].next))
   for first in earlier {
     if reached.has(first) { continue }
-    var path = List<Linear>(), from = first
-    while from != last {
-      to = @account.checks[from].next else panic("each check leads on to the last")
-      var sum = copy remainders[to]
-      for unknown in [from, to].flat_map(
-        check => @account.checks[check].written.value.factors.keys()
-      ) {
-        value = reading.get(unknown) else continue
-        factor = @excesses[to].factor_of(unknown)
-        sum.add_unknown(unknown, factor)
-        sum.add_multiple(linear.of(ratio.whole(value)), factor.neg())
-      }
-
-      path.push(sum)
-      from = to
-    }
-
+    path = @sums_after(first, last, held)
     if not deduce.can_hold(path, @limits, @account.ceilings, edit budget) { return false }
   }
 
   true
+}
+
+// A reading, and each check's sum once that's put in.
+data Held { reading: read Values, sums: Map<Size, Linear> }
+
+// Returns the sums that lead on from one check to the last. The balances on the way are set free,
+// and all else is held.
+fn Auditor.sums_after(self, first: Size, last: Size, held: Held) -> List<Linear> {
+  var path = List<Linear>(), from = first
+  while from != last {
+    to = @account.checks[from].next else panic("each check leads on to the last")
+    var sum = copy held.sums[to]
+    for check in [from, to] {
+      set_free(edit sum, @account.checks[check].written.value, @excesses[to], held.reading)
+    }
+
+    path.push(sum)
+    from = to
+  }
+
+  path
+}
+
+// `sum` was made by putting a reading into `original`. This undoes that for a balance's unknowns,
+// which is quicker than going through all of a summary's again.
+fn set_free(edit sum: Linear, balance: Linear, original: Linear, reading: Values) {
+  for unknown, _ in balance.factors {
+    value = reading.get(unknown) else continue
+    factor = original.factor_of(unknown)
+    sum.add_unknown(unknown, factor)
+    sum.add_multiple(linear.of(ratio.whole(value)), factor.neg())
+  }
 }
 
 // Spares these checks, and all the others that are only tied to the last through them. The last

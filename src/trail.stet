@@ -15,10 +15,20 @@ pub data Trail {
   unsure: Set<Size> = Set(),
 }
 
-// What's supposed of a wrong balance that goes into a sum which couldn't be checked.
-type Supposal = nothing | stray | carried
+// What's supposed of a *suspect*, which is a wrong balance that goes into an unchecked sum.
+type Supposal =
+  // It can't be told how much of an error it hands on.
+  | unknown_error
+  // The clerk went on from the right sum, so it hands on none.
+  | stray
+  // He went on from it as it's written.
+  | carried
 
 // `values` has the unknowns that are filled.
+//
+// The trail that's reported rests on neither answer for a suspect, so it has no closing balance.
+// That alone would miss a later error that cancels on just one answer. So the errors are followed
+// once more for each answer, only to see which checks would come out otherwise.
 pub fn follow(account: Account, findings: Audit, values: Values) -> Trail {
   unchecked = Set.of(findings.unchecked)
   var suspects = Set<Size>()
@@ -28,7 +38,7 @@ pub fn follow(account: Account, findings: Audit, values: Values) -> Trail {
     }
   }
 
-  var trail = follow_if(:nothing, suspects, account, findings, values)
+  var trail = follow_if(:unknown_error, suspects, account, findings, values)
   if suspects.is_empty() { return trail }
   for supposal in [Supposal.stray, :carried] {
     for at, end in follow_if(supposal, suspects, account, findings, values).cancellations {
@@ -57,7 +67,7 @@ fn follow_if(
   for found in findings.discrepancies {
     is_suspect = suspects.has(found.last)
     if found.mended_at() is not none or (is_suspect and supposal is :stray) { continue }
-    excess = if is_suspect and supposal is :nothing { none } else { found.excess }
+    excess = if is_suspect and supposal is :unknown_error { none } else { found.excess }
     check = account.checks[found.last]
     route.go_to(check.line.number)
 
