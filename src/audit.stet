@@ -4,6 +4,7 @@
 // put down to an earlier one, whose balance the clerk didn't go on from, or becomes a discrepancy.
 part sifting, strays, proofs/audit
 
+import ./accounts { Account }
 import ./ceiling { are_figures_below }
 import ./deduce { Deduction }
 import ./exact
@@ -13,7 +14,6 @@ import ./ratio { Ratio }
 import ./revaluation { Conditions, Guess }
 import ./runs { lead_to_last, times_among, times_in }
 import ./search { Budget, OutOfSteps, Ranges }
-import ./accounts { Account }
 
 // How many times the usual number of steps a search may take.
 pub type Effort = Int where 1 <= it <= 1_000_000

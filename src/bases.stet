@@ -1,10 +1,10 @@
 // Looks for a wrong base that would explain a wrong sum. A column's base is how many of its coin
 // make one of the column before, and a *layout* is the columns that the clerk may have added in.
+import ./accounts { Account, Check }
 import ./coinage { Coinage, Unit }
 import ./columns { Column }
 import ./linear { Values }
 import ./ratio { Ratio }
-import ./accounts { Account, Check }
 
 // The clerk carried out of `column` at `used`, and not at `right`.
 pub data Slip { column: Size, used: Ratio, right: Ratio }

@@ -1,8 +1,8 @@
 // What an audit says about each unreadable figure.
+import ./accounts { Account, Blot }
 import ./audit { Audit, Solved }
 import ./linear { Unknown, Values, agrees }
 import ./ratio { Ratio }
-import ./accounts { Account, Blot }
 
 // What came of trying to recover one figure.
 pub type Recovery =

@@ -3,6 +3,7 @@ part report_errors
 
 import printf
 import unicode
+import ./accounts { Account, Blot, Check }
 import ./audit { Allowance, Audit, Discrepancy, Effort }
 import ./bases { Explanation, Slip }
 import ./coinage { Coinage }
@@ -11,7 +12,6 @@ import ./ledger { Ledger, Line }
 import ./linear { Unknown, Values }
 import ./ratio { Ratio }
 import ./recoveries { Recoveries, Recovery }
-import ./accounts { Account, Blot, Check }
 import ./sums
 import ./trail { Trail }
 

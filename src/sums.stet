@@ -8,7 +8,7 @@ part blots, handovers, proofs/sums
 import ./accounts { Account, Blot, Check, Handover, PageSum, are_linked, group_pages }
 import ./amount { Amount, Term }
 import ./ceiling { Ceiling }
-import ./coinage { Coinage, Exchange, Tariff, Unit }
+import ./coinage { Exchange, Tariff, Unit }
 import ./date { Date, may_be }
 import ./exact { Fraction }
 import ./figure { Gap }

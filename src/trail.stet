@@ -1,9 +1,9 @@
 // Follows an account's errors through the later pages.
+import ./accounts { Account, Handover, PageSum }
 import ./audit { Audit }
 import ./linear { Values }
 import ./ratio { Ratio }
 import ./revaluation { Guess, Revaluation }
-import ./accounts { Account, Handover, PageSum }
 
 pub data Trail {
   // For each check, the first one on the way from it, itself included, whose error cancels all that
