@@ -660,6 +660,14 @@ test "a blotted copy isn't called the right sum while a sum that may rule that o
   expect not hurried(pages).contains("right sum") and not hurried(pages).contains("carried")
 }
 
+test "a wrong copy of an unchecked total is a discrepancy, corrected to the total as it's written" {
+  found = hurried("page 1 in zł gr\n1?:0\n2?:0\n3?:0\ntotal 70:0\npage 2\nbrought 71:0")
+  expect reports.items(found, "Discrepancies")
+    == ["Line 16, page 2: the sum brought forward is 1 zł too high."]
+  expect reports.corrected_balance(found) == "70 zł 0 gr"
+  expect found.contains("1 discrepancy. 1 sum not checked.")
+}
+
 test "a discrepancy says so if the search gave up on which pages it needs" {
   pages = "page A in zł gr\n1:5\ntotal ?:?\npage B\n2:?\ntotal ?:7\npage S\nplus page A\nplus page B\ntotal 3:13"
   book = ledger.parse(samples.polish + pages)
