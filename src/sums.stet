@@ -203,6 +203,9 @@ fn Clerk.convert(edit self, counts: Counts, line: Line, page: Page) -> Linear {
 
     // None of a coin is worth nothing, even if its rate depends on the day.
     if line.date?.is_one_day() == false and count == linear.zero() {
+      // Without this step, the next one takes a long search.
+      prove every values: Values { counts[at].1.at(values) == exact.whole(0) }
+
       for allowed in rates.allowed(edit @exchange, unit, smallest, line) { @refine_grain(allowed) }
       prove every tariff: Tariff {
         if is_worth(value, smallest, counts[..at], tariff) {
